@@ -1,0 +1,24 @@
+// The flavor scale, and a tea as a taster describes it.
+
+pub type Points = Decimal(2)
+
+// How strong one note is in a cup that's brewed with the usual amount of leaf.
+pub type Level = Points where 0 <= it <= 10
+
+// All the teas of a run have a level for each of the same notes, in the same order.
+pub data Tea { name: Text, levels: List<Level> }
+
+// Rounds to the nearest hundredth, or returns none if the number is off the scale.
+pub fn to_level(number: F64) -> Level? {
+  if not (0.0 <= number <= 10.0) { return none }
+  Level.of(try Points.from_float(number, :half_even))
+}
+
+pub fn to_float(points: Points) -> F64 { F64(points.units) / 100.0 }
+
+expect to_level(3.333) == 3.33
+expect to_level(10.0) == 10
+expect to_level(10.001) is none
+expect to_level(-0.001) is none
+expect to_level(F64.nan()) is none
+expect to_float(2.5) == 2.5

@@ -1,0 +1,86 @@
+// Reads tasting sheets. A sheet is a CSV file with a row for each tea. Its first column is "name",
+// and each of the others is a flavor note.
+import csv
+import unicode
+import ./flavor { Level, Tea }
+
+pub data Sheet { notes: List<Text>, teas: List<Tea> }
+pub data Invalid { line: Int, message: Text }
+
+pub fn read_stock(text: Str) -> Sheet { read_sheet(text, none) }
+
+// The levels come back in the order of the stock's notes. A note that the sheet leaves out is 0.
+pub fn read_favorites(text: Str, stock_notes: [Text]) -> List<Tea> {
+  read_sheet(text, stock_notes).teas
+}
+
+fn read_sheet(text: Str, known_notes: [Text]?) -> Sheet {
+  var reader = csv.reader(text, ',')
+  if not next_row(edit reader) { fail Invalid { line: 1, message: "the file is empty" } }
+
+  columns = read_header(reader.row, reader.line)
+  notes: List<Text> = known_notes else columns
+  places = find_places(columns, notes, reader.line)
+
+  var teas = List<Tea>(), names = Set<Text>()
+  while next_row(edit reader) {
+    (row, line) = (reader.row[..], reader.line)
+    if row.all(cell => cell.is_blank()) { continue }  // Spreadsheets write an empty row as commas.
+    if row.size != columns.size + 1 {
+      fail Invalid { line, message: "expected {columns.size + 1} cells, but found {row.size}" }
+    }
+
+    name = read_name(row[0], "tea", edit names, line)
+    var levels = List<Level>.filled(notes.size, 0)
+    for column, cell in row[1..] {
+      levels[places[column]] = read_level(cell) else fail Invalid {
+        line,
+        message: "{columns[column]} is \"{cell}\", which isn't a number from 0 to 10",
+      }
+    }
+
+    teas.push(Tea { name, levels })
+  }
+
+  Sheet { notes, teas }
+}
+
+fn next_row(edit reader: csv.Reader) -> Bool {
+  reader.next() catch e { fail Invalid { line: e.line, message: "{e.kind.message()}" } }
+}
+
+// Returns the names of the notes.
+fn read_header(row: [Text], line: Int) -> List<Text> {
+  if row.size < 2 or unicode.name_key(row[0]) != "name" {
+    fail Invalid { line, message: "expected a header such as name,malt,smoke" }
+  }
+
+  var seen = Set<Text>()
+  row[1..].map(cell => read_name(cell, "note", edit seen, line))
+}
+
+// Returns the position of each column among the notes.
+fn find_places(columns: [Text], notes: [Text], line: Int) -> List<Int> {
+  var places = Map<Text, Int>()
+  for place, note in notes { places[unicode.name_key(note)] = place }
+
+  columns.map(column => {
+    places.get(unicode.name_key(column))
+      else fail Invalid { line, message: "the stock file has no note called \"{column}\"" }
+  })
+}
+
+fn read_name(cell: Str, what: Str, edit seen: Set<Text>, line: Int) -> Text {
+  name = unicode.trim(cell)
+  if name.is_empty() { fail Invalid { line, message: "a {what} has no name" } }
+  if not seen.add(unicode.name_key(name)) {
+    fail Invalid { line, message: "the {what} \"{name}\" is listed twice" }
+  }
+
+  name
+}
+
+fn read_level(cell: Str) -> Level? {
+  if cell.is_blank() { return 0 }
+  flavor.to_level(try cell.trim().to_float())
+}
