@@ -1,0 +1,46 @@
+// The terms of non-negative matching pursuit, which the plain and vector searches both follow.
+//
+// The residual is the flavor that's still unexplained, and starts as the favorite's own. A leaf's
+// score is the dot product of the residual and the leaf's direction. Each step takes the leaf with
+// the highest score, or the earliest in the stock if there's a tie, and adds some of it. Once the
+// blend has as many kinds as it may, only those compete.
+import ./flavor { Level, Tea }
+
+pub type MaxKinds = Int where it >= 1
+
+// `leaf` is a position in the stock.
+pub data Step { leaf: Size, score: F32 }
+
+// A step adds this share of the amount that would fit best. Leaf is never taken out again, so a
+// whole share would let the first leaf crowd out the rest, and turn an even mix of two similar teas
+// into two parts to one. Any share between 0 and 2 lowers the mismatch.
+pub const step_share: F32 = 2.0 / 3.0
+
+// The search stops when no score is above this share of the favorite's length. So each step takes a
+// fixed amount or more off the squared mismatch, and the search has to end.
+const stop_share = 0.005
+
+pub fn stop_score(favorite: Tea) -> F32 { F32(stop_share * length(favorite.levels)) }
+
+pub fn first_residual(favorite: Tea) -> List<F32> {
+  favorite.levels.map(level => F32(flavor.to_float(level)))
+}
+
+// Returns the leaf's flavor scaled to a length of 1, so that a leaf scores by how well it fits and
+// not by how loud it is. A leaf with no flavor gets zeros, and so never wins.
+pub fn direction(leaf: Tea) -> List<F32> {
+  whole = length(leaf.levels)
+  leaf.levels.map(level => if level == 0 { F32(0) } else { F32(flavor.to_float(level) / whole) })
+}
+
+// Returns how much of `leaf` the step adds, where 1 is the usual amount of leaf for a cup.
+pub fn Step.amount(self, leaf: Tea) -> F64 { F64(step_share * @score) / length(leaf.levels) }
+
+fn length(levels: [Level]) -> F64 {
+  var squares = 0.0
+  for level in levels { squares += flavor.to_float(level) * flavor.to_float(level) }
+  squares.sqrt()
+}
+
+expect direction(Tea { name: "A", levels: [3, 0, 4] }) == [0.6, 0.0, 0.8]
+expect direction(Tea { name: "Water", levels: [0, 0] }) == [0.0, 0.0]

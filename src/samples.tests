@@ -1,0 +1,28 @@
+// Teas for the tests of several modules.
+import random
+import ./flavor { Level, Points, Tea }
+
+pub fn tea(name: Str, levels: List<Level>) -> Tea { Tea { name, levels } }
+
+// Makes teas that are hard on a search. Many have zeros or the ends of the scale, and some are
+// copies of earlier ones, which tie with them.
+pub fn awkward_teas(edit rng: random.Rng, count: Int, note_count: Size) -> List<Tea> {
+  var teas = List<Tea>()
+  for number in 0..count {
+    var levels = List<Level>()
+    for _ in 0..note_count { levels.push(awkward_level(edit rng)) }
+    if number > 0 and rng.chance(0.2) { levels = teas[rng.below(number)].levels }
+    teas.push(Tea { name: "Tea {number}", levels })
+  }
+
+  teas
+}
+
+fn awkward_level(edit rng: random.Rng) -> Level {
+  match rng.below(8) {
+    0..=3 => 0
+    4 => 0.01
+    5 => 10
+    else => Level.of(Points.units(rng.below(1001))) else panic("that's on the scale")
+  }
+}
