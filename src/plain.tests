@@ -1,10 +1,6 @@
 import random
 import ./flavor
-import ./samples { awkward_teas, tea }
-
-type FewKinds = Int where 1 <= it <= 6
-type FewLeaves = Int where 0 <= it <= 40
-type FewNotes = Int where 1 <= it <= 12
+import ./samples { FewKinds, FewLeaves, FewNotes, awkward_teas, tea }
 
 fn leaves_picked(stock: [Tea], favorite: Tea, max_kinds: MaxKinds) -> List<Size> {
   Set.of(search(stock, [favorite], max_kinds)[0].map(step => step.leaf)).keys()

@@ -2,6 +2,10 @@
 import random
 import ./flavor { Level, Points, Tea }
 
+pub type FewKinds = Int where 1 <= it <= 6
+pub type FewLeaves = Int where 0 <= it <= 40
+pub type FewNotes = Int where 1 <= it <= 12
+
 pub fn tea(name: Str, levels: List<Level>) -> Tea { Tea { name, levels } }
 
 // Makes teas that are hard on a search. Many have zeros or the ends of the scale, and some are
