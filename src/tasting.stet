@@ -1,0 +1,67 @@
+// Works out how a batch tastes beside the favorite. It goes by the rounded weights, and not by the
+// search's residual, so that it describes what the blender will really make.
+import ./flavor { Level, Points, Tea }
+import ./recipe { Portion }
+
+pub data Tasting {
+  dose: F64,             // How much of the blend to brew, where 1 is the usual amount of leaf.
+  levels: List<Points>,  // The cup's notes at that dose, which can go over the top of the scale.
+  mismatch: F64,         // The cup's distance from the favorite, where plain water's is 1.
+}
+
+pub type Side = too_weak | too_strong
+
+// Chooses the dose that comes closest to the favorite.
+pub fn taste(stock: [Tea], portions: [Portion], favorite: Tea) -> Tasting {
+  require not portions.is_empty()
+
+  wanted = favorite.levels.map(level => flavor.to_float(level))
+  blend = mix(stock, portions, wanted.size)
+  dose = dot(blend, wanted) / dot(blend, blend)
+  error = List.filled_by(wanted.size, note => dose * blend[note] - wanted[note])
+  Tasting {
+    dose,
+    levels: blend.map(level => {
+      Points.from_float(dose * level, :half_even) else panic("a recipe's leaves have some flavor")
+    }),
+    mismatch: (dot(error, error) / dot(wanted, wanted)).sqrt(),
+  }
+}
+
+// Returns the notes that are off to that side by more than the tolerance, worst first.
+pub fn notes_off(side: Side, got: [Points], wanted: [Level], tolerance: Level) -> List<Size> {
+  require got.size == wanted.size
+
+  var notes = List<Size>()
+  for note in 0..wanted.size {
+    if gap(side, got[note], wanted[note]) > tolerance { notes.push(note) }
+  }
+
+  notes.sort_by(note => -gap(side, got[note], wanted[note]).units)
+  notes
+}
+
+fn gap(side: Side, got: Points, wanted: Points) -> Points {
+  match side {
+    :too_weak => wanted - got
+    :too_strong => got - wanted
+  }
+}
+
+// Returns the batch's levels at the usual dose.
+fn mix(stock: [Tea], portions: [Portion], note_count: Size) -> List<F64> {
+  batch = portions.sum(portion => portion.grams)
+  var blend = List.filled(note_count, 0.0)
+  for portion in portions {
+    share = F64(portion.grams.units) / F64(batch.units)
+    for note, level in stock[portion.leaf].levels { blend[note] += share * flavor.to_float(level) }
+  }
+
+  blend
+}
+
+fn dot(a: [F64], b: [F64]) -> F64 {
+  var total = 0.0
+  for at, x in a { total += x * b[at] }
+  total
+}
