@@ -1,0 +1,77 @@
+// Writes a recipe for a person to read.
+import printf
+import unicode
+import ./flavor { Level, Points, Tea }
+import ./pursuit { MaxKinds, Step }
+import ./recipe { Batch, Portion }
+import ./sheet { Sheet }
+import ./tasting { Side }
+
+// What the blender asks for.
+pub data Order { max_kinds: MaxKinds, batch: Batch, tolerance: Level }
+
+type Percent = Decimal(1)
+
+pub fn describe(stock: Sheet, favorite: Tea, steps: [Step], order: Order) -> Text {
+  portions = recipe.weigh(stock.teas, steps, order.max_kinds, order.batch)
+  var out = "{printf.replace_control_chars(favorite.name)}\n"
+  var cup = List<Points>.filled(stock.notes.size, 0)
+  if not portions.is_empty() {
+    tasted = tasting.taste(stock.teas, portions, favorite)
+    out.add(portion_table(stock.teas, portions))
+    out.add("  Brew {dose_text(tasted.dose)} times the usual amount of leaf.\n")
+    out.add("  Mismatch: {(100.0 * tasted.mismatch).to_fixed(1)}%\n")
+    cup = tasted.levels
+  } else if favorite.levels.all(level => level == 0) {
+    return out + "  No recipe: it has no flavor notes to match.\n"
+  } else {
+    out.add("  No recipe: no stocked leaf fits it.\n")
+  }
+
+  for side in Side.all {
+    out.add(notes_table(side, stock.notes, cup, favorite, order.tolerance))
+  }
+
+  out
+}
+
+fn portion_table(stock: [Tea], portions: [Portion]) -> Text {
+  shares = Percent.units(1000).split_by_weights(portions.map(portion => portion.grams.units))
+    else panic("every portion weighs something")
+
+  var rows = List<List<Text>>()
+  for at, portion in portions {
+    share = if shares[at] == 0 { "<0.1%" } else { "{shares[at]}%" }
+    rows.push(["", share, "{portion.grams} g", stock[portion.leaf].name])
+  }
+
+  unicode.format_table(rows, [:left, :right, :right, :left])
+}
+
+fn notes_table(side: Side, notes: [Text], cup: [Points], favorite: Tea, tolerance: Level) -> Text {
+  heading = match side {
+    :too_weak => "Too weak"
+    :too_strong => "Too strong"
+  }
+
+  var rows = List<List<Text>>()
+  for note in tasting.notes_off(side, cup, favorite.levels, tolerance) {
+    rows.push(["", "", notes[note], "{cup[note]}", "wanted {favorite.levels[note]}"])
+  }
+
+  if rows.is_empty() { return "  {heading}: nothing\n" }
+  "  {heading}:\n{unicode.format_table(rows, [:left, :left, :left, :right])}"
+}
+
+// A small dose gets more places, so that it always has three digits that count.
+fn dose_text(dose: F64) -> Text {
+  require dose > 0.0
+
+  var places = 2
+  while dose * 10.0.powi(places) < 100.0 { places += 1 }
+  dose.to_fixed(places)
+}
+
+expect dose_text(12.0) == "12.00"
+expect dose_text(0.85) == "0.850"
+expect dose_text(0.001234) == "0.00123"
