@@ -15,9 +15,9 @@ test "a recipe has proportions, weights and the notes that are off" with scenari
     expect run_command("find stock lost --batch 250") == CommandResult {
       stdout: lines([
         "Caravan",
-        "  75.2%  187.89 g  Assam",
-        "  24.8%   62.11 g  Lapsang",
-        "  Brew 0.999 times the usual amount of leaf.",
+        "  75.0%  187.50 g  Assam",
+        "  25.0%   62.50 g  Lapsang",
+        "  Brew 1.00 times the usual amount of leaf.",
         "  Mismatch: 15.6%",
         "  Too weak:",
         "    rose  0.00  wanted 1.00",

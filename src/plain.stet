@@ -18,24 +18,39 @@ pub fn score(direction: [F32], residual: [F32]) -> F32 {
 }
 
 fn search_one(directions: [List<F32>], favorite: Tea, max_kinds: MaxKinds) -> List<Step> {
-  var residual = pursuit.first_residual(favorite), steps = List<Step>(), kinds = List<Size>()
-  loop {
-    var best: Step? = none, score_to_beat = pursuit.stop_score(favorite)
-    for leaf, direction in directions {
-      if kinds.size == max_kinds and not kinds.has(leaf) { continue }
-      leaf_score = score(direction, residual)
-      if leaf_score > score_to_beat {
-        best = Step { leaf, score: leaf_score }
-        score_to_beat = leaf_score
-      }
-    }
+  var residual = pursuit.first_residual(favorite), steps = List<Step>(), chosen = List<Size>()
 
-    step = best else return steps
-    for note, part in directions[step.leaf] {
-      residual[note] -= pursuit.step_share * step.score * part
-    }
+  all_leaves = List<Size>.filled_by(directions.size, leaf => leaf)
+  while chosen.size < max_kinds {
+    step = best_step(directions, all_leaves, residual, pursuit.choosing_floor(favorite)) else break
+    subtract(edit residual, directions[step.leaf], step.score)
+    steps.push(step)
+    chosen.push_unique(step.leaf)
+  }
 
-    kinds.push_unique(step.leaf)
+  chosen.sort()
+  floor = pursuit.topping_up_floor(favorite)
+  while best_step(directions, chosen, residual, floor) is some(step) {
+    subtract(edit residual, directions[step.leaf], step.score)
     steps.push(step)
   }
+
+  steps
+}
+
+fn best_step(directions: [List<F32>], leaves: [Size], residual: [F32], floor: F32) -> Step? {
+  var best: Step? = none, score_to_beat = floor
+  for leaf in leaves {
+    leaf_score = score(directions[leaf], residual)
+    if leaf_score > score_to_beat {
+      best = Step { leaf, score: leaf_score }
+      score_to_beat = leaf_score
+    }
+  }
+
+  best
+}
+
+fn subtract(edit residual: [F32], direction: [F32], leaf_score: F32) {
+  for note, part in direction { residual[note] -= pursuit.step_share * leaf_score * part }
 }

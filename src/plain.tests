@@ -30,6 +30,12 @@ test "the strongest notes are covered first, up to the limit on kinds" {
   expect leaves_picked(stock, lost, Int.max_value()) == [1, 2, 0]
 }
 
+test "a trace of a note doesn't bring in another leaf" {
+  stock = [tea("A", [5, 0]), tea("B", [0, 5])]
+  expect leaves_picked(stock, tea("Lost", [10, 0.04]), 5) == [0]
+  expect leaves_picked(stock, tea("Lost", [10, 0.06]), 5) == [0, 1]
+}
+
 test "there are no steps when nothing helps" {
   expect leaves_picked([], tea("Lost", [4, 0]), 5) == []
   expect leaves_picked([tea("Water", [0, 0]), tea("Other", [0, 5])], tea("Lost", [4, 0]), 5) == []
@@ -48,7 +54,8 @@ test "each step adds a stocked leaf, within the limit, and lowers the mismatch" 
   favorite = awkward_teas(edit rng, 1, note_count)[0]
 
   var taste = List.filled(note_count, 0.0), kinds = Set<Size>()
-  for step in search(stock, [favorite], max_kinds)[0] {
+  steps = search(stock, [favorite], max_kinds)[0]
+  for step in steps {
     expect step.leaf < stock.size
     kinds.add(step.leaf)
     expect kinds.size <= max_kinds
@@ -59,4 +66,6 @@ test "each step adds a stocked leaf, within the limit, and lowers the mismatch" 
     for note, level in stock[step.leaf].levels { taste[note] += amount * flavor.to_float(level) }
     expect distance(taste, favorite) < before
   }
+
+  expect steps.size <= 11 * kinds.size
 }

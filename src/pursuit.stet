@@ -2,8 +2,14 @@
 //
 // The residual is the flavor that's still unexplained, and starts as the favorite's own. A leaf's
 // score is the dot product of the residual and the leaf's direction. Each step takes the leaf with
-// the highest score, or the earliest in the stock if there's a tie, and adds some of it. Once the
-// blend has as many kinds as it may, only those compete.
+// the highest score, or the earliest in the stock if there's a tie, and adds some of it.
+//
+// A search has two stages. While it's choosing, the whole stock competes. That ends when the blend
+// has as many kinds as it may, or when no score is above `choosing_floor`. It then tops up, with
+// only the chosen leaves competing, until no score is above `topping_up_floor`.
+//
+// No level is negative, so a score never rises, and a step cuts its own leaf's to a third. That's
+// why the search ends, after at most 11 steps for each kind.
 import ./flavor { Level, Tea }
 
 pub type MaxKinds = Int where it >= 1
@@ -16,11 +22,11 @@ pub data Step { leaf: Size, score: F32 }
 // into two parts to one. Any share between 0 and 2 lowers the mismatch.
 pub const step_share: F32 = 2.0 / 3.0
 
-// The search stops when no score is above this share of the favorite's length. So each step takes a
-// fixed amount or more off the squared mismatch, and the search has to end.
-const stop_share = 0.005
+// This is high enough that a leaf nobody could taste doesn't take up one of the kinds.
+pub fn choosing_floor(favorite: Tea) -> F32 { F32(0.005 * length(favorite.levels)) }
 
-pub fn stop_score(favorite: Tea) -> F32 { F32(stop_share * length(favorite.levels)) }
+// This is low enough that further steps would hardly move the printed weights.
+pub fn topping_up_floor(favorite: Tea) -> F32 { F32(0.00001 * length(favorite.levels)) }
 
 pub fn first_residual(favorite: Tea) -> List<F32> {
   favorite.levels.map(level => F32(flavor.to_float(level)))

@@ -21,7 +21,7 @@ expect_text() {
 printf 'name,malt,smoke,rose\nAssam,8,0,0\nLapsang,0,8,0\n' > stock.csv
 printf 'name,malt,smoke,rose\nCaravan,6,2,1\n' > lost.csv
 expect_exit 0 "$PROGRAM" find stock.csv lost.csv
-expect_text out '75.2%  75.16 g  Assam'
+expect_text out '75.0%  75.00 g  Assam'
 expect_text out 'rose  0.00  wanted 1.00'
 
 expect_exit 2 "$PROGRAM" find stock.csv missing
