@@ -8,6 +8,13 @@ pub type Level = Points where 0 <= it <= 10
 // All the teas of a run have a level for each of the same notes, in the same order.
 pub data Tea { name: Text, levels: List<Level> }
 
+pub fn have_same_notes(stock: [Tea], favorites: [Tea]) -> Bool {
+  first = favorites.first() else return true
+  note_count = first.levels.size
+  stock.all(leaf => leaf.levels.size == note_count)
+    and favorites.all(favorite => favorite.levels.size == note_count)
+}
+
 // Rounds to the nearest hundredth, or returns none if the number is off the scale.
 pub fn to_level(number: F64) -> Level? {
   if not (0.0 <= number <= 10.0) { return none }

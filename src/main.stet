@@ -3,10 +3,10 @@ import cli
 import io
 import system
 import ./flavor { Level }
-import ./plain
 import ./pursuit { MaxKinds }
 import ./recipe { Batch }
 import ./report { Order }
+import ./search
 import ./sheet
 
 // Suggests how to approximate a discontinued tea with a few stocked leaves.
@@ -42,7 +42,7 @@ fn find(stock_file: cli.File, favorites_file: cli.File, order: Order) {
     fail Failure.invalid("{favorites_file.text()}: it lists no teas")
   }
 
-  searches = plain.search(stock.teas, favorites, order.max_kinds)
+  searches = search.search(stock.teas, favorites, order.max_kinds)
   recipes =
     List.filled_by(favorites.size, at => report.describe(stock, favorites[at], searches[at], order))
   print(recipes.join("\n"))

@@ -5,6 +5,8 @@ import ./pursuit { MaxKinds, Step }
 
 // Returns the steps for each favorite.
 pub fn search(stock: [Tea], favorites: [Tea], max_kinds: MaxKinds) -> List<List<Step>> {
+  require flavor.have_same_notes(stock, favorites)
+
   directions = stock.map(leaf => pursuit.direction(leaf))
   favorites.map(favorite => search_one(directions, favorite, max_kinds))
 }

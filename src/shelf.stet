@@ -10,7 +10,7 @@ const lanes = 16
 type Row = [F32; lanes]
 
 // Each block of leaves has a row for each note. The last block is padded with zeros, which score 0.
-pub type Shelf { note_count: Size, block_count: Size, rows: List<Row> }
+pub type Shelf { pub readonly note_count: Size, block_count: Size, rows: List<Row> }
 
 pub fn Shelf.new(count: Size, note_count: Size, direction_of: fn(Size) -> List<F32>) -> Shelf {
   block_count = count.ceil_div(lanes)
