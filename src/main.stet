@@ -8,6 +8,7 @@ import ./recipe { Batch }
 import ./report { Order }
 import ./search
 import ./sheet
+import ./trial
 
 // Suggests how to approximate a discontinued tea with a few stocked leaves.
 data Options {
@@ -19,6 +20,11 @@ data Options {
 
 type Command =
   | find(stock: cli.File, favorites: cli.File)  // print a recipe for each favorite
+  | trial(Trial)  // try the search on 4,000 made-up teas and 1,000 lost favorites
+
+data Trial {
+  seed: Int = 1,  // decides which teas are made up
+}
 
 Options is cli.Cli {
   kinds as "-k --kinds N",
@@ -27,7 +33,9 @@ Options is cli.Cli {
   command as "COMMAND"
 }
 
-type Failure = invalid(Text) | unreadable(Text) | output_lost(Text)
+Trial is cli.Cli { seed as "--seed N" }
+
+type Failure = invalid(Text) | unreadable(Text) | output_lost(Text) | searches_disagree
 
 fn find(stock_file: cli.File, favorites_file: cli.File, order: Order) {
   stock = sheet.read_stock(read_text(stock_file)) catch sheet.Invalid(e) {
@@ -48,6 +56,12 @@ fn find(stock_file: cli.File, favorites_file: cli.File, order: Order) {
   print(recipes.join("\n"))
 }
 
+fn run_trial(seed: Int, order: Order) {
+  outcome = trial.run(seed, trial.tea_count, trial.favorite_count, order)
+  print(outcome.text)
+  if outcome.differences > 0 { fail Failure.searches_disagree }
+}
+
 fn read_text(file: cli.File) -> Text {
   io.read_text(file.path()) catch e { fail Failure.unreadable("{e.unquoted()}") }
 }
@@ -66,6 +80,7 @@ fn run(options: Options) {
   order = Order { max_kinds: options.kinds, batch: options.batch, tolerance: options.tolerance }
   match options.command {
     :find(stock, favorites) => find(stock, favorites, order)
+    :trial(settings) => run_trial(settings.seed, order)
   }
 }
 
@@ -80,6 +95,7 @@ fn main() -> u8 {
       :invalid(message) => report_error(1, message)
       :unreadable(message) => report_error(2, message)
       :output_lost(message) => report_error(3, message)
+      :searches_disagree => report_error(4, "the vector and plain searches disagree")
     }
   }
 

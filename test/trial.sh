@@ -1,0 +1,13 @@
+#!/bin/sh
+# Runs the full-size trial, which compares the real vector instructions with the plain search.
+set -eu
+
+for options in '' '--seed 2 --kinds 1' '--seed 3 --kinds 4000'; do
+  "$PROGRAM" trial $options > out
+  cat out
+  grep -q '4,000 teas, 48 flavor notes, 1,000 lost favorites' out
+  grep -q 'They agree exactly' out
+done
+
+# Both searches could be equally bad, so the median recipe also has to be a fair match.
+"$PROGRAM" trial | grep Mismatch | awk 'NR == 2 { is_fair = $2 + 0 < 20 } END { exit !is_fair }'
