@@ -11,8 +11,18 @@ pub data Portion { leaf: Size, grams: Grams }
 // The amounts are scaled to whole numbers that add up to about this, to split the batch exactly.
 const whole_blend = 1e15
 
+pub spec fn each_leaf_once(portions: [Portion]) -> Bool {
+  every leaf: Int { portions.count(portion => portion.leaf == leaf) <= 1 }
+}
+
 // Returns the portions, heaviest first. A leaf whose share rounds to nothing is left out.
 pub fn weigh(stock: [Tea], steps: [Step], max_kinds: MaxKinds, batch: Batch) -> List<Portion> {
+  claim result.size <= max_kinds
+  claim every portion in result { portion.leaf < stock.size and portion.grams > 0 }
+  claim each_leaf_once(result)
+  claim result.is_empty() == steps.is_empty()
+  claim result.is_empty() or result.sum(portion => portion.grams.units) == batch.units
+
   if steps.is_empty() { return [] }
 
   leaves = leaves_of(steps)
@@ -24,6 +34,10 @@ pub fn weigh(stock: [Tea], steps: [Step], max_kinds: MaxKinds, batch: Batch) -> 
 
   var portions = List<Portion>()
   for at, leaf in leaves {
+    invariant portions.sum(portion => portion.grams.units) == weights[..at].sum(w => w.units)
+    invariant every portion in portions { leaves[..at].has(portion.leaf) and portion.grams > 0 }
+    invariant each_leaf_once(portions)
+
     if weights[at] > 0 { portions.push(Portion { leaf, grams: weights[at] }) }
   }
 
@@ -33,12 +47,16 @@ pub fn weigh(stock: [Tea], steps: [Step], max_kinds: MaxKinds, batch: Batch) -> 
 
 // Returns each leaf once, in the order that they were first picked.
 fn leaves_of(steps: [Step]) -> List<Size> {
+  claim every i in 0..result.size { not result[..i].has(result[i]) }
+
   var leaves = List<Size>()
   for step in steps { leaves.push_unique(step.leaf) }
   leaves
 }
 
 fn shares(stock: [Tea], steps: [Step], leaves: [Size]) -> List<Int> {
+  claim result.size == leaves.size
+
   amounts = leaves.map(leaf => amount_of(leaf, stock, steps))
   total = amounts.sum()
   amounts.map(amount => (amount / total * whole_blend).to_int() else panic("a share is at most 1"))

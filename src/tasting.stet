@@ -32,6 +32,14 @@ pub fn taste(stock: [Tea], portions: [Portion], favorite: Tea) -> Tasting {
 pub fn notes_off(side: Side, got: [Points], wanted: [Level], tolerance: Level) -> List<Size> {
   require got.size == wanted.size
 
+  claim every note in result { note < wanted.size }
+  claim every note in 0..wanted.size {
+    result.has(note) == match side {
+      :too_weak => got[note].units < wanted[note].units - tolerance.units
+      :too_strong => got[note].units > wanted[note].units + tolerance.units
+    }
+  }
+
   var notes = List<Size>()
   for note in 0..wanted.size {
     if gap(side, got[note], wanted[note]) > tolerance { notes.push(note) }
