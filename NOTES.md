@@ -16,3 +16,17 @@
 5. The vector search gets the same scores, to the bit, and picks the same leaves as the plain one.
 6. The notes that I'm told are too weak or too strong are those of the batch as I'd weigh it, and
    none that's off by more than my tolerance is left out.
+
+## Other rules
+- Names of teas and notes are compared without regard to case or surrounding spaces. A name that's
+  blank, or listed twice in one file, is refused.
+- A row whose cells are all blank is skipped. Any other mistake in a file stops the run, before any
+  recipe is printed.
+- A favorites file with no teas is refused. A stock with no teas is allowed, and gives no recipes.
+- A favorite that has no flavor, or that no leaf fits, gets a line that says so, and the exit code is
+  still 0. A stocked leaf with no flavor is never picked.
+- Leaves are listed heaviest first, and notes worst first. Ties keep the order in which the leaves
+  were picked, or that of the stock's columns.
+- The percentages add up to 100.0, and one that would be 0.0% is shown as <0.1%.
+- A cup's note is rounded to hundredths before it's compared with the tolerance, and can be over 10.
+- A trial's seed decides everything that it prints, apart from the times.

@@ -1,6 +1,8 @@
 import random
 import ./flavor
-import ./samples { FewKinds, FewLeaves, FewNotes, awkward_teas, tea }
+import ./samples { FewKinds, FewLeaves, awkward_teas, tea }
+
+type NoteCount = Int where 1 <= it <= 48
 
 fn leaves_picked(stock: [Tea], favorite: Tea, max_kinds: MaxKinds) -> List<Size> {
   Set.of(search(stock, [favorite], max_kinds)[0].map(step => step.leaf)).keys()
@@ -46,7 +48,7 @@ test "there are no steps when nothing helps" {
 test "each step adds a stocked leaf, within the limit, and lowers the mismatch" (
   seed: u32,
   leaf_count: FewLeaves,
-  note_count: FewNotes,
+  note_count: NoteCount,
   max_kinds: FewKinds,
 ) {
   var rng = random.new(seed)

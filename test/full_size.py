@@ -1,0 +1,72 @@
+#!/usr/bin/env python3
+"""Runs `find` on files of the trial's size, and checks each printed recipe against the files."""
+import math
+import os
+import random
+import re
+import subprocess
+
+NOTES = [f"note{n}" for n in range(48)]
+KINDS, BATCH, TOLERANCE = 4, 333.33, 0.75
+rng = random.Random(1)
+
+
+def write_sheet(path, prefix, count):
+    teas = {
+        f"{prefix} {number}": [rng.randrange(1001) / 100 * (rng.random() < 0.3) for _ in NOTES]
+        for number in range(count)
+    }
+    with open(path, "w") as file:
+        print("name", *NOTES, sep=",", file=file)
+        for name, levels in teas.items():
+            print(name, *levels, sep=",", file=file)
+    return teas
+
+
+def check_notes(section, sign, cup, wanted):
+    listed = {note: (float(got), float(asked))
+              for note, got, asked in re.findall(r"(note\d+) +(\S+)  wanted (\S+)", section)}
+    for note, got, asked in zip(NOTES, cup, wanted):
+        # The program rounds the cup to hundredths before it compares.
+        assert (note in listed) == (sign * (got - asked) > TOLERANCE + 0.005), note
+        if note in listed:
+            assert abs(listed[note][0] - got) < 0.00501 and listed[note][1] == asked, note
+
+
+def check_recipe(text, stock, wanted):
+    rows = re.findall(r"([\d.]+)% +([\d.]+) g  (.+)", text)
+    grams = {name: float(weight) for _, weight, name in rows}
+    assert 1 <= len(grams) == len(rows) <= KINDS
+    assert all(name in stock and weight > 0 for name, weight in grams.items())
+    assert abs(sum(grams.values()) - BATCH) < 1e-6
+    assert all(abs(float(share) - 100 * float(weight) / BATCH) < 0.1 for share, weight, _ in rows)
+
+    blend = [sum(weight / BATCH * stock[name][n] for name, weight in grams.items())
+             for n in range(len(NOTES))]
+    dose = sum(b * w for b, w in zip(blend, wanted)) / sum(b * b for b in blend)
+    cup = [dose * level for level in blend]
+    mismatch = 100 * math.dist(cup, wanted) / math.hypot(*wanted)
+    assert math.isclose(float(re.search(r"Brew (\S+)", text)[1]), dose, rel_tol=0.00501)
+    assert abs(float(re.search(r"Mismatch: (\S+)%", text)[1]) - mismatch) < 0.0501
+
+    weak, strong = text.split("Too weak:")[1].split("Too strong:")
+    check_notes(weak, -1, cup, wanted)
+    check_notes(strong, 1, cup, wanted)
+
+
+def main():
+    stock = write_sheet("stock.csv", "Leaf", 4000)
+    favorites = write_sheet("lost.csv", "Lost", 1000)
+    command = f"find stock.csv lost.csv -k {KINDS} -b {BATCH} -t {TOLERANCE}".split()
+    recipes = subprocess.check_output([os.environ["PROGRAM"], *command], text=True).split("\n\n")
+
+    assert [text.splitlines()[0] for text in recipes] == list(favorites)
+    for text, wanted in zip(recipes, favorites.values()):
+        try:
+            check_recipe(text, stock, wanted)
+        except AssertionError:
+            print(text)
+            raise
+
+
+main()
