@@ -1,5 +1,6 @@
 // The command line, and all reading and printing.
 import cli
+import cores
 import io
 import system
 import ./flavor { Level }
@@ -37,6 +38,8 @@ Trial is cli.Cli { seed as "--seed N" }
 
 type Failure = invalid(Text) | unreadable(Text) | output_lost(Text) | searches_disagree
 
+const recipes_per_job = 256
+
 fn find(stock_file: cli.File, favorites_file: cli.File, order: Order) {
   stock = sheet.read_stock(read_text(stock_file)) catch sheet.Invalid(e) {
     fail invalid(stock_file, e)
@@ -51,9 +54,21 @@ fn find(stock_file: cli.File, favorites_file: cli.File, order: Order) {
   }
 
   searches = search.search(stock.teas, favorites, order.max_kinds)
-  recipes =
-    List.filled_by(favorites.size, at => report.describe(stock, favorites[at], searches[at], order))
-  print(recipes.join("\n"))
+  print_in_order(favorites.size.ceil_div(recipes_per_job), job => {
+    var text = ""
+    for at in job * recipes_per_job..min((job + 1) * recipes_per_job, favorites.size) {
+      if at > 0 { text.add("\n") }
+      text.add(report.describe(stock, favorites[at], searches[at], order))
+    }
+
+    text.into_bytes()
+  })
+}
+
+// Runs the jobs on all cores, and prints each one's text as soon as its turn comes.
+fn print_in_order(job_count: Size, text_of: concurrent fn(Size) -> List<u8>) {
+  jobs = List<Size>.filled_by(job_count, job => job)
+  _ = cores.fold(jobs, :in_order, 0, job => text_of(job), (edit _, take text) => print(text))
 }
 
 fn run_trial(seed: Int, order: Order) {
@@ -70,7 +85,7 @@ fn invalid(file: cli.File, mistake: sheet.Invalid) -> Failure {
   :invalid("{file.text()}:{mistake.line}: {mistake.message}")
 }
 
-fn print(text: Str) {
+fn print(text: [u8]) {
   io.with_stdout(add => add(text)) catch e {
     fail Failure.output_lost("the output is incomplete: {e.text()}")
   }
