@@ -60,7 +60,7 @@ fn read_header(row: [Text], line: Int) -> List<Text> {
 }
 
 // Returns the position of each column among the notes.
-fn find_places(columns: [Text], notes: [Text], line: Int) -> List<Int> {
+pub fn find_places(columns: [Text], notes: [Text], line: Int) -> List<Int> {
   var places = Map<Text, Int>()
   for place, note in notes { places[unicode.name_key(note)] = place }
 
@@ -80,7 +80,7 @@ fn read_name(cell: Str, what: Str, edit seen: Set<Text>, line: Int) -> Text {
   name
 }
 
-fn read_level(cell: Str) -> Level? {
+pub fn read_level(cell: Str) -> Level? {
   if cell.is_blank() { return 0 }
   flavor.to_level(try cell.trim().to_float())
 }
