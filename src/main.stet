@@ -4,11 +4,13 @@ import cores
 import io
 import system
 import ./flavor { Level }
+import ./load { Loaded }
+import ./page { Page }
 import ./pursuit { MaxKinds }
 import ./recipe { Batch }
 import ./report { Order }
 import ./search
-import ./sheet
+import ./sheet { Sheet }
 import ./trial
 
 // Suggests how to approximate a discontinued tea with a few stocked leaves.
@@ -40,15 +42,12 @@ type Failure = invalid(Text) | unreadable(Text) | output_lost(Text) | searches_d
 
 const recipes_per_job = 256
 
+// A sheet is kept in pages, unless it has too many notes for them.
+type Contents = packed(Loaded) | wide(Sheet)
+
 fn find(stock_file: cli.File, favorites_file: cli.File, order: Order) {
-  stock = sheet.read_stock(read_text(stock_file)) catch sheet.Invalid(e) {
-    fail invalid(stock_file, e)
-  }
-
-  favorites = sheet.read_favorites(read_text(favorites_file), stock.notes) catch sheet.Invalid(e) {
-    fail invalid(favorites_file, e)
-  }
-
+  stock = unpacked(read_sheet(stock_file, none))
+  favorites = unpacked(read_sheet(favorites_file, stock.notes)).teas
   if favorites.is_empty() {
     fail Failure.invalid("{favorites_file.text()}: it lists no teas")
   }
@@ -77,8 +76,23 @@ fn run_trial(seed: Int, order: Order) {
   if outcome.differences > 0 { fail Failure.searches_disagree }
 }
 
-fn read_text(file: cli.File) -> Text {
-  io.read_text(file.path()) catch e { fail Failure.unreadable("{e.unquoted()}") }
+// `known_notes` are the stock's, if this is a sheet of favorites.
+fn read_sheet(file: cli.File, known_notes: [Text]?) -> Contents {
+  if load.file(file.path(), known_notes) is some(loaded) { return :packed(loaded) }
+
+  text = io.read_text(file.path()) catch e { fail Failure.unreadable("{e.unquoted()}") }
+  if load.text(text, known_notes) is some(loaded) { return :packed(loaded) }
+
+  whole = sheet.read_sheet(text, known_notes) catch sheet.Invalid(e) { fail invalid(file, e) }
+  note_count = page.NoteCount.of(whole.notes.size) else return :wide(whole)
+  :packed(Loaded { notes: whole.notes, pages: [Page.of(whole.teas, note_count)] })
+}
+
+fn unpacked(take contents: Contents) -> Sheet {
+  match contents {
+    :packed(loaded) => Sheet { notes: loaded.notes, teas: loaded.pages.flat_map(one => one.teas()) }
+    :wide(whole) => whole
+  }
 }
 
 fn invalid(file: cli.File, mistake: sheet.Invalid) -> Failure {

@@ -14,7 +14,7 @@ pub fn read_favorites(text: Str, stock_notes: [Text]) -> List<Tea> {
   read_sheet(text, stock_notes).teas
 }
 
-fn read_sheet(text: Str, known_notes: [Text]?) -> Sheet {
+pub fn read_sheet(text: Str, known_notes: [Text]?) -> Sheet {
   var reader = csv.reader(text, ',')
   if not next_row(edit reader) { fail Invalid { line: 1, message: "the file is empty" } }
 
