@@ -23,6 +23,19 @@ pub fn to_level(number: F64) -> Level? {
 
 pub fn to_float(points: Points) -> F64 { F64(points.units) / 100.0 }
 
+// Gives `to_float`'s answer for a level without dividing. The second term is what 0.01 loses by
+// being a float.
+pub inline fn from_hundredths(units: u32) -> F64 {
+  number = F64(i32(units & 1023))
+  number.mul_add(0.01, number * -2.0816681711721684e-19)
+}
+
+test "every level converts the same both ways" {
+  for units in 0..=1000 {
+    expect from_hundredths(u32(units)) == to_float(Points.units(units))
+  }
+}
+
 expect to_level(3.333) == 3.33
 expect to_level(10.0) == 10
 expect to_level(10.001) is none

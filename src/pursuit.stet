@@ -23,10 +23,12 @@ pub data Step { leaf: Size, score: F32 }
 pub const step_share: F32 = 2.0 / 3.0
 
 // This is high enough that a leaf nobody could taste doesn't take up one of the kinds.
-pub fn choosing_floor(favorite: Tea) -> F32 { F32(0.005 * length(favorite.levels)) }
+pub const choosing_share = 0.005
+pub fn choosing_floor(favorite: Tea) -> F32 { F32(choosing_share * length(favorite.levels)) }
 
 // This is low enough that further steps would hardly move the printed weights.
-pub fn topping_up_floor(favorite: Tea) -> F32 { F32(0.00001 * length(favorite.levels)) }
+pub const topping_up_share = 0.00001
+pub fn topping_up_floor(favorite: Tea) -> F32 { F32(topping_up_share * length(favorite.levels)) }
 
 pub fn first_residual(favorite: Tea) -> List<F32> {
   favorite.levels.map(level => F32(flavor.to_float(level)))

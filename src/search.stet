@@ -1,17 +1,21 @@
 // The vector search. It takes the same steps as the plain one.
+import parallel
 import ./flavor { Tea }
+import ./flight { Flight, Steps }
+import ./page { NoteCount, Page }
+import ./pantry { Pantry }
 import ./plain
 import ./pursuit { MaxKinds, Step }
 import ./shelf { Shelf }
+import ./wide
 
-// This many favorites share a pass over the shelf. Their sums fill 12 of AVX2's 16 registers.
-const side_by_side = 6
+const favorites_per_job = 256
 
-// A core takes this many favorites at a time, so that passes stay full as some finish early.
-const favorites_per_job = 4 * side_by_side
+// The favorites on one page from `start` to `end`, which are searched for together.
+pub data Job { page: Size, start: Size, end: Size }
 
-// One favorite's search so far.
-type Search { residual: List<F32>, choosing_floor: F32, chosen: List<Size>, steps: List<Step> }
+// The stock, ready to be searched.
+pub type Finder { pub readonly stock: Pantry, shelf: Shelf }
 
 // Returns the steps for each favorite.
 pub fn search(stock: [Tea], favorites: [Tea], max_kinds: MaxKinds) -> List<List<Step>> {
@@ -20,79 +24,63 @@ pub fn search(stock: [Tea], favorites: [Tea], max_kinds: MaxKinds) -> List<List<
   tested claim same as plain.search
 
   first = favorites.first() else return []
-  directions = stock.map(leaf => pursuit.direction(leaf))
-  shelf = Shelf.new(stock.size, first.levels.size, leaf => directions[leaf])
-
-  var steps = List.filled(favorites.size, List<Step>())
-  steps.parallel_chunks(favorites_per_job, (start, edit found) => {
-    job = favorites[start..start + found.size]
-    var searches = job.map(favorite => Search.new(favorite))
-    choose(edit searches, shelf, directions, max_kinds)
-    for at, favorite in job {
-      searches[at].top_up(directions, pursuit.topping_up_floor(favorite))
-      swap(edit found[at], edit searches[at].steps)
-    }
+  note_count = NoteCount.of(first.levels.size) else return wide.search(stock, favorites, max_kinds)
+  lost = Page.of(favorites, note_count)
+  finder = Finder.new(Pantry.new([Page.of(stock, note_count)], note_count))
+  found = parallel.map(jobs([lost]), job => {
+    flights = finder.run(lost, job, max_kinds)
+    List.filled_by(
+      job.end - job.start,
+      at => flights[at / flight.lanes].steps_of(at % flight.lanes),
+    )
   })
 
-  steps
+  found.flatten()
 }
 
-// Lets the whole stock compete, until each search has all the kinds that it will get.
-fn choose(edit searches: [Search], shelf: Shelf, directions: [List<F32>], max_kinds: MaxKinds) {
-  var waiting = Deque<Size>(), group = List<Size>()
-  for at in 0..searches.size { waiting.push_back(at) }
-
-  // If a group isn't full, its spare columns keep old residuals, and their answers are ignored.
-  var residuals = List.filled(shelf.note_count, [F32(0); side_by_side])
-  while not waiting.is_empty() {
-    group.clear()
-    while group.size < side_by_side and waiting.pop_front() is some(at) { group.push(at) }
-    for column, at in group {
-      for note, unexplained in searches[at].residual { residuals[note][column] = unexplained }
-    }
-
-    best = shelf.best_steps(residuals)
-    for column, at in group {
-      edit one = searches[at]
-      step = best[column]
-      if step.score <= one.choosing_floor { continue }
-
-      one.apply(step, directions[step.leaf])
-      one.chosen.push_unique(step.leaf)
-      if one.chosen.size < max_kinds { waiting.push_back(at) }
+// Divides each page evenly, into jobs of whole flights.
+pub fn jobs(pages: [Page]) -> List<Job> {
+  var all = List<Job>()
+  for number, one in pages {
+    count = one.count()
+    if count == 0 { continue }
+    size = count.ceil_div(count.ceil_div(favorites_per_job)).round_up(flight.lanes)
+    for start in 0..count by size {
+      all.push(Job { page: number, start, end: min(start + size, count) })
     }
   }
+
+  all
 }
 
-fn Search.new(favorite: Tea) -> Search {
-  Search {
-    residual: pursuit.first_residual(favorite),
-    choosing_floor: pursuit.choosing_floor(favorite),
-    chosen: [],
-    steps: [],
+pub fn Finder.new(take stock: Pantry) -> Finder {
+  shelf = Shelf.new(stock.count(), stock.note_count, leaf => stock.direction(leaf))
+  Finder { stock, shelf }
+}
+
+pub fn Finder.run(self, favorites: Page, job: Job, max_kinds: MaxKinds) -> List<Flight> {
+  var flights = flight.board(favorites, job.start, job.end)
+  for edit one in flights {
+    while one.is_choosing() { one.choose(best_on_shelf(@shelf, one), @stock, max_kinds) }
+    one.top_up(@stock)
   }
+
+  flights
 }
 
-// The chosen leaves get a small shelf of their own, in the stock's order so that ties go the same
-// way.
-fn Search.top_up(edit self, directions: [List<F32>], floor: F32) {
-  leaves = @chosen.sorted()
-  shelf = Shelf.new(leaves.size, @residual.size, at => directions[leaves[at]])
-  var residual = List.filled(@residual.size, [F32(0)])
-  loop {
-    for note, unexplained in @residual { residual[note][0] = unexplained }
-    best = shelf.best_steps(residual)[0]
-    if best.score <= floor { return }
+// Eight lanes share each pass over the shelf, so that their sums stay in registers.
+fn best_on_shelf(shelf: Shelf, searches: Flight) -> Steps {
+  var best = Steps {}
+  for first in 0..flight.lanes by 8 {
+    if searches.choosing_floors[first..first + 8].all(floor => floor == F32.infinity()) { continue }
 
-    leaf = leaves[best.leaf]
-    @apply(Step { leaf, score: best.score }, directions[leaf])
+    var residuals = List.filled(searches.note_count, [F32(0); 8])
+    for note, edit row in residuals { row[..].copy_from(searches.residual[note][first..first + 8]) }
+    for k, step in shelf.best_steps(residuals) {
+      best.leaves[first + k] = u32(step.leaf)
+      best.scores[first + k] = step.score
+    }
   }
-}
 
-simd fn Search.apply(edit self, step: Step, direction: [F32]) {
-  require direction.size == @residual.size
-
-  added = pursuit.step_share * step.score
-  for note, edit unexplained in @residual { unexplained -= added * direction[note] }
-  @steps.push(step)
+  best
 }

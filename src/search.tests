@@ -1,7 +1,7 @@
 import random
 import ./samples { FewKinds, FewLeaves, FewNotes, awkward_teas }
 
-// This goes past one job, and past one group within it.
+// This goes past one flight.
 type FewFavorites = Int where 0 <= it <= 31
 
 test "the steps are the plain version's" (
@@ -17,7 +17,7 @@ test "the steps are the plain version's" (
   expect search(stock, favorites, max_kinds) == plain.search(stock, favorites, max_kinds)
 }
 
-test "they still are when the chosen leaves fill more than one block" {
+test "they still are when the chosen leaves fill more than one group" {
   var rng = random.new(1)
   stock = List.filled_by(40, leaf => Tea {
     name: "Only note {leaf}",
@@ -29,4 +29,19 @@ test "they still are when the chosen leaves fill more than one block" {
   steps = search(stock, favorites, Int.max_value())
   expect steps == plain.search(stock, favorites, Int.max_value())
   expect Set.of(steps[2].map(step => step.leaf)).size == 40
+}
+
+test "and with as many notes as a page holds, or more" {
+  var rng = random.new(1)
+  note_count = each(48, 49, 64, 65)
+  stock = awkward_teas(edit rng, 9, note_count)
+  favorites = awkward_teas(edit rng, 2, note_count)
+  expect search(stock, favorites, 4) == plain.search(stock, favorites, 4)
+}
+
+test "jobs cover each page once, in order" {
+  pages =
+    [0, 1, 256, 257].map(count => Page.of(List.filled(count, Tea { name: "A", levels: [1] }), 1))
+  expect jobs(pages).map(job => (job.page, job.start, job.end))
+    == [(1, 0, 1), (2, 0, 256), (3, 0, 144), (3, 144, 257)]
 }

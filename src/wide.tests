@@ -1,0 +1,32 @@
+import random
+import ./samples { FewKinds, FewLeaves, FewNotes, awkward_teas }
+
+// This goes past one job, and past one group within it.
+type FewFavorites = Int where 0 <= it <= 31
+
+test "the steps are the plain version's" (
+  seed: u32,
+  leaf_count: FewLeaves,
+  favorite_count: FewFavorites,
+  note_count: FewNotes,
+  max_kinds: FewKinds,
+) {
+  var rng = random.new(seed)
+  stock = awkward_teas(edit rng, leaf_count, note_count)
+  favorites = awkward_teas(edit rng, favorite_count, note_count)
+  expect search(stock, favorites, max_kinds) == plain.search(stock, favorites, max_kinds)
+}
+
+test "they still are when the chosen leaves fill more than one block" {
+  var rng = random.new(1)
+  stock = List.filled_by(40, leaf => Tea {
+    name: "Only note {leaf}",
+    levels: List.filled_by(40, note => if note == leaf { 5 } else { 0 }),
+  })
+
+  favorites = awkward_teas(edit rng, 2, 40) + [Tea { name: "All ties", levels: List.filled(40, 3) }]
+
+  steps = search(stock, favorites, Int.max_value())
+  expect steps == plain.search(stock, favorites, Int.max_value())
+  expect Set.of(steps[2].map(step => step.leaf)).size == 40
+}
