@@ -9,7 +9,7 @@ pub type Batch = Grams where it > 0
 pub data Portion { leaf: Size, grams: Grams }
 
 // The amounts are scaled to whole numbers that add up to about this, to split the batch exactly.
-const whole_blend = 1e15
+pub const whole_blend = 1e15
 
 pub spec fn each_leaf_once(portions: [Portion]) -> Bool {
   every leaf: Int { portions.count(portion => portion.leaf == leaf) <= 1 }

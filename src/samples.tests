@@ -1,6 +1,11 @@
 // Teas for the tests of several modules.
 import random
 import ./flavor { Level, Points, Tea }
+import ./flight { Flight }
+import ./page { NoteCount, Page }
+import ./pantry { Pantry }
+import ./pursuit { MaxKinds }
+import ./search { Finder, Job }
 
 pub type FewKinds = Int where 1 <= it <= 6
 pub type FewLeaves = Int where 0 <= it <= 40
@@ -20,6 +25,14 @@ pub fn awkward_teas(edit rng: random.Rng, count: Int, note_count: Size) -> List<
   }
 
   teas
+}
+
+// Runs the vector search for a few favorites, and returns their flights.
+pub fn searched(stock: [Tea], favorites: [Tea], max_kinds: MaxKinds) -> (Pantry, List<Flight>) {
+  note_count = NoteCount.of(favorites[0].levels.size) else panic("few enough notes")
+  lost = Page.of(favorites, note_count)
+  finder = Finder.new(Pantry.new([Page.of(stock, note_count)], note_count))
+  (finder.stock, finder.run(lost, Job { page: 0, start: 0, end: favorites.size }, max_kinds))
 }
 
 fn awkward_level(edit rng: random.Rng) -> Level {
