@@ -3,15 +3,18 @@ import cli
 import cores
 import io
 import system
-import ./flavor { Level }
+import ./cards
+import ./flavor { Level, Tea }
 import ./load { Loaded }
 import ./page { Page }
+import ./pantry { Pantry }
 import ./pursuit { MaxKinds }
 import ./recipe { Batch }
 import ./report { Order }
-import ./search
+import ./search { Finder }
 import ./sheet { Sheet }
 import ./trial
+import ./weighing { BatchUnits }
 
 // Suggests how to approximate a discontinued tea with a few stocked leaves.
 data Options {
@@ -46,17 +49,39 @@ const recipes_per_job = 256
 type Contents = packed(Loaded) | wide(Sheet)
 
 fn find(stock_file: cli.File, favorites_file: cli.File, order: Order) {
-  stock = unpacked(read_sheet(stock_file, none))
-  favorites = unpacked(read_sheet(favorites_file, stock.notes)).teas
+  stock = read_sheet(stock_file, none)
+  favorites = read_sheet(favorites_file, stock.notes())
   if favorites.is_empty() {
     fail Failure.invalid("{favorites_file.text()}: it lists no teas")
   }
 
+  match take (stock, favorites, BatchUnits.of(order.batch.units)) {
+    (:packed(leaves), :packed(lost), some(batch)) => {
+      packed_order = cards.Order { max_kinds: order.max_kinds, batch, tolerance: order.tolerance }
+      find_packed(leaves, lost.pages, packed_order)
+    }
+    (leaves, lost, _) => find_in_general(leaves.unpacked(), lost.unpacked().teas, order)
+  }
+}
+
+fn find_packed(take stock: Loaded, favorites: [Page], order: cards.Order) {
+  names = cards.Names.new(stock.notes, stock.pages)
+  finder = Finder.new(Pantry.new(stock.pages, favorites[0].note_count))
+  jobs = search.jobs(favorites)
+  print_in_order(jobs.size, number => {
+    job = jobs[number]
+    lost = favorites[job.page]
+    flights = finder.run(lost, job, order.max_kinds)
+    cards.write(lost, job.start, job.end, flights, finder.stock, names, order)
+  })
+}
+
+fn find_in_general(stock: Sheet, favorites: [Tea], order: Order) {
   searches = search.search(stock.teas, favorites, order.max_kinds)
   print_in_order(favorites.size.ceil_div(recipes_per_job), job => {
     var text = ""
     for at in job * recipes_per_job..min((job + 1) * recipes_per_job, favorites.size) {
-      if at > 0 { text.add("\n") }
+      text.add("\n")
       text.add(report.describe(stock, favorites[at], searches[at], order))
     }
 
@@ -64,10 +89,20 @@ fn find(stock_file: cli.File, favorites_file: cli.File, order: Order) {
   })
 }
 
-// Runs the jobs on all cores, and prints each one's text as soon as its turn comes.
+// Runs the jobs on all cores, and prints each one's text as soon as its turn comes. Each recipe has
+// a blank line before it, which is dropped from the first.
 fn print_in_order(job_count: Size, text_of: concurrent fn(Size) -> List<u8>) {
   jobs = List<Size>.filled_by(job_count, job => job)
-  _ = cores.fold(jobs, :in_order, 0, job => text_of(job), (edit _, take text) => print(text))
+  _ = cores.fold(
+    jobs,
+    :in_order,
+    true,
+    job => text_of(job),
+    (edit is_first, take text) => {
+      print(text[Int(is_first)..])
+      is_first = false
+    },
+  )
 }
 
 fn run_trial(seed: Int, order: Order) {
@@ -88,8 +123,22 @@ fn read_sheet(file: cli.File, known_notes: [Text]?) -> Contents {
   :packed(Loaded { notes: whole.notes, pages: [Page.of(whole.teas, note_count)] })
 }
 
-fn unpacked(take contents: Contents) -> Sheet {
-  match contents {
+fn Contents.notes(self) -> [Text] {
+  match self {
+    :packed(loaded) => loaded.notes
+    :wide(whole) => whole.notes
+  }
+}
+
+fn Contents.is_empty(self) -> Bool {
+  match self {
+    :packed(loaded) => loaded.pages.all(one => one.count() == 0)
+    :wide(whole) => whole.teas.is_empty()
+  }
+}
+
+fn Contents.unpacked(take self) -> Sheet {
+  match take self {
     :packed(loaded) => Sheet { notes: loaded.notes, teas: loaded.pages.flat_map(one => one.teas()) }
     :wide(whole) => whole
   }

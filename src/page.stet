@@ -17,7 +17,7 @@ pub type Packed = [u32; 16]
 // `first_rows` has each tea's first 48 notes, and `last_rows` is empty unless there are more.
 pub type Page {
   pub readonly note_count: NoteCount,
-  names: List<u8> = [],
+  pub readonly names: List<u8> = [],
   name_ends: List<Size> = [],
   pub readonly first_rows: List<Packed> = [],
   pub readonly last_rows: List<Packed> = [],
@@ -57,8 +57,11 @@ pub inline fn Page.add(edit self, name: [u8], levels: Levels) {
 
 pub fn Page.count(self) -> Size { @name_ends.size }
 
-pub inline fn Page.name(self, at: Size) -> [u8] {
-  @names[if at == 0 { 0 } else { @name_ends[at - 1] }..@name_ends[at]]
+pub inline fn Page.name(self, at: Size) -> [u8] { @names_of(at, at + 1) }
+
+// Returns the names of the teas from `start` to `end`, with nothing between them.
+pub inline fn Page.names_of(self, start: Size, end: Size) -> [u8] {
+  @names[if start == 0 { 0 } else { @name_ends[start - 1] }..@name_ends[end - 1]]
 }
 
 // Returns one of the three rows that are packed together.

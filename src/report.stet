@@ -64,7 +64,7 @@ fn notes_table(side: Side, notes: [Text], cup: [Points], favorite: Tea, toleranc
 }
 
 // A small dose gets more places, so that it always has three digits that count.
-fn dose_text(dose: F64) -> Text {
+pub fn dose_text(dose: F64) -> Text {
   require dose > 0.0
 
   var places = 2

@@ -1,0 +1,107 @@
+import random
+import ./flavor { Tea }
+import ./page { NoteCount }
+import ./samples { FewKinds, FewLeaves, FewNotes, awkward_teas, searched, tea }
+import ./sheet { Sheet }
+
+const odd_names: List<Text> = [
+  "Thé",
+  "正山小种",
+  "a\u{1b}[2J\tb",
+  "\u{200e}",
+  "\u{200f} x \u{200e}",
+  "e\u{301} | \u{202e}",
+  "two\nlines",
+  "❤\u{fe0f}",
+  "A name that is a good deal longer than one store can hold",
+]
+
+fn expect_same_text(stock: Sheet, favorites: [Tea], order: Order) {
+  note_count = NoteCount.of(stock.notes.size) else panic("few enough notes")
+  (pantry, flights) = searched(stock.teas, favorites, order.max_kinds)
+  names = Names.new(stock.notes, [Page.of(stock.teas, note_count)])
+  text = write(Page.of(favorites, note_count), 0, favorites.size, flights, pantry, names, order)
+
+  plain_order = report.Order {
+    max_kinds: order.max_kinds,
+    batch: Grams.units(order.batch),
+    tolerance: order.tolerance,
+  }
+
+  var expected = ""
+  for at, favorite in favorites {
+    steps = flights[at / lanes].steps_of(at % lanes)
+    expected.add("\n{report.describe(stock, favorite, steps, plain_order)}")
+  }
+
+  expect text.utf8_lossy() == expected
+}
+
+fn note_names(count: Size) -> List<Text> { List.filled_by(count, note => "n".repeat(note + 1)) }
+
+type Tolerance = Level where it <= 1
+
+test "the text is the plain report's" (
+  seed: u32,
+  leaf_count: FewLeaves,
+  note_count: FewNotes,
+  max_kinds: FewKinds,
+  batch: BatchUnits,
+  tolerance: Tolerance,
+) {
+  var rng = random.new(seed)
+  var stock = Sheet {
+    notes: note_names(note_count),
+    teas: awkward_teas(edit rng, leaf_count, note_count),
+  }
+
+  var favorites = awkward_teas(edit rng, 4, note_count)
+  for edit name in stock.notes {
+    if rng.chance(0.2) { name = odd_names[rng.below(odd_names.size)] }
+  }
+
+  for edit one in stock.teas {
+    if rng.chance(0.2) { one.name = odd_names[rng.below(odd_names.size)] }
+  }
+
+  if rng.chance(0.5) { favorites[1].name = odd_names[rng.below(odd_names.size)] }
+  expect_same_text(stock, favorites, Order { max_kinds, batch, tolerance })
+}
+
+test "so it is for each odd name" {
+  name = each(odd_names)
+  stock = Sheet { notes: [name, "b"], teas: [tea(name, [0, 4])] }
+  expect_same_text(stock, [tea(name, [5, 4])], Order { max_kinds: 2, batch: 10_000, tolerance: 0 })
+}
+
+test "and for a sliver among many small shares" {
+  var teas = List.filled_by(13, leaf => {
+    tea("Leaf {leaf}", List.filled_by(13, note => if note == leaf { 0.01 } else { 0 }))
+  })
+
+  teas[12].levels[12] = 10
+  order = Order { max_kinds: 13, batch: each(99_999, 1_200_000), tolerance: 0 }
+  expect_same_text(Sheet { notes: note_names(13), teas }, [tea("Even", List.filled(13, 5))], order)
+}
+
+test "a dose or a mismatch is rounded as in the plain report" {
+  number = each(
+    0.0999,
+    0.09996,
+    0.1,
+    0.1235,
+    0.125,
+    0.9994,
+    0.9996,
+    1.0,
+    1.005,
+    1.125,
+    9.996,
+    12.25,
+    100.0,
+  )
+  var out = Pen.new(0)
+  add_dose(edit out, number)
+  add_mismatch(edit out, number)
+  expect out.into_bytes().utf8_lossy() == "{report.dose_text(number)}{number.to_fixed(1)}%"
+}
