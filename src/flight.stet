@@ -12,6 +12,15 @@ pub type Row = [F32; lanes]
 // A step for each lane. A lane that takes none has a score of 0.
 pub data Steps { leaves: [u32; lanes] = [0; lanes], scores: Row = [0.0; lanes] }
 
+// A tie goes to the earlier leaf.
+pub inline fn Steps.keep_better(edit self, leaves: [u32; lanes], scores: Row) {
+  for k in 0..lanes {
+    is_better = (scores[k] > @scores[k]) | ((scores[k] == @scores[k]) & (leaves[k] < @leaves[k]))
+    @leaves[k] = if is_better { leaves[k] } else { @leaves[k] }
+    @scores[k] = if is_better { scores[k] } else { @scores[k] }
+  }
+}
+
 pub const no_leaf = u32.max_value()
 
 // `wanted`, in hundredths, and `residual` have a row for each note. `chosen` has each lane's leaves
@@ -156,14 +165,7 @@ simd fn Flight.top_up_by<n>(edit self, stock: Pantry) {
     var best = Steps { scores: @topping_up_floors }
     for number, group in leaves {
       scores = step_and_score(edit residual, parts.chunk(number, @note_count), group, last)
-      for slot in 0..n {
-        for k in 0..lanes {
-          is_earlier = (scores[slot][k] == best.scores[k]) & (group[slot][k] < best.leaves[k])
-          is_better = (scores[slot][k] > best.scores[k]) | is_earlier
-          best.leaves[k] = if is_better { group[slot][k] } else { best.leaves[k] }
-          best.scores[k] = if is_better { scores[slot][k] } else { best.scores[k] }
-        }
-      }
+      for slot in 0..n { best.keep_better(group[slot], scores[slot]) }
     }
 
     for k in 0..lanes {

@@ -90,11 +90,7 @@ pub fn Pantry.count(self) -> Size { @lengths.size }
 
 pub inline fn Pantry.leaf(self, leaf: Size) -> [Quad] { @quads[@starts[leaf]..@starts[leaf + 1]] }
 
-pub fn Pantry.direction(self, leaf: Size) -> List<F32> {
-  var parts = List.filled(@note_count, F32(0))
-  for quad in @leaf(leaf) {
-    for k in 0..4 { parts[quad.notes[k]] = quad.parts[k] }
-  }
-
-  parts
+pub inline fn Pantry.prefetch(self, leaf: Size) {
+  @quads.prefetch(@starts[leaf])
+  @quads.prefetch(Int(@starts[leaf + 1]) - 1)
 }

@@ -45,3 +45,11 @@ test "jobs cover each page once, in order" {
   expect jobs(pages).map(job => (job.page, job.start, job.end))
     == [(1, 0, 1), (2, 0, 256), (3, 0, 144), (3, 144, 257)]
 }
+
+test "and when ties are spread over several cells" {
+  var rng = random.new(2)
+  few = awkward_teas(edit rng, 7, 5)
+  stock = List.filled_by(200, _ => few[rng.below(few.size)])
+  favorites = awkward_teas(edit rng, 18, 5)
+  expect search(stock, favorites, 3) == plain.search(stock, favorites, 3)
+}

@@ -1,0 +1,272 @@
+// Sorts the stock into cells of up to 64 similar leaves, for sieve.stet. Each part of a direction
+// is rounded to a byte. A leaf's main notes are its family's, and its other notes are its quirks.
+import parallel
+import ./families { Families, Family, main_count }
+import ./pantry { Pantry, Quad }
+import ./page
+
+pub const cell_size = 64
+
+// Two rows for each 16 leaves of a cell, with four bytes for each leaf. In the cell's first slab,
+// they're the parts of the eight main notes. In any others, they're four quirks' notes and parts.
+pub type Slab = [[u8; 64]; 8]
+
+// What's known of all a cell's leaves. Their main parts differ from `center` by at most `spread[0]`
+// along the family's axis, and `spread[1]` across it. No quirk is above `quirks[0]`, and no leaf's
+// add up to more than `quirks[0] + quirks[1]`.
+pub data Outline { center: [[u8; 4]; 2], spread: [i16; 2], quirks: [i16; 2] }
+
+pub type QuirkSlabs = u8 where it <= 14
+
+// The cell's leaves are at `first_leaf` in `Cells.leaves`.
+pub data Cell {
+  outline: Outline,
+  family: u8,
+  count: u8 where 1 <= it <= cell_size,
+  quirk_slabs: QuirkSlabs,
+  first_slab: u32,
+  first_leaf: u32,
+}
+
+// The most that any leaf has of these: the sum of its parts before rounding, and the sum and the
+// length of its rounding errors.
+pub data Rounding { weight: F32 = 0.0, error_sum: F32 = 0.0, error_length: F32 = 0.0 }
+
+// A part is multiplied by `scale` before it's rounded. `all` is in the order to search them in.
+pub data Cells {
+  families: List<Family>,
+  all: List<Cell>,
+  slabs: List<Slab>,
+  leaves: List<u32>,
+  scale: F32,
+  rounding: Rounding,
+}
+
+// What a leaf is sorted by: its main parts, and then the weight of its quirks.
+data Point { leaf: u32, traits: [u8; main_count + 1], family: u8, quirk_slabs: QuirkSlabs }
+
+// Gives each note's position among a family's main notes, or `main_count` for a quirk.
+type Roles = [Role; page.max_notes]
+type Role = u8 where it <= main_count
+
+pub fn Cells.of(stock: Pantry) -> Cells {
+  (styles, scale) = parallel.both_complete(() => Families.of(stock), () => scale_for(stock))
+  roles = styles.all.map(family => roles_in(family))
+
+  var points = List.filled(stock.count(), Point {
+    leaf: 0,
+    traits: [0; main_count + 1],
+    family: 0,
+    quirk_slabs: 0,
+  })
+
+  points.parallel_chunks(1024, (start, edit chunk) => {
+    for at, edit point in chunk {
+      family = styles.family_of(stock.leaf(start + at))
+      point = Point.of(start + at, stock.leaf(start + at), family, roles[family], scale)
+    }
+  })
+
+  points.sort_by_int(point => point.family)
+  family_bounds = List<Int>.filled_by(roles.size + 1, family => {
+    points.partition_point(point => point.family < family)
+  })
+
+  parallel.parts(edit points, family_bounds, (_, edit members) => arrange(edit members))
+
+  var leaf_bounds: List<Int> = [0], slab_bounds: List<Int> = [0]
+  for family in 0..roles.size {
+    for members in points[family_bounds[family]..family_bounds[family + 1]].chunks(cell_size) {
+      quirk_slabs = members.max_by(point => point.quirk_slabs)?.quirk_slabs else 0
+      slab_bounds.push(slab_bounds[slab_bounds.size - 1] + 1 + quirk_slabs)
+      leaf_bounds.push(leaf_bounds[leaf_bounds.size - 1] + members.size)
+    }
+  }
+
+  var slabs = List<Slab>.filled(slab_bounds[slab_bounds.size - 1], [[0; 64]; 8])
+  filled = parallel.map_parts(edit slabs, slab_bounds, (number, edit own) => {
+    members = points[leaf_bounds[number]..leaf_bounds[number + 1]]
+    family = members[0].family
+    (quirks, rounding) = fill(edit own, members, stock, roles[family], scale)
+    (center, spread) = center_and_spread(members, styles.all[family].axis)
+    cell = Cell {
+      outline: Outline { center, spread, quirks },
+      family,
+      count: u8(members.size),
+      quirk_slabs: u8(own.size - 1),
+      first_slab: u32(slab_bounds[number]),
+      first_leaf: u32(leaf_bounds[number]),
+    }
+
+    (cell, rounding)
+  })
+
+  var rounding = Rounding {}
+  for (_, own) in filled { rounding.include(own) }
+
+  // The cells with the strongest quirks are the hardest to rule out, and often have the best leaf.
+  all = filled
+    .map(one => one.0)
+    .sorted_by(cell => -(Int(cell.outline.quirks[0]) + cell.outline.quirks[1]))
+  Cells {
+    families: styles.all,
+    all,
+    slabs,
+    leaves: points.map(point => point.leaf),
+    scale,
+    rounding,
+  }
+}
+
+// Makes the largest part 255. A direction has a length of 1, so it has a part of at least 1/8.
+fn scale_for(stock: Pantry) -> F32 {
+  var largest = [F32(0.125); 4]
+  for quad in stock.quads {
+    for k in 0..4 {
+      largest[k] = if quad.parts[k] > largest[k] { quad.parts[k] } else { largest[k] }
+    }
+  }
+
+  255.0 / max(max(largest[0], largest[1]), max(largest[2], largest[3]))
+}
+
+fn roles_in(family: Family) -> Roles {
+  var roles = [Role(main_count); page.max_notes]
+  for role, note in family.notes { roles[note] = u8(role) }
+  roles
+}
+
+inline fn to_byte(scaled: F32) -> u8 { u8((scaled + 0.5).to_int_clamped(0, 255)) }
+
+inline fn Point.of(leaf: Size, quads: [Quad], family: Size, roles: Roles, scale: F32) -> Point {
+  var traits = [u8(0); main_count + 1], quirk_count = 0, quirk_weight = 0
+  for quad in quads {
+    for k in 0..4 {
+      (role, part) = (roles[quad.notes[k]], to_byte(quad.parts[k] * scale))
+      traits[role] = part
+      is_quirk = Int((role == main_count) & (part > 0))
+      quirk_count += is_quirk
+      quirk_weight += is_quirk * part
+    }
+  }
+
+  traits[main_count] = u8(min(quirk_weight / 2, 255))
+  Point { leaf: u32(leaf), traits, family: u8(family), quirk_slabs: u8(quirk_count.ceil_div(4)) }
+}
+
+// How much a difference in the weight of quirks counts, beside one in a main note.
+const quirk_emphasis = 4
+
+// Halves a family again and again by whatever varies most, so that each run of 64 is alike.
+fn arrange(edit points: [Point]) {
+  if points.size <= cell_size { return }
+
+  widest = widest_trait(points)
+  points.sort_by_int(point => 256 * Int(point.quirk_slabs) + point.traits[widest])
+  middle = (points.size.ceil_div(cell_size) + 1) / 2 * cell_size
+  arrange(edit points[..middle])
+  arrange(edit points[middle..])
+}
+
+fn widest_trait(points: [Point]) -> Size {
+  var sums = [0; main_count + 1], squares = [0; main_count + 1], count = 0
+  for at in 0..points.size by max(points.size / 128, 1) {
+    count += 1
+    for k, value in points[at].traits {
+      sums[k] += value
+      squares[k] += Int(value) * value
+    }
+  }
+
+  var widest: Size = 0, most = 0
+  for k in 0..=main_count {
+    weight = if k == main_count { quirk_emphasis * quirk_emphasis } else { 1 }
+    variance = weight * (count * squares[k] - sums[k] * sums[k])
+    if variance > most { (widest, most) = (k, variance) }
+  }
+
+  widest
+}
+
+// Returns the outline's `quirks`, and what rounding did to these leaves.
+simd fn fill(
+  edit slabs: [Slab],
+  members: [Point],
+  stock: Pantry,
+  roles: Roles,
+  scale: F32,
+) -> ([i16; 2], Rounding) {
+  var rounding = Rounding {}, strongest = 0, heaviest = 0
+  for point in members { stock.prefetch(point.leaf) }
+  for at, point in members {
+    (row, column) = (at / 16 * 2, at % 16 * 4)
+    slabs[0][row][column..column + 4].copy_from(point.traits[..4])
+    slabs[0][row + 1][column..column + 4].copy_from(point.traits[4..8])
+
+    var own = Rounding {}, squares = F32(0), count: Size = 0, weight = 0
+    var notes = [u8(0); page.max_notes + 1], parts = [u8(0); page.max_notes + 1]
+    for quad in stock.leaf(point.leaf) {
+      for k in 0..4 {
+        scaled = quad.parts[k] * scale
+        part = to_byte(scaled)
+        error = (F32(part) - scaled).abs()
+        own.weight += scaled
+        own.error_sum += error
+        squares += error * error
+
+        is_quirk = Int((roles[quad.notes[k]] == main_count) & (part > 0))
+        (notes[count], parts[count]) = (quad.notes[k], u8(is_quirk * part))
+        count += is_quirk
+        weight += is_quirk * part
+        strongest = max(strongest, is_quirk * part)
+      }
+    }
+
+    for number, edit slab in slabs[1..] {
+      slab[row][column..column + 4].copy_from(notes[4 * number..4 * number + 4])
+      slab[row + 1][column..column + 4].copy_from(parts[4 * number..4 * number + 4])
+    }
+
+    own.error_length = squares.sqrt()
+    rounding.include(own)
+    heaviest = max(heaviest, weight)
+  }
+
+  ([i16(strongest), i16(heaviest - strongest)], rounding)
+}
+
+inline fn Rounding.include(edit self, other: Rounding) {
+  @weight = max(@weight, other.weight)
+  @error_sum = max(@error_sum, other.error_sum)
+  @error_length = max(@error_length, other.error_length)
+}
+
+simd fn center_and_spread(members: [Point], axis: [u8; main_count]) -> ([[u8; 4]; 2], [i16; 2]) {
+  var sums = [0; main_count], center = [u8(0); main_count]
+  for point in members {
+    for k in 0..main_count { sums[k] += point.traits[k] }
+  }
+
+  for k in 0..main_count { center[k] = u8((sums[k] + members.size / 2) / members.size) }
+
+  // These are squares of distances, times the axis's own square, so that they're whole numbers.
+  axis_square = axis.sum(part => Int(part) * part)
+  var along = 0, across = 0
+  for point in members {
+    var dot = 0, square = 0
+    for k in 0..main_count {
+      offset = Int(point.traits[k]) - center[k]
+      dot += offset * axis[k]
+      square += offset * offset
+    }
+
+    along = max(along, dot * dot)
+    across = max(across, square * axis_square - dot * dot)
+  }
+
+  halves = [
+    [center[0], center[1], center[2], center[3]],
+    [center[4], center[5], center[6], center[7]],
+  ]
+  (halves, [i16((along / axis_square).isqrt() + 1), i16((across / axis_square).isqrt() + 1)])
+}
