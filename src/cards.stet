@@ -67,6 +67,10 @@ pub fn write(
   var out = Pen.new((end - start) * usual_size)
   for number, searches in flights {
     weighed = weighing.weigh(searches, stock, order.max_kinds, order.batch)
+    for row in weighed.leaves {
+      for leaf in row { names.leaves.prefetch(leaf) }
+    }
+
     cupped = cupping.taste(searches, weighed, stock, order.batch, order.tolerance)
     first = start + number * lanes
     for lane in 0..min(lanes, end - first) {

@@ -1,5 +1,6 @@
 // Sorts the stock into cells of up to 64 similar leaves, for sieve.stet. Each part of a direction
 // is rounded to a byte. A leaf's main notes are its family's, and its other notes are its quirks.
+import masks
 import parallel
 import ./families { Families, Family, main_count }
 import ./pantry { Pantry, Quad }
@@ -16,7 +17,7 @@ pub type Slab = [[u8; 64]; 8]
 // add up to more than `quirks[0] + quirks[1]`.
 pub data Outline { center: [[u8; 4]; 2], spread: [i16; 2], quirks: [i16; 2] }
 
-pub type QuirkSlabs = u8 where it <= 14
+pub type QuirkSlabs = u8 where it <= page.max_notes / 4
 
 // The cell's leaves are at `first_leaf` in `Cells.leaves`.
 pub data Cell {
@@ -88,7 +89,7 @@ pub fn Cells.of(stock: Pantry) -> Cells {
     members = points[leaf_bounds[number]..leaf_bounds[number + 1]]
     family = members[0].family
     (quirks, rounding) = fill(edit own, members, stock, roles[family], scale)
-    (center, spread) = center_and_spread(members, styles.all[family].axis)
+    (center, spread) = center_and_spread(members, styles.all[family])
     cell = Cell {
       outline: Outline { center, spread, quirks },
       family,
@@ -132,7 +133,7 @@ fn scale_for(stock: Pantry) -> F32 {
 
 fn roles_in(family: Family) -> Roles {
   var roles = [Role(main_count); page.max_notes]
-  for role, note in family.notes { roles[note] = u8(role) }
+  for role, note in family.notes[..family.count] { roles[note] = u8(role) }
   roles
 }
 
@@ -241,32 +242,70 @@ inline fn Rounding.include(edit self, other: Rounding) {
   @error_length = max(@error_length, other.error_length)
 }
 
-simd fn center_and_spread(members: [Point], axis: [u8; main_count]) -> ([[u8; 4]; 2], [i16; 2]) {
-  var sums = [0; main_count], center = [u8(0); main_count]
-  for point in members {
-    for k in 0..main_count { sums[k] += point.traits[k] }
-  }
+// A number for each leaf of a cell.
+type Column = [F32; cell_size]
 
-  for k in 0..main_count { center[k] = u8((sums[k] + members.size / 2) / members.size) }
-
-  // These are squares of distances, times the axis's own square, so that they're whole numbers.
-  axis_square = axis.sum(part => Int(part) * part)
-  var along = 0, across = 0
-  for point in members {
-    var dot = 0, square = 0
+// Returns the outline's `center` and `spread`.
+simd fn center_and_spread(members: [Point], family: Family) -> ([[u8; 4]; 2], [i16; 2]) {
+  // Copies of the last leaf fill any spare places.
+  var parts = [[F32(0); cell_size]; main_count], center = [F32(0); main_count]
+  for at in 0..cell_size {
+    traits = members[min(at, members.size - 1)].traits
     for k in 0..main_count {
-      offset = Int(point.traits[k]) - center[k]
-      dot += offset * axis[k]
-      square += offset * offset
+      parts[k][at] = F32(traits[k])
+      center[k] += F32(traits[k]) / F32(cell_size)
     }
-
-    along = max(along, dot * dot)
-    across = max(across, square * axis_square - dot * dot)
   }
 
-  halves = [
-    [center[0], center[1], center[2], center[3]],
-    [center[4], center[5], center[6], center[7]],
-  ]
-  (halves, [i16((along / axis_square).isqrt() + 1), i16((across / axis_square).isqrt() + 1)])
+  // Edging from the mean toward whichever leaf is furthest makes the spread smaller.
+  for move in 0..12 {
+    squares = squares_from(center, parts)
+    most = largest_in(squares)
+    furthest = masks.first_set_bit(masks.bitmask_x64(at => squares[at] >= most))
+    for k in 0..main_count {
+      center[k] += (parts[k][furthest] - center[k]) / F32(move + 8)
+    }
+  }
+
+  var bytes = [[u8(0); 4]; 2], along = [F32(0); cell_size]
+  for k in 0..main_count {
+    bytes[k / 4][k % 4] = to_byte(center[k])
+    center[k] = F32(bytes[k / 4][k % 4])
+    axis = F32(family.axis[k]) * family.inverse_length
+    for at in 0..cell_size { along[at] += (parts[k][at] - center[k]) * axis }
+  }
+
+  var across = squares_from(center, parts)
+  for at in 0..cell_size {
+    along[at] *= along[at]
+    across[at] -= along[at]
+  }
+
+  (bytes, [root_above(largest_in(along)), root_above(largest_in(across))])
+}
+
+inline fn squares_from(center: [F32; main_count], parts: [Column; main_count]) -> Column {
+  var squares = [F32(0); cell_size]
+  for k in 0..main_count {
+    for at in 0..cell_size {
+      squares[at] += (parts[k][at] - center[k]) * (parts[k][at] - center[k])
+    }
+  }
+
+  squares
+}
+
+// These numbers are squares of at most 8 * 255^2, whose whole parts are all that matter.
+inline fn largest_in(column: Column) -> F32 {
+  var largest: i32 = 0
+  for at in 0..cell_size {
+    largest = max(largest, i32(column[at].to_int_clamped(0, 1 << 20)))
+  }
+
+  F32(largest)
+}
+
+// Adding 2 makes up for a dropped fraction, and for the rounding of floats.
+inline fn root_above(square: F32) -> i16 {
+  i16((square + 2.0).sqrt().ceil().to_int() else panic("a square is finite"))
 }

@@ -74,12 +74,8 @@ pub simd fn taste(
   Cupped { doses, mismatches, faults: largest_first(faults[..note_count]) }
 }
 
-inline fn mix(
-  edit blend: [Numbers; page.max_notes],
-  weighed: Weighed,
-  stock: Pantry,
-  batch: BatchUnits,
-) {
+fn mix(edit blend: [Numbers; page.max_notes], weighed: Weighed, stock: Pantry, batch: BatchUnits) {
+  hint.no_inline()
   for slot, grams in weighed.grams {
     var shares = [0.0; lanes]
     for k in 0..lanes { shares[k] = grams[k] / F64(batch) }

@@ -6,8 +6,14 @@ import ./pantry { NoteByte, Pantry, Quad }
 
 pub const main_count = 8
 
-// A family's strongest notes, and a typical leaf's parts of them out of 255.
-pub data Family { notes: [NoteByte; main_count], axis: [u8; main_count] }
+// A family's `count` main notes, and a typical leaf's parts of them out of 255. `inverse_length`
+// scales that axis to a length of 1.
+pub data Family {
+  count: u8 where it <= main_count = 0,
+  notes: [NoteByte; main_count] = [0; main_count],
+  axis: [u8; main_count] = [0; main_count],
+  inverse_length: F32 = 0.0,
+}
 
 // `centers` has a block for every 16 families, with their directions note by note.
 pub type Families { pub readonly all: List<Family>, centers: List<Block> }
@@ -20,6 +26,9 @@ const most_families = 64
 
 // A leaf starts a new family if its cosine with each one so far is below this.
 const least_likeness: F32 = 0.7
+
+// A note that's fainter than this in a family is an occasional one, and is better left as a quirk.
+const least_main_part: F32 = 0.05
 
 // Each family costs every search some time, so one is only kept if it has about this many leaves.
 const least_members = 48
@@ -90,10 +99,13 @@ fn Sums.direction(self) -> List<F32> {
 fn Sums.family(self) -> Family {
   direction = @direction()
   strongest = List<Note>.filled_by(page.max_notes, note => note).sorted_by(note => -direction[note])
-  var family = Family { notes: [0; main_count], axis: [0; main_count] }
+  var family = Family {}
   for k, note in strongest[..main_count] {
+    if direction[note] < least_main_part { break }
+    family.count = u8(k + 1)
     family.notes[k] = u8(note)
-    family.axis[k] = u8((255.0 * direction[note]).to_int_clamped(1, 255))
+    family.axis[k] = u8((255.0 * direction[note]).to_int_clamped(0, 255))
+    family.inverse_length = 1.0 / F32(family.axis.sum(part => Int(part) * part)).sqrt()
   }
 
   family

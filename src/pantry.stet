@@ -92,5 +92,5 @@ pub inline fn Pantry.leaf(self, leaf: Size) -> [Quad] { @quads[@starts[leaf]..@s
 
 pub inline fn Pantry.prefetch(self, leaf: Size) {
   @quads.prefetch(@starts[leaf])
-  @quads.prefetch(Int(@starts[leaf + 1]) - 1)
+  @quads.prefetch(Int(@starts[leaf]) + 2)
 }

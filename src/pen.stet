@@ -24,7 +24,10 @@ pub inline fn Labels.add(edit self, before: [u8], text: [u8], after: [u8]) {
   @bytes.extend([u8(0); slack])
 }
 
-pub inline fn Labels.size_of(self, label: Size) -> Size { @starts[label + 1] - @starts[label] }
+// Starts loading a label that will be needed soon, if there's one with this number.
+pub inline fn Labels.prefetch(self, label: Size) {
+  if @starts.get(label) is some(start) { @bytes.prefetch(start) }
+}
 
 // `bytes` has been written up to `at`.
 pub type Pen { bytes: List<u8> = [], at: Size = 0 }

@@ -60,12 +60,22 @@ pub fn Finder.new(take stock: Pantry) -> Finder {
 pub fn Finder.run(self, favorites: Page, job: Job, max_kinds: MaxKinds) -> List<Flight> {
   var flights = flight.board(favorites, job.start, job.end)
   var sifter = Sieve.new(@cells)
-  while flights.any(one => one.is_choosing()) {
-    best = sifter.best_steps(flights, @cells, @stock)
-    for at, edit one in flights { one.choose(best[at], @stock, max_kinds) }
-  }
+  for number, searches in flights { sifter.add(number, searches, @cells) }
 
-  for edit one in flights { one.top_up(@stock) }
+  // All the work on one flight's residuals is done together, while they're in the nearest cache.
+  loop {
+    numbers = sifter.sift(@cells)
+    if numbers.is_empty() { break }
+    for number in numbers {
+      edit searches = flights[number]
+      searches.choose(sifter.best_steps(number, searches, @cells, @stock), @stock, max_kinds)
+      if searches.is_choosing() {
+        sifter.add(number, searches, @cells)
+      } else {
+        searches.top_up(@stock)
+      }
+    }
+  }
 
   flights
 }

@@ -53,3 +53,13 @@ test "and when ties are spread over several cells" {
   favorites = awkward_teas(edit rng, 18, 5)
   expect search(stock, favorites, 3) == plain.search(stock, favorites, 3)
 }
+
+test "and when nearly all of a leaf's notes are quirks" {
+  var stock = List.filled(40, Tea {
+    name: "One note",
+    levels: List.filled_by(64, note => if note == 0 { 5 } else { 0 }),
+  })
+
+  stock.push(Tea { name: "Every note", levels: List.filled(64, 1) })
+  expect search(stock, stock[39..], 2) == plain.search(stock, stock[39..], 2)
+}

@@ -5,6 +5,7 @@
 // best leaf's rough score is within two margins of the highest. That's the residual's `bar`. A cell
 // is skipped if its outline shows that no leaf in it can reach the bar, and only the leaves that do
 // reach it are scored exactly.
+import arrays
 import masks
 import ./cells { Cell, Cells, Outline, Slab }
 import ./families { Family }
@@ -15,6 +16,7 @@ import ./page
 // Searches are numbered in a byte, and go through the cells together.
 pub const most_searches = 256
 const most_flights = most_searches / lanes
+pub type FlightNumber = Int where 0 <= it < most_flights
 
 type Scores = [i32; lanes]
 
@@ -27,73 +29,73 @@ type Words = [u32; most_searches]
 // Each residual as one family sees it: its main notes, and their length along the axis and across.
 type View { main: [Words; 2], spread: Words }
 
-// A cell that had a leaf at or above a search's bar at the time, and its highest rough score.
-data Hit { cell: u32, peak: i32, search: u8 }
+// The leaves of one cell that reached a search's bar at the time, with a bit for each, and the
+// highest of their rough scores.
+data Hit { places: u64, first_leaf: u32, peak: i32, search: u8 }
 
-// Some of a cell's leaves, with a bit for each, that may be the best for a search in a flight.
-data Finalists { places: u64, first_leaf: u32, flight: u8 }
-
-// `strongest` has each residual's two highest notes, or 0 for one that's below it.
+// `strongest` has each residual's two highest notes, or 0 for one that's below it. `waiting` has
+// the flights that have been added since the last sifting, and `hits` what it found for each.
 pub type Sieve {
   tables: [Table; most_searches] = [[0; page.max_notes]; most_searches],
-  peaks: [Scores; most_searches] = [[0; lanes]; most_searches],
+  lucky: [u8; most_searches] = [0; most_searches],
   strongest: Words = [0; most_searches],
   bars: [i32; most_searches] = [0; most_searches],
   two_margins: [i32; most_searches] = [0; most_searches],
   views: List<View>,
-  hits: List<Hit> = [],
-  finalists: List<Finalists> = [],
+  waiting: List<FlightNumber> = [],
+  hits: List<List<Hit>>,
+  finalists: List<u32> = [],
 }
 
 pub fn Sieve.new(stock: Cells) -> Sieve {
   blank = [u32(0); most_searches]
-  Sieve { views: List.filled(stock.families.size, View { main: [blank, blank], spread: blank }) }
+  Sieve {
+    views: List.filled(stock.families.size, View { main: [blank, blank], spread: blank }),
+    hits: List.filled(most_flights, List<Hit>()),
+  }
 }
 
-// Returns the best step for each search that's still choosing, unless that's below its floor.
-pub fn Sieve.best_steps(edit self, flights: [Flight], stock: Cells, pantry: Pantry) -> List<Steps> {
-  require flights.size <= most_flights
-
-  for number, searches in flights { @round(number, searches, stock) }
-  @seed(flights.size, stock)
-  @sweep(flights.size, stock)
-  @list_finalists(stock)
-  best_of(@finalists, flights, stock, pantry)
+// Finds the hits of the flights that are waiting, and returns those flights' numbers.
+pub fn Sieve.sift(edit self, stock: Cells) -> List<FlightNumber> {
+  if @waiting.is_empty() { return [] }
+  @seed(stock)
+  @sweep(stock)
+  @waiting.take()
 }
 
 // No rough score reaches this.
 const out_of_reach: i32 = 1 << 30
 
-// Rounds a flight's residuals so that the largest note of each is 127 or -127.
-simd fn Sieve.round(edit self, number: Size, searches: Flight, stock: Cells) {
-  require number < most_flights
-
+// Enters a flight for the next sifting. Each residual is scaled so that its largest note is 127 or
+// -127, and rounded.
+pub simd fn Sieve.add(edit self, number: FlightNumber, searches: Flight, stock: Cells) {
+  @waiting.push(number)
   first = number * lanes
   residual = searches.residual[..searches.note_count.round_up(4)]
-  var largest = [F32(1e-20); lanes], scale = [F32(0); lanes]
-  for row in residual {
-    for k in 0..lanes {
-      largest[k] = if row[k].abs() > largest[k] { row[k].abs() } else { largest[k] }
-    }
-  }
-
-  for k in 0..lanes { scale[k] = 127.0 / largest[k] }
-
-  var bytes = [[u32(0); lanes]; page.max_notes], words = [[u32(0); lanes]; 16]
-  var highest = [i32(0); lanes], second = [i32(0); lanes], squares = [F32(0); lanes]
-  for note, row in residual {
-    for k in 0..lanes {
-      rounded = (row[k] * scale[k]).round_half_even()
-      level = i32(rounded.to_int_clamped(-127, 127))
-      squares[k] = rounded.mul_add(rounded, squares[k])
-      second[k] = max(second[k], min(highest[k], level))
-      highest[k] = max(highest[k], level)
-      bytes[note][k] = u32.wrap(level) & 255
-    }
-  }
-
+  var largest = [[F32(1e-20); lanes]; 4], scale = [F32(0); lanes]
   for at in 0..residual.size / 4 {
-    words[at] = joined(bytes[4 * at], bytes[4 * at + 1], bytes[4 * at + 2], bytes[4 * at + 3])
+    for j in 0..4 {
+      largest[j] = larger(largest[j], sizes_of(residual[4 * at + j]))
+    }
+  }
+
+  overall = larger(larger(largest[0], largest[1]), larger(largest[2], largest[3]))
+  for k in 0..lanes { scale[k] = 127.0 / overall[k] }
+
+  // Each word has four notes of one residual.
+  var words = [[u32(0); lanes]; 16], squares = [F32(0); lanes]
+  var highest = [i8(0); 64], second = [i8(0); 64]
+  for at in 0..residual.size / 4 {
+    four = residual[4 * at..4 * at + 4]
+    word = to_bytes(four[0], four[1], four[2], four[3], scale)
+    words[at] = word
+    levels = signed_bytes(word)
+    own_squares = squares_of(levels)
+    for k in 0..lanes { squares[k] += F32(own_squares[k]) }
+    for k in 0..64 {
+      second[k] = max(second[k], min(highest[k], levels[k]))
+      highest[k] = max(highest[k], levels[k])
+    }
   }
 
   for lane, row in flight.transposed(words) { @tables[first + lane] = signed_bytes(row) }
@@ -101,7 +103,7 @@ simd fn Sieve.round(edit self, number: Size, searches: Flight, stock: Cells) {
   // A rough score is off by each part's error times its note, and each part times its note's error
   // of 0.5. The factor covers all the rounding of floats, here and in an exact score.
   rounding = stock.rounding
-  var bars = [i32(0); lanes], two_margins = [i32(0); lanes], strongest = [u32(0); lanes]
+  var bars = [i32(0); lanes], two_margins = [i32(0); lanes]
   for k in 0..lanes {
     by_length = rounding.error_length * squares[k].sqrt()
     by_sum = rounding.error_sum * 127.0
@@ -110,36 +112,91 @@ simd fn Sieve.round(edit self, number: Size, searches: Flight, stock: Cells) {
     floor = searches.choosing_floors[k] * scale[k] * stock.scale
     bars[k] = i32((floor - margin).to_int_clamped(-out_of_reach, out_of_reach))
     two_margins[k] = i32((2.0 * margin).to_int_clamped(0, out_of_reach))
-    strongest[k] = u32.wrap(highest[k]) | (u32.wrap(second[k]) <<% 16)
   }
 
   @bars[first..first + lanes].copy_from(bars)
   @two_margins[first..first + lanes].copy_from(two_margins)
-  @strongest[first..first + lanes].copy_from(strongest)
+  @strongest[first..first + lanes].copy_from(top_two(highest, second))
 
   for at, edit view in @views {
-    notes = stock.families[at].notes
-    low = joined(bytes[notes[0]], bytes[notes[1]], bytes[notes[2]], bytes[notes[3]])
-    high = joined(bytes[notes[4]], bytes[notes[5]], bytes[notes[6]], bytes[notes[7]])
+    family = stock.families[at]
+    low = gathered(words, family, 0)
+    high = gathered(words, family, 4)
     view.main[0][first..first + lanes].copy_from(low)
     view.main[1][first..first + lanes].copy_from(high)
     view.spread[first..first + lanes].copy_from(
-      spread(signed_bytes(low), signed_bytes(high), stock.families[at])
+      spread(signed_bytes(low), signed_bytes(high), family)
     )
   }
+}
+
+inline fn sizes_of(row: Row) -> Row { arrays.map(row, part => part.abs()) }
+
+inline fn larger(a: Row, b: Row) -> Row {
+  var row = a
+  for k in 0..lanes {
+    row[k] = if b[k] > a[k] { b[k] } else { a[k] }
+  }
+
+  row
+}
+
+// Rounds four notes. Adding 128 makes them positive, and flipping the top bit takes it off again.
+inline fn to_bytes(a: Row, b: Row, c: Row, d: Row, scale: Row) -> [u32; lanes] {
+  var words = [u32(0); lanes]
+  for k in 0..lanes {
+    low = raised(a[k], scale[k]) | (raised(b[k], scale[k]) << 8)
+    high = (raised(c[k], scale[k]) << 16) | (raised(d[k], scale[k]) << 24)
+    words[k] = (low | high) ^ 0x8080_8080
+  }
+
+  words
+}
+
+inline fn raised(note: F32, scale: F32) -> u32 {
+  u32(note.mul_add(scale, 128.5).to_int_clamped(0, 255))
+}
+
+// Each lane has four bytes that are highest among some notes, and four that come second to them.
+// Returns the two highest of all, as a pair of i16s.
+inline fn top_two(highest: [i8; 64], second: [i8; 64]) -> [u32; lanes] {
+  var pairs = [u32(0); lanes], top = [i32(0); lanes], next = [i32(0); lanes]
+  for j in 0..4 {
+    for k in 0..lanes {
+      next[k] = max(max(next[k], i32(second[4 * k + j])), min(top[k], i32(highest[4 * k + j])))
+      top[k] = max(top[k], i32(highest[4 * k + j]))
+    }
+  }
+
+  for k in 0..lanes { pairs[k] = u32.wrap(top[k]) | (u32.wrap(next[k]) <<% 16) }
+  pairs
+}
+
+// Returns a word with four of the family's main notes, for each residual.
+inline fn gathered(words: [[u32; lanes]; 16], family: Family, first: Int) -> [u32; lanes] {
+  require 0 <= first <= 4
+
+  var word = [u32(0); lanes]
+  for j in 0..4 {
+    if first + j >= family.count { break }
+    note = family.notes[first + j]
+    (row, shift) = (words[note / 4], 8 * Int(note % 4))
+    for k in 0..lanes { word[k] |= ((row[k] >> shift) & 255) << (8 * j) }
+  }
+
+  word
 }
 
 // Returns the lengths of the main notes along the axis and across it, rounded up.
 inline fn spread(low: [i8; 64], high: [i8; 64], family: Family) -> [u32; lanes] {
   axis = family.axis
-  inverse = 1.0 / F32(axis.sum(part => Int(part) * part)).sqrt()
   along_low = dots(repeated([axis[0], axis[1], axis[2], axis[3]]), low)
   along_high = dots(repeated([axis[4], axis[5], axis[6], axis[7]]), high)
   (low_square, high_square) = (squares_of(low), squares_of(high))
 
   var lengths = [u32(0); lanes]
   for k in 0..lanes {
-    along = F32(along_low[k] + along_high[k]).abs() * inverse
+    along = F32(along_low[k] + along_high[k]).abs() * family.inverse_length
     across = (F32(low_square[k] + high_square[k] + 1) - along * along).sqrt()
     lengths[k] = u32((along + 1.01).to_int_clamped(0, 1000))
       | (u32((across + 1.0).to_int_clamped(0, 1000)) << 16)
@@ -149,193 +206,182 @@ inline fn spread(low: [i8; 64], high: [i8; 64], family: Family) -> [u32; lanes] 
 }
 
 // Only this many cells are looked at for a first guess.
-const seed_cells = 128
+const seed_cells = 32
 
 // Raises each bar by the cell that looks most promising, so that the sweep can skip more.
-simd fn Sieve.seed(edit self, flight_count: Size, stock: Cells) {
-  require flight_count <= most_flights
-
+simd fn Sieve.seed(edit self, stock: Cells) {
   likely = stock.all.first_items(seed_cells)
   if likely.is_empty() { return }
 
   var choices = [u32(0); most_searches]
-  for number in 0..flight_count {
-    var highest = [i32.min_value(); lanes], choice = [u32(0); lanes]
-    for at, cell in likely {
+  for number in @waiting {
+    // A key is a ceiling, with the cell's position in its low bits.
+    var keys = [i32.min_value(); lanes], label: i32 = 0
+    for cell in likely {
       reach = ceilings(cell.outline, @views[cell.family], @strongest, number)
-      label = u32(at)
-      for k in 0..lanes {
-        choice[k] = if reach[k] > highest[k] { label } else { choice[k] }
-        highest[k] = max(highest[k], reach[k])
-      }
+      for k in 0..lanes { keys[k] = max(keys[k], (reach[k] & -seed_cells) | label) }
+      label += 1
     }
 
-    choices[number * lanes..(number + 1) * lanes].copy_from(choice)
+    for k in 0..lanes {
+      choices[number * lanes + k] = u32(keys[k] & (seed_cells - 1))
+    }
   }
 
-  for search in 0..flight_count * lanes {
-    if @bars[search] == out_of_reach { continue }
-    peak = highest_of(lane_peaks(@rough_scores(stock, likely[choices[search]], u8(search))))
-    @bars[search] = max(@bars[search], peak - @two_margins[search])
+  for number in @waiting {
+    for search in number * lanes..(number + 1) * lanes {
+      if @bars[search] == out_of_reach { continue }
+      peak = highest_of(lane_peaks(@rough_scores(stock, likely[choices[search]], u8(search))))
+      @bars[search] = max(@bars[search], peak - @two_margins[search])
+    }
   }
 }
 
 // Takes each cell in turn, with the searches that can't rule it out, and lists the hits.
-simd fn Sieve.sweep(edit self, flight_count: Size, stock: Cells) {
-  require flight_count <= most_flights
+simd fn Sieve.sweep(edit self, stock: Cells) {
+  first = stock.all.first() else return
 
-  @hits.clear()
-  var hopeful = [u8(0); most_searches + 8], lucky = [u8(0); most_searches]
+  // The next cell's searches are found early, so that the processor never has to wait for them.
+  var upcoming = @hopeful(first)
   for at, cell in stock.all {
-    view = @views[cell.family]
-    var hopeful_count: Size = 0
-    for number in 0..flight_count {
-      reach = ceilings(cell.outline, view, @strongest, number)
-      mask = masks.bitmask_x16(k => reach[k] >= @bars[number * lanes + k])
-      for half in 0..2 {
-        eight = (mask >> (8 * half)) & 255
-        hopeful.store_le64(
-          hopeful_count,
-          set_bits[eight] | (every_byte * u64(lanes * number + 8 * half)),
-        )
-        hopeful_count += eight.count_ones()
+    hopeful = upcoming
+    if stock.all.get(at + 1) is some(next) {
+      upcoming = @hopeful(next)
+      for slab in stock.slabs[next.first_slab..].first_items(2) {
+        for row in 0..8 { slab.prefetch(row) }
       }
     }
 
+    view = @views[cell.family]
     main = stock.slabs[cell.first_slab]
     quirks = stock.slabs[cell.first_slab + 1..cell.first_slab + 1 + cell.quirk_slabs]
-    searches = hopeful[..hopeful_count]
-    lucky_count = if quirks.size == 1 {
-      scan(main, [quirks[0]], searches, view, @tables, @bars, edit lucky, edit @peaks)
-    } else {
-      scan(main, quirks, searches, view, @tables, @bars, edit lucky, edit @peaks)
-    }
 
-    for k, search in lucky[..lucky_count] {
-      peak = highest_of(@peaks[k])
-      @bars[search] = max(@bars[search], peak - @two_margins[search])
-      @hits.push(Hit { cell: u32(at), peak, search })
+    // Most cells have one slab of quirks, and then the whole cell stays in registers.
+    if quirks.size == 1 {
+      @scan(cell, main, [quirks[0]], hopeful, view)
+    } else {
+      @scan(cell, main, quirks, hopeful, view)
     }
   }
 }
 
-// The positions of each byte's set bits, a byte for each.
-const set_bits: List<u64> = List.filled_by(256, byte => {
-  var positions: u64 = 0
-  for bit in reverse 0..8 {
-    if ((byte >> bit) & 1) != 0 { positions = (positions << 8) | u64(bit) }
+// Returns a bit for each search that can't rule the cell out.
+inline fn Sieve.hopeful(self, cell: Cell) -> [u8; most_searches / 8] {
+  view = @views[cell.family]
+  var bits = [u8(0); most_searches / 8]
+  for number in @waiting {
+    reach = ceilings(cell.outline, view, @strongest, number)
+    bits.store_le16(2 * number, masks.bitmask_x16(k => reach[k] >= @bars[number * lanes + k]))
   }
 
-  positions
-})
+  bits
+}
 
-const every_byte: u64 = 0x0101_0101_0101_0101
-
-// Lists the searches for which a leaf reaches the bar, with their peaks, and returns how many.
-inline fn scan(
+// Scores a cell for the searches whose bits are set. Few have a leaf that reaches the bar, and
+// those are done again afterward, which costs less than a branch that can't be predicted.
+inline fn Sieve.scan(
+  edit self,
+  cell: Cell,
   main: Slab,
   quirks: [Slab],
-  searches: [u8],
+  hopeful: [u8; most_searches / 8],
   view: View,
-  tables: [Table; most_searches],
-  bars: [i32; most_searches],
-  edit lucky: [u8; most_searches],
-  edit peaks: [Scores; most_searches],
-) -> Size {
-  require searches.size <= most_searches, quirks.size <= 14
-
+) {
   var count: Size = 0
-  for at, search in searches {
-    invariant count <= at
-
-    peak = lane_peaks(
-      rough_scores(main, quirks, view.main[0][search], view.main[1][search], tables[search])
-    )
-    bar = bars[search]
-    (lucky[count], peaks[count]) = (search, peak)
-    count += Int(masks.bitmask_x16(k => peak[k] >= bar) != 0)
+  for word in 0..most_searches / 64 {
+    var searches = hopeful.load_le64(8 * word)
+    while searches != 0 {
+      search = 64 * word + masks.first_set_bit(searches)
+      searches = masks.clear_first_set_bit(searches)
+      peaks = lane_peaks(
+        rough_scores(main, quirks, view.main[0][search], view.main[1][search], @tables[search])
+      )
+      bar = [@bars[search]; lanes]
+      @lucky[count] = u8(search)
+      count += Int(masks.bitmask_x16(k => peaks[k] >= bar[k]) != 0)
+    }
   }
 
-  count
-}
+  for search in @lucky[..count] {
+    scores = rough_scores(main, quirks, view.main[0][search], view.main[1][search], @tables[search])
+    peak = highest_of(lane_peaks(scores))
+    bar = max(@bars[search], peak - @two_margins[search])
+    @bars[search] = bar
 
-// Lists the leaves that reach their searches' final bars. The hits are in order of cell and then of
-// search, so those of one flight in one cell are together, and share an entry.
-simd fn Sieve.list_finalists(edit self, stock: Cells) {
-  var kept: Size = 0
-  for at in 0..@hits.size {
-    hit = @hits[at]
-    @hits[kept] = hit
-    kept += Int(hit.peak >= @bars[hit.search])
-  }
-
-  @finalists.clear()
-  @finalists.grow_to(kept + 1, Finalists { places: 0, first_leaf: 0, flight: most_flights })
-  var count: Size = 0, last = @finalists[0]
-  for hit in @hits[..kept] {
-    cell = stock.all[hit.cell]
-    scores = @rough_scores(stock, cell, hit.search)
-    bar = @bars[hit.search]
     var places: u64 = 0
     for block in 0..4 {
       places |= u64(masks.bitmask_x16(k => scores[block][k] >= bar)) << (16 * block)
     }
 
-    is_new = (last.first_leaf != cell.first_leaf) | (last.flight != hit.search / lanes)
-    last = Finalists {
-      places: (places & (u64.max_value() >> (64 - cell.count)))
-        | if is_new { 0 } else { last.places },
-      first_leaf: cell.first_leaf,
-      flight: hit.search / lanes,
-    }
-
-    count += Int(is_new)
-    @finalists[count - 1] = last
+    places &= u64.max_value() >> (64 - cell.count)
+    @hits[search / lanes].push(Hit { places, first_leaf: cell.first_leaf, peak, search })
   }
-
-  @finalists.truncate(count)
 }
 
-// Scores the finalists exactly, and gives a tie to the earlier leaf. Scoring a leaf for its whole
-// flight costs no more than for one lane, so this stays quick even if most of the stock is tied.
-simd fn best_of(
-  finalists: [Finalists],
-  flights: [Flight],
+// Lists the leaves of a flight's hits that reach their searches' final bars. The hits in one cell
+// are together, so that a leaf is listed once.
+inline fn Sieve.list_finalists(edit self, number: FlightNumber, stock: Cells) -> Size {
+  var count: Size = 0, last_cell = u32.max_value(), listed: u64 = 0
+  for hit in @hits[number] {
+    listed = if hit.first_leaf == last_cell { listed } else { 0 }
+    var places = hit.places
+      & ~listed
+      & if hit.peak >= @bars[hit.search] { u64.max_value() } else { 0 }
+    (listed, last_cell) = (listed | places, hit.first_leaf)
+
+    // There are seldom more than three, and storing those regardless saves a branch.
+    if count + cells.cell_size > @finalists.size { @finalists.grow_by(4 * cells.cell_size, 0) }
+    edit room = @finalists[count..count + cells.cell_size]
+    found = places.count_ones()
+    count += found
+    for at in 0..3 {
+      room[at] = hit.first_leaf + u32(masks.first_set_bit(places))
+      places = masks.clear_first_set_bit(places)
+    }
+
+    for at in 3..found {
+      room[at] = hit.first_leaf + u32(masks.first_set_bit(places))
+      places = masks.clear_first_set_bit(places)
+    }
+  }
+
+  @hits[number].clear()
+  for edit finalist in @finalists[..count] { finalist = stock.leaves[finalist] }
+  count
+}
+
+// Returns the best step for each search of a flight that was just sifted, unless that's below its
+// floor. Scoring a finalist for the whole flight costs no more than for one lane, so this stays
+// quick even if most of the stock is tied.
+pub simd fn Sieve.best_steps(
+  edit self,
+  number: FlightNumber,
+  searches: Flight,
   stock: Cells,
   pantry: Pantry,
-) -> List<Steps> {
-  var best = List.filled(flights.size, Steps {})
-  for at, entry in finalists {
-    if finalists.get(at + 6) is some(later) and later.places != 0 {
-      pantry.prefetch(stock.leaves[later.first_leaf + masks.first_set_bit(later.places)])
-    }
+) -> Steps {
+  count = @list_finalists(number, stock)
+  finalists = @finalists[..count]
+  for leaf in finalists.first_items(256) { pantry.prefetch(leaf) }
 
-    residual = flights[entry.flight].residual
-    var places = entry.places, top = best[entry.flight]
-    while places != 0 {
-      leaf = stock.leaves[entry.first_leaf + masks.first_set_bit(places)]
-      places = masks.clear_first_set_bit(places)
-      var scores = [F32(0); lanes]
-      for quad in pantry.leaf(leaf) {
-        for j in 0..4 {
-          (part, row) = (quad.parts[j], residual[quad.notes[j]])
-          for k in 0..lanes { scores[k] = part.mul_add(row[k], scores[k]) }
-        }
+  var best = Steps {}
+  for leaf in finalists {
+    var scores = [F32(0); lanes]
+    for quad in pantry.leaf(leaf) {
+      for j in 0..4 {
+        (part, row) = (quad.parts[j], searches.residual[quad.notes[j]])
+        for k in 0..lanes { scores[k] = part.mul_add(row[k], scores[k]) }
       }
-
-      top.keep_better([leaf; lanes], scores)
     }
 
-    best[entry.flight] = top
+    best.keep_better([leaf; lanes], scores)
   }
 
   best
 }
 
 // Returns a rough score that none of a cell's leaves is above, for each search of a flight.
-inline fn ceilings(outline: Outline, view: View, strongest: Words, number: Size) -> Scores {
-  require number < most_flights
-
+inline fn ceilings(outline: Outline, view: View, strongest: Words, number: FlightNumber) -> Scores {
   low = dots(repeated(outline.center[0]), signed_bytes(row_of(view.main[0], number)))
   high = dots(repeated(outline.center[1]), signed_bytes(row_of(view.main[1], number)))
   off_center = pair_dots(row_of(view.spread, number), outline.spread)
@@ -395,9 +441,7 @@ inline fn highest_of(scores: Scores) -> i32 {
   highest
 }
 
-inline fn row_of(words: Words, number: Size) -> [u32; lanes] {
-  require number < most_flights
-
+inline fn row_of(words: Words, number: FlightNumber) -> [u32; lanes] {
   var row = [u32(0); lanes]
   for k in 0..lanes { row[k] = words[number * lanes + k] }
   row
@@ -448,18 +492,4 @@ inline fn signed_bytes(words: [u32; lanes]) -> [i8; 64] {
   var row = [i8(0); 64]
   for k in 0..64 { row[k] = i8.wrap(words[k / 4] >> (8 * (k % 4))) }
   row
-}
-
-inline fn joined(
-  a: [u32; lanes],
-  b: [u32; lanes],
-  c: [u32; lanes],
-  d: [u32; lanes],
-) -> [u32; lanes] {
-  var words = [u32(0); lanes]
-  for k in 0..lanes {
-    words[k] = a[k] | (b[k] <<% 8) | (c[k] <<% 16) | (d[k] <<% 24)
-  }
-
-  words
 }

@@ -42,7 +42,9 @@ test "rough scores are within the margin, and under their cell's ceiling" (
   var flights = flight.board(Page.of(awkward_teas(edit rng, 3, note_count), note_count), 0, 3)
   var sifter = Sieve.new(stock)
   for _ in 0..2 {
-    best = sifter.best_steps(flights, stock, pantry)[0]
+    sifter.add(0, flights[0], stock)
+    expect sifter.sift(stock) == [0]
+    best = sifter.best_steps(0, flights[0], stock, pantry)
     for lane in 0..3 {
       residual = flights[0].residual[..note_count].map(row => row[lane])
       largest = residual.map(part => part.abs()).max() else 0.0
