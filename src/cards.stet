@@ -20,20 +20,22 @@ pub data Order { max_kinds: MaxKinds, batch: BatchUnits, tolerance: Level }
 pub type Names { leaves: Labels, notes: Labels, note_widths: List<Size>, widest_note: Size }
 
 // The table itself is asked how it shows a name, since it changes or drops some characters.
-pub fn Names.new(notes: [Text], stock: [Page]) -> Names {
-  var leaves = Labels.new(stock.sum(one => one.count()))
-  for one in stock {
-    is_plain = is_printable_ascii(one.names)
-    for at in 0..one.count() {
-      name = one.name(at)
-      if is_plain or is_printable_ascii(name) {
-        leaves.add("  ", name, "\n")
-      } else {
-        leaves.add("", unicode.format_table([["g", name.utf8_lossy()]], []).bytes[1..], "")
-      }
+pub fn leaf_labels(teas: Page) -> Labels {
+  var labels = Labels.new(teas.count())
+  is_plain = is_printable_ascii(teas.names)
+  for at in 0..teas.count() {
+    name = teas.name(at)
+    if is_plain or is_printable_ascii(name) {
+      labels.add("  ", name, "\n")
+    } else {
+      labels.add("", unicode.format_table([["g", name.utf8_lossy()]], []).bytes[1..], "")
     }
   }
 
+  labels
+}
+
+pub fn Names.new(notes: [Text], take leaves: Labels) -> Names {
   note_widths = notes.map(note => {
     Size(unicode.format_table([["", "|"], [note, "|"]], []).find_or_end('|') - 2)
   })

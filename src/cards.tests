@@ -19,7 +19,7 @@ const odd_names: List<Text> = [
 fn expect_same_text(stock: Sheet, favorites: [Tea], order: Order) {
   note_count = NoteCount.of(stock.notes.size) else panic("few enough notes")
   (pantry, flights) = searched(stock.teas, favorites, order.max_kinds)
-  names = Names.new(stock.notes, [Page.of(stock.teas, note_count)])
+  names = Names.new(stock.notes, leaf_labels(Page.of(stock.teas, note_count)))
   text = write(Page.of(favorites, note_count), 0, favorites.size, flights, pantry, names, order)
 
   plain_order = report.Order {

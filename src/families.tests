@@ -7,14 +7,14 @@ test "leaves with the same main notes are a family, and a stray joins the neares
   })
 
   teas.push(tea("Stray", [0, 0, 1, 0, 9]))
-  stock = Pantry.new([Page.of(teas, 5)], 5)
+  stock = Pantry.of(Page.of(teas, 5))
   found = Families.of(stock)
   expect found.all.map(family => (Int(family.notes[0]), Int(family.notes[1]))) == [(0, 1), (2, 3)]
   expect [0, 1, 98, 99, 100].map(leaf => Int(found.family_of(stock.leaf(leaf)))) == [0, 1, 0, 1, 1]
 }
 
 test "any leaf has a family" {
-  stock = Pantry.new([Page.of([tea("Water", [0])], 1)], 1)
+  stock = Pantry.of(Page.of([tea("Water", [0])], 1))
   found = Families.of(stock)
   expect found.family_of(stock.leaf(0)) < found.all.size
 }

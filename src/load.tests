@@ -1,11 +1,17 @@
 import ./flavor { Tea }
+import ./samples { teas_on }
+import ./stores { Favorites }
 
 type Step = Int where 1 <= it <= 80
 
 fn teas_of(whole: Str, step: Step, known_notes: [Text]? = none) -> List<Tea>? {
-  loaded =
-    try in_pieces(whole.size, step, known_notes, (at, size) => copy whole.bytes[at..at + size])
-  loaded.pages.flat_map(one => one.teas())
+  loaded = try in_pieces<Favorites>(
+    whole.size,
+    step,
+    known_notes,
+    (at, size) => copy whole.bytes[at..at + size],
+  )
+  loaded.teas.pages.flat_map(one => teas_on(one))
 }
 
 test "every row is read once, wherever the pieces end" (step: Step) {

@@ -4,15 +4,15 @@ import cores
 import io
 import system
 import ./cards
-import ./flavor { Level, Tea }
-import ./load { Loaded }
+import ./flavor { Level }
+import ./load { Loaded, Store }
 import ./page { Page }
-import ./pantry { Pantry }
 import ./pursuit { MaxKinds }
 import ./recipe { Batch }
 import ./report { Order }
 import ./search { Finder }
 import ./sheet { Sheet }
+import ./stores { Favorites, Stock }
 import ./trial
 import ./weighing { BatchUnits }
 
@@ -45,38 +45,45 @@ type Failure = invalid(Text) | unreadable(Text) | output_lost(Text) | searches_d
 
 const recipes_per_job = 256
 
-// A sheet is kept in pages, unless it has too many notes for them.
-type Contents = packed(Loaded) | wide(Sheet)
+// A sheet is packed, unless it has too many notes for that.
+type Contents<S> = packed(Loaded<S>) | wide(Sheet)
 
 fn find(stock_file: cli.File, favorites_file: cli.File, order: Order) {
-  stock = read_sheet(stock_file, none)
-  favorites = read_sheet(favorites_file, stock.notes())
-  if favorites.is_empty() {
-    fail Failure.invalid("{favorites_file.text()}: it lists no teas")
-  }
+  batch = BatchUnits.of(order.batch.units) else return find_in_general(
+    parse(stock_file, read_text(stock_file), none),
+    favorites_file,
+    order,
+  )
 
-  match take (stock, favorites, BatchUnits.of(order.batch.units)) {
-    (:packed(leaves), :packed(lost), some(batch)) => {
+  match take read_sheet<Stock>(stock_file, none) {
+    :packed(stock) => {
       packed_order = cards.Order { max_kinds: order.max_kinds, batch, tolerance: order.tolerance }
-      find_packed(leaves, lost.pages, packed_order)
+      find_packed(stock, favorites_file, packed_order)
     }
-    (leaves, lost, _) => find_in_general(leaves.unpacked(), lost.unpacked().teas, order)
+    :wide(stock) => find_in_general(stock, favorites_file, order)
   }
 }
 
-fn find_packed(take stock: Loaded, favorites: [Page], order: cards.Order) {
-  names = cards.Names.new(stock.notes, stock.pages)
-  finder = Finder.new(Pantry.new(stock.pages, favorites[0].note_count))
-  jobs = search.jobs(favorites)
+fn find_packed(take stock: Loaded<Stock>, favorites_file: cli.File, order: cards.Order) {
+  :packed(favorites) = read_sheet<Favorites>(favorites_file, stock.notes)
+    else panic("favorites have the stock's notes")
+  pages = favorites.teas.pages[..]
+  if pages.is_empty() { fail no_teas(favorites_file) }
+
+  names = cards.Names.new(stock.notes, take stock.teas.labels)
+  finder = Finder.new(take stock.teas.pantry)
+  jobs = search.jobs(pages)
   print_in_order(jobs.size, number => {
     job = jobs[number]
-    lost = favorites[job.page]
-    flights = finder.run(lost, job, order.max_kinds)
-    cards.write(lost, job.start, job.end, flights, finder.stock, names, order)
+    flights = finder.run(pages[job.page], job, order.max_kinds)
+    cards.write(pages[job.page], job.start, job.end, flights, finder.stock, names, order)
   })
 }
 
-fn find_in_general(stock: Sheet, favorites: [Tea], order: Order) {
+fn find_in_general(stock: Sheet, favorites_file: cli.File, order: Order) {
+  favorites = parse(favorites_file, read_text(favorites_file), stock.notes).teas
+  if favorites.is_empty() { fail no_teas(favorites_file) }
+
   searches = search.search(stock.teas, favorites, order.max_kinds)
   print_in_order(favorites.size.ceil_div(recipes_per_job), job => {
     var text = ""
@@ -112,41 +119,28 @@ fn run_trial(seed: Int, order: Order) {
 }
 
 // `known_notes` are the stock's, if this is a sheet of favorites.
-fn read_sheet(file: cli.File, known_notes: [Text]?) -> Contents {
-  if load.file(file.path(), known_notes) is some(loaded) { return :packed(loaded) }
+fn read_sheet<S: Store + Copy + Owned>(file: cli.File, known_notes: [Text]?) -> Contents<S> {
+  if take load.file<S>(file.path(), known_notes) is some(loaded) { return :packed(loaded) }
 
-  text = io.read_text(file.path()) catch e { fail Failure.unreadable("{e.unquoted()}") }
-  if load.text(text, known_notes) is some(loaded) { return :packed(loaded) }
+  text = read_text(file)
+  if take load.text<S>(text, known_notes) is some(loaded) { return :packed(loaded) }
 
-  whole = sheet.read_sheet(text, known_notes) catch sheet.Invalid(e) { fail invalid(file, e) }
+  whole = parse(file, text, known_notes)
   note_count = page.NoteCount.of(whole.notes.size) else return :wide(whole)
-  :packed(Loaded { notes: whole.notes, pages: [Page.of(whole.teas, note_count)] })
+  :packed(Loaded { notes: whole.notes, teas: S.of(Page.of(whole.teas, note_count)) })
 }
 
-fn Contents.notes(self) -> [Text] {
-  match self {
-    :packed(loaded) => loaded.notes
-    :wide(whole) => whole.notes
+fn read_text(file: cli.File) -> Text {
+  io.read_text(file.path()) catch e { fail Failure.unreadable("{e.unquoted()}") }
+}
+
+fn parse(file: cli.File, text: Str, known_notes: [Text]?) -> Sheet {
+  sheet.read_sheet(text, known_notes) catch sheet.Invalid(mistake) {
+    fail Failure.invalid("{file.text()}:{mistake.line}: {mistake.message}")
   }
 }
 
-fn Contents.is_empty(self) -> Bool {
-  match self {
-    :packed(loaded) => loaded.pages.all(one => one.count() == 0)
-    :wide(whole) => whole.teas.is_empty()
-  }
-}
-
-fn Contents.unpacked(take self) -> Sheet {
-  match take self {
-    :packed(loaded) => Sheet { notes: loaded.notes, teas: loaded.pages.flat_map(one => one.teas()) }
-    :wide(whole) => whole
-  }
-}
-
-fn invalid(file: cli.File, mistake: sheet.Invalid) -> Failure {
-  :invalid("{file.text()}:{mistake.line}: {mistake.message}")
-}
+fn no_teas(file: cli.File) -> Failure { :invalid("{file.text()}: it lists no teas") }
 
 fn print(text: [u8]) {
   io.with_stdout(add => add(text)) catch e {

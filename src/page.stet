@@ -1,5 +1,5 @@
 // Teas packed tightly, as the fast path of `find` keeps them. A sheet is a list of pages.
-import ./flavor { Level, Points, Tea }
+import ./flavor { Tea }
 
 // A sheet with more notes than this takes the general path. It's the size of the largest table
 // that one vector instruction can look things up in.
@@ -55,6 +55,8 @@ pub inline fn Page.add(edit self, name: [u8], levels: Levels) {
   @name_ends.push(@names.size)
 }
 
+pub fn Page.shrink_to_fit(edit self) { @names.shrink_to_fit() }
+
 pub fn Page.count(self) -> Size { @name_ends.size }
 
 pub inline fn Page.name(self, at: Size) -> [u8] { @names_of(at, at + 1) }
@@ -77,16 +79,4 @@ pub inline fn Page.levels(self, at: Size) -> Levels {
   first = @first_rows[at]
   last = if @note_count > 48 { @last_rows[at] } else { [u32(0); 16] }
   [unpack(first, 0), unpack(first, 1), unpack(first, 2), last]
-}
-
-pub fn Page.teas(self) -> List<Tea> {
-  List.filled_by(@count(), at => {
-    levels = @levels(at)
-    Tea {
-      name: @name(at).utf8_lossy(),
-      levels: List.filled_by(@note_count, note => {
-        Level.of(Points.units(levels[note / 16][note % 16])) else panic("it was on the scale")
-      }),
-    }
-  })
 }

@@ -1,9 +1,8 @@
 // The stock as the fast path uses it. Most teas have few of the notes, so only those are listed.
 // Leaving out a note whose level is 0 changes no sum, even in its last bit.
 import masks
-import parallel
 import ./flavor
-import ./page { Levels, NoteCount, Page }
+import ./page { Levels, Page }
 
 pub type NoteByte = u8 where it < page.max_notes
 
@@ -16,36 +15,27 @@ const no_notes = Quad { parts: [0.0; 4], levels: [0; 4], notes: [0; 4] }
 
 // A leaf's quads go from its start to the next leaf's.
 pub type Pantry {
-  pub readonly note_count: NoteCount,
   pub readonly quads: List<Quad>,
   starts: List<u32>,
   pub readonly lengths: List<F64>,
 }
 
-pub fn Pantry.new(pages: [Page], note_count: NoteCount) -> Pantry {
-  var starts: List<u32> = [0], bounds: List<Int> = [0], total = 0
-  starts.reserve_exact(pages.sum(one => one.count()))
-  for counts in parallel.map(pages, one => quad_counts(one)) {
-    for count in counts {
-      total += count
-      starts.push(u32(total))
-    }
-
-    bounds.push(total)
+pub simd fn Pantry.of(teas: Page) -> Pantry {
+  var starts = List.filled(teas.count() + 1, u32(0))
+  for at in 0..teas.count() {
+    starts[at + 1] = starts[at] + u32(notes_in(teas.levels(at)).count_ones().ceil_div(4))
   }
 
-  var quads = List.filled(total, no_notes)
-  lengths = parallel.map_parts(edit quads, bounds, (at, edit part) => fill(edit part, pages[at]))
-  Pantry { note_count, quads, starts, lengths: lengths.flatten() }
+  var quads = List.filled(starts[teas.count()], no_notes)
+  lengths = fill(edit quads, teas)
+  Pantry { quads, starts, lengths }
 }
 
-simd fn quad_counts(teas: Page) -> List<u8> {
-  var counts = List.filled(teas.count(), u8(0))
-  for at, edit count in counts {
-    count = u8(notes_in(teas.levels(at)).count_ones().ceil_div(4))
-  }
-
-  counts
+pub fn Pantry.append(edit self, more: Pantry) {
+  offset = u32(@quads.size)
+  for start in more.starts[1..] { @starts.push(offset + start) }
+  @quads.extend(more.quads)
+  @lengths.extend(more.lengths)
 }
 
 // Returns each leaf's length.

@@ -24,6 +24,13 @@ pub inline fn Labels.add(edit self, before: [u8], text: [u8], after: [u8]) {
   @bytes.extend([u8(0); slack])
 }
 
+pub fn Labels.append(edit self, more: Labels) {
+  offset = @bytes.size - slack
+  for start in more.starts[1..] { @starts.push(offset + start) }
+  @bytes.truncate(offset)
+  @bytes.extend(more.bytes)
+}
+
 // Starts loading a label that will be needed soon, if there's one with this number.
 pub inline fn Labels.prefetch(self, label: Size) {
   if @starts.get(label) is some(start) { @bytes.prefetch(start) }
@@ -108,7 +115,12 @@ test "a number's word has its digits" {
 
 test "pieces come out end to end, whatever their sizes" (texts: List<Text>) {
   var labels = Labels.new(0), pen = Pen.new(0)
-  for text in texts { labels.add("<", text.repeat(3), ">>") }
+  for text in texts {
+    var one = Labels.new(1)
+    one.add("<", text.repeat(3), ">>")
+    labels.append(one)
+  }
+
   for at, text in texts {
     pen.add_label(labels, at, cut: 1)
     pen.add_word(to_word("7"), 2)

@@ -27,11 +27,23 @@ pub fn awkward_teas(edit rng: random.Rng, count: Int, note_count: Size) -> List<
   teas
 }
 
+pub fn teas_on(teas: Page) -> List<Tea> {
+  List.filled_by(teas.count(), at => {
+    levels = teas.levels(at)
+    Tea {
+      name: teas.name(at).utf8_lossy(),
+      levels: List.filled_by(teas.note_count, note => {
+        Level.of(Points.units(levels[note / 16][note % 16])) else panic("it was on the scale")
+      }),
+    }
+  })
+}
+
 // Runs the vector search for a few favorites, and returns their flights.
 pub fn searched(stock: [Tea], favorites: [Tea], max_kinds: MaxKinds) -> (Pantry, List<Flight>) {
   note_count = NoteCount.of(favorites[0].levels.size) else panic("few enough notes")
   lost = Page.of(favorites, note_count)
-  finder = Finder.new(Pantry.new([Page.of(stock, note_count)], note_count))
+  finder = Finder.new(Pantry.of(Page.of(stock, note_count)))
   (finder.stock, finder.run(lost, Job { page: 0, start: 0, end: favorites.size }, max_kinds))
 }
 

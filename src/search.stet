@@ -25,7 +25,7 @@ pub fn search(stock: [Tea], favorites: [Tea], max_kinds: MaxKinds) -> List<List<
   first = favorites.first() else return []
   note_count = NoteCount.of(first.levels.size) else return wide.search(stock, favorites, max_kinds)
   lost = Page.of(favorites, note_count)
-  finder = Finder.new(Pantry.new([Page.of(stock, note_count)], note_count))
+  finder = Finder.new(Pantry.of(Page.of(stock, note_count)))
   found = parallel.map(jobs([lost]), job => {
     flights = finder.run(lost, job, max_kinds)
     List.filled_by(

@@ -34,7 +34,7 @@ test "rough scores are within the margin, and under their cell's ceiling" (
   var rng = random.new(seed)
   teas = teas_of(kind, edit rng, leaf_count, most_notes)
   note_count = NoteCount.of(teas[0].levels.size) else panic("few enough notes")
-  pantry = Pantry.new([Page.of(teas, note_count)], note_count)
+  pantry = Pantry.of(Page.of(teas, note_count))
   stock = Cells.of(pantry)
   expect stock.leaves.sorted() == List.filled_by(leaf_count, leaf => u32(leaf))
 

@@ -2,12 +2,13 @@
 // Otherwise it gives up, and leaves the whole file to sheet.stet, which says what's right.
 import csv
 import masks
+import parallel
 import unicode
 import ./page { Levels, Note, NoteCount, Page }
 import ./sheet
 
 // `places` has each column's position among the notes.
-pub type Layout { note_count: NoteCount, places: List<Note>, is_in_order: Bool }
+pub type Layout { pub readonly note_count: NoteCount, places: List<Note>, is_in_order: Bool }
 
 // Names that count as the same have the same hash.
 pub data Skimmed { page: Page, name_hashes: List<u64> }
@@ -215,24 +216,51 @@ inline fn stir(n: u64) -> u64 {
   product ^ (product >> 32)
 }
 
-// Returns false only if no name is listed twice.
-pub fn may_repeat_a_name(pieces: [Skimmed]) -> Bool {
-  var slots = List.filled(pieces.sum(piece => piece.name_hashes.size) * 3 / 2 + 1, u64(0))
-  for piece in pieces {
-    for at, name_hash in piece.name_hashes {
-      if piece.name_hashes.get(at + 16) is some(later) {
-        slots.prefetch(Int(later.mul_high(u64(slots.size))))
+// Returns false only if no name is listed twice. The hashes are dealt into groups, so that each
+// core has a table of its own that stays in its cache.
+pub fn may_repeat_a_name(name_hashes: [List<u64>]) -> Bool {
+  count = name_hashes.sum(piece => piece.size)
+  group_count = if count < 8192 { 1 } else { 16 }
+  parallel
+    .filled_by(group_count, group => has_repeat(name_hashes, u64(group_count - 1), u64(group)))
+    .has(true)
+}
+
+// Looks at the hashes whose low bits are `group`.
+simd fn has_repeat(name_hashes: [List<u64>], low_bits: u64, group: u64) -> Bool {
+  var count = 0
+  for piece in name_hashes {
+    for name_hash in piece { count += Int((name_hash & low_bits) == group) }
+  }
+
+  var slots = List.filled(2 * count + 1, u64(0))
+  for piece in name_hashes {
+    for block in piece.chunks(64) {
+      var members: u64 = 0
+      if block.size == 64 {
+        members = masks.bitmask_x64(k => (block[k] & low_bits) == group)
+      } else {
+        for k, name_hash in block { members |= u64(Int((name_hash & low_bits) == group)) << k }
       }
 
-      var slot = Int(name_hash.mul_high(u64(slots.size)))
-      while slots[slot] != 0 {
-        if slots[slot] == (name_hash | 1) { return true }
-        slot = if slot + 1 == slots.size { 0 } else { slot + 1 }
+      while members != 0 {
+        if not insert(edit slots, block[masks.first_set_bit(members)] | 1) { return true }
+        members = masks.clear_first_set_bit(members)
       }
-
-      slots[slot] = name_hash | 1
     }
   }
 
   false
+}
+
+// Returns false if the key was there already. An empty slot is 0.
+inline fn insert(edit slots: [u64], key: u64) -> Bool {
+  var slot = Int(key.mul_high(u64(slots.size)))
+  while slots[slot] != 0 {
+    if slots[slot] == key { return false }
+    slot = if slot + 1 == slots.size { 0 } else { slot + 1 }
+  }
+
+  slots[slot] = key
+  true
 }

@@ -1,5 +1,6 @@
 import random
 import ./flavor { Tea }
+import ./samples { teas_on }
 
 const usual_cells: List<Text> = ["", "0", "7", "10", "0.5", "9.9", "0.00", "0.01", "7.25", "9.99"]
 
@@ -38,7 +39,7 @@ fn pick(edit rng: random.Rng, texts: [Text]) -> Text { texts[rng.below(texts.siz
 // Returns what's found, if the rows are read without giving up.
 fn skimmed(body: Str, note_count: Size, places: [Int]) -> List<Tea>? {
   found = try rows(body, Layout.of(note_count, places) else panic("few enough notes"))
-  if may_repeat_a_name([found]) { none } else { found.page.teas() }
+  if may_repeat_a_name([found.name_hashes]) { none } else { teas_on(found.page) }
 }
 
 fn read_plainly(body: Str, note_count: Size, places: [Int]) -> List<Tea>? {
@@ -96,4 +97,10 @@ test "bytes that aren't UTF-8 are left to the plain reader" {
 test "an ASCII name's key is just its lower case, as the hash assumes" (inside: List<Ascii>) {
   name = "A{inside.as_str()}  z"
   expect unicode.name_key(name) == name.lower_ascii()
+}
+
+test "a repeat is found among many names" {
+  var hashes = List.filled_by(8200, number => stir(u64(number)))
+  expect not may_repeat_a_name([hashes])
+  expect may_repeat_a_name([hashes, List.filled(1, hashes[each(70, 8199)])])
 }
