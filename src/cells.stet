@@ -15,7 +15,13 @@ pub type Slab = [[u8; 64]; 8]
 // What's known of all a cell's leaves. Their main parts differ from `center` by at most `spread[0]`
 // along the family's axis, and `spread[1]` across it. No quirk is above `quirks[0]`, and no leaf's
 // add up to more than `quirks[0] + quirks[1]`.
-pub data Outline { center: [[u8; 4]; 2], spread: [i16; 2], quirks: [i16; 2] }
+pub data Outline { center: [[u8; 4]; 2], spread: [Distance; 2], quirks: [Weight; 2] }
+
+// Eight bytes are less than 722 from any others.
+pub type Distance = i16 where 0 <= it < 2048
+
+// A direction's parts add up to at most 8, and are scaled by at most 8 * 255.
+pub type Weight = i16 where 0 <= it < 16_384
 
 pub type QuirkSlabs = u8 where it <= page.max_notes / 4
 
@@ -44,7 +50,7 @@ pub data Cells {
 }
 
 // What a leaf is sorted by: its main parts, and then the weight of its quirks.
-data Point { leaf: u32, traits: [u8; main_count + 1], family: u8, quirk_slabs: QuirkSlabs }
+data Point { leaf: u32, traits: [u8; main_count + 1], family: u8, quirk_slabs: u16 }
 
 // Gives each note's position among a family's main notes, or `main_count` for a quirk.
 type Roles = [Role; page.max_notes]
@@ -68,12 +74,15 @@ pub fn Cells.of(stock: Pantry) -> Cells {
     }
   })
 
-  points.sort_by_int(point => point.family)
+  sort_by_byte(copy points, edit points, point => point.family)
   family_bounds = List<Int>.filled_by(roles.size + 1, family => {
     points.partition_point(point => point.family < family)
   })
 
-  parallel.parts(edit points, family_bounds, (_, edit members) => arrange(edit members))
+  parallel.parts(edit points, family_bounds, (_, edit members) => {
+    var room = copy members
+    arrange(edit members, edit room)
+  })
 
   var leaf_bounds: List<Int> = [0], slab_bounds: List<Int> = [0]
   for family in 0..roles.size {
@@ -152,21 +161,42 @@ inline fn Point.of(leaf: Size, quads: [Quad], family: Size, roles: Roles, scale:
   }
 
   traits[main_count] = u8(min(quirk_weight / 2, 255))
-  Point { leaf: u32(leaf), traits, family: u8(family), quirk_slabs: u8(quirk_count.ceil_div(4)) }
+  Point { leaf: u32(leaf), traits, family: u8(family), quirk_slabs: u16(quirk_count.ceil_div(4)) }
 }
 
 // How much a difference in the weight of quirks counts, beside one in a main note.
 const quirk_emphasis = 4
 
-// Halves a family again and again by whatever varies most, so that each run of 64 is alike.
-fn arrange(edit points: [Point]) {
+// Halves a family again and again by whatever varies most, so that each run of 64 is alike. Leaves
+// that need more slabs than the rest go last. `spare` is scratch space of the same size.
+fn arrange(edit points: [Point], edit spare: [Point]) {
   if points.size <= cell_size { return }
 
   widest = widest_trait(points)
-  points.sort_by_int(point => 256 * Int(point.quirk_slabs) + point.traits[widest])
+  var fewest = u16.max_value()
+  for point in points { fewest = min(fewest, point.quirk_slabs) }
+  usual = max(fewest, 1)
+  spare.copy_from(points)
+  sort_by_byte(spare, edit points, point => if point.quirk_slabs > usual {
+    255
+  } else {
+    point.traits[widest]
+  })
+
   middle = (points.size.ceil_div(cell_size) + 1) / 2 * cell_size
-  arrange(edit points[..middle])
-  arrange(edit points[middle..])
+  arrange(edit points[..middle], edit spare[..middle])
+  arrange(edit points[middle..], edit spare[middle..])
+}
+
+inline fn sort_by_byte(points: [Point], edit sorted: [Point], key: fn(Point) -> u8) {
+  var places = [0; 256], total = 0
+  for point in points { places[key(point)] += 1 }
+  for edit place in places { (place, total) = (total, total + place) }
+  for point in points {
+    edit place = places[key(point)]
+    sorted[place] = point
+    place += 1
+  }
 }
 
 fn widest_trait(points: [Point]) -> Size {
@@ -196,7 +226,7 @@ simd fn fill(
   stock: Pantry,
   roles: Roles,
   scale: F32,
-) -> ([i16; 2], Rounding) {
+) -> ([Weight; 2], Rounding) {
   var rounding = Rounding {}, strongest = 0, heaviest = 0
   for point in members { stock.prefetch(point.leaf) }
   for at, point in members {
@@ -246,7 +276,7 @@ inline fn Rounding.include(edit self, other: Rounding) {
 type Column = [F32; cell_size]
 
 // Returns the outline's `center` and `spread`.
-simd fn center_and_spread(members: [Point], family: Family) -> ([[u8; 4]; 2], [i16; 2]) {
+simd fn center_and_spread(members: [Point], family: Family) -> ([[u8; 4]; 2], [Distance; 2]) {
   // Copies of the last leaf fill any spare places.
   var parts = [[F32(0); cell_size]; main_count], center = [F32(0); main_count]
   for at in 0..cell_size {
@@ -306,6 +336,6 @@ inline fn largest_in(column: Column) -> F32 {
 }
 
 // Adding 2 makes up for a dropped fraction, and for the rounding of floats.
-inline fn root_above(square: F32) -> i16 {
+inline fn root_above(square: F32) -> Distance {
   i16((square + 2.0).sqrt().ceil().to_int() else panic("a square is finite"))
 }

@@ -7,7 +7,7 @@
 // reach it are scored exactly.
 import arrays
 import masks
-import ./cells { Cell, Cells, Outline, Slab }
+import ./cells { Cell, Cells, Outline, Slab, Weight }
 import ./families { Family }
 import ./flight { Flight, Row, Steps, lanes }
 import ./pantry { Pantry }
@@ -168,7 +168,7 @@ inline fn top_two(highest: [i8; 64], second: [i8; 64]) -> [u32; lanes] {
     }
   }
 
-  for k in 0..lanes { pairs[k] = u32.wrap(top[k]) | (u32.wrap(next[k]) <<% 16) }
+  for k in 0..lanes { pairs[k] = u32(top[k]) | (u32(next[k]) << 16) }
   pairs
 }
 
@@ -256,11 +256,12 @@ simd fn Sieve.sweep(edit self, stock: Cells) {
     main = stock.slabs[cell.first_slab]
     quirks = stock.slabs[cell.first_slab + 1..cell.first_slab + 1 + cell.quirk_slabs]
 
-    // Most cells have one slab of quirks, and then the whole cell stays in registers.
-    if quirks.size == 1 {
-      @scan(cell, main, [quirks[0]], hopeful, view)
-    } else {
-      @scan(cell, main, quirks, hopeful, view)
+    // With a fixed number of slabs, the cell can stay in registers.
+    match quirks.size {
+      1 => @scan(cell, main, [quirks[0]], hopeful, view)
+      2 => @scan(cell, main, [quirks[0], quirks[1]], hopeful, view)
+      3 => @scan(cell, main, [quirks[0], quirks[1], quirks[2]], hopeful, view)
+      else => @scan(cell, main, quirks, hopeful, view)
     }
   }
 }
@@ -384,10 +385,10 @@ pub simd fn Sieve.best_steps(
 inline fn ceilings(outline: Outline, view: View, strongest: Words, number: FlightNumber) -> Scores {
   low = dots(repeated(outline.center[0]), signed_bytes(row_of(view.main[0], number)))
   high = dots(repeated(outline.center[1]), signed_bytes(row_of(view.main[1], number)))
-  off_center = pair_dots(row_of(view.spread, number), outline.spread)
+  off_center = pair_dots(row_of(view.spread, number), [outline.spread[0], outline.spread[1]])
   quirks = pair_dots(row_of(strongest, number), outline.quirks)
   var total = [i32(0); lanes]
-  for k in 0..lanes { total[k] = low[k] +% high[k] +% off_center[k] +% quirks[k] }
+  for k in 0..lanes { total[k] = low[k] + high[k] + off_center[k] + quirks[k] }
   total
 }
 
@@ -411,19 +412,34 @@ inline fn rough_scores(
   (low_notes, high_notes) = (signed_bytes([low; lanes]), signed_bytes([high; lanes]))
   var scores = [[i32(0); lanes]; 4]
   for block in 0..4 {
-    scores[block] = dots(main[2 * block], low_notes)
-    add_dots(edit scores[block], main[2 * block + 1], high_notes)
+    low_dots = dots(main[2 * block], low_notes)
+    high_dots = dots(main[2 * block + 1], high_notes)
+
+    // Outside a loop, the types show that the sum fits, so it needs no guard.
+    first = if quirks.size > 0 { quirk_dots(quirks[0], block, table) } else { no_dots }
+    second = if quirks.size > 1 { quirk_dots(quirks[1], block, table) } else { no_dots }
+    third = if quirks.size > 2 { quirk_dots(quirks[2], block, table) } else { no_dots }
+    for k in 0..lanes {
+      scores[block][k] = low_dots[k] + high_dots[k] + first[k] + second[k] + third[k]
+    }
   }
 
-  for slab in quirks {
+  for at in 3..quirks.size {
     for block in 0..4 {
-      var levels = [i8(0); 64]
-      for k in 0..64 { levels[k] = table[Int(slab[2 * block][k] & 63)] }
-      add_dots(edit scores[block], slab[2 * block + 1], levels)
+      more = quirk_dots(quirks[at], block, table)
+      for k in 0..lanes { scores[block][k] += more[k] }
     }
   }
 
   scores
+}
+
+inline fn quirk_dots(slab: Slab, block: Int, table: Table) -> [Dot; lanes] {
+  require 0 <= block < 4
+
+  var levels = [i8(0); 64]
+  for k in 0..64 { levels[k] = table[Int(slab[2 * block][k] & 63)] }
+  dots(slab[2 * block + 1], levels)
 }
 
 inline fn lane_peaks(scores: [Scores; 4]) -> Scores {
@@ -447,38 +463,39 @@ inline fn row_of(words: Words, number: FlightNumber) -> [u32; lanes] {
   row
 }
 
-inline fn dots(parts: [u8; 64], levels: [i8; 64]) -> Scores {
-  var sums = [i32(0); lanes]
-  add_dots(edit sums, parts, levels)
+// A sum of four products of bytes.
+type Dot = i32 where -4 * 255 * 128 <= it <= 4 * 255 * 128
+
+const no_dots: [Dot; lanes] = [0; lanes]
+
+inline fn dots(parts: [u8; 64], levels: [i8; 64]) -> [Dot; lanes] {
+  var sums = [Dot(0); lanes]
+  for k in 0..lanes {
+    sums[k] = i32(parts[4 * k]) * i32(levels[4 * k])
+      + i32(parts[4 * k + 1]) * i32(levels[4 * k + 1])
+      + i32(parts[4 * k + 2]) * i32(levels[4 * k + 2])
+      + i32(parts[4 * k + 3]) * i32(levels[4 * k + 3])
+  }
+
   sums
 }
 
-inline fn add_dots(edit sums: Scores, parts: [u8; 64], levels: [i8; 64]) {
-  for k in 0..lanes {
-    sums[k] = sums[k] +% (
-      i32(parts[4 * k]) * i32(levels[4 * k]) + i32(parts[4 * k + 1]) * i32(levels[4 * k + 1])
-        + i32(parts[4 * k + 2]) * i32(levels[4 * k + 2])
-        + i32(parts[4 * k + 3]) * i32(levels[4 * k + 3])
-    )
-  }
-}
-
-inline fn pair_dots(pairs: [u32; lanes], weights: [i16; 2]) -> Scores {
+inline fn pair_dots(pairs: [u32; lanes], weights: [Weight; 2]) -> Scores {
   var halves = [i16(0); 32], factors = [i16(0); 32], sums = [i32(0); lanes]
   for k in 0..32 { halves[k] = i16.wrap(pairs[k / 2] >> (16 * (k % 2))) }
   for k in 0..32 { factors[k] = weights[k % 2] }
   for k in 0..lanes {
     sums[k] =
-      i32(halves[2 * k]) * i32(factors[2 * k]) +% i32(halves[2 * k + 1]) * i32(factors[2 * k + 1])
+      i32(halves[2 * k]) * i32(factors[2 * k]) + i32(halves[2 * k + 1]) * i32(factors[2 * k + 1])
   }
 
   sums
 }
 
-inline fn squares_of(levels: [i8; 64]) -> Scores {
+inline fn squares_of(levels: [i8; 64]) -> [Dot; lanes] {
   var sizes = [u8(0); 64], same = [i8(0); 64]
-  for k in 0..64 { same[k] = max(levels[k], 0 -% levels[k]) }
-  for k in 0..64 { sizes[k] = u8.wrap(same[k]) }
+  for k in 0..64 { sizes[k] = levels[k].abs() }
+  for k in 0..64 { same[k] = i8(sizes[k]) }
   dots(sizes, same)
 }
 
