@@ -71,7 +71,7 @@ fn find_packed(take stock: Loaded<Stock>, favorites_file: cli.File, order: cards
   if pages.is_empty() { fail no_teas(favorites_file) }
 
   names = cards.Names.new(stock.notes, take stock.teas.labels)
-  finder = Finder.new(take stock.teas.pantry)
+  finder = Finder.new(take stock.teas.pantry, pages[0], order.max_kinds)
   jobs = search.jobs(pages)
   print_in_order(jobs.size, number => {
     job = jobs[number]

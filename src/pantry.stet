@@ -84,3 +84,12 @@ pub inline fn Pantry.prefetch(self, leaf: Size) {
   @quads.prefetch(@starts[leaf])
   @quads.prefetch(Int(@starts[leaf]) + 2)
 }
+
+pub fn Pantry.direction(self, leaf: Size, note_count: Size) -> List<F32> {
+  var parts = List.filled(note_count, F32(0))
+  for quad in @leaf(leaf) {
+    for k in 0..4 { parts[quad.notes[k]] = quad.parts[k] }
+  }
+
+  parts
+}

@@ -43,7 +43,7 @@ pub fn teas_on(teas: Page) -> List<Tea> {
 pub fn searched(stock: [Tea], favorites: [Tea], max_kinds: MaxKinds) -> (Pantry, List<Flight>) {
   note_count = NoteCount.of(favorites[0].levels.size) else panic("few enough notes")
   lost = Page.of(favorites, note_count)
-  finder = Finder.new(Pantry.of(Page.of(stock, note_count)))
+  finder = Finder.new(Pantry.of(Page.of(stock, note_count)), lost, max_kinds)
   (finder.stock, finder.run(lost, Job { page: 0, start: 0, end: favorites.size }, max_kinds))
 }
 

@@ -1,9 +1,10 @@
 // The vector search. It takes the same steps as the plain one.
 import parallel
 import ./cells { Cells }
+import ./shelf { Shelf }
 import ./sieve { Sieve }
 import ./flavor { Tea }
-import ./flight { Flight }
+import ./flight { Flight, Steps }
 import ./page { NoteCount, Page }
 import ./pantry { Pantry }
 import ./plain
@@ -14,7 +15,10 @@ import ./wide
 pub data Job { page: Size, start: Size, end: Size }
 
 // The stock, ready to be searched.
-pub type Finder { pub readonly stock: Pantry, cells: Cells }
+pub type Finder { pub readonly stock: Pantry, index: Index }
+
+// The shelf is for a stock whose leaves are too alike for rough scores to tell apart.
+type Index = cells(Cells) | shelf(Shelf)
 
 // Returns the steps for each favorite.
 pub fn search(stock: [Tea], favorites: [Tea], max_kinds: MaxKinds) -> List<List<Step>> {
@@ -25,7 +29,7 @@ pub fn search(stock: [Tea], favorites: [Tea], max_kinds: MaxKinds) -> List<List<
   first = favorites.first() else return []
   note_count = NoteCount.of(first.levels.size) else return wide.search(stock, favorites, max_kinds)
   lost = Page.of(favorites, note_count)
-  finder = Finder.new(Pantry.of(Page.of(stock, note_count)))
+  finder = Finder.new(Pantry.of(Page.of(stock, note_count)), lost, max_kinds)
   found = parallel.map(jobs([lost]), job => {
     flights = finder.run(lost, job, max_kinds)
     List.filled_by(
@@ -52,30 +56,72 @@ pub fn jobs(pages: [Page]) -> List<Job> {
   all
 }
 
-pub fn Finder.new(take stock: Pantry) -> Finder {
+// Tries the sieve on the first few favorites, to see whether it suits these teas.
+pub fn Finder.new(take stock: Pantry, favorites: Page, max_kinds: MaxKinds) -> Finder {
   cells = Cells.of(stock)
-  Finder { stock, cells }
+  var sample = flight.board(favorites, 0, min(favorites.count(), flight.lanes))
+  if not run_with_sieve(edit sample, cells, stock, max_kinds).is_crowded() {
+    return Finder { stock, index: :cells(cells) }
+  }
+
+  notes = favorites.note_count
+  shelf = Shelf.new(stock.count(), notes, leaf => stock.direction(leaf, notes))
+  Finder { stock, index: :shelf(shelf) }
 }
 
 pub fn Finder.run(self, favorites: Page, job: Job, max_kinds: MaxKinds) -> List<Flight> {
   var flights = flight.board(favorites, job.start, job.end)
-  var sifter = Sieve.new(@cells)
-  for number, searches in flights { sifter.add(number, searches, @cells) }
-
-  // All the work on one flight's residuals is done together, while they're in the nearest cache.
-  loop {
-    numbers = sifter.sift(@cells)
-    if numbers.is_empty() { break }
-    for number in numbers {
-      edit searches = flights[number]
-      searches.choose(sifter.best_steps(number, searches, @cells, @stock), @stock, max_kinds)
-      if searches.is_choosing() {
-        sifter.add(number, searches, @cells)
-      } else {
-        searches.top_up(@stock)
+  match @index {
+    :cells(cells) => { _ = run_with_sieve(edit flights, cells, @stock, max_kinds) }
+    :shelf(shelf) => for edit searches in flights {
+      while searches.is_choosing() {
+        searches.choose(best_on_shelf(shelf, searches), @stock, max_kinds)
       }
+
+      searches.top_up(@stock)
     }
   }
 
   flights
+}
+
+fn run_with_sieve(
+  edit flights: [Flight],
+  cells: Cells,
+  stock: Pantry,
+  max_kinds: MaxKinds,
+) -> Sieve {
+  var sifter = Sieve.new(cells)
+  for number, searches in flights { sifter.add(number, searches, cells) }
+
+  // All the work on one flight's residuals is done together, while they're in the nearest cache.
+  loop {
+    numbers = sifter.sift(cells)
+    if numbers.is_empty() { return sifter }
+    for number in numbers {
+      edit searches = flights[number]
+      searches.choose(sifter.best_steps(number, searches, cells, stock), stock, max_kinds)
+      if searches.is_choosing() {
+        sifter.add(number, searches, cells)
+      } else {
+        searches.top_up(stock)
+      }
+    }
+  }
+}
+
+// Eight lanes share each pass over the shelf, so that their sums stay in registers.
+fn best_on_shelf(shelf: Shelf, searches: Flight) -> Steps {
+  var best = Steps {}, residuals = List.filled(searches.note_count, [F32(0); 8])
+  for first in 0..flight.lanes by 8 {
+    if searches.choosing_floors[first..first + 8].all(floor => floor == F32.infinity()) { continue }
+
+    for note, edit row in residuals { row[..].copy_from(searches.residual[note][first..first + 8]) }
+    for k, step in shelf.best_steps(residuals) {
+      best.leaves[first + k] = u32(step.leaf)
+      best.scores[first + k] = step.score
+    }
+  }
+
+  best
 }

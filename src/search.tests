@@ -63,3 +63,18 @@ test "and when nearly all of a leaf's notes are quirks" {
   stock.push(Tea { name: "Every note", levels: List.filled(64, 1) })
   expect search(stock, stock[39..], 2) == plain.search(stock, stock[39..], 2)
 }
+
+test "a stock that's nearly all ties is put on a shelf, and either way gives the same steps" {
+  var rng = random.new(3)
+  few = awkward_teas(edit rng, 2, 5)
+  stock = List.filled_by(200, _ => few[rng.below(few.size)])
+  favorites = awkward_teas(edit rng, 10, 5)
+  (pantry, lost) = (Pantry.of(Page.of(stock, 5)), Page.of(favorites, 5))
+  on_shelf = Finder.new(pantry, lost, 3)
+  expect on_shelf.index is :shelf(_)
+
+  for finder in [on_shelf, Finder { stock: pantry, index: :cells(Cells.of(pantry)) }] {
+    searches = finder.run(lost, Job { page: 0, start: 0, end: 10 }, 3)[0]
+    expect List.filled_by(10, lane => searches.steps_of(lane)) == plain.search(stock, favorites, 3)
+  }
+}

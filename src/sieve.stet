@@ -45,6 +45,7 @@ pub type Sieve {
   waiting: List<FlightNumber> = [],
   hits: List<List<Hit>>,
   finalists: List<u32> = [],
+  crowding: Int = 0,
 }
 
 pub fn Sieve.new(stock: Cells) -> Sieve {
@@ -62,6 +63,10 @@ pub fn Sieve.sift(edit self, stock: Cells) -> List<FlightNumber> {
   @sweep(stock)
   @waiting.take()
 }
+
+// Returns true if the finalists so far have averaged over an eighth of the stock, beyond a few for
+// each search. Scoring every leaf is then quicker.
+pub fn Sieve.is_crowded(self) -> Bool { @crowding > 0 }
 
 // No rough score reaches this.
 const out_of_reach: i32 = 1 << 30
@@ -363,6 +368,7 @@ pub simd fn Sieve.best_steps(
 ) -> Steps {
   count = @list_finalists(number, stock)
   finalists = @finalists[..count]
+  @crowding += count - (4 * lanes + pantry.count() / 8)
   for leaf in finalists.first_items(256) { pantry.prefetch(leaf) }
 
   var best = Steps {}
