@@ -69,6 +69,23 @@ test "a sliver of a leaf isn't shown as 0%" with scenarios {
   })
 }
 
+test "files that the fast path leaves to the general one get the same recipe" with scenarios {
+  with_tool(() => {
+    expected = run_command("find stock lost")
+    write_file("odd", "\n" + stock + "\"Two\nlines\",,,,\n")
+    expect run_command("find odd lost") == expected
+
+    blanks = List.filled_by(61, note => ",n{note}").join("")
+    commas = ",".repeat(61)
+    write_file(
+      "wide",
+      "name,malt,smoke,honey,rose{blanks}\nAssam,8,,,{commas}\nLapsang,,8,,{commas}\n",
+    )
+    expect run_command("find wide lost") == expected
+    expect run_command("find stock lost -b 40000000000000").stdout.contains("75.0%  300000")
+  })
+}
+
 test "a bad file is named, and nothing is printed" with scenarios {
   with_tool(() => {
     write_file("bad", "name,malt\nA,1\nB,11\n")
