@@ -17,7 +17,7 @@ pub data Loaded<S> { notes: List<Text>, teas: S }
 type GaveUp {}
 
 // A core reads this many bytes at a time, which stay in its cache while it skims them.
-const piece_size = 256 * 1024
+const piece_size = 128 * 1024
 
 // `known_notes` are the stock's, if this is a sheet of favorites. A pipe is left untouched, since
 // it couldn't be read again.

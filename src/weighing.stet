@@ -37,6 +37,13 @@ pub simd fn weigh(
     }
   }
 
+  totals = sums(grams)
+  for lane, leaf in searches.chosen.first() else [no_leaf; lanes] {
+    if leaf != no_leaf and totals[lane] != F64(batch) {
+      panic("the weights don't add up to the batch")
+    }
+  }
+
   percents = split(1000.0, grams)
   Weighed { leaves, grams, percents }
 }
@@ -80,13 +87,18 @@ inline fn shares(searches: Flight, stock: Pantry) -> List<Numbers> {
   amounts
 }
 
-// Returns each lane's sum, or 1 if that's 0.
-inline fn divisors(rows: [Numbers]) -> Numbers {
+inline fn sums(rows: [Numbers]) -> Numbers {
   var total = [0.0; lanes]
   for row in rows {
     for k in 0..lanes { total[k] += row[k] }
   }
 
+  total
+}
+
+// Returns each lane's sum, or 1 if that's 0.
+inline fn divisors(rows: [Numbers]) -> Numbers {
+  var total = sums(rows)
   for k in 0..lanes {
     total[k] = if total[k] > 0.0 { total[k] } else { 1.0 }
   }
