@@ -1,5 +1,4 @@
 // Tastes the batches of a whole flight, with the answers that tasting.stet gives for each.
-import hint
 import masks
 import ./flavor { Level, Points }
 import ./flight { Flight, lanes }
@@ -24,17 +23,24 @@ pub inline fn level_of(fault: Fault) -> Int {
   wanted_of(fault) + if fault >= too_weak { -gap } else { gap }
 }
 
-pub simd fn taste(
+pub fn taste(
   searches: Flight,
   weighed: Weighed,
   stock: Pantry,
   batch: BatchUnits,
   tolerance: Level,
 ) -> Cupped {
-  note_count = searches.note_count
   var blend = [[0.0; lanes]; page.max_notes]
   mix(edit blend, weighed, stock, batch)
+  taste_blend(blend, searches, tolerance)
+}
 
+simd fn taste_blend(
+  blend: [Numbers; page.max_notes],
+  searches: Flight,
+  tolerance: Level,
+) -> Cupped {
+  note_count = searches.note_count
   var shared = [0.0; lanes], own = [0.0; lanes], whole = [0.0; lanes], doses = [0.0; lanes]
   for note in 0..note_count {
     for k in 0..lanes {
@@ -74,8 +80,14 @@ pub simd fn taste(
   Cupped { doses, mismatches, faults: largest_first(faults[..note_count]) }
 }
 
-fn mix(edit blend: [Numbers; page.max_notes], weighed: Weighed, stock: Pantry, batch: BatchUnits) {
-  hint.no_inline()
+// This is mostly scalar work. Inside `taste_blend`, it would keep that from being built for
+// AVX-512.
+simd fn mix(
+  edit blend: [Numbers; page.max_notes],
+  weighed: Weighed,
+  stock: Pantry,
+  batch: BatchUnits,
+) {
   for slot, grams in weighed.grams {
     var shares = [0.0; lanes]
     for k in 0..lanes { shares[k] = grams[k] / F64(batch) }
@@ -109,7 +121,6 @@ inline fn to_hundredths(cup: Numbers) -> [u32; lanes] {
 }
 
 fn rounded_by_digits(cup: Numbers) -> Numbers {
-  hint.no_inline()
   var rounded = [0.0; lanes]
   for k, level in cup {
     points = Points.from_float(level, :half_even) else panic("a recipe's leaves have some flavor")

@@ -1,8 +1,6 @@
 // Writes many short pieces of text quickly. Each is stored in whole words, which may run past its
 // end, and the next one overwrites the excess.
 
-import hint
-
 // No store runs further than this past the end of its piece.
 const slack = 32
 
@@ -51,10 +49,7 @@ inline fn Pen.make_room(edit self, size: Size) {
   if @at + size + slack > @bytes.size { @grow(size) }
 }
 
-fn Pen.grow(edit self, size: Size) {
-  hint.no_inline()
-  @bytes.grow_by(size + slack + @bytes.size / 8, 0)
-}
+fn Pen.grow(edit self, size: Size) { @bytes.grow_by(size + slack + @bytes.size / 8, 0) }
 
 pub inline fn Pen.add(edit self, text: [u8]) {
   @make_room(text.size)

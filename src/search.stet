@@ -1,14 +1,14 @@
 // The vector search. It takes the same steps as the plain one.
 import parallel
 import ./cells { Cells }
-import ./shelf { Shelf }
-import ./sieve { Sieve }
 import ./flavor { Tea }
 import ./flight { Flight, Steps }
 import ./page { NoteCount, Page }
 import ./pantry { Pantry }
 import ./plain
 import ./pursuit { MaxKinds, Step }
+import ./shelf { Shelf }
+import ./sieve { Sieve }
 import ./wide
 
 // The favorites on one page from `start` to `end`, which are searched for together.

@@ -9,11 +9,8 @@ pub data Invalid { line: Int, message: Text }
 
 pub fn read_stock(text: Str) -> Sheet { read_sheet(text, none) }
 
-// The levels come back in the order of the stock's notes. A note that the sheet leaves out is 0.
-pub fn read_favorites(text: Str, stock_notes: [Text]) -> List<Tea> {
-  read_sheet(text, stock_notes).teas
-}
-
+// For favorites, `known_notes` are the stock's. The levels come back in that order, and a note that
+// the sheet leaves out is 0.
 pub fn read_sheet(text: Str, known_notes: [Text]?) -> Sheet {
   var reader = csv.reader(text, ',')
   if not next_row(edit reader) { fail Invalid { line: 1, message: "the file is empty" } }

@@ -16,9 +16,9 @@ test "a sheet as a spreadsheet saves it" {
 
 test "favorites may have fewer notes, in another order" {
   notes: List<Text> = ["malt", "honey", "smoke"]
-  expect read_favorites("name,SMOKE,malt\nCaravan,4,6\n", notes)
+  expect read_sheet("name,SMOKE,malt\nCaravan,4,6\n", notes).teas
     == [Tea { name: "Caravan", levels: [6, 0, 4] }]
-  expect read_favorites("name,mlat\nCaravan,4\n", notes) fails Invalid {
+  expect read_sheet("name,mlat\nCaravan,4\n", notes) fails Invalid {
     line: 1,
     message: "the stock file has no note called \"mlat\"",
   }

@@ -5,7 +5,9 @@
 // best leaf's rough score is within two margins of the highest. That's the residual's `bar`. A cell
 // is skipped if its outline shows that no leaf in it can reach the bar, and only the leaves that do
 // reach it are scored exactly.
-import arrays
+//
+// `to_int_clamped` is how vector code turns floats into integers. Its limits only come into play
+// for the infinite floor of a search that has finished.
 import masks
 import ./cells { Cell, Cells, Outline, Slab, Weight }
 import ./families { Family }
@@ -35,6 +37,7 @@ data Hit { places: u64, first_leaf: u32, peak: i32, search: u8 }
 
 // `strongest` has each residual's two highest notes, or 0 for one that's below it. `waiting` has
 // the flights that have been added since the last sifting, and `hits` what it found for each.
+// `lucky` and `finalists` are scratch space.
 pub type Sieve {
   tables: [Table; most_searches] = [[0; page.max_notes]; most_searches],
   lucky: [u8; most_searches] = [0; most_searches],
@@ -135,7 +138,11 @@ pub simd fn Sieve.add(edit self, number: FlightNumber, searches: Flight, stock: 
   }
 }
 
-inline fn sizes_of(row: Row) -> Row { arrays.map(row, part => part.abs()) }
+inline fn sizes_of(row: Row) -> Row {
+  var sizes = row
+  for k in 0..lanes { sizes[k] = row[k].abs() }
+  sizes
+}
 
 inline fn larger(a: Row, b: Row) -> Row {
   var row = a
@@ -210,7 +217,7 @@ inline fn spread(low: [i8; 64], high: [i8; 64], family: Family) -> [u32; lanes] 
   lengths
 }
 
-// Only this many cells are looked at for a first guess.
+// Only this many cells are looked at for a first guess. It has to be a power of two.
 const seed_cells = 32
 
 // Raises each bar by the cell that looks most promising, so that the sweep can skip more.

@@ -45,7 +45,7 @@ fn skimmed(body: Str, note_count: Size, places: [Int]) -> List<Tea>? {
 fn read_plainly(body: Str, note_count: Size, places: [Int]) -> List<Tea>? {
   header = places.map(place => "n{place}").join(",")
   notes = List.filled_by(note_count, note => "n{note}")
-  sheet.read_favorites("name,{header}\n{body}", notes) catch _ { none }
+  sheet.read_sheet("name,{header}\n{body}", notes).teas catch _ { none }
 }
 
 // The last lines of a text are never read by the vector code, so this goes after those to be tried.
