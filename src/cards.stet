@@ -40,10 +40,10 @@ pub fn Names.new(notes: [Text], take leaves: Labels) -> Names {
     Size(unicode.format_table([["", "|"], [note, "|"]], []).find_or_end('|') - 2)
   })
 
+  // This can't use `lines`, which would drop a byte order mark from the start of the first name.
+  rows = unicode.format_table(notes.map(note => [note, "|"]), [])
   var padded = Labels.new(notes.size)
-  for line in unicode.format_table(notes.map(note => [note, "|"]), []).lines() {
-    padded.add("\n    ", line.trim_suffix("|"), "")
-  }
+  for row in rows.trim_suffix("\n").split('\n') { padded.add("\n    ", row.trim_suffix("|"), "") }
 
   Names { leaves, notes: padded, note_widths, widest_note: note_widths.max() else 0 }
 }

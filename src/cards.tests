@@ -9,6 +9,7 @@ const odd_names: List<Text> = [
   "正山小种",
   "a\u{1b}[2J\tb",
   "\u{200e}",
+  "\u{feff}marked",
   "\u{200f} x \u{200e}",
   "e\u{301} | \u{202e}",
   "two\nlines",
