@@ -1,7 +1,9 @@
 import random
 import ./flavor { Tea }
 import ./page { NoteCount }
-import ./samples { FewKinds, FewLeaves, FewNotes, awkward_teas, searched, tea }
+import ./samples {
+  FewKinds, FewLeaves, FewNotes, Kind, ManyKinds, awkward_teas, searched, shop, tea,
+}
 import ./sheet { Sheet }
 
 const odd_names: List<Text> = [
@@ -67,6 +69,20 @@ test "the text is the plain report's" (
 
   if rng.chance(0.5) { favorites[1].name = odd_names[rng.below(odd_names.size)] }
   expect_same_text(stock, favorites, Order { max_kinds, batch, tolerance })
+}
+
+test "so it is with many leaves, notes and kinds" (
+  seed: u32,
+  kind: Kind,
+  max_kinds: ManyKinds,
+  batch: BatchUnits,
+  tolerance: Level,
+) {
+  var rng = random.new(seed)
+  note_count = 13 + rng.below(52)
+  teas = shop(seed, kind, 41 + rng.below(160), 18, note_count)
+  stock = Sheet { notes: note_names(note_count), teas: teas.stock }
+  expect_same_text(stock, teas.favorites, Order { max_kinds, batch, tolerance })
 }
 
 test "so it is for each odd name" {

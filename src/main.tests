@@ -1,5 +1,8 @@
 // These tests run the real main on a simulated machine.
 import server/scenarios { CommandResult, run_command, start_command, write_file }
+import ./flavor { Tea }
+import ./plain
+import ./samples { Kind, shop }
 
 const stock = "name,malt,smoke,honey,rose\nAssam,8,0,0,0\nLapsang,0,8,0,0\nDian Hong,0,0,8,0\n"
 
@@ -83,6 +86,36 @@ test "files that the fast path leaves to the general one get the same recipe" wi
     )
     expect run_command("find wide lost") == expected
     expect run_command("find stock lost -b 40000000000000").stdout.contains("75.0%  300000")
+  })
+}
+
+// The names are padded, so that a few hundred rows make a file of several pieces.
+fn padded_sheet(notes: [Text], teas: [Tea], row_size: Size) -> Text {
+  rows = teas.map(one => {
+    "{one.name.pad_end(row_size)},{one.levels.map(level => "{level}").join(",")}\n"
+  })
+
+  "name,{notes.join(",")}\n{rows.join("")}"
+}
+
+test "files that are read in pieces get the plain search's recipes" with scenarios {
+  set_time_limit(120s)
+  (kind, note_count) = each((Kind.awkward, 64), (:styled, 49), (:nearly_tied, 16), (:sparse, 33))
+  notes = List.filled_by(note_count, note => "n{note}")
+  teas = shop(1, kind, 300, 40, note_count)
+  sheet = Sheet { notes, teas: teas.stock }
+
+  // In so heavy a batch, the last bit of a score shows in the weights.
+  order = Order { max_kinds: 4, batch: 10_000_000_000_000, tolerance: 0.5 }
+  searches = plain.search(teas.stock, teas.favorites, order.max_kinds)
+  recipes =
+    List.filled_by(40, at => report.describe(sheet, teas.favorites[at], searches[at], order))
+
+  with_tool(() => {
+    write_file("stock", padded_sheet(notes, teas.stock, 900))
+    write_file("lost", padded_sheet(notes, teas.favorites, 4000))
+    expect run_command("find stock lost -k 4 -b 10000000000000")
+      == CommandResult { stdout: recipes.join("\n") }
   })
 }
 

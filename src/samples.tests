@@ -11,6 +11,9 @@ pub type FewKinds = Int where 1 <= it <= 6
 pub type FewLeaves = Int where 0 <= it <= 40
 pub type FewNotes = Int where 1 <= it <= 12
 
+// These go past one group of chosen leaves.
+pub type ManyKinds = Int where 1 <= it <= 20
+
 pub fn tea(name: Str, levels: List<Level>) -> Tea { Tea { name, levels } }
 
 // Makes teas that are hard on a search. Many have zeros or the ends of the scale, and some are
@@ -27,14 +30,54 @@ pub fn awkward_teas(edit rng: random.Rng, count: Int, note_count: Size) -> List<
   teas
 }
 
+// Each of these stocks strains another part of the sieve.
+pub type Kind =
+  | awkward      // zeros, the ends of the scale, and copies
+  | styled       // families that share their main notes, so that most cells can be skipped
+  | nearly_tied  // closer together than rough scores can tell
+  | sparse       // up to three notes each, so that a leaf's quirks decide its score
+
+pub data Shop { stock: List<Tea>, favorites: List<Tea> }
+
+// Half of the favorites are of the stock's kind, and the others are awkward.
+pub fn shop(seed: Int, kind: Kind, leaf_count: Size, lost_count: Size, note_count: Size) -> Shop {
+  var rng = random.new(seed)
+  var stock = teas_of(kind, edit rng, leaf_count + lost_count / 2, note_count)
+  alike = stock.split_off(leaf_count)
+  Shop { stock, favorites: alike + awkward_teas(edit rng, lost_count - alike.size, note_count) }
+}
+
+pub fn teas_of(kind: Kind, edit rng: random.Rng, count: Size, note_count: Size) -> List<Tea> {
+  styles = awkward_teas(edit rng, 1 + rng.below(20), note_count)
+  match kind {
+    :awkward => awkward_teas(edit rng, count, note_count)
+    :styled => List.filled_by(count, number => variation(edit rng, styles, number, 300, 3))
+    :nearly_tied => List.filled_by(count, number => variation(edit rng, styles, number, 3, 0))
+    :sparse => List.filled_by(count, number => {
+      variation(edit rng, [tea("Water", List.filled(note_count, 0))], number, 1, 3)
+    })
+  }
+}
+
+// Lowers each level of a style by up to `spread` hundredths, and gives a few notes any level.
+fn variation(edit rng: random.Rng, styles: [Tea], number: Int, spread: Int, quirks: Int) -> Tea {
+  var units =
+    styles[rng.below(styles.size)].levels.map(level => { max(level.units - rng.below(spread), 0) })
+
+  for _ in 0..quirks { units[rng.below(units.size)] = rng.below(1001) }
+  tea("Tea {number}", units.map(hundredths => level_of(hundredths)))
+}
+
+pub fn level_of(hundredths: Int) -> Level {
+  Level.of(Points.units(hundredths)) else panic("that's on the scale")
+}
+
 pub fn teas_on(teas: Page) -> List<Tea> {
   List.filled_by(teas.count(), at => {
     levels = teas.levels(at)
     Tea {
       name: teas.name(at).utf8_lossy(),
-      levels: List.filled_by(teas.note_count, note => {
-        Level.of(Points.units(levels[note / 16][note % 16])) else panic("it was on the scale")
-      }),
+      levels: List.filled_by(teas.note_count, note => level_of(levels[note / 16][note % 16])),
     }
   })
 }
@@ -52,6 +95,6 @@ fn awkward_level(edit rng: random.Rng) -> Level {
     0..=3 => 0
     4 => 0.01
     5 => 10
-    else => Level.of(Points.units(rng.below(1001))) else panic("that's on the scale")
+    else => level_of(rng.below(1001))
   }
 }

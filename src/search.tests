@@ -1,5 +1,5 @@
 import random
-import ./samples { FewKinds, FewLeaves, FewNotes, awkward_teas }
+import ./samples { FewKinds, FewLeaves, FewNotes, Kind, ManyKinds, Shop, awkward_teas, shop }
 
 // This goes past one flight.
 type FewFavorites = Int where 0 <= it <= 31
@@ -15,6 +15,13 @@ test "the steps are the plain version's" (
   stock = awkward_teas(edit rng, leaf_count, note_count)
   favorites = awkward_teas(edit rng, favorite_count, note_count)
   expect search(stock, favorites, max_kinds) == plain.search(stock, favorites, max_kinds)
+}
+
+// The seed picks the sizes, since generated ones would lean toward small stocks.
+test "so they are for a stock of many cells and notes" (seed: u32, kind: Kind, kinds: ManyKinds) {
+  var rng = random.new(seed)
+  Shop { stock, favorites } = shop(seed, kind, 65 + rng.below(700), 4, 1 + rng.below(64))
+  expect search(stock, favorites, kinds) == plain.search(stock, favorites, kinds)
 }
 
 test "they still are when the chosen leaves fill more than one group" {
