@@ -98,3 +98,14 @@ fn awkward_level(edit rng: random.Rng) -> Level {
     else => level_of(rng.below(1001))
   }
 }
+
+// Returns true if the vector is no longer than this along the axis, and across it. An axis of zeros
+// leaves all of it across. This compares squares, so nothing is rounded.
+pub fn is_within(vector: [Int], axis: [u8], along: Int, across: Int) -> Bool {
+  axis_square = max(axis.sum(part => Int(part) * part), 1)
+  var dot = 0
+  for k, part in vector { dot += part * axis[k] }
+
+  across_square = vector.sum(part => part * part) * axis_square - dot * dot
+  dot * dot <= along * along * axis_square and across_square <= across * across * axis_square
+}

@@ -4,7 +4,7 @@ import ./invent
 import ./page { NoteCount, Page }
 import ./plain
 import ./pursuit
-import ./samples { awkward_teas }
+import ./samples { awkward_teas, level_of, searched, shop, tea }
 
 type Kind = awkward | styled | nearly_tied
 
@@ -66,4 +66,129 @@ test "rough scores are within the margin, and under their cell's ceiling" (
 
     flights[0].choose(best, pantry, 5)
   }
+}
+
+// Random teas seldom come near a limit, so one that's a little too tight would pass the test above.
+// This one compares each limit with the worst that could happen, at each step of whole searches.
+test "margins allow for the worst rounding, and every leaf at its bar is scored" (
+  seed: u32,
+  kind: samples.Kind,
+  number: FlightNumber,
+) {
+  var rng = random.new(seed)
+  (note_count, lane) = (1 + rng.below(64), rng.below(lanes))
+  teas = shop(seed, kind, 1 + rng.below(600), lanes, note_count)
+  expect_sound_sifting(teas, note_count, number, lane)
+}
+
+test "so they do with more cells than are tried for a first guess" {
+  teas = shop(1, each(samples.Kind.all), 2200, lanes, 24)
+  expect_sound_sifting(teas, 24, most_flights - 1, 3)
+}
+
+// Searches for a flight of favorites, and checks all that the sieve does for one of them.
+fn expect_sound_sifting(
+  teas: samples.Shop,
+  note_count: NoteCount,
+  number: FlightNumber,
+  lane: Size,
+) {
+  pantry = Pantry.of(Page.of(teas.stock, note_count))
+  stock = Cells.of(pantry)
+  search = number * lanes + lane
+  var searches = copy flight.board(Page.of(teas.favorites, note_count), 0, lanes)[0]
+  var sifter = Sieve.new(stock)
+  while searches.choosing_floors[lane] < F32.infinity() {
+    sifter.add(number, searches, stock)
+    residual = searches.residual.map(row => F64(row[lane]))
+    expect_wide_margins(sifter, search, residual, searches.choosing_floors[lane], stock)
+    expect_true_views(sifter, search, stock)
+
+    first_bar = sifter.bars[search]
+    expect sifter.sift(stock) == [number]
+    expect_all_finalists(sifter, search, first_bar, stock)
+    searches.choose(sifter.best_steps(number, searches, stock, pantry), pantry, 8)
+  }
+}
+
+// An exact score of 64 notes is off by less than this much of the sum of its products' sizes.
+const float_error = 1e-5
+
+fn expect_wide_margins(sifter: Sieve, search: Size, residual: [F64], floor: F64, stock: Cells) {
+  table = sifter.tables[search]
+  scale = 127.0 / (residual.map(part => part.abs()).max() else panic("it has notes"))
+  for note, part in residual { expect (F64(table[note]) - part * scale).abs() < 0.5001 }
+
+  weight = F64(stock.rounding.weight)
+  by_length = F64(stock.rounding.error_length) * F64(table.sum(n => Int(n) * n)).sqrt()
+  by_sum = F64(stock.rounding.error_sum) * 127.0
+  worst = 0.5001 * weight + min(by_length, by_sum) + float_error * 127.0 * weight
+  expect F64(sifter.two_margins[search]) >= 2.0 * worst
+  expect F64(sifter.bars[search]) <= floor * scale * F64(stock.scale) - worst
+}
+
+fn expect_true_views(sifter: Sieve, search: Size, stock: Cells) {
+  table = sifter.tables[search]
+  highest = table.map(level => max(Int(level), 0)).sorted().reversed()
+  expect halves(sifter.strongest[search]) == (highest[0], highest[1])
+
+  for at, family in stock.families {
+    (along, across) = halves(sifter.views[at].spread[search])
+    main = family.notes[..family.count].map(note => Int(table[note]))
+    expect samples.is_within(main, family.axis, along, across)
+  }
+}
+
+fn halves(word: u32) -> (Int, Int) { (Int(word & 0xffff), Int(word >> 16)) }
+
+fn expect_all_finalists(take sifter: Sieve, search: Size, first_bar: i32, stock: Cells) {
+  count = sifter.list_finalists(search / lanes, stock)
+  finalists = Set.of(sifter.finalists[..count])
+  var peak: i32 = 0  // A cell's spare places score this.
+  for cell in stock.all {
+    reach = ceilings(cell.outline, sifter.views[cell.family], sifter.strongest, search / lanes)
+    scores = sifter.rough_scores(stock, cell, u8(search))
+    for at in 0..Int(cell.count) {
+      rough = scores[at / 16][at % 16]
+      peak = max(peak, rough)
+      expect rough <= reach[search % lanes]
+      expect rough < sifter.bars[search] or finalists.has(stock.leaves[cell.first_leaf + at])
+    }
+  }
+
+  expect sifter.bars[search] <= max(first_bar, peak - sifter.two_margins[search])
+}
+
+test "a cell or a leaf that only just reaches the bar is kept" (seed: u32, kind: samples.Kind) {
+  teas = shop(seed, kind, 200, 2, 20)
+  stock = Cells.of(Pantry.of(Page.of(teas.stock, 20)))
+  searches = flight.board(Page.of(teas.favorites, 20), 0, 2)[0]
+  for cell in stock.all {
+    var sifter = Sieve.new(stock)
+    sifter.add(0, searches, stock)
+    sifter.bars[0] = ceilings(cell.outline, sifter.views[cell.family], sifter.strongest, 0)[0]
+    expect sifter.hopeful(cell)[0] & 1 == 1
+
+    // With such margins, nothing raises the bar.
+    bar = sifter.rough_scores(stock, cell, 0)[0][0]
+    (sifter.bars[0], sifter.two_margins[0]) = (bar, out_of_reach)
+    expect sifter.sift(stock) == [0]
+    expect_all_finalists(sifter, 0, bar, stock)
+  }
+}
+
+// The winner's 31 notes of the favorite are all rounded down by nearly a half, and the other leaf's
+// are rounded up. That leaves the winner behind by 96% of two margins.
+test "a leaf wins even if all the rounding goes against it" {
+  down = List.filled(28, 437) + List.filled(3, 996)
+  up = List.filled(27, 563) + List.filled(4, 4)
+  lost = [tea("Lost", (down + up + [1000]).map(units => level_of(units)))]
+  stock = [
+    tea("Flattered", List.filled_by(63, note => if 31 <= note < 62 { 5 } else { 0 })),
+    tea("Winner", List.filled_by(63, note => if note < 31 { 5 } else { 0 })),
+  ]
+
+  steps = searched(stock, lost, 1).1[0].steps_of(0)
+  expect steps[0].leaf == 1
+  expect steps == plain.search(stock, lost, 1)[0]
 }
