@@ -17,6 +17,18 @@ pub type MaxKinds = Int where it >= 1
 // `leaf` is a position in the stock.
 pub data Step { leaf: Size, score: F32 }
 
+// The score from the first `note_count` notes, added up in order.
+pub spec fn score_of(direction: [F32], residual: [F32], note_count: Int) -> F32 {
+  if not (0 < note_count <= min(direction.size, residual.size)) { return 0.0 }
+  last = note_count - 1
+  direction[last].mul_add(residual[last], score_of(direction, residual, last))
+}
+
+// The step is ahead of a leaf with this score, or is that leaf. A tie goes to the earlier one.
+pub spec fn is_unbeaten(best_leaf: Int, best_score: F32, leaf: Int, score: F32) -> Bool {
+  not (score > best_score or (score == best_score and score > 0.0 and leaf < best_leaf))
+}
+
 // A step adds this share of the amount that would fit best. Leaf is never taken out again, so a
 // whole share would let the first leaf crowd out the rest, and turn an even mix of two similar teas
 // into two parts to one. Any share between 0 and 2 lowers the mismatch.

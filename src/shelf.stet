@@ -2,26 +2,100 @@
 //
 // Each lane holds one leaf, and adds up that leaf's notes from first to last. Nothing is summed
 // across lanes, so the scores have the same bits as those of the plain version.
-import ./pursuit { Step }
+part proofs/shelf
+
+import ./pursuit { Step, is_unbeaten, score_of }
 
 const lanes = 16
 
 // One note of a block of leaves.
 type Row = [F32; lanes]
 
-// Each block of leaves has a row for each note. The last block is padded with zeros, which score 0.
-pub type Shelf { pub readonly note_count: Size, block_count: Size, rows: List<Row> }
+// Each block of leaves has a row for each note. The last block is padded with zeros.
+pub type Shelf {
+  pub readonly count: Size,
+  pub readonly note_count: Size,
+  block_count: Size,
+  rows: List<Row>,
+}
+  claim @count <= @block_count * lanes
+  claim @rows.size == @block_count * @note_count
+
+spec fn part_in(rows: [Row], note_count: Int, leaf: Int, note: Int) -> F32 {
+  at = leaf / lanes * note_count + note
+  if leaf >= 0 and 0 <= at < rows.size { rows[at][leaf % lanes] } else { 0.0 }
+}
+
+pub spec fn Shelf.direction(self, leaf: Int) -> [F32] {
+  range_list(0, @note_count).map(note => part_in(@rows, @note_count, leaf, note))
+}
+
+pub spec fn Shelf.score(self, leaf: Int, residual: [F32]) -> F32 {
+  score_of(@direction(leaf), residual, @note_count)
+}
+
+// No leaf beats the step, and it has its own leaf's score, or else 0.
+pub spec fn Shelf.has_best(self, step: Step, residual: [F32]) -> Bool {
+  (step.score == 0.0
+      or (step.score > 0.0 and step.leaf < @count and step.score == @score(step.leaf, residual)))
+    and every leaf in 0..@count {
+      is_unbeaten(step.leaf, step.score, leaf, @score(leaf, residual))
+    }
+}
+
+pub spec fn column<n>(residuals: [[F32; n]], r: Int) -> [F32] {
+  require 0 <= r < n
+
+  residuals.map(row => row[r])
+}
 
 pub fn Shelf.new(count: Size, note_count: Size, direction_of: fn(Size) -> List<F32>) -> Shelf {
+  claim result.count == count and result.note_count == note_count
+  claim every leaf in 0..count { identical(result.direction(leaf), direction_of(leaf)) }
+
   block_count = count.ceil_div(lanes)
   var rows = List.filled(block_count * note_count, [F32(0); lanes])
   for leaf in 0..count {
-    for note, part in direction_of(leaf) {
-      rows[leaf / lanes * note_count + note][leaf % lanes] = part
+    invariant every other in 0..leaf {
+      direction_of(other).size == note_count and every note in 0..note_count {
+        identical(part_in(rows, note_count, other, note), direction_of(other)[note])
+      }
+    }
+
+    put(edit rows, note_count, leaf, direction_of(leaf))
+  }
+
+  Shelf { count, note_count, block_count, rows }
+}
+
+fn put(edit rows: [Row], note_count: Size, leaf: Size, direction: [F32]) {
+  require direction.size == note_count
+
+  claim every other: Int {
+    every note in 0..note_count {
+      identical(
+        part_in(rows, note_count, other, note),
+        if other == leaf { direction[note] } else { part_in(old rows, note_count, other, note) },
+      )
     }
   }
 
-  Shelf { note_count, block_count, rows }
+  for done, part in direction {
+    invariant every other: Int {
+      every note in 0..note_count {
+        identical(
+          part_in(rows, note_count, other, note),
+          if other == leaf and note < done {
+            direction[note]
+          } else {
+            part_in(old rows, note_count, other, note)
+          },
+        )
+      }
+    }
+
+    rows[leaf / lanes * note_count + done][leaf % lanes] = part
+  }
 }
 
 // Finds the best leaf for each of n residuals, which are given note by note. They share one pass
@@ -30,48 +104,112 @@ pub fn Shelf.new(count: Size, note_count: Size, direction_of: fn(Size) -> List<F
 pub simd fn Shelf.best_steps<n>(self, residuals: [[F32; n]]) -> [Step; n] {
   require residuals.size == @note_count
 
+  claim every r in 0..n { @has_best(result[r], column(residuals, r)) }
+
   var best = [[F32(0); lanes]; n], best_block = [[u32(0); lanes]; n]
   for block in 0..@block_count {
+    invariant every r in 0..n { @leads(best[r], best_block[r], block, column(residuals, r)) }
+
     scores = block_scores(@block(block), residuals)
-    number = u32(block)
+    prove every r in 0..n { @scores_block(scores[r], block, column(residuals, r)) }
+    (number, filled) = (u32(block), u32(min(@count - block * lanes, lanes)))
     for r in 0..n {
-      for lane in 0..lanes {
-        is_better = scores[r][lane] > best[r][lane]
-        best_block[r][lane] = if is_better { number } else { best_block[r][lane] }
-        best[r][lane] = if is_better { scores[r][lane] } else { best[r][lane] }
+      invariant every other in 0..n {
+        @leads(best[other], best_block[other], block + Int(other < r), column(residuals, other))
       }
+
+      spec (earlier, earlier_blocks) = (best[r], best_block[r])
+      keep_better(edit best[r], edit best_block[r], scores[r], number, filled)
+      proof still_leads(
+        self,
+        earlier,
+        earlier_blocks,
+        scores[r],
+        best[r],
+        best_block[r],
+        block,
+        column(residuals, r),
+      )
     }
   }
 
   var steps = [Step { leaf: 0, score: 0.0 }; n]
-  for r in 0..n { steps[r] = best_of_lanes(best[r], best_block[r]) }
+  for r in 0..n {
+    invariant every other in 0..r { @has_best(steps[other], column(residuals, other)) }
+
+    steps[r] = best_of_lanes(best[r], best_block[r])
+    proof best_lane_is_best(self, best[r], best_block[r], steps[r], column(residuals, r))
+  }
+
   steps
 }
 
+// Only the first `filled` lanes compete, so that padding can't win whatever the floats do.
+inline fn keep_better(
+  edit best: Row,
+  edit blocks: [u32; lanes],
+  scores: Row,
+  block: u32,
+  filled: u32,
+) {
+  claim is_updated(old best, old blocks, scores, best, blocks, block, filled)
+
+  for lane in 0..lanes {
+    is_better = (scores[lane] > best[lane]) & (u32(lane) < filled)
+    blocks[lane] = if is_better { block } else { blocks[lane] }
+    best[lane] = if is_better { scores[lane] } else { best[lane] }
+  }
+}
+
 inline fn Shelf.block(self, block: Size) -> [Row] {
+  claim every lane in 0..lanes {
+    identical(column(result, lane), @direction(block * lanes + lane))
+  }
+
   @rows[block * @note_count..(block + 1) * @note_count]
 }
 
 inline fn block_scores<n>(block: [Row], residuals: [[F32; n]]) -> [Row; n] {
   require block.size == residuals.size
 
+  claim every r in 0..n {
+    is_scored(result[r], block, column(residuals, r), block.size)
+  }
+
   var scores = [[F32(0); lanes]; n]
   for note in 0..block.size {
+    invariant every r in 0..n { is_scored(scores[r], block, column(residuals, r), note) }
+
     row = block[note]
     for r in 0..n {
-      unexplained = residuals[note][r]
-      for lane in 0..lanes {
-        scores[r][lane] = row[lane].mul_add(unexplained, scores[r][lane])
+      invariant every other in 0..n {
+        is_scored(scores[other], block, column(residuals, other), note + Int(other < r))
       }
+
+      add_products(edit scores[r], row, residuals[note][r])
     }
   }
 
   scores
 }
 
+inline fn add_products(edit scores: Row, parts: Row, unexplained: F32) {
+  claim every lane in 0..lanes {
+    identical(scores[lane], parts[lane].mul_add(unexplained, (old scores)[lane]))
+  }
+
+  for lane in 0..lanes {
+    scores[lane] = parts[lane].mul_add(unexplained, scores[lane])
+  }
+}
+
 inline fn best_of_lanes(scores: Row, blocks: [u32; lanes]) -> Step {
+  claim is_best_lane(result, scores, blocks, lanes)
+
   var best = Step { leaf: 0, score: 0.0 }
   for lane, score in scores {
+    invariant is_best_lane(best, scores, blocks, lane)
+
     leaf = Int(blocks[lane]) * lanes + lane
     if score > best.score or (score == best.score and leaf < best.leaf) {
       best = Step { leaf, score }
