@@ -17,6 +17,24 @@ pub type MaxKinds = Int where it >= 1
 // `leaf` is a position in the stock.
 pub data Step { leaf: Size, score: F32 }
 
+// The steps only use stocked leaves, and no more kinds of them than are allowed.
+pub spec fn keeps_to(steps: [Step], leaf_count: Int, max_kinds: Int) -> Bool {
+  (every step in steps { step.leaf < leaf_count }) and kinds_in(steps).size <= max_kinds
+}
+
+// Each leaf that the steps use, in the order that they were first picked.
+pub spec fn kinds_in(steps: [Step]) -> [Size] {
+  claim every leaf: Size {
+    result.has(leaf) == any step in steps { step.leaf == leaf }
+  }
+
+  claim result.all_distinct(leaf => leaf)
+
+  last = steps.last() else return []
+  earlier = kinds_in(steps[..steps.size - 1])
+  if earlier.has(last.leaf) { earlier } else { earlier + [last.leaf] }
+}
+
 // The score from the first `note_count` notes, added up in order.
 pub spec fn score_of(direction: [F32], residual: [F32], note_count: Int) -> F32 {
   if not (0 < note_count <= min(direction.size, residual.size)) { return 0.0 }
@@ -36,11 +54,21 @@ pub const step_share: F32 = 2.0 / 3.0
 
 // This is high enough that a leaf nobody could taste doesn't take up one of the kinds.
 pub const choosing_share = 0.005
-pub fn choosing_floor(favorite: Tea) -> F32 { F32(choosing_share * length(favorite.levels)) }
+
+pub fn choosing_floor(favorite: Tea) -> F32 {
+  claim result >= 0.0
+
+  F32(choosing_share * length(favorite.levels))
+}
 
 // This is low enough that further steps would hardly move the printed weights.
 pub const topping_up_share = 0.00001
-pub fn topping_up_floor(favorite: Tea) -> F32 { F32(topping_up_share * length(favorite.levels)) }
+
+pub fn topping_up_floor(favorite: Tea) -> F32 {
+  claim result >= 0.0
+
+  F32(topping_up_share * length(favorite.levels))
+}
 
 pub fn first_residual(favorite: Tea) -> List<F32> {
   favorite.levels.map(level => F32(flavor.to_float(level)))
@@ -57,8 +85,15 @@ pub fn direction(leaf: Tea) -> List<F32> {
 pub fn Step.amount(self, leaf: Tea) -> F64 { F64(step_share * @score) / length(leaf.levels) }
 
 fn length(levels: [Level]) -> F64 {
+  claim result >= 0.0
+
   var squares = 0.0
-  for level in levels { squares += flavor.to_float(level) * flavor.to_float(level) }
+  for level in levels {
+    invariant squares >= 0.0
+
+    squares += flavor.to_float(level) * flavor.to_float(level)
+  }
+
   squares.sqrt()
 }
 
