@@ -100,7 +100,24 @@ pub proof fn keeps_to_the_stock(course: Course, steps: [Step]) {
   if not steps.is_empty() { keeps_to_the_stock(course, steps[..steps.size - 1]) }
 }
 
-pub proof fn has_one_answer(course: Course, a: [Step], b: [Step]) {
+pub proof fn all_agree(
+  directions: [List<F32>],
+  favorites: [Tea],
+  max_kinds: Int,
+  a: [List<Step>],
+  b: [List<Step>],
+) {
+  require are_followed(directions, favorites, max_kinds, a)
+  require are_followed(directions, favorites, max_kinds, b)
+
+  claim identical(a, b)
+
+  prove every at in 0..favorites.size { identical(a[at], b[at]) } by {
+    has_one_answer(of(directions, favorites[at], max_kinds), a[at], b[at])
+  }
+}
+
+proof fn has_one_answer(course: Course, a: [Step], b: [Step]) {
   require course.has_steps(a), course.has_steps(b)
 
   claim identical(a, b)

@@ -43,7 +43,7 @@ pub spec fn Shelf.has_best(self, step: Step, residual: [F32]) -> Bool {
     }
 }
 
-pub spec fn column<n>(residuals: [[F32; n]], r: Int) -> [F32] {
+pub spec fn column_of<n>(residuals: [[F32; n]], r: Int) -> [F32] {
   require 0 <= r < n
 
   residuals.map(row => row[r])
@@ -104,18 +104,20 @@ fn put(edit rows: [Row], note_count: Size, leaf: Size, direction: [F32]) {
 pub simd fn Shelf.best_steps<n>(self, residuals: [[F32; n]]) -> [Step; n] {
   require residuals.size == @note_count
 
-  claim every r in 0..n { @has_best(result[r], column(residuals, r)) }
+  claim every r in 0..n { @has_best(result[r], column_of(residuals, r)) }
 
   var best = [[F32(0); lanes]; n], best_block = [[u32(0); lanes]; n]
   for block in 0..@block_count {
-    invariant every r in 0..n { @leads(best[r], best_block[r], block, column(residuals, r)) }
+    invariant every r in 0..n {
+      @leads(best[r], best_block[r], block, column_of(residuals, r))
+    }
 
     scores = block_scores(@block(block), residuals)
-    prove every r in 0..n { @scores_block(scores[r], block, column(residuals, r)) }
+    prove every r in 0..n { @scores_block(scores[r], block, column_of(residuals, r)) }
     (number, filled) = (u32(block), u32(min(@count - block * lanes, lanes)))
     for r in 0..n {
       invariant every other in 0..n {
-        @leads(best[other], best_block[other], block + Int(other < r), column(residuals, other))
+        @leads(best[other], best_block[other], block + Int(other < r), column_of(residuals, other))
       }
 
       spec (earlier, earlier_blocks) = (best[r], best_block[r])
@@ -128,17 +130,17 @@ pub simd fn Shelf.best_steps<n>(self, residuals: [[F32; n]]) -> [Step; n] {
         best[r],
         best_block[r],
         block,
-        column(residuals, r),
+        column_of(residuals, r),
       )
     }
   }
 
   var steps = [Step { leaf: 0, score: 0.0 }; n]
   for r in 0..n {
-    invariant every other in 0..r { @has_best(steps[other], column(residuals, other)) }
+    invariant every other in 0..r { @has_best(steps[other], column_of(residuals, other)) }
 
     steps[r] = best_of_lanes(best[r], best_block[r])
-    proof best_lane_is_best(self, best[r], best_block[r], steps[r], column(residuals, r))
+    proof best_lane_is_best(self, best[r], best_block[r], steps[r], column_of(residuals, r))
   }
 
   steps
@@ -163,7 +165,7 @@ inline fn keep_better(
 
 inline fn Shelf.block(self, block: Size) -> [Row] {
   claim every lane in 0..lanes {
-    identical(column(result, lane), @direction(block * lanes + lane))
+    identical(column_of(result, lane), @direction(block * lanes + lane))
   }
 
   @rows[block * @note_count..(block + 1) * @note_count]
@@ -173,17 +175,17 @@ inline fn block_scores<n>(block: [Row], residuals: [[F32; n]]) -> [Row; n] {
   require block.size == residuals.size
 
   claim every r in 0..n {
-    is_scored(result[r], block, column(residuals, r), block.size)
+    is_scored(result[r], block, column_of(residuals, r), block.size)
   }
 
   var scores = [[F32(0); lanes]; n]
   for note in 0..block.size {
-    invariant every r in 0..n { is_scored(scores[r], block, column(residuals, r), note) }
+    invariant every r in 0..n { is_scored(scores[r], block, column_of(residuals, r), note) }
 
     row = block[note]
     for r in 0..n {
       invariant every other in 0..n {
-        is_scored(scores[other], block, column(residuals, other), note + Int(other < r))
+        is_scored(scores[other], block, column_of(residuals, other), note + Int(other < r))
       }
 
       add_products(edit scores[r], row, residuals[note][r])

@@ -3,7 +3,7 @@ part of shelf
 
 spec fn is_scored(scores: Row, block: [Row], residual: [F32], note_count: Int) -> Bool {
   every lane in 0..lanes {
-    identical(scores[lane], score_of(column(block, lane), residual, note_count))
+    identical(scores[lane], score_of(column_of(block, lane), residual, note_count))
   }
 }
 
