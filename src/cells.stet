@@ -49,40 +49,27 @@ pub data Cells {
   rounding: Rounding,
 }
 
+pub spec fn Cells.are_from(self, stock: Pantry) -> Bool {
+  every leaf in @leaves { leaf < stock.count() }
+}
+
 // What a leaf is sorted by: its main parts, and then the weight of its quirks.
 data Point { leaf: u32, traits: [u8; main_count + 1], family: u8, quirk_slabs: u16 }
+
+spec fn are_below(points: [Point], limit: Int) -> Bool {
+  every point in points { point.leaf < limit }
+}
 
 // Gives each note's position among a family's main notes, or `main_count` for a quirk.
 type Roles = [Role; page.max_notes]
 type Role = u8 where it <= main_count
 
 pub fn Cells.of(stock: Pantry) -> Cells {
+  claim result.are_from(stock)
+
   (styles, scale) = parallel.both_complete(() => Families.of(stock), () => scale_for(stock))
   roles = styles.all.map(family => roles_in(family))
-
-  var points = List.filled(stock.count(), Point {
-    leaf: 0,
-    traits: [0; main_count + 1],
-    family: 0,
-    quirk_slabs: 0,
-  })
-
-  points.parallel_chunks(1024, (start, edit chunk) => {
-    for at, edit point in chunk {
-      family = styles.family_of(stock.leaf(start + at))
-      point = Point.of(start + at, stock.leaf(start + at), family, roles[family], scale)
-    }
-  })
-
-  sort_by_byte(copy points, edit points, point => point.family)
-  family_bounds = List<Int>.filled_by(roles.size + 1, family => {
-    points.partition_point(point => point.family < family)
-  })
-
-  parallel.parts(edit points, family_bounds, (_, edit members) => {
-    var room = copy members
-    arrange(edit members, edit room)
-  })
+  (points, family_bounds) = sorted_points(stock, styles, roles, scale)
 
   var leaf_bounds: List<Int> = [0], slab_bounds: List<Int> = [0]
   for family in 0..roles.size {
@@ -128,6 +115,48 @@ pub fn Cells.of(stock: Pantry) -> Cells {
   }
 }
 
+// Returns the leaves in the order of their cells, and where each family starts.
+fn sorted_points(
+  stock: Pantry,
+  styles: Families,
+  roles: [Roles],
+  scale: F32,
+) -> (List<Point>, List<Int>) {
+  claim are_below(result.0, stock.count())
+
+  var points = List.filled(stock.count(), Point {
+    leaf: 0,
+    traits: [0; main_count + 1],
+    family: 0,
+    quirk_slabs: 0,
+  })
+
+  points.parallel_chunks(1024, (start, edit chunk) => {
+    invariant are_below(points, stock.count())
+
+    for at, edit point in chunk {
+      invariant are_below(chunk, stock.count())
+
+      family = styles.family_of(stock.leaf(start + at))
+      point = Point.of(start + at, stock.leaf(start + at), family, roles[family], scale)
+    }
+  })
+
+  sort_by_byte(copy points, edit points, point => point.family)
+  family_bounds = List<Int>.filled_by(roles.size + 1, family => {
+    points.partition_point(point => point.family < family)
+  })
+
+  parallel.parts(edit points, family_bounds, (_, edit members) => {
+    invariant are_below(points, stock.count())
+
+    var room = copy members
+    arrange(edit members, edit room)
+  })
+
+  (points, family_bounds)
+}
+
 // Makes the largest part 255. A direction has a length of 1, so it has a part of at least 1/8.
 fn scale_for(stock: Pantry) -> F32 {
   var largest = [F32(0.125); 4]
@@ -170,6 +199,10 @@ const quirk_emphasis = 4
 // Halves a family again and again by whatever varies most, so that each run of 64 is alike. Leaves
 // that need more slabs than the rest go last. `spare` is scratch space of the same size.
 fn arrange(edit points: [Point], edit spare: [Point]) {
+  claim every limit: Int {
+    if are_below(old points, limit) { are_below(points, limit) }
+  }
+
   if points.size <= cell_size { return }
 
   widest = widest_trait(points)
@@ -189,6 +222,10 @@ fn arrange(edit points: [Point], edit spare: [Point]) {
 }
 
 inline fn sort_by_byte(points: [Point], edit sorted: [Point], key: fn(Point) -> u8) {
+  claim every limit: Int {
+    if are_below(points, limit) and are_below(old sorted, limit) { are_below(sorted, limit) }
+  }
+
   var places = [0; 256], total = 0
   for point in points { places[key(point)] += 1 }
   for edit place in places { (place, total) = (total, total + place) }

@@ -4,16 +4,36 @@ import masks
 import ./flavor
 import ./page { NoteCount, Page }
 import ./pantry { Pantry }
-import ./pursuit { MaxKinds, Step }
+import ./pursuit { MaxKinds, Step, kinds_in }
 
 pub const lanes = 16
+pub type Lane = Int where 0 <= it < lanes
 pub type Row = [F32; lanes]
 
 // A step for each lane. A lane that takes none has a score of 0.
 pub data Steps { leaves: [u32; lanes] = [0; lanes], scores: Row = [0.0; lanes] }
 
+pub spec fn Steps.are_stocked(self, leaf_count: Int) -> Bool {
+  every lane in 0..lanes {
+    if @scores[lane] > 0.0 { @leaves[lane] < leaf_count }
+  }
+}
+
+// The steps that one lane takes.
+pub spec fn steps_in(rows: [Steps], lane: Lane) -> [Step] {
+  last = rows.last() else return []
+  earlier = steps_in(rows[..rows.size - 1], lane)
+  step = Step { leaf: last.leaves[lane], score: last.scores[lane] }
+  if step.score > 0.0 { earlier + [step] } else { earlier }
+}
+
 // A tie goes to the earlier leaf.
 pub inline fn Steps.keep_better(edit self, leaves: [u32; lanes], scores: Row) {
+  claim every k in 0..lanes {
+    @leaves[k] == leaves[k]
+      or (@leaves[k] == (old @leaves)[k] and identical(@scores[k], (old @scores)[k]))
+  }
+
   for k in 0..lanes {
     is_better = (scores[k] > @scores[k]) | ((scores[k] == @scores[k]) & (leaves[k] < @leaves[k]))
     @leaves[k] = if is_better { leaves[k] } else { @leaves[k] }
@@ -36,9 +56,52 @@ pub type Flight {
   kinds: [u32; lanes] = [0; lanes],
   pub readonly steps: List<Steps> = [],
 }
+  claim every lane in 0..lanes {
+    is_listed(kinds_in(steps_in(@steps, lane)), @chosen, @kinds, lane)
+  }
+
+spec fn is_listed(picks: [Size], chosen: [[u32; lanes]], kinds: [u32; lanes], lane: Lane) -> Bool {
+  kinds[lane] == picks.size and picks.size <= chosen.size and every slot, row in chosen {
+    if slot < picks.size {
+      row[lane] == picks[slot] and row[lane] != no_leaf
+    } else {
+      row[lane] == no_leaf
+    }
+  }
+}
+
+// Only stocked leaves are chosen, within the limit on kinds, and a lane that's full has stopped.
+pub spec fn Flight.keeps_to(self, leaf_count: Int, max_kinds: Int) -> Bool {
+  @chosen.size <= max_kinds and are_stocked(@chosen, leaf_count) and every k in 0..lanes {
+    @kinds[k] < max_kinds or @choosing_floors[k] == F32.infinity()
+  }
+}
+
+spec fn are_stocked(chosen: [[u32; lanes]], leaf_count: Int) -> Bool {
+  every k in 0..lanes {
+    every row in chosen { row[k] == no_leaf or row[k] < leaf_count }
+  }
+}
+
+pub proof fn each_lane_keeps_to(searches: Flight, lane: Lane, leaf_count: Int, max_kinds: Int) {
+  require searches.keeps_to(leaf_count, max_kinds)
+
+  claim pursuit.keeps_to(steps_in(searches.steps, lane), leaf_count, max_kinds)
+
+  prove every slot, leaf in kinds_in(steps_in(searches.steps, lane)) {
+    searches.chosen[slot][lane] == leaf and leaf < leaf_count
+  }
+
+  prove every step in steps_in(searches.steps, lane) {
+    kinds_in(steps_in(searches.steps, lane)).has(step.leaf)
+  }
+}
 
 // Returns the flights for a page's favorites from `start` to `end`.
 pub fn board(favorites: Page, start: Size, end: Size) -> List<Flight> {
+  claim result.size == (end - start).ceil_div(lanes)
+  claim every one in result { one.chosen.is_empty() }
+
   var flights =
     List.filled((end - start).ceil_div(lanes), Flight { note_count: favorites.note_count })
   for number, edit one in flights {
@@ -95,18 +158,43 @@ pub fn Flight.is_choosing(self) -> Bool { @choosing_floors.any(floor => floor < 
 
 // Takes each lane's best step from the whole stock, or ends its choosing if that's too weak.
 pub simd fn Flight.choose(edit self, best: Steps, stock: Pantry, max_kinds: MaxKinds) {
-  var taken = best
-  for k in 0..lanes {
-    is_taken = best.scores[k] > @choosing_floors[k]
-    taken.scores[k] = if is_taken { best.scores[k] } else { 0.0 }
-    @choosing_floors[k] = if is_taken { @choosing_floors[k] } else { F32.infinity() }
-  }
+  proved require best.are_stocked(stock.count()), stock.count() <= no_leaf
+  proved require @keeps_to(stock.count(), max_kinds)
+  claim @keeps_to(stock.count(), max_kinds)
 
-  var stepping = u64(masks.bitmask_x16(k => taken.scores[k] > 0.0)), known: u64 = 0
-  for row in @chosen { known |= masks.bitmask_x16(k => row[k] == best.leaves[k]) }
+  taken = above_floors(best, edit @choosing_floors)
+  var stepping = u64(masks.bitmask_x16(k => taken.scores[k] > 0.0))
+  known = lanes_with(best.leaves, @chosen)
+  spec earlier = @steps
+  prove every k in 0..lanes {
+    if taken.scores[k] > 0.0 {
+      has_bit(known, k) == kinds_in(steps_in(earlier, k)).has(best.leaves[k])
+    }
+  } by {
+    is_picked_if_listed(kinds_in(steps_in(earlier, k)), @chosen, @kinds, k, best.leaves[k])
+  }
 
   @steps.push(taken)
   while stepping != 0 {
+    invariant @chosen.size <= max_kinds and are_stocked(@chosen, stock.count())
+    invariant every k in 0..lanes {
+      @kinds[k] < max_kinds or @choosing_floors[k] == F32.infinity()
+    }
+
+    invariant every k in 0..64 {
+      if has_bit(stepping, k) {
+        k < lanes and taken.scores[k] > 0.0 and @kinds[k] < max_kinds
+      }
+    }
+
+    invariant every k in 0..lanes {
+      if has_bit(stepping, k) {
+        is_listed(kinds_in(steps_in(earlier, k)), @chosen, @kinds, k)
+      } else {
+        is_listed(kinds_in(steps_in(@steps, k)), @chosen, @kinds, k)
+      }
+    }
+
     lane = masks.first_set_bit(stepping)
     stepping = masks.clear_first_set_bit(stepping)
     added = pursuit.step_share * best.scores[lane]
@@ -115,11 +203,91 @@ pub simd fn Flight.choose(edit self, best: Steps, stock: Pantry, max_kinds: MaxK
     }
 
     if ((known >> lane) & 1) != 0 { continue }
-    if @kinds[lane] == @chosen.size { @chosen.push([no_leaf; lanes]) }
-    @chosen[@kinds[lane]][lane] = best.leaves[lane]
-    @kinds[lane] += 1
+    prove kinds_in(steps_in(@steps, lane))
+      == kinds_in(steps_in(earlier, lane)) + [Size(best.leaves[lane])]
+    list_leaf(edit @chosen, edit @kinds, lane, best.leaves[lane])
     if @kinds[lane] == max_kinds { @choosing_floors[lane] = F32.infinity() }
   }
+}
+
+// Returns the steps that are above their floors, and raises the other floors to infinity.
+inline fn above_floors(best: Steps, edit floors: Row) -> Steps {
+  claim result.leaves == best.leaves
+  claim every k in 0..lanes {
+    if best.scores[k] > (old floors)[k] {
+      result.scores[k] == best.scores[k] and floors[k] == (old floors)[k]
+    } else {
+      result.scores[k] == 0.0 and floors[k] == F32.infinity()
+    }
+  }
+
+  var taken = best
+  for k in 0..lanes {
+    is_taken = best.scores[k] > floors[k]
+    taken.scores[k] = if is_taken { best.scores[k] } else { 0.0 }
+    floors[k] = if is_taken { floors[k] } else { F32.infinity() }
+  }
+
+  taken
+}
+
+// Returns a bit for each lane that has chosen its leaf already.
+inline fn lanes_with(leaves: [u32; lanes], chosen: [[u32; lanes]]) -> u64 {
+  claim every k in 0..lanes { has_bit(result, k) == is_among(chosen, k, leaves[k]) }
+
+  var known: u64 = 0
+  for slot, row in chosen {
+    invariant every k in 0..lanes { has_bit(known, k) == is_among(chosen[..slot], k, leaves[k]) }
+
+    known |= masks.bitmask_x16(k => row[k] == leaves[k])
+  }
+
+  known
+}
+
+spec fn is_among(rows: [[u32; lanes]], lane: Lane, leaf: Int) -> Bool {
+  any row in rows { row[lane] == leaf }
+}
+
+proof fn is_picked_if_listed(
+  picks: [Size],
+  chosen: [[u32; lanes]],
+  kinds: [u32; lanes],
+  lane: Lane,
+  leaf: u32,
+) {
+  require is_listed(picks, chosen, kinds, lane)
+
+  claim leaf == no_leaf or is_among(chosen, lane, leaf) == picks.has(leaf)
+
+  prove every slot, pick in picks { chosen[slot][lane] == pick }
+}
+
+inline fn list_leaf(
+  edit chosen: List<[u32; lanes]>,
+  edit kinds: [u32; lanes],
+  lane: Lane,
+  leaf: u32,
+) {
+  proved require leaf != no_leaf, kinds[lane] <= chosen.size
+  claim every k in 0..lanes { kinds[k] == (old kinds)[k] + Int(k == lane) }
+  claim chosen.size == max(old chosen.size, kinds[lane])
+  claim every slot, row in chosen {
+    every k in 0..lanes {
+      row[k]
+        == if k == lane and slot == (old kinds)[lane] {
+          leaf
+        } else if slot < old chosen.size {
+          (old chosen)[slot][k]
+        } else {
+          no_leaf
+        }
+    }
+  }
+
+  if kinds[lane] == chosen.size { chosen.push([no_leaf; lanes]) }
+  chosen[kinds[lane]][lane] = leaf
+  kinds[lane] += 1
 }
 
 // Lets the chosen leaves compete, until no lane has a score above its floor.
@@ -140,6 +308,8 @@ simd fn Flight.top_up_by<n>(edit self, stock: Pantry) {
   var parts = List.filled(group_count * @note_count, [[F32(0); lanes]; n])
   var leaves = List.filled(group_count, [[no_leaf; lanes]; n])
   for slot, row in @chosen {
+    invariant are_chosen(leaves, @chosen)
+
     leaves[slot / n][slot % n] = row
     edit group = parts.chunk(slot / n, @note_count)
     for lane, leaf in row {
@@ -153,6 +323,8 @@ simd fn Flight.top_up_by<n>(edit self, stock: Pantry) {
   edit residual = @residual[..@note_count]
   var last = Steps {}
   loop {
+    invariant every k in 0..lanes { is_listed(kinds_in(steps_in(@steps, k)), @chosen, @kinds, k) }
+
     // With several groups, no score is right until each has had its part in the last step.
     if group_count > 1 {
       for number, group in leaves {
@@ -164,17 +336,53 @@ simd fn Flight.top_up_by<n>(edit self, stock: Pantry) {
 
     var best = Steps { scores: @topping_up_floors }
     for number, group in leaves {
+      invariant best.are_among(@chosen, @topping_up_floors)
+
       scores = step_and_score(edit residual, parts.chunk(number, @note_count), group, last)
-      for slot in 0..n { best.keep_better(group[slot], scores[slot]) }
+      for slot in 0..n {
+        invariant best.are_among(@chosen, @topping_up_floors)
+
+        best.keep_better(group[slot], scores[slot])
+      }
     }
 
-    for k in 0..lanes {
-      best.scores[k] = if best.scores[k] > @topping_up_floors[k] { best.scores[k] } else { 0.0 }
+    best.drop_weak(@topping_up_floors)
+    prove every k in 0..lanes {
+      if best.scores[k] > 0.0 { kinds_in(steps_in(@steps, k)).has(best.leaves[k]) }
+    } by {
+      is_picked_if_listed(kinds_in(steps_in(@steps, k)), @chosen, @kinds, k, best.leaves[k])
     }
 
     if masks.bitmask_x16(k => best.scores[k] > 0.0) == 0 { return }
     @steps.push(best)
     last = best
+  }
+}
+
+spec fn are_chosen<n>(groups: [[[u32; lanes]; n]], chosen: [[u32; lanes]]) -> Bool {
+  every group in groups {
+    every slot in 0..n {
+      every k in 0..lanes {
+        group[slot][k] == no_leaf or is_among(chosen, k, group[slot][k])
+      }
+    }
+  }
+}
+
+spec fn Steps.are_among(self, chosen: [[u32; lanes]], floors: Row) -> Bool {
+  every k in 0..lanes {
+    if @scores[k] > floors[k] { @leaves[k] == no_leaf or is_among(chosen, k, @leaves[k]) }
+  }
+}
+
+// This drops an empty slot's step too, so that one can't win whatever the floats do.
+inline fn Steps.drop_weak(edit self, floors: Row) {
+  claim every k in 0..lanes {
+    if @scores[k] > 0.0 { (old @scores)[k] > floors[k] and @leaves[k] != no_leaf }
+  }
+
+  for k in 0..lanes {
+    @scores[k] = if (@scores[k] > floors[k]) & (@leaves[k] != no_leaf) { @scores[k] } else { 0.0 }
   }
 }
 
@@ -218,12 +426,17 @@ inline fn step_and_score<n>(
   scores
 }
 
-pub fn Flight.steps_of(self, lane: Size) -> List<Step> {
-  @steps.filter_map(row => {
+pub fn Flight.steps_of(self, lane: Lane) -> List<Step> {
+  claim identical(result, steps_in(@steps, lane))
+
+  var steps = List<Step>()
+  for done, row in @steps {
+    invariant identical(steps, steps_in(@steps[..done], lane))
+
     if row.scores[lane] > 0.0 {
-      Step { leaf: row.leaves[lane], score: row.scores[lane] }
-    } else {
-      none
+      steps.push(Step { leaf: row.leaves[lane], score: row.scores[lane] })
     }
-  })
+  }
+
+  steps
 }

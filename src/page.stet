@@ -32,6 +32,8 @@ pub fn Page.new(note_count: NoteCount, room: Size) -> Page {
 }
 
 pub fn Page.of(teas: [Tea], note_count: NoteCount) -> Page {
+  claim result.count() == teas.size
+
   var page = Page.new(note_count, teas.size)
   for tea in teas {
     var levels = [[u32(0); 16]; 4]

@@ -21,6 +21,8 @@ pub type Pantry {
 }
 
 pub simd fn Pantry.of(teas: Page) -> Pantry {
+  claim result.count() == teas.count()
+
   var starts = List.filled(teas.count() + 1, u32(0))
   for at in 0..teas.count() {
     starts[at + 1] = starts[at] + u32(notes_in(teas.levels(at)).count_ones().ceil_div(4))

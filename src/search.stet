@@ -16,6 +16,11 @@ pub data Job { page: Size, start: Size, end: Size }
 
 // The stock, ready to be searched.
 pub type Finder { pub readonly stock: Pantry, index: Index }
+  claim @stock.count() <= flight.no_leaf
+  claim match @index {
+    :cells(cells) => cells.are_from(@stock)
+    :shelf(shelf) => shelf.count == @stock.count()
+  }
 
 // The shelf is for a stock whose leaves are too alike for rough scores to tell apart.
 type Index = cells(Cells) | shelf(Shelf)
@@ -24,21 +29,34 @@ type Index = cells(Cells) | shelf(Shelf)
 pub fn search(stock: [Tea], favorites: [Tea], max_kinds: MaxKinds) -> List<List<Step>> {
   require flavor.have_same_notes(stock, favorites)
 
+  claim every steps in result { pursuit.keeps_to(steps, stock.size, max_kinds) }
   tested claim same as plain.search
 
   first = favorites.first() else return []
   note_count = NoteCount.of(first.levels.size) else return wide.search(stock, favorites, max_kinds)
   lost = Page.of(favorites, note_count)
   finder = Finder.new(Pantry.of(Page.of(stock, note_count)), lost, max_kinds)
-  found = parallel.map(jobs([lost]), job => {
-    flights = finder.run(lost, job, max_kinds)
-    List.filled_by(
-      job.end - job.start,
-      at => flights[at / flight.lanes].steps_of(at % flight.lanes),
-    )
-  })
+  found = parallel.map(jobs([lost]), job => finder.steps_for(lost, job, max_kinds))
+  prove every job in found {
+    every steps in job { pursuit.keeps_to(steps, stock.size, max_kinds) }
+  }
 
   found.flatten()
+}
+
+fn Finder.steps_for(self, favorites: Page, job: Job, max_kinds: MaxKinds) -> List<List<Step>> {
+  claim every steps in result { pursuit.keeps_to(steps, @stock.count(), max_kinds) }
+
+  flights = @run(favorites, job, max_kinds)
+  prove every searches in flights {
+    every lane in 0..flight.lanes {
+      pursuit.keeps_to(flight.steps_in(searches.steps, lane), @stock.count(), max_kinds)
+    }
+  } by {
+    flight.each_lane_keeps_to(searches, lane, @stock.count(), max_kinds)
+  }
+
+  List.filled_by(job.end - job.start, at => flights[at / flight.lanes].steps_of(at % flight.lanes))
 }
 
 // Divides each page evenly, into jobs of whole flights.
@@ -58,6 +76,10 @@ pub fn jobs(pages: [Page]) -> List<Job> {
 
 // Tries the sieve on the first few favorites, to see whether it suits these teas.
 pub fn Finder.new(take stock: Pantry, favorites: Page, max_kinds: MaxKinds) -> Finder {
+  require stock.count() <= flight.no_leaf
+
+  claim identical(result.stock, stock)
+
   cells = Cells.of(stock)
   var sample = flight.board(favorites, 0, min(favorites.count(), flight.lanes))
   if not run_with_sieve(edit sample, cells, stock, max_kinds).is_crowded() {
@@ -70,19 +92,37 @@ pub fn Finder.new(take stock: Pantry, favorites: Page, max_kinds: MaxKinds) -> F
 }
 
 pub fn Finder.run(self, favorites: Page, job: Job, max_kinds: MaxKinds) -> List<Flight> {
+  claim every searches in result { searches.keeps_to(@stock.count(), max_kinds) }
+
   var flights = flight.board(favorites, job.start, job.end)
   match @index {
     :cells(cells) => { _ = run_with_sieve(edit flights, cells, @stock, max_kinds) }
-    :shelf(shelf) => for edit searches in flights {
-      while searches.is_choosing() {
-        searches.choose(best_on_shelf(shelf, searches), @stock, max_kinds)
-      }
-
-      searches.top_up(@stock)
-    }
+    :shelf(shelf) => run_with_shelf(edit flights, shelf, @stock, max_kinds)
   }
 
   flights
+}
+
+fn run_with_shelf(edit flights: [Flight], shelf: Shelf, stock: Pantry, max_kinds: MaxKinds) {
+  proved require shelf.count == stock.count(), stock.count() <= flight.no_leaf
+  proved require all_keep_to(flights, stock, max_kinds)
+  claim all_keep_to(flights, stock, max_kinds)
+
+  for edit searches in flights {
+    invariant all_keep_to(flights, stock, max_kinds)
+
+    while searches.is_choosing() {
+      invariant searches.keeps_to(stock.count(), max_kinds)
+
+      searches.choose(best_on_shelf(shelf, searches), stock, max_kinds)
+    }
+
+    searches.top_up(stock)
+  }
+}
+
+spec fn all_keep_to(flights: [Flight], stock: Pantry, max_kinds: Int) -> Bool {
+  every searches in flights { searches.keeps_to(stock.count(), max_kinds) }
 }
 
 fn run_with_sieve(
@@ -91,14 +131,22 @@ fn run_with_sieve(
   stock: Pantry,
   max_kinds: MaxKinds,
 ) -> Sieve {
+  proved require cells.are_from(stock), stock.count() <= flight.no_leaf
+  proved require all_keep_to(flights, stock, max_kinds)
+  claim all_keep_to(flights, stock, max_kinds)
+
   var sifter = Sieve.new(cells)
   for number, searches in flights { sifter.add(number, searches, cells) }
 
   // All the work on one flight's residuals is done together, while they're in the nearest cache.
   loop {
+    invariant all_keep_to(flights, stock, max_kinds)
+
     numbers = sifter.sift(cells)
     if numbers.is_empty() { return sifter }
     for number in numbers {
+      invariant all_keep_to(flights, stock, max_kinds)
+
       edit searches = flights[number]
       searches.choose(sifter.best_steps(number, searches, cells, stock), stock, max_kinds)
       if searches.is_choosing() {
@@ -112,6 +160,8 @@ fn run_with_sieve(
 
 // Eight lanes share each pass over the shelf, so that their sums stay in registers.
 fn best_on_shelf(shelf: Shelf, searches: Flight) -> Steps {
+  claim result.are_stocked(shelf.count)
+
   var best = Steps {}, residuals = List.filled(searches.note_count, [F32(0); 8])
   for first in 0..flight.lanes by 8 {
     if searches.choosing_floors[first..first + 8].all(floor => floor == F32.infinity()) { continue }

@@ -334,6 +334,8 @@ inline fn Sieve.scan(
 // Lists the leaves of a flight's hits that reach their searches' final bars. The hits in one cell
 // are together, so that a leaf is listed once.
 inline fn Sieve.list_finalists(edit self, number: FlightNumber, stock: Cells) -> Size {
+  claim result <= @finalists.size and every at in 0..result { stock.leaves.has(@finalists[at]) }
+
   var count: Size = 0, last_cell = u32.max_value(), listed: u64 = 0
   for hit in @hits[number] {
     listed = if hit.first_leaf == last_cell { listed } else { 0 }
@@ -373,13 +375,21 @@ pub simd fn Sieve.best_steps(
   stock: Cells,
   pantry: Pantry,
 ) -> Steps {
+  proved require stock.are_from(pantry)
+  claim result.are_stocked(pantry.count())
+
   count = @list_finalists(number, stock)
   finalists = @finalists[..count]
+
+  // This is proved before the pantry's own guards could make it true.
+  prove every leaf in finalists { leaf < pantry.count() }
   @crowding += count - (4 * lanes + pantry.count() / 8)
   for leaf in finalists.first_items(256) { pantry.prefetch(leaf) }
 
   var best = Steps {}
   for leaf in finalists {
+    invariant best.are_stocked(pantry.count())
+
     var scores = [F32(0); lanes]
     for quad in pantry.leaf(leaf) {
       for j in 0..4 {
