@@ -84,7 +84,7 @@ pub fn direction(leaf: Tea) -> List<F32> {
 // Returns how much of `leaf` the step adds, where 1 is the usual amount of leaf for a cup.
 pub fn Step.amount(self, leaf: Tea) -> F64 { F64(step_share * @score) / length(leaf.levels) }
 
-fn length(levels: [Level]) -> F64 {
+pub fn length(levels: [Level]) -> F64 {
   claim result >= 0.0
 
   var squares = 0.0

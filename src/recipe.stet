@@ -1,6 +1,6 @@
 // Turns a search's steps into weights for a batch.
 import ./flavor { Tea }
-import ./pursuit { MaxKinds, Step }
+import ./pursuit { MaxKinds, Step, kinds_in }
 
 pub type Grams = Decimal(2)
 pub type Batch = Grams where it > 0
@@ -10,33 +10,101 @@ pub data Portion { leaf: Size, grams: Grams }
 
 // The amounts are scaled to whole numbers that add up to about this, to split the batch exactly.
 pub const whole_blend = 1e15
+pub const largest_share = 1 << 50
 
 pub spec fn each_leaf_once(portions: [Portion]) -> Bool {
   every leaf: Int { portions.count(portion => portion.leaf == leaf) <= 1 }
 }
 
+// Rules 1, 2 and 3 of NOTES.md. The batch is in hundredths of a gram.
+pub spec fn keeps_rules(portions: [Portion], leaf_count: Int, max_kinds: Int, batch: Int) -> Bool {
+  (every portion in portions { portion.leaf < leaf_count and portion.grams > 0 })
+    and each_leaf_once(portions)
+    and portions.size <= max_kinds
+    and (portions.is_empty() or portions.sum(portion => portion.grams.units) == batch)
+}
+
+// Each leaf has its share of the batch, and is only left out if that's under a hundredth of a gram.
+// `lengths` has the strength of each stocked leaf.
+pub spec fn is_in_proportion(
+  portions: [Portion],
+  steps: [Step],
+  lengths: [F64],
+  batch: Int,
+) -> Bool {
+  whole = shares_in(steps, lengths).sum()
+  portions.is_empty() == steps.is_empty()
+    and (every portion in portions {
+      kinds_in(steps).has(portion.leaf)
+        and is_fair(portion.grams.units, batch, share_in(steps, lengths, portion.leaf), whole)
+    })
+    and every leaf in kinds_in(steps) {
+      is_fair(0, batch, share_in(steps, lengths, leaf), whole)
+        or any portion in portions { portion.leaf == leaf }
+    }
+}
+
+// The part is less than 1 from `amount * share / whole`.
+pub spec fn is_fair(part: Int, amount: Int, share: Int, whole: Int) -> Bool {
+  (part - 1) * whole < amount * share < (part + 1) * whole
+}
+
+pub spec fn shares_in(steps: [Step], lengths: [F64]) -> [Int] {
+  kinds_in(steps).map(leaf => share_in(steps, lengths, leaf))
+}
+
+// The leaf's part of all that the steps added, out of `whole_blend`.
+pub spec fn share_in(steps: [Step], lengths: [F64], leaf: Int) -> Int {
+  total = total_of(kinds_in(steps).map(kind => added(steps, lengths, kind)))
+  (added(steps, lengths, leaf) / total * whole_blend).to_int_clamped(0, largest_share)
+}
+
+// How much of the leaf the steps added.
+pub spec fn added(steps: [Step], lengths: [F64], leaf: Int) -> F64 {
+  last = steps.last() else return 0.0
+  earlier = added(steps[..steps.size - 1], lengths, leaf)
+  if last.leaf != leaf { return earlier }
+  earlier + F64(pursuit.step_share * last.score) / (lengths.get(leaf) else 1.0)
+}
+
+pub spec fn total_of(amounts: [F64]) -> F64 {
+  last = amounts.last() else return 0.0
+  total_of(amounts[..amounts.size - 1]) + last
+}
+
+spec fn lengths_of(stock: [Tea]) -> [F64] { stock.map(leaf => pursuit.length(leaf.levels)) }
+
 // Returns the portions, heaviest first. A leaf whose share rounds to nothing is left out.
 pub fn weigh(stock: [Tea], steps: [Step], max_kinds: MaxKinds, batch: Batch) -> List<Portion> {
-  claim result.size <= max_kinds
-  claim every portion in result { portion.leaf < stock.size and portion.grams > 0 }
-  claim each_leaf_once(result)
-  claim result.is_empty() == steps.is_empty()
-  claim result.is_empty() or result.sum(portion => portion.grams.units) == batch.units
+  proved require pursuit.keeps_to(steps, stock.size, max_kinds)
+  claim keeps_rules(result, stock.size, max_kinds, batch.units)
+  claim is_in_proportion(result, steps, lengths_of(stock), batch.units)
 
   if steps.is_empty() { return [] }
 
   leaves = leaves_of(steps)
-  if leaves.size > max_kinds { panic("the search used too many kinds") }
-  if leaves.any(leaf => leaf >= stock.size) { panic("the search used a leaf that isn't stocked") }
-
   weights = Grams.units(batch.units).split_by_weights(shares(stock, steps, leaves))
     else panic("every step adds some leaf")
+
+  spec lengths = lengths_of(stock)
+  spec whole = shares_in(steps, lengths).sum()
+  prove every at, leaf in leaves {
+    weights[at] >= 0
+      and is_fair(weights[at].units, batch.units, share_in(steps, lengths, leaf), whole)
+  }
 
   var portions = List<Portion>()
   for at, leaf in leaves {
     invariant portions.sum(portion => portion.grams.units) == weights[..at].sum(w => w.units)
     invariant every portion in portions { leaves[..at].has(portion.leaf) and portion.grams > 0 }
     invariant each_leaf_once(portions)
+    invariant every portion in portions {
+      is_fair(portion.grams.units, batch.units, share_in(steps, lengths, portion.leaf), whole)
+    }
+
+    invariant every done in 0..at {
+      weights[done] == 0 or any portion in portions { portion.leaf == leaves[done] }
+    }
 
     if weights[at] > 0 { portions.push(Portion { leaf, grams: weights[at] }) }
   }
@@ -47,6 +115,7 @@ pub fn weigh(stock: [Tea], steps: [Step], max_kinds: MaxKinds, batch: Batch) -> 
 
 // Returns each leaf once, in the order that they were first picked.
 fn leaves_of(steps: [Step]) -> List<Size> {
+  claim result == kinds_in(steps)
   claim every i in 0..result.size { not result[..i].has(result[i]) }
 
   var leaves = List<Size>()
@@ -55,16 +124,26 @@ fn leaves_of(steps: [Step]) -> List<Size> {
 }
 
 fn shares(stock: [Tea], steps: [Step], leaves: [Size]) -> List<Int> {
-  claim result.size == leaves.size
+  proved require leaves == kinds_in(steps), every leaf in leaves { leaf < stock.size }
+  claim result == shares_in(steps, lengths_of(stock))
 
   amounts = leaves.map(leaf => amount_of(leaf, stock, steps))
   total = amounts.sum()
-  amounts.map(amount => (amount / total * whole_blend).to_int() else panic("a share is at most 1"))
+  prove identical(amounts, leaves.map(kind => added(steps, lengths_of(stock), kind)))
+  prove identical(total, total_of(amounts))
+  amounts.map(
+    amount => (amount / total * whole_blend).to_int(0, largest_share)
+      else panic("a share is at most 1")
+  )
 }
 
 fn amount_of(leaf: Size, stock: [Tea], steps: [Step]) -> F64 {
+  claim identical(result, added(steps, lengths_of(stock), leaf))
+
   var amount = 0.0
-  for step in steps {
+  for done, step in steps {
+    invariant identical(amount, added(steps[..done], lengths_of(stock), leaf))
+
     if step.leaf == leaf { amount += step.amount(stock[leaf]) }
   }
 

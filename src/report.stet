@@ -13,6 +13,8 @@ pub data Order { max_kinds: MaxKinds, batch: Batch, tolerance: Level }
 type Percent = Decimal(1)
 
 pub fn describe(stock: Sheet, favorite: Tea, steps: [Step], order: Order) -> Text {
+  proved require pursuit.keeps_to(steps, stock.teas.size, order.max_kinds)
+
   portions = recipe.weigh(stock.teas, steps, order.max_kinds, order.batch)
   var out = "{printf.replace_control_chars(favorite.name)}\n"
   var cup = List<Points>.filled(stock.notes.size, 0)

@@ -57,6 +57,8 @@ fn count_differences(found: [List<Step>], expected: [List<Step>]) -> Int {
 
 // Shows the best, median and worst recipes.
 fn examples(stock: Sheet, favorites: [Tea], found: [List<Step>], order: Order) -> Text {
+  proved require every steps in found { pursuit.keeps_to(steps, stock.teas.size, order.max_kinds) }
+
   mismatches = List.filled_by(favorites.size, at => {
     portions = recipe.weigh(stock.teas, found[at], order.max_kinds, order.batch)
     tasting.taste(stock.teas, portions, favorites[at]).mismatch
