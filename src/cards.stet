@@ -65,6 +65,8 @@ pub fn write(
   names: Names,
   order: Order,
 ) -> List<u8> {
+  proved require every searches in flights { searches.keeps_to(stock.count(), order.max_kinds) }
+
   is_plain = is_printable_ascii(favorites.names_of(start, end))
   var out = Pen.new((end - start) * usual_size)
   for number, searches in flights {
@@ -126,18 +128,16 @@ const sliver = pen.to_word("<0.1%")
 const thousandths: List<Word> =
   List.filled_by(1001, n => pen.to_word("{n / 1000}.{(n % 1000).zero_pad(3)}"))
 
-inline fn whole(number: F64) -> Int { number.to_int() else panic("it's a whole number") }
-
 // The first portion has the widest numbers, unless a later one is a sliver.
 inline fn add_portions(edit out: Pen, weighed: Weighed, lane: Size, names: Names) {
-  var share_width = pen.width_of(percents[whole(weighed.percents[0][lane])])
+  var share_width = pen.width_of(percents[weighed.percents[0][lane]])
   if share_width < 5 {
     for slot, row in weighed.grams {
-      if row[lane] > 0.0 and weighed.percents[slot][lane] == 0.0 { share_width = 5 }
+      if row[lane] > 0 and weighed.percents[slot][lane] == 0 { share_width = 5 }
     }
   }
 
-  heaviest = whole(weighed.grams[0][lane])
+  heaviest = weighed.grams[0][lane]
   is_light = heaviest < pen.most_hundredths
   grams_width = if is_light {
     pen.width_of(pen.hundredths(heaviest))
@@ -146,10 +146,10 @@ inline fn add_portions(edit out: Pen, weighed: Weighed, lane: Size, names: Names
   }
 
   for slot, row in weighed.grams {
-    grams = whole(row[lane])
+    grams = row[lane]
     if grams == 0 { break }
 
-    share = whole(weighed.percents[slot][lane])
+    share = weighed.percents[slot][lane]
     out.add_word(if share == 0 { sliver } else { percents[share] }, share_width + 2)
     if is_light {
       out.add_word(pen.hundredths(grams), grams_width + 2)

@@ -90,7 +90,7 @@ simd fn mix(
 ) {
   for slot, grams in weighed.grams {
     var shares = [0.0; lanes]
-    for k in 0..lanes { shares[k] = grams[k] / F64(batch) }
+    for k in 0..lanes { shares[k] = F64(grams[k]) / F64(batch) }
     for lane, share in shares {
       if share == 0.0 { continue }
       for quad in stock.leaf(weighed.leaves[slot][lane]) {

@@ -83,6 +83,8 @@ spec fn are_stocked(chosen: [[u32; lanes]], leaf_count: Int) -> Bool {
   }
 }
 
+pub spec fn Flight.picks(self, lane: Lane) -> [Size] { kinds_in(steps_in(@steps, lane)) }
+
 pub proof fn each_lane_keeps_to(searches: Flight, lane: Lane, leaf_count: Int, max_kinds: Int) {
   require searches.keeps_to(leaf_count, max_kinds)
 

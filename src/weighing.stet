@@ -1,18 +1,65 @@
 // Weighs out the batches of a whole flight, with the answers that recipe.stet gives for each.
-// Whole numbers are kept in floats, which hold them exactly and have the vector instructions.
-import ./flight { Flight, lanes, no_leaf }
+part proofs/weighing
+
+import ./flight { Flight, Lane, Steps, lanes, no_leaf, steps_in }
 import ./pantry { Pantry }
 import ./pursuit { MaxKinds }
-import ./recipe
+import ./ranking { Counts, all_ranks, lane_of, rank, ranks_of }
+import ./recipe { Grams, Portion, added, is_fair, share_in, shares_in, total_of }
+import ./splitting { can_split, is_split, split }
 
 // In hundredths of a gram. A batch that's heavier still takes the general path.
 pub type BatchUnits = Int where 1 <= it <= 1 << 50
 
 pub type Numbers = [F64; lanes]
+type Leaves = [u32; lanes]
 
 // Each lane's portions go down the rows, heaviest first, and are followed by weights of 0.
 // `grams` are in hundredths, and `percents` in tenths.
-pub data Weighed { leaves: List<[u32; lanes]>, grams: List<Numbers>, percents: List<Numbers> }
+pub type Weighed {
+  pub readonly leaves: List<Leaves>,
+  pub readonly grams: List<Counts>,
+  pub readonly percents: List<Counts>,
+}
+  claim @leaves.size == @grams.size and @percents.size == @grams.size
+  claim every k in 0..lanes { is_heaviest_first(lane_of(@grams, k)) }
+  claim every k in 0..lanes { is_split(lane_of(@percents, k), 1000, lane_of(@grams, k)) }
+
+pub spec fn is_heaviest_first(grams: [Int]) -> Bool {
+  every j in 0..grams.size {
+    grams[j] >= 0 and every i in 0..j { grams[i] >= grams[j] }
+  }
+}
+
+pub spec fn Weighed.portions(self, lane: Lane) -> [Portion] {
+  portions_in(@leaves, @grams, lane, @grams.size)
+}
+
+// A lane's portions in the first `count` rows.
+pub spec fn portions_in(
+  leaves: [[u32; lanes]],
+  grams: [Counts],
+  lane: Lane,
+  count: Int,
+) -> [Portion] {
+  if not (0 < count <= min(leaves.size, grams.size)) { return [] }
+  earlier = portions_in(leaves, grams, lane, count - 1)
+  last = Portion { leaf: leaves[count - 1][lane], grams: Grams.units(grams[count - 1][lane]) }
+  if last.grams > 0 { earlier + [last] } else { earlier }
+}
+
+// The lane's recipe keeps rules 1, 2 and 3, and has the proportions that its search found.
+pub spec fn is_recipe(
+  portions: [Portion],
+  searches: Flight,
+  lane: Lane,
+  stock: Pantry,
+  max_kinds: Int,
+  batch: Int,
+) -> Bool {
+  recipe.keeps_rules(portions, stock.count(), max_kinds, batch)
+    and recipe.is_in_proportion(portions, steps_in(searches.steps, lane), stock.lengths, batch)
+}
 
 pub simd fn weigh(
   searches: Flight,
@@ -20,137 +67,261 @@ pub simd fn weigh(
   max_kinds: MaxKinds,
   batch: BatchUnits,
 ) -> Weighed {
-  kinds = searches.chosen.size
-  if kinds > max_kinds { panic("the search used too many kinds") }
-
-  picked_order = split(F64(batch), shares(searches, stock))
-  var leaves = List.filled(kinds, [no_leaf; lanes]), grams = List.filled(kinds, [0.0; lanes])
-  for slot in 0..kinds {
-    ranks = ranks_of(picked_order, slot)
-    (own_leaves, own_grams) = (searches.chosen[slot], picked_order[slot])
-    for rank in 0..kinds {
-      place = F64(rank)
-      for k in 0..lanes {
-        leaves[rank][k] = if ranks[k] == place { own_leaves[k] } else { leaves[rank][k] }
-        grams[rank][k] = if ranks[k] == place { own_grams[k] } else { grams[rank][k] }
-      }
-    }
+  proved require searches.keeps_to(stock.count(), max_kinds)
+  claim every k in 0..lanes {
+    is_recipe(result.portions(k), searches, k, stock, max_kinds, batch)
   }
 
-  totals = sums(grams)
-  for lane, leaf in searches.chosen.first() else [no_leaf; lanes] {
-    if leaf != no_leaf and totals[lane] != F64(batch) {
-      panic("the weights don't add up to the batch")
-    }
+  weights = shares(searches, stock)
+  wholes = sums(weights)
+  check_shares(wholes, searches)
+  prove every k in 0..lanes { can_split(lane_of(weights, k)) } by {
+    parts_are_below_sum(lane_of(weights, k))
   }
 
-  percents = split(1000.0, grams)
+  parts = split(batch, weights, wholes)
+  (leaves, grams) = heaviest_first(searches.chosen, parts)
+  prove every k in 0..lanes {
+    is_heaviest_first(lane_of(grams, k))
+      and can_split(lane_of(grams, k))
+      and is_recipe(portions_in(leaves, grams, k, grams.size), searches, k, stock, max_kinds, batch)
+  } by {
+    sorted_split_is_recipe(
+      searches,
+      k,
+      stock,
+      max_kinds,
+      batch,
+      lane_of(weights, k),
+      parts,
+      leaves,
+      grams,
+    )
+  }
+
+  percents = split(1000, grams, sums(grams))
   Weighed { leaves, grams, percents }
 }
 
-// Returns each chosen leaf's part of `recipe.whole_blend`.
-inline fn shares(searches: Flight, stock: Pantry) -> List<Numbers> {
-  chosen = searches.chosen[..]
-  var lengths = List.filled(chosen.size, [1.0; lanes])
-  var amounts = List.filled(chosen.size, [0.0; lanes])
-  for slot, row in chosen {
-    for lane, leaf in row {
-      if leaf != no_leaf { lengths[slot][lane] = stock.lengths[leaf] }
+// The shares come from floats, and nothing proves that those are finite and above zero.
+inline fn check_shares(wholes: Counts, searches: Flight) {
+  claim every k in 0..lanes {
+    wholes[k] <= splitting.most and (wholes[k] > 0) == (searches.picks(k).size > 0)
+  }
+
+  first = searches.chosen.first() else [no_leaf; lanes]
+  for k in 0..lanes {
+    if wholes[k] > splitting.most or (wholes[k] > 0) != (first[k] != no_leaf) {
+      panic("the shares make up the whole blend")
+    }
+  }
+}
+
+inline fn heaviest_first(chosen: [Leaves], parts: [Counts]) -> (List<Leaves>, List<Counts>) {
+  proved require chosen.size == parts.size
+  claim every k in 0..lanes { are_placed(chosen, parts, result.0, result.1, k, parts.size) }
+
+  var leaves = List.filled(parts.size, [no_leaf; lanes])
+  var grams = List.filled(parts.size, [0; lanes])
+  for slot in 0..parts.size {
+    invariant every k in 0..lanes { are_placed(chosen, parts, leaves, grams, k, slot) }
+
+    ranks = ranks_of(parts, slot)
+    prove every k in 0..lanes {
+      every other in 0..slot { rank(lane_of(parts, k), other) != ranks[k] }
+    } by {
+      ranking.ranks_are_an_order(lane_of(parts, k))
+    }
+
+    put(edit leaves, ranks, chosen[slot])
+    put(edit grams, ranks, parts[slot])
+  }
+
+  (leaves, grams)
+}
+
+// Puts each lane's value in the row that it names.
+inline fn put<T: Plain + Copy>(edit rows: [[T; lanes]], places: Counts, values: [T; lanes]) {
+  claim every at in 0..rows.size {
+    every k in 0..lanes {
+      identical(rows[at][k], if places[k] == at { values[k] } else { (old rows)[at][k] })
     }
   }
 
-  for step in searches.steps {
-    var length = [1.0; lanes], added = [0.0; lanes]
-    for slot, row in chosen {
-      for k in 0..lanes {
-        own = lengths[slot][k]
-        length[k] = if row[k] == step.leaves[k] { own } else { length[k] }
-      }
-    }
-
+  for place in 0..rows.size {
     for k in 0..lanes {
-      added[k] = F64(pursuit.step_share * step.scores[k]) / length[k]
-    }
-
-    for slot, row in chosen {
-      for k in 0..lanes {
-        amounts[slot][k] += if row[k] == step.leaves[k] { added[k] } else { 0.0 }
-      }
+      (value, other) = (values[k], rows[place][k])
+      rows[place][k] = if places[k] == place { value } else { other }
     }
   }
+}
 
-  total = divisors(amounts)
-  for edit row in amounts {
-    for k in 0..lanes { row[k] = (row[k] / total[k] * recipe.whole_blend).floor() }
+// Returns each chosen leaf's part of `recipe.whole_blend`.
+inline fn shares(searches: Flight, stock: Pantry) -> List<Counts> {
+  claim result.size == searches.chosen.size
+  claim every k in 0..lanes { are_shares(lane_of(result, k), searches, k, stock) }
+
+  amounts = amounts_added(searches, stock)
+  total = totals(amounts)
+  prove every k in 0..lanes {
+    identical(
+      total[k],
+      total_of(
+        searches.picks(k).map(kind => added(steps_in(searches.steps, k), stock.lengths, kind))
+      ),
+    )
+  } by {
+    zeros_add_nothing(
+      floats_of(amounts, k),
+      searches.picks(k).map(kind => added(steps_in(searches.steps, k), stock.lengths, kind)),
+    )
+  }
+
+  var weights = List.filled(amounts.size, [0; lanes])
+  for slot, row in amounts {
+    invariant every at in 0..slot {
+      every k in 0..lanes { weights[at][k] == to_share(amounts[at][k], total[k]) }
+    }
+
+    weights[slot] = shares_of(row, total)
+  }
+
+  prove every k in 0..lanes { to_share(0.0, total[k]) == 0 } by { nothing_has_no_share(total[k]) }
+  weights
+}
+
+inline fn shares_of(amounts: Numbers, totals: Numbers) -> Counts {
+  claim every k in 0..lanes { result[k] == to_share(amounts[k], totals[k]) }
+
+  var row = [0; lanes]
+  for k in 0..lanes { row[k] = to_share(amounts[k], totals[k]) }
+  row
+}
+
+// A lane with no steps divides 0 by 0, which also converts to 0.
+inline fn to_share(amount: F64, total: F64) -> Int {
+  (amount / total * recipe.whole_blend).to_int_clamped(0, recipe.largest_share)
+}
+
+inline fn amounts_added(searches: Flight, stock: Pantry) -> List<Numbers> {
+  claim are_amounts(result, searches, searches.steps, stock)
+
+  chosen = searches.chosen[..]
+  lengths = lengths_of(chosen, stock)
+  var amounts = List.filled(chosen.size, [0.0; lanes])
+  for done, step in searches.steps {
+    invariant are_amounts(amounts, searches, searches.steps[..done], stock)
+
+    spec earlier = amounts
+    add_step(edit amounts, step, chosen, lengths, proof_only(stock.lengths))
+    proof one_more_step(searches, stock, done, earlier, amounts)
   }
 
   amounts
 }
 
-inline fn sums(rows: [Numbers]) -> Numbers {
+inline fn lengths_of(chosen: [Leaves], stock: Pantry) -> List<Numbers> {
+  claim are_lengths(result, chosen, stock.lengths)
+
+  var lengths = List.filled(chosen.size, [1.0; lanes])
+  for slot, row in chosen {
+    invariant are_lengths(lengths[..slot], chosen[..slot], stock.lengths)
+
+    var own = [1.0; lanes]
+    for lane, leaf in row {
+      invariant every k in 0..lane {
+        row[k] == no_leaf or identical(own[k], stock.lengths.get(row[k]) else 1.0)
+      }
+
+      if leaf != no_leaf { own[lane] = stock.lengths[leaf] }
+    }
+
+    lengths[slot] = own
+  }
+
+  lengths
+}
+
+inline fn add_step(
+  edit amounts: [Numbers],
+  step: Steps,
+  chosen: [Leaves],
+  lengths: [Numbers],
+  stocked: ProofOnly<List<F64>>,
+) {
+  proved require amounts.size == chosen.size, are_lengths(lengths, chosen, stocked)
+  claim has_step(old amounts, amounts, step, chosen, stocked, chosen.size)
+
+  var length = [1.0; lanes], amount = [0.0; lanes]
+  for slot, row in chosen {
+    invariant every at in 0..slot {
+      every k in 0..lanes {
+        if chosen[at][k] == step.leaves[k] and step.leaves[k] != no_leaf {
+          identical(length[k], stocked.get(step.leaves[k]) else 1.0)
+        }
+      }
+    }
+
+    for k in 0..lanes {
+      own = lengths[slot][k]
+      length[k] = if row[k] == step.leaves[k] { own } else { length[k] }
+    }
+  }
+
+  for k in 0..lanes {
+    amount[k] = F64(pursuit.step_share * step.scores[k]) / length[k]
+  }
+
+  for slot, row in chosen {
+    invariant has_step(old amounts, amounts, step, chosen, stocked, slot)
+
+    amounts[slot] = with_step(amounts[slot], row, step, amount)
+  }
+}
+
+inline fn with_step(amounts: Numbers, leaves: Leaves, step: Steps, amount: Numbers) -> Numbers {
+  claim every k in 0..lanes {
+    identical(
+      result[k],
+      if leaves[k] == step.leaves[k] and step.scores[k] > 0.0 {
+        amounts[k] + amount[k]
+      } else {
+        amounts[k]
+      },
+    )
+  }
+
+  var row = amounts
+  for k in 0..lanes {
+    more = row[k] + amount[k]
+    row[k] = if (leaves[k] == step.leaves[k]) & (step.scores[k] > 0.0) { more } else { row[k] }
+  }
+
+  row
+}
+
+inline fn totals(rows: [Numbers]) -> Numbers {
+  claim every k in 0..lanes { identical(result[k], total_of(floats_of(rows, k))) }
+
   var total = [0.0; lanes]
-  for row in rows {
+  for slot, row in rows {
+    invariant every k in 0..lanes { identical(total[k], total_of(floats_of(rows, k)[..slot])) }
+
     for k in 0..lanes { total[k] += row[k] }
   }
 
   total
 }
 
-// Returns each lane's sum, or 1 if that's 0.
-inline fn divisors(rows: [Numbers]) -> Numbers {
-  var total = sums(rows)
-  for k in 0..lanes {
-    total[k] = if total[k] > 0.0 { total[k] } else { 1.0 }
+inline fn sums(rows: [Counts]) -> Counts {
+  claim every k in 0..lanes { result[k] == lane_of(rows, k).sum() }
+
+  var total = [0; lanes]
+  for slot, row in rows {
+    invariant every k in 0..lanes { total[k] == lane_of(rows, k)[..slot].sum() }
+
+    for k in 0..lanes { total[k] += row[k] }
   }
 
   total
-}
-
-// Splits `amount` by each lane's weights, as `split_by_weights` does. The amount and a lane's total
-// weight are at most 2^50, so a first guess at a quotient is off by at most 1, and fused
-// multiply-adds give the remainder exactly.
-simd fn split(amount: F64, weights: [Numbers]) -> List<Numbers> {
-  total = divisors(weights)
-  var parts = List.filled(weights.size, [0.0; lanes])
-  var remainders = List.filled(weights.size, [0.0; lanes])
-  var left = [amount; lanes]
-  for slot, row in weights {
-    for k in 0..lanes {
-      product = amount * row[k]
-      guess = (product / total[k]).floor()
-      over = (-guess).mul_add(total[k], product) + amount.mul_add(row[k], -product)
-      correction = if over < 0.0 { -1.0 } else if over >= total[k] { 1.0 } else { 0.0 }
-      parts[slot][k] = guess + correction
-      remainders[slot][k] = over - correction * total[k]
-      left[k] -= guess + correction
-    }
-  }
-
-  for slot, row in weights {
-    ranks = ranks_of(remainders, slot)
-    for k in 0..lanes {
-      parts[slot][k] += if (ranks[k] < left[k]) & (row[k] > 0.0) { 1.0 } else { 0.0 }
-    }
-  }
-
-  parts
-}
-
-// Returns where a row's numbers would go if each lane were sorted, largest first and stably.
-inline fn ranks_of(rows: [Numbers], slot: Size) -> Numbers {
-  own = rows[slot]
-  var ranks = [0.0; lanes]
-  for row in rows[..slot] {
-    for k in 0..lanes {
-      ranks[k] += if row[k] >= own[k] { 1.0 } else { 0.0 }
-    }
-  }
-
-  for row in rows[slot + 1..] {
-    for k in 0..lanes {
-      ranks[k] += if row[k] > own[k] { 1.0 } else { 0.0 }
-    }
-  }
-
-  ranks
 }
