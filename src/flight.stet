@@ -99,14 +99,50 @@ pub proof fn each_lane_keeps_to(searches: Flight, lane: Lane, leaf_count: Int, m
   }
 }
 
+// The lane's favorite, in hundredths.
+pub spec fn Flight.favorite(self, lane: Lane) -> [Int] {
+  range_list(0, @note_count).map(note => Int(@wanted[note][lane]))
+}
+
+// The lanes have the page's favorites from `first`, in order, as far as `end`.
+pub spec fn Flight.is_for(self, favorites: Page, first: Int, end: Int) -> Bool {
+  @note_count == favorites.note_count and has_levels(@wanted, favorites, first, end)
+}
+
+spec fn has_levels(
+  wanted: [[u32; lanes]; page.max_notes],
+  favorites: Page,
+  first: Int,
+  end: Int,
+) -> Bool {
+  every lane in 0..min(lanes, end - first) {
+    every note in 0..favorites.note_count {
+      wanted[note][lane] == favorites.level(first + lane, note)
+    }
+  }
+}
+
+pub spec fn are_for(flights: [Flight], favorites: Page, start: Int, end: Int) -> Bool {
+  flights.size == (end - start + lanes - 1) / lanes
+    and every number, one in flights { one.is_for(favorites, start + number * lanes, end) }
+}
+
 // Returns the flights for a page's favorites from `start` to `end`.
 pub fn board(favorites: Page, start: Size, end: Size) -> List<Flight> {
-  claim result.size == (end - start).ceil_div(lanes)
+  require start <= end
+
   claim every one in result { one.chosen.is_empty() }
+  claim are_for(result, favorites, start, end)
 
   var flights =
     List.filled((end - start).ceil_div(lanes), Flight { note_count: favorites.note_count })
   for number, edit one in flights {
+    invariant every other in flights {
+      other.note_count == favorites.note_count and other.chosen.is_empty()
+    }
+
+    invariant every done in 0..number { flights[done].is_for(favorites, start + done * lanes, end) }
+
     first = start + number * lanes
     one.set_wanted(favorites, first, min(first + lanes, end))
     one.set_residual()
@@ -117,18 +153,34 @@ pub fn board(favorites: Page, start: Size, end: Size) -> List<Flight> {
 }
 
 simd fn Flight.set_wanted(edit self, favorites: Page, start: Size, end: Size) {
+  claim has_levels(@wanted, favorites, start, end)
+
   columns = transposed(favorites.first_rows[start..end])
   for third in 0..3 {
-    for k in 0..16 { @wanted[16 * third + k] = page.unpack(columns[k], third) }
+    invariant every note in 0..16 * third {
+      every lane in 0..end - start { @wanted[note][lane] == favorites.level(start + lane, note) }
+    }
+
+    for k in 0..16 {
+      invariant every note in 0..16 * third + k {
+        every lane in 0..end - start { @wanted[note][lane] == favorites.level(start + lane, note) }
+      }
+
+      @wanted[16 * third + k] = page.unpack(columns[k], third)
+    }
   }
 
-  if @note_count > 48 {
+  if favorites.note_count > 48 {
     @wanted[48..].copy_from(transposed(favorites.last_rows[start..end]))
   }
 }
 
 // Any rows that are missing count as zeros.
 pub inline fn transposed(rows: [[u32; 16]]) -> [[u32; 16]; 16] {
+  claim rows.size <= 16 and every column in 0..16 {
+    every k in 0..rows.size { result[column][k] == rows[k][column] }
+  }
+
   var square = [[u32(0); 16]; 16], columns = [[u32(0); 16]; 16]
   square[..rows.size].copy_from(rows)
   for column in 0..16 {

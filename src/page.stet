@@ -22,6 +22,23 @@ pub type Page {
   pub readonly first_rows: List<Packed> = [],
   pub readonly last_rows: List<Packed> = [],
 }
+  claim every row in @last_rows {
+    every k in 0..16 { row[k] < 1024 }
+  }
+
+// A tea's level of one note, in hundredths.
+pub spec fn Page.level(self, at: Int, note: Note) -> Int {
+  if note >= 48 {
+    return if @note_count > 48 and @last_rows.get(at) is some(row) { row[note - 48] } else { 0 }
+  }
+
+  row = @first_rows.get(at) else return 0
+  (row[note % 16] >> (10 * (note / 16))) & 1023
+}
+
+pub spec fn Page.flavor(self, at: Int) -> [Int] {
+  range_list(0, max_notes).map(note => @level(at, note))
+}
 
 pub fn Page.new(note_count: NoteCount, room: Size) -> Page {
   var page = Page { note_count }
@@ -52,7 +69,7 @@ pub inline fn Page.add(edit self, name: [u8], levels: Levels) {
   }
 
   @first_rows.push(packed)
-  if @note_count > 48 { @last_rows.push(levels[3]) }
+  if @note_count > 48 { @last_rows.push(unpack(levels[3], 0)) }
   @names.extend(name)
   @name_ends.push(@names.size)
 }
@@ -72,12 +89,20 @@ pub inline fn Page.names_of(self, start: Size, end: Size) -> [u8] {
 pub inline fn unpack(packed: Packed, third: Int) -> [u32; 16] {
   require 0 <= third < 3
 
+  claim every k in 0..16 { result[k] == (packed[k] >> (10 * third)) & 1023 }
+
   var row = [u32(0); 16]
   for k in 0..16 { row[k] = (packed[k] >> (10 * third)) & 1023 }
   row
 }
 
 pub inline fn Page.levels(self, at: Size) -> Levels {
+  claim every note in 0..max_notes {
+    result[note / 16][note % 16] == @level(at, note) and @level(at, note) < 1024
+  } by {
+    cases note / 16
+  }
+
   first = @first_rows[at]
   last = if @note_count > 48 { @last_rows[at] } else { [u32(0); 16] }
   [unpack(first, 0), unpack(first, 1), unpack(first, 2), last]

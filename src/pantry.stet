@@ -13,65 +13,226 @@ pub data Quad { parts: [F32; 4], levels: [u16; 4], notes: [NoteByte; 4] }
 
 const no_notes = Quad { parts: [0.0; 4], levels: [0; 4], notes: [0; 4] }
 
-// A leaf's quads go from its start to the next leaf's.
+// A leaf's quads go from its start to the next leaf's. `flavors` has the levels that they list, for
+// each of the 64 notes.
 pub type Pantry {
   pub readonly quads: List<Quad>,
   starts: List<u32>,
   pub readonly lengths: List<F64>,
+  pub readonly flavors: ProofOnly<List<List<Int>>>,
+}
+  claim @flavors.size == @lengths.size and @starts.size == @lengths.size + 1
+  claim @starts[0] == 0 and @starts[@lengths.size] == @quads.size
+  claim every leaf in 0..@flavors.size {
+    has_leaf(@quads, @starts[leaf], @starts[leaf + 1], @flavors[leaf])
+  }
+
+spec fn has_leaf(quads: [Quad], start: Int, end: Int, levels: [Int]) -> Bool {
+  0 <= start <= end <= quads.size and lists(quads[start..end], levels)
+}
+
+// Apart from padding, the quads have each note that the leaf has, once, with its level.
+pub spec fn lists(quads: [Quad], levels: [Int]) -> Bool {
+  levels.size == page.max_notes and lists_so_far(quads, levels, 4 * quads.size, page.max_notes)
+}
+
+pub spec fn lists_so_far(quads: [Quad], levels: [Int], places: Int, notes: Int) -> Bool {
+  (every place in 0..places {
+    level_at(quads, place) == 0
+      or (note_at(quads, place) < notes
+        and levels.get(note_at(quads, place)) == level_at(quads, place)
+        and not has_note(quads, place, note_at(quads, place)))
+  })
+    and every note, level in levels {
+      0 <= level < 1024 and (level == 0 or note >= notes or has_note(quads, places, note))
+    }
+}
+
+// The note is in one of the first places.
+pub spec fn has_note(quads: [Quad], places: Int, note: Int) -> Bool {
+  any place in 0..places { note_at(quads, place) == note and level_at(quads, place) > 0 }
+}
+
+pub spec fn note_at(quads: [Quad], place: Int) -> Int {
+  if 0 <= place < 4 * quads.size { quads[place / 4].notes[place % 4] } else { 0 }
+}
+
+pub spec fn level_at(quads: [Quad], place: Int) -> Int {
+  if 0 <= place < 4 * quads.size { quads[place / 4].levels[place % 4] } else { 0 }
 }
 
 pub simd fn Pantry.of(teas: Page) -> Pantry {
   claim result.count() == teas.count()
+  claim every leaf in 0..teas.count() { result.flavors[leaf] == teas.flavor(leaf) }
 
   var starts = List.filled(teas.count() + 1, u32(0))
   for at in 0..teas.count() {
     starts[at + 1] = starts[at] + u32(notes_in(teas.levels(at)).count_ones().ceil_div(4))
   }
 
-  var quads = List.filled(starts[teas.count()], no_notes)
-  lengths = fill(edit quads, teas)
-  Pantry { quads, starts, lengths }
+  var quads = List.filled(starts[teas.count()], no_notes), lengths = List.filled(teas.count(), 0.0)
+  for at in 0..teas.count() {
+    invariant every leaf in 0..at {
+      starts[leaf + 1] <= starts[at]
+        and has_leaf(quads, starts[leaf], starts[leaf + 1], teas.flavor(leaf))
+    }
+
+    spec earlier = quads
+    lengths[at] =
+      fill(edit quads[starts[at]..starts[at + 1]], teas.levels(at), proof_only(teas.flavor(at)))
+    prove every leaf in 0..at {
+      identical(quads[starts[leaf]..starts[leaf + 1]], earlier[starts[leaf]..starts[leaf + 1]])
+    }
+  }
+
+  Pantry {
+    quads,
+    starts,
+    lengths,
+    flavors: proof_only(range_list(0, teas.count()).map(leaf => teas.flavor(leaf))),
+  }
 }
 
 pub fn Pantry.append(edit self, more: Pantry) {
+  claim @flavors == old @flavors + more.flavors and identical(@lengths, old @lengths + more.lengths)
+
+  spec was = self
   offset = u32(@quads.size)
-  for start in more.starts[1..] { @starts.push(offset + start) }
+  @starts.append(more.starts[1..].map(start => offset + start))
   @quads.extend(more.quads)
   @lengths.extend(more.lengths)
+  @flavors = proof_only(@flavors + more.flavors)
+
+  prove every leaf in 0..@flavors.size {
+    has_leaf(@quads, @starts[leaf], @starts[leaf + 1], @flavors[leaf])
+  } by {
+    if leaf < was.count() {
+      prove identical(
+        @quads[@starts[leaf]..@starts[leaf + 1]],
+        was.quads[was.starts[leaf]..was.starts[leaf + 1]],
+      )
+    } else {
+      own = leaf - was.count()
+      prove has_leaf(more.quads, more.starts[own], more.starts[own + 1], more.flavors[own])
+      prove @starts[leaf] == offset + more.starts[own]
+        and @starts[leaf + 1] == offset + more.starts[own + 1]
+      prove identical(
+        @quads[@starts[leaf]..@starts[leaf + 1]],
+        more.quads[more.starts[own]..more.starts[own + 1]],
+      )
+    }
+  }
 }
 
-// Returns each leaf's length.
-simd fn fill(edit quads: [Quad], teas: Page) -> List<F64> {
-  var lengths = List.filled(teas.count(), 0.0), start: Size = 0
-  for at, edit length in lengths {
-    levels = teas.levels(at)
-    var notes = notes_in(levels), squares = 0.0
-    end = start + notes.count_ones().ceil_div(4)
-    for place in 4 * end - notes.count_ones()..4 * end {
-      note = masks.first_set_bit(notes)
-      notes = masks.clear_first_set_bit(notes)
-      level = levels[note / 16][note % 16]
-      quads[place / 4].notes[place % 4] = u8(note)
-      quads[place / 4].levels[place % 4] = u16(level)
-      squares += flavor.from_hundredths(level) * flavor.from_hundredths(level)
+// Lists one leaf, and returns its length.
+inline fn fill(edit quads: [Quad], levels: Levels, listed: ProofOnly<List<Int>>) -> F64 {
+  proved require are_same(levels, listed)
+  claim lists(quads, listed)
+
+  length = list_notes(edit quads, levels, listed).sqrt()
+  spec bare = quads
+  for at in 0..quads.size {
+    invariant every other in 0..quads.size {
+      quads[other].notes == bare[other].notes and quads[other].levels == bare[other].levels
     }
 
-    length = squares.sqrt()
-    for edit quad in quads[start..end] {
-      for k in 0..4 {
-        quad.parts[k] = F32(flavor.from_hundredths(quad.levels[k]) / length)
-      }
+    var parts = [F32(0); 4]
+    for k in 0..4 {
+      parts[k] = F32(flavor.from_hundredths(quads[at].levels[k]) / length)
     }
 
-    start = end
+    quads[at].parts = parts
   }
 
-  lengths
+  prove every place in 0..4 * quads.size {
+    note_at(quads, place) == note_at(bare, place)
+      and level_at(quads, place) == level_at(bare, place)
+  }
+
+  length
+}
+
+spec fn are_same(levels: Levels, listed: [Int]) -> Bool {
+  listed.size == page.max_notes
+    and every note, level in listed { level == levels[note / 16][note % 16] and level < 1024 }
+}
+
+// Returns the sum of the levels' squares.
+inline fn list_notes(edit quads: [Quad], levels: Levels, listed: ProofOnly<List<Int>>) -> F64 {
+  proved require are_same(levels, listed)
+  claim lists(quads, listed)
+
+  var notes = notes_in(levels), squares = 0.0
+  spec var done = 0
+  quads.fill(no_notes)
+  for place in 4 * quads.size - notes.count_ones()..4 * quads.size {
+    invariant notes.count_ones() == 4 * quads.size - place
+    invariant every k in 0..64 { has_bit(notes, k) == (k >= done and listed[k] != 0) }
+    invariant lists_so_far(quads, listed, place, done)
+
+    spec earlier = quads
+    note = masks.first_set_bit(notes)
+    proof one_bit_fewer(notes)
+    notes = masks.clear_first_set_bit(notes)
+    level = levels[note / 16][note % 16]
+    put(edit quads, place, u8(note), u16(level))
+    squares += flavor.from_hundredths(level) * flavor.from_hundredths(level)
+    proof one_more_note(earlier, quads, listed, place, done, note)
+    spec done = note + 1
+  }
+
+  squares
+}
+
+inline fn put(edit quads: [Quad], place: Int, note: NoteByte, level: u16) {
+  require place >= 0
+
+  claim is_put(old quads, quads, place, note, level)
+
+  quads[place / 4].notes[place % 4] = note
+  quads[place / 4].levels[place % 4] = level
+}
+
+spec fn is_put(earlier: [Quad], quads: [Quad], place: Int, note: Int, level: Int) -> Bool {
+  place >= 0
+    and note_at(quads, place) == note
+    and level_at(quads, place) == level
+    and every other in 0..place {
+      note_at(quads, other) == note_at(earlier, other)
+        and level_at(quads, other) == level_at(earlier, other)
+    }
+}
+
+proof fn one_more_note(
+  earlier: [Quad],
+  quads: [Quad],
+  listed: [Int],
+  place: Int,
+  done: Int,
+  note: Int,
+) {
+  require lists_so_far(earlier, listed, place, done), 0 <= done <= note < listed.size
+  require listed[note] > 0, every k in done..note { listed[k] == 0 }
+  require is_put(earlier, quads, place, note, listed[note])
+
+  claim lists_so_far(quads, listed, place + 1, note + 1)
+}
+
+proof fn one_bit_fewer(mask: u64) {
+  claim if mask != 0 {
+    masks.clear_first_set_bit(mask).count_ones() == mask.count_ones() - 1
+  }
 }
 
 inline fn notes_in(levels: Levels) -> u64 {
+  claim every note in 0..64 { has_bit(result, note) == (levels[note / 16][note % 16] != 0) }
+
   var notes: u64 = 0
   for row in 0..4 {
+    invariant every note in 0..64 {
+      has_bit(notes, note) == (note < 16 * row and levels[note / 16][note % 16] != 0)
+    }
+
     notes |= u64(masks.bitmask_x16(k => levels[row][k] != 0)) << (16 * row)
   }
 
@@ -80,7 +241,11 @@ inline fn notes_in(levels: Levels) -> u64 {
 
 pub fn Pantry.count(self) -> Size { @lengths.size }
 
-pub inline fn Pantry.leaf(self, leaf: Size) -> [Quad] { @quads[@starts[leaf]..@starts[leaf + 1]] }
+pub inline fn Pantry.leaf(self, leaf: Size) -> [Quad] {
+  claim leaf < @flavors.size and lists(result, @flavors[leaf])
+
+  @quads[@starts[leaf]..@starts[leaf + 1]]
+}
 
 pub inline fn Pantry.prefetch(self, leaf: Size) {
   @quads.prefetch(@starts[leaf])

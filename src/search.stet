@@ -93,6 +93,7 @@ pub fn Finder.new(take stock: Pantry, favorites: Page, max_kinds: MaxKinds) -> F
 
 pub fn Finder.run(self, favorites: Page, job: Job, max_kinds: MaxKinds) -> List<Flight> {
   claim every searches in result { searches.keeps_to(@stock.count(), max_kinds) }
+  claim flight.are_for(result, favorites, job.start, job.end)
 
   var flights = flight.board(favorites, job.start, job.end)
   match @index {
@@ -106,10 +107,10 @@ pub fn Finder.run(self, favorites: Page, job: Job, max_kinds: MaxKinds) -> List<
 fn run_with_shelf(edit flights: [Flight], shelf: Shelf, stock: Pantry, max_kinds: MaxKinds) {
   proved require shelf.count == stock.count(), stock.count() <= flight.no_leaf
   proved require all_keep_to(flights, stock, max_kinds)
-  claim all_keep_to(flights, stock, max_kinds)
+  claim all_keep_to(flights, stock, max_kinds) and want_the_same(flights, old flights)
 
   for edit searches in flights {
-    invariant all_keep_to(flights, stock, max_kinds)
+    invariant all_keep_to(flights, stock, max_kinds) and want_the_same(flights, old flights)
 
     while searches.is_choosing() {
       invariant searches.keeps_to(stock.count(), max_kinds)
@@ -118,6 +119,12 @@ fn run_with_shelf(edit flights: [Flight], shelf: Shelf, stock: Pantry, max_kinds
     }
 
     searches.top_up(stock)
+  }
+}
+
+spec fn want_the_same(a: [Flight], b: [Flight]) -> Bool {
+  a.size == b.size and every at in 0..a.size {
+    a[at].note_count == b[at].note_count and a[at].wanted == b[at].wanted
   }
 }
 
@@ -133,19 +140,19 @@ fn run_with_sieve(
 ) -> Sieve {
   proved require cells.are_from(stock), stock.count() <= flight.no_leaf
   proved require all_keep_to(flights, stock, max_kinds)
-  claim all_keep_to(flights, stock, max_kinds)
+  claim all_keep_to(flights, stock, max_kinds) and want_the_same(flights, old flights)
 
   var sifter = Sieve.new(cells)
   for number, searches in flights { sifter.add(number, searches, cells) }
 
   // All the work on one flight's residuals is done together, while they're in the nearest cache.
   loop {
-    invariant all_keep_to(flights, stock, max_kinds)
+    invariant all_keep_to(flights, stock, max_kinds) and want_the_same(flights, old flights)
 
     numbers = sifter.sift(cells)
     if numbers.is_empty() { return sifter }
     for number in numbers {
-      invariant all_keep_to(flights, stock, max_kinds)
+      invariant all_keep_to(flights, stock, max_kinds) and want_the_same(flights, old flights)
 
       edit searches = flights[number]
       searches.choose(sifter.best_steps(number, searches, cells, stock), stock, max_kinds)
