@@ -8,6 +8,8 @@ pub type Level = Points where 0 <= it <= 10
 // All the teas of a run have a level for each of the same notes, in the same order.
 pub data Tea { name: Text, levels: List<Level> }
 
+pub spec fn Tea.hundredths(self) -> [Int] { @levels.map(level => level.units) }
+
 pub fn have_same_notes(stock: [Tea], favorites: [Tea]) -> Bool {
   first = favorites.first() else return true
   note_count = first.levels.size
@@ -22,6 +24,13 @@ pub fn to_level(number: F64) -> Level? {
 }
 
 pub fn to_float(points: Points) -> F64 { F64(points.units) / 100.0 }
+
+pub spec fn as_float(hundredths: Int) -> F64 { nearest_float(hundredths) / 100.0 }
+
+// A claim's integers have no limit, but no real level or weight is outside this one.
+pub spec fn nearest_float(number: Int) -> F64 {
+  if Int.min_value() <= number <= Int.max_value() { F64(number) } else { F64.nan() }
+}
 
 // Gives `to_float`'s answer for a level without dividing. The second term is what 0.01 loses by
 // being a float.

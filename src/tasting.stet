@@ -1,5 +1,6 @@
 // Works out how a batch tastes beside the favorite. It goes by the rounded weights, and not by the
 // search's residual, so that it describes what the blender will really make.
+import ./cup
 import ./flavor { Level, Points, Tea }
 import ./recipe { Portion }
 
@@ -11,13 +12,23 @@ pub data Tasting {
 
 pub type Side = too_weak | too_strong
 
+spec fn flavors_of(stock: [Tea]) -> [List<Int>] { stock.map(leaf => leaf.hundredths()) }
+
 // Chooses the dose that comes closest to the favorite.
 pub fn taste(stock: [Tea], portions: [Portion], favorite: Tea) -> Tasting {
   require not portions.is_empty()
 
+  spec weighed = cup.blend_of(flavors_of(stock), portions, favorite.levels.size)
+  claim cup.is_brewed(result.levels.map(level => level.units), weighed, favorite.hundredths())
+  claim identical(result.dose, cup.dose_of(weighed, favorite.hundredths()))
+
   wanted = favorite.levels.map(level => flavor.to_float(level))
   blend = mix(stock, portions, wanted.size)
-  dose = dot(blend, wanted) / dot(blend, blend)
+  strength = dot(blend, blend)
+  if not (strength > 0.0) { panic("a recipe's leaves have some flavor") }
+
+  prove identical(wanted, cup.floats(favorite.hundredths()))
+  dose = dot(blend, wanted) / strength
   error = List.filled_by(wanted.size, note => dose * blend[note] - wanted[note])
   Tasting {
     dose,
@@ -58,18 +69,41 @@ fn gap(side: Side, got: Points, wanted: Points) -> Points {
 
 // Returns the batch's levels at the usual dose.
 fn mix(stock: [Tea], portions: [Portion], note_count: Size) -> List<F64> {
-  batch = portions.sum(portion => portion.grams)
+  claim identical(result, cup.blend_of(flavors_of(stock), portions, note_count))
+
+  batch = portions.sum(portion => portion.grams.units)
   var blend = List.filled(note_count, 0.0)
-  for portion in portions {
-    share = F64(portion.grams.units) / F64(batch.units)
-    for note, level in stock[portion.leaf].levels { blend[note] += share * flavor.to_float(level) }
+  for done, portion in portions {
+    invariant every note in 0..note_count {
+      identical(blend[note], cup.mixed(flavors_of(stock), portions[..done], F64(batch), note))
+    }
+
+    share = F64(portion.grams.units) / F64(batch)
+    levels = stock[portion.leaf].levels
+    for note in 0..note_count {
+      invariant every other in 0..note_count {
+        identical(
+          blend[other],
+          cup.mixed(flavors_of(stock), portions[..done + Int(other < note)], F64(batch), other),
+        )
+      }
+
+      blend[note] += share * flavor.to_float(levels[note])
+    }
   }
 
   blend
 }
 
 fn dot(a: [F64], b: [F64]) -> F64 {
+  claim identical(result, cup.dot_of(a, b, a.size))
+
   var total = 0.0
-  for at, x in a { total += x * b[at] }
+  for at, x in a {
+    invariant identical(total, cup.dot_of(a, b, at))
+
+    total += x * b[at]
+  }
+
   total
 }
