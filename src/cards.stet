@@ -1,7 +1,8 @@
 // Writes the recipes of whole flights, with the text that report.stet gives for each.
 import printf
 import unicode
-import ./cupping { Cupped, Fault }
+import ./cupping { Cupped }
+import ./faults { Fault, level_of, note_of, too_weak, wanted_of }
 import ./flavor { Level }
 import ./flight { Flight, lanes }
 import ./page { Page }
@@ -116,7 +117,7 @@ inline fn add_recipe(
   }
 
   out.add("\n  Too weak:")
-  weak_count = add_faults(edit out, cupped.faults, lane, cupping.too_weak, names)
+  weak_count = add_faults(edit out, cupped.faults, lane, too_weak, names)
   out.add("\n  Too strong:")
   _ = add_faults(edit out, cupped.faults[weak_count..], lane, 1, names)
   out.add("\n")
@@ -194,24 +195,24 @@ inline fn nearest(number: F64) -> Int? {
 // Lists the lane's faults that are at least `least`, and returns how many there were.
 inline fn add_faults(
   edit out: Pen,
-  faults: [[Fault; lanes]],
+  rows: [[Fault; lanes]],
   lane: Size,
   least: Fault,
   names: Names,
 ) -> Size {
   var count: Size = 0, note_width: Size = 0, strongest = 0
-  while faults[count][lane] >= least {
-    note_width = max(note_width, names.note_widths[cupping.note_of(faults[count][lane])])
-    strongest = max(strongest, cupping.level_of(faults[count][lane]))
+  while rows[count][lane] >= least {
+    note_width = max(note_width, names.note_widths[note_of(rows[count][lane])])
+    strongest = max(strongest, level_of(rows[count][lane]))
     count += 1
   }
 
   if count == 0 { out.add(" nothing") }
   level_width = if strongest >= 1000 { 5 } else { 4 }
-  for row in faults[..count] {
-    wanted = cupping.wanted_of(row[lane])
-    out.add_label(names.notes, cupping.note_of(row[lane]), cut: names.widest_note - note_width)
-    out.add_word(pen.hundredths(cupping.level_of(row[lane])), level_width)
+  for row in rows[..count] {
+    wanted = wanted_of(row[lane])
+    out.add_label(names.notes, note_of(row[lane]), cut: names.widest_note - note_width)
+    out.add_word(pen.hundredths(level_of(row[lane])), level_width)
     out.add("  wanted ")
     out.add_word(pen.hundredths(wanted), if wanted >= 1000 { 5 } else { 4 })
   }

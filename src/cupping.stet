@@ -1,27 +1,15 @@
 // Tastes the batches of a whole flight, with the answers that tasting.stet gives for each.
 import masks
+import ./faults { Fault, strongest_cup }
 import ./flavor { Level, Points }
 import ./flight { Flight, lanes }
-import ./page { Note }
+import ./page
 import ./pantry { Pantry }
 import ./weighing { BatchUnits, Numbers, Weighed }
 
 // A lane that has no recipe has a dose of 0. Each lane's notes that are off go down the rows of
 // `faults`, in the order that they're listed, and are followed by at least one 0.
 pub data Cupped { doses: Numbers, mismatches: Numbers, faults: List<[Fault; lanes]> }
-
-// A note that's off, packed so that those listed earlier are larger. From the top, it has a bit
-// that's set if the note is too weak, 14 bits of gap, 6 of note, inverted, and 10 of wanted level.
-pub type Fault = u32
-pub const too_weak: Fault = 1 << 30
-
-pub inline fn note_of(fault: Fault) -> Note { Int((~fault >> 10) & 63) }
-pub inline fn wanted_of(fault: Fault) -> Int { Int(fault & 1023) }
-
-pub inline fn level_of(fault: Fault) -> Int {
-  gap = Int((fault >> 16) & 0x3fff)
-  wanted_of(fault) + if fault >= too_weak { -gap } else { gap }
-}
 
 pub fn taste(
   searches: Flight,
@@ -55,7 +43,7 @@ simd fn taste_blend(
     doses[k] = if own[k] > 0.0 { shared[k] / own[k] } else { 0.0 }
   }
 
-  var errors = [0.0; lanes], faults = [[Fault(0); lanes]; page.max_notes]
+  var errors = [0.0; lanes], verdicts = [[Fault(0); lanes]; page.max_notes]
   limit = u32(tolerance.units)
   for note in 0..note_count {
     var cup = [0.0; lanes]
@@ -65,19 +53,12 @@ simd fn taste_blend(
       errors[k] += error * error
     }
 
-    levels = to_hundredths(cup)
-    label = u32(63 - note) << 10
-    for k in 0..lanes {
-      (got, wanted) = (levels[k], searches.wanted[note][k] & 1023)
-      gap = max(got, wanted) - min(got, wanted)
-      fault = (if got < wanted { too_weak } else { 0 }) | (gap << 16) | label | wanted
-      faults[note][k] = if gap > limit { fault } else { 0 }
-    }
+    verdicts[note] = faults.judge(note, to_hundredths(cup), searches.wanted[note], limit)
   }
 
   var mismatches = [0.0; lanes]
   for k in 0..lanes { mismatches[k] = (errors[k] / whole[k]).sqrt() }
-  Cupped { doses, mismatches, faults: largest_first(faults[..note_count]) }
+  Cupped { doses, mismatches, faults: faults.largest_first(verdicts[..note_count]) }
 }
 
 // This is mostly scalar work. Inside `taste_blend`, it would keep that from being built for
@@ -116,7 +97,10 @@ inline fn to_hundredths(cup: Numbers) -> [u32; lanes] {
     k => ((cup[k] * 100.0 - rounded[k]).abs() < near_a_tie) & (rounded[k] <= 8191.0)
   )
   if is_clear != 0xffff { rounded = rounded_by_digits(cup) }
-  for k in 0..lanes { levels[k] = u32(F32(rounded[k]).to_int_clamped(0, 8191)) }
+  for k in 0..lanes {
+    levels[k] = u32(F32(rounded[k]).to_int_clamped(0, strongest_cup))
+  }
+
   levels
 }
 
@@ -129,22 +113,4 @@ fn rounded_by_digits(cup: Numbers) -> Numbers {
   }
 
   rounded
-}
-
-// Sorts each lane by finding its largest that's left, until no lane has any.
-inline fn largest_first(faults: [[Fault; lanes]]) -> List<[Fault; lanes]> {
-  var sorted = List<[Fault; lanes]>(), last = [Fault.max_value(); lanes]
-  sorted.reserve(faults.size + 1)
-  loop {
-    var next = [Fault(0); lanes]
-    for row in faults {
-      for k in 0..lanes {
-        next[k] = max(next[k], if row[k] < last[k] { row[k] } else { 0 })
-      }
-    }
-
-    sorted.push(next)
-    if masks.bitmask_x16(k => next[k] != 0) == 0 { return sorted }
-    last = next
-  }
 }

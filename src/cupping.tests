@@ -1,4 +1,5 @@
 import random
+import ./faults { level_of, note_of, wanted_of }
 import ./recipe { Grams }
 import ./samples { FewKinds, FewLeaves, FewNotes, awkward_teas, searched }
 import ./tasting
@@ -31,12 +32,12 @@ test "each lane tastes as the plain recipe does" (
     plain = tasting.taste(teas, portions, favorite)
     expect (cupped.doses[lane], cupped.mismatches[lane]) == (plain.dose, plain.mismatch)
 
-    faults = cupped.faults.map(row => row[lane]).filter(fault => fault != 0)
+    listed = cupped.faults.map(row => row[lane]).filter(fault => fault != 0)
     off = tasting.Side.all.flat_map(side => {
       tasting.notes_off(side, plain.levels, favorite.levels, tolerance)
     })
 
-    expect faults.map(fault => (Int(note_of(fault)), level_of(fault), wanted_of(fault)))
+    expect listed.map(fault => (Int(note_of(fault)), level_of(fault), wanted_of(fault)))
       == off.map(note => (Int(note), plain.levels[note].units, favorite.levels[note].units))
   }
 }

@@ -56,6 +56,9 @@ pub type Flight {
   kinds: [u32; lanes] = [0; lanes],
   pub readonly steps: List<Steps> = [],
 }
+  claim every row in @wanted {
+    every lane in 0..lanes { row[lane] < 1024 }
+  }
   claim every lane in 0..lanes {
     is_listed(kinds_in(steps_in(@steps, lane)), @chosen, @kinds, lane)
   }
@@ -178,7 +181,9 @@ simd fn Flight.set_wanted(edit self, favorites: Page, start: Size, end: Size) {
 // Any rows that are missing count as zeros.
 pub inline fn transposed(rows: [[u32; 16]]) -> [[u32; 16]; 16] {
   claim rows.size <= 16 and every column in 0..16 {
-    every k in 0..rows.size { result[column][k] == rows[k][column] }
+    every k in 0..16 {
+      result[column][k] == if k < rows.size { rows[k][column] } else { 0 }
+    }
   }
 
   var square = [[u32(0); 16]; 16], columns = [[u32(0); 16]; 16]
