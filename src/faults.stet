@@ -171,5 +171,5 @@ pub proof fn sorting_loses_none(
 
   claim are_those_off(sorted, got, wanted, tolerance)
 
-  prove every note, fault in verdicts { fault == 0 or sorted.has(fault) }
+  prove every fault in verdicts { fault == 0 or sorted.has(fault) }
 }

@@ -39,6 +39,35 @@ pub inline fn from_hundredths(units: u32) -> F64 {
   number.mul_add(0.01, number * -2.0816681711721684e-19)
 }
 
+// The build works out both tables and compares them, which settles this for every level.
+pub proof fn needs_no_division(units: u32) {
+  claim if units < 1024 { identical(from_hundredths(units), as_float(units)) }
+
+  if 0 < units < 1024 {
+    prove do_tables_agree
+    prove divided[units] == multiplied[units]
+    prove as_float(units) > 0.0
+  } else {
+    prove identical(multiplied[0], 0.0) and identical(as_float(0), 0.0)
+    is_in_the_table(units)
+  }
+}
+
+proof fn is_in_the_table(units: u32) {
+  claim if units < 1024 { identical(multiplied[units], from_hundredths(units)) }
+}
+
+// For scalar code, a table is quicker still.
+pub inline fn look_up(units: u32) -> F64 {
+  claim identical(result, as_float(units & 1023))
+
+  divided[units & 1023]
+}
+
+const divided: List<F64> = List.filled_by(1024, units => F64(units) / 100.0)
+const multiplied: List<F64> = List.filled_by(1024, units => from_hundredths(u32(units)))
+const do_tables_agree: Bool = divided == multiplied
+
 test "every level converts the same both ways" {
   for units in 0..=1000 {
     expect from_hundredths(u32(units)) == to_float(Points.units(units))
