@@ -23,7 +23,8 @@ fn expect_same_text(stock: Sheet, favorites: [Tea], order: Order) {
   note_count = NoteCount.of(stock.notes.size) else panic("few enough notes")
   (pantry, flights) = searched(stock.teas, favorites, order.max_kinds)
   names = Names.new(stock.notes, leaf_labels(Page.of(stock.teas, note_count)))
-  text = write(Page.of(favorites, note_count), 0, favorites.size, flights, pantry, names, order)
+  text =
+    write(Page.of(favorites, note_count), 0, favorites.size, flights, pantry, names, order).text
 
   plain_order = report.Order {
     max_kinds: order.max_kinds,

@@ -32,7 +32,7 @@ pub spec fn floats(levels: [Int]) -> [F64] { levels.map(level => as_float(level)
 
 // The level is the nearest hundredth. Next to a tie, that's for the library to say.
 pub spec fn is_rounded(level: Int, exact: F64) -> Bool {
-  (exact * 100.0 - F64(level)).abs() < 0.5
+  (exact * 100.0 - flavor.nearest_float(level)).abs() < 0.5
     or (Points.from_float(exact, :half_even) is some(points) and points.units == level)
 }
 

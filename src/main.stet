@@ -76,7 +76,7 @@ fn find_packed(take stock: Loaded<Stock>, favorites_file: cli.File, order: cards
   print_in_order(jobs.size, number => {
     job = jobs[number]
     flights = finder.run(pages[job.page], job, order.max_kinds)
-    cards.write(pages[job.page], job.start, job.end, flights, finder.stock, names, order)
+    cards.write(pages[job.page], job.start, job.end, flights, finder.stock, names, order).text
   })
 }
 
