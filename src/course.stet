@@ -73,6 +73,15 @@ pub spec fn Course.starts_with(self, steps: [Step]) -> Bool {
   @starts_with(steps[..steps.size - 1]) and @is_next(steps[..steps.size - 1], last)
 }
 
+// Each step has its own leaf's score, to the bit, whether or not that leaf was the best.
+pub spec fn Course.has_scores(self, steps: [Step]) -> Bool {
+  claim result or not @starts_with(steps)
+
+  last = steps.last() else return true
+  earlier = steps[..steps.size - 1]
+  @has_scores(earlier) and last.score > 0.0 and last.score == @score(earlier, last.leaf)
+}
+
 // These are all of its steps.
 pub spec fn Course.has_steps(self, steps: [Step]) -> Bool {
   @starts_with(steps)

@@ -1,6 +1,7 @@
 // The search, one tea at a time. This says what's right, so keep it obvious, and don't share its
 // loops with a faster version.
 import ./course
+import ./descent
 import ./flavor { Tea }
 import ./pursuit { MaxKinds, Step, is_unbeaten, kinds_in, score_of }
 
@@ -18,6 +19,22 @@ pub fn search(stock: [Tea], favorites: [Tea], max_kinds: MaxKinds) -> List<List<
 
   directions = stock.map(leaf => pursuit.direction(leaf))
   favorites.map(favorite => search_one(directions, favorite, max_kinds))
+}
+
+// Rule 4 of NOTES.md. The search's residual is the course's after each step, as its loops show.
+pub proof fn no_step_strays(stock: [Tea], favorites: [Tea], max_kinds: MaxKinds, at: Size) {
+  spec right = course.of(stock.map(leaf => pursuit.direction(leaf)), favorites[at], max_kinds)
+
+  require flavor.have_same_notes(stock, favorites),
+    at < favorites.size,
+    favorites[at].levels.size <= descent.most_notes
+
+  claim if search(stock, favorites, max_kinds) returns found {
+    descent.never_strays(right, found[at])
+  } by {
+    descent.teas_make_a_real_course(stock, favorites[at], max_kinds)
+    descent.true_scores_never_stray(right, search(stock, favorites, max_kinds)[at])
+  }
 }
 
 pub fn score(direction: [F32], residual: [F32]) -> F32 {

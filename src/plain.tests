@@ -1,17 +1,10 @@
 import random
-import ./flavor
-import ./samples { FewKinds, FewLeaves, awkward_teas, tea }
+import ./samples { FewKinds, FewLeaves, awkward_teas, expect_descent, tea }
 
 type NoteCount = Int where 1 <= it <= 48
 
 fn leaves_picked(stock: [Tea], favorite: Tea, max_kinds: MaxKinds) -> List<Size> {
   Set.of(search(stock, [favorite], max_kinds)[0].map(step => step.leaf)).keys()
-}
-
-fn distance(taste: [F64], favorite: Tea) -> F64 {
-  var squares = 0.0
-  for note, level in favorite.levels { squares += (taste[note] - flavor.to_float(level)).powi(2) }
-  squares.sqrt()
 }
 
 test "a leaf wins by its fit, and not by being loud" {
@@ -44,7 +37,6 @@ test "there are no steps when nothing helps" {
   expect leaves_picked([tea("A", [5, 5])], tea("Water", [0, 0]), 5) == []
 }
 
-// This mixes the leaves' own levels in double precision, and doesn't trust the search's residual.
 test "each step adds a stocked leaf, within the limit, and lowers the mismatch" (
   seed: u32,
   leaf_count: FewLeaves,
@@ -54,20 +46,5 @@ test "each step adds a stocked leaf, within the limit, and lowers the mismatch" 
   var rng = random.new(seed)
   stock = awkward_teas(edit rng, leaf_count, note_count)
   favorite = awkward_teas(edit rng, 1, note_count)[0]
-
-  var taste = List.filled(note_count, 0.0), kinds = Set<Size>()
-  steps = search(stock, [favorite], max_kinds)[0]
-  for step in steps {
-    expect step.leaf < stock.size
-    kinds.add(step.leaf)
-    expect kinds.size <= max_kinds
-
-    amount = step.amount(stock[step.leaf])
-    expect amount > 0.0
-    before = distance(taste, favorite)
-    for note, level in stock[step.leaf].levels { taste[note] += amount * flavor.to_float(level) }
-    expect distance(taste, favorite) < before
-  }
-
-  expect steps.size <= 11 * kinds.size
+  expect_descent(stock, favorite, search(stock, [favorite], max_kinds)[0], max_kinds)
 }

@@ -84,12 +84,19 @@ pub fn direction(leaf: Tea) -> List<F32> {
 // Returns how much of `leaf` the step adds, where 1 is the usual amount of leaf for a cup.
 pub fn Step.amount(self, leaf: Tea) -> F64 { F64(step_share * @score) / length(leaf.levels) }
 
+// The sum of the squares of the first `count` numbers.
+pub spec fn squares_of(numbers: [F64], count: Int) -> F64 {
+  if not (0 < count <= numbers.size) { return 0.0 }
+  squares_of(numbers, count - 1) + numbers[count - 1] * numbers[count - 1]
+}
+
 pub fn length(levels: [Level]) -> F64 {
-  claim result >= 0.0
+  spec floats = levels.map(level => flavor.to_float(level))
+  claim result >= 0.0 and identical(result, squares_of(floats, levels.size).sqrt())
 
   var squares = 0.0
-  for level in levels {
-    invariant squares >= 0.0
+  for done, level in levels {
+    invariant squares >= 0.0 and identical(squares, squares_of(floats, done))
 
     squares += flavor.to_float(level) * flavor.to_float(level)
   }

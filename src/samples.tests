@@ -4,7 +4,7 @@ import ./flavor { Level, Points, Tea }
 import ./flight { Flight }
 import ./page { NoteCount, Page }
 import ./pantry { Pantry }
-import ./pursuit { MaxKinds }
+import ./pursuit { MaxKinds, Step }
 import ./search { Finder, Job }
 
 pub type FewKinds = Int where 1 <= it <= 6
@@ -108,4 +108,28 @@ pub fn is_within(vector: [Int], axis: [u8], along: Int, across: Int) -> Bool {
 
   across_square = vector.sum(part => part * part) * axis_square - dot * dot
   dot * dot <= along * along * axis_square and across_square <= across * across * axis_square
+}
+
+// This mixes the leaves' own levels in double precision, and doesn't trust the search's residual.
+pub fn expect_descent(stock: [Tea], favorite: Tea, steps: [Step], max_kinds: MaxKinds) {
+  var taste = List.filled(favorite.levels.size, 0.0), kinds = Set<Size>()
+  for step in steps {
+    expect step.leaf < stock.size
+    kinds.add(step.leaf)
+    expect kinds.size <= max_kinds
+
+    amount = step.amount(stock[step.leaf])
+    expect amount > 0.0
+    before = distance(taste, favorite)
+    for note, level in stock[step.leaf].levels { taste[note] += amount * flavor.to_float(level) }
+    expect distance(taste, favorite) < before
+  }
+
+  expect steps.size <= 11 * kinds.size
+}
+
+fn distance(taste: [F64], favorite: Tea) -> F64 {
+  var squares = 0.0
+  for note, level in favorite.levels { squares += (taste[note] - flavor.to_float(level)).powi(2) }
+  squares.sqrt()
 }

@@ -24,6 +24,15 @@ test "so they are for a stock of many cells and notes" (seed: u32, kind: Kind, k
   expect search(stock, favorites, kinds) == plain.search(stock, favorites, kinds)
 }
 
+// Over 64 notes, this is the wide search.
+test "each vector step lowers the mismatch" (seed: u32, kind: Kind, kinds: ManyKinds) {
+  var rng = random.new(seed)
+  Shop { stock, favorites } = shop(seed, kind, rng.below(400), 6, 1 + rng.below(80))
+  for at, steps in search(stock, favorites, kinds) {
+    samples.expect_descent(stock, favorites[at], steps, kinds)
+  }
+}
+
 test "they still are when the chosen leaves fill more than one group" {
   var rng = random.new(1)
   stock = List.filled_by(40, leaf => Tea {
