@@ -1,5 +1,5 @@
 // What a batch tastes like, for the claims about rule 6 of NOTES.md. Levels are in hundredths.
-import ./flavor { Points, as_float }
+import ./flavor { Points, as_float, floats }
 import ./recipe { Portion }
 
 // One note of the batch at the usual dose, where each leaf counts by its weight.
@@ -27,8 +27,6 @@ pub spec fn dose_of(blend: [F64], wanted: [Int]) -> F64 {
   own = dot_of(blend, blend, blend.size)
   if own > 0.0 { dot_of(blend, floats(wanted), blend.size) / own } else { 0.0 }
 }
-
-pub spec fn floats(levels: [Int]) -> [F64] { levels.map(level => as_float(level)) }
 
 // The level is the nearest hundredth. Next to a tie, that's for the library to say.
 pub spec fn is_rounded(level: Int, exact: F64) -> Bool {

@@ -1,12 +1,11 @@
 // Tastes the batches of a whole flight, with the answers that tasting.stet gives for each.
 import masks
-import ./cup { dose_of, dot_of, floats, is_rounded, mixed }
+import ./cup { dose_of, dot_of, is_rounded, mixed }
 import ./faults { Fault, in_lane, strongest_cup }
-import ./flavor { Level, Points, as_float, from_hundredths }
+import ./flavor { Level, Points, as_float, floats, from_hundredths }
 import ./flight { Flight, Lane, lanes }
 import ./page
 import ./pantry { Pantry, Quad, has_note, level_at, note_at }
-import ./recipe
 import ./weighing { BatchUnits, Numbers, Weighed, portions_in }
 
 // A lane that has no recipe has a dose of 0. Each lane's notes that are off go down the rows of
@@ -231,7 +230,7 @@ inline fn add_leaf(edit blend: Blend, lane: Lane, share: F64, stock: Pantry, lea
   quads = stock.leaf(leaf)
   spec levels = stock.flavors[leaf]
   prove every row in blend { identical(row[lane] + share * as_float(0), row[lane]) } by {
-    recipe.zero_adds_nothing(row[lane], share * as_float(0))
+    flavor.zero_adds_nothing(row[lane], share * as_float(0))
   }
 
   for at, quad in quads {
@@ -245,7 +244,7 @@ inline fn add_leaf(edit blend: Blend, lane: Lane, share: F64, stock: Pantry, lea
       prove note_at(quads, 4 * at + k) == quad.notes[k]
         and level_at(quads, 4 * at + k) == quad.levels[k]
       prove quad.levels[k] < 1024
-      proof recipe.zero_adds_nothing(blend[quad.notes[k]][lane], share * as_float(0))
+      proof flavor.zero_adds_nothing(blend[quad.notes[k]][lane], share * as_float(0))
       blend[quad.notes[k]][lane] += share * flavor.look_up(quad.levels[k])
     }
   }

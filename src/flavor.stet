@@ -27,9 +27,15 @@ pub fn to_float(points: Points) -> F64 { F64(points.units) / 100.0 }
 
 pub spec fn as_float(hundredths: Int) -> F64 { nearest_float(hundredths) / 100.0 }
 
+pub spec fn floats(levels: [Int]) -> [F64] { levels.map(level => as_float(level)) }
+
 // A claim's integers have no limit, but no real level or weight is outside this one.
 pub spec fn nearest_float(number: Int) -> F64 {
   if Int.min_value() <= number <= Int.max_value() { F64(number) } else { F64.nan() }
+}
+
+pub proof fn zero_adds_nothing(total: F64, zero: F64) {
+  claim if zero == 0.0 and not identical(total, -0.0) { identical(total + zero, total) }
 }
 
 // Gives `to_float`'s answer for a level without dividing. The second term is what 0.01 loses by

@@ -70,13 +70,36 @@ pub fn topping_up_floor(favorite: Tea) -> F32 {
   F32(topping_up_share * length(favorite.levels))
 }
 
+// These three describe a tea by its levels in hundredths, which both paths have.
+pub spec fn residual_of(levels: [Int]) -> [F32] { levels.map(level => F32(flavor.as_float(level))) }
+
+pub spec fn length_of(levels: [Int]) -> F64 {
+  squares_of(flavor.floats(levels), levels.size).sqrt()
+}
+
+pub spec fn direction_of(levels: [Int]) -> [F32] {
+  levels.map(level => part_of(level, length_of(levels)))
+}
+
+pub spec fn part_of(level: Int, length: F64) -> F32 {
+  if level == 0 { 0.0 } else { F32(flavor.as_float(level) / length) }
+}
+
 pub fn first_residual(favorite: Tea) -> List<F32> {
+  claim identical(result, residual_of(favorite.hundredths()))
+
   favorite.levels.map(level => F32(flavor.to_float(level)))
 }
 
 // Returns the leaf's flavor scaled to a length of 1, so that a leaf scores by how well it fits and
 // not by how loud it is. A leaf with no flavor gets zeros, and so never wins.
 pub fn direction(leaf: Tea) -> List<F32> {
+  claim identical(result, direction_of(leaf.hundredths()))
+
+  prove identical(
+    leaf.levels.map(level => flavor.to_float(level)),
+    flavor.floats(leaf.hundredths()),
+  )
   whole = length(leaf.levels)
   leaf.levels.map(level => if level == 0 { F32(0) } else { F32(flavor.to_float(level) / whole) })
 }
@@ -86,6 +109,8 @@ pub fn Step.amount(self, leaf: Tea) -> F64 { F64(step_share * @score) / length(l
 
 // The sum of the squares of the first `count` numbers.
 pub spec fn squares_of(numbers: [F64], count: Int) -> F64 {
+  claim not identical(result, -0.0)
+
   if not (0 < count <= numbers.size) { return 0.0 }
   squares_of(numbers, count - 1) + numbers[count - 1] * numbers[count - 1]
 }

@@ -74,10 +74,6 @@ pub spec fn total_of(amounts: [F64]) -> F64 {
   total_of(amounts[..amounts.size - 1]) + last
 }
 
-pub proof fn zero_adds_nothing(total: F64, zero: F64) {
-  claim if zero == 0.0 and not identical(total, -0.0) { identical(total + zero, total) }
-}
-
 spec fn lengths_of(stock: [Tea]) -> [F64] { stock.map(leaf => pursuit.length(leaf.levels)) }
 
 // Returns the portions, heaviest first. A leaf whose share rounds to nothing is left out.

@@ -27,7 +27,7 @@ pub fn taste(stock: [Tea], portions: [Portion], favorite: Tea) -> Tasting {
   strength = dot(blend, blend)
   if not (strength > 0.0) { panic("a recipe's leaves have some flavor") }
 
-  prove identical(wanted, cup.floats(favorite.hundredths()))
+  prove identical(wanted, flavor.floats(favorite.hundredths()))
   dose = dot(blend, wanted) / strength
   error = List.filled_by(wanted.size, note => dose * blend[note] - wanted[note])
   Tasting {

@@ -1,6 +1,7 @@
 // Weighs out the batches of a whole flight, with the answers that recipe.stet gives for each.
 part proofs/weighing
 
+import ./flavor
 import ./flight { Flight, Lane, Steps, lanes, no_leaf, steps_in }
 import ./pantry { Pantry }
 import ./pursuit { MaxKinds }

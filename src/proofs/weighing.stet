@@ -93,7 +93,7 @@ proof fn zeros_add_nothing(padded: [F64], amounts: [F64]) {
     shorter = padded[..padded.size - 1]
     zeros_add_nothing(shorter, amounts)
     prove identical(padded[padded.size - 1], 0.0)
-    recipe.zero_adds_nothing(total_of(shorter), padded[padded.size - 1])
+    flavor.zero_adds_nothing(total_of(shorter), padded[padded.size - 1])
   } else {
     prove identical(padded, amounts)
   }
