@@ -69,16 +69,34 @@ pub proof fn teas_make_a_real_course(stock: [Tea], favorite: Tea, max_kinds: Int
   }
 }
 
-pub spec fn is_level(level: F64) -> Bool { level == 0.0 or 0.009 <= level <= 10.3 }
+pub proof fn levels_have_a_direction(levels: [Int]) {
+  require levels.size <= most_notes, every level in levels { 0 <= level < 1024 }
 
-pub spec fn is_scaled(parts: [F32], levels: [F64], length: F64) -> Bool {
+  claim is_direction(pursuit.direction_of(levels))
+
+  prove every level in levels {
+    is_level(flavor.as_float(level)) and (level == 0) == (flavor.as_float(level) == 0.0)
+  }
+
+  has_a_length_of_one(flavor.floats(levels), pursuit.direction_of(levels))
+}
+
+pub proof fn levels_are_a_residual(levels: [Int]) {
+  require every level in levels { 0 <= level < 1024 }
+
+  claim is_residual(pursuit.residual_of(levels))
+}
+
+spec fn is_level(level: F64) -> Bool { level == 0.0 or 0.009 <= level <= 10.3 }
+
+spec fn is_scaled(parts: [F32], levels: [F64], length: F64) -> Bool {
   parts.size == levels.size and every note, level in levels {
     is_level(level)
       and identical(parts[note], if level == 0.0 { F32(0) } else { F32(level / length) })
   }
 }
 
-pub proof fn has_a_length_of_one(levels: [F64], parts: [F32]) {
+proof fn has_a_length_of_one(levels: [F64], parts: [F32]) {
   spec square = squares_of(levels, levels.size)
 
   require levels.size <= most_notes, is_scaled(parts, levels, square.sqrt())

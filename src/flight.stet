@@ -1,10 +1,18 @@
 // Searches for 16 favorites side by side, one in each vector lane. A lane does the plain search's
 // arithmetic in the same order, so its scores have the same bits.
+part proofs/flight
+
 import masks
+import cpu/simd512
+import ./course { Course }
+import ./descent
 import ./flavor
+import ./group { Group }
 import ./page { NoteCount, Page }
 import ./pantry { Pantry }
 import ./pursuit { MaxKinds, Step, kinds_in }
+import ./sparse
+import ./truth { Truth }
 
 pub const lanes = 16
 pub type Lane = Int where 0 <= it < lanes
@@ -30,7 +38,7 @@ pub spec fn steps_in(rows: [Steps], lane: Lane) -> [Step] {
 // A tie goes to the earlier leaf.
 pub inline fn Steps.keep_better(edit self, leaves: [u32; lanes], scores: Row) {
   claim every k in 0..lanes {
-    @leaves[k] == leaves[k]
+    (@leaves[k] == leaves[k] and identical(@scores[k], scores[k]))
       or (@leaves[k] == (old @leaves)[k] and identical(@scores[k], (old @scores)[k]))
   }
 
@@ -103,8 +111,62 @@ pub proof fn each_lane_keeps_to(searches: Flight, lane: Lane, leaf_count: Int, m
 }
 
 // The lane's favorite, in hundredths.
-pub spec fn Flight.favorite(self, lane: Lane) -> [Int] {
-  range_list(0, @note_count).map(note => Int(@wanted[note][lane]))
+pub spec fn Flight.favorite(self, lane: Lane) -> [Int] { favorite_in(@wanted, @note_count, lane) }
+
+type Wanted = [[u32; lanes]; page.max_notes]
+
+spec fn favorite_in(wanted: Wanted, note_count: NoteCount, lane: Lane) -> [Int] {
+  range_list(0, note_count).map(note => Int(wanted[note][lane]))
+}
+
+// Each step so far has had the plain search's score for its leaf, and left the same residual.
+pub spec fn Flight.is_true(self, stock: Pantry) -> Bool {
+  has_true_scores(@wanted, @note_count, @steps, stock)
+    and every k in 0..lanes { @truth(stock).is_in(@residual, k) }
+}
+
+spec fn has_true_scores(
+  wanted: Wanted,
+  note_count: NoteCount,
+  steps: [Steps],
+  stock: Pantry,
+) -> Bool {
+  stock.stays_within(note_count) and every k in 0..lanes {
+    course_for(stock, favorite_in(wanted, note_count, k)).has_scores(steps_in(steps, k))
+  }
+}
+
+// Scores and residuals don't depend on the floors or the limit on kinds.
+pub spec fn course_for(stock: Pantry, favorite: [Int]) -> Course {
+  Course {
+    directions: stock.directions(favorite.size),
+    first_residual: pursuit.residual_of(favorite),
+    choosing_floor: 0.0,
+    topping_up_floor: 0.0,
+    max_kinds: 0,
+  }
+}
+
+pub spec fn Flight.truth(self, stock: Pantry) -> Truth {
+  truth_after(@wanted, @note_count, @steps, stock)
+}
+
+spec fn truth_after(wanted: Wanted, note_count: NoteCount, steps: [Steps], stock: Pantry) -> Truth {
+  residuals = range_list(0, lanes)
+    .map(k => course_for(stock, favorite_in(wanted, note_count, k)).residual(steps_in(steps, k)))
+  Truth { note_count, directions: stock.directions(note_count), residuals }
+}
+
+pub spec fn Flight.is_new(self) -> Bool {
+  @chosen.is_empty() and @steps.is_empty() and has_first_residuals(@residual, @wanted, @note_count)
+}
+
+spec fn has_first_residuals(residual: sparse.Residuals, wanted: Wanted, count: Int) -> Bool {
+  every note in 0..min(count, page.max_notes) {
+    every k in 0..lanes {
+      identical(residual[note][k], F32(flavor.from_hundredths(wanted[note][k])))
+    }
+  }
 }
 
 // The lanes have the page's favorites from `first`, in order, as far as `end`.
@@ -134,17 +196,21 @@ pub spec fn are_for(flights: [Flight], favorites: Page, start: Int, end: Int) ->
 pub fn board(favorites: Page, start: Size, end: Size) -> List<Flight> {
   require start <= end
 
-  claim every one in result { one.chosen.is_empty() }
+  claim every one in result { one.is_new() }
   claim are_for(result, favorites, start, end)
 
   var flights =
     List.filled((end - start).ceil_div(lanes), Flight { note_count: favorites.note_count })
   for number, edit one in flights {
     invariant every other in flights {
-      other.note_count == favorites.note_count and other.chosen.is_empty()
+      other.note_count == favorites.note_count
+        and other.chosen.is_empty()
+        and other.steps.is_empty()
     }
 
-    invariant every done in 0..number { flights[done].is_for(favorites, start + done * lanes, end) }
+    invariant every done in 0..number {
+      flights[done].is_new() and flights[done].is_for(favorites, start + done * lanes, end)
+    }
 
     first = start + number * lanes
     one.set_wanted(favorites, first, min(first + lanes, end))
@@ -196,8 +262,12 @@ pub inline fn transposed(rows: [[u32; 16]]) -> [[u32; 16]; 16] {
 }
 
 simd fn Flight.set_residual(edit self) {
+  claim has_first_residuals(@residual, @wanted, @note_count)
+
   var squares = [0.0; lanes]
   for note in 0..@note_count {
+    invariant has_first_residuals(@residual, @wanted, note)
+
     for k in 0..lanes {
       level = flavor.from_hundredths(@wanted[note][k])
       squares[k] += level * level
@@ -219,23 +289,40 @@ pub fn Flight.is_choosing(self) -> Bool { @choosing_floors.any(floor => floor < 
 pub simd fn Flight.choose(edit self, best: Steps, stock: Pantry, max_kinds: MaxKinds) {
   proved require best.are_stocked(stock.count()), stock.count() <= no_leaf
   proved require @keeps_to(stock.count(), max_kinds)
-  claim @keeps_to(stock.count(), max_kinds)
+  proved require @is_true(stock), @truth(stock).agrees_with(best)
+  claim @keeps_to(stock.count(), max_kinds) and @is_true(stock)
 
   taken = above_floors(best, edit @choosing_floors)
+  proof true_steps_are_due(@wanted, @note_count, @steps, stock, @residual, taken)
+  @record(taken, max_kinds, proof_only(stock.count()))
+  sparse.subtract(edit @residual, taken, stock, proof_only(@truth(stock)))
+}
+
+// Notes the steps, and lists any leaves that are new.
+inline fn Flight.record(edit self, taken: Steps, max_kinds: MaxKinds, leaf_count: ProofOnly<Int>) {
+  proved require taken.are_stocked(leaf_count),
+    leaf_count <= no_leaf,
+    @keeps_to(leaf_count, max_kinds)
+  proved require every k in 0..lanes {
+    if taken.scores[k] > 0.0 { @kinds[k] < max_kinds }
+  }
+
+  claim @keeps_to(leaf_count, max_kinds) and identical(@steps, old @steps + [taken])
+
   var stepping = u64(masks.bitmask_x16(k => taken.scores[k] > 0.0))
-  known = lanes_with(best.leaves, @chosen)
+  known = lanes_with(taken.leaves, @chosen)
   spec earlier = @steps
   prove every k in 0..lanes {
     if taken.scores[k] > 0.0 {
-      has_bit(known, k) == kinds_in(steps_in(earlier, k)).has(best.leaves[k])
+      has_bit(known, k) == kinds_in(steps_in(earlier, k)).has(taken.leaves[k])
     }
   } by {
-    is_picked_if_listed(kinds_in(steps_in(earlier, k)), @chosen, @kinds, k, best.leaves[k])
+    is_picked_if_listed(kinds_in(steps_in(earlier, k)), @chosen, @kinds, k, taken.leaves[k])
   }
 
   @steps.push(taken)
   while stepping != 0 {
-    invariant @chosen.size <= max_kinds and are_stocked(@chosen, stock.count())
+    invariant @chosen.size <= max_kinds and are_stocked(@chosen, leaf_count)
     invariant every k in 0..lanes {
       @kinds[k] < max_kinds or @choosing_floors[k] == F32.infinity()
     }
@@ -256,15 +343,10 @@ pub simd fn Flight.choose(edit self, best: Steps, stock: Pantry, max_kinds: MaxK
 
     lane = masks.first_set_bit(stepping)
     stepping = masks.clear_first_set_bit(stepping)
-    added = pursuit.step_share * best.scores[lane]
-    for quad in stock.leaf(best.leaves[lane]) {
-      for k in 0..4 { @residual[quad.notes[k]][lane] -= added * quad.parts[k] }
-    }
-
     if ((known >> lane) & 1) != 0 { continue }
     prove kinds_in(steps_in(@steps, lane))
-      == kinds_in(steps_in(earlier, lane)) + [Size(best.leaves[lane])]
-    list_leaf(edit @chosen, edit @kinds, lane, best.leaves[lane])
+      == kinds_in(steps_in(earlier, lane)) + [Size(taken.leaves[lane])]
+    list_leaf(edit @chosen, edit @kinds, lane, taken.leaves[lane])
     if @kinds[lane] == max_kinds { @choosing_floors[lane] = F32.infinity() }
   }
 }
@@ -308,20 +390,6 @@ spec fn is_among(rows: [[u32; lanes]], lane: Lane, leaf: Int) -> Bool {
   any row in rows { row[lane] == leaf }
 }
 
-proof fn is_picked_if_listed(
-  picks: [Size],
-  chosen: [[u32; lanes]],
-  kinds: [u32; lanes],
-  lane: Lane,
-  leaf: u32,
-) {
-  require is_listed(picks, chosen, kinds, lane)
-
-  claim leaf == no_leaf or is_among(chosen, lane, leaf) == picks.has(leaf)
-
-  prove every slot, pick in picks { chosen[slot][lane] == pick }
-}
-
 inline fn list_leaf(
   edit chosen: List<[u32; lanes]>,
   edit kinds: [u32; lanes],
@@ -351,10 +419,12 @@ inline fn list_leaf(
 
 // Lets the chosen leaves compete, until no lane has a score above its floor.
 pub fn Flight.top_up(edit self, stock: Pantry) {
+  proved require @is_true(stock)
+  claim @is_true(stock)
+
   match @chosen.size {
     0 => {}
-    1..=3 => @top_up_by<3>(stock)
-    4 => @top_up_by<4>(stock)
+    1..=4 => @top_up_by<4>(stock)  // A group of 3 would get no version for AVX-512.
     5 => @top_up_by<5>(stock)
     6 => @top_up_by<6>(stock)
     else => @top_up_by<8>(stock)
@@ -363,126 +433,115 @@ pub fn Flight.top_up(edit self, stock: Pantry) {
 
 // Each lane's leaves are scored in groups of n, whose sums stay in registers.
 simd fn Flight.top_up_by<n>(edit self, stock: Pantry) {
-  group_count = @chosen.size.ceil_div(n)
-  var parts = List.filled(group_count * @note_count, [[F32(0); lanes]; n])
-  var leaves = List.filled(group_count, [[no_leaf; lanes]; n])
-  for slot, row in @chosen {
-    invariant are_chosen(leaves, @chosen)
+  proved require @is_true(stock), not @chosen.is_empty()
+  claim @is_true(stock)
 
-    leaves[slot / n][slot % n] = row
-    edit group = parts.chunk(slot / n, @note_count)
-    for lane, leaf in row {
-      if leaf == no_leaf { continue }
-      for quad in stock.leaf(leaf) {
-        for k in 0..4 { group[quad.notes[k]][slot % n][lane] = quad.parts[k] }
-      }
-    }
-  }
-
-  edit residual = @residual[..@note_count]
+  simd512.enable()  // Left to itself, the compiler stops at AVX2, which takes twice as long.
+  proof truth_is_sound(@wanted, @note_count, @steps, stock)
+  groups = groups_of<n>(@chosen, stock, @note_count, proof_only(@truth(stock)))
   var last = Steps {}
   loop {
     invariant every k in 0..lanes { is_listed(kinds_in(steps_in(@steps, k)), @chosen, @kinds, k) }
-
-    // With several groups, no score is right until each has had its part in the last step.
-    if group_count > 1 {
-      for number, group in leaves {
-        _ = step_and_score(edit residual, parts.chunk(number, @note_count), group, last)
-      }
-
-      last = Steps {}
+    invariant has_true_scores(@wanted, @note_count, @steps, stock) and last.are_chosen(@chosen)
+    invariant every k in 0..lanes {
+      truth_after(@wanted, @note_count, @steps, stock).is_due(@residual, last, k)
     }
 
-    var best = Steps { scores: @topping_up_floors }
-    for number, group in leaves {
-      invariant best.are_among(@chosen, @topping_up_floors)
-
-      scores = step_and_score(edit residual, parts.chunk(number, @note_count), group, last)
-      for slot in 0..n {
-        invariant best.are_among(@chosen, @topping_up_floors)
-
-        best.keep_better(group[slot], scores[slot])
-      }
-    }
-
-    best.drop_weak(@topping_up_floors)
-    prove every k in 0..lanes {
-      if best.scores[k] > 0.0 { kinds_in(steps_in(@steps, k)).has(best.leaves[k]) }
-    } by {
-      is_picked_if_listed(kinds_in(steps_in(@steps, k)), @chosen, @kinds, k, best.leaves[k])
-    }
-
+    spec right = truth_after(@wanted, @note_count, @steps, stock)
+    proof truth_is_sound(@wanted, @note_count, @steps, stock)
+    best = best_of_groups(
+      edit @residual,
+      groups,
+      last,
+      @topping_up_floors,
+      stock,
+      proof_only(@chosen),
+      proof_only(right),
+    )
     if masks.bitmask_x16(k => best.scores[k] > 0.0) == 0 { return }
+
+    proof true_steps_are_due(@wanted, @note_count, @steps, stock, @residual, best)
+    proof chosen_steps_add_no_kind(@steps, best, @chosen, @kinds)
     @steps.push(best)
     last = best
   }
 }
 
-spec fn are_chosen<n>(groups: [[[u32; lanes]; n]], chosen: [[u32; lanes]]) -> Bool {
-  every group in groups {
-    every slot in 0..n {
-      every k in 0..lanes {
-        group[slot][k] == no_leaf or is_among(chosen, k, group[slot][k])
-      }
-    }
+inline fn groups_of<n>(
+  chosen: [[u32; lanes]],
+  stock: Pantry,
+  note_count: NoteCount,
+  right: ProofOnly<Truth>,
+) -> List<Group<n>> {
+  proved require not chosen.is_empty(), right.is_about(stock), right.note_count == note_count
+  claim are_groups(result, chosen, right)
+
+  var groups = List<Group<n>>()
+  for number in 0..chosen.size.ceil_div(n) {
+    invariant groups.size == number
+      and every one in groups { one.is_true(right) and is_from(one, chosen) }
+    invariant number == 0
+      or every slot in 0..min(n, chosen.size) { groups[0].leaves[slot] == chosen[slot] }
+
+    groups.push(
+      group.of<n>(chosen[number * n..min(number * n + n, chosen.size)], stock, note_count, right)
+    )
   }
+
+  groups
 }
 
-spec fn Steps.are_among(self, chosen: [[u32; lanes]], floors: Row) -> Bool {
-  every k in 0..lanes {
-    if @scores[k] > floors[k] { @leaves[k] == no_leaf or is_among(chosen, k, @leaves[k]) }
+// Takes the last steps out of the residuals, and returns the next ones.
+inline fn best_of_groups<n>(
+  edit residual: sparse.Residuals,
+  groups: [Group<n>],
+  last: Steps,
+  floors: Row,
+  stock: Pantry,
+  chosen: ProofOnly<List<[u32; lanes]>>,
+  right: ProofOnly<Truth>,
+) -> Steps {
+  proved require right.is_about(stock), are_groups(groups, chosen, right), last.are_chosen(chosen)
+  proved require every k in 0..lanes { right.is_due(residual, last, k) }
+  claim every k in 0..lanes { right.is_in(residual, k) }
+  claim right.agrees_with(result) and result.are_chosen(chosen)
+
+  // One group can subtract as it scores. With several, a step's leaf may be in any of them.
+  var due = last
+  if groups.size > 1 {
+    sparse.subtract(edit residual, last, stock, right)
+    due = Steps {}
   }
+
+  var best = Steps { scores: floors }
+  for done, one in groups {
+    invariant done == groups.size or every k in 0..lanes { right.is_due(residual, due, k) }
+    invariant done == 0 or every k in 0..lanes { right.is_in(residual, k) }
+    invariant best.are_candidates(floors, chosen, right)
+
+    scores = one.step_and_score(edit residual, due, right)
+    for slot in 0..n {
+      invariant best.are_candidates(floors, chosen, right)
+
+      best.keep_better(one.leaves[slot], scores[slot])
+    }
+  }
+
+  best.drop_weak(floors)
+  best
 }
 
 // This drops an empty slot's step too, so that one can't win whatever the floats do.
 inline fn Steps.drop_weak(edit self, floors: Row) {
   claim every k in 0..lanes {
-    if @scores[k] > 0.0 { (old @scores)[k] > floors[k] and @leaves[k] != no_leaf }
+    if @scores[k] > 0.0 {
+      @scores[k] == (old @scores)[k] and @scores[k] > floors[k] and @leaves[k] != no_leaf
+    }
   }
 
   for k in 0..lanes {
     @scores[k] = if (@scores[k] > floors[k]) & (@leaves[k] != no_leaf) { @scores[k] } else { 0.0 }
   }
-}
-
-// Takes the step in each lane that has its leaf in this group, and returns the group's new scores.
-inline fn step_and_score<n>(
-  edit residual: [Row],
-  parts: [[Row; n]],
-  leaves: [[u32; lanes]; n],
-  steps: Steps,
-) -> [Row; n] {
-  require parts.size == residual.size
-
-  // At most one of a lane's amounts isn't 0, so a sum of their products is exactly that product.
-  var added = [[F32(0); lanes]; n], scores = [[F32(0); lanes]; n]
-  for slot in 0..n {
-    for k in 0..lanes {
-      amount = pursuit.step_share * steps.scores[k]
-      added[slot][k] = if leaves[slot][k] == steps.leaves[k] { amount } else { 0.0 }
-    }
-  }
-
-  for note in 0..residual.size {
-    group = parts[note]
-    var explained = [F32(0); lanes], left = [F32(0); lanes]
-    for k in 0..lanes { explained[k] = added[0][k] * group[0][k] }
-    for slot in 1..n {
-      for k in 0..lanes {
-        explained[k] = added[slot][k].mul_add(group[slot][k], explained[k])
-      }
-    }
-
-    for k in 0..lanes { left[k] = residual[note][k] - explained[k] }
-    residual[note] = left
-    for slot in 0..n {
-      for k in 0..lanes {
-        scores[slot][k] = group[slot][k].mul_add(left[k], scores[slot][k])
-      }
-    }
-  }
-
-  scores
 }
 
 pub fn Flight.steps_of(self, lane: Lane) -> List<Step> {

@@ -48,6 +48,7 @@ pub spec fn lists_so_far(quads: [Quad], levels: [Int], places: Int, notes: Int) 
         and not has_note(quads, place, note_at(quads, place)))
   })
     and is_in_order(quads, places)
+    and (every place in 0..places { level_at(quads, place) > 0 or note_at(quads, place) == 0 })
     and every note, level in levels {
       0 <= level < 1024 and (level == 0 or note >= notes or has_note(quads, places, note))
     }
@@ -322,11 +323,12 @@ pub spec fn is_sparse(quads: [Quad], direction: [F32]) -> Bool {
   is_in_order(quads, 4 * quads.size)
     and (every place in 0..4 * quads.size {
       note = note_at(quads, place)
-      if level_at(quads, place) == 0 {
-        part_at(quads, place) == 0.0
-      } else {
-        note < direction.size and identical(part_at(quads, place), direction[note])
-      }
+      note < direction.size
+        and if level_at(quads, place) == 0 {
+          part_at(quads, place) == 0.0
+        } else {
+          identical(part_at(quads, place), direction[note])
+        }
     })
     and every note, part in direction { part == 0.0 or has_note(quads, 4 * quads.size, note) }
 }
@@ -359,7 +361,7 @@ proof fn last_notes_are_highest(quads: [Quad], levels: [Int], note_count: Int) {
 
 // This is `leaf`, with a claim in the search's terms.
 pub inline fn Pantry.sparse_direction(self, leaf: Size, note_count: ProofOnly<Int>) -> [Quad] {
-  proved require 0 <= note_count <= page.max_notes, @stays_within(note_count)
+  proved require 1 <= note_count <= page.max_notes, @stays_within(note_count)
   claim leaf < @flavors.size and is_sparse(result, @directions(note_count)[leaf])
 
   quads = @leaf(leaf)
@@ -369,7 +371,7 @@ pub inline fn Pantry.sparse_direction(self, leaf: Size, note_count: ProofOnly<In
 
 proof fn lists_the_direction(quads: [Quad], levels: [Int], note_count: Int) {
   require lists(quads, levels), has_parts(quads, length_of(levels), quads.size)
-  require 0 <= note_count <= levels.size,
+  require 1 <= note_count <= levels.size,
     every note, level in levels { note < note_count or level == 0 }
 
   claim is_sparse(quads, direction_of(levels[..note_count]))

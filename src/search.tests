@@ -89,7 +89,10 @@ test "a stock that's nearly all ties is put on a shelf, and either way gives the
   on_shelf = Finder.new(pantry, lost, 3)
   expect on_shelf.index is :shelf(_)
 
-  for finder in [on_shelf, Finder { stock: pantry, index: :cells(Cells.of(pantry)) }] {
+  for finder in [
+    on_shelf,
+    Finder { stock: pantry, note_count: 5, index: :cells(Cells.of(pantry)) },
+  ] {
     searches = finder.run(lost, Job { page: 0, start: 0, end: 10 }, 3)[0]
     expect List.filled_by(10, lane => searches.steps_of(lane)) == plain.search(stock, favorites, 3)
   }

@@ -14,6 +14,7 @@ import ./families { Family }
 import ./flight { Flight, Row, Steps, lanes }
 import ./pantry { Pantry }
 import ./page
+import ./sparse
 
 // Searches are numbered in a byte, and go through the cells together.
 pub const most_searches = 256
@@ -375,8 +376,8 @@ pub simd fn Sieve.best_steps(
   stock: Cells,
   pantry: Pantry,
 ) -> Steps {
-  proved require stock.are_from(pantry)
-  claim result.are_stocked(pantry.count())
+  proved require stock.are_from(pantry), searches.is_true(pantry)
+  claim searches.truth(pantry).agrees_with(result)
 
   count = @list_finalists(number, stock)
   finalists = @finalists[..count]
@@ -386,19 +387,16 @@ pub simd fn Sieve.best_steps(
   @crowding += count - (4 * lanes + pantry.count() / 8)
   for leaf in finalists.first_items(256) { pantry.prefetch(leaf) }
 
+  spec right = searches.truth(pantry)
+  proof flight.true_flight_is_sound(searches, pantry)
   var best = Steps {}
   for leaf in finalists {
-    invariant best.are_stocked(pantry.count())
+    invariant right.agrees_with(best)
 
-    var scores = [F32(0); lanes]
-    for quad in pantry.leaf(leaf) {
-      for j in 0..4 {
-        (part, row) = (quad.parts[j], searches.residual[quad.notes[j]])
-        for k in 0..lanes { scores[k] = part.mul_add(row[k], scores[k]) }
-      }
-    }
-
-    best.keep_better([leaf; lanes], scores)
+    best.keep_better(
+      [leaf; lanes],
+      sparse.scores(searches.residual, pantry, leaf, proof_only(right)),
+    )
   }
 
   best
