@@ -64,8 +64,8 @@ plain search took about 1,200 ms, and the vector search 6 ms.
 |-|-|-|
 | Read the files | load and skim, on all cores. They leave mistakes and odd files to sheet | sheet |
 | Pick the best leaf | sieve scores 64 leaves at a time in bytes, and skips cells that can't win. Only the few within its rounding margin are scored exactly | wide and shelf |
-| Take steps | flight, with 16 favorites in vector lanes | wide |
-| Weigh, taste and print | weighing, cupping and cards | recipe, tasting and report |
+| Take steps | flight, sparse and group, with 16 favorites in vector lanes | wide |
+| Weigh, taste and print | weighing, splitting, cupping, faults and cards | recipe, tasting and report |
 
 The general path takes wider stocks, and batches of over 11 million tonnes. If the leaves are too alike
 for the sieve, the fast path scores them all with shelf.
@@ -79,24 +79,44 @@ bench/make_load.py writes the files.
 | 100,000 | 20,000 | 0.09 s | 0.13 s | 0.17 s | 28 MB |
 
 ## What's proved and what's tested
-**Proved, of the general path only.** An ordinary `find` takes the fast path, which isn't proved.
-- If a search takes any steps, the weights worked out from them name only stocked leaves, each once, and
-  no more kinds than allowed. Each is above zero, and together they're exactly the batch. The limit on
-  kinds and being in stock hold because they're checked on every call, and a search that broke either
-  would stop the program.
-- Given a cup's levels, the notes picked out as too weak or too strong are exactly those that are off
-  by more than the tolerance. Working out those levels is only tested.
+The rules are numbered as in NOTES.md. Each proof starts from the levels that were read, and covers
+the calls that return. course, truth, descent, cup and proofs/ in src/ hold only definitions and lemmas.
 
-**Checked on every call in the fast path:** a recipe's leaves are stocked, there are no more kinds than
-allowed, and the weights add up to the batch. A recipe that broke one of those would stop the program.
+**Proved of the fast path,** which is what an ordinary `find` runs
+- The search only picks stocked leaves, and no more kinds than allowed (`Finder.run`).
+- Each step has the score that the plain search's arithmetic gives its leaf, to the bit (`Finder.run`).
+  That's half of rule 5. **That it picks the same leaves, and stops at the same step, is only tested.**
+- A recipe has only stocked leaves, each once and above zero, and no more kinds than allowed. Its
+  weights add up to exactly the batch (rules 1, 2 and 3, `weighing.weigh`).
+- A favorite has a recipe if its search took any steps. Each weight is within 0.01 g of that leaf's
+  share of what the steps added, and a leaf is only left out if its share is under 0.01 g.
+- The cup is those leaves at those weights, at the least-squares dose. The notes listed as too weak or
+  too strong are exactly those that are off by more than the tolerance (rule 6, `cupping.taste`). The
+  cup is worked out in floats, and the library is trusted to round a level that's next to a tie.
+- The text has a card for each favorite of a job, with exactly those weights, notes and levels
+  (`cards.write`). It names a leaf or a note by the label at its position, and making the labels is only
+  tested. So is the text of the title, the percentages, the dose and the mismatch.
+
+**Proved of the general path**
+- The search for over 64 notes has the plain one's leaves and scores, to the bit (rule 5,
+  `wide.agrees_with_plain`). Both take the best leaf at each step, within the stock and the limit.
+- The same things hold of its weights, its cup and the notes that are off (`recipe.weigh`,
+  `tasting.taste` and `tasting.notes_off`). Putting those together as text is only tested.
+
+**Proved of every search, on up to 1,000 notes:** no step raises the square of the mismatch by more than
+a millionth of it for each note, plus 1e-20 (rule 4, `Finder.run` and `plain.no_step_strays`). That's the
+mismatch by the search's own record of the unexplained flavor. That the real leaves, mixed in the steps'
+amounts, come closer too is only tested.
+
+**Checked at run time:** the shares of a recipe aren't all zero or too large, its dose is above zero,
+and its cup's levels are in range. No input is known to fail these, but nothing proves that `find`
+never panics. Recipes are printed as they're ready, so a panic could come after some of them.
 
 **Only tested**
-- The fast path reads the same teas as the general one, and has the same weights, notes and text. Each
-  stage is compared on generated teas. test/paths_agree.py compares whole runs, and slow/paths_agree.sh
-  does so at the sizes above.
-- The search keeps to the stock and the limit on kinds, and each step lowers the mismatch.
-- The vector searches have the plain one's choices and those steps' scores, to the bit, and the sieve's
-  margins and bounds hold. That's tested on generated teas with ties, and each trial checks every step
-  that the fast search takes.
-- Reading the files, each leaf's share of the batch, the dose, the mismatch and the printed text.
-  test/full_size.py checks 1,000 printed recipes against their files.
+- The fast search's choices. They're compared with the plain search's on generated stocks of up to 764
+  leaves and 64 notes, through `find` itself on files of several pieces, and in each trial.
+- The sieve's margins and ceilings, on which those choices rest. Each is compared with the worst case
+  that it has to allow for, at every step of whole searches, on up to 2,200 leaves.
+- Reading and packing the files, dividing the favorites into jobs, and printing those in order.
+- The two paths print the same text. test/paths_agree.py compares whole runs, and slow/paths_agree.sh
+  does so at the sizes above. test/full_size.py checks 1,000 printed recipes against their files.
