@@ -197,7 +197,6 @@ pub fn write(
   spec var cards = List<Card>()
   for number, searches in flights {
     invariant cards.size == min(number * lanes, end - start)
-    invariant out.written() == cards.flat_map(card => card.spelling(names))
     invariant are_right(cards, favorites, start, flights, stock, order)
 
     weighed = weighing.weigh(searches, stock, order.max_kinds, order.batch)
@@ -210,7 +209,6 @@ pub fn write(
     for lane in 0..min(lanes, end - first) {
       invariant cards.size == number * lanes + lane
       invariant out.written() == cards.flat_map(card => card.spelling(names))
-      invariant are_right(cards, favorites, start, flights, stock, order)
 
       next = add_card(
         edit out,
@@ -224,7 +222,6 @@ pub fn write(
       )
       prove searches.favorite(lane) == favorites.flavor(start + cards.size)[..favorites.note_count]
       proof card_is_right(next, searches, weighed, cupped, lane, stock, order)
-      proof one_more_card(cards, next, favorites, start, flights, stock, order)
       spec cards = cards + [next]
     }
   }
@@ -319,7 +316,6 @@ inline fn add_notes(
   out.add("\n  Too weak:")
   (weak_count, weak) = add_faults(edit out, rows, lane, too_weak, names)
   out.add("\n  Too strong:")
-  prove in_lane(rows[weak_count..], lane) == in_lane(rows, lane)[weak_count..]
   (_, strong) = add_faults(edit out, rows[weak_count..], lane, 1, names)
   out.add("\n")
   (weak, strong)
@@ -434,10 +430,6 @@ inline fn add_faults(
 
   var count: Size = 0, note_width: Size = 0, strongest = 0
   while rows[count][lane] >= least {
-    invariant count <= rows.size and every at in 0..count {
-      rows[at][lane] >= least and level_of(rows[at][lane]) <= strongest
-    }
-
     note_width = max(note_width, names.note_widths[note_of(rows[count][lane])])
     strongest = max(strongest, level_of(rows[count][lane]))
     count += 1
@@ -450,18 +442,15 @@ inline fn add_faults(
 
   (cut, level_width) = (names.widest_note - note_width, pen.figure_width(strongest))
   spec var lines = List<NoteLine>()
-  for done, row in rows[..count] {
+  for row in rows[..count] {
     invariant out.written() == (old out).written() + lines.flat_map(line => line.spelling(names))
-    invariant faults_on(lines) == in_lane(rows, lane)[..done]
 
     spec next = NoteLine { fault: row[lane], cut, level_width }
-    spec before = out.written()
     wanted = wanted_of(row[lane])
     out.add_label(names.notes, note_of(row[lane]), cut)
     out.add_figure(level_of(row[lane]), level_width)
     out.add("  wanted ")
     out.add_figure(wanted, pen.figure_width(wanted))
-    prove out.written() == before + next.spelling(names)
     spec lines = lines + [next]
   }
 

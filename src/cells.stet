@@ -132,11 +132,7 @@ fn sorted_points(
   })
 
   points.parallel_chunks(1024, (start, edit chunk) => {
-    invariant are_below(points, stock.count())
-
     for at, edit point in chunk {
-      invariant are_below(chunk, stock.count())
-
       family = styles.family_of(stock.leaf(start + at))
       point = Point.of(start + at, stock.leaf(start + at), family, roles[family], scale)
     }

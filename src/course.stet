@@ -145,6 +145,5 @@ proof fn never_forks(course: Course, short: [Step], long: [Step]) {
     never_forks(course, short, long[..long.size - 1])
   } else if not short.is_empty() {
     never_forks(course, short[..short.size - 1], long[..long.size - 1])
-    prove identical(short[short.size - 1], long[long.size - 1])
   }
 }

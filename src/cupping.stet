@@ -59,8 +59,6 @@ pub fn taste(
       notes_of(blend, searches, k),
       cup.blend_of(stock.flavors, weighed.portions(k), searches.note_count),
     )
-  } by {
-    cases weighed.portions(k).is_empty()
   }
 
   taste_blend(blend, searches, tolerance)
@@ -83,12 +81,6 @@ simd fn taste_blend(blend: Blend, searches: Flight, tolerance: Level) -> Cupped 
     invariant cups.size == note
     invariant every at in 0..note {
       every k in 0..lanes { is_rounded(cups[at][k], doses[k] * blend[at][k]) }
-    }
-
-    invariant every at in 0..note {
-      every k in 0..lanes {
-        faults.is_verdict(verdicts[at][k], at, cups[at][k], searches.wanted[at][k], limit)
-      }
     }
 
     brewed = products(doses, blend[note])
@@ -229,22 +221,15 @@ inline fn add_leaf(edit blend: Blend, lane: Lane, share: F64, stock: Pantry, lea
 
   quads = stock.leaf(leaf)
   spec levels = stock.flavors[leaf]
-  prove every row in blend { identical(row[lane] + share * as_float(0), row[lane]) } by {
-    flavor.zero_adds_nothing(row[lane], share * as_float(0))
-  }
+  prove every row in blend { identical(row[lane] + share * as_float(0), row[lane]) }
 
   for at, quad in quads {
-    invariant differ_only_in(lane, blend, old blend)
-    invariant has_notes(blend, old blend, lane, share, quads, levels, 4 * at)
-
     for k in 0..4 {
       invariant differ_only_in(lane, blend, old blend)
       invariant has_notes(blend, old blend, lane, share, quads, levels, 4 * at + k)
 
       prove note_at(quads, 4 * at + k) == quad.notes[k]
         and level_at(quads, 4 * at + k) == quad.levels[k]
-      prove quad.levels[k] < 1024
-      proof flavor.zero_adds_nothing(blend[quad.notes[k]][lane], share * as_float(0))
       blend[quad.notes[k]][lane] += share * flavor.look_up(quad.levels[k])
     }
   }
@@ -303,8 +288,6 @@ fn rounded_by_digits(brewed: Numbers) -> [u32; lanes] {
 
   var levels = [u32(0); lanes]
   for k, level in brewed {
-    invariant are_rounded(levels, brewed, k)
-
     points = Points.from_float(level, :half_even) else panic("a recipe's leaves have some flavor")
     if points > 81 { panic("a cup is no stronger than its favorite") }
     levels[k] = u32(points.units)

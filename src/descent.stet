@@ -52,9 +52,7 @@ pub proof fn true_scores_never_stray(right: Course, steps: [Step]) {
   if steps.last() is some(last) {
     earlier = steps[..steps.size - 1]
     true_scores_never_stray(right, earlier)
-    prove last.leaf < right.directions.size
     one_step(right.residual(earlier), right.direction(last.leaf), last.score)
-    prove every done in 0..steps.size { identical(steps[..done], earlier[..done]) }
   }
 }
 

@@ -76,11 +76,7 @@ pub inline fn judge(
   claim every k in 0..lanes { is_verdict(result[k], note, got[k], wanted[k], tolerance) }
 
   var row = [Fault(0); lanes]
-  for k in 0..lanes {
-    invariant every j in 0..k { is_verdict(row[j], note, got[j], wanted[j], tolerance) }
-
-    row[k] = verdict(note, got[k], wanted[k], tolerance)
-  }
+  for k in 0..lanes { row[k] = verdict(note, got[k], wanted[k], tolerance) }
 
   row
 }
@@ -105,14 +101,10 @@ pub inline fn largest_first(verdicts: [[Fault; lanes]]) -> List<[Fault; lanes]> 
       has_down_to(in_lane(sorted, k), in_lane(verdicts, k), last[k])
     }
 
-    spec earlier = sorted
     next = largest_below(verdicts, last)
     sorted.push(next)
     prove every k in 0..lanes {
       has_down_to(in_lane(sorted, k), in_lane(verdicts, k), next[k])
-    } by {
-      prove in_lane(sorted, k) == in_lane(earlier, k) + [next[k]]
-      one_more_fault(in_lane(earlier, k), in_lane(verdicts, k), last[k], next[k])
     }
 
     if masks.bitmask_x16(k => next[k] != 0) == 0 { return sorted }
@@ -124,11 +116,7 @@ inline fn largest_below(verdicts: [[Fault; lanes]], last: [Fault; lanes]) -> [Fa
   claim every k in 0..lanes { is_largest_below(result[k], in_lane(verdicts, k), last[k]) }
 
   var next = [Fault(0); lanes]
-  for done, row in verdicts {
-    invariant every k in 0..lanes {
-      is_largest_below(next[k], in_lane(verdicts, k)[..done], last[k])
-    }
-
+  for row in verdicts {
     for k in 0..lanes {
       next[k] = max(next[k], if row[k] < last[k] { row[k] } else { 0 })
     }
@@ -151,12 +139,6 @@ pub spec fn has_down_to(sorted: [Fault], verdicts: [Fault], last: Fault) -> Bool
     }
 }
 
-proof fn one_more_fault(sorted: [Fault], verdicts: [Fault], last: Fault, next: Fault) {
-  require has_down_to(sorted, verdicts, last), is_largest_below(next, verdicts, last)
-
-  claim has_down_to(sorted + [next], verdicts, next)
-}
-
 pub proof fn sorting_loses_none(
   sorted: [Fault],
   verdicts: [Fault],
@@ -170,6 +152,4 @@ pub proof fn sorting_loses_none(
   }
 
   claim are_those_off(sorted, got, wanted, tolerance)
-
-  prove every fault in verdicts { fault == 0 or sorted.has(fault) }
 }

@@ -51,8 +51,6 @@ pub proof fn needs_no_division(units: u32) {
 
   if 0 < units < 1024 {
     prove do_tables_agree
-    prove divided[units] == multiplied[units]
-    prove as_float(units) > 0.0
   } else {
     prove identical(multiplied[0], 0.0) and identical(as_float(0), 0.0)
     is_in_the_table(units)

@@ -226,10 +226,6 @@ simd fn Flight.set_wanted(edit self, favorites: Page, start: Size, end: Size) {
 
   columns = transposed(favorites.first_rows[start..end])
   for third in 0..3 {
-    invariant every note in 0..16 * third {
-      every lane in 0..end - start { @wanted[note][lane] == favorites.level(start + lane, note) }
-    }
-
     for k in 0..16 {
       invariant every note in 0..16 * third + k {
         every lane in 0..end - start { @wanted[note][lane] == favorites.level(start + lane, note) }
@@ -266,8 +262,6 @@ simd fn Flight.set_residual(edit self) {
 
   var squares = [0.0; lanes]
   for note in 0..@note_count {
-    invariant has_first_residuals(@residual, @wanted, note)
-
     for k in 0..lanes {
       level = flavor.from_hundredths(@wanted[note][k])
       squares[k] += level * level
@@ -322,11 +316,6 @@ inline fn Flight.record(edit self, taken: Steps, max_kinds: MaxKinds, leaf_count
 
   @steps.push(taken)
   while stepping != 0 {
-    invariant @chosen.size <= max_kinds and are_stocked(@chosen, leaf_count)
-    invariant every k in 0..lanes {
-      @kinds[k] < max_kinds or @choosing_floors[k] == F32.infinity()
-    }
-
     invariant every k in 0..64 {
       if has_bit(stepping, k) {
         k < lanes and taken.scores[k] > 0.0 and @kinds[k] < max_kinds
@@ -344,8 +333,6 @@ inline fn Flight.record(edit self, taken: Steps, max_kinds: MaxKinds, leaf_count
     lane = masks.first_set_bit(stepping)
     stepping = masks.clear_first_set_bit(stepping)
     if ((known >> lane) & 1) != 0 { continue }
-    prove kinds_in(steps_in(@steps, lane))
-      == kinds_in(steps_in(earlier, lane)) + [Size(taken.leaves[lane])]
     list_leaf(edit @chosen, edit @kinds, lane, taken.leaves[lane])
     if @kinds[lane] == max_kinds { @choosing_floors[lane] = F32.infinity() }
   }
@@ -377,11 +364,7 @@ inline fn lanes_with(leaves: [u32; lanes], chosen: [[u32; lanes]]) -> u64 {
   claim every k in 0..lanes { has_bit(result, k) == is_among(chosen, k, leaves[k]) }
 
   var known: u64 = 0
-  for slot, row in chosen {
-    invariant every k in 0..lanes { has_bit(known, k) == is_among(chosen[..slot], k, leaves[k]) }
-
-    known |= masks.bitmask_x16(k => row[k] == leaves[k])
-  }
+  for row in chosen { known |= masks.bitmask_x16(k => row[k] == leaves[k]) }
 
   known
 }
@@ -441,14 +424,12 @@ simd fn Flight.top_up_by<n>(edit self, stock: Pantry) {
   groups = groups_of<n>(@chosen, stock, @note_count, proof_only(@truth(stock)))
   var last = Steps {}
   loop {
-    invariant every k in 0..lanes { is_listed(kinds_in(steps_in(@steps, k)), @chosen, @kinds, k) }
-    invariant has_true_scores(@wanted, @note_count, @steps, stock) and last.are_chosen(@chosen)
+    // The last steps are already on the list, but are only subtracted as the next scores are found.
     invariant every k in 0..lanes {
       truth_after(@wanted, @note_count, @steps, stock).is_due(@residual, last, k)
     }
 
     spec right = truth_after(@wanted, @note_count, @steps, stock)
-    proof truth_is_sound(@wanted, @note_count, @steps, stock)
     best = best_of_groups(
       edit @residual,
       groups,
@@ -478,11 +459,6 @@ inline fn groups_of<n>(
 
   var groups = List<Group<n>>()
   for number in 0..chosen.size.ceil_div(n) {
-    invariant groups.size == number
-      and every one in groups { one.is_true(right) and is_from(one, chosen) }
-    invariant number == 0
-      or every slot in 0..min(n, chosen.size) { groups[0].leaves[slot] == chosen[slot] }
-
     groups.push(
       group.of<n>(chosen[number * n..min(number * n + n, chosen.size)], stock, note_count, right)
     )
@@ -515,16 +491,11 @@ inline fn best_of_groups<n>(
 
   var best = Steps { scores: floors }
   for done, one in groups {
-    invariant done == groups.size or every k in 0..lanes { right.is_due(residual, due, k) }
     invariant done == 0 or every k in 0..lanes { right.is_in(residual, k) }
     invariant best.are_candidates(floors, chosen, right)
 
     scores = one.step_and_score(edit residual, due, right)
-    for slot in 0..n {
-      invariant best.are_candidates(floors, chosen, right)
-
-      best.keep_better(one.leaves[slot], scores[slot])
-    }
+    for slot in 0..n { best.keep_better(one.leaves[slot], scores[slot]) }
   }
 
   best.drop_weak(floors)
@@ -548,9 +519,7 @@ pub fn Flight.steps_of(self, lane: Lane) -> List<Step> {
   claim identical(result, steps_in(@steps, lane))
 
   var steps = List<Step>()
-  for done, row in @steps {
-    invariant identical(steps, steps_in(@steps[..done], lane))
-
+  for row in @steps {
     if row.scores[lane] > 0.0 {
       steps.push(Step { leaf: row.leaves[lane], score: row.scores[lane] })
     }

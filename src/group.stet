@@ -39,12 +39,6 @@ pub inline fn of<n>(
   var leaves = [[no_leaf; lanes]; n], parts = List.filled(note_count, [[F32(0); lanes]; n])
   leaves[..chosen.size].copy_from(chosen)
   for slot, row in chosen {
-    invariant every at in 0..n {
-      every k in 0..lanes {
-        has_leaf(parts, at, k, if at < slot { chosen[at][k] } else { no_leaf }, right)
-      }
-    }
-
     for lane, leaf in row {
       invariant every at in 0..n {
         every k in 0..lanes {
@@ -80,11 +74,6 @@ inline fn put<n>(
   claim differ_only_in(slot, lane, parts, old parts)
 
   for at, quad in quads {
-    invariant differ_only_in(slot, lane, parts, old parts)
-    invariant every note, part in direction {
-      parts[note][slot][lane] == if has_note(quads, 4 * at, note) { part } else { 0.0 }
-    }
-
     for j in 0..4 {
       invariant differ_only_in(slot, lane, parts, old parts)
       invariant every note, part in direction {
@@ -93,7 +82,6 @@ inline fn put<n>(
 
       prove note_at(quads, 4 * at + j) == quad.notes[j]
         and identical(part_at(quads, 4 * at + j), quad.parts[j])
-      prove level_at(quads, 4 * at + j) > 0 or not has_note(quads, 4 * at + j, quad.notes[j])
       parts[quad.notes[j]][slot][lane] = quad.parts[j]
     }
   }
@@ -142,7 +130,6 @@ pub inline fn Group.step_and_score(
       every k in 0..lanes { rows[done][k] == right.note(k, done) }
     }
 
-    invariant every later in note..rows.size { identical(rows[later], (old rows)[later]) }
     invariant every slot in 0..n { @has_scores(scores[slot], slot, right, note) }
 
     own = parts_for(steps, @leaves, parts)
@@ -176,8 +163,6 @@ inline fn parts_for<n>(steps: Steps, leaves: [[u32; lanes]; n], parts: [Row; n])
 
   var own = parts[0]
   for slot in 1..n {
-    invariant every k in 0..lanes { is_picked(own[k], steps.leaves[k], leaves, parts, k, slot) }
-
     own = where_equal(leaves[slot], steps.leaves, parts[slot], own)
   }
 
@@ -250,16 +235,12 @@ proof fn step_is_true<n>(
 
   claim rows[note][lane] - added * part == right.note(lane, note)
 
-  truth.is_finite(right, steps.leaves[lane], lane, note)
   if steps.scores[lane] > 0.0 {
     equal_parts_explain_alike(rows[note][lane], added, part, right.part(steps.leaves[lane], note))
   } else {
     prove every slot in 0..n { 0.0 <= group.parts[note][slot][lane] <= 1.01 } by {
       truth.is_finite(right, group.leaves[slot][lane], lane, note)
     }
-
-    prove added == 0.0
-    truth.zero_explains_nothing(rows[note][lane], added, part)
   }
 }
 

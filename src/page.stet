@@ -99,8 +99,6 @@ pub inline fn unpack(packed: Packed, third: Int) -> [u32; 16] {
 pub inline fn Page.levels(self, at: Size) -> Levels {
   claim every note in 0..max_notes {
     result[note / 16][note % 16] == @level(at, note) and @level(at, note) < 1024
-  } by {
-    cases note / 16
   }
 
   first = @first_rows[at]

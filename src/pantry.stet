@@ -105,12 +105,8 @@ pub simd fn Pantry.of(teas: Page) -> Pantry {
 
     invariant every leaf in 0..at { identical(lengths[leaf], length_of(teas.flavor(leaf))) }
 
-    spec earlier = quads
     lengths[at] =
       fill(edit quads[starts[at]..starts[at + 1]], teas.levels(at), proof_only(teas.flavor(at)))
-    prove every leaf in 0..at {
-      identical(quads[starts[leaf]..starts[leaf + 1]], earlier[starts[leaf]..starts[leaf + 1]])
-    }
   }
 
   Pantry {
@@ -124,32 +120,11 @@ pub simd fn Pantry.of(teas: Page) -> Pantry {
 pub fn Pantry.append(edit self, more: Pantry) {
   claim @flavors == old @flavors + more.flavors and identical(@lengths, old @lengths + more.lengths)
 
-  spec was = self
   offset = u32(@quads.size)
   @starts.append(more.starts[1..].map(start => offset + start))
   @quads.extend(more.quads)
   @lengths.extend(more.lengths)
   @flavors = proof_only(@flavors + more.flavors)
-
-  prove every leaf in 0..@flavors.size {
-    has_leaf(@quads, @starts[leaf], @starts[leaf + 1], @flavors[leaf])
-  } by {
-    if leaf < was.count() {
-      prove identical(
-        @quads[@starts[leaf]..@starts[leaf + 1]],
-        was.quads[was.starts[leaf]..was.starts[leaf + 1]],
-      )
-    } else {
-      own = leaf - was.count()
-      prove has_leaf(more.quads, more.starts[own], more.starts[own + 1], more.flavors[own])
-      prove @starts[leaf] == offset + more.starts[own]
-        and @starts[leaf + 1] == offset + more.starts[own + 1]
-      prove identical(
-        @quads[@starts[leaf]..@starts[leaf + 1]],
-        more.quads[more.starts[own]..more.starts[own + 1]],
-      )
-    }
-  }
 }
 
 // Lists one leaf, and returns its length.
@@ -159,22 +134,7 @@ inline fn fill(edit quads: [Quad], levels: Levels, listed: ProofOnly<List<Int>>)
   claim identical(result, length_of(listed))
 
   length = list_notes(edit quads, levels, listed).sqrt()
-  spec bare = quads
-  for at in 0..quads.size {
-    invariant every other in 0..quads.size {
-      quads[other].notes == bare[other].notes and quads[other].levels == bare[other].levels
-    }
-
-    invariant every other in 0..at { are_parts(quads[other].parts, quads[other].levels, length) }
-
-    quads[at].parts = parts_for(quads[at].levels, length)
-  }
-
-  prove every place in 0..4 * quads.size {
-    note_at(quads, place) == note_at(bare, place)
-      and level_at(quads, place) == level_at(bare, place)
-      and level_at(bare, place) < 1024
-  }
+  for at in 0..quads.size { quads[at].parts = parts_for(quads[at].levels, length) }
 
   length
 }
@@ -281,7 +241,6 @@ proof fn zeros_add_no_length(levels: [Int], start: Int, end: Int) {
   if start < end {
     zeros_add_no_length(levels, start, end - 1)
     zero = floats(levels)[end - 1]
-    prove zero * zero == 0.0
     flavor.zero_adds_nothing(squares_of(floats(levels), end - 1), zero * zero)
   }
 }
@@ -351,12 +310,6 @@ proof fn last_notes_are_highest(quads: [Quad], levels: [Int], note_count: Int) {
   require lists(quads, levels), every quad in quads { quad.notes[3] < note_count }
 
   claim every note, level in levels { note < note_count or level == 0 }
-
-  prove every place in 0..4 * quads.size {
-    level_at(quads, place) == 0 or note_at(quads, place) < note_count
-  } by {
-    prove note_at(quads, place / 4 * 4 + 3) < note_count
-  }
 }
 
 // This is `leaf`, with a claim in the search's terms.
@@ -381,8 +334,6 @@ proof fn lists_the_direction(quads: [Quad], levels: [Int], note_count: Int) {
   prove every count in 0..note_count + 1 {
     identical(squares_of(floats(levels[..note_count]), count), squares_of(floats(levels), count))
   }
-
-  prove identical(length_of(levels[..note_count]), length_of(levels))
 }
 
 pub fn Pantry.count(self) -> Size { @lengths.size }
@@ -415,8 +366,6 @@ pub fn Pantry.direction(self, leaf: Size, note_count: page.NoteCount) -> List<F3
       )
     }
 
-    prove level_at(quads, place) > 0 or not has_note(quads, place, note_at(quads, place))
-    prove identical(quads[place / 4].parts[place % 4], part_at(quads, place))
     parts[quads[place / 4].notes[place % 4]] = quads[place / 4].parts[place % 4]
   }
 

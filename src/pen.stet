@@ -82,8 +82,6 @@ pub inline fn Pen.add_label(edit self, labels: Labels, label: Size, cut: Size = 
   var done = 0
   while done < size {
     invariant @at + done <= @bytes.size and start + done <= max(labels.bytes.size, start)
-    invariant every i in 0..@at { @bytes[i] == (old self).written()[i] }
-    invariant every i in 0..done { @bytes[@at + i] == labels.bytes[start + i] }
 
     @bytes[@at + done..@at + done + slack].copy_from(
       labels.bytes[start + done..start + done + slack]

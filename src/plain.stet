@@ -43,11 +43,7 @@ pub fn score(direction: [F32], residual: [F32]) -> F32 {
   claim identical(result, score_of(direction, residual, residual.size))
 
   var total = F32(0)
-  for note in 0..residual.size {
-    invariant identical(total, score_of(direction, residual, note))
-
-    total = direction[note].mul_add(residual[note], total)
-  }
+  for note in 0..residual.size { total = direction[note].mul_add(residual[note], total) }
 
   total
 }
@@ -88,6 +84,11 @@ fn search_one(directions: [List<F32>], favorite: Tea, max_kinds: MaxKinds) -> Li
     invariant not right.is_choosing(steps)
     invariant every leaf: Size { chosen.has(leaf) == kinds_in(steps).has(leaf) }
 
+    // Sorting the chosen leaves didn't change which ones compete.
+    prove every leaf in kinds_in(steps) {
+      chosen.has(leaf) and is_unbeaten(step.leaf, step.score, leaf, right.score(steps, leaf))
+    }
+
     prove right.is_next(steps, step)
     subtract(edit residual, directions[step.leaf], step.score)
     steps.push(step)
@@ -125,8 +126,7 @@ fn best_step(directions: [List<F32>], leaves: [Size], residual: [F32], floor: F3
   claim is_best(result, directions, leaves, residual, floor)
 
   var best: Step? = none, score_to_beat = floor
-  for done, leaf in leaves {
-    invariant is_best(best, directions, leaves[..done], residual, floor)
+  for leaf in leaves {
     invariant identical(score_to_beat, best?.score else floor)
 
     leaf_score = score(directions[leaf], residual)

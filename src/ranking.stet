@@ -61,20 +61,9 @@ pub proof fn ranks_are_an_order(numbers: [Int]) {
     every b in 0..numbers.size {
       goes_first(numbers, a, b) == (rank(numbers, a) < rank(numbers, b))
     }
-  } by {
-    fewer_go_ahead(numbers, a, b, numbers.size)
-    fewer_go_ahead(numbers, b, a, numbers.size)
   }
 
   fills_the_range(all_ranks(numbers))
-}
-
-proof fn fewer_go_ahead(numbers: [Int], a: Int, b: Int, count: Int) {
-  claim if goes_first(numbers, a, b) {
-    ahead(numbers, a, count) + Int(a < count) <= ahead(numbers, b, count)
-  }
-
-  if count > 0 { fewer_go_ahead(numbers, a, b, count - 1) }
 }
 
 proof fn fills_the_range(places: [Int]) {

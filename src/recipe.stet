@@ -131,7 +131,6 @@ fn shares(stock: [Tea], steps: [Step], leaves: [Size]) -> List<Int> {
 
   amounts = leaves.map(leaf => amount_of(leaf, stock, steps))
   total = amounts.sum()
-  prove identical(amounts, leaves.map(kind => added(steps, lengths_of(stock), kind)))
   prove identical(total, total_of(amounts))
   amounts.map(
     amount => (amount / total * whole_blend).to_int(0, largest_share)
@@ -143,9 +142,7 @@ fn amount_of(leaf: Size, stock: [Tea], steps: [Step]) -> F64 {
   claim identical(result, added(steps, lengths_of(stock), leaf))
 
   var amount = 0.0
-  for done, step in steps {
-    invariant identical(amount, added(steps[..done], lengths_of(stock), leaf))
-
+  for step in steps {
     if step.leaf == leaf { amount += step.amount(stock[leaf]) }
   }
 

@@ -45,9 +45,6 @@ pub fn search(stock: [Tea], favorites: [Tea], max_kinds: MaxKinds) -> List<List<
   lost = Page.of(favorites, note_count)
   finder = Finder.new(Pantry.of(Page.of(stock, note_count)), lost, max_kinds)
   found = parallel.map(jobs([lost]), job => finder.steps_for(lost, job, max_kinds))
-  prove every job in found {
-    every steps in job { pursuit.keeps_to(steps, stock.size, max_kinds) }
-  }
 
   found.flatten()
 }
@@ -145,8 +142,6 @@ fn run_with_shelf(edit flights: [Flight], shelf: Shelf, stock: Pantry, max_kinds
     invariant are_sound(flights, stock, max_kinds) and want_the_same(flights, old flights)
 
     while searches.is_choosing() {
-      invariant searches.keeps_to(stock.count(), max_kinds) and searches.is_true(stock)
-
       searches.choose(best_on_shelf(shelf, searches, proof_only(stock)), stock, max_kinds)
     }
 
@@ -186,8 +181,6 @@ fn run_with_sieve(
     numbers = sifter.sift(cells)
     if numbers.is_empty() { return sifter }
     for number in numbers {
-      invariant are_sound(flights, stock, max_kinds) and want_the_same(flights, old flights)
-
       edit searches = flights[number]
       searches.choose(sifter.best_steps(number, searches, cells, stock), stock, max_kinds)
       if searches.is_choosing() {
@@ -210,15 +203,11 @@ fn best_on_shelf(shelf: Shelf, searches: Flight, stock: ProofOnly<Pantry>) -> St
   proof flight.true_flight_is_sound(searches, stock)
   var best = Steps {}, residuals = List.filled(searches.note_count, [F32(0); 8])
   for half in 0..2 {
-    invariant right.agrees_with(best)
-
     first = 8 * half
     if searches.choosing_floors[first..first + 8].all(floor => floor == F32.infinity()) { continue }
 
     copy_lanes(edit residuals, searches, first)
     for k, step in shelf.best_steps(residuals) {
-      invariant right.agrees_with(best)
-
       prove right.is_in(searches.residual, first + k)
       proof if step.score > 0.0 {
         truth.equals_score_alike(

@@ -80,22 +80,7 @@ fn put(edit rows: [Row], note_count: Size, leaf: Size, direction: [F32]) {
     }
   }
 
-  for done, part in direction {
-    invariant every other: Int {
-      every note in 0..note_count {
-        identical(
-          part_in(rows, note_count, other, note),
-          if other == leaf and note < done {
-            direction[note]
-          } else {
-            part_in(old rows, note_count, other, note)
-          },
-        )
-      }
-    }
-
-    rows[leaf / lanes * note_count + done][leaf % lanes] = part
-  }
+  for done, part in direction { rows[leaf / lanes * note_count + done][leaf % lanes] = part }
 }
 
 // Finds the best leaf for each of n residuals, which are given note by note. They share one pass
@@ -137,8 +122,6 @@ pub simd fn Shelf.best_steps<n>(self, residuals: [[F32; n]]) -> [Step; n] {
 
   var steps = [Step { leaf: 0, score: 0.0 }; n]
   for r in 0..n {
-    invariant every other in 0..r { @has_best(steps[other], column_of(residuals, other)) }
-
     steps[r] = best_of_lanes(best[r], best_block[r])
     proof best_lane_is_best(self, best[r], best_block[r], steps[r], column_of(residuals, r))
   }
@@ -180,8 +163,6 @@ inline fn block_scores<n>(block: [Row], residuals: [[F32; n]]) -> [Row; n] {
 
   var scores = [[F32(0); lanes]; n]
   for note in 0..block.size {
-    invariant every r in 0..n { is_scored(scores[r], block, column_of(residuals, r), note) }
-
     row = block[note]
     for r in 0..n {
       invariant every other in 0..n {
@@ -210,8 +191,6 @@ inline fn best_of_lanes(scores: Row, blocks: [u32; lanes]) -> Step {
 
   var best = Step { leaf: 0, score: 0.0 }
   for lane, score in scores {
-    invariant is_best_lane(best, scores, blocks, lane)
-
     leaf = Int(blocks[lane]) * lanes + lane
     if score > best.score or (score == best.score and leaf < best.leaf) {
       best = Step { leaf, score }

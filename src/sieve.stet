@@ -391,8 +391,6 @@ pub simd fn Sieve.best_steps(
   proof flight.true_flight_is_sound(searches, pantry)
   var best = Steps {}
   for leaf in finalists {
-    invariant right.agrees_with(best)
-
     best.keep_better(
       [leaf; lanes],
       sparse.scores(searches.residual, pantry, leaf, proof_only(right)),

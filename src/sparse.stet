@@ -17,14 +17,10 @@ pub inline fn scores(rows: Residuals, stock: Pantry, leaf: Size, right: ProofOnl
   quads = stock.sparse_direction(leaf, proof_only(right.note_count))
   var sums = [F32(0); lanes]
   for at, quad in quads {
-    invariant has_scores(sums, right, leaf, notes_done(quads, 4 * at))
-
     for j in 0..4 {
       invariant has_scores(sums, right, leaf, notes_done(quads, 4 * at + j))
 
       (part, row) = (quad.parts[j], rows[quad.notes[j]])
-      prove note_at(quads, 4 * at + j) == quad.notes[j]
-        and identical(part_at(quads, 4 * at + j), part)
       prove every k in 0..lanes {
         part.mul_add(row[k], sums[k]) == right.score(leaf, k, notes_done(quads, 4 * at + j + 1))
       } by {
@@ -75,14 +71,7 @@ proof fn scores_one_place(
     == right.score(leaf, lane, notes_done(quads, place + 1))
 
   truth.is_finite(right, leaf, lane, note)
-  if level_at(quads, place) == 0 {
-    prove notes_done(quads, place) == 0
-    truth.zero_scores_nothing(part_at(quads, place), unexplained, score)
-  } else {
-    prove every other in notes_done(quads, place)..note {
-      not has_note(quads, 4 * quads.size, other)
-    }
-
+  if level_at(quads, place) > 0 {
     truth.zeros_can_be_skipped(right, leaf, lane, notes_done(quads, place), note)
     truth.scores_one_more(right, leaf, lane, note, part_at(quads, place), unexplained, score)
   }
@@ -96,7 +85,6 @@ proof fn no_note_is_left(right: Truth, leaf: Size, quads: [Quad]) {
   claim every k in 0..lanes {
     right.score(leaf, k, right.note_count) == right.score(leaf, k, done)
   } by {
-    prove every other in done..right.note_count { not has_note(quads, 4 * quads.size, other) }
     truth.zeros_can_be_skipped(right, leaf, k, done, right.note_count)
   }
 }
@@ -146,23 +134,13 @@ inline fn subtract_one(
   claim every note, part in direction { rows[note][lane] == (old rows)[note][lane] - added * part }
   claim differ_only_in(lane, rows, old rows)
 
-  prove every note, part in direction {
-    part != 0.0 or rows[note][lane] - added * part == rows[note][lane]
-  } by {
-    truth.zero_explains_nothing(rows[note][lane], added, part)
-  }
-
   for at, quad in quads {
-    invariant differ_only_in(lane, rows, old rows)
-    invariant has_lost(rows, old rows, lane, added, quads, direction, 4 * at)
-
     for j in 0..4 {
       invariant differ_only_in(lane, rows, old rows)
       invariant has_lost(rows, old rows, lane, added, quads, direction, 4 * at + j)
 
       (note, part) = (quad.notes[j], quad.parts[j])
       prove note_at(quads, 4 * at + j) == note and identical(part_at(quads, 4 * at + j), part)
-      prove note < direction.size and not has_note(quads, 4 * at + j, note)
       proof truth.equals_lose_alike(rows[note][lane], (old rows)[note][lane], added, part)
       proof truth.zero_explains_nothing(rows[note][lane], added, part)
       rows[note][lane] -= added * part

@@ -113,11 +113,6 @@ inline fn divide_row(amount: Amount, weights: Counts, totals: Counts) -> (Counts
 
   var wholes = [0; lanes], rests = [0; lanes]
   for k in 0..lanes {
-    invariant every j in 0..k {
-      wholes[j] == quotient(amount, weights[j], totals[j])
-        and rests[j] == remainder(amount, weights[j], totals[j])
-    }
-
     (wholes[k], rests[k]) = divide(amount, weights[k], max(totals[k], 1))
   }
 

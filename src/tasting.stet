@@ -74,10 +74,6 @@ fn mix(stock: [Tea], portions: [Portion], note_count: Size) -> List<F64> {
   batch = portions.sum(portion => portion.grams.units)
   var blend = List.filled(note_count, 0.0)
   for done, portion in portions {
-    invariant every note in 0..note_count {
-      identical(blend[note], cup.mixed(flavors_of(stock), portions[..done], F64(batch), note))
-    }
-
     share = F64(portion.grams.units) / F64(batch)
     levels = stock[portion.leaf].levels
     for note in 0..note_count {
@@ -99,11 +95,7 @@ fn dot(a: [F64], b: [F64]) -> F64 {
   claim identical(result, cup.dot_of(a, b, a.size))
 
   var total = 0.0
-  for at, x in a {
-    invariant identical(total, cup.dot_of(a, b, at))
-
-    total += x * b[at]
-  }
+  for at, x in a { total += x * b[at] }
 
   total
 }

@@ -142,7 +142,6 @@ pub proof fn zeros_can_be_skipped(truth: Truth, leaf: Int, lane: Lane, start: In
   if start < end {
     last = end - 1
     zeros_can_be_skipped(truth, leaf, lane, start, last)
-    is_finite(truth, leaf, lane, last)
     zero_scores_nothing(
       truth.part(leaf, last),
       truth.note(lane, last),
@@ -180,12 +179,10 @@ pub proof fn step_is_due(before: Truth, after: Truth, rows: [Row], steps: Steps,
 
   if score > 0.0 {
     is_finite(before, leaf, lane, before.note_count)
-    prove 0.0 <= step_share * score <= 20_000.0
     prove every note in 0..before.note_count {
       lowest <= rows[note][lane] <= 11.0
         and rows[note][lane] - step_share * score * after.part(leaf, note) == after.note(lane, note)
     } by {
-      is_finite(before, leaf, lane, note)
       equals_lose_alike(
         rows[note][lane],
         before.note(lane, note),

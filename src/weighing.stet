@@ -76,9 +76,6 @@ pub simd fn weigh(
   weights = shares(searches, stock)
   wholes = sums(weights)
   check_shares(wholes, searches)
-  prove every k in 0..lanes { can_split(lane_of(weights, k)) } by {
-    parts_are_below_sum(lane_of(weights, k))
-  }
 
   parts = split(batch, weights, wholes)
   (leaves, grams) = heaviest_first(searches.chosen, parts)
@@ -125,8 +122,6 @@ inline fn heaviest_first(chosen: [Leaves], parts: [Counts]) -> (List<Leaves>, Li
   var leaves = List.filled(parts.size, [no_leaf; lanes])
   var grams = List.filled(parts.size, [0; lanes])
   for slot in 0..parts.size {
-    invariant every k in 0..lanes { are_placed(chosen, parts, leaves, grams, k, slot) }
-
     ranks = ranks_of(parts, slot)
     prove every k in 0..lanes {
       every other in 0..slot { rank(lane_of(parts, k), other) != ranks[k] }
@@ -211,8 +206,6 @@ inline fn amounts_added(searches: Flight, stock: Pantry) -> List<Numbers> {
   lengths = lengths_of(chosen, stock)
   var amounts = List.filled(chosen.size, [0.0; lanes])
   for done, step in searches.steps {
-    invariant are_amounts(amounts, searches, searches.steps[..done], stock)
-
     spec earlier = amounts
     add_step(edit amounts, step, chosen, lengths, proof_only(stock.lengths))
     proof one_more_step(searches, stock, done, earlier, amounts)
@@ -226,8 +219,6 @@ inline fn lengths_of(chosen: [Leaves], stock: Pantry) -> List<Numbers> {
 
   var lengths = List.filled(chosen.size, [1.0; lanes])
   for slot, row in chosen {
-    invariant are_lengths(lengths[..slot], chosen[..slot], stock.lengths)
-
     var own = [1.0; lanes]
     for lane, leaf in row {
       invariant every k in 0..lane {
@@ -273,11 +264,7 @@ inline fn add_step(
     amount[k] = F64(pursuit.step_share * step.scores[k]) / length[k]
   }
 
-  for slot, row in chosen {
-    invariant has_step(old amounts, amounts, step, chosen, stocked, slot)
-
-    amounts[slot] = with_step(amounts[slot], row, step, amount)
-  }
+  for slot, row in chosen { amounts[slot] = with_step(amounts[slot], row, step, amount) }
 }
 
 inline fn with_step(amounts: Numbers, leaves: Leaves, step: Steps, amount: Numbers) -> Numbers {
@@ -305,9 +292,7 @@ inline fn totals(rows: [Numbers]) -> Numbers {
   claim every k in 0..lanes { identical(result[k], total_of(floats_of(rows, k))) }
 
   var total = [0.0; lanes]
-  for slot, row in rows {
-    invariant every k in 0..lanes { identical(total[k], total_of(floats_of(rows, k)[..slot])) }
-
+  for row in rows {
     for k in 0..lanes { total[k] += row[k] }
   }
 
@@ -318,9 +303,7 @@ inline fn sums(rows: [Counts]) -> Counts {
   claim every k in 0..lanes { result[k] == lane_of(rows, k).sum() }
 
   var total = [0; lanes]
-  for slot, row in rows {
-    invariant every k in 0..lanes { total[k] == lane_of(rows, k)[..slot].sum() }
-
+  for row in rows {
     for k in 0..lanes { total[k] += row[k] }
   }
 

@@ -110,9 +110,6 @@ fn run_job(
   spec courses = job.map(favorite => course.of(directions, favorite, max_kinds))
   choose(edit searches, shelf, directions, max_kinds, proof_only(courses))
   for at, favorite in job {
-    invariant every other in 0..at { courses[other].has_steps(found[other]) }
-    invariant every other in at..job.size { searches[other].is_due(courses[other], false) }
-
     searches[at].top_up(directions, pursuit.topping_up_floor(favorite), proof_only(courses[at]))
     swap(edit found[at], edit searches[at].steps)
   }
@@ -147,13 +144,8 @@ fn choose(
   // If a group isn't full, its spare columns keep old residuals, and their answers are ignored.
   var residuals = List.filled(shelf.note_count, [F32(0); side_by_side])
   while not waiting.is_empty() {
-    invariant are_due(searches, courses, waiting.items())
-
     next_group(edit group, edit waiting)
     prove are_due(searches, courses, group + waiting.items())
-    prove every at in group {
-      at < searches.size and searches[at].residual.size == residuals.size
-    }
 
     gather(edit residuals, searches, group)
 
@@ -192,11 +184,7 @@ inline fn next_group(edit group: List<Size>, edit waiting: Deque<Size>) {
   claim group.size <= side_by_side and group + waiting.items() == (old waiting).items()
 
   group.clear()
-  while group.size < side_by_side and waiting.pop_front() is some(at) {
-    invariant group + waiting.items() == (old waiting).items()
-
-    group.push(at)
-  }
+  while group.size < side_by_side and waiting.pop_front() is some(at) { group.push(at) }
 }
 
 inline fn gather(edit residuals: [[F32; side_by_side]], searches: [Search], group: [Size]) {
@@ -210,12 +198,6 @@ inline fn gather(edit residuals: [[F32; side_by_side]], searches: [Search], grou
   }
 
   for column, at in group {
-    invariant every done in 0..column {
-      every note in 0..residuals.size {
-        identical(residuals[note][done], searches[group[done]].residual[note])
-      }
-    }
-
     for note, unexplained in searches[at].residual { residuals[note][column] = unexplained }
   }
 }
@@ -245,13 +227,8 @@ inline fn Search.take_turn(
   proved require @is_due(right, true), shelf.has_best(step, @residual)
   claim @is_due(right, result)
 
-  prove every leaf in 0..shelf.count {
-    identical(shelf.score(leaf, @residual), right.score(@steps, leaf))
-  }
-
   if step.score <= @choosing_floor { return false }
 
-  prove right.score(@steps, step.leaf) > right.choosing_floor
   prove right.is_choosing(@steps) and right.is_next(@steps, step)
   @apply(step, directions[step.leaf])
   @chosen.push_unique(step.leaf)

@@ -52,11 +52,6 @@ proof fn both_runs_have_all(
   require faults.are_those_off(listed, levels, wanted, tolerance.units)
 
   claim are_sides(weak, strong, levels, wanted, tolerance)
-
-  count = weak.size + strong.size
-  prove weak + strong == listed[..count]
-  prove listed[count] == 0 and every at in count..listed.size { listed[at] == 0 }
-  prove every at, fault in strong { fault == listed[weak.size + at] and 0 < fault < too_weak }
 }
 
 proof fn card_is_right(
@@ -93,22 +88,4 @@ proof fn card_is_right(
       order.tolerance,
     )
   }
-}
-
-proof fn one_more_card(
-  cards: [Card],
-  next: Card,
-  favorites: Page,
-  start: Size,
-  flights: [Flight],
-  stock: Pantry,
-  order: Order,
-) {
-  spec wanted = favorites.flavor(start + cards.size)[..favorites.note_count]
-
-  require are_right(cards, favorites, start, flights, stock, order),
-    cards.size < flights.size * lanes
-  require next.is_right(wanted, flights[cards.size / lanes], cards.size % lanes, stock, order)
-
-  claim are_right(cards + [next], favorites, start, flights, stock, order)
 }

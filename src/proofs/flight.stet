@@ -11,8 +11,6 @@ proof fn is_picked_if_listed(
   require is_listed(picks, chosen, kinds, lane)
 
   claim leaf == no_leaf or is_among(chosen, lane, leaf) == picks.has(leaf)
-
-  prove every slot, pick in picks { chosen[slot][lane] == pick }
 }
 
 spec fn Steps.are_chosen(self, chosen: [[u32; lanes]]) -> Bool {
@@ -59,8 +57,6 @@ proof fn chosen_steps_add_no_kind(
 
   claim every k in 0..lanes {
     kinds_in(steps_in(steps + [next], k)) == kinds_in(steps_in(steps, k))
-  } by {
-    is_picked_if_listed(kinds_in(steps_in(steps, k)), chosen, kinds, k, next.leaves[k])
   }
 }
 
@@ -93,7 +89,6 @@ proof fn truth_is_sound(wanted: Wanted, note_count: NoteCount, steps: [Steps], s
 
   lane_is_real(wanted, note_count, stock, 0)
   prove every k in 0..lanes { descent.is_residual(right.residuals[k]) } by {
-    lane_is_real(wanted, note_count, stock, k)
     descent.true_scores_never_stray(
       course_for(stock, favorite_in(wanted, note_count, k)),
       steps_in(steps, k),
@@ -132,7 +127,6 @@ pub proof fn new_flight_is_true(searches: Flight, stock: Pantry) {
   } by {
     flavor.needs_no_division(searches.wanted[note][k])
     descent.levels_are_a_residual(searches.favorite(k))
-    prove identical(searches.residual[note][k], pursuit.residual_of(searches.favorite(k))[note])
   }
 }
 

@@ -37,25 +37,19 @@ proof fn largest_remainders_add_up(parts: [Int], amount: Int, weights: [Int]) {
   }
 
   nothing_vanishes(wholes, lost, weights, amount, total, size)
-  prove lost.sum() == left * total
   losses_are_small(lost, total, size)
-  prove 0 <= left <= size
 
   // A part that lost nothing ranks too late to get more.
   prove every at in 0..size { lost[at] > 0 or rank(lost, at) >= left } by {
     losers_go_ahead(lost, total, at, size)
   }
 
-  prove every at in 0..size { parts[at] == wholes[at] + Int(all_ranks(lost)[at] < left) }
-
   ranking.ranks_are_an_order(lost)
+
+  // Each rank is used once, so exactly `left` parts get more.
   permutation_sum(all_ranks(lost), range_list(0, size), place => Int(place < left))
   first_places(left, size)
   extras_add_up(parts, wholes, all_ranks(lost), left, size)
-  prove parts.sum() == amount
-  prove every at in 0..size { is_fair(parts[at], amount, weights[at], total) } by {
-    cases rank(lost, at) < left
-  }
 }
 
 proof fn nothing_vanishes(

@@ -67,9 +67,6 @@ proof fn one_more_step(
     if step.scores[k] > 0.0 { step.leaves[k] != no_leaf }
   } by {
     each_step_is_picked(searches.steps, k, done)
-    prove every slot, leaf in searches.picks(k) {
-      searches.chosen[slot][k] == leaf and leaf != no_leaf
-    }
   }
 }
 
@@ -92,10 +89,7 @@ proof fn zeros_add_nothing(padded: [F64], amounts: [F64]) {
   if amounts.size < padded.size {
     shorter = padded[..padded.size - 1]
     zeros_add_nothing(shorter, amounts)
-    prove identical(padded[padded.size - 1], 0.0)
     flavor.zero_adds_nothing(total_of(shorter), padded[padded.size - 1])
-  } else {
-    prove identical(padded, amounts)
   }
 }
 
@@ -106,12 +100,6 @@ spec fn are_shares(weights: [Int], searches: Flight, lane: Lane, stock: Pantry) 
     weight >= 0
       and weight == (shares_in(steps_in(searches.steps, lane), stock.lengths).get(slot) else 0)
   }
-}
-
-proof fn parts_are_below_sum(parts: [Int]) {
-  require every part in parts { part >= 0 }
-
-  claim parts.sum() >= 0 and every part in parts { part <= parts.sum() }
 }
 
 // The first `count` rows have been put in their places.
@@ -148,7 +136,6 @@ proof fn each_place_is_filled(numbers: [Int], place: Int) {
 
   ranking.ranks_are_an_order(numbers)
   prove range_list(0, numbers.size)[place] == place
-  prove all_ranks(numbers).has(place)
 }
 
 proof fn placing_sorts(parts: [Int], grams: [Int]) {
@@ -157,25 +144,16 @@ proof fn placing_sorts(parts: [Int], grams: [Int]) {
 
   claim is_heaviest_first(grams) and grams.sum() == parts.sum()
 
-  prove every j in 0..grams.size { grams[j] >= 0 } by {
-    each_place_is_filled(parts, j)
-    prove grams[j] == parts[slot_at(parts, j)]
-  }
-
   prove every j in 0..grams.size {
     every i in 0..j { grams[i] >= grams[j] }
   } by {
     each_place_is_filled(parts, i)
     each_place_is_filled(parts, j)
-    ranking.ranks_are_an_order(parts)
-    prove not ranking.goes_first(parts, slot_at(parts, j), slot_at(parts, i))
   }
 
   ranking.ranks_are_an_order(parts)
   permutation_map(all_ranks(parts), range_list(0, parts.size), place => grams.get(place) else 0)
   prove all_ranks(parts).map(place => grams.get(place) else 0) == parts
-  prove range_list(0, parts.size).map(place => grams.get(place) else 0) == grams
-  prove is_permutation(parts, grams)
 }
 
 proof fn portions_are_the_rows(leaves: [Leaves], grams: [Counts], lane: Lane, count: Int) {
@@ -227,11 +205,9 @@ proof fn sorted_split_is_recipe(
 
   (steps, picks, own) = (steps_in(searches.steps, lane), searches.picks(lane), lane_of(parts, lane))
   placing_sorts(own, lane_of(grams, lane))
-  parts_are_below_sum(lane_of(grams, lane))
 
   whole = shares_in(steps, stock.lengths).sum()
   prove weights[..picks.size] == shares_in(steps, stock.lengths)
-  prove every weight in weights[picks.size..] { weight == 0 }
   prove weights[picks.size..].sum() == 0
   prove weights.sum() == whole
   prove every slot in picks.size..own.size { weights[slot] == 0 and own[slot] == 0 }
@@ -257,18 +233,12 @@ proof fn sorted_split_is_recipe(
   }
 
   portions_are_the_rows(leaves, grams, lane, grams.size)
-  prove recipe.keeps_rules(portions, stock.count(), max_kinds, batch)
   prove portions.is_empty() == steps.is_empty()
-  prove every portion in portions {
-    picks.has(portion.leaf)
-      and is_fair(portion.grams.units, batch, share_in(steps, stock.lengths, portion.leaf), whole)
-  }
 
   prove every slot, leaf in picks {
     is_fair(0, batch, share_in(steps, stock.lengths, leaf), whole)
       or any portion in portions { portion.leaf == leaf }
   } by {
     prove leaves[rank(own, slot)][lane] == leaf and grams[rank(own, slot)][lane] == own[slot]
-    prove is_fair(own[slot], batch, share_in(steps, stock.lengths, leaf), whole)
   }
 }
