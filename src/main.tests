@@ -133,6 +133,22 @@ test "a bad file is named, and nothing is printed" with scenarios {
   })
 }
 
+test "an invisible character doesn't make a new name" with scenarios {
+  with_tool(() => {
+    (text, mistake) = each(
+      ("name,malt,smoke\nAssam,8,0\nAssam\u{200e},0,8\n", "is listed twice"),
+      ("name,malt,smoke\n\u{200b},8,0\n", "a tea has no name"),
+      ("name,malt,malt\u{200e}\nAssam,8,8\n", "is listed twice"),
+    )
+
+    write_file("stock", text)
+    write_file("lost", "name,malt\nCaravan,6\n")
+    refused = run_command("find stock lost")
+    expect (refused.exit_code, refused.stdout[..]) == (1, "")
+    expect refused.stderr.ends_with("{mistake}\n")
+  })
+}
+
 test "an option that's out of range is refused" with scenarios {
   with_tool(() => {
     for option in ["-k 0", "-b 0", "-b 0.001", "-b -5", "-t 11"] {
