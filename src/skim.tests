@@ -68,8 +68,7 @@ test "the rows are those that the plain reader finds" (seed: u32, note_count: No
   trace(body)
   found = skimmed(body + padding, note_count, places)
   expected = read_plainly(body, note_count, places)
-  expect found == expected
-    or (found is none and (body.contains("A\nb") or body.contains("\u{feff}")))
+  expect found == expected or (found is none and body.contains("A\nb"))
 }
 
 test "a cell reads the same wherever it falls in a block" {
