@@ -18,8 +18,9 @@
    none that's off by more than my tolerance is left out.
 
 ## Other rules
-- Names of teas and notes are compared without regard to case or surrounding spaces. A name that's
-  blank, or listed twice in one file, is refused.
+- Names of teas and notes are compared as a recipe would show them, without regard to case,
+  surrounding spaces or invisible characters. A name that's blank, or listed twice in one file, is
+  refused.
 - A row whose cells are all blank is skipped. Any other mistake in a file stops the run, before any
   recipe is printed.
 - A favorites file with no teas is refused. A stock with no teas is allowed, and gives no recipes.

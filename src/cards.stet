@@ -8,6 +8,7 @@ import ./cupping { Cupped }
 import ./faults { Fault, in_lane, level_of, note_of, too_weak, wanted_of }
 import ./flavor { Level }
 import ./flight { Flight, Lane, lanes }
+import ./naming { is_printable_ascii }
 import ./page { Page }
 import ./pantry { Pantry }
 import ./pen { Labels, Pen, Word, figure }
@@ -52,10 +53,6 @@ pub fn Names.new(notes: [Text], take leaves: Labels) -> Names {
 
   Names { leaves, notes: padded, note_widths, widest_note: note_widths.max() else 0 }
 }
-
-inline fn is_printable_ascii(text: [u8]) -> Bool { text.skip(0, printable_ascii) == text.size }
-
-const printable_ascii = ascii_set_where(c => c is ' '..='~')
 
 // Most recipes take less than this. It only decides how much room is made at first.
 const usual_size = 416

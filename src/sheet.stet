@@ -3,6 +3,7 @@
 import csv
 import unicode
 import ./flavor { Level, Tea }
+import ./naming
 
 pub data Sheet { notes: List<Text>, teas: List<Tea> }
 pub data Invalid { line: Int, message: Text }
@@ -48,7 +49,7 @@ fn next_row(edit reader: csv.Reader) -> Bool {
 
 // Returns the names of the notes.
 fn read_header(row: [Text], line: Int) -> List<Text> {
-  if row.size < 2 or unicode.name_key(row[0]) != "name" {
+  if row.size < 2 or naming.key(row[0]) != "name" {
     fail Invalid { line, message: "expected a header such as name,malt,smoke" }
   }
 
@@ -59,18 +60,18 @@ fn read_header(row: [Text], line: Int) -> List<Text> {
 // Returns the position of each column among the notes.
 pub fn find_places(columns: [Text], notes: [Text], line: Int) -> List<Int> {
   var places = Map<Text, Int>()
-  for place, note in notes { places[unicode.name_key(note)] = place }
+  for place, note in notes { places[naming.key(note)] = place }
 
   columns.map(column => {
-    places.get(unicode.name_key(column))
+    places.get(naming.key(column))
       else fail Invalid { line, message: "the stock file has no note called \"{column}\"" }
   })
 }
 
 fn read_name(cell: Str, what: Str, edit seen: Set<Text>, line: Int) -> Text {
-  name = unicode.trim(cell)
-  if name.is_empty() { fail Invalid { line, message: "a {what} has no name" } }
-  if not seen.add(unicode.name_key(name)) {
+  (name, key) = (unicode.trim(cell), naming.key(cell))
+  if key.is_empty() { fail Invalid { line, message: "a {what} has no name" } }
+  if not seen.add(key) {
     fail Invalid { line, message: "the {what} \"{name}\" is listed twice" }
   }
 

@@ -4,6 +4,7 @@ import csv
 import masks
 import parallel
 import unicode
+import ./naming { is_printable_ascii }
 import ./page { Levels, Note, NoteCount, Page }
 import ./sheet
 
@@ -162,7 +163,10 @@ inline fn read_levels(tails: [u32], note_count: NoteCount, edit levels: Levels) 
 
 // Returns false if the cell isn't a name.
 inline fn Skimmed.add(edit self, cell: [u8], levels: Levels) -> Bool {
-  if cell.is_ascii() and not cell.is_empty() and cell[0] > ' ' and cell[cell.size - 1] > ' ' {
+  if is_printable_ascii(cell)
+      and not cell.is_empty()
+      and cell[0] > ' '
+      and cell[cell.size - 1] > ' ' {
     @name_hashes.push(hash(cell, ascii_case_bits))
     @page.add(cell, levels)
     return true
@@ -173,12 +177,11 @@ inline fn Skimmed.add(edit self, cell: [u8], levels: Levels) -> Bool {
 
 fn Skimmed.add_any_name(edit self, cell: [u8], levels: Levels) -> Bool {
   text = cell.utf8() else return false
-  if text.is_blank() { return false }
+  key = naming.key(text)
+  if key.is_empty() { return false }
 
-  name = unicode.trim(text)
-  key = unicode.name_key(name)
   @name_hashes.push(hash(key, if key.is_ascii() { ascii_case_bits } else { 0 }))
-  @page.add(name, levels)
+  @page.add(unicode.trim(text), levels)
   true
 }
 

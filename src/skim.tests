@@ -93,9 +93,11 @@ test "bytes that aren't UTF-8 are left to the plain reader" {
   expect rows(text, Layout.of(1, [0]) else panic("one note")) is none
 }
 
-test "an ASCII name's key is just its lower case, as the hash assumes" (inside: List<Ascii>) {
+test "a printable ASCII name's key is just its lower case, as the hash assumes" (
+  inside: List<Ascii>,
+) {
   name = "A{inside.as_str()}  z"
-  expect unicode.name_key(name) == name.lower_ascii()
+  expect (naming.key(name) == name.lower_ascii()) == is_printable_ascii(name)
 }
 
 test "a repeat is found among many names" {
