@@ -14,6 +14,11 @@ test "a sheet as a spreadsheet saves it" {
   }
 }
 
+test "a sheet can start below an empty row" {
+  expect read_stock(",,\r\nname,malt,smoke\r\nAssam,8,\r\n")
+    == Sheet { notes: ["malt", "smoke"], teas: [Tea { name: "Assam", levels: [8, 0] }] }
+}
+
 test "favorites may have fewer notes, in another order" {
   notes: List<Text> = ["malt", "honey", "smoke"]
   expect read_sheet("name,SMOKE,malt\nCaravan,4,6\n", notes).teas
