@@ -91,6 +91,27 @@ test "files that the fast path leaves to the general one get the same recipe" wi
   })
 }
 
+const blank_rows: List<Text> = ["", ",,", " ", "\"\", ,\t,,,", "\u{a0},\u{200b}"]
+
+test "blank rows change nothing but a mistake's line, wherever they are" (seed: u32)
+    with scenarios {
+  var rng = random.new(seed)
+  var rows = stock.lines().map(row => copy row)
+  for _ in 0..=rng.below(4) {
+    rows.insert(rng.below(rows.size + 1), blank_rows[rng.below(blank_rows.size)])
+  }
+
+  spaced = rows.join("\n") + "\n"
+  with_tool(() => {
+    write_file("spaced", spaced)
+    expect run_command("find spaced spaced") == run_command("find stock stock")
+
+    write_file("bad", spaced + "Keemun\n")
+    message = "blend: bad:{rows.size + 1}: expected 5 cells, but found 1\n"
+    expect run_command("find bad lost") == CommandResult { exit_code: 1, stderr: message }
+  })
+}
+
 // The names are padded, so that a few hundred rows make a file of several pieces.
 fn padded_sheet(notes: [Text], teas: [Tea], row_size: Size) -> Text {
   rows = teas.map(one => {
