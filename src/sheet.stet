@@ -23,7 +23,6 @@ pub fn read_sheet(text: Str, known_notes: [Text]?) -> Sheet {
   var teas = List<Tea>(), names = Set<Text>()
   while next_row(edit reader) {
     (row, line) = (reader.row[..], reader.line)
-    if row.all(cell => cell.is_blank()) { continue }  // Spreadsheets write an empty row as commas.
     if row.size != columns.size + 1 {
       fail Invalid { line, message: "expected {columns.size + 1} cells, but found {row.size}" }
     }
@@ -43,8 +42,13 @@ pub fn read_sheet(text: Str, known_notes: [Text]?) -> Sheet {
   Sheet { notes, teas }
 }
 
+// Skips rows of blank cells, since spreadsheets write an empty row as commas.
 fn next_row(edit reader: csv.Reader) -> Bool {
-  reader.next() catch e { fail Invalid { line: e.line, message: "{e.kind.message()}" } }
+  loop {
+    has_row = reader.next() catch e { fail Invalid { line: e.line, message: "{e.kind.message()}" } }
+    if not has_row { return false }
+    if reader.row.any(cell => not cell.is_blank()) { return true }
+  }
 }
 
 // Returns the names of the notes.
