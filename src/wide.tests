@@ -1,5 +1,5 @@
 import random
-import ./samples { FewKinds, FewLeaves, FewNotes, awkward_teas }
+import ./samples { FewKinds, FewLeaves, FewNotes, awkward_teas, expect_descent }
 
 // This goes past one job, and past one group within it.
 type FewFavorites = Int where 0 <= it <= 31
@@ -29,4 +29,13 @@ test "they still are when the chosen leaves fill more than one block" {
   steps = search(stock, favorites, Int.max_value())
   expect steps == plain.search(stock, favorites, Int.max_value())
   expect Set.of(steps[2].map(step => step.leaf)).size == 40
+}
+
+test "each step lowers the real mismatch on more notes than the proof covers" (seed: u32) {
+  var rng = random.new(seed)
+  stock = awkward_teas(edit rng, 3, 1200)
+  favorite = awkward_teas(edit rng, 1, 1200)[0]
+  steps = search(stock, [favorite], 2)[0]
+  expect not steps.is_empty()
+  expect_descent(stock, favorite, steps, 2)
 }
