@@ -4,7 +4,13 @@
 - Should there be a limit on how much leaf goes in a cup? Matching pursuit fits a flavor's shape, and
   its amounts needn't add up to one. So each recipe gives a dose, such as 1.10 times the usual amount
   of leaf. A very faint leaf of the right shape can win, with a dose that nobody would brew. For now
-  the dose is printed, and has no limit.
+  the dose is printed, and has no limit. For a favorite of malt 8, a leaf of malt 0.01 at 800 times
+  the usual amount beats one of malt 8 and smoke 0.5. A faint leaf can also take so much of a small
+  batch that a strong one rounds to nothing. The alternative is to pass over leaves that are too faint.
+- Should the notes be judged at the dose as it's printed? For now they're judged at the dose that fits
+  best, which is then shown to three digits or more. So a cup that's brewed as printed can differ from
+  the listed levels by 0.5%. With `-t 0`, a leaf of malt 9.96 for a favorite of 10 gets "Brew 1.00" and
+  nothing too weak.
 - Does "stocked" include how much is on the shelf? For now every row of the stock file is stocked,
   in any amount.
 
@@ -23,6 +29,7 @@
   refused.
 - A row whose cells are all blank is skipped. Any other mistake in a file stops the run, before any
   recipe is printed.
+- A file that isn't UTF-8 counts as one that can't be read, so the exit code is 2 and no line is named.
 - A favorites file with no teas is refused. A stock with no teas is allowed, and gives no recipes.
 - A favorite that has no flavor, or that no leaf fits, gets a line that says so, and the exit code is
   still 0. A stocked leaf with no flavor is never picked.

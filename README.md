@@ -86,6 +86,7 @@ the calls that return. course, truth, descent, cup and proofs/ in src/ hold only
 - The search only picks stocked leaves, and no more kinds than allowed (`Finder.run`).
 - Each step has the score that the plain search's arithmetic gives its leaf, to the bit (`Finder.run`).
   That's half of rule 5. **That it picks the same leaves, and stops at the same step, is only tested.**
+  So is its saying that no leaf fits, since a search that took no steps would meet these claims.
 - A recipe has only stocked leaves, each once and above zero, and no more kinds than allowed. Its
   weights add up to exactly the batch (rules 1, 2 and 3, `weighing.weigh`).
 - A favorite has a recipe if its search took any steps. Each weight is within 0.01 g of that leaf's
@@ -93,8 +94,8 @@ the calls that return. course, truth, descent, cup and proofs/ in src/ hold only
 - The cup is those leaves at those weights, at the least-squares dose. The notes listed as too weak or
   too strong are exactly those that are off by more than the tolerance (rule 6, `cupping.taste`). The
   cup is worked out in floats, and the library is trusted to round a level that's next to a tie.
-- The text has a card for each favorite of a job, with exactly those weights, notes and levels
-  (`cards.write`). It names a leaf or a note by the label at its position, and making the labels is only
+- The text has a card for each favorite of a job, with a line for each of those weights and notes, and
+  the right grams or levels on it (`cards.write`). The names on those lines, and their order, are only
   tested. So is the text of the title, the percentages, the dose and the mismatch.
 
 **Proved of the general path**
@@ -106,7 +107,7 @@ the calls that return. course, truth, descent, cup and proofs/ in src/ hold only
 **Proved of every search, on up to 1,000 notes:** no step raises the square of the mismatch by more than
 a millionth of it for each note, plus 1e-20 (rule 4, `Finder.run` and `plain.no_step_strays`). That's the
 mismatch by the search's own record of the unexplained flavor. That the real leaves, mixed in the steps'
-amounts, come closer too is only tested.
+amounts, come closer too is only tested, as is the rule on more notes.
 
 **Checked at run time:** the shares of a recipe aren't all zero or too large, its dose is above zero,
 and its cup's levels are in range. No input is known to fail these, but nothing proves that `find`
@@ -117,6 +118,8 @@ never panics. Recipes are printed as they're ready, so a panic could come after 
   leaves and 64 notes, through `find` itself on files of several pieces, and in each trial.
 - The sieve's margins and ceilings, on which those choices rest. Each is compared with the worst case
   that it has to allow for, at every step of whole searches, on up to 2,200 leaves.
-- Reading and packing the files, dividing the favorites into jobs, and printing those in order.
+- Reading and packing the files, passing on the options, dividing the favorites into jobs, and printing
+  those in order.
+- That names can be seen and told apart. The proofs of rule 1 go by a leaf's position in the stock.
 - The two paths print the same text. test/paths_agree.py compares whole runs, and slow/paths_agree.sh
   does so at the sizes above. test/full_size.py checks 1,000 printed recipes against their files.
