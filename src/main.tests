@@ -66,6 +66,121 @@ test "a favorite with no recipe says why" with scenarios {
   })
 }
 
+fn expect_recipes(stock_text: Str, lost_text: Str, options: Str, expected: [Str]) {
+  with_tool(() => {
+    write_file("stock", stock_text)
+    write_file("lost", lost_text)
+    expect run_command("find stock lost {options}") == CommandResult { stdout: lines(expected) }
+  })
+}
+
+test "a leaf that's too faint doesn't win by its shape" with scenarios {
+  expect_recipes(
+    "name,malt,smoke\nAssam,8,0.5\nDust,0.01,0\n",
+    "name,malt\nOld Breakfast,8\n",
+    "",
+    [
+      "Old Breakfast",
+      "  100.0%  100.00 g  Assam",
+      "  Brew 0.996 times the usual amount of leaf.",
+      "  Mismatch: 6.2%",
+      "  Too weak: nothing",
+      "  Too strong: nothing",
+    ],
+  )
+}
+
+test "a leaf that's too faint for one favorite is still there for a milder one" with scenarios {
+  expect_recipes(
+    "name,floral,honey,malt,grass\nSilver Needle,2,1,0,0\nJasmine Pearl,8,3,0,1\nYunnan Gold,1,6,3,0\n",
+    "name,floral,honey\nOld Garden,8,4\nOld White,3,1.5\n",
+    "",
+    [
+      "Old Garden",
+      "  87.2%  87.17 g  Jasmine Pearl",
+      "  12.8%  12.83 g  Yunnan Gold",
+      "  Brew 1.12 times the usual amount of leaf.",
+      "  Mismatch: 12.2%",
+      "  Too weak: nothing",
+      "  Too strong:",
+      "    grass  0.98  wanted 0.00",
+      "",
+      "Old White",
+      "  100.0%  100.00 g  Silver Needle",
+      "  Brew 1.50 times the usual amount of leaf.",
+      "  Mismatch: 0.0%",
+      "  Too weak: nothing",
+      "  Too strong: nothing",
+    ],
+  )
+}
+
+test "a faint leaf doesn't crowd a strong one out of a small batch" with scenarios {
+  expect_recipes(
+    "name,malt,smoke\nDust,0.01,0\nLapsang,0,9\n",
+    "name,malt,smoke\nOld Caravan,8,2\n",
+    "--batch 10",
+    [
+      "Old Caravan",
+      "  100.0%  10.00 g  Lapsang",
+      "  Brew 0.222 times the usual amount of leaf.",
+      "  Mismatch: 97.0%",
+      "  Too weak:",
+      "    malt  0.00  wanted 8.00",
+      "  Too strong: nothing",
+    ],
+  )
+}
+
+test "a faint leaf wins no tie, and uses up no kind" with scenarios {
+  expect_recipes(
+    "name,malt,honey,grass\nSpent Assam,2,0,0\nAssam,8,0,0\nHay,0,1,3\n",
+    "name,malt,honey\nOld Gold,9,6\n",
+    "--kinds 2",
+    [
+      "Old Gold",
+      "  65.2%  65.22 g  Assam",
+      "  34.8%  34.78 g  Hay",
+      "  Brew 1.72 times the usual amount of leaf.",
+      "  Mismatch: 52.6%",
+      "  Too weak:",
+      "    honey  0.60  wanted 6.00",
+      "  Too strong:",
+      "    grass  1.80  wanted 0.00",
+    ],
+  )
+}
+
+test "a third of the favorite's highest level is just enough, on either path" with scenarios {
+  blanks = List.filled_by(63, note => ",n{note + 1}").join("")
+  commas = ",".repeat(63)
+  expect_recipes(
+    each(
+      "name,malt,smoke{blanks}\nDust,0.01,0{commas}\nMild,3,0{commas}\nBold,8,2{commas}\n",
+      "name,malt,smoke\nMild,3,0\nBold,8,2\n",
+    ),
+    "name,malt\nNine,9\nOver Nine,9.01\n",
+    "--kinds 1",
+    [
+      "Nine",
+      "  100.0%  100.00 g  Mild",
+      "  Brew 3.00 times the usual amount of leaf.",
+      "  Mismatch: 0.0%",
+      "  Too weak: nothing",
+      "  Too strong: nothing",
+      "",
+      "Over Nine",
+      "  100.0%  100.00 g  Bold",
+      "  Brew 1.06 times the usual amount of leaf.",
+      "  Mismatch: 24.3%",
+      "  Too weak:",
+      "    malt  8.48  wanted 9.01",
+      "  Too strong:",
+      "    smoke  2.12  wanted 0.00",
+    ],
+  )
+}
+
 test "a sliver of a leaf isn't shown as 0%" with scenarios {
   with_tool(() => {
     write_file("stock", "name,malt,smoke\nFaint,0.01,0\nLapsang,0,10\n")
