@@ -8,6 +8,7 @@ import ./cupping { Cupped }
 import ./faults { Fault, in_lane, level_of, note_of, too_weak, wanted_of }
 import ./flavor { Level }
 import ./flight { Flight, Lane, lanes }
+import ./intensity { is_too_faint }
 import ./naming { is_printable_ascii }
 import ./page { Page }
 import ./pantry { Pantry }
@@ -137,7 +138,7 @@ spec fn are_sides(
     and every fault in strong { level_of(fault) > wanted_of(fault) }
 }
 
-// Each card keeps rules 1, 2, 3 and 6, for its own favorite and that favorite's search.
+// Each card keeps rules 1, 2, 3, 6 and 7, for its own favorite and that favorite's search.
 pub spec fn are_right(
   cards: [Card],
   favorites: Page,
@@ -167,6 +168,7 @@ pub spec fn Card.is_right(
 ) -> Bool {
   weighing.is_recipe(@portions(), searches, lane, stock, order.max_kinds, order.batch)
     and @has_true_notes(stock, wanted, order.tolerance)
+    and every portion in @portions() { not is_too_faint(stock.flavors[portion.leaf], wanted) }
 }
 
 pub data Printout { text: List<u8>, cards: ProofOnly<List<Card>> }

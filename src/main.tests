@@ -238,7 +238,8 @@ fn padded_sheet(notes: [Text], teas: [Tea], row_size: Size) -> Text {
 
 test "files that are read in pieces get the plain search's recipes" with scenarios {
   set_time_limit(120s)
-  (kind, note_count) = each((Kind.awkward, 64), (:styled, 49), (:nearly_tied, 16), (:sparse, 33))
+  (kind, note_count) =
+    each((Kind.awkward, 64), (:styled, 49), (:nearly_tied, 16), (:sparse, 33), (:faded, 50))
   notes = List.filled_by(note_count, note => "n{note}")
   teas = shop(1, kind, 300, 40, note_count)
   sheet = Sheet { notes, teas: teas.stock }
@@ -255,6 +256,31 @@ test "files that are read in pieces get the plain search's recipes" with scenari
     expect run_command("find stock lost -k 4 -b 10000000000000")
       == CommandResult { stdout: recipes.join("\n") }
   })
+}
+
+// Over 64 notes, or with the heaviest batch, this is the general path.
+test "rows that are too faint for a favorite never change its recipe" (seed: u32) with scenarios {
+  var rng = random.new(seed)
+  notes = List.filled_by(1 + rng.below(90), note => "n{note}")
+  teas = shop(seed, :faded, rng.below(30), 4, notes.size)
+  batch = ["0.05", "100", "40000000000000"][rng.below(3)]
+  command = "find stock lost -k {1 + rng.below(5)} -b {batch}"
+  at = rng.below(teas.favorites.size)
+  strong = teas.stock.filter(leaf => not samples.is_too_faint(leaf, teas.favorites[at]))
+
+  with_tool(() => {
+    write_file("lost", padded_sheet(notes, teas.favorites, 0))
+    write_file("stock", padded_sheet(notes, strong, 0))
+    expected = card_at(at, run_command(command))
+
+    write_file("stock", padded_sheet(notes, teas.stock, 0))
+    expect card_at(at, run_command(command)) == expected
+  })
+}
+
+fn card_at(at: Size, found: CommandResult) -> Text {
+  expect found.exit_code == 0
+  found.stdout.split_text("\n\n").get(at) else panic("each favorite has a card")
 }
 
 test "a bad file is named, and nothing is printed" with scenarios {

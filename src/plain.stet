@@ -16,6 +16,7 @@ pub fn search(stock: [Tea], favorites: [Tea], max_kinds: MaxKinds) -> List<List<
     result,
   )
   claim every steps in result { pursuit.keeps_to(steps, stock.size, max_kinds) }
+  claim every at, steps in result { pursuit.has_no_faint_leaf(steps, stock, favorites[at]) }
 
   directions = stock.map(leaf => pursuit.direction(leaf))
   favorites.map(favorite => search_one(directions, favorite, max_kinds))

@@ -11,6 +11,7 @@
 // No level is negative, so a score never rises, and a step cuts its own leaf's to a third. That's
 // why the search ends, after at most 11 steps for each kind.
 import ./flavor { Level, Tea }
+import ./intensity { is_too_faint }
 
 pub type MaxKinds = Int where it >= 1
 
@@ -20,6 +21,14 @@ pub data Step { leaf: Size, score: F32 }
 // The steps only use stocked leaves, and no more kinds of them than are allowed.
 pub spec fn keeps_to(steps: [Step], leaf_count: Int, max_kinds: Int) -> Bool {
   (every step in steps { step.leaf < leaf_count }) and kinds_in(steps).size <= max_kinds
+}
+
+// Rule 7 of NOTES.md.
+pub spec fn has_no_faint_leaf(steps: [Step], stock: [Tea], favorite: Tea) -> Bool {
+  every step in steps {
+    step.leaf < stock.size
+      and not is_too_faint(stock[step.leaf].hundredths(), favorite.hundredths())
+  }
 }
 
 // Each leaf that the steps use, in the order that they were first picked.

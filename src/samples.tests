@@ -36,6 +36,7 @@ pub type Kind =
   | styled       // families that share their main notes, so that most cells can be skipped
   | nearly_tied  // closer together than rough scores can tell
   | sparse       // up to three notes each, so that a leaf's quirks decide its score
+  | faded        // like shapes at many intensities, so that the best fit is often too faint
 
 pub data Shop { stock: List<Tea>, favorites: List<Tea> }
 
@@ -56,7 +57,31 @@ pub fn teas_of(kind: Kind, edit rng: random.Rng, count: Size, note_count: Size) 
     :sparse => List.filled_by(count, number => {
       variation(edit rng, [tea("Water", List.filled(note_count, 0))], number, 1, 3)
     })
+    :faded => {
+      spread = if rng.chance(0.3) { 3 } else { 300 }
+      List.filled_by(
+        count,
+        number => fade(edit rng, variation(edit rng, styles, number, spread, 0)),
+      )
+    }
   }
+}
+
+// Most of these are a third of another, or a hundredth to one side of that.
+const borderline: List<Int> = [1, 3, 4, 99, 100, 299, 300, 301, 333, 334, 900, 901, 1000]
+
+// Keeps the tea's shape, and gives it a new highest level.
+fn fade(edit rng: random.Rng, original: Tea) -> Tea {
+  wanted = if rng.chance(0.7) { borderline[rng.below(borderline.size)] } else { rng.below(1001) }
+  had = max(highest_level(original), 1)
+  tea(original.name, original.levels.map(level => level_of(level.units * wanted / had)))
+}
+
+pub fn highest_level(one: Tea) -> Int { one.levels.map(level => level.units).max() else 0 }
+
+// This is the tests' own version of the rule.
+pub fn is_too_faint(leaf: Tea, favorite: Tea) -> Bool {
+  3 * highest_level(leaf) < highest_level(favorite)
 }
 
 // Lowers each level of a style by up to `spread` hundredths, and gives a few notes any level.

@@ -97,3 +97,28 @@ test "a stock that's nearly all ties is put on a shelf, and either way gives the
     expect List.filled_by(10, lane => searches.steps_of(lane)) == plain.search(stock, favorites, 3)
   }
 }
+
+type Searcher = vector | any_width | one_at_a_time
+
+fn Searcher.steps(self, stock: [Tea], favorites: [Tea], max_kinds: MaxKinds) -> List<List<Step>> {
+  match self {
+    :vector => search(stock, favorites, max_kinds)
+    :any_width => wide.search(stock, favorites, max_kinds)
+    :one_at_a_time => plain.search(stock, favorites, max_kinds)
+  }
+}
+
+test "each favorite's steps are those that it would get without the leaves too faint for it" (
+  seed: u32,
+  searcher: Searcher,
+  kinds: FewKinds,
+) {
+  var rng = random.new(seed)
+  Shop { stock, favorites } = shop(seed, :faded, rng.below(200), 8, 1 + rng.below(20))
+  for at, steps in searcher.steps(stock, favorites, kinds) {
+    strong = stock.filter(leaf => not samples.is_too_faint(leaf, favorites[at]))
+    expected = plain.search(strong, [favorites[at]], kinds)[0]
+    expect steps.map(step => (stock[step.leaf].name, step.score))
+      == expected.map(step => (strong[step.leaf].name, step.score))
+  }
+}

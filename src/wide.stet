@@ -50,6 +50,7 @@ pub fn search(stock: [Tea], favorites: [Tea], max_kinds: MaxKinds) -> List<List<
     result,
   )
   claim every steps in result { pursuit.keeps_to(steps, stock.size, max_kinds) }
+  claim every at, steps in result { pursuit.has_no_faint_leaf(steps, stock, favorites[at]) }
 
   // This adds that it neither panics nor runs forever.
   tested claim same as plain.search
