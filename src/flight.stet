@@ -8,6 +8,7 @@ import ./course { Course }
 import ./descent
 import ./flavor
 import ./group { Group }
+import ./intensity { Intensity, highest }
 import ./page { NoteCount, Page }
 import ./pantry { Pantry }
 import ./pursuit { MaxKinds, Step, kinds_in }
@@ -57,6 +58,7 @@ pub const no_leaf = u32.max_value()
 pub type Flight {
   pub readonly note_count: NoteCount,
   pub readonly wanted: [[u32; lanes]; page.max_notes] = [[0; lanes]; page.max_notes],
+  pub readonly intensities: [Intensity; lanes] = [0; lanes],
   pub readonly residual: [Row; page.max_notes] = [[0.0; lanes]; page.max_notes],
   pub readonly choosing_floors: Row = [0.0; lanes],
   topping_up_floors: Row = [0.0; lanes],
@@ -158,7 +160,14 @@ spec fn truth_after(wanted: Wanted, note_count: NoteCount, steps: [Steps], stock
 }
 
 pub spec fn Flight.is_new(self) -> Bool {
-  @chosen.is_empty() and @steps.is_empty() and has_first_residuals(@residual, @wanted, @note_count)
+  @chosen.is_empty()
+    and @steps.is_empty()
+    and has_first_residuals(@residual, @wanted, @note_count)
+    and has_intensities(@intensities, @wanted, @note_count)
+}
+
+spec fn has_intensities(intensities: [Intensity; lanes], wanted: Wanted, count: NoteCount) -> Bool {
+  every k in 0..lanes { intensities[k] == highest(favorite_in(wanted, count, k)) }
 }
 
 spec fn has_first_residuals(residual: sparse.Residuals, wanted: Wanted, count: Int) -> Bool {
@@ -214,6 +223,7 @@ pub fn board(favorites: Page, start: Size, end: Size) -> List<Flight> {
 
     first = start + number * lanes
     one.set_wanted(favorites, first, min(first + lanes, end))
+    one.set_intensities()
     one.set_residual()
     one.steps.reserve(32)
   }
@@ -255,6 +265,17 @@ pub inline fn transposed(rows: [[u32; 16]]) -> [[u32; 16]; 16] {
   }
 
   columns
+}
+
+simd fn Flight.set_intensities(edit self) {
+  claim has_intensities(@intensities, @wanted, @note_count)
+
+  var most = [Intensity(0); lanes]
+  for note in 0..@note_count {
+    for k in 0..lanes { most[k] = max(most[k], @wanted[note][k]) }
+  }
+
+  @intensities = most
 }
 
 simd fn Flight.set_residual(edit self) {

@@ -2,6 +2,7 @@
 // Leaving out a note whose level is 0 changes no sum, even in its last bit.
 import masks
 import ./flavor { floats }
+import ./intensity { Intensity, highest }
 import ./page { Levels, Page }
 import ./pursuit { direction_of, length_of, part_of, squares_of }
 
@@ -20,10 +21,13 @@ pub type Pantry {
   pub readonly quads: List<Quad>,
   starts: List<u32>,
   pub readonly lengths: List<F64>,
+  pub readonly intensities: List<Intensity>,
   pub readonly flavors: ProofOnly<List<List<Int>>>,
 }
   claim @flavors.size == @lengths.size and @starts.size == @lengths.size + 1
   claim every leaf, levels in @flavors { identical(@lengths[leaf], length_of(levels)) }
+  claim @intensities.size == @flavors.size
+  claim every leaf, levels in @flavors { @intensities[leaf] == highest(levels) }
   claim @starts[0] == 0 and @starts[@lengths.size] == @quads.size
   claim every leaf in 0..@flavors.size {
     has_leaf(@quads, @starts[leaf], @starts[leaf + 1], @flavors[leaf])
@@ -113,6 +117,7 @@ pub simd fn Pantry.of(teas: Page) -> Pantry {
     quads,
     starts,
     lengths,
+    intensities: List.filled_by(teas.count(), leaf => intensity.on_page(teas, leaf)),
     flavors: proof_only(range_list(0, teas.count()).map(leaf => teas.flavor(leaf))),
   }
 }
@@ -124,6 +129,7 @@ pub fn Pantry.append(edit self, more: Pantry) {
   @starts.append(more.starts[1..].map(start => offset + start))
   @quads.extend(more.quads)
   @lengths.extend(more.lengths)
+  @intensities.extend(more.intensities)
   @flavors = proof_only(@flavors + more.flavors)
 }
 

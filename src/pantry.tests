@@ -3,7 +3,10 @@ import ./page { NoteCount }
 import ./pursuit
 import ./samples { awkward_teas }
 
-test "each leaf has the plain version's direction" (seed: u32, note_count: NoteCount) {
+test "each leaf has the plain version's direction and intensity" (
+  seed: u32,
+  note_count: NoteCount,
+) {
   var rng = random.new(seed)
   teas = awkward_teas(edit rng, 4, note_count)
   var pantry = Pantry.of(Page.of([], note_count))
@@ -11,4 +14,5 @@ test "each leaf has the plain version's direction" (seed: u32, note_count: NoteC
   pantry.append(Pantry.of(Page.of(teas[1..], note_count)))
   expect List.filled_by(pantry.count(), leaf => pantry.direction(leaf, note_count))
     == teas.map(leaf => pursuit.direction(leaf))
+  expect pantry.intensities == teas.map(leaf => intensity.of(leaf))
 }
