@@ -26,19 +26,21 @@ fn expect_same_text(stock: Sheet, favorites: [Tea], order: Order) {
   text =
     write(Page.of(favorites, note_count), 0, favorites.size, flights, pantry, names, order).text
 
-  plain_order = report.Order {
+  var expected = ""
+  for at, favorite in favorites {
+    steps = flights[at / lanes].steps_of(at % lanes)
+    expected.add("\n{report.describe(stock, favorite, steps, plain_order(order))}")
+  }
+
+  expect text.utf8_lossy() == expected
+}
+
+fn plain_order(order: Order) -> report.Order {
+  report.Order {
     max_kinds: order.max_kinds,
     batch: Grams.units(order.batch),
     tolerance: order.tolerance,
   }
-
-  var expected = ""
-  for at, favorite in favorites {
-    steps = flights[at / lanes].steps_of(at % lanes)
-    expected.add("\n{report.describe(stock, favorite, steps, plain_order)}")
-  }
-
-  expect text.utf8_lossy() == expected
 }
 
 fn note_names(count: Size) -> List<Text> { List.filled_by(count, note => "n".repeat(note + 1)) }
@@ -93,13 +95,18 @@ test "so it is for each odd name" {
 }
 
 test "and for a sliver among many small shares" {
-  var teas = List.filled_by(13, leaf => {
-    tea("Leaf {leaf}", List.filled_by(13, note => if note == leaf { 0.01 } else { 0 }))
+  var teas = List.filled_by(12, leaf => {
+    tea("Leaf {leaf}", List.filled_by(16, note => if note == leaf { 3 } else { 0 }))
   })
 
-  teas[12].levels[12] = 10
+  teas.push(tea("Loud", List.filled_by(16, note => if note < 12 { 0 } else { 10 })))
+  even = tea("Even", List.filled_by(16, note => if note < 12 { 9 } else { 0.08 }))
   order = Order { max_kinds: 13, batch: each(99_999, 1_200_000), tolerance: 0 }
-  expect_same_text(Sheet { notes: note_names(13), teas }, [tea("Even", List.filled(13, 5))], order)
+  stock = Sheet { notes: note_names(16), teas }
+  expect_same_text(stock, [even], order)
+
+  steps = searched(teas, [even], 13).1[0].steps_of(0)
+  expect report.describe(stock, even, steps, plain_order(order)).contains("<0.1%")
 }
 
 test "a dose or a mismatch is rounded as in the plain report" {

@@ -3,6 +3,7 @@
 import masks
 import parallel
 import ./families { Families, Family, main_count }
+import ./intensity { Intensity }
 import ./pantry { Pantry, Quad }
 import ./page
 
@@ -40,11 +41,13 @@ pub data Cell {
 pub data Rounding { weight: F32 = 0.0, error_sum: F32 = 0.0, error_length: F32 = 0.0 }
 
 // A part is multiplied by `scale` before it's rounded. `all` is in the order to search them in.
+// `intensities` go with `leaves`, and end with zeros, so that even the last cell has 64 to read.
 pub data Cells {
   families: List<Family>,
   all: List<Cell>,
   slabs: List<Slab>,
   leaves: List<u32>,
+  intensities: List<Intensity>,
   scale: F32,
   rounding: Rounding,
 }
@@ -110,6 +113,8 @@ pub fn Cells.of(stock: Pantry) -> Cells {
     all,
     slabs,
     leaves: points.map(point => point.leaf),
+    intensities: points.map(point => stock.intensities[point.leaf])
+      + List.filled(cell_size, Intensity(0)),
     scale,
     rounding,
   }

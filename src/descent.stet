@@ -60,10 +60,10 @@ pub proof fn teas_make_a_real_course(stock: [Tea], favorite: Tea, max_kinds: Int
   require favorite.levels.size <= most_notes,
     every leaf in stock { leaf.levels.size == favorite.levels.size }
 
-  claim is_real(course.of(stock.map(leaf => pursuit.direction(leaf)), favorite, max_kinds))
+  claim is_real(course.of(stock, favorite, max_kinds))
 
-  prove every leaf in stock { is_direction(pursuit.direction(leaf)) } by {
-    has_a_length_of_one(leaf.levels.map(level => flavor.to_float(level)), pursuit.direction(leaf))
+  prove every leaf in stock { is_direction(pursuit.direction_of(leaf.hundredths())) } by {
+    levels_have_a_direction(leaf.hundredths())
   }
 }
 

@@ -138,10 +138,12 @@ spec fn has_true_scores(
   }
 }
 
-// Scores and residuals don't depend on the floors or the limit on kinds.
+// Scores and residuals don't depend on the intensities, the floors or the limit on kinds.
 pub spec fn course_for(stock: Pantry, favorite: [Int]) -> Course {
   Course {
     directions: stock.directions(favorite.size),
+    intensities: [],
+    favorite_intensity: 0,
     first_residual: pursuit.residual_of(favorite),
     choosing_floor: 0.0,
     topping_up_floor: 0.0,

@@ -15,12 +15,17 @@ pub spec fn highest(levels: [Int]) -> Int {
   max(highest(levels[..levels.size - 1]), last)
 }
 
-// The leaf's highest level is less than a third of the favorite's.
 pub spec fn is_too_faint(leaf: [Int], favorite: [Int]) -> Bool {
-  3 * highest(leaf) < highest(favorite)
+  is_under_a_third(highest(leaf), highest(favorite))
 }
 
-pub inline fn is_enough(leaf: Intensity, favorite: Intensity) -> Bool { 3 * leaf >= favorite }
+pub spec fn is_under_a_third(leaf: Int, favorite: Int) -> Bool { 3 * leaf < favorite }
+
+pub inline fn is_enough(leaf: Intensity, favorite: Intensity) -> Bool {
+  claim result == not is_under_a_third(leaf, favorite)
+
+  3 * leaf >= favorite
+}
 
 pub fn of(tea: Tea) -> Intensity {
   claim result == highest(tea.hundredths())

@@ -183,9 +183,10 @@ test "a third of the favorite's highest level is just enough, on either path" wi
 
 test "a sliver of a leaf isn't shown as 0%" with scenarios {
   with_tool(() => {
-    write_file("stock", "name,malt,smoke\nFaint,0.01,0\nLapsang,0,10\n")
-    write_file("lost", "name,malt,smoke\nCaravan,9,2\n")
-    expect run_command("find stock lost").stdout.contains("<0.1%   0.02 g  Lapsang\n")
+    header = "name,malt{List.filled_by(30, note => ",smoke {note}").join("")}"
+    write_file("stock", "{header}\nMild,3{",0".repeat(30)}\nLapsang,0{",10".repeat(30)}\n")
+    write_file("lost", "{header}\nCaravan,9{",0.01".repeat(30)}\n")
+    expect run_command("find stock lost").stdout.contains("<0.1%   0.03 g  Lapsang\n")
   })
 }
 
@@ -262,7 +263,9 @@ test "files that are read in pieces get the plain search's recipes" with scenari
 test "rows that are too faint for a favorite never change its recipe" (seed: u32) with scenarios {
   var rng = random.new(seed)
   notes = List.filled_by(1 + rng.below(90), note => "n{note}")
-  teas = shop(seed, :faded, rng.below(30), 4, notes.size)
+  var teas = shop(seed, :faded, rng.below(30), 4, notes.size)
+  for number, edit favorite in teas.favorites { favorite.name = "Lost {number}" }
+
   batch = ["0.05", "100", "40000000000000"][rng.below(3)]
   command = "find stock lost -k {1 + rng.below(5)} -b {batch}"
   at = rng.below(teas.favorites.size)

@@ -3,28 +3,26 @@
 import ./course
 import ./descent
 import ./flavor { Tea }
+import ./intensity { Intensity }
 import ./pursuit { MaxKinds, Step, is_unbeaten, kinds_in, score_of }
 
 // Returns the steps for each favorite.
 pub fn search(stock: [Tea], favorites: [Tea], max_kinds: MaxKinds) -> List<List<Step>> {
   require flavor.have_same_notes(stock, favorites)
 
-  claim course.are_followed(
-    stock.map(leaf => pursuit.direction(leaf)),
-    favorites,
-    max_kinds,
-    result,
-  )
+  claim course.are_followed(stock, favorites, max_kinds, result)
   claim every steps in result { pursuit.keeps_to(steps, stock.size, max_kinds) }
   claim every at, steps in result { pursuit.has_no_faint_leaf(steps, stock, favorites[at]) }
 
   directions = stock.map(leaf => pursuit.direction(leaf))
-  favorites.map(favorite => search_one(directions, favorite, max_kinds))
+  intensities = stock.map(leaf => intensity.of(leaf))
+  teas: ProofOnly<List<Tea>> = proof_only(stock)
+  favorites.map(favorite => search_one(directions, intensities, favorite, max_kinds, teas))
 }
 
 // Rule 4 of NOTES.md. The search's residual is the course's after each step, as its loops show.
 pub proof fn no_step_strays(stock: [Tea], favorites: [Tea], max_kinds: MaxKinds, at: Size) {
-  spec right = course.of(stock.map(leaf => pursuit.direction(leaf)), favorites[at], max_kinds)
+  spec right = course.of(stock, favorites[at], max_kinds)
 
   require flavor.have_same_notes(stock, favorites),
     at < favorites.size,
@@ -49,27 +47,36 @@ pub fn score(direction: [F32], residual: [F32]) -> F32 {
   total
 }
 
-fn search_one(directions: [List<F32>], favorite: Tea, max_kinds: MaxKinds) -> List<Step> {
-  spec right = course.of(directions, favorite, max_kinds)
+fn search_one(
+  directions: [List<F32>],
+  intensities: [Intensity],
+  favorite: Tea,
+  max_kinds: MaxKinds,
+  stock: ProofOnly<List<Tea>>,
+) -> List<Step> {
+  spec right = course.of(stock, favorite, max_kinds)
+  proved require identical(directions, right.directions), intensities == right.intensities
   proved require every direction in directions { direction.size == favorite.levels.size }
   claim right.has_steps(result)
-  claim pursuit.keeps_to(result, directions.size, max_kinds) by {
+  claim pursuit.keeps_to(result, directions.size, max_kinds)
+      and pursuit.has_no_faint_leaf(result, stock, favorite) by {
     course.keeps_to_the_stock(right, result)
   }
 
   var residual = pursuit.first_residual(favorite), steps = List<Step>(), chosen = List<Size>()
 
-  all_leaves = List<Size>.filled_by(directions.size, leaf => leaf)
+  usable = strong_enough(intensities, intensity.of(favorite))
   while chosen.size < max_kinds {
     invariant right.starts_with(steps) and identical(residual, right.residual(steps))
     invariant steps.is_empty() or right.is_choosing(steps[..steps.size - 1])
     invariant chosen == kinds_in(steps)
 
-    step = best_step(directions, all_leaves, residual, pursuit.choosing_floor(favorite)) else break
+    step = best_step(directions, usable, residual, pursuit.choosing_floor(favorite)) else break
     prove right.is_choosing(steps)
     prove every leaf in 0..directions.size {
-      all_leaves[leaf] == leaf
-        and is_unbeaten(step.leaf, step.score, leaf, right.score(steps, leaf))
+      if right.may_use(leaf) {
+        usable.has(leaf) and is_unbeaten(step.leaf, step.score, leaf, right.score(steps, leaf))
+      }
     }
 
     prove right.is_next(steps, step)
@@ -96,6 +103,25 @@ fn search_one(directions: [List<F32>], favorite: Tea, max_kinds: MaxKinds) -> Li
   }
 
   steps
+}
+
+// Returns the leaves that aren't too faint, in the stock's order.
+fn strong_enough(intensities: [Intensity], favorite: Intensity) -> List<Size> {
+  claim every leaf: Size {
+    result.has(leaf)
+      == (leaf < intensities.size and not intensity.is_under_a_third(intensities[leaf], favorite))
+  }
+
+  claim every j in 0..result.size {
+    every i in 0..j { result[i] <= result[j] }
+  }
+
+  var leaves = List<Size>()
+  for leaf, own in intensities {
+    if intensity.is_enough(own, favorite) { leaves.push(leaf) }
+  }
+
+  leaves
 }
 
 spec fn is_best(

@@ -4,9 +4,10 @@
 // score is the dot product of the residual and the leaf's direction. Each step takes the leaf with
 // the highest score, or the earliest in the stock if there's a tie, and adds some of it.
 //
-// A search has two stages. While it's choosing, the whole stock competes. That ends when the blend
-// has as many kinds as it may, or when no score is above `choosing_floor`. It then tops up, with
-// only the chosen leaves competing, until no score is above `topping_up_floor`.
+// A search has two stages. While it's choosing, the whole stock competes, apart from the leaves
+// that are too faint for the favorite. That ends when the blend has as many kinds as it may, or
+// when no score is above `choosing_floor`. It then tops up, with only the chosen leaves competing,
+// until no score is above `topping_up_floor`.
 //
 // No level is negative, so a score never rises, and a step cuts its own leaf's to a third. That's
 // why the search ends, after at most 11 steps for each kind.

@@ -4,6 +4,7 @@ import ./cells { Cells }
 import ./descent
 import ./flavor { Tea }
 import ./flight { Flight, Steps }
+import ./intensity { Intensity }
 import ./page { NoteCount, Page }
 import ./pantry { Pantry }
 import ./plain
@@ -25,9 +26,11 @@ pub type Finder { pub readonly stock: Pantry, note_count: NoteCount, index: Inde
   }
 
 spec fn holds_stock(shelf: Shelf, stock: Pantry) -> Bool {
-  shelf.count == stock.count() and every leaf in 0..shelf.count {
-    identical(shelf.direction(leaf), stock.directions(shelf.note_count)[leaf])
-  }
+  shelf.count == stock.count()
+    and shelf.intensities() == stock.intensities
+    and every leaf in 0..shelf.count {
+      identical(shelf.direction(leaf), stock.directions(shelf.note_count)[leaf])
+    }
 }
 
 // The shelf is for a stock whose leaves are too alike for rough scores to tell apart.
@@ -96,7 +99,7 @@ pub fn Finder.new(take stock: Pantry, favorites: Page, max_kinds: MaxKinds) -> F
     return Finder { stock, note_count, index: :cells(cells) }
   }
 
-  shelf = Shelf.new(stock.count(), note_count, leaf => stock.direction(leaf, note_count))
+  shelf = Shelf.new(stock.intensities, note_count, leaf => stock.direction(leaf, note_count))
   Finder { stock, note_count, index: :shelf(shelf) }
 }
 
@@ -207,7 +210,9 @@ fn best_on_shelf(shelf: Shelf, searches: Flight, stock: ProofOnly<Pantry>) -> St
     if searches.choosing_floors[first..first + 8].all(floor => floor == F32.infinity()) { continue }
 
     copy_lanes(edit residuals, searches, first)
-    for k, step in shelf.best_steps(residuals) {
+    var intensities = [Intensity(0); 8]
+    intensities[..].copy_from(searches.intensities[first..first + 8])
+    for k, step in shelf.best_steps(residuals, intensities) {
       prove right.is_in(searches.residual, first + k)
       proof if step.score > 0.0 {
         truth.equals_score_alike(

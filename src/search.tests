@@ -76,7 +76,7 @@ test "and when nearly all of a leaf's notes are quirks" {
     levels: List.filled_by(64, note => if note == 0 { 5 } else { 0 }),
   })
 
-  stock.push(Tea { name: "Every note", levels: List.filled(64, 1) })
+  stock.push(Tea { name: "Every note", levels: List.filled(64, 2) })
   expect search(stock, stock[39..], 2) == plain.search(stock, stock[39..], 2)
 }
 
@@ -120,5 +120,24 @@ test "each favorite's steps are those that it would get without the leaves too f
     expected = plain.search(strong, [favorites[at]], kinds)[0]
     expect steps.map(step => (stock[step.leaf].name, step.score))
       == expected.map(step => (strong[step.leaf].name, step.score))
+  }
+}
+
+test "the cells and the shelf both pass over faint leaves, lane by lane" (
+  seed: u32,
+  kinds: FewKinds,
+) {
+  var rng = random.new(seed)
+  note_count = 1 + rng.below(24)
+  Shop { stock, favorites } = shop(seed, :faded, rng.below(200), 2 * flight.lanes, note_count)
+  pantry = Pantry.of(Page.of(stock, note_count))
+  shelf = Shelf.new(pantry.intensities, note_count, leaf => pantry.direction(leaf, note_count))
+  faded = favorites[..flight.lanes]
+  expected = plain.search(stock, faded, kinds)
+
+  for index in [Index.cells(Cells.of(pantry)), :shelf(shelf)] {
+    finder = Finder { stock: pantry, note_count, index }
+    job = Job { page: 0, start: 0, end: faded.size }
+    expect finder.steps_for(Page.of(faded, note_count), job, kinds) == expected
   }
 }

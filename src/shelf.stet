@@ -4,12 +4,14 @@
 // across lanes, so the scores have the same bits as those of the plain version.
 part proofs/shelf
 
+import ./intensity { Intensity, is_under_a_third }
 import ./pursuit { Step, is_unbeaten, score_of }
 
 const lanes = 16
 
 // One note of a block of leaves.
 type Row = [F32; lanes]
+type Intensities = [Intensity; lanes]
 
 // Each block of leaves has a row for each note. The last block is padded with zeros.
 pub type Shelf {
@@ -17,9 +19,10 @@ pub type Shelf {
   pub readonly note_count: Size,
   block_count: Size,
   rows: List<Row>,
+  block_intensities: List<Intensities>,
 }
   claim @count <= @block_count * lanes
-  claim @rows.size == @block_count * @note_count
+  claim @rows.size == @block_count * @note_count and @block_intensities.size == @block_count
 
 spec fn part_in(rows: [Row], note_count: Int, leaf: Int, note: Int) -> F32 {
   at = leaf / lanes * note_count + note
@@ -30,16 +33,33 @@ pub spec fn Shelf.direction(self, leaf: Int) -> [F32] {
   range_list(0, @note_count).map(note => part_in(@rows, @note_count, leaf, note))
 }
 
+pub spec fn Shelf.intensities(self) -> [Int] {
+  range_list(0, @count).map(leaf => intensity_in(@block_intensities, leaf))
+}
+
+spec fn intensity_in(blocks: [Intensities], leaf: Int) -> Int {
+  if 0 <= leaf < blocks.size * lanes { blocks[leaf / lanes][leaf % lanes] } else { 0 }
+}
+
+// The leaf is on the shelf, and isn't too faint for a favorite of this intensity.
+pub spec fn Shelf.offers(self, leaf: Int, favorite: Int) -> Bool {
+  leaf < @count and not is_under_a_third(intensity_in(@block_intensities, leaf), favorite)
+}
+
 pub spec fn Shelf.score(self, leaf: Int, residual: [F32]) -> F32 {
   score_of(@direction(leaf), residual, @note_count)
 }
 
-// No leaf beats the step, and it has its own leaf's score, or else 0.
-pub spec fn Shelf.has_best(self, step: Step, residual: [F32]) -> Bool {
+// No leaf on offer beats the step, and it has its own leaf's score, or else 0.
+pub spec fn Shelf.has_best(self, step: Step, residual: [F32], favorite: Int) -> Bool {
   (step.score == 0.0
-      or (step.score > 0.0 and step.leaf < @count and step.score == @score(step.leaf, residual)))
+      or (step.score > 0.0
+        and @offers(step.leaf, favorite)
+        and step.score == @score(step.leaf, residual)))
     and every leaf in 0..@count {
-      is_unbeaten(step.leaf, step.score, leaf, @score(leaf, residual))
+      if @offers(leaf, favorite) {
+        is_unbeaten(step.leaf, step.score, leaf, @score(leaf, residual))
+      }
     }
 }
 
@@ -49,10 +69,16 @@ pub spec fn column_of<n>(residuals: [[F32; n]], r: Int) -> [F32] {
   residuals.map(row => row[r])
 }
 
-pub fn Shelf.new(count: Size, note_count: Size, direction_of: fn(Size) -> List<F32>) -> Shelf {
-  claim result.count == count and result.note_count == note_count
-  claim every leaf in 0..count { identical(result.direction(leaf), direction_of(leaf)) }
+pub fn Shelf.new(
+  intensities: [Intensity],
+  note_count: Size,
+  direction_of: fn(Size) -> List<F32>,
+) -> Shelf {
+  claim result.count == intensities.size and result.note_count == note_count
+  claim result.intensities() == intensities
+  claim every leaf in 0..intensities.size { identical(result.direction(leaf), direction_of(leaf)) }
 
+  count = intensities.size
   block_count = count.ceil_div(lanes)
   var rows = List.filled(block_count * note_count, [F32(0); lanes])
   for leaf in 0..count {
@@ -65,7 +91,10 @@ pub fn Shelf.new(count: Size, note_count: Size, direction_of: fn(Size) -> List<F
     put(edit rows, note_count, leaf, direction_of(leaf))
   }
 
-  Shelf { count, note_count, block_count, rows }
+  var block_intensities = List.filled(block_count, [Intensity(0); lanes])
+  for leaf, own in intensities { block_intensities[leaf / lanes][leaf % lanes] = own }
+
+  Shelf { count, note_count, block_count, rows, block_intensities }
 }
 
 fn put(edit rows: [Row], note_count: Size, leaf: Size, direction: [F32]) {
@@ -85,28 +114,48 @@ fn put(edit rows: [Row], note_count: Size, leaf: Size, direction: [F32]) {
 
 // Finds the best leaf for each of n residuals, which are given note by note. They share one pass
 // over the shelf, since loading a row takes longer than using it once. A tie goes to the earlier
-// leaf, and if no leaf scores above 0, the step has a score of 0.
-pub simd fn Shelf.best_steps<n>(self, residuals: [[F32; n]]) -> [Step; n] {
+// leaf, and if no leaf scores above 0, the step has a score of 0. Each residual passes over the
+// leaves that are too faint for its favorite.
+pub simd fn Shelf.best_steps<n>(
+  self,
+  residuals: [[F32; n]],
+  favorites: [Intensity; n],
+) -> [Step; n] {
   require residuals.size == @note_count
 
-  claim every r in 0..n { @has_best(result[r], column_of(residuals, r)) }
+  claim every r in 0..n { @has_best(result[r], column_of(residuals, r), favorites[r]) }
 
   var best = [[F32(0); lanes]; n], best_block = [[u32(0); lanes]; n]
   for block in 0..@block_count {
     invariant every r in 0..n {
-      @leads(best[r], best_block[r], block, column_of(residuals, r))
+      @leads(best[r], best_block[r], block, column_of(residuals, r), favorites[r])
     }
 
     scores = block_scores(@block(block), residuals)
     prove every r in 0..n { @scores_block(scores[r], block, column_of(residuals, r)) }
     (number, filled) = (u32(block), u32(min(@count - block * lanes, lanes)))
+    intensities = @block_intensities[block]
     for r in 0..n {
       invariant every other in 0..n {
-        @leads(best[other], best_block[other], block + Int(other < r), column_of(residuals, other))
+        @leads(
+          best[other],
+          best_block[other],
+          block + Int(other < r),
+          column_of(residuals, other),
+          favorites[other],
+        )
       }
 
       spec (earlier, earlier_blocks) = (best[r], best_block[r])
-      keep_better(edit best[r], edit best_block[r], scores[r], number, filled)
+      keep_better(
+        edit best[r],
+        edit best_block[r],
+        scores[r],
+        number,
+        filled,
+        intensities,
+        favorites[r],
+      )
       proof still_leads(
         self,
         earlier,
@@ -116,6 +165,7 @@ pub simd fn Shelf.best_steps<n>(self, residuals: [[F32; n]]) -> [Step; n] {
         best_block[r],
         block,
         column_of(residuals, r),
+        favorites[r],
       )
     }
   }
@@ -123,7 +173,14 @@ pub simd fn Shelf.best_steps<n>(self, residuals: [[F32; n]]) -> [Step; n] {
   var steps = [Step { leaf: 0, score: 0.0 }; n]
   for r in 0..n {
     steps[r] = best_of_lanes(best[r], best_block[r])
-    proof best_lane_is_best(self, best[r], best_block[r], steps[r], column_of(residuals, r))
+    proof best_lane_is_best(
+      self,
+      best[r],
+      best_block[r],
+      steps[r],
+      column_of(residuals, r),
+      favorites[r],
+    )
   }
 
   steps
@@ -136,11 +193,15 @@ inline fn keep_better(
   scores: Row,
   block: u32,
   filled: u32,
+  intensities: Intensities,
+  favorite: Intensity,
 ) {
-  claim is_updated(old best, old blocks, scores, best, blocks, block, filled)
+  claim is_updated(old best, old blocks, scores, best, blocks, block, filled, intensities, favorite)
 
   for lane in 0..lanes {
-    is_better = (scores[lane] > best[lane]) & (u32(lane) < filled)
+    is_better = (scores[lane] > best[lane])
+      & (u32(lane) < filled)
+      & intensity.is_enough(intensities[lane], favorite)
     blocks[lane] = if is_better { block } else { blocks[lane] }
     best[lane] = if is_better { scores[lane] } else { best[lane] }
   }

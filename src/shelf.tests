@@ -4,7 +4,7 @@ import ./pursuit
 import ./samples { FewLeaves, FewNotes, awkward_teas }
 
 fn shelf_of(directions: [List<F32>], note_count: Size) -> Shelf {
-  Shelf.new(directions.size, note_count, leaf => directions[leaf])
+  Shelf.new(List.filled(directions.size, Intensity(500)), note_count, leaf => directions[leaf])
 }
 
 test "every leaf's score has the plain version's bits" (
@@ -29,10 +29,16 @@ test "every leaf's score has the plain version's bits" (
 test "a tie goes to the earlier leaf, whatever their lanes and blocks" {
   (first, second) = each((3, 5), (3, 19), (15, 16), (5, 34))
   directions = List.filled_by(35, leaf => List.filled(1, F32(Int(leaf == first or leaf == second))))
-  expect shelf_of(directions, 1).best_steps([[F32(2)]]) == [Step { leaf: first, score: 2.0 }]
+  expect shelf_of(directions, 1).best_steps([[F32(2)]], [500]) == [Step { leaf: first, score: 2.0 }]
 }
 
 test "the padding has no score, even when every leaf's is negative" {
   directions = List.filled(each(0, 1, 17), List.filled(1, F32(1)))
-  expect shelf_of(directions, 1).best_steps([[F32(-2)]])[0].score == 0.0
+  expect shelf_of(directions, 1).best_steps([[F32(-2)]], [500])[0].score == 0.0
+}
+
+test "each residual passes over the leaves that are too faint for its own favorite" {
+  shelf = Shelf.new(List<Intensity>.filled_by(35, leaf => u32(10 * leaf)), 1, _ => [F32(1)])
+  steps = shelf.best_steps([[F32(2); 4]], [1, 480, 481, 1000])
+  expect steps.map(step => Int(step.leaf)) == [1, 16, 17, 34]
 }

@@ -4,7 +4,8 @@
 // one instruction does four notes of 16 leaves. Rounding moves it by at most a known margin, so the
 // best leaf's rough score is within two margins of the highest. That's the residual's `bar`. A cell
 // is skipped if its outline shows that no leaf in it can reach the bar, and only the leaves that do
-// reach it are scored exactly.
+// reach it are scored exactly. A leaf that's too faint for the favorite neither raises the bar nor
+// reaches it.
 //
 // `to_int_clamped` is how vector code turns floats into integers. Its limits only come into play
 // for the infinite floor of a search that has finished.
@@ -12,6 +13,7 @@ import masks
 import ./cells { Cell, Cells, Outline, Slab, Weight }
 import ./families { Family }
 import ./flight { Flight, Row, Steps, lanes }
+import ./intensity { Intensity }
 import ./pantry { Pantry }
 import ./page
 import ./sparse
@@ -43,6 +45,7 @@ pub type Sieve {
   tables: [Table; most_searches] = [[0; page.max_notes]; most_searches],
   lucky: [u8; most_searches] = [0; most_searches],
   strongest: Words = [0; most_searches],
+  intensities: [Intensity; most_searches] = [0; most_searches],
   bars: [i32; most_searches] = [0; most_searches],
   two_margins: [i32; most_searches] = [0; most_searches],
   views: List<View>,
@@ -123,6 +126,7 @@ pub simd fn Sieve.add(edit self, number: FlightNumber, searches: Flight, stock: 
     two_margins[k] = i32((2.0 * margin).to_int_clamped(0, out_of_reach))
   }
 
+  @intensities[first..first + lanes].copy_from(searches.intensities)
   @bars[first..first + lanes].copy_from(bars)
   @two_margins[first..first + lanes].copy_from(two_margins)
   @strongest[first..first + lanes].copy_from(top_two(highest, second))
@@ -244,7 +248,11 @@ simd fn Sieve.seed(edit self, stock: Cells) {
   for number in @waiting {
     for search in number * lanes..(number + 1) * lanes {
       if @bars[search] == out_of_reach { continue }
-      peak = highest_of(lane_peaks(@rough_scores(stock, likely[choices[search]], u8(search))))
+      cell = likely[choices[search]]
+      scores = @rough_scores(stock, cell, u8(search))
+      peak = highest_of(
+        lane_peaks(without_faint(scores, intensities_in(stock, cell), @intensities[search]))
+      )
       @bars[search] = max(@bars[search], peak - @two_margins[search])
     }
   }
@@ -271,10 +279,10 @@ simd fn Sieve.sweep(edit self, stock: Cells) {
 
     // With a fixed number of slabs, the cell can stay in registers.
     match quirks.size {
-      1 => @scan(cell, main, [quirks[0]], hopeful, view)
-      2 => @scan(cell, main, [quirks[0], quirks[1]], hopeful, view)
-      3 => @scan(cell, main, [quirks[0], quirks[1], quirks[2]], hopeful, view)
-      else => @scan(cell, main, quirks, hopeful, view)
+      1 => @scan(stock, cell, main, [quirks[0]], hopeful, view)
+      2 => @scan(stock, cell, main, [quirks[0], quirks[1]], hopeful, view)
+      3 => @scan(stock, cell, main, [quirks[0], quirks[1], quirks[2]], hopeful, view)
+      else => @scan(stock, cell, main, quirks, hopeful, view)
     }
   }
 }
@@ -292,9 +300,11 @@ inline fn Sieve.hopeful(self, cell: Cell) -> [u8; most_searches / 8] {
 }
 
 // Scores a cell for the searches whose bits are set. Few have a leaf that reaches the bar, and
-// those are done again afterward, which costs less than a branch that can't be predicted.
+// those are done again afterward, which costs less than a branch that can't be predicted. Only
+// then are the faint leaves taken out.
 inline fn Sieve.scan(
   edit self,
+  stock: Cells,
   cell: Cell,
   main: Slab,
   quirks: [Slab],
@@ -316,8 +326,13 @@ inline fn Sieve.scan(
     }
   }
 
+  intensities = intensities_in(stock, cell)
   for search in @lucky[..count] {
-    scores = rough_scores(main, quirks, view.main[0][search], view.main[1][search], @tables[search])
+    scores = without_faint(
+      rough_scores(main, quirks, view.main[0][search], view.main[1][search], @tables[search]),
+      intensities,
+      @intensities[search],
+    )
     peak = highest_of(lane_peaks(scores))
     bar = max(@bars[search], peak - @two_margins[search])
     @bars[search] = bar
@@ -391,10 +406,14 @@ pub simd fn Sieve.best_steps(
   proof flight.true_flight_is_sound(searches, pantry)
   var best = Steps {}
   for leaf in finalists {
-    best.keep_better(
-      [leaf; lanes],
-      sparse.scores(searches.residual, pantry, leaf, proof_only(right)),
-    )
+    // One lane's finalist may be too faint for another.
+    var scores = sparse.scores(searches.residual, pantry, leaf, proof_only(right))
+    own = pantry.intensities[leaf]
+    for k in 0..lanes {
+      scores[k] = if intensity.is_enough(own, searches.intensities[k]) { scores[k] } else { 0.0 }
+    }
+
+    best.keep_better([leaf; lanes], scores)
   }
 
   best
@@ -459,6 +478,29 @@ inline fn quirk_dots(slab: Slab, block: Int, table: Table) -> [Dot; lanes] {
   var levels = [i8(0); 64]
   for k in 0..64 { levels[k] = table[Int(slab[2 * block][k] & 63)] }
   dots(slab[2 * block + 1], levels)
+}
+
+inline fn intensities_in(stock: Cells, cell: Cell) -> [Intensity] {
+  stock.intensities[cell.first_leaf..Int(cell.first_leaf) + cells.cell_size]
+}
+
+// Puts the scores of a cell's leaves that are too faint for the favorite far below any bar.
+inline fn without_faint(
+  scores: [Scores; 4],
+  leaves: [Intensity],
+  favorite: Intensity,
+) -> [Scores; 4] {
+  require leaves.size == cells.cell_size
+
+  var kept = scores
+  for block in 0..4 {
+    for k in 0..lanes {
+      is_usable = intensity.is_enough(leaves[block * lanes + k], favorite)
+      kept[block][k] = if is_usable { scores[block][k] } else { -out_of_reach }
+    }
+  }
+
+  kept
 }
 
 inline fn lane_peaks(scores: [Scores; 4]) -> Scores {

@@ -39,7 +39,8 @@ test "rough scores are within the margin, and under their cell's ceiling" (
   expect stock.leaves.sorted() == List.filled_by(leaf_count, leaf => u32(leaf))
 
   directions = teas.map(leaf => pursuit.direction(leaf))
-  var flights = flight.board(Page.of(awkward_teas(edit rng, 3, note_count), note_count), 0, 3)
+  favorites = awkward_teas(edit rng, 3, note_count)
+  var flights = flight.board(Page.of(favorites, note_count), 0, 3)
   var sifter = Sieve.new(stock)
   for _ in 0..2 {
     sifter.add(0, flights[0], stock)
@@ -55,11 +56,13 @@ test "rough scores are within the margin, and under their cell's ceiling" (
         scores = sifter.rough_scores(stock, cell, u8(lane))
         for at in 0..Int(cell.count) {
           rough = scores[at / 16][at % 16]
-          exact = plain.score(directions[stock.leaves[cell.first_leaf + at]], residual)
+          leaf = stock.leaves[cell.first_leaf + at]
+          exact = plain.score(directions[leaf], residual)
           expect rough <= ceiling
           expect 2.0 * (F32(rough) - exact * stock.scale * 127.0 / largest).abs()
             <= F32(sifter.two_margins[lane])
           expect exact <= max(best.scores[lane], flights[0].choosing_floors[lane])
+            or samples.is_too_faint(teas[leaf], favorites[lane])
         }
       }
     }
@@ -106,7 +109,7 @@ fn expect_sound_sifting(
 
     first_bar = sifter.bars[search]
     expect sifter.sift(stock) == [number]
-    expect_all_finalists(sifter, search, first_bar, stock)
+    expect_all_finalists(sifter, search, first_bar, stock, teas)
     searches.choose(sifter.best_steps(number, searches, stock, pantry), pantry, 8)
   }
 }
@@ -141,7 +144,13 @@ fn expect_true_views(sifter: Sieve, search: Size, stock: Cells) {
 
 fn halves(word: u32) -> (Int, Int) { (Int(word & 0xffff), Int(word >> 16)) }
 
-fn expect_all_finalists(take sifter: Sieve, search: Size, first_bar: i32, stock: Cells) {
+fn expect_all_finalists(
+  take sifter: Sieve,
+  search: Size,
+  first_bar: i32,
+  stock: Cells,
+  teas: samples.Shop,
+) {
   count = sifter.list_finalists(search / lanes, stock)
   finalists = Set.of(sifter.finalists[..count])
   var peak: i32 = 0  // A cell's spare places score this.
@@ -150,9 +159,12 @@ fn expect_all_finalists(take sifter: Sieve, search: Size, first_bar: i32, stock:
     scores = sifter.rough_scores(stock, cell, u8(search))
     for at in 0..Int(cell.count) {
       rough = scores[at / 16][at % 16]
-      peak = max(peak, rough)
       expect rough <= reach[search % lanes]
-      expect rough < sifter.bars[search] or finalists.has(stock.leaves[cell.first_leaf + at])
+
+      leaf = stock.leaves[cell.first_leaf + at]
+      if samples.is_too_faint(teas.stock[leaf], teas.favorites[search % lanes]) { continue }
+      peak = max(peak, rough)
+      expect rough < sifter.bars[search] or finalists.has(leaf)
     }
   }
 
@@ -173,7 +185,7 @@ test "a cell or a leaf that only just reaches the bar is kept" (seed: u32, kind:
     bar = sifter.rough_scores(stock, cell, 0)[0][0]
     (sifter.bars[0], sifter.two_margins[0]) = (bar, out_of_reach)
     expect sifter.sift(stock) == [0]
-    expect_all_finalists(sifter, 0, bar, stock)
+    expect_all_finalists(sifter, 0, bar, stock, teas)
   }
 }
 

@@ -1,6 +1,7 @@
 // The vector search for teas with any number of notes. It takes the same steps as the plain one.
 import ./course { Course }
 import ./flavor { Tea }
+import ./intensity { Intensity }
 import ./plain
 import ./pursuit { MaxKinds, Step, is_unbeaten, kinds_in }
 import ./shelf { Shelf, column_of }
@@ -12,11 +13,18 @@ const side_by_side = 6
 const favorites_per_job = 4 * side_by_side
 
 // One favorite's search so far.
-type Search { residual: List<F32>, choosing_floor: F32, chosen: List<Size>, steps: List<Step> }
+type Search {
+  intensity: Intensity,
+  residual: List<F32>,
+  choosing_floor: F32,
+  chosen: List<Size>,
+  steps: List<Step>,
+}
 
 // The search has kept to its course so far.
 spec fn Search.is_on(self, right: Course) -> Bool {
   right.starts_with(@steps)
+    and @intensity == right.favorite_intensity
     and identical(@residual, right.residual(@steps))
     and identical(@choosing_floor, right.choosing_floor)
     and @chosen == kinds_in(@steps)
@@ -36,6 +44,7 @@ spec fn Search.is_due(self, right: Course, is_waiting: Bool) -> Bool {
 spec fn holds_stock(shelf: Shelf, right: Course) -> Bool {
   shelf.count == right.directions.size
     and shelf.note_count == right.first_residual.size
+    and shelf.intensities() == right.intensities
     and every leaf in 0..shelf.count { identical(shelf.direction(leaf), right.directions[leaf]) }
 }
 
@@ -43,12 +52,7 @@ spec fn holds_stock(shelf: Shelf, right: Course) -> Bool {
 pub fn search(stock: [Tea], favorites: [Tea], max_kinds: MaxKinds) -> List<List<Step>> {
   require flavor.have_same_notes(stock, favorites)
 
-  claim course.are_followed(
-    stock.map(leaf => pursuit.direction(leaf)),
-    favorites,
-    max_kinds,
-    result,
-  )
+  claim course.are_followed(stock, favorites, max_kinds, result)
   claim every steps in result { pursuit.keeps_to(steps, stock.size, max_kinds) }
   claim every at, steps in result { pursuit.has_no_faint_leaf(steps, stock, favorites[at]) }
 
@@ -57,19 +61,21 @@ pub fn search(stock: [Tea], favorites: [Tea], max_kinds: MaxKinds) -> List<List<
 
   first = favorites.first() else return []
   directions = stock.map(leaf => pursuit.direction(leaf))
-  shelf = Shelf.new(stock.size, first.levels.size, leaf => directions[leaf])
+  intensities = stock.map(leaf => intensity.of(leaf))
+  shelf = Shelf.new(intensities, first.levels.size, leaf => directions[leaf])
 
+  teas: ProofOnly<List<Tea>> = proof_only(stock)
   var steps = List.filled(favorites.size, List<Step>())
   steps.parallel_chunks(favorites_per_job, (start, edit found) => {
     invariant every at in 0..min(start, steps.size) {
-      course.of(directions, favorites[at], max_kinds).has_steps(steps[at])
+      course.of(stock, favorites[at], max_kinds).has_steps(steps[at])
     }
 
-    run_job(edit found, favorites[start..start + found.size], shelf, directions, max_kinds)
+    run_job(edit found, favorites[start..start + found.size], shelf, directions, max_kinds, teas)
   })
 
   prove every at in 0..steps.size { pursuit.keeps_to(steps[at], stock.size, max_kinds) } by {
-    course.keeps_to_the_stock(course.of(directions, favorites[at], max_kinds), steps[at])
+    course.keeps_to_the_stock(course.of(stock, favorites[at], max_kinds), steps[at])
   }
 
   steps
@@ -83,9 +89,8 @@ pub proof fn agrees_with_plain(stock: [Tea], favorites: [Tea], max_kinds: MaxKin
       and plain.search(stock, favorites, max_kinds) returns expected {
     identical(found, expected)
   } by {
-    directions = stock.map(leaf => pursuit.direction(leaf))
     course.all_agree(
-      directions,
+      stock,
       favorites,
       max_kinds,
       search(stock, favorites, max_kinds),
@@ -100,15 +105,18 @@ fn run_job(
   shelf: Shelf,
   directions: [List<F32>],
   max_kinds: MaxKinds,
+  stock: ProofOnly<List<Tea>>,
 ) {
   proved require found.size == job.size
+  proved require identical(directions, course.directions_of(stock)),
+    shelf.intensities() == course.intensities_of(stock)
   proved require shelf.count == directions.size,
     every leaf in 0..shelf.count { identical(shelf.direction(leaf), directions[leaf]) }
   proved require every favorite in job { favorite.levels.size == shelf.note_count }
-  claim course.are_followed(directions, job, max_kinds, found)
+  claim course.are_followed(stock, job, max_kinds, found)
 
   var searches = job.map(favorite => Search.new(favorite))
-  spec courses = job.map(favorite => course.of(directions, favorite, max_kinds))
+  spec courses = job.map(favorite => course.of(stock, favorite, max_kinds))
   choose(edit searches, shelf, directions, max_kinds, proof_only(courses))
   for at, favorite in job {
     searches[at].top_up(directions, pursuit.topping_up_floor(favorite), proof_only(courses[at]))
@@ -144,18 +152,24 @@ fn choose(
 
   // If a group isn't full, its spare columns keep old residuals, and their answers are ignored.
   var residuals = List.filled(shelf.note_count, [F32(0); side_by_side])
+  var intensities = [Intensity(0); side_by_side]
   while not waiting.is_empty() {
     next_group(edit group, edit waiting)
     prove are_due(searches, courses, group + waiting.items())
 
     gather(edit residuals, searches, group)
+    for column, at in group { intensities[column] = searches[at].intensity }
 
-    best = shelf.best_steps(residuals)
+    best = shelf.best_steps(residuals, intensities)
     for column, at in group {
       invariant are_due(searches, courses, group[column..] + waiting.items())
       invariant every later in column..group.size {
         group[later] < searches.size
-          and shelf.has_best(best[later], searches[group[later]].residual)
+          and shelf.has_best(
+            best[later],
+            searches[group[later]].residual,
+            searches[group[later]].intensity,
+          )
       }
 
       spec queue = group[column..] + waiting.items()
@@ -205,6 +219,7 @@ inline fn gather(edit residuals: [[F32; side_by_side]], searches: [Search], grou
 
 fn Search.new(favorite: Tea) -> Search {
   Search {
+    intensity: intensity.of(favorite),
     residual: pursuit.first_residual(favorite),
     choosing_floor: pursuit.choosing_floor(favorite),
     chosen: [],
@@ -225,7 +240,7 @@ inline fn Search.take_turn(
     identical(right.directions, directions),
     right.max_kinds == max_kinds,
     right.choosing_floor >= 0.0
-  proved require @is_due(right, true), shelf.has_best(step, @residual)
+  proved require @is_due(right, true), shelf.has_best(step, @residual, @intensity)
   claim @is_due(right, result)
 
   if step.score <= @choosing_floor { return false }
@@ -237,7 +252,7 @@ inline fn Search.take_turn(
 }
 
 // The chosen leaves get a small shelf of their own, in the stock's order so that ties go the same
-// way.
+// way. None of them is too faint, so all intensities are left at 0.
 fn Search.top_up(edit self, directions: [List<F32>], floor: F32, right: ProofOnly<Course>) {
   proved require identical(right.directions, directions),
     identical(right.topping_up_floor, floor),
@@ -246,7 +261,8 @@ fn Search.top_up(edit self, directions: [List<F32>], floor: F32, right: ProofOnl
   claim right.has_steps(@steps)
 
   leaves = @chosen.sorted()
-  shelf = Shelf.new(leaves.size, @residual.size, at => directions[leaves[at]])
+  shelf =
+    Shelf.new(List.filled(leaves.size, Intensity(0)), @residual.size, at => directions[leaves[at]])
   prove every at, leaf in leaves { identical(shelf.direction(at), right.direction(leaf)) } by {
     course.keeps_to_the_stock(right, @steps)
   }
@@ -257,7 +273,7 @@ fn Search.top_up(edit self, directions: [List<F32>], floor: F32, right: ProofOnl
 
     for note, unexplained in @residual { residual[note][0] = unexplained }
     prove identical(column_of(residual, 0), @residual)
-    best = shelf.best_steps(residual)[0]
+    best = shelf.best_steps(residual, [0])[0]
     prove every at, leaf in leaves {
       is_unbeaten(best.leaf, best.score, at, right.score(@steps, leaf))
     }

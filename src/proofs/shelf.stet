@@ -14,17 +14,24 @@ spec fn Shelf.scores_block(self, scores: Row, block: Int, residual: [F32]) -> Bo
 }
 
 // Each lane has the best of its leaves in the first `done` blocks, or a score of 0.
-spec fn Shelf.leads(self, best: Row, blocks: [u32; lanes], done: Int, residual: [F32]) -> Bool {
+spec fn Shelf.leads(
+  self,
+  best: Row,
+  blocks: [u32; lanes],
+  done: Int,
+  residual: [F32],
+  favorite: Int,
+) -> Bool {
   every lane in 0..lanes {
     own = Int(blocks[lane]) * lanes + lane
     (best[lane] == 0.0
         or (best[lane] > 0.0
           and blocks[lane] < done
-          and own < @count
+          and @offers(own, favorite)
           and best[lane] == @score(own, residual)))
       and every block in 0..done {
         leaf = block * lanes + lane
-        leaf >= @count or is_unbeaten(own, best[lane], leaf, @score(leaf, residual))
+        not @offers(leaf, favorite) or is_unbeaten(own, best[lane], leaf, @score(leaf, residual))
       }
   }
 }
@@ -37,9 +44,13 @@ spec fn is_updated(
   blocks: [u32; lanes],
   block: Int,
   filled: Int,
+  intensities: Intensities,
+  favorite: Int,
 ) -> Bool {
   every lane in 0..lanes {
-    if scores[lane] > was[lane] and lane < filled {
+    if scores[lane] > was[lane]
+        and lane < filled
+        and not is_under_a_third(intensities[lane], favorite) {
       identical(best[lane], scores[lane]) and blocks[lane] == block
     } else {
       identical(best[lane], was[lane]) and blocks[lane] == was_in[lane]
@@ -56,8 +67,11 @@ proof fn still_leads(
   blocks: [u32; lanes],
   block: Size,
   residual: [F32],
+  favorite: Int,
 ) {
-  require shelf.leads(was, was_in, block, residual), shelf.scores_block(scores, block, residual)
+  require block < shelf.block_count
+  require shelf.leads(was, was_in, block, residual, favorite),
+    shelf.scores_block(scores, block, residual)
   require is_updated(
     was,
     was_in,
@@ -66,9 +80,11 @@ proof fn still_leads(
     blocks,
     block,
     min(shelf.count - block * lanes, lanes),
+    shelf.block_intensities[block],
+    favorite,
   )
 
-  claim shelf.leads(best, blocks, block + 1, residual)
+  claim shelf.leads(best, blocks, block + 1, residual, favorite)
 }
 
 spec fn is_best_lane(step: Step, scores: Row, blocks: [u32; lanes], done: Int) -> Bool {
@@ -88,14 +104,17 @@ proof fn best_lane_is_best(
   blocks: [u32; lanes],
   step: Step,
   residual: [F32],
+  favorite: Int,
 ) {
-  require shelf.leads(best, blocks, shelf.block_count, residual),
+  require shelf.leads(best, blocks, shelf.block_count, residual, favorite),
     is_best_lane(step, best, blocks, lanes)
 
-  claim shelf.has_best(step, residual)
+  claim shelf.has_best(step, residual, favorite)
 
   prove every leaf in 0..shelf.count {
-    is_unbeaten(step.leaf, step.score, leaf, shelf.score(leaf, residual))
+    if shelf.offers(leaf, favorite) {
+      is_unbeaten(step.leaf, step.score, leaf, shelf.score(leaf, residual))
+    }
   } by {
     spec (block, lane) = (leaf / lanes, leaf % lanes)
     prove is_unbeaten(
