@@ -26,9 +26,10 @@ pub type Weight = i16 where 0 <= it < 16_384
 
 pub type QuirkSlabs = u8 where it <= page.max_notes / 4
 
-// The cell's leaves are at `first_leaf` in `Cells.leaves`.
+// The cell's leaves are at `first_leaf` in `Cells.leaves`. `intensity` is the highest of theirs.
 pub data Cell {
   outline: Outline,
+  intensity: Intensity,
   family: u8,
   count: u8 where 1 <= it <= cell_size,
   quirk_slabs: QuirkSlabs,
@@ -91,6 +92,8 @@ pub fn Cells.of(stock: Pantry) -> Cells {
     (center, spread) = center_and_spread(members, styles.all[family])
     cell = Cell {
       outline: Outline { center, spread, quirks },
+      intensity: members.map(point => stock.intensities[point.leaf]).max()
+        else panic("a cell has a leaf"),
       family,
       count: u8(members.size),
       quirk_slabs: u8(own.size - 1),

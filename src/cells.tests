@@ -55,6 +55,8 @@ test "each leaf is in one cell, inside its outline, with its rounding counted" (
       scaled = pursuit.direction(teas[leaf]).map(part => F64(part * stock.scale))
       expect_counted(stock.rounding, bytes, scaled)
       expect_inside(cell.outline, stock.families[cell.family], bytes)
+      expect stock.intensities[cell.first_leaf + at] == intensity.of(teas[leaf])
+      expect intensity.of(teas[leaf]) <= cell.intensity
       seen.push(leaf)
     }
   }

@@ -4,7 +4,8 @@ import ./flavor { Tea }
 import ./page { Page }
 
 // In hundredths. A page keeps a level in 10 bits.
-pub type Intensity = u32 where it < 1024
+pub const limit = 1023
+pub type Intensity = u32 where it <= limit
 
 // The levels are in hundredths.
 pub spec fn highest(levels: [Int]) -> Int {

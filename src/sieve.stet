@@ -235,7 +235,7 @@ simd fn Sieve.seed(edit self, stock: Cells) {
     // A key is a ceiling, with the cell's position in its low bits.
     var keys = [i32.min_value(); lanes], label: i32 = 0
     for cell in likely {
-      reach = ceilings(cell.outline, @views[cell.family], @strongest, number)
+      reach = @reach(cell, @views[cell.family], number)
       for k in 0..lanes { keys[k] = max(keys[k], (reach[k] & -seed_cells) | label) }
       label += 1
     }
@@ -292,11 +292,27 @@ inline fn Sieve.hopeful(self, cell: Cell) -> [u8; most_searches / 8] {
   view = @views[cell.family]
   var bits = [u8(0); most_searches / 8]
   for number in @waiting {
-    reach = ceilings(cell.outline, view, @strongest, number)
+    reach = @reach(cell, view, number)
     bits.store_le16(2 * number, masks.bitmask_x16(k => reach[k] >= @bars[number * lanes + k]))
   }
 
   bits
+}
+
+// Returns the cell's ceilings for a flight, but far below any bar where all its leaves are too
+// faint.
+inline fn Sieve.reach(self, cell: Cell, view: View, number: FlightNumber) -> Scores {
+  var reach = ceilings(cell.outline, view, @strongest, number)
+
+  // Most cells suit anyone.
+  if intensity.is_enough(cell.intensity, intensity.limit) { return reach }
+
+  for k in 0..lanes {
+    is_usable = intensity.is_enough(cell.intensity, @intensities[number * lanes + k])
+    reach[k] = if is_usable { reach[k] } else { -out_of_reach }
+  }
+
+  reach
 }
 
 // Scores a cell for the searches whose bits are set. Few have a leaf that reaches the bar, and

@@ -179,7 +179,9 @@ test "a cell or a leaf that only just reaches the bar is kept" (seed: u32, kind:
     var sifter = Sieve.new(stock)
     sifter.add(0, searches, stock)
     sifter.bars[0] = ceilings(cell.outline, sifter.views[cell.family], sifter.strongest, 0)[0]
-    expect sifter.hopeful(cell)[0] & 1 == 1
+    members = stock.leaves[cell.first_leaf..].first_items(cell.count)
+    has_usable = members.any(leaf => not samples.is_too_faint(teas.stock[leaf], teas.favorites[0]))
+    expect (sifter.hopeful(cell)[0] & 1 == 1) == has_usable
 
     // With such margins, nothing raises the bar.
     bar = sifter.rough_scores(stock, cell, 0)[0][0]
@@ -203,4 +205,12 @@ test "a leaf wins even if all the rounding goes against it" {
   steps = searched(stock, lost, 1).1[0].steps_of(0)
   expect steps[0].leaf == 1
   expect steps == plain.search(stock, lost, 1)[0]
+}
+
+test "a cell is skipped if even its strongest leaf is too faint" {
+  stock = Cells.of(Pantry.of(Page.of([tea("Dust", [0.01]), tea("Mild", [3])], 1)))
+  searches = flight.board(Page.of([tea("Nine", [9]), tea("Over Nine", [9.01])], 1), 0, 2)[0]
+  var sifter = Sieve.new(stock)
+  sifter.add(0, searches, stock)
+  expect sifter.hopeful(stock.all[0])[0] == 0b01
 }
