@@ -59,10 +59,11 @@ pub fn Names.new(notes: [Text], take leaves: Labels) -> Names {
 const usual_size = 416
 
 // What one favorite's text says. `brewing` is the dose and the mismatch, and `levels` are the
-// cup's.
+// cup's. `has_faint_fit` picks the line that says why there's no recipe.
 pub spec data Card {
   title: List<u8>,
   has_flavor: Bool = true,
+  has_faint_fit: Bool = false,
   lines: List<PortionLine> = [],
   brewing: List<u8> = [],
   weak: List<NoteLine> = [],
@@ -77,14 +78,26 @@ pub spec fn Card.portions(self) -> [Portion] { @lines.map(line => line.portion) 
 
 pub spec fn Card.spelling(self, names: Names) -> [u8] {
   if not @has_flavor { return "\n".bytes + @title + no_flavor.bytes }
-  "\n".bytes + @title + recipe_text(@lines, @brewing, names) + notes_text(@weak, @strong, names)
+  "\n".bytes
+    + @title
+    + recipe_text(@lines, @brewing, @has_faint_fit, names)
+    + notes_text(@weak, @strong, names)
 }
 
 const no_flavor = "\n  No recipe: it has no flavor notes to match.\n"
 const no_fit = "\n  No recipe: no stocked leaf fits it."
+const faint_fit = "\n  No recipe: no stocked leaf that fits it is strong enough."
 
-spec fn recipe_text(lines: [PortionLine], brewing: [u8], names: Names) -> [u8] {
-  if lines.is_empty() { return no_fit.bytes }
+spec fn recipe_text(
+  lines: [PortionLine],
+  brewing: [u8],
+  has_faint_fit: Bool,
+  names: Names,
+) -> [u8] {
+  if lines.is_empty() {
+    return if has_faint_fit { faint_fit.bytes } else { no_fit.bytes }
+  }
+
   "\n".bytes + lines.flat_map(line => line.spelling(names)) + brewing
 }
 
@@ -217,6 +230,7 @@ pub fn write(
         weighed,
         cupped,
         lane,
+        stock,
         names,
       )
       prove searches.favorite(lane) == favorites.flavor(start + cards.size)[..favorites.note_count]
@@ -236,6 +250,7 @@ inline fn add_card(
   weighed: Weighed,
   cupped: Cupped,
   lane: Lane,
+  stock: Pantry,
   names: Names,
 ) -> ProofOnly<Card> {
   claim out.written() == (old out).written() + result.spelling(names)
@@ -249,11 +264,31 @@ inline fn add_card(
     return proof_only(Card { title, has_flavor: false })
   }
 
-  (lines, brewing) = add_recipe(edit out, has_recipe, weighed, cupped, lane, names)
+  has_faint_fit = not has_recipe and faint_leaf_fits(stock, searches, lane)
+  (lines, brewing) = add_recipe(edit out, has_recipe, has_faint_fit, weighed, cupped, lane, names)
   (weak, strong) = add_notes(edit out, cupped.faults, lane, names)
   proof_only(
-    Card { title, lines, brewing, weak, strong, levels: cupped.cups.map(row => Int(row[lane])) }
+    Card {
+      title,
+      has_faint_fit,
+      lines,
+      brewing,
+      weak,
+      strong,
+      levels: cupped.cups.map(row => Int(row[lane])),
+    }
   )
+}
+
+// Returns true if a leaf that's too faint for the lane's favorite has one of its notes.
+fn faint_leaf_fits(stock: Pantry, searches: Flight, lane: Lane) -> Bool {
+  for note, row in searches.wanted {
+    if row[lane] > 0 and not intensity.is_enough(stock.faintest[note], searches.intensities[lane]) {
+      return true
+    }
+  }
+
+  false
 }
 
 inline fn add_title(edit out: Pen, name: [u8], is_plain: Bool) -> ProofOnly<List<u8>> {
@@ -273,17 +308,18 @@ inline fn add_title(edit out: Pen, name: [u8], is_plain: Bool) -> ProofOnly<List
 inline fn add_recipe(
   edit out: Pen,
   has_recipe: Bool,
+  has_faint_fit: Bool,
   weighed: Weighed,
   cupped: Cupped,
   lane: Lane,
   names: Names,
 ) -> (ProofOnly<List<PortionLine>>, ProofOnly<List<u8>>) {
   proved require has_recipe == not weighed.portions(lane).is_empty()
-  claim out.written() == (old out).written() + recipe_text(result.0, result.1, names)
+  claim out.written() == (old out).written() + recipe_text(result.0, result.1, has_faint_fit, names)
   claim result.0.map(line => line.portion) == weighed.portions(lane)
 
   if not has_recipe {
-    out.add(no_fit)
+    if has_faint_fit { out.add(faint_fit) } else { out.add(no_fit) }
     return (proof_only([]), proof_only([]))
   }
 

@@ -1,6 +1,7 @@
 import random
 import ./flavor { Tea }
 import ./page { NoteCount }
+import ./plain
 import ./samples {
   FewKinds, FewLeaves, FewNotes, Kind, ManyKinds, awkward_teas, searched, shop, tea,
 }
@@ -107,6 +108,28 @@ test "and for a sliver among many small shares" {
 
   steps = searched(teas, [even], 13).1[0].steps_of(0)
   expect report.describe(stock, even, steps, plain_order(order)).contains("<0.1%")
+}
+
+// With a few leaves of a few notes each, most favorites have no recipe, for one reason or another.
+test "both blame faint leaves only if one of them has a note of the favorite's" (seed: u32) {
+  var rng = random.new(seed)
+  note_count = 1 + rng.below(64)
+  teas = samples.teas_of(:sparse, edit rng, rng.below(4), note_count)
+    + samples.teas_of(:sparse, edit rng, rng.below(8), note_count)
+      .map(leaf => samples.fade(edit rng, leaf))
+  favorites = samples.teas_of(:sparse, edit rng, lanes, note_count)
+  stock = Sheet { notes: note_names(note_count), teas }
+  order = Order { max_kinds: 2, batch: 10_000, tolerance: 0.5 }
+  expect_same_text(stock, favorites, order)
+
+  for at, steps in plain.search(teas, favorites, order.max_kinds) {
+    favorite = favorites[at]
+    has_faint_fit = teas.any(
+      leaf => samples.is_too_faint(leaf, favorite) and samples.share_a_note(leaf, favorite)
+    )
+    text = report.describe(stock, favorite, steps, plain_order(order))
+    expect text.contains("strong enough") == (steps.is_empty() and has_faint_fit)
+  }
 }
 
 test "a dose or a mismatch is rounded as in the plain report" {

@@ -4,7 +4,7 @@ import unicode
 import server/scenarios { CommandResult, run_command, start_command, write_file }
 import ./flavor { Tea }
 import ./plain
-import ./samples { Kind, shop }
+import ./samples { Kind, share_a_note, shop }
 
 const stock = "name,malt,smoke,honey,rose\nAssam,8,0,0,0\nLapsang,0,8,0,0\nDian Hong,0,0,8,0\n"
 
@@ -181,6 +181,30 @@ test "a third of the favorite's highest level is just enough, on either path" wi
   )
 }
 
+test "a favorite is told when the leaves that fit it are too faint" with scenarios {
+  expect_recipes(
+    "name,floral,smoke,citrus\nSilver Needle,2,0,0\nLapsang,0,9,0\nWater,0,0,0\n",
+    "name,floral,citrus\nOld Jasmine,9,0\nOld Lemon,0,9\nNothing,0,0\n",
+    "",
+    [
+      "Old Jasmine",
+      "  No recipe: no stocked leaf that fits it is strong enough.",
+      "  Too weak:",
+      "    floral  0.00  wanted 9.00",
+      "  Too strong: nothing",
+      "",
+      "Old Lemon",
+      "  No recipe: no stocked leaf fits it.",
+      "  Too weak:",
+      "    citrus  0.00  wanted 9.00",
+      "  Too strong: nothing",
+      "",
+      "Nothing",
+      "  No recipe: it has no flavor notes to match.",
+    ],
+  )
+}
+
 test "a sliver of a leaf isn't shown as 0%" with scenarios {
   with_tool(() => {
     header = "name,malt{List.filled_by(30, note => ",smoke {note}").join("")}"
@@ -270,11 +294,15 @@ test "rows that are too faint for a favorite never change its recipe" (seed: u32
   command = "find stock lost -k {1 + rng.below(5)} -b {batch}"
   at = rng.below(teas.favorites.size)
   strong = teas.stock.filter(leaf => not samples.is_too_faint(leaf, teas.favorites[at]))
+  faint = teas.stock.filter(leaf => samples.is_too_faint(leaf, teas.favorites[at]))
 
   with_tool(() => {
     write_file("lost", padded_sheet(notes, teas.favorites, 0))
     write_file("stock", padded_sheet(notes, strong, 0))
-    expected = card_at(at, run_command(command))
+    var expected = card_at(at, run_command(command))
+    if faint.any(leaf => share_a_note(leaf, teas.favorites[at])) {
+      expected = expected.replace("leaf fits it.", "leaf that fits it is strong enough.")
+    }
 
     write_file("stock", padded_sheet(notes, teas.stock, 0))
     expect card_at(at, run_command(command)) == expected

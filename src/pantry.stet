@@ -16,12 +16,14 @@ pub data Quad { parts: [F32; 4], levels: [u16; 4], notes: [NoteByte; 4] }
 const no_notes = Quad { parts: [0.0; 4], levels: [0; 4], notes: [0; 4] }
 
 // A leaf's quads go from its start to the next leaf's. `flavors` has the levels that they list, for
-// each of the 64 notes.
+// each of the 64 notes. `faintest` has, for each note, the lowest intensity of the leaves that have
+// it, or the limit if none does.
 pub type Pantry {
   pub readonly quads: List<Quad>,
   starts: List<u32>,
   pub readonly lengths: List<F64>,
   pub readonly intensities: List<Intensity>,
+  pub readonly faintest: [Intensity; page.max_notes],
   pub readonly flavors: ProofOnly<List<List<Int>>>,
 }
   claim @flavors.size == @lengths.size and @starts.size == @lengths.size + 1
@@ -113,11 +115,13 @@ pub simd fn Pantry.of(teas: Page) -> Pantry {
       fill(edit quads[starts[at]..starts[at + 1]], teas.levels(at), proof_only(teas.flavor(at)))
   }
 
+  intensities = List<Intensity>.filled_by(teas.count(), leaf => intensity.on_page(teas, leaf))
   Pantry {
     quads,
     starts,
     lengths,
-    intensities: List.filled_by(teas.count(), leaf => intensity.on_page(teas, leaf)),
+    intensities,
+    faintest: faintest_by_note(teas, intensities),
     flavors: proof_only(range_list(0, teas.count()).map(leaf => teas.flavor(leaf))),
   }
 }
@@ -130,7 +134,23 @@ pub fn Pantry.append(edit self, more: Pantry) {
   @quads.extend(more.quads)
   @lengths.extend(more.lengths)
   @intensities.extend(more.intensities)
+  for note in 0..page.max_notes { @faintest[note] = min(@faintest[note], more.faintest[note]) }
   @flavors = proof_only(@flavors + more.flavors)
+}
+
+inline fn faintest_by_note(teas: Page, intensities: [Intensity]) -> [Intensity; page.max_notes] {
+  var faintest = [Intensity(intensity.limit); page.max_notes]
+  for leaf, own in intensities {
+    levels = teas.levels(leaf)
+    for row in 0..4 {
+      for k in 0..16 {
+        so_far = faintest[16 * row + k]
+        faintest[16 * row + k] = if levels[row][k] > 0 { min(so_far, own) } else { so_far }
+      }
+    }
+  }
+
+  faintest
 }
 
 // Lists one leaf, and returns its length.

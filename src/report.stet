@@ -2,6 +2,7 @@
 import printf
 import unicode
 import ./flavor { Level, Points, Tea }
+import ./intensity
 import ./pursuit { MaxKinds, Step }
 import ./recipe { Batch, Portion }
 import ./sheet { Sheet }
@@ -26,6 +27,8 @@ pub fn describe(stock: Sheet, favorite: Tea, steps: [Step], order: Order) -> Tex
     cup = tasted.levels
   } else if favorite.levels.all(level => level == 0) {
     return out + "  No recipe: it has no flavor notes to match.\n"
+  } else if has_faint_fit(stock.teas, favorite) {
+    out.add("  No recipe: no stocked leaf that fits it is strong enough.\n")
   } else {
     out.add("  No recipe: no stocked leaf fits it.\n")
   }
@@ -35,6 +38,21 @@ pub fn describe(stock: Sheet, favorite: Tea, steps: [Step], order: Order) -> Tex
   }
 
   out
+}
+
+// Returns true if a leaf that's too faint for the favorite has one of its notes.
+fn has_faint_fit(stock: [Tea], favorite: Tea) -> Bool {
+  wanted = intensity.of(favorite)
+  for note, level in favorite.levels {
+    if level == 0 { continue }
+    for leaf in stock {
+      if leaf.levels[note] > 0 and not intensity.is_enough(intensity.of(leaf), wanted) {
+        return true
+      }
+    }
+  }
+
+  false
 }
 
 fn portion_table(stock: [Tea], portions: [Portion]) -> Text {

@@ -71,7 +71,7 @@ pub fn teas_of(kind: Kind, edit rng: random.Rng, count: Size, note_count: Size) 
 const borderline: List<Int> = [1, 3, 4, 99, 100, 299, 300, 301, 333, 334, 900, 901, 1000]
 
 // Keeps the tea's shape, and gives it a new highest level.
-fn fade(edit rng: random.Rng, original: Tea) -> Tea {
+pub fn fade(edit rng: random.Rng, original: Tea) -> Tea {
   wanted = if rng.chance(0.7) { borderline[rng.below(borderline.size)] } else { rng.below(1001) }
   had = max(highest_level(original), 1)
   tea(original.name, original.levels.map(level => level_of(level.units * wanted / had)))
@@ -82,6 +82,10 @@ pub fn highest_level(one: Tea) -> Int { one.levels.map(level => level.units).max
 // This is the tests' own version of the rule.
 pub fn is_too_faint(leaf: Tea, favorite: Tea) -> Bool {
   3 * highest_level(leaf) < highest_level(favorite)
+}
+
+pub fn share_a_note(a: Tea, b: Tea) -> Bool {
+  any note in 0..a.levels.size { a.levels[note] > 0 and b.levels[note] > 0 }
 }
 
 // Lowers each level of a style by up to `spread` hundredths, and gives a few notes any level.
