@@ -200,6 +200,7 @@ pub fn write(
 
   proved require flight.are_for(flights, favorites, start, end)
   proved require every searches in flights { searches.keeps_to(stock.count(), order.max_kinds) }
+  proved require every searches in flights { searches.has_no_faint_leaf(stock) }
   claim result.text == result.cards.flat_map(card => card.spelling(names))
   claim result.cards.size == end - start
   claim are_right(result.cards, favorites, start, flights, stock, order)

@@ -8,7 +8,7 @@ import ./course { Course }
 import ./descent
 import ./flavor
 import ./group { Group }
-import ./intensity { Intensity, highest }
+import ./intensity { Intensity, highest, is_too_faint, is_under_a_third }
 import ./page { NoteCount, Page }
 import ./pantry { Pantry }
 import ./pursuit { MaxKinds, Step, kinds_in }
@@ -26,6 +26,17 @@ pub spec fn Steps.are_stocked(self, leaf_count: Int) -> Bool {
   every lane in 0..lanes {
     if @scores[lane] > 0.0 { @leaves[lane] < leaf_count }
   }
+}
+
+// No lane's step has a leaf that's too faint for that lane's favorite.
+pub spec fn Steps.are_usable(self, stock: Pantry, favorites: [Intensity; lanes]) -> Bool {
+  every k in 0..lanes {
+    if @scores[k] > 0.0 { is_usable(stock, @leaves[k], favorites[k]) }
+  }
+}
+
+spec fn is_usable(stock: Pantry, leaf: Int, favorite: Int) -> Bool {
+  0 <= leaf < stock.intensities.size and not is_under_a_third(stock.intensities[leaf], favorite)
 }
 
 // The steps that one lane takes.
@@ -109,6 +120,29 @@ pub proof fn each_lane_keeps_to(searches: Flight, lane: Lane, leaf_count: Int, m
 
   prove every step in steps_in(searches.steps, lane) {
     kinds_in(steps_in(searches.steps, lane)).has(step.leaf)
+  }
+}
+
+// Rule 7 of NOTES.md.
+pub spec fn Flight.has_no_faint_leaf(self, stock: Pantry) -> Bool {
+  has_intensities(@intensities, @wanted, @note_count) and are_usable(@chosen, stock, @intensities)
+}
+
+spec fn are_usable(chosen: [[u32; lanes]], stock: Pantry, favorites: [Intensity; lanes]) -> Bool {
+  every k in 0..lanes {
+    every row in chosen { row[k] == no_leaf or is_usable(stock, row[k], favorites[k]) }
+  }
+}
+
+pub proof fn no_pick_is_too_faint(searches: Flight, stock: Pantry, lane: Lane) {
+  require searches.has_no_faint_leaf(stock)
+
+  claim every leaf in searches.picks(lane) {
+    leaf < stock.count() and not is_too_faint(stock.flavors[leaf], searches.favorite(lane))
+  }
+
+  prove every slot, leaf in searches.picks(lane) {
+    searches.chosen[slot][lane] == leaf and is_usable(stock, leaf, searches.intensities[lane])
   }
 }
 
@@ -274,6 +308,8 @@ simd fn Flight.set_intensities(edit self) {
 
   var most = [Intensity(0); lanes]
   for note in 0..@note_count {
+    invariant every k in 0..lanes { most[k] == highest(@favorite(k)[..note]) }
+
     for k in 0..lanes { most[k] = max(most[k], @wanted[note][k]) }
   }
 
@@ -307,7 +343,8 @@ pub simd fn Flight.choose(edit self, best: Steps, stock: Pantry, max_kinds: MaxK
   proved require best.are_stocked(stock.count()), stock.count() <= no_leaf
   proved require @keeps_to(stock.count(), max_kinds)
   proved require @is_true(stock), @truth(stock).agrees_with(best)
-  claim @keeps_to(stock.count(), max_kinds) and @is_true(stock)
+  proved require @has_no_faint_leaf(stock), best.are_usable(stock, @intensities)
+  claim @keeps_to(stock.count(), max_kinds) and @is_true(stock) and @has_no_faint_leaf(stock)
 
   taken = above_floors(best, edit @choosing_floors)
   proof true_steps_are_due(@wanted, @note_count, @steps, stock, @residual, taken)
@@ -325,6 +362,7 @@ inline fn Flight.record(edit self, taken: Steps, max_kinds: MaxKinds, leaf_count
   }
 
   claim @keeps_to(leaf_count, max_kinds) and identical(@steps, old @steps + [taken])
+  claim only_adds(old @chosen, @chosen, taken)
 
   var stepping = u64(masks.bitmask_x16(k => taken.scores[k] > 0.0))
   known = lanes_with(taken.leaves, @chosen)
@@ -353,11 +391,24 @@ inline fn Flight.record(edit self, taken: Steps, max_kinds: MaxKinds, leaf_count
       }
     }
 
+    invariant only_adds(old @chosen, @chosen, taken)
+
     lane = masks.first_set_bit(stepping)
     stepping = masks.clear_first_set_bit(stepping)
     if ((known >> lane) & 1) != 0 { continue }
     list_leaf(edit @chosen, edit @kinds, lane, taken.leaves[lane])
     if @kinds[lane] == max_kinds { @choosing_floors[lane] = F32.infinity() }
+  }
+}
+
+// Each leaf that's listed was there before, or is that of its lane's step.
+spec fn only_adds(before: [[u32; lanes]], after: [[u32; lanes]], taken: Steps) -> Bool {
+  every slot, row in after {
+    every k in 0..lanes {
+      row[k] == no_leaf
+        or (slot < before.size and row[k] == before[slot][k])
+        or (taken.scores[k] > 0.0 and row[k] == taken.leaves[k])
+    }
   }
 }
 

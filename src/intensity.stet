@@ -42,6 +42,10 @@ pub inline fn on_page(teas: Page, at: Size) -> Intensity {
   levels = teas.levels(at)
   var most: u32 = 0
   for k in 0..16 {
+    invariant most <= highest(teas.flavor(at))
+    invariant every note, level in teas.flavor(at) { note % 16 >= k or level <= most }
+
+    prove every row in 0..4 { levels[row][k] == teas.flavor(at)[16 * row + k] }
     most = max(most, max(max(levels[0][k], levels[1][k]), max(levels[2][k], levels[3][k])))
   }
 

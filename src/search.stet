@@ -107,6 +107,7 @@ pub fn Finder.run(self, favorites: Page, job: Job, max_kinds: MaxKinds) -> List<
   require favorites.note_count == @note_count
 
   claim every searches in result { searches.keeps_to(@stock.count(), max_kinds) }
+  claim every searches in result { searches.has_no_faint_leaf(@stock) }
   claim flight.are_for(result, favorites, job.start, job.end)
 
   // Every score is the plain search's for that leaf, so no step takes the blend further away.
@@ -160,7 +161,9 @@ spec fn want_the_same(a: [Flight], b: [Flight]) -> Bool {
 
 spec fn are_sound(flights: [Flight], stock: Pantry, max_kinds: Int) -> Bool {
   every searches in flights {
-    searches.keeps_to(stock.count(), max_kinds) and searches.is_true(stock)
+    searches.keeps_to(stock.count(), max_kinds)
+      and searches.is_true(stock)
+      and searches.has_no_faint_leaf(stock)
   }
 }
 
@@ -201,7 +204,7 @@ fn best_on_shelf(shelf: Shelf, searches: Flight, stock: ProofOnly<Pantry>) -> St
   proved require holds_stock(shelf, stock),
     shelf.note_count == searches.note_count,
     searches.is_true(stock)
-  claim right.agrees_with(result)
+  claim right.agrees_with(result) and result.are_usable(stock, searches.intensities)
 
   proof flight.true_flight_is_sound(searches, stock)
   var best = Steps {}, residuals = List.filled(searches.note_count, [F32(0); 8])

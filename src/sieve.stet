@@ -409,6 +409,7 @@ pub simd fn Sieve.best_steps(
 ) -> Steps {
   proved require stock.are_from(pantry), searches.is_true(pantry)
   claim searches.truth(pantry).agrees_with(result)
+  claim result.are_usable(pantry, searches.intensities)
 
   count = @list_finalists(number, stock)
   finalists = @finalists[..count]

@@ -74,7 +74,10 @@ pub fn search(stock: [Tea], favorites: [Tea], max_kinds: MaxKinds) -> List<List<
     run_job(edit found, favorites[start..start + found.size], shelf, directions, max_kinds, teas)
   })
 
-  prove every at in 0..steps.size { pursuit.keeps_to(steps[at], stock.size, max_kinds) } by {
+  prove every at in 0..steps.size {
+    pursuit.keeps_to(steps[at], stock.size, max_kinds)
+      and pursuit.has_no_faint_leaf(steps[at], stock, favorites[at])
+  } by {
     course.keeps_to_the_stock(course.of(stock, favorites[at], max_kinds), steps[at])
   }
 

@@ -65,7 +65,7 @@ proof fn card_is_right(
 ) {
   spec as_weighed = cup.blend_of(stock.flavors, weighed.portions(lane), searches.note_count)
 
-  require card.is_from(searches, weighed, cupped, lane)
+  require card.is_from(searches, weighed, cupped, lane), searches.has_no_faint_leaf(stock)
   require weighing.is_recipe(
     weighed.portions(lane),
     searches,
@@ -78,6 +78,7 @@ proof fn card_is_right(
 
   claim card.is_right(searches.favorite(lane), searches, lane, stock, order)
 
+  flight.no_pick_is_too_faint(searches, stock, lane)
   if card.has_flavor {
     both_runs_have_all(
       in_lane(cupped.faults, lane),
