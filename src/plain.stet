@@ -5,6 +5,7 @@ import ./descent
 import ./flavor { Tea }
 import ./intensity { Intensity }
 import ./pursuit { MaxKinds, Step, is_unbeaten, kinds_in, score_of }
+import ./restock
 
 // Returns the steps for each favorite.
 pub fn search(stock: [Tea], favorites: [Tea], max_kinds: MaxKinds) -> List<List<Step>> {
@@ -33,6 +34,35 @@ pub proof fn no_step_strays(stock: [Tea], favorites: [Tea], max_kinds: MaxKinds,
   } by {
     descent.teas_make_a_real_course(stock, favorites[at], max_kinds)
     descent.true_scores_never_stray(right, search(stock, favorites, max_kinds)[at])
+  }
+}
+
+// Rule 8 of NOTES.md, a row at a time.
+pub proof fn faint_row_changes_no_step(
+  small: [Tea],
+  large: [Tea],
+  row: Size,
+  favorites: [Tea],
+  max_kinds: MaxKinds,
+  at: Size,
+) {
+  require flavor.have_same_notes(small, favorites), flavor.have_same_notes(large, favorites)
+  require at < favorites.size, restock.has_extra_row(small, large, row)
+  require intensity.is_too_faint(large[row].hundredths(), favorites[at].hundredths())
+
+  claim if search(small, favorites, max_kinds) returns before
+      and search(large, favorites, max_kinds) returns after {
+    restock.are_same_steps(before[at], after[at], row)
+  } by {
+    restock.faint_row_changes_nothing(
+      small,
+      large,
+      row,
+      favorites[at],
+      max_kinds,
+      search(small, favorites, max_kinds)[at],
+      search(large, favorites, max_kinds)[at],
+    )
   }
 }
 
