@@ -1,8 +1,9 @@
 """Writes a stock and its lost favorites, like the trial's, to time `find` on.
 
-    python3 bench/make_load.py TEAS FAVORITES STOCK.csv FAVORITES.csv [STYLES]
+    python3 bench/make_load.py TEAS FAVORITES STOCK.csv FAVORITES.csv [STYLES [FAINT]]
 
 With 0 styles, each tea has main notes of its own, and the stock has no structure to search by.
+FAINT is the share of the stock, such as 0.2, that's made too faint for most favorites.
 """
 import random
 import sys
@@ -36,6 +37,11 @@ def favorite(styles, stock):
     return levels
 
 
+def faded(levels):
+    scale = rng.uniform(0.01, 1.2) / max(levels.values())
+    return {note: level * scale for note, level in levels.items()}
+
+
 def write_sheet(path, title, teas):
     with open(path, "w") as file:
         print("name", *NOTES, sep=",", file=file)
@@ -44,11 +50,13 @@ def write_sheet(path, title, teas):
             file.write(f"{title} {number},{','.join(cells)}\n")
 
 
-def main(tea_count, favorite_count, stock_path, favorites_path, style_count=12):
+def main(tea_count, favorite_count, stock_path, favorites_path, style_count=12, faint_share=0):
     styles = [main_notes() for _ in range(int(style_count))]
     stock = [leaf(styles) for _ in range(int(tea_count))]
-    write_sheet(stock_path, "Leaf lot", stock)
     write_sheet(favorites_path, "Lost blend", (favorite(styles, stock) for _ in range(int(favorite_count))))
+    for at in rng.sample(range(len(stock)), round(float(faint_share) * len(stock))):
+        stock[at] = faded(stock[at])
+    write_sheet(stock_path, "Leaf lot", stock)
 
 
 main(*sys.argv[1:])

@@ -11,11 +11,17 @@ KINDS, BATCH, TOLERANCE = 4, 333.33, 0.75
 rng = random.Random(1)
 
 
+def random_tea():
+    highest = rng.choice([1000, 1000, 1000, 330, 100])
+    return [rng.randint(0, highest) / 100 * (rng.random() < 0.3) for _ in NOTES]
+
+
+def intensity(tea):
+    return round(100 * max(tea))
+
+
 def write_sheet(path, prefix, count):
-    teas = {
-        f"{prefix} {number}": [rng.randrange(1001) / 100 * (rng.random() < 0.3) for _ in NOTES]
-        for number in range(count)
-    }
+    teas = {f"{prefix} {number}": random_tea() for number in range(count)}
     with open(path, "w") as file:
         print("name", *NOTES, sep=",", file=file)
         for name, levels in teas.items():
@@ -38,6 +44,7 @@ def check_recipe(text, stock, wanted):
     grams = {name: float(weight) for _, weight, name in rows}
     assert 1 <= len(grams) == len(rows) <= KINDS
     assert all(name in stock and weight > 0 for name, weight in grams.items())
+    assert all(3 * intensity(stock[name]) >= intensity(wanted) for name in grams)
     assert abs(sum(grams.values()) - BATCH) < 1e-6
     assert all(abs(float(share) - 100 * float(weight) / BATCH) < 0.1 for share, weight, _ in rows)
 

@@ -24,21 +24,24 @@ def find(stock, favorites, options, **more):
     return subprocess.check_output(command, **more)
 
 
-def compare(teas, favorites, styles, *option_lists):
+def compare(teas, favorites, styles, *option_lists, faint=0):
     sizes = [str(teas), str(favorites)]
-    subprocess.check_call([sys.executable, MAKE_LOAD, *sizes, "stock.csv", "lost.csv", str(styles)])
+    shape = [str(styles), str(faint)]
+    subprocess.check_call([sys.executable, MAKE_LOAD, *sizes, "stock.csv", "lost.csv", *shape])
     widen("stock.csv", "wide.csv")
     for options in option_lists:
         fast = find("stock.csv", "lost.csv", options)
         assert fast.count(b"Mismatch") == favorites
-        assert fast == find("wide.csv", "lost.csv", options), (teas, favorites, styles, options)
+        assert fast == find("wide.csv", "lost.csv", options), (teas, favorites, styles, faint, options)
 
 
 if sys.argv[1:] == ["full"]:
     compare(4000, 300_000, 12, "", "-k 3", "-k 8")
     compare(100_000, 20_000, 12, "", "-k 3", "-k 8")
     compare(20_000, 5000, 0, "", "-k 1000 -t 0")
+    compare(4000, 300_000, 12, "", "-k 8", faint=0.2)
 else:
+    compare(4000, 500, 12, "", faint=0.2)
     compare(800, 1500, 12, "", "-k 3 -b 2500 -t 0.1")
     compare(10_000, 100, 12, "-k 8 -b 0.07")
     compare(500, 100, 0, "-k 1000 -t 0")
