@@ -51,6 +51,14 @@ would fit best, which leaves room for other leaves. New leaves stop coming in at
 when none scores over 0.5% of the favorite's strength, and the chosen ones are then topped up in the
 same way. It may miss the best possible blend. src/pursuit.stet has the details.
 
+The search passes over a leaf that's **too faint** for the favorite, as if its row weren't in the stock
+file. That's a leaf whose highest level is less than a third of the favorite's highest, whichever notes
+those are on. So a leaf whose highest is 3 may be used for a favorite whose highest is 9, but not 9.01.
+Each favorite is judged alone. If one gets no recipe, and shares a note with a leaf that was passed over,
+its line is `No recipe: no stocked leaf that fits it is strong enough.`
+
+The dose itself has no cap. It can still be over 3 times the usual amount, since leaves dilute each other.
+
     tmp/blend trial --seed 1
 
 That makes up 4,000 teas with 48 notes, and 1,000 lost favorites. It runs the vector search and a plain
@@ -80,7 +88,8 @@ bench/make_load.py writes the files.
 
 ## What's proved and what's tested
 The rules are numbered as in NOTES.md. Each proof starts from the levels that were read, and covers
-the calls that return. course, truth, descent, cup and proofs/ in src/ hold only definitions and lemmas.
+the calls that return. course, truth, descent, restock, cup and proofs/ in src/ hold only definitions and
+lemmas.
 
 **Proved of the fast path,** which is what an ordinary `find` runs
 - The search only picks stocked leaves, and no more kinds than allowed (`Finder.run`).
@@ -89,6 +98,7 @@ the calls that return. course, truth, descent, cup and proofs/ in src/ hold only
   So is its saying that no leaf fits, since a search that took no steps would meet these claims.
 - A recipe has only stocked leaves, each once and above zero, and no more kinds than allowed. Its
   weights add up to exactly the batch (rules 1, 2 and 3, `weighing.weigh`).
+- No recipe has a leaf that's too faint for its favorite (rule 7, `Finder.run` and `cards.write`).
 - A favorite has a recipe if its search took any steps. Each weight is within 0.01 g of that leaf's
   share of what the steps added, and a leaf is only left out if its share is under 0.01 g.
 - The cup is those leaves at those weights, at the least-squares dose. The notes listed as too weak or
@@ -100,7 +110,11 @@ the calls that return. course, truth, descent, cup and proofs/ in src/ hold only
 
 **Proved of the general path**
 - The search for over 64 notes has the plain one's leaves and scores, to the bit (rule 5,
-  `wide.agrees_with_plain`). Both take the best leaf at each step, within the stock and the limit.
+  `wide.agrees_with_plain`). At each step, both take the best leaf that isn't too faint, within the
+  stock and the limit (rule 7).
+- Adding a row that's too faint for a favorite, anywhere in the stock, changes none of the leaves or
+  scores in that favorite's plain search (`plain.faint_row_changes_no_step`). That's rule 8 as far as
+  the steps. That the printed recipe stays the same too is only tested.
 - The same things hold of its weights, its cup and the notes that are off (`recipe.weigh`,
   `tasting.taste` and `tasting.notes_off`). Putting those together as text is only tested.
 
@@ -115,7 +129,11 @@ never panics. Recipes are printed as they're ready, so a panic could come after 
 
 **Only tested**
 - The fast search's choices. They're compared with the plain search's on generated stocks of up to 764
-  leaves and 64 notes, through `find` itself on files of several pieces, and in each trial.
+  leaves and 64 notes, through `find` itself on files of several pieces, and in each trial. The generated
+  stocks have leaves on both sides of the rule on faint leaves, down to a hundredth.
+- That the fast search passes over only the leaves that are too faint, and that those change no recipe
+  (rule 8). Stocks are compared with and without them, by their steps and by what `find` prints.
+- Which reason is given when a favorite that has some flavor gets no recipe.
 - The sieve's margins and ceilings, on which those choices rest. Each is compared with the worst case
   that it has to allow for, at every step of whole searches, on up to 2,200 leaves.
 - Reading and packing the files, passing on the options, dividing the favorites into jobs, and printing
