@@ -391,8 +391,6 @@ inline fn Flight.record(edit self, taken: Steps, max_kinds: MaxKinds, leaf_count
       }
     }
 
-    invariant only_adds(old @chosen, @chosen, taken)
-
     lane = masks.first_set_bit(stepping)
     stepping = masks.clear_first_set_bit(stepping)
     if ((known >> lane) & 1) != 0 { continue }

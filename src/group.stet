@@ -75,7 +75,6 @@ inline fn put<n>(
 
   for at, quad in quads {
     for j in 0..4 {
-      invariant differ_only_in(slot, lane, parts, old parts)
       invariant every note, part in direction {
         parts[note][slot][lane] == if has_note(quads, 4 * at + j, note) { part } else { 0.0 }
       }
@@ -237,10 +236,6 @@ proof fn step_is_true<n>(
 
   if steps.scores[lane] > 0.0 {
     equal_parts_explain_alike(rows[note][lane], added, part, right.part(steps.leaves[lane], note))
-  } else {
-    prove every slot in 0..n { 0.0 <= group.parts[note][slot][lane] <= 1.01 } by {
-      truth.is_finite(right, group.leaves[slot][lane], lane, note)
-    }
   }
 }
 

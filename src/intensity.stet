@@ -42,7 +42,6 @@ pub inline fn on_page(teas: Page, at: Size) -> Intensity {
   levels = teas.levels(at)
   var most: u32 = 0
   for k in 0..16 {
-    invariant most <= highest(teas.flavor(at))
     invariant every note, level in teas.flavor(at) { note % 16 >= k or level <= most }
 
     prove every row in 0..4 { levels[row][k] == teas.flavor(at)[16 * row + k] }

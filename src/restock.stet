@@ -42,6 +42,7 @@ pub proof fn faint_row_changes_nothing(
 
   claim are_same_steps(before, after, row)
 
+  // This is all that the lemmas below need to know of the two stocks.
   prove differ_by(a, b, row)
   stay_together(a, b, row, before, after)
   shorter = min(before.size, after.size)
@@ -94,8 +95,6 @@ proof fn leaf_fares_alike(
 
   claim b.may_use(moved(leaf, row)) == a.may_use(leaf)
   claim identical(b.score(after, moved(leaf, row)), a.score(before, leaf))
-
-  prove identical(b.direction(moved(leaf, row)), a.direction(leaf))
 }
 
 spec fn is_worth_choosing(right: Course, steps: [Step], leaf: Int) -> Bool {
@@ -110,16 +109,12 @@ proof fn have_same_stage(a: Course, b: Course, row: Size, before: [Step], after:
   have_same_state(a, b, row, before, after)
   prove every leaf in 0..a.directions.size {
     if is_worth_choosing(a, before, leaf) { is_worth_choosing(b, after, moved(leaf, row)) }
-  } by {
-    leaf_fares_alike(a, b, row, before, after, leaf)
   }
 
   prove every leaf in 0..b.directions.size {
     if is_worth_choosing(b, after, leaf) {
       leaf == moved(origin(leaf, row), row) and is_worth_choosing(a, before, origin(leaf, row))
     }
-  } by {
-    leaf_fares_alike(a, b, row, before, after, origin(leaf, row))
   }
 
   if not before.is_empty() {
@@ -145,6 +140,8 @@ proof fn take_same_step(
   have_same_stage(a, b, row, before, after)
   rival = origin(y.leaf, row)
   prove y.leaf == moved(rival, row)
+
+  // Each search could have taken the other's leaf, at the same score.
   leaf_fares_alike(a, b, row, before, after, x.leaf)
   leaf_fares_alike(a, b, row, before, after, rival)
 

@@ -225,13 +225,7 @@ inline fn block_scores<n>(block: [Row], residuals: [[F32; n]]) -> [Row; n] {
   var scores = [[F32(0); lanes]; n]
   for note in 0..block.size {
     row = block[note]
-    for r in 0..n {
-      invariant every other in 0..n {
-        is_scored(scores[other], block, column_of(residuals, other), note + Int(other < r))
-      }
-
-      add_products(edit scores[r], row, residuals[note][r])
-    }
+    for r in 0..n { add_products(edit scores[r], row, residuals[note][r]) }
   }
 
   scores

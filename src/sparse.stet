@@ -70,7 +70,6 @@ proof fn scores_one_place(
   claim part_at(quads, place).mul_add(unexplained, score)
     == right.score(leaf, lane, notes_done(quads, place + 1))
 
-  truth.is_finite(right, leaf, lane, note)
   if level_at(quads, place) > 0 {
     truth.zeros_can_be_skipped(right, leaf, lane, notes_done(quads, place), note)
     truth.scores_one_more(right, leaf, lane, note, part_at(quads, place), unexplained, score)

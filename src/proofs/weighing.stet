@@ -144,6 +144,7 @@ proof fn placing_sorts(parts: [Int], grams: [Int]) {
 
   claim is_heaviest_first(grams) and grams.sum() == parts.sum()
 
+  // Each place holds the part of that rank, so an earlier one is no lighter.
   prove every j in 0..grams.size {
     every i in 0..j { grams[i] >= grams[j] }
   } by {
@@ -233,7 +234,6 @@ proof fn sorted_split_is_recipe(
   }
 
   portions_are_the_rows(leaves, grams, lane, grams.size)
-  prove portions.is_empty() == steps.is_empty()
 
   prove every slot, leaf in picks {
     is_fair(0, batch, share_in(steps, stock.lengths, leaf), whole)
