@@ -14,6 +14,11 @@ None.
 7. A recipe never calls for a leaf that's too faint for its favorite: one whose highest level is less
    than a third of the favorite's.
 8. Adding such leaves to my stock, anywhere in the file, never changes the recipe that a favorite gets.
+   In a plan, one that an earlier order can use may still change what's left for a later one.
+9. A plan never uses more of a leaf than I have. What its printed recipes use, plus what's left, is
+   exactly what I had.
+10. An order's made and unmade batches add up to what I ordered, and later orders never change them.
+11. Every recipe that a plan makes keeps rules 1 to 7, and its printed mismatch is within my limit.
 
 ## Other rules
 - Names of teas and notes are compared as a recipe would show them, without regard to case,
@@ -21,8 +26,8 @@ None.
   refused.
 - A row whose cells are all blank is skipped. Any other mistake in a file stops the run, before any
   recipe is printed.
-- Every row of the stock file counts as stocked, in any amount. A faint leaf's row is read and checked
-  like any other.
+- Every row of the stock file counts as stocked. `find` takes it that there's any amount of each, and
+  `plan` that any amount can be bought. A faint leaf's row is read and checked like any other.
 - A file that isn't UTF-8 counts as one that can't be read, so the exit code is 2 and no line is named.
 - A favorites file with no teas is refused. A stock with no teas is allowed, and gives no recipes.
 - A favorite that has no flavor, or that no leaf fits, gets a line that says so, and the exit code is
@@ -34,4 +39,8 @@ None.
 - Notes are judged at the dose that fits best, not at the rounded one that's printed. So a cup that's
   brewed as printed can differ from the listed levels by 0.5%.
 - A cup's note is rounded to hundredths before it's compared with the tolerance, and can be over 10.
+- `find` and `trial` accept a `--limit` that's in range, and ignore it.
+- Grams on hand and batches go by their value, so 1.500 g and 2.0 batches are accepted. They're never
+  rounded, so 1.505 g is a mistake. A leaf that's listed twice in ON_HAND is one too, and isn't added up.
+- A plan's "Leaf used" leaves out a leaf that no batch used, even if I have some.
 - A trial's seed decides everything that it prints, apart from the times.
