@@ -13,9 +13,7 @@ pub fn read_stock(text: Str) -> Sheet { read_sheet(text, none) }
 // For favorites, `known_notes` are the stock's. The levels come back in that order, and a note that
 // the sheet leaves out is 0.
 pub fn read_sheet(text: Str, known_notes: [Text]?) -> Sheet {
-  var reader = csv.reader(text, ',')
-  if not next_row(edit reader) { fail Invalid { line: 1, message: "the file is empty" } }
-
+  var reader = at_header(text)
   columns = read_header(reader.row, reader.line)
   notes: List<Text> = known_notes else columns
   places = find_places(columns, notes, reader.line)
@@ -23,10 +21,7 @@ pub fn read_sheet(text: Str, known_notes: [Text]?) -> Sheet {
   var teas = List<Tea>(), names = Set<Text>()
   while next_row(edit reader) {
     (row, line) = (reader.row[..], reader.line)
-    if row.size != columns.size + 1 {
-      fail Invalid { line, message: "expected {columns.size + 1} cells, but found {row.size}" }
-    }
-
+    check_width(row, columns.size + 1, line)
     name = read_name(row[0], "tea", edit names, line)
     var levels = List<Level>.filled(notes.size, 0)
     for column, cell in row[1..] {
@@ -42,8 +37,21 @@ pub fn read_sheet(text: Str, known_notes: [Text]?) -> Sheet {
   Sheet { notes, teas }
 }
 
+// Returns a reader whose current row is the header.
+pub fn at_header(text: Str) -> csv.Reader {
+  var reader = csv.reader(text, ',')
+  if not next_row(edit reader) { fail Invalid { line: 1, message: "the file is empty" } }
+  reader
+}
+
+pub fn check_width(row: [Text], width: Int, line: Int) {
+  if row.size != width {
+    fail Invalid { line, message: "expected {width} cells, but found {row.size}" }
+  }
+}
+
 // Skips rows of blank cells, since spreadsheets write an empty row as commas.
-fn next_row(edit reader: csv.Reader) -> Bool {
+pub fn next_row(edit reader: csv.Reader) -> Bool {
   loop {
     has_row = reader.next() catch e { fail Invalid { line: e.line, message: "{e.kind.message()}" } }
     if not has_row { return false }
@@ -72,7 +80,7 @@ pub fn find_places(columns: [Text], notes: [Text], line: Int) -> List<Int> {
   })
 }
 
-fn read_name(cell: Str, what: Str, edit seen: Set<Text>, line: Int) -> Text {
+pub fn read_name(cell: Str, what: Str, edit seen: Set<Text>, line: Int) -> Text {
   (name, key) = (unicode.trim(cell), naming.key(cell))
   if key.is_empty() { fail Invalid { line, message: "a {what} has no name" } }
   if not seen.add(key) {
