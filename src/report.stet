@@ -6,12 +6,10 @@ import ./intensity
 import ./pursuit { MaxKinds, Step }
 import ./recipe { Batch, Portion }
 import ./sheet { Sheet }
-import ./tasting { Side }
+import ./tasting { Percent, Side }
 
 // What the blender asks for.
 pub data Order { max_kinds: MaxKinds, batch: Batch, tolerance: Level }
-
-type Percent = Decimal(1)
 
 pub fn describe(stock: Sheet, favorite: Tea, steps: [Step], order: Order) -> Text {
   proved require pursuit.keeps_to(steps, stock.teas.size, order.max_kinds)
@@ -23,7 +21,7 @@ pub fn describe(stock: Sheet, favorite: Tea, steps: [Step], order: Order) -> Tex
     tasted = tasting.taste(stock.teas, portions, favorite)
     out.add(portion_table(stock.teas, portions))
     out.add("  Brew {dose_text(tasted.dose)} times the usual amount of leaf.\n")
-    out.add("  Mismatch: {(100.0 * tasted.mismatch).to_fixed(1)}%\n")
+    out.add("  Mismatch: {tasted.printed_mismatch()}%\n")
     cup = tasted.levels
   } else if favorite.levels.all(level => level == 0) {
     return out + "  No recipe: it has no flavor notes to match.\n"

@@ -1,10 +1,12 @@
 // Teas for the tests of several modules.
 import random
+import ./amounts { OnHand, Request }
 import ./flavor { Level, Points, Tea }
 import ./flight { Flight }
 import ./page { NoteCount, Page }
 import ./pantry { Pantry }
 import ./pursuit { MaxKinds, Step }
+import ./recipe { Batch, Grams }
 import ./search { Finder, Job }
 
 pub type FewKinds = Int where 1 <= it <= 6
@@ -46,6 +48,43 @@ pub fn shop(seed: Int, kind: Kind, leaf_count: Size, lost_count: Size, note_coun
   var stock = teas_of(kind, edit rng, leaf_count + lost_count / 2, note_count)
   alike = stock.split_off(leaf_count)
   Shop { stock, favorites: alike + awkward_teas(edit rng, lost_count - alike.size, note_count) }
+}
+
+// All that a plan starts from.
+pub data Day {
+  stock: List<Tea>,
+  favorites: List<Tea>,
+  on_hand: List<OnHand>,
+  requests: List<Request>,
+  batch: Batch,
+}
+
+const batch_sizes: List<Batch> = [0.01, 0.07, 100, 333.33, 1_000_000]
+
+// The orders are for more than is on hand, and a leaf may have none, a crumb or whole batches.
+pub fn day(seed: Int, kind: Kind) -> Day {
+  var rng = random.new(seed)
+  note_count = 1 + rng.below(if rng.chance(0.2) { 90 } else { 8 })
+  var teas = shop(seed, kind, rng.below(40), 1 + rng.below(6), note_count)
+  for number, edit favorite in teas.favorites { favorite.name = "Lost {number}" }
+
+  batch = batch_sizes[rng.below(batch_sizes.size)]
+  on_hand = teas.stock.map(_ => {
+    units = match rng.below(6) {
+      0 => 0
+      1 => 1
+      2 => batch.units * rng.below(3)
+      3 => rng.below(batch.units)
+      else => rng.below(3 * batch.units)
+    }
+
+    OnHand.of(Grams.units(units)) else panic("that's in range")
+  })
+
+  var requests =
+    List.filled_by(teas.favorites.size, favorite => Request { favorite, batches: 1 + rng.below(9) })
+  rng.shuffle(edit requests)
+  Day { stock: teas.stock, favorites: teas.favorites, on_hand, requests, batch }
 }
 
 pub fn teas_of(kind: Kind, edit rng: random.Rng, count: Size, note_count: Size) -> List<Tea> {

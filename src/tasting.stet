@@ -10,6 +10,13 @@ pub data Tasting {
   mismatch: F64,         // The cup's distance from the favorite, where plain water's is 1.
 }
 
+pub type Percent = Decimal(1)
+
+// A plan's limit goes by this, and not by the exact mismatch.
+pub fn Tasting.printed_mismatch(self) -> Percent {
+  Percent.read((100.0 * @mismatch).to_fixed(1)) else panic("no cup is further off than water")
+}
+
 pub type Side = too_weak | too_strong
 
 spec fn flavors_of(stock: [Tea]) -> [List<Int>] { stock.map(leaf => leaf.hundredths()) }

@@ -1,0 +1,74 @@
+import random
+import ./recipe { Grams }
+import ./samples { FewKinds, Kind, tea }
+
+const usual = Terms { max_kinds: 5, batch: 100, limit: 40 }
+
+fn lot(batches: Batches, weights: [(Size, Grams)]) -> Lot {
+  Lot { portions: weights.map(((leaf, grams)) => Portion { leaf, grams }), batches }
+}
+
+fn order_of(batches: Batches) -> List<Request> { [Request { favorite: 0, batches }] }
+
+test "an order moves on to the next leaf when one runs short" {
+  stock = [tea("Old lot", [8]), tea("None left", [8]), tea("New lot", [8])]
+  expect make(stock, [tea("Breakfast", [8])], [699.99, 0, 612.5], order_of(10), usual) == Plan {
+    fillings: [Filling { made: [lot(6, [(0, 100)]), lot(4, [(2, 100)])], shortfall: none }],
+    left: [99.99, 0, 212.5],
+  }
+}
+
+test "a leaf that one order sets aside is there for the next" {
+  stock = [tea("Assam", [8, 0]), tea("Lapsang", [0, 8])]
+  favorites = [tea("Breakfast", [8, 0]), tea("Caravan", [2, 6])]
+  requests = [Request { favorite: 0, batches: 5 }, Request { favorite: 1, batches: 4 }]
+  expect make(stock, favorites, [260, 1000], requests, Terms { ..usual, limit: 25 }) == Plan {
+    fillings: [
+      Filling { made: [lot(2, [(0, 100)])], shortfall: Shortfall { batches: 3, mismatch: none } },
+      Filling {
+        made: [lot(2, [(1, 75), (0, 25)])],
+        shortfall: Shortfall { batches: 2, mismatch: 31.6 },
+      },
+    ],
+    left: [10, 850],
+  }
+}
+
+test "the limit goes by the mismatch as it's printed" {
+  // The exact mismatch is 6.24%.
+  (limit, left) = each((Limit(6.2), OnHand(0)), (6.1, 100))
+  found = make([tea("Assam", [8, 0.5])], [tea("Breakfast", [8, 0])], [100], order_of(1), Terms {
+    ..usual,
+    limit,
+  })
+
+  expect found.left == [left]
+}
+
+test "a plan accounts for every gram and batch, and later orders change no earlier one" (
+  seed: u32,
+  kind: Kind,
+  max_kinds: FewKinds,
+  limit: Limit,
+) {
+  day = samples.day(seed, kind)
+  terms = Terms { max_kinds, batch: day.batch, limit }
+  found = make(day.stock, day.favorites, day.on_hand, day.requests, terms)
+
+  var total = found.left.map(grams => grams.units)
+  for at, request in day.requests {
+    filling = found.fillings[at]
+    unmade = filling.shortfall?.batches else 0
+    expect filling.made.sum(one => Int(one.batches)) + unmade == request.batches
+    for one in filling.made {
+      for portion in one.portions { total[portion.leaf] += portion.grams.units * one.batches }
+    }
+  }
+
+  expect total == day.on_hand.map(grams => grams.units)
+
+  var rng = random.new(seed)
+  count = rng.below(day.requests.size)
+  earlier = make(day.stock, day.favorites, day.on_hand, day.requests[..count], terms)
+  expect earlier.fillings == found.fillings[..count]
+}
