@@ -1,8 +1,8 @@
-// Fills orders, from top to bottom, from the leaf that's on hand.
+// Fills orders, from top to bottom, from the leaf that's on hand, and says what to buy.
 import ./amounts { Batches, OnHand, Request }
 import ./flavor { Tea }
 import ./pursuit { MaxKinds }
-import ./recipe { Batch, Portion }
+import ./recipe { Batch, Grams, Portion }
 import ./tasting { Percent }
 import ./wide
 
@@ -15,13 +15,14 @@ pub data Terms { max_kinds: MaxKinds, batch: Batch, limit: Limit }
 pub data Lot { portions: List<Portion>, batches: Batches }
 
 // The part of an order that isn't made. `mismatch` is that of the recipe from what's left, if any.
-pub data Shortfall { batches: Batches, mismatch: Percent? }
+// `ideal` is the whole stock's recipe, to buy leaf for. It's empty unless that's within the limit.
+pub data Shortfall { batches: Batches, mismatch: Percent?, ideal: List<Portion> }
 
 // What became of one order.
 pub data Filling { made: List<Lot>, shortfall: Shortfall? }
 
-// There's a filling for each order, and `left` has the grams of each stocked leaf after the last.
-pub data Plan { fillings: List<Filling>, left: List<OnHand> }
+// There's a filling for each order. The other lists have the grams of each stocked leaf.
+pub data Plan { fillings: List<Filling>, left: List<OnHand>, to_buy: List<Grams> }
 
 data Blend { portions: List<Portion>, mismatch: Percent }
 
@@ -39,7 +40,7 @@ pub fn make(
     fillings.push(fill(edit left, stock, favorites[request.favorite], request.batches, terms))
   }
 
-  Plan { fillings, left }
+  Plan { fillings, left, to_buy: to_buy(fillings, left) }
 }
 
 fn fill(
@@ -51,10 +52,13 @@ fn fill(
 ) -> Filling {
   var offered = left.map(grams => grams > 0), made = List<Lot>(), needed = ordered
   loop {
-    blend = blend_from(offered, stock, favorite, terms)
-      else return Filling { made, shortfall: Shortfall { batches: needed, mismatch: none } }
-    if blend.mismatch > terms.limit {
-      return Filling { made, shortfall: Shortfall { batches: needed, mismatch: blend.mismatch } }
+    found = blend_from(offered, stock, favorite, terms)
+    if found is not some(blend) or blend.mismatch > terms.limit {
+      ideal = ideal_recipe(stock, favorite, terms)
+      return Filling {
+        made,
+        shortfall: Shortfall { batches: needed, mismatch: found?.mismatch, ideal },
+      }
     }
 
     batches = batches_allowed(left, blend.portions, needed)
@@ -71,6 +75,11 @@ fn fill(
       if left[portion.leaf] < portion.grams { offered[portion.leaf] = false }
     }
   }
+}
+
+fn ideal_recipe(stock: [Tea], favorite: Tea, terms: Terms) -> List<Portion> {
+  blend = blend_from(List.filled(stock.size, true), stock, favorite, terms) else return []
+  if blend.mismatch > terms.limit { [] } else { blend.portions }
 }
 
 // Returns the recipe that `find` would give if the stock had only the offered leaves.
@@ -98,4 +107,15 @@ fn batches_allowed(left: [OnHand], portions: [Portion], needed: Batches) -> Int 
 
 fn deduct(edit left: [OnHand], portions: [Portion], batches: Batches) {
   for portion in portions { left[portion.leaf] -= portion.grams * batches }
+}
+
+// Returns what all the unmade batches need of each leaf, beyond what's left.
+fn to_buy(fillings: [Filling], left: [OnHand]) -> List<Grams> {
+  var needed = List<Grams>.filled(left.size, 0)
+  for filling in fillings {
+    shortfall = filling.shortfall else continue
+    for portion in shortfall.ideal { needed[portion.leaf] += portion.grams * shortfall.batches }
+  }
+
+  List<Grams>.filled_by(left.size, leaf => max(needed[leaf] - left[leaf], 0))
 }

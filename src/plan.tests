@@ -1,11 +1,14 @@
 import random
-import ./recipe { Grams }
 import ./samples { FewKinds, Kind, tea }
 
 const usual = Terms { max_kinds: 5, batch: 100, limit: 40 }
 
+fn portions_of(weights: [(Size, Grams)]) -> List<Portion> {
+  weights.map(((leaf, grams)) => Portion { leaf, grams })
+}
+
 fn lot(batches: Batches, weights: [(Size, Grams)]) -> Lot {
-  Lot { portions: weights.map(((leaf, grams)) => Portion { leaf, grams }), batches }
+  Lot { portions: portions_of(weights), batches }
 }
 
 fn order_of(batches: Batches) -> List<Request> { [Request { favorite: 0, batches }] }
@@ -15,6 +18,7 @@ test "an order moves on to the next leaf when one runs short" {
   expect make(stock, [tea("Breakfast", [8])], [699.99, 0, 612.5], order_of(10), usual) == Plan {
     fillings: [Filling { made: [lot(6, [(0, 100)]), lot(4, [(2, 100)])], shortfall: none }],
     left: [99.99, 0, 212.5],
+    to_buy: [0, 0, 0],
   }
 }
 
@@ -24,13 +28,17 @@ test "a leaf that one order sets aside is there for the next" {
   requests = [Request { favorite: 0, batches: 5 }, Request { favorite: 1, batches: 4 }]
   expect make(stock, favorites, [260, 1000], requests, Terms { ..usual, limit: 25 }) == Plan {
     fillings: [
-      Filling { made: [lot(2, [(0, 100)])], shortfall: Shortfall { batches: 3, mismatch: none } },
+      Filling {
+        made: [lot(2, [(0, 100)])],
+        shortfall: Shortfall { batches: 3, mismatch: none, ideal: portions_of([(0, 100)]) },
+      },
       Filling {
         made: [lot(2, [(1, 75), (0, 25)])],
-        shortfall: Shortfall { batches: 2, mismatch: 31.6 },
+        shortfall: Shortfall { batches: 2, mismatch: 31.6, ideal: portions_of([(1, 75), (0, 25)]) },
       },
     ],
     left: [10, 850],
+    to_buy: [340, 0],
   }
 }
 
@@ -43,6 +51,20 @@ test "the limit goes by the mismatch as it's printed" {
   })
 
   expect found.left == [left]
+}
+
+test "nothing is bought for a recipe that's over the limit" {
+  (limit, to_buy) = each((Limit(6.2), Grams.units(30_000)), (6.1, 0))
+  terms = Terms { ..usual, limit }
+  found = make([tea("Assam", [8, 0.5])], [tea("Breakfast", [8, 0])], [0], order_of(3), terms)
+  expect found.to_buy == [to_buy]
+}
+
+test "leaf that a later order uses has to be bought again for an earlier one" {
+  stock = [tea("Assam", [8, 0]), tea("Lapsang", [0, 8])]
+  favorites = [tea("Caravan", [2, 6]), tea("Smoke", [0, 8])]
+  requests = [Request { favorite: 0, batches: 2 }, Request { favorite: 1, batches: 1 }]
+  expect make(stock, favorites, [0, 160], requests, Terms { ..usual, limit: 25 }).to_buy == [50, 90]
 }
 
 test "a plan accounts for every gram and batch, and later orders change no earlier one" (
