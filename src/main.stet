@@ -3,10 +3,13 @@ import cli
 import cores
 import io
 import system
+import ./amounts
 import ./cards
 import ./flavor { Level }
 import ./load { Loaded, Store }
 import ./page { Page }
+import ./plan { Limit, Terms }
+import ./plan_report
 import ./pursuit { MaxKinds }
 import ./recipe { Batch }
 import ./report { Order }
@@ -21,11 +24,14 @@ data Options {
   kinds: MaxKinds = 5,     // the most kinds of leaf in a recipe
   batch: Batch = 100,      // the weight of a batch, in grams
   tolerance: Level = 0.5,  // list the notes that are off by more than this
+  limit: Limit = 40,       // the worst mismatch that a plan accepts
   command: Command,
-}
+} where command is not :plan(..) or batch <= 1_000_000, "a plan's --batch can't be over 1000000"
 
 type Command =
   | find(stock: cli.File, favorites: cli.File)  // print a recipe for each favorite
+  // say what to blend from the leaf on hand, and what to buy
+  | plan(stock: cli.File, favorites: cli.File, on_hand: cli.File, orders: cli.File)
   | trial(Trial)  // try the search on 4,000 made-up teas and 1,000 lost favorites
 
 data Trial {
@@ -36,6 +42,7 @@ Options is cli.Cli {
   kinds as "-k --kinds N",
   batch as "-b --batch GRAMS",
   tolerance as "-t --tolerance POINTS",
+  limit as "--limit PERCENT",
   command as "COMMAND"
 }
 
@@ -112,6 +119,34 @@ fn print_in_order(job_count: Size, text_of: concurrent fn(Size) -> List<u8>) {
   )
 }
 
+fn run_plan(
+  stock_file: cli.File,
+  favorites_file: cli.File,
+  on_hand_file: cli.File,
+  orders_file: cli.File,
+  options: Options,
+) {
+  stock = parse(stock_file, read_text(stock_file), none)
+  favorites = parse(favorites_file, read_text(favorites_file), stock.notes).teas
+  if favorites.is_empty() { fail no_teas(favorites_file) }
+
+  on_hand = amounts.read_on_hand(read_text(on_hand_file), stock.teas) catch sheet.Invalid(mistake) {
+    fail mistake_in(on_hand_file, mistake)
+  }
+
+  requests = amounts.read_orders(read_text(orders_file), favorites) catch sheet.Invalid(mistake) {
+    fail mistake_in(orders_file, mistake)
+  }
+
+  if requests.is_empty() {
+    fail Failure.invalid("{orders_file.text()}: it lists no orders")
+  }
+
+  terms = Terms { max_kinds: options.kinds, batch: options.batch, limit: options.limit }
+  made = plan.make(stock.teas, favorites, on_hand, requests, terms)
+  print(plan_report.describe(stock, favorites, on_hand, requests, made, options.tolerance))
+}
+
 fn run_trial(seed: Int, order: Order) {
   outcome = trial.run(seed, trial.tea_count, trial.favorite_count, order)
   print(outcome.text)
@@ -136,8 +171,12 @@ fn read_text(file: cli.File) -> Text {
 
 fn parse(file: cli.File, text: Str, known_notes: [Text]?) -> Sheet {
   sheet.read_sheet(text, known_notes) catch sheet.Invalid(mistake) {
-    fail Failure.invalid("{file.text()}:{mistake.line}: {mistake.message}")
+    fail mistake_in(file, mistake)
   }
+}
+
+fn mistake_in(file: cli.File, mistake: sheet.Invalid) -> Failure {
+  :invalid("{file.text()}:{mistake.line}: {mistake.message}")
 }
 
 fn no_teas(file: cli.File) -> Failure { :invalid("{file.text()}: it lists no teas") }
@@ -152,6 +191,7 @@ fn run(options: Options) {
   order = Order { max_kinds: options.kinds, batch: options.batch, tolerance: options.tolerance }
   match options.command {
     :find(stock, favorites) => find(stock, favorites, order)
+    :plan(stock, favorites, on_hand, orders) => run_plan(stock, favorites, on_hand, orders, options)
     :trial(settings) => run_trial(settings.seed, order)
   }
 }

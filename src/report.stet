@@ -15,7 +15,14 @@ pub fn describe(stock: Sheet, favorite: Tea, steps: [Step], order: Order) -> Tex
   proved require pursuit.keeps_to(steps, stock.teas.size, order.max_kinds)
 
   portions = recipe.weigh(stock.teas, steps, order.max_kinds, order.batch)
-  var out = "{printf.replace_control_chars(favorite.name)}\n"
+  "{title(favorite)}\n{details(stock, favorite, portions, order.tolerance)}"
+}
+
+pub fn title(favorite: Tea) -> Text { printf.replace_control_chars(favorite.name) }
+
+// Returns all that goes below a recipe's title.
+pub fn details(stock: Sheet, favorite: Tea, portions: [Portion], tolerance: Level) -> Text {
+  var out = ""
   var cup = List<Points>.filled(stock.notes.size, 0)
   if not portions.is_empty() {
     tasted = tasting.taste(stock.teas, portions, favorite)
@@ -32,7 +39,7 @@ pub fn describe(stock: Sheet, favorite: Tea, steps: [Step], order: Order) -> Tex
   }
 
   for side in Side.all {
-    out.add(notes_table(side, stock.notes, cup, favorite, order.tolerance))
+    out.add(notes_table(side, stock.notes, cup, favorite, tolerance))
   }
 
   out

@@ -1,0 +1,61 @@
+// Writes a plan for a person to read.
+import unicode
+import ./amounts { OnHand, Request }
+import ./flavor { Level, Tea }
+import ./plan { Plan, Shortfall }
+import ./report
+import ./sheet { Sheet }
+
+pub fn describe(
+  stock: Sheet,
+  favorites: [Tea],
+  on_hand: [OnHand],
+  requests: [Request],
+  planned: Plan,
+  tolerance: Level,
+) -> Text {
+  var out = ""
+  for at, filling in planned.fillings {
+    (favorite, ordered) = (favorites[requests[at].favorite], requests[at].batches)
+    name = report.title(favorite)
+    for lot in filling.made {
+      out.add("{name}: {lot.batches} of {ordered} batches\n")
+      out.add("{report.details(stock, favorite, lot.portions, tolerance)}\n")
+    }
+
+    if filling.shortfall is some(shortfall) {
+      out.add("{name}: {shortfall.batches} of {ordered} batches not made\n{reasons(shortfall)}\n")
+    }
+  }
+
+  var used = List<Text>(), to_buy = List<Text>()
+  for leaf, tea in stock.teas {
+    left = planned.left[leaf]
+    if left < on_hand[leaf] {
+      used.push("{tea.name}: {on_hand[leaf] - left} g, {left} g left")
+    }
+
+    if planned.to_buy[leaf] > 0 { to_buy.push("{tea.name}: {planned.to_buy[leaf]} g") }
+  }
+
+  out + leaf_list("Leaf used", used) + leaf_list("To buy", to_buy)
+}
+
+fn reasons(shortfall: Shortfall) -> Text {
+  var out = match shortfall.mismatch {
+    some(mismatch) => "  What's left gives a mismatch of {mismatch}%.\n"
+    none => "  What's left gives no recipe.\n"
+  }
+
+  if shortfall.ideal.is_empty() {
+    out.add("  The whole stock gives no recipe within the limit.\n")
+  }
+
+  out
+}
+
+// It's a table so that each name is shown just as it is in a recipe.
+fn leaf_list(heading: Str, lines: [Text]) -> Text {
+  if lines.is_empty() { return "{heading}: nothing\n" }
+  "{heading}:\n{unicode.format_table(lines.map(line => ["", line]), [])}"
+}
