@@ -4,7 +4,9 @@ import unicode
 import server/scenarios { CommandResult, run_command, start_command, write_file }
 import ./flavor { Tea }
 import ./plain
-import ./samples { Kind, share_a_note, shop }
+import ./recipe { Grams }
+import ./samples { Day, FewKinds, Kind, share_a_note, shop }
+import ./tasting
 
 const stock = "name,malt,smoke,honey,rose\nAssam,8,0,0,0\nLapsang,0,8,0,0\nDian Hong,0,0,8,0\n"
 
@@ -820,4 +822,117 @@ test "a plan shows names as a recipe does, with no control characters" with scen
       "  Lot\u{fffd}1: 100.00 g",
     ],
   )
+}
+
+// A recipe as it's read from what `find` prints. The weights are by the leaves' positions.
+data Card { text: Text, weights: List<(Size, Grams)>, mismatch: Limit }
+
+fn found_card(day: Day, leaves: [Tea], favorite: Tea, options: Str) -> Card? {
+  write_file("some", padded_sheet(notes_for(day), leaves, 0))
+  write_file("one", padded_sheet(notes_for(day), [favorite], 0))
+  text = run_command("find some one {options}").stdout.trim_prefix("{favorite.name}\n")
+  if text.contains("No recipe") { return none }
+
+  weights = text.lines().filter_map(line => {
+    (numbers, name) = line.cut_text(" g  ")
+    wanted = try name
+    leaf = try day.stock.find_where(one => one.name == wanted)
+    (Size(leaf), try Grams.read(try numbers.words().get(1)))
+  })
+
+  mismatch = text.cut_text("Mismatch: ").1 else panic("a recipe has a mismatch")
+  percent = tasting.Percent.read(mismatch.cut('%').0) else panic("that's a number")
+  Card { text, weights, mismatch: percent }
+}
+
+fn notes_for(day: Day) -> List<Text> {
+  List.filled_by(day.favorites[0].levels.size, note => "n{note}")
+}
+
+// Follows the owner's steps with `find`, and weighs out one batch at a time.
+fn plan_by_hand(day: Day, options: Str, limit: Limit) -> Text {
+  var left = day.on_hand.map(grams => Grams.units(grams.units))
+  var wanted = List<Grams>.filled(left.size, 0), blocks = List<Text>()
+  for request in day.requests {
+    favorite = day.favorites[request.favorite]
+    var needed: Int = request.batches, aside = Set<Size>()
+    for leaf, grams in left {
+      if grams == 0 { aside.add(leaf) }
+    }
+
+    while needed > 0 {
+      var leaves = List<Tea>()
+      for leaf, one in day.stock {
+        if not aside.has(leaf) { leaves.push(one) }
+      }
+
+      found = found_card(day, leaves, favorite, options)
+      if found is not some(card) or card.mismatch > limit {
+        gives = found.map(bad => "a mismatch of {bad.mismatch}%") else "no recipe"
+        var block = "{favorite.name}: {needed} of {request.batches} batches not made\n"
+        block.add("  What's left gives {gives}.\n")
+        if found_card(day, day.stock, favorite, options) is some(best) and best.mismatch <= limit {
+          for (leaf, grams) in best.weights { wanted[leaf] += grams * needed }
+        } else {
+          block.add("  The whole stock gives no recipe within the limit.\n")
+        }
+
+        blocks.push(block)
+        break
+      }
+
+      var made = 0
+      while needed > 0 and card.weights.all(((leaf, grams)) => left[leaf] >= grams) {
+        for (leaf, grams) in card.weights { left[leaf] -= grams }
+        (made, needed) = (made + 1, needed - 1)
+      }
+
+      if made > 0 {
+        blocks.push("{favorite.name}: {made} of {request.batches} batches\n{card.text}")
+      }
+
+      for (leaf, grams) in card.weights {
+        if left[leaf] < grams { aside.add(leaf) }
+      }
+    }
+  }
+
+  (blocks + [totals_by_hand(day, left, wanted)]).join("\n")
+}
+
+fn totals_by_hand(day: Day, left: [Grams], wanted: [Grams]) -> Text {
+  var used = "", to_buy = ""
+  for leaf, one in day.stock {
+    (taken, missing) = (day.on_hand[leaf] - left[leaf], wanted[leaf] - left[leaf])
+    if taken > 0 { used.add("\n  {one.name}: {taken} g, {left[leaf]} g left") }
+    if missing > 0 { to_buy.add("\n  {one.name}: {missing} g") }
+  }
+
+  if used.is_empty() { used = " nothing" }
+  if to_buy.is_empty() { to_buy = " nothing" }
+  "Leaf used:{used}\nTo buy:{to_buy}\n"
+}
+
+test "a plan is what I'd get by running find on what's left, again and again" (
+  seed: u32,
+  kind: Kind,
+  max_kinds: FewKinds,
+  limit: Limit,
+) with scenarios {
+  set_time_limit(120s)
+  day = samples.day(seed, kind)
+  options = "-k {max_kinds} -b {day.batch} -t 0.3"
+  have = List.filled_by(day.stock.size, leaf => "{day.stock[leaf].name},{day.on_hand[leaf]}\n")
+  orders = day.requests.map(one => "{day.favorites[one.favorite].name},{one.batches}\n")
+  with_tool(() => {
+    found = run_plan_on(
+      padded_sheet(notes_for(day), day.stock, 0),
+      padded_sheet(notes_for(day), day.favorites, 0),
+      "name,grams\n{have.join("")}",
+      "name,batches\n{orders.join("")}",
+      "{options} --limit {limit}",
+    )
+
+    expect found == CommandResult { stdout: plan_by_hand(day, options, limit) }
+  })
 }
