@@ -1,10 +1,10 @@
 // Fills orders, from top to bottom, from the leaf that's on hand, and says what to buy.
 import ./amounts { Batches, OnHand, Request }
 import ./flavor { Tea }
+import ./offer { Catalog, Offer }
 import ./pursuit { MaxKinds }
 import ./recipe { Batch, Grams, Portion }
 import ./tasting { Percent }
-import ./wide
 
 // The worst mismatch that the blender will accept.
 pub type Limit = Percent where 0 <= it <= 100
@@ -33,11 +33,12 @@ pub fn make(
   requests: [Request],
   terms: Terms,
 ) -> Plan {
-  require on_hand.size == stock.size
+  require on_hand.size == stock.size, not favorites.is_empty()
 
   var left = copy on_hand, fillings = List<Filling>()
+  catalog = Catalog.new(stock, favorites[0].levels.size)
   for request in requests {
-    fillings.push(fill(edit left, stock, favorites[request.favorite], request.batches, terms))
+    fillings.push(fill(edit left, catalog, favorites[request.favorite], request.batches, terms))
   }
 
   Plan { fillings, left, to_buy: to_buy(fillings, left) }
@@ -45,16 +46,20 @@ pub fn make(
 
 fn fill(
   edit left: [OnHand],
-  stock: [Tea],
+  catalog: Catalog,
   favorite: Tea,
   ordered: Batches,
   terms: Terms,
 ) -> Filling {
-  var offered = left.map(grams => grams > 0), made = List<Lot>(), needed = ordered
+  var offered = Offer.new(catalog, favorite), made = List<Lot>(), needed = ordered
+  for leaf, grams in left {
+    if grams == 0 { offered.set_aside(leaf) }
+  }
+
   loop {
-    found = blend_from(offered, stock, favorite, terms)
+    found = blend_from(offered, terms)
     if found is not some(blend) or blend.mismatch > terms.limit {
-      ideal = ideal_recipe(stock, favorite, terms)
+      ideal = ideal_recipe(catalog, favorite, terms)
       return Filling {
         made,
         shortfall: Shortfall { batches: needed, mismatch: found?.mismatch, ideal },
@@ -72,26 +77,23 @@ fn fill(
     // Some leaf of the recipe is short, so each pass sets aside at least one.
     needed -= batches
     for portion in blend.portions {
-      if left[portion.leaf] < portion.grams { offered[portion.leaf] = false }
+      if left[portion.leaf] < portion.grams { offered.set_aside(portion.leaf) }
     }
   }
 }
 
-fn ideal_recipe(stock: [Tea], favorite: Tea, terms: Terms) -> List<Portion> {
-  blend = blend_from(List.filled(stock.size, true), stock, favorite, terms) else return []
+fn ideal_recipe(catalog: Catalog, favorite: Tea, terms: Terms) -> List<Portion> {
+  blend = blend_from(Offer.new(catalog, favorite), terms) else return []
   if blend.mismatch > terms.limit { [] } else { blend.portions }
 }
 
 // Returns the recipe that `find` would give if the stock had only the offered leaves.
-fn blend_from(offered: [Bool], stock: [Tea], favorite: Tea, terms: Terms) -> Blend? {
-  leaves = List<Size>.filled_by(stock.size, leaf => leaf).filter(leaf => offered[leaf])
-  teas = leaves.map(leaf => stock[leaf])
-  steps = wide.search(teas, [favorite], terms.max_kinds)[0]
-  var portions = recipe.weigh(teas, steps, terms.max_kinds, terms.batch)
+fn blend_from(offered: Offer, terms: Terms) -> Blend? {
+  stock = offered.catalog.stock
+  portions = recipe.weigh(stock, offered.search(terms.max_kinds), terms.max_kinds, terms.batch)
   if portions.is_empty() { return none }
 
-  for edit portion in portions { portion.leaf = leaves[portion.leaf] }
-  mismatch = tasting.taste(stock, portions, favorite).printed_mismatch()
+  mismatch = tasting.taste(stock, portions, offered.favorite).printed_mismatch()
   Blend { portions, mismatch }
 }
 

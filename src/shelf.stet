@@ -7,17 +7,17 @@ part proofs/shelf
 import ./intensity { Intensity, is_under_a_third }
 import ./pursuit { Step, is_unbeaten, score_of }
 
-const lanes = 16
+pub const lanes = 16
 
 // One note of a block of leaves.
-type Row = [F32; lanes]
+pub type Row = [F32; lanes]
 type Intensities = [Intensity; lanes]
 
 // Each block of leaves has a row for each note. The last block is padded with zeros.
 pub type Shelf {
   pub readonly count: Size,
   pub readonly note_count: Size,
-  block_count: Size,
+  pub readonly block_count: Size,
   rows: List<Row>,
   block_intensities: List<Intensities>,
 }
@@ -184,6 +184,15 @@ pub simd fn Shelf.best_steps<n>(
   }
 
   steps
+}
+
+// Returns the score of each leaf in one block, faint or not.
+pub inline fn Shelf.scores_in(self, block: Size, residual: [F32]) -> Row {
+  require residual.size == @note_count
+
+  var scores = [F32(0); lanes]
+  for note, row in @block(block) { add_products(edit scores, row, residual[note]) }
+  scores
 }
 
 // Only the first `filled` lanes compete, so that padding can't win whatever the floats do.
