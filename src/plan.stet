@@ -1,4 +1,5 @@
 // Fills orders, from top to bottom, from the leaf that's on hand, and says what to buy.
+import parallel
 import ./amounts { Batches, OnHand, Request }
 import ./flavor { Tea }
 import ./offer { Catalog, Offer }
@@ -35,23 +36,38 @@ pub fn make(
 ) -> Plan {
   require on_hand.size == stock.size, not favorites.is_empty()
 
-  var left = copy on_hand, fillings = List<Filling>()
+  var left = copy on_hand, fillings = List<Filling>(), idle_run: Size = 0
   catalog = Catalog.new(stock, favorites[0].levels.size)
-  for request in requests {
-    fillings.push(fill(edit left, catalog, favorites[request.favorite], request.batches, terms))
+  while fillings.size < requests.size {
+    // The slowest orders are those that go through all the scraps and make nothing. They change
+    // nothing for the next order either, so the longer a run of them, the more are tried at once.
+    tried = parallel.map(
+      requests[fillings.size..].first_items(1 + idle_run),
+      request => fill(left, catalog, favorites[request.favorite], request.batches, terms),
+    )
+
+    for filling in tried {
+      fillings.push(filling)
+      for lot in filling.made { deduct(edit left, lot.portions, lot.batches) }
+      idle_run = if filling.made.is_empty() { idle_run + 1 } else { 0 }
+
+      // The rest were tried with leaf that's now gone.
+      if idle_run == 0 { break }
+    }
   }
 
   Plan { fillings, left, to_buy: to_buy(fillings, left) }
 }
 
 fn fill(
-  edit left: [OnHand],
+  on_hand: [OnHand],
   catalog: Catalog,
   favorite: Tea,
   ordered: Batches,
   terms: Terms,
 ) -> Filling {
   var offered = Offer.new(catalog, favorite), made = List<Lot>(), needed = ordered
+  var left = copy on_hand
   for leaf, grams in left {
     if grams == 0 { offered.set_aside(leaf) }
   }

@@ -67,6 +67,19 @@ test "leaf that a later order uses has to be bought again for an earlier one" {
   expect make(stock, favorites, [0, 160], requests, Terms { ..usual, limit: 25 }).to_buy == [50, 90]
 }
 
+test "orders that are tried at once don't get the same leaf" {
+  favorites = [tea("Smoke", [0, 8]), tea("Breakfast", [8, 0])]
+
+  // The orders for smoke make nothing, and three for breakfast come after them.
+  idle_count = each(0..9)
+  requests =
+    List.filled_by(idle_count + 3, at => Request { favorite: Int(at >= idle_count), batches: 2 })
+  found = make([tea("Assam", [8, 0])], favorites, [350], requests, usual)
+  expect found.fillings.map(filling => filling.made.sum(one => Int(one.batches)))
+    == List.filled(idle_count, 0) + [2, 1, 0]
+  expect found.left == [50]
+}
+
 test "a plan accounts for every gram and batch, and later orders change no earlier one" (
   seed: u32,
   kind: Kind,
