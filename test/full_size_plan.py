@@ -1,0 +1,91 @@
+#!/usr/bin/env python3
+"""Plans 1,000 orders on 4,000 teas, and checks the printed plan against the files and `find`.
+
+Most orders run short of a leaf, or go over the limit. slow/drained_shelf.sh runs this with orders
+that use up the whole shelf, on an optimized build.
+"""
+import collections
+import os
+import random
+import re
+import subprocess
+import sys
+import time
+
+MAKE_LOAD = os.path.join(os.path.dirname(os.path.abspath(__file__)), "..", "bench", "make_load.py")
+TEAS, ORDERS, KINDS, BATCH = 4000, 1000, 5, 100_00
+rng = random.Random(1)
+
+
+def run(*arguments):
+    return subprocess.check_output([os.environ["PROGRAM"], *arguments], text=True)
+
+
+def grams(hundredths):
+    return f"{hundredths // 100}.{hundredths % 100:02}"
+
+
+def write(path, header, rows):
+    with open(path, "w") as file:
+        print(header, *(f"{name},{amount}" for name, amount in rows), sep="\n", file=file)
+
+
+def weights(card):
+    rows = re.findall(r"% +(\d+)\.(\d\d) g  (.+)", card)
+    return {name: int(whole + part) for whole, part, name in rows}
+
+
+def mismatch(card):
+    return float(re.search(r"[Mm]ismatch(?::| of) (\S+)%", card)[1])
+
+
+def leaf_list(heading, lines):
+    return f"{heading}:\n" + "".join(f"  {line}\n" for line in lines) if lines else f"{heading}: nothing\n"
+
+
+def check_plan(most_grams, most_batches, limit):
+    had = {f"Leaf lot {n + 1}": rng.randint(0, 100 * most_grams) for n in range(TEAS)}
+    orders = {f"Lost blend {n + 1}": rng.randint(1, most_batches) for n in range(ORDERS)}
+    write("have.csv", "name,grams", ((name, grams(amount)) for name, amount in had.items()))
+    write("orders.csv", "name,batches", orders.items())
+    ideals = dict(zip(orders, run("find", "stock.csv", "lost.csv").split("\n\n")))
+
+    start = time.monotonic()
+    text = run("plan", "stock.csv", "lost.csv", "have.csv", "orders.csv", "--limit", str(limit))
+    seconds = time.monotonic() - start
+    *blocks, totals = text.split("\n\n")
+
+    left, needed, counted = dict(had), collections.Counter(), collections.Counter()
+    for block in blocks:
+        name, count, ordered, unmade = re.match(r"(.+): (\d+) of (\d+) batches( not made)?\n", block).groups()
+        assert int(count) > 0 and int(ordered) == orders[name], block
+        counted[name] += int(count)
+        if unmade:
+            assert "gives no recipe." in block or mismatch(block) > limit, block
+            is_bought = mismatch(ideals[name]) <= limit
+            assert is_bought == ("The whole stock" not in block), block
+            if is_bought:
+                needed.update({leaf: int(count) * each for leaf, each in weights(ideals[name]).items()})
+        else:
+            recipe = weights(block)
+            assert len(recipe) <= KINDS and sum(recipe.values()) == BATCH and mismatch(block) <= limit, block
+            for leaf, each in recipe.items():
+                left[leaf] -= int(count) * each
+                assert each > 0 and left[leaf] >= 0, block
+
+    assert list(counted.items()) == list(orders.items())
+    used = [f"{leaf}: {grams(had[leaf] - rest)} g, {grams(rest)} g left" for leaf, rest in left.items() if rest < had[leaf]]
+    to_buy = [f"{leaf}: {grams(needed[leaf] - rest)} g" for leaf, rest in left.items() if needed[leaf] > rest]
+    assert totals == leaf_list("Leaf used", used) + leaf_list("To buy", to_buy)
+    print(f"Up to {most_grams} g and {most_batches} batches, limit {limit}: "
+          f"{len(blocks)} blocks, {text.count('not made')} orders unfinished, {seconds:.2f} s")
+    return seconds
+
+
+subprocess.check_call([sys.executable, MAKE_LOAD, str(TEAS), str(ORDERS), "stock.csv", "lost.csv", "12", "0.2"])
+if sys.argv[1:] == ["drained"]:
+    for most_grams, most_batches in [(300, 20), (2000, 10_000), (1, 20)]:
+        assert check_plan(most_grams, most_batches, 40) < 5
+    check_plan(1, 20, 100)
+else:
+    check_plan(2000, 20, 18)
