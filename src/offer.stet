@@ -7,9 +7,11 @@
 // then scored exactly.
 import masks
 import parallel
+import ./course { Course }
+import ./descent
 import ./flavor { Tea }
 import ./intensity { Intensity }
-import ./pursuit { MaxKinds, Step }
+import ./pursuit { MaxKinds, Step, kinds_in }
 import ./shelf { Row, Shelf, lanes }
 
 // This is enough for all the overlaps of about 5,800 leaves.
@@ -24,6 +26,10 @@ pub type Catalog {
   shelf: Shelf,
   overlaps: List<List<Row>>,
 }
+  claim identical(@directions, course.directions_of(@stock))
+  claim @intensities == course.intensities_of(@stock)
+  claim @shelf.count == @stock.size
+    and every leaf in 0..@shelf.count { identical(@shelf.direction(leaf), @directions[leaf]) }
 
 // The leaves that one favorite may have. `scores` are for the first step, and are 0 for a leaf that
 // isn't on offer. A score never rises, so a leaf that starts at 0 could never be picked anyway.
@@ -32,11 +38,29 @@ pub type Offer {
   pub readonly favorite: read Tea,
   scores: List<Row>,
 }
+  claim @favorite.levels.size == @catalog.shelf.note_count
+  claim every leaf in 0..@catalog.stock.size {
+    if first_score(@scores, leaf) > 0.0 { course.of(@catalog.stock, @favorite, 0).may_use(leaf) }
+  }
+
+spec fn first_score(scores: [Row], leaf: Int) -> F32 {
+  if 0 <= leaf < scores.size * lanes { scores[leaf / lanes][leaf % lanes] } else { 0.0 }
+}
 
 // One search so far.
 type Search { residual: List<F32>, chosen: List<Size> = [], steps: List<Step> = [] }
 
+// Each step so far has had the plain search's score, for a leaf that the favorite may have.
+spec fn Search.is_true(self, right: Course) -> Bool {
+  right.has_scores(@steps)
+    and identical(@residual, right.residual(@steps))
+    and @chosen == kinds_in(@steps)
+    and every leaf in @chosen { right.may_use(leaf) }
+}
+
 pub fn Catalog.new(stock: [Tea], note_count: Size, room: Size = overlap_bytes) -> Catalog {
+  claim identical(result.stock, stock)
+
   directions = stock.map(leaf => pursuit.direction(leaf))
   intensities = stock.map(leaf => intensity.of(leaf))
   shelf = Shelf.new(intensities, note_count, leaf => directions[leaf])
@@ -51,9 +75,17 @@ pub fn Catalog.new(stock: [Tea], note_count: Size, room: Size = overlap_bytes) -
 
 // Offers every leaf that isn't too faint for the favorite.
 pub fn Offer.new(catalog: Catalog, favorite: Tea) -> Offer {
+  require favorite.levels.size == catalog.shelf.note_count
+
+  claim identical(result.catalog, catalog) and identical(result.favorite, favorite)
+
   var scores = all_scores(catalog.shelf, pursuit.first_residual(favorite))
   wanted = intensity.of(favorite)
   for leaf, own in catalog.intensities {
+    invariant every done in 0..leaf {
+      if first_score(scores, done) > 0.0 { intensity.is_enough(catalog.intensities[done], wanted) }
+    }
+
     if not intensity.is_enough(own, wanted) { scores[leaf / lanes][leaf % lanes] = 0.0 }
   }
 
@@ -63,9 +95,22 @@ pub fn Offer.new(catalog: Catalog, favorite: Tea) -> Offer {
 pub fn Offer.set_aside(edit self, leaf: Size) { @scores[leaf / lanes][leaf % lanes] = 0.0 }
 
 pub simd fn Offer.search(self, max_kinds: MaxKinds) -> List<Step> {
+  spec right = course.of(@catalog.stock, @favorite, max_kinds)
+  claim pursuit.keeps_to(result, @catalog.stock.size, max_kinds)
+  claim pursuit.has_no_faint_leaf(result, @catalog.stock, @favorite)
+
+  // Every score is the plain search's for that leaf, so no step takes the blend further away.
+  claim right.has_scores(result)
+  claim if @favorite.levels.size <= descent.most_notes { descent.never_strays(right, result) } by {
+    descent.teas_make_a_real_course(@catalog.stock, @favorite, max_kinds)
+    descent.true_scores_never_stray(right, result)
+  }
+
   var search = Search { residual: pursuit.first_residual(@favorite) }, estimates = @scores
   (floor, length) = (pursuit.choosing_floor(@favorite), F32(pursuit.length(@favorite.levels)))
   loop {
+    invariant search.is_true(right) and search.chosen.size < max_kinds
+
     error = margin(search.residual.size, search.steps.size) * length
     bar = max(highest(estimates) - 2.0 * error, floor - error)
     step = @best_step(search.residual, estimates, bar, floor) else break
@@ -75,7 +120,7 @@ pub simd fn Offer.search(self, max_kinds: MaxKinds) -> List<Step> {
     @catalog.lower(edit estimates, step)
   }
 
-  search.top_up(@catalog.directions, pursuit.topping_up_floor(@favorite))
+  search.top_up(@catalog.directions, pursuit.topping_up_floor(@favorite), proof_only(right))
   search.steps
 }
 
@@ -86,16 +131,32 @@ fn margin(note_count: Size, step_count: Size) -> F32 {
   F32(step_count + 2) * F32(note_count + 3) * F32.epsilon()
 }
 
+// Any step has a leaf that's on the shelf, and that leaf's own score, which is above the floor.
+spec fn is_fair(best: Step?, from: Shelf, residual: [F32], floor: F32) -> Bool {
+  step = best else return true
+  step.leaf < from.count and step.score > floor and step.score == from.score(step.leaf, residual)
+}
+
 // Returns the best step above the floor, among the blocks with an estimate that reaches the bar.
 inline fn Offer.best_step(self, residual: [F32], estimates: [Row], bar: F32, floor: F32) -> Step? {
+  claim is_fair(result, @catalog.shelf, residual, floor)
+  claim if result is some(step) { first_score(@scores, step.leaf) > 0.0 }
+
   var best: Step? = none, score_to_beat = floor
   for block, row in estimates {
+    invariant is_fair(best, @catalog.shelf, residual, floor)
+    invariant identical(score_to_beat, best?.score else floor)
+
     if masks.bitmask_x16(lane => row[lane] >= bar) == 0 { continue }
 
-    for lane, score in @catalog.shelf.scores_in(block, residual) {
-      if score > score_to_beat and @scores[block][lane] > 0.0 {
-        best = Step { leaf: block * lanes + lane, score }
-        score_to_beat = score
+    scores = @catalog.shelf.scores_in(block, residual)
+    for lane in 0..min(lanes, @catalog.shelf.count - block * lanes) {
+      invariant is_fair(best, @catalog.shelf, residual, floor)
+      invariant identical(score_to_beat, best?.score else floor)
+
+      if scores[lane] > score_to_beat and @scores[block][lane] > 0.0 {
+        best = Step { leaf: block * lanes + lane, score: scores[lane] }
+        score_to_beat = scores[lane]
       }
     }
   }
@@ -142,6 +203,9 @@ simd fn all_scores(whole: Shelf, residual: [F32]) -> List<Row> {
 inline fn Search.apply(edit self, step: Step, direction: [F32]) {
   require direction.size == @residual.size
 
+  claim identical(@residual, course.subtracted(old @residual, direction, step.score))
+  claim identical(@steps, old @steps + [step])
+
   added = pursuit.step_share * step.score
   for note, edit unexplained in @residual { unexplained -= added * direction[note] }
   @steps.push(step)
@@ -149,23 +213,36 @@ inline fn Search.apply(edit self, step: Step, direction: [F32]) {
 
 // The chosen leaves get a small shelf of their own, in the stock's order so that ties go the same
 // way.
-simd fn Search.top_up(edit self, directions: [List<F32>], floor: F32) {
+simd fn Search.top_up(edit self, directions: [List<F32>], floor: F32, right: ProofOnly<Course>) {
+  proved require identical(right.directions, directions), floor >= 0.0, @is_true(right)
+  claim @is_true(right) and @chosen == old @chosen
+
   leaves = @chosen.sorted()
   small =
     Shelf.new(List.filled(leaves.size, Intensity(0)), @residual.size, at => directions[leaves[at]])
-  while best_of(leaves, small, @residual, floor) is some(step) {
-    @apply(step, directions[step.leaf])
+  while best_on(small, @residual, floor) is some(best) {
+    invariant @is_true(right)
+
+    leaf = leaves[best.leaf]
+    @apply(Step { leaf, score: best.score }, directions[leaf])
   }
 }
 
-// `leaves` says where each leaf of the small shelf is in the stock.
-inline fn best_of(leaves: [Size], small: Shelf, residual: [F32], floor: F32) -> Step? {
+inline fn best_on(small: Shelf, residual: [F32], floor: F32) -> Step? {
+  claim is_fair(result, small, residual, floor)
+
   var best: Step? = none, score_to_beat = floor
   for block in 0..small.block_count {
+    invariant is_fair(best, small, residual, floor)
+    invariant identical(score_to_beat, best?.score else floor)
+
     scores = small.scores_in(block, residual)
-    for lane in 0..min(lanes, leaves.size - block * lanes) {
+    for lane in 0..min(lanes, small.count - block * lanes) {
+      invariant is_fair(best, small, residual, floor)
+      invariant identical(score_to_beat, best?.score else floor)
+
       if scores[lane] > score_to_beat {
-        best = Step { leaf: leaves[block * lanes + lane], score: scores[lane] }
+        best = Step { leaf: block * lanes + lane, score: scores[lane] }
         score_to_beat = scores[lane]
       }
     }

@@ -190,8 +190,18 @@ pub simd fn Shelf.best_steps<n>(
 pub inline fn Shelf.scores_in(self, block: Size, residual: [F32]) -> Row {
   require residual.size == @note_count
 
+  claim every lane in 0..lanes {
+    identical(result[lane], @score(block * lanes + lane, residual))
+  }
+
   var scores = [F32(0); lanes]
-  for note, row in @block(block) { add_products(edit scores, row, residual[note]) }
+  rows = @block(block)
+  for note, row in rows {
+    invariant is_scored(scores, rows, residual, note)
+
+    add_products(edit scores, row, residual[note])
+  }
+
   scores
 }
 
