@@ -132,26 +132,26 @@ fn margin(note_count: Size, step_count: Size) -> F32 {
 }
 
 // Any step has a leaf that's on the shelf, and that leaf's own score, which is above the floor.
-spec fn is_fair(best: Step?, from: Shelf, residual: [F32], floor: F32) -> Bool {
+spec fn has_true_score(best: Step?, from: Shelf, residual: [F32], floor: F32) -> Bool {
   step = best else return true
   step.leaf < from.count and step.score > floor and step.score == from.score(step.leaf, residual)
 }
 
 // Returns the best step above the floor, among the blocks with an estimate that reaches the bar.
 inline fn Offer.best_step(self, residual: [F32], estimates: [Row], bar: F32, floor: F32) -> Step? {
-  claim is_fair(result, @catalog.shelf, residual, floor)
+  claim has_true_score(result, @catalog.shelf, residual, floor)
   claim if result is some(step) { first_score(@scores, step.leaf) > 0.0 }
 
   var best: Step? = none, score_to_beat = floor
   for block, row in estimates {
-    invariant is_fair(best, @catalog.shelf, residual, floor)
+    invariant has_true_score(best, @catalog.shelf, residual, floor)
     invariant identical(score_to_beat, best?.score else floor)
 
     if masks.bitmask_x16(lane => row[lane] >= bar) == 0 { continue }
 
     scores = @catalog.shelf.scores_in(block, residual)
     for lane in 0..min(lanes, @catalog.shelf.count - block * lanes) {
-      invariant is_fair(best, @catalog.shelf, residual, floor)
+      invariant has_true_score(best, @catalog.shelf, residual, floor)
       invariant identical(score_to_beat, best?.score else floor)
 
       if scores[lane] > score_to_beat and @scores[block][lane] > 0.0 {
@@ -229,16 +229,16 @@ simd fn Search.top_up(edit self, directions: [List<F32>], floor: F32, right: Pro
 }
 
 inline fn best_on(small: Shelf, residual: [F32], floor: F32) -> Step? {
-  claim is_fair(result, small, residual, floor)
+  claim has_true_score(result, small, residual, floor)
 
   var best: Step? = none, score_to_beat = floor
   for block in 0..small.block_count {
-    invariant is_fair(best, small, residual, floor)
+    invariant has_true_score(best, small, residual, floor)
     invariant identical(score_to_beat, best?.score else floor)
 
     scores = small.scores_in(block, residual)
     for lane in 0..min(lanes, small.count - block * lanes) {
-      invariant is_fair(best, small, residual, floor)
+      invariant has_true_score(best, small, residual, floor)
       invariant identical(score_to_beat, best?.score else floor)
 
       if scores[lane] > score_to_beat {

@@ -2,6 +2,7 @@
 import parallel
 import ./amounts { Batches, OnHand, Request }
 import ./flavor { Tea }
+import ./intensity { is_too_faint }
 import ./offer { Catalog, Offer }
 import ./pursuit { MaxKinds }
 import ./recipe { Batch, Grams, Portion }
@@ -27,6 +28,61 @@ pub data Plan { fillings: List<Filling>, left: List<OnHand>, to_buy: List<Grams>
 
 data Blend { portions: List<Portion>, mismatch: Percent }
 
+// The weights are in hundredths of a gram.
+spec fn weight_in(portions: [Portion], leaf: Int) -> Int {
+  portions.sum(portion => if portion.leaf == leaf { portion.grams.units } else { 0 })
+}
+
+proof fn weighs_once(portions: [Portion], leaf: Int) {
+  require portions.count(portion => portion.leaf == leaf) <= 1
+
+  claim weight_in(portions, leaf) == 0 or any portion in portions {
+    portion.leaf == leaf and weight_in(portions, leaf) == portion.grams.units
+  }
+
+  if not portions.is_empty() { weighs_once(portions[..portions.size - 1], leaf) }
+}
+
+spec fn used_by(made: [Lot], leaf: Int) -> Int {
+  made.sum(lot => lot.batches * weight_in(lot.portions, leaf))
+}
+
+spec fn needed_by(filling: Filling, leaf: Int) -> Int {
+  shortfall = filling.shortfall else return 0
+  shortfall.batches * weight_in(shortfall.ideal, leaf)
+}
+
+// Rules 1, 2, 3 and 7 of NOTES.md.
+spec fn is_recipe(portions: [Portion], stock: [Tea], favorite: Tea, terms: Terms) -> Bool {
+  not portions.is_empty()
+    and recipe.keeps_rules(portions, stock.size, terms.max_kinds, terms.batch.units)
+    and every portion in portions {
+      not is_too_faint(stock[portion.leaf].hundredths(), favorite.hundredths())
+    }
+}
+
+spec fn is_acceptable(portions: [Portion], stock: [Tea], favorite: Tea, terms: Terms) -> Bool {
+  is_recipe(portions, stock, favorite, terms)
+    and printed_mismatch(stock, portions, favorite) returns _
+    and printed_mismatch(stock, portions, favorite) <= terms.limit
+}
+
+// The batches add up, each recipe is acceptable, and one that isn't made was over the limit.
+spec fn keeps_terms(
+  filling: Filling,
+  stock: [Tea],
+  favorite: Tea,
+  ordered: Int,
+  terms: Terms,
+) -> Bool {
+  filling.made.sum(lot => Int(lot.batches)) + (filling.shortfall?.batches else 0) == ordered
+    and (every lot in filling.made { is_acceptable(lot.portions, stock, favorite, terms) })
+    and if filling.shortfall is some(shortfall) {
+      (shortfall.mismatch is not some(mismatch) or mismatch > terms.limit)
+        and (shortfall.ideal.is_empty() or is_acceptable(shortfall.ideal, stock, favorite, terms))
+    }
+}
+
 pub fn make(
   stock: [Tea],
   favorites: [Tea],
@@ -36,9 +92,31 @@ pub fn make(
 ) -> Plan {
   require on_hand.size == stock.size, not favorites.is_empty()
 
+  // Rule 9 of NOTES.md. What's left can't be below zero, by its type.
+  claim result.left.size == stock.size and every leaf in 0..stock.size {
+    result.fillings.sum(filling => used_by(filling.made, leaf)) + result.left[leaf].units
+      == on_hand[leaf].units
+  }
+
+  // Rule 11, and the first half of rule 10.
+  claim result.fillings.size == requests.size and every at, request in requests {
+    keeps_terms(result.fillings[at], stock, favorites[request.favorite], request.batches, terms)
+  }
+
+  claim is_shopping_list(result.to_buy, result.fillings, result.left)
+
   var left = copy on_hand, fillings = List<Filling>(), idle_run: Size = 0
   catalog = Catalog.new(stock, favorites[0].levels.size)
   while fillings.size < requests.size {
+    invariant fillings.size <= requests.size and left.size == stock.size
+    invariant every leaf in 0..stock.size {
+      fillings.sum(filling => used_by(filling.made, leaf)) + left[leaf].units == on_hand[leaf].units
+    }
+
+    invariant every at, filling in fillings {
+      keeps_terms(filling, stock, favorites[requests[at].favorite], requests[at].batches, terms)
+    }
+
     // The slowest orders are those that go through all the scraps and make nothing. They change
     // nothing for the next order either, so the longer a run of them, the more are tried at once.
     tried = parallel.map(
@@ -48,7 +126,7 @@ pub fn make(
 
     for filling in tried {
       fillings.push(filling)
-      for lot in filling.made { deduct(edit left, lot.portions, lot.batches) }
+      deduct_all(edit left, filling.made)
       idle_run = if filling.made.is_empty() { idle_run + 1 } else { 0 }
 
       // The rest were tried with leaf that's now gone.
@@ -66,6 +144,10 @@ fn fill(
   ordered: Batches,
   terms: Terms,
 ) -> Filling {
+  proved require on_hand.size == catalog.stock.size
+  claim keeps_terms(result, catalog.stock, favorite, ordered, terms)
+  claim has_enough(on_hand, result.made)
+
   var offered = Offer.new(catalog, favorite), made = List<Lot>(), needed = ordered
   var left = copy on_hand
   for leaf, grams in left {
@@ -73,6 +155,11 @@ fn fill(
   }
 
   loop {
+    invariant identical(offered.catalog, catalog) and identical(offered.favorite, favorite)
+    invariant made.sum(lot => Int(lot.batches)) + needed == ordered
+    invariant every lot in made { is_acceptable(lot.portions, catalog.stock, favorite, terms) }
+    invariant is_deducted(on_hand, left, made)
+
     found = blend_from(offered, terms)
     if found is not some(blend) or blend.mismatch > terms.limit {
       ideal = ideal_recipe(catalog, favorite, terms)
@@ -84,6 +171,12 @@ fn fill(
 
     batches = batches_allowed(left, blend.portions, needed)
     if batches > 0 {
+      prove every leaf, grams in left {
+        batches * weight_in(blend.portions, leaf) <= grams.units
+      } by {
+        weighs_once(blend.portions, leaf)
+      }
+
       deduct(edit left, blend.portions, batches)
       made.push(Lot { portions: blend.portions, batches })
     }
@@ -99,22 +192,41 @@ fn fill(
 }
 
 fn ideal_recipe(catalog: Catalog, favorite: Tea, terms: Terms) -> List<Portion> {
+  claim result.is_empty() or is_acceptable(result, catalog.stock, favorite, terms)
+
   blend = blend_from(Offer.new(catalog, favorite), terms) else return []
   if blend.mismatch > terms.limit { [] } else { blend.portions }
 }
 
 // Returns the recipe that `find` would give if the stock had only the offered leaves.
 fn blend_from(offered: Offer, terms: Terms) -> Blend? {
+  claim if result is some(blend) {
+    is_recipe(blend.portions, offered.catalog.stock, offered.favorite, terms)
+      and printed_mismatch(offered.catalog.stock, blend.portions, offered.favorite) returns _
+      and blend.mismatch
+        == printed_mismatch(offered.catalog.stock, blend.portions, offered.favorite)
+  }
+
   stock = offered.catalog.stock
   portions = recipe.weigh(stock, offered.search(terms.max_kinds), terms.max_kinds, terms.batch)
   if portions.is_empty() { return none }
 
-  mismatch = tasting.taste(stock, portions, offered.favorite).printed_mismatch()
-  Blend { portions, mismatch }
+  Blend { portions, mismatch: printed_mismatch(stock, portions, offered.favorite) }
+}
+
+fn printed_mismatch(stock: [Tea], portions: [Portion], favorite: Tea) -> Percent {
+  tasting.taste(stock, portions, favorite).printed_mismatch()
 }
 
 // Returns how many of the needed batches there's leaf for.
 fn batches_allowed(left: [OnHand], portions: [Portion], needed: Batches) -> Int {
+  proved require every portion in portions { portion.leaf < left.size and portion.grams > 0 }
+  claim 0 <= result <= needed
+  claim every portion in portions { result * portion.grams.units <= left[portion.leaf].units }
+  claim result == needed or any portion in portions {
+    (result + 1) * portion.grams.units > left[portion.leaf].units
+  }
+
   var batches: Int = needed
   for portion in portions {
     batches = min(batches, left[portion.leaf].units / portion.grams.units)
@@ -123,16 +235,72 @@ fn batches_allowed(left: [OnHand], portions: [Portion], needed: Batches) -> Int 
   batches
 }
 
+spec fn has_enough(on_hand: [OnHand], made: [Lot]) -> Bool {
+  every leaf, grams in on_hand { used_by(made, leaf) <= grams.units }
+}
+
+spec fn is_deducted(before: [OnHand], after: [OnHand], made: [Lot]) -> Bool {
+  after.size == before.size and every leaf in 0..before.size {
+    after[leaf].units + used_by(made, leaf) == before[leaf].units
+  }
+}
+
+fn deduct_all(edit left: [OnHand], made: [Lot]) {
+  proved require has_enough(left, made)
+  proved require every lot in made {
+    every portion in lot.portions { portion.grams > 0 }
+  }
+
+  claim is_deducted(old left, left, made)
+
+  for done, lot in made {
+    invariant is_deducted(old left, left, made[..done])
+
+    deduct(edit left, lot.portions, lot.batches)
+  }
+}
+
 fn deduct(edit left: [OnHand], portions: [Portion], batches: Batches) {
-  for portion in portions { left[portion.leaf] -= portion.grams * batches }
+  proved require every leaf, grams in left { batches * weight_in(portions, leaf) <= grams.units }
+  claim every leaf in 0..left.size {
+    left[leaf].units + batches * weight_in(portions, leaf) == (old left)[leaf].units
+  }
+
+  for done, portion in portions {
+    invariant every leaf in 0..left.size {
+      left[leaf].units + batches * weight_in(portions[..done], leaf) == (old left)[leaf].units
+    }
+
+    left[portion.leaf] -= portion.grams * batches
+  }
+}
+
+spec fn is_shopping_list(to_buy: [Grams], fillings: [Filling], left: [OnHand]) -> Bool {
+  to_buy.size == left.size and every leaf, grams in to_buy {
+    grams.units == max(fillings.sum(filling => needed_by(filling, leaf)) - left[leaf].units, 0)
+  }
 }
 
 // Returns what all the unmade batches need of each leaf, beyond what's left.
 fn to_buy(fillings: [Filling], left: [OnHand]) -> List<Grams> {
+  claim is_shopping_list(result, fillings, left)
+
   var needed = List<Grams>.filled(left.size, 0)
-  for filling in fillings {
+  for at, filling in fillings {
+    invariant every leaf, grams in needed {
+      grams.units == fillings[..at].sum(earlier => needed_by(earlier, leaf))
+    }
+
     shortfall = filling.shortfall else continue
-    for portion in shortfall.ideal { needed[portion.leaf] += portion.grams * shortfall.batches }
+    spec before = needed
+    for done, portion in shortfall.ideal {
+      invariant every leaf, grams in needed {
+        grams.units
+          == before[leaf].units + shortfall.batches * weight_in(shortfall.ideal[..done], leaf)
+      }
+
+      needed[portion.leaf] += portion.grams * shortfall.batches
+    }
   }
 
   List<Grams>.filled_by(left.size, leaf => max(needed[leaf] - left[leaf], 0))
