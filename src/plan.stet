@@ -1,4 +1,6 @@
 // Fills orders, from top to bottom, from the leaf that's on hand, and says what to buy.
+part proofs/plan
+
 import parallel
 import ./amounts { Batches, OnHand, Request }
 import ./flavor { Tea }
@@ -31,16 +33,6 @@ data Blend { portions: List<Portion>, mismatch: Percent }
 // The weights are in hundredths of a gram.
 spec fn weight_in(portions: [Portion], leaf: Int) -> Int {
   portions.sum(portion => if portion.leaf == leaf { portion.grams.units } else { 0 })
-}
-
-proof fn weighs_once(portions: [Portion], leaf: Int) {
-  require portions.count(portion => portion.leaf == leaf) <= 1
-
-  claim weight_in(portions, leaf) == 0 or any portion in portions {
-    portion.leaf == leaf and weight_in(portions, leaf) == portion.grams.units
-  }
-
-  if not portions.is_empty() { weighs_once(portions[..portions.size - 1], leaf) }
 }
 
 spec fn used_by(made: [Lot], leaf: Int) -> Int {
@@ -104,6 +96,15 @@ pub fn make(
   }
 
   claim is_shopping_list(result.to_buy, result.fillings, result.left)
+  claim Catalog.new(stock, favorites[0].levels.size) returns _
+    and are_in_turn(
+      result.fillings,
+      Catalog.new(stock, favorites[0].levels.size),
+      favorites,
+      on_hand,
+      requests,
+      terms,
+    )
 
   var left = copy on_hand, fillings = List<Filling>(), idle_run: Size = 0
   catalog = Catalog.new(stock, favorites[0].levels.size)
@@ -117,6 +118,10 @@ pub fn make(
       keeps_terms(filling, stock, favorites[requests[at].favorite], requests[at].batches, terms)
     }
 
+    invariant are_in_turn(fillings, catalog, favorites, on_hand, requests, terms)
+
+    spec (first, start) = (fillings.size, left)
+
     // The slowest orders are those that go through all the scraps and make nothing. They change
     // nothing for the next order either, so the longer a run of them, the more are tried at once.
     tried = parallel.map(
@@ -124,7 +129,12 @@ pub fn make(
       request => fill(left, catalog, favorites[request.favorite], request.batches, terms),
     )
 
-    for filling in tried {
+    for done, filling in tried {
+      invariant fillings.size == first + done and left == start
+      invariant are_in_turn(fillings, catalog, favorites, on_hand, requests, terms)
+
+      prove left == left_after(on_hand, fillings) by { is_left_after(on_hand, fillings, left) }
+      prove is_next(filling, left, catalog, favorites, requests[fillings.size], terms)
       fillings.push(filling)
       deduct_all(edit left, filling.made)
       idle_run = if filling.made.is_empty() { idle_run + 1 } else { 0 }
