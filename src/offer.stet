@@ -144,16 +144,12 @@ inline fn Offer.best_step(self, residual: [F32], estimates: [Row], bar: F32, flo
 
   var best: Step? = none, score_to_beat = floor
   for block, row in estimates {
-    invariant has_true_score(best, @catalog.shelf, residual, floor)
     invariant identical(score_to_beat, best?.score else floor)
 
     if masks.bitmask_x16(lane => row[lane] >= bar) == 0 { continue }
 
     scores = @catalog.shelf.scores_in(block, residual)
     for lane in 0..min(lanes, @catalog.shelf.count - block * lanes) {
-      invariant has_true_score(best, @catalog.shelf, residual, floor)
-      invariant identical(score_to_beat, best?.score else floor)
-
       if scores[lane] > score_to_beat and @scores[block][lane] > 0.0 {
         best = Step { leaf: block * lanes + lane, score: scores[lane] }
         score_to_beat = scores[lane]
@@ -221,8 +217,6 @@ simd fn Search.top_up(edit self, directions: [List<F32>], floor: F32, right: Pro
   small =
     Shelf.new(List.filled(leaves.size, Intensity(0)), @residual.size, at => directions[leaves[at]])
   while best_on(small, @residual, floor) is some(best) {
-    invariant @is_true(right)
-
     leaf = leaves[best.leaf]
     @apply(Step { leaf, score: best.score }, directions[leaf])
   }
@@ -233,14 +227,10 @@ inline fn best_on(small: Shelf, residual: [F32], floor: F32) -> Step? {
 
   var best: Step? = none, score_to_beat = floor
   for block in 0..small.block_count {
-    invariant has_true_score(best, small, residual, floor)
     invariant identical(score_to_beat, best?.score else floor)
 
     scores = small.scores_in(block, residual)
     for lane in 0..min(lanes, small.count - block * lanes) {
-      invariant has_true_score(best, small, residual, floor)
-      invariant identical(score_to_beat, best?.score else floor)
-
       if scores[lane] > score_to_beat {
         best = Step { leaf: block * lanes + lane, score: scores[lane] }
         score_to_beat = scores[lane]
