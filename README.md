@@ -1,7 +1,7 @@
 # Lost Tea Blend Finder
 
 Suggests how to approximate a discontinued tea with a few stocked leaves, and shows which flavors are
-still missing.
+still missing. It can also plan orders from the leaf that you have.
 
     stet build -o tmp/blend
     tmp/blend find examples/stock.csv examples/lost.csv --kinds 3 --batch 250
@@ -29,20 +29,74 @@ is plain water. It and the listed notes describe the batch as it's weighed, at t
 | Option | Default | Meaning |
 |-|-|-|
 | `-k`, `--kinds` | 5 | The most kinds of leaf in a recipe |
-| `-b`, `--batch` | 100 | The batch in grams, to 0.01 g. A leaf whose share rounds to nothing is left out |
+| `-b`, `--batch` | 100 | The batch in grams, to 0.01 g. A leaf whose share rounds to nothing is left out. At most 1,000,000 for `plan` |
 | `-t`, `--tolerance` | 0.5 | A note is listed if it's off by more than this |
+| `--limit` | 40 | The worst mismatch that `plan` accepts, from 0 to 100, to one decimal |
 
 The exit code is 1 for a mistake in a file, 2 for a bad option or a file that can't be read, 3 if
 output was lost, and 4 if a trial's two searches disagree.
 
 ## The files
-Both are UTF-8 CSV, with a row for each tea. The first column is `name`, and the others are any flavor
+The stock and the favorites are UTF-8 CSV, with a row for each tea. The first column is `name`, and the others are any flavor
 notes that you like. Levels go from 0 to 10, are rounded to hundredths, and are 0 if left blank. The
 favorites may have the stock's notes in any order, or leave some out, but can't add others.
 
     name,malt,smoke,honey
     Assam,8,,2
     Lapsang Souchong,3,9,1
+
+## Planning orders
+`plan` says what to blend from the leaf on hand, and what to buy. It changes no file.
+
+    tmp/blend plan examples/stock.csv examples/lost.csv examples/have.csv examples/orders.csv -k 3 -b 250
+
+Each recipe is printed as `find` prints it, for one batch. They're cut short here:
+
+    Old Caravan: 3 of 6 batches
+      52.9%  132.38 g  Keemun
+      31.5%   78.68 g  Lapsang Souchong
+      15.6%   38.94 g  Assam
+      ...
+
+    Old Caravan: 1 of 6 batches
+      46.7%  116.86 g  Lapsang Souchong
+      31.4%   78.47 g  Yunnan Gold
+      21.9%   54.67 g  Assam
+      ...
+
+    Old Caravan: 2 of 6 batches not made
+      What's left gives a mismatch of 41.8%.
+
+    Leaf used:
+      Assam: 171.49 g, 1828.51 g left
+      Keemun: 397.14 g, 2.86 g left
+      Lapsang Souchong: 352.90 g, 47.10 g left
+      Yunnan Gold: 78.47 g, 921.53 g left
+    To buy:
+      Keemun: 261.90 g
+      Lapsang Souchong: 110.26 g
+
+It takes two more CSV files.
+
+| File | Header | Rows |
+|-|-|-|
+| ON_HAND | `name,grams` | Stocked leaves, with 0 to 1,000,000,000 g to two decimals. Blank grams, or no row, means none |
+| ORDERS | `name,batches` | At least one favorite, each listed once, with a whole number from 1 to 10,000 |
+
+Orders are filled from top to bottom, and each starts with all the leaves that have any left.
+1. It takes the recipe that `find` would give if the stock had only those leaves.
+2. If there's none, or its printed mismatch is over `--limit`, the rest of the order isn't made.
+3. Otherwise it makes as many whole batches as are needed and there's leaf for, perhaps none.
+4. If more are needed, it sets aside the recipe's leaves that are too short for another batch, for this
+   order only, and goes back to 1.
+
+**A plan may miss the best use of the shelf.** An early order can take leaf that a later one needed
+more, and a leaf that's set aside might have served in a smaller amount. Another sequence of the same
+orders may make more batches.
+
+"To buy" is what all the unmade batches need together, by the recipes that `find` gives from the whole
+stock, less what's left after the last order. If the whole stock gives an order no recipe within the
+limit, the plan says so and buys nothing for it. Unmade batches still give exit code 0.
 
 ## The search
 It's non-negative matching pursuit. Each step picks the leaf that best fits the flavor that's still
@@ -86,6 +140,20 @@ bench/make_load.py writes the files.
 | 4,000 | 300,000 | 0.21 s | 0.28 s | 0.52 s | 43 MB |
 | 100,000 | 20,000 | 0.09 s | 0.13 s | 0.17 s | 28 MB |
 
+`plan` has one path, for any number of notes. It reads with sheet and amounts, searches with offer, and
+weighs and prints as the general path does. Its time goes on orders that find only scraps, since each
+tries hundreds of recipes. These are for 1,000 orders on 4,000 teas of 48 notes, in about 75 MB.
+slow/drained_shelf.sh times loads like the last three.
+
+| Leaf of each tea | Batches in an order | Time |
+|-|-|-|
+| Up to 2,000 g, so that orders need three recipes on average | 1 to 20 | 0.15 s |
+| Up to 300 g, so that the shelf runs out | 1 to 20 | 1.7 s |
+| Up to 2,000 g | Up to 10,000 | 2.2 s |
+| 1 g, with `--limit 100`, so that every order tries every leaf that fits | 1 to 20 | 4.6 s |
+
+Ties are slower. That last load took 22 s on a stock of 400 exact copies each of ten teas.
+
 ## What's proved and what's tested
 The rules are numbered as in NOTES.md. Each proof starts from the levels that were read, and covers
 the calls that return. course, truth, descent, restock, cup and proofs/ in src/ hold only definitions and
@@ -118,14 +186,29 @@ lemmas.
 - The same things hold of its weights, its cup and the notes that are off (`recipe.weigh`,
   `tasting.taste` and `tasting.notes_off`). Putting those together as text is only tested.
 
+**Proved of a plan** (`plan.make`), before it's put into text
+- For each leaf, what the recipes use plus what's left is exactly what was on hand, and what's left is
+  never below zero (rule 9).
+- An order's made and unmade batches add up to what was ordered. Taking later orders away changes none
+  of its recipes or batches (rule 10, `plan.later_orders_change_nothing`).
+- Each recipe that's made, or bought for, keeps rules 1, 2, 3 and 7, and its mismatch, as rounded for
+  printing, is within the limit (rule 11). Its notes come from the general path's functions (rule 6).
+  Working out the mismatch from the cup, and rounding it, are only tested.
+- If a mismatch is given as the reason for unmade batches, it's over the limit.
+- The amount to buy is what the unmade batches need by their recipes, less what's left, or else nothing.
+- Each step of its search has the score that the plain search's arithmetic gives its leaf (`Offer.search`).
+  **That it picks the leaves that `find` would, and makes all the batches that the four steps call for,
+  is only tested,** since a plan that made and bought nothing would meet these claims.
+
 **Proved of every search, on up to 1,000 notes:** no step raises the square of the mismatch by more than
-a millionth of it for each note, plus 1e-20 (rule 4, `Finder.run` and `plain.no_step_strays`). That's the
-mismatch by the search's own record of the unexplained flavor. That the real leaves, mixed in the steps'
-amounts, come closer too is only tested, as is the rule on more notes.
+a millionth of it for each note, plus 1e-20 (rule 4, `Finder.run`, `Offer.search` and
+`plain.no_step_strays`). That's the mismatch by the search's own record of the unexplained flavor. That
+the real leaves, mixed in the steps' amounts, come closer too is only tested, as is the rule on more notes.
 
 **Checked at run time:** the shares of a recipe aren't all zero or too large, its dose is above zero,
-and its cup's levels are in range. No input is known to fail these, but nothing proves that `find`
-never panics. Recipes are printed as they're ready, so a panic could come after some of them.
+and its cup's levels are in range. No input is known to fail these, but nothing proves that `find` or
+`plan` never panics. `find` prints recipes as they're ready, so a panic could come after some of them.
+A plan's total need of one leaf has to fit in 64 bits, which over 9 million of the largest orders wouldn't.
 
 **Only tested**
 - The fast search's choices. They're compared with the plain search's on generated stocks of up to 764
@@ -136,6 +219,10 @@ never panics. Recipes are printed as they're ready, so a panic could come after 
 - Which reason is given when a favorite that has some flavor gets no recipe.
 - The sieve's margins and ceilings, on which those choices rest. Each is compared with the worst case
   that it has to allow for, at every step of whole searches, on up to 2,200 leaves.
+- A plan's choices and its text. Whole plans are compared with following the four steps by `find`, on
+  generated stocks of up to 39 leaves and 90 notes. Its search is compared with the plain one as leaves
+  are set aside, and its estimates with their rounding margin. test/full_size_plan.py adds up a printed
+  plan of 1,000 orders.
 - Reading and packing the files, passing on the options, dividing the favorites into jobs, and printing
   those in order.
 - That names can be seen and told apart. The proofs of rule 1 go by a leaf's position in the stock.

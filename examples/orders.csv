@@ -1,0 +1,2 @@
+name,batches
+Old Caravan,6
