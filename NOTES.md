@@ -1,7 +1,9 @@
 # Notes
 
 ## Open questions
-None.
+- What should happen if the batch isn't a multiple of `--round`, as with `--batch 252 --round 5`? No
+  weights can keep both rule 3 and rule 12 then. For now it's refused as a bad `--round`, with exit code
+  2. The other choices are to round the batch, or to give one leaf a weight that my scale can't show.
 
 ## Rules that must always hold
 1. A recipe only calls for leaves that I stock, each once, and in an amount above zero.
@@ -18,7 +20,9 @@ None.
 9. A plan never uses more of a leaf than I have. What its printed recipes use, plus what's left, is
    exactly what I had.
 10. An order's made and unmade batches add up to what I ordered, and later orders never change them.
-11. Every recipe that a plan makes keeps rules 1 to 7, and its printed mismatch is within my limit.
+11. Every recipe that a plan makes keeps rules 1 to 7 and 12, and its printed mismatch is within my limit.
+12. Every weight in a recipe is a multiple of my `--round`, and is less than that amount from the leaf's
+    exact share.
 
 ## Other rules
 - Names of teas and notes are compared as a recipe would show them, without regard to case,
@@ -33,6 +37,9 @@ None.
 - A favorite that has no flavor, or that no leaf fits, gets a line that says so, and the exit code is
   still 0. If a leaf that's too faint for it is above zero on a note where the favorite is too, the line
   says that no leaf that fits is strong enough. A stocked leaf with no flavor is never picked.
+- Each share is rounded down to a multiple of `--round`. What's left of the batch goes, one `--round`
+  each, to the leaves that lost the most, or to the earlier picked of two that lost the same. A leaf that
+  ends up with nothing is left out, and no other is picked in its place.
 - Leaves are listed heaviest first, and notes worst first. Ties keep the order in which the leaves
   were picked, or that of the stock's columns.
 - The percentages add up to 100.0, and one that would be 0.0% is shown as <0.1%.
@@ -42,5 +49,6 @@ None.
 - `find` and `trial` accept a `--limit` that's in range, and ignore it.
 - Grams on hand and batches go by their value, so 1.500 g and 2.0 batches are accepted. They're never
   rounded, so 1.505 g is a mistake. A leaf that's listed twice in ON_HAND is one too, and isn't added up.
+- `--round` goes by its value too, so 2.500 is accepted.
 - A plan's "Leaf used" leaves out a leaf that no batch used, even if I have some.
 - A trial's seed decides everything that it prints, apart from the times.
