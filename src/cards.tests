@@ -40,6 +40,7 @@ fn plain_order(order: Order) -> report.Order {
   report.Order {
     max_kinds: order.max_kinds,
     batch: Grams.units(order.batch),
+    increment: 0.01,
     tolerance: order.tolerance,
   }
 }

@@ -23,7 +23,7 @@ test "each lane tastes as the plain recipe does" (
   cupped = taste(flights[0], weighed, stock, batch, tolerance)
 
   for lane, favorite in favorites {
-    portions = recipe.weigh(teas, flights[0].steps_of(lane), max_kinds, Grams.units(batch))
+    portions = recipe.weigh(teas, flights[0].steps_of(lane), max_kinds, Grams.units(batch), 0.01)
     if portions.is_empty() {
       expect cupped.doses[lane] == 0.0
       continue

@@ -142,7 +142,13 @@ fn run_plan(
     fail Failure.invalid("{orders_file.text()}: it lists no orders")
   }
 
-  terms = Terms { max_kinds: options.kinds, batch: options.batch, limit: options.limit }
+  terms = Terms {
+    max_kinds: options.kinds,
+    batch: options.batch,
+    increment: 0.01,
+    limit: options.limit,
+  }
+
   made = plan.make(stock.teas, favorites, on_hand, requests, terms)
   print(plan_report.describe(stock, favorites, on_hand, requests, made, options.tolerance))
 }
@@ -188,7 +194,13 @@ fn print(text: [u8]) {
 }
 
 fn run(options: Options) {
-  order = Order { max_kinds: options.kinds, batch: options.batch, tolerance: options.tolerance }
+  order = Order {
+    max_kinds: options.kinds,
+    batch: options.batch,
+    increment: 0.01,
+    tolerance: options.tolerance,
+  }
+
   match options.command {
     :find(stock, favorites) => find(stock, favorites, order)
     :plan(stock, favorites, on_hand, orders) => run_plan(stock, favorites, on_hand, orders, options)

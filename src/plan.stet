@@ -7,13 +7,14 @@ import ./flavor { Tea }
 import ./intensity { is_too_faint }
 import ./offer { Catalog, Offer }
 import ./pursuit { MaxKinds }
-import ./recipe { Batch, Grams, Portion }
+import ./recipe { Batch, Grams, Increment, Portion }
 import ./tasting { Percent }
 
 // The worst mismatch that the blender will accept.
 pub type Limit = Percent where 0 <= it <= 100
 
-pub data Terms { max_kinds: MaxKinds, batch: Batch, limit: Limit }
+pub data Terms { max_kinds: MaxKinds, batch: Batch, increment: Increment, limit: Limit }
+  where batch.units % increment.units == 0
 
 // Some batches of one recipe. The portions are for one batch.
 pub data Lot { portions: List<Portion>, batches: Batches }
@@ -44,10 +45,11 @@ spec fn needed_by(filling: Filling, leaf: Int) -> Int {
   shortfall.batches * weight_in(shortfall.ideal, leaf)
 }
 
-// Rules 1, 2, 3 and 7 of NOTES.md.
+// Rules 1, 2, 3 and 7 of NOTES.md, and the first half of rule 12.
 spec fn is_recipe(portions: [Portion], stock: [Tea], favorite: Tea, terms: Terms) -> Bool {
   not portions.is_empty()
     and recipe.keeps_rules(portions, stock.size, terms.max_kinds, terms.batch.units)
+    and recipe.can_be_weighed(portions, terms.increment)
     and every portion in portions {
       not is_too_faint(stock[portion.leaf].hundredths(), favorite.hundredths())
     }
@@ -218,7 +220,8 @@ fn blend_from(offered: Offer, terms: Terms) -> Blend? {
   }
 
   stock = offered.catalog.stock
-  portions = recipe.weigh(stock, offered.search(terms.max_kinds), terms.max_kinds, terms.batch)
+  steps = offered.search(terms.max_kinds)
+  portions = recipe.weigh(stock, steps, terms.max_kinds, terms.batch, terms.increment)
   if portions.is_empty() { return none }
 
   Blend { portions, mismatch: printed_mismatch(stock, portions, offered.favorite) }

@@ -1,7 +1,7 @@
 import random
 import ./samples { FewKinds, Kind, tea }
 
-const usual = Terms { max_kinds: 5, batch: 100, limit: 40 }
+const usual = Terms { max_kinds: 5, batch: 100, increment: 0.01, limit: 40 }
 
 fn portions_of(weights: [(Size, Grams)]) -> List<Portion> {
   weights.map(((leaf, grams)) => Portion { leaf, grams })
@@ -87,7 +87,7 @@ test "a plan accounts for every gram and batch, and later orders change no earli
   limit: Limit,
 ) {
   day = samples.day(seed, kind)
-  terms = Terms { max_kinds, batch: day.batch, limit }
+  terms = Terms { max_kinds, batch: day.batch, increment: 0.01, limit }
   found = make(day.stock, day.favorites, day.on_hand, day.requests, terms)
 
   var total = found.left.map(grams => grams.units)

@@ -5,6 +5,12 @@ import ./pursuit { MaxKinds, Step, kinds_in }
 pub type Grams = Decimal(2)
 pub type Batch = Grams where it > 0
 
+// The smallest amount that the blender's scale shows.
+pub type Increment = Grams where 0.01 <= it <= 1000
+
+// A number of increments.
+type Count = Decimal(0)
+
 // `leaf` is a position in the stock.
 pub data Portion { leaf: Size, grams: Grams }
 
@@ -24,24 +30,41 @@ pub spec fn keeps_rules(portions: [Portion], leaf_count: Int, max_kinds: Int, ba
     and (portions.is_empty() or portions.sum(portion => portion.grams.units) == batch)
 }
 
-// Each leaf has its share of the batch, and is only left out if that's under a hundredth of a gram.
-// `lengths` has the strength of each stocked leaf.
+// The first half of rule 12 of NOTES.md.
+pub spec fn can_be_weighed(portions: [Portion], increment: Increment) -> Bool {
+  every portion in portions { portion.grams.units % increment.units == 0 }
+}
+
+// The second half: each leaf is less than an increment from its share of the batch, even if it's
+// left out. `lengths` has the strength of each stocked leaf.
 pub spec fn is_in_proportion(
   portions: [Portion],
   steps: [Step],
   lengths: [F64],
   batch: Int,
+  increment: Increment,
 ) -> Bool {
   whole = shares_in(steps, lengths).sum()
   portions.is_empty() == steps.is_empty()
     and (every portion in portions {
       kinds_in(steps).has(portion.leaf)
-        and is_fair(portion.grams.units, batch, share_in(steps, lengths, portion.leaf), whole)
+        and is_near(
+          portion.grams.units,
+          increment.units,
+          batch,
+          share_in(steps, lengths, portion.leaf),
+          whole,
+        )
     })
     and every leaf in kinds_in(steps) {
-      is_fair(0, batch, share_in(steps, lengths, leaf), whole)
+      is_near(0, increment.units, batch, share_in(steps, lengths, leaf), whole)
         or any portion in portions { portion.leaf == leaf }
     }
+}
+
+// The part is less than `margin` from `amount * share / whole`.
+pub spec fn is_near(part: Int, margin: Int, amount: Int, share: Int, whole: Int) -> Bool {
+  (part - margin) * whole < amount * share < (part + margin) * whole
 }
 
 // The part is less than 1 from `amount * share / whole`.
@@ -77,22 +100,37 @@ pub spec fn total_of(amounts: [F64]) -> F64 {
 spec fn lengths_of(stock: [Tea]) -> [F64] { stock.map(leaf => pursuit.length(leaf.levels)) }
 
 // Returns the portions, heaviest first. A leaf whose share rounds to nothing is left out.
-pub fn weigh(stock: [Tea], steps: [Step], max_kinds: MaxKinds, batch: Batch) -> List<Portion> {
+pub fn weigh(
+  stock: [Tea],
+  steps: [Step],
+  max_kinds: MaxKinds,
+  batch: Batch,
+  increment: Increment,
+) -> List<Portion> {
   proved require pursuit.keeps_to(steps, stock.size, max_kinds)
+  proved require batch.units % increment.units == 0
   claim keeps_rules(result, stock.size, max_kinds, batch.units)
-  claim is_in_proportion(result, steps, lengths_of(stock), batch.units)
+  claim can_be_weighed(result, increment)
+  claim is_in_proportion(result, steps, lengths_of(stock), batch.units, increment)
 
   if steps.is_empty() { return [] }
 
   leaves = leaves_of(steps)
-  weights = Grams.units(batch.units).split_by_weights(shares(stock, steps, leaves))
+  counts = Count.units(batch.units / increment.units).split_by_weights(shares(stock, steps, leaves))
     else panic("every step adds some leaf")
+  weights = counts.map(count => Grams.units(count.units * increment.units))
 
   spec lengths = lengths_of(stock)
   spec whole = shares_in(steps, lengths).sum()
   prove every at, leaf in leaves {
     weights[at] >= 0
-      and is_fair(weights[at].units, batch.units, share_in(steps, lengths, leaf), whole)
+      and is_near(
+        weights[at].units,
+        increment.units,
+        batch.units,
+        share_in(steps, lengths, leaf),
+        whole,
+      )
   }
 
   var portions = List<Portion>()
@@ -101,7 +139,13 @@ pub fn weigh(stock: [Tea], steps: [Step], max_kinds: MaxKinds, batch: Batch) -> 
     invariant every portion in portions { leaves[..at].has(portion.leaf) and portion.grams > 0 }
     invariant each_leaf_once(portions)
     invariant every portion in portions {
-      is_fair(portion.grams.units, batch.units, share_in(steps, lengths, portion.leaf), whole)
+      is_near(
+        portion.grams.units,
+        increment.units,
+        batch.units,
+        share_in(steps, lengths, portion.leaf),
+        whole,
+      )
     }
 
     invariant every done in 0..at {

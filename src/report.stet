@@ -4,17 +4,18 @@ import unicode
 import ./flavor { Level, Points, Tea }
 import ./intensity
 import ./pursuit { MaxKinds, Step }
-import ./recipe { Batch, Portion }
+import ./recipe { Batch, Increment, Portion }
 import ./sheet { Sheet }
 import ./tasting { Percent, Side }
 
 // What the blender asks for.
-pub data Order { max_kinds: MaxKinds, batch: Batch, tolerance: Level }
+pub data Order { max_kinds: MaxKinds, batch: Batch, increment: Increment, tolerance: Level }
+  where batch.units % increment.units == 0
 
 pub fn describe(stock: Sheet, favorite: Tea, steps: [Step], order: Order) -> Text {
   proved require pursuit.keeps_to(steps, stock.teas.size, order.max_kinds)
 
-  portions = recipe.weigh(stock.teas, steps, order.max_kinds, order.batch)
+  portions = recipe.weigh(stock.teas, steps, order.max_kinds, order.batch, order.increment)
   "{title(favorite)}\n{details(stock, favorite, portions, order.tolerance)}"
 }
 

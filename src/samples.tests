@@ -6,7 +6,7 @@ import ./flight { Flight }
 import ./page { NoteCount, Page }
 import ./pantry { Pantry }
 import ./pursuit { MaxKinds, Step }
-import ./recipe { Batch, Grams }
+import ./recipe { Batch, Grams, Increment }
 import ./search { Finder, Job }
 
 pub type FewKinds = Int where 1 <= it <= 6
@@ -17,6 +17,11 @@ pub type FewNotes = Int where 1 <= it <= 12
 pub type ManyKinds = Int where 1 <= it <= 20
 
 pub fn tea(name: Str, levels: List<Level>) -> Tea { Tea { name, levels } }
+
+// Returns a batch that's a multiple of the increment. With 0.01, it's the same batch.
+pub fn in_increments(batch: Batch, increment: Increment) -> Batch {
+  Grams.units(max(batch.units / increment.units, 1) * increment.units)
+}
 
 // Makes teas that are hard on a search. Many have zeros or the ends of the scale, and some are
 // copies of earlier ones, which tie with them.

@@ -1,7 +1,7 @@
 import random
 import ./plain
-import ./recipe { Batch }
-import ./samples { FewKinds, FewLeaves, FewNotes, awkward_teas, tea }
+import ./recipe { Batch, Increment }
+import ./samples { FewKinds, FewLeaves, FewNotes, awkward_teas, in_increments, tea }
 
 test "the cup is the weighed leaves, at the dose that fits best" {
   stock = [tea("A", [4, 0, 0]), tea("B", [0, 4, 0])]
@@ -24,12 +24,16 @@ test "any batch is worth brewing, and its mismatch is that of its levels" (
   leaf_count: FewLeaves,
   note_count: FewNotes,
   max_kinds: FewKinds,
-  batch: Batch,
+  any_batch: Batch,
+  any_increment: Increment,
 ) {
+  increment = each(Increment(0.01), any_increment)
+  batch = in_increments(any_batch, increment)
   var rng = random.new(seed)
   stock = awkward_teas(edit rng, leaf_count, note_count)
   favorite = awkward_teas(edit rng, 1, note_count)[0]
-  portions = recipe.weigh(stock, plain.search(stock, [favorite], max_kinds)[0], max_kinds, batch)
+  steps = plain.search(stock, [favorite], max_kinds)[0]
+  portions = recipe.weigh(stock, steps, max_kinds, batch, increment)
   if portions.is_empty() { return }
 
   tasting = taste(stock, portions, favorite)

@@ -60,7 +60,7 @@ fn examples(stock: Sheet, favorites: [Tea], found: [List<Step>], order: Order) -
   proved require every steps in found { pursuit.keeps_to(steps, stock.teas.size, order.max_kinds) }
 
   mismatches = List.filled_by(favorites.size, at => {
-    portions = recipe.weigh(stock.teas, found[at], order.max_kinds, order.batch)
+    portions = recipe.weigh(stock.teas, found[at], order.max_kinds, order.batch, order.increment)
     tasting.taste(stock.teas, portions, favorites[at]).mismatch
   })
 

@@ -59,7 +59,13 @@ pub spec fn is_recipe(
   batch: Int,
 ) -> Bool {
   recipe.keeps_rules(portions, stock.count(), max_kinds, batch)
-    and recipe.is_in_proportion(portions, steps_in(searches.steps, lane), stock.lengths, batch)
+    and recipe.is_in_proportion(
+      portions,
+      steps_in(searches.steps, lane),
+      stock.lengths,
+      batch,
+      0.01,
+    )
 }
 
 pub simd fn weigh(

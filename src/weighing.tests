@@ -22,6 +22,7 @@ test "each lane's portions are those of the plain recipe" (
       }
     }
 
-    expect portions == recipe.weigh(teas, flights[0].steps_of(lane), max_kinds, Grams.units(batch))
+    expect portions
+      == recipe.weigh(teas, flights[0].steps_of(lane), max_kinds, Grams.units(batch), 0.01)
   }
 }
