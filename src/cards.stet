@@ -15,12 +15,13 @@ import ./pantry { Pantry }
 import ./pen { Labels, Pen, Word, figure }
 import ./pursuit { MaxKinds }
 import ./ranking
-import ./recipe { Grams, Portion }
+import ./recipe { Grams, Increment, Portion }
 import ./report
 import ./weighing { BatchUnits, Weighed, portions_in }
 
 // What the blender asks for.
-pub data Order { max_kinds: MaxKinds, batch: BatchUnits, tolerance: Level }
+pub data Order { max_kinds: MaxKinds, batch: BatchUnits, increment: Increment, tolerance: Level }
+  where batch % increment.units == 0
 
 // Names as a table shows them. A leaf's label is the end of its line. A note's starts a new
 // line, and is padded to `widest_note` columns.
@@ -151,7 +152,7 @@ spec fn are_sides(
     and every fault in strong { level_of(fault) > wanted_of(fault) }
 }
 
-// Each card keeps rules 1, 2, 3, 6 and 7, for its own favorite and that favorite's search.
+// Each card keeps rules 1, 2, 3, 6, 7 and 12, for its own favorite and that favorite's search.
 pub spec fn are_right(
   cards: [Card],
   favorites: Page,
@@ -179,7 +180,15 @@ pub spec fn Card.is_right(
   stock: Pantry,
   order: Order,
 ) -> Bool {
-  weighing.is_recipe(@portions(), searches, lane, stock, order.max_kinds, order.batch)
+  weighing.is_recipe(
+    @portions(),
+    searches,
+    lane,
+    stock,
+    order.max_kinds,
+    order.batch,
+    order.increment,
+  )
     and @has_true_notes(stock, wanted, order.tolerance)
     and every portion in @portions() { not is_too_faint(stock.flavors[portion.leaf], wanted) }
 }
@@ -212,7 +221,7 @@ pub fn write(
     invariant cards.size == min(number * lanes, end - start)
     invariant are_right(cards, favorites, start, flights, stock, order)
 
-    weighed = weighing.weigh(searches, stock, order.max_kinds, order.batch)
+    weighed = weighing.weigh(searches, stock, order.max_kinds, order.batch, order.increment)
     for row in weighed.leaves {
       for leaf in row { names.leaves.prefetch(leaf) }
     }

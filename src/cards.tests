@@ -3,7 +3,7 @@ import ./flavor { Tea }
 import ./page { NoteCount }
 import ./plain
 import ./samples {
-  FewKinds, FewLeaves, FewNotes, Kind, ManyKinds, awkward_teas, searched, shop, tea,
+  FewKinds, FewLeaves, FewNotes, Kind, ManyKinds, awkward_teas, in_increments, searched, shop, tea,
 }
 import ./sheet { Sheet }
 
@@ -40,8 +40,22 @@ fn plain_order(order: Order) -> report.Order {
   report.Order {
     max_kinds: order.max_kinds,
     batch: Grams.units(order.batch),
-    increment: 0.01,
+    increment: order.increment,
     tolerance: order.tolerance,
+  }
+}
+
+fn order_near(
+  max_kinds: MaxKinds,
+  batch: BatchUnits,
+  increment: Increment,
+  tolerance: Level,
+) -> Order {
+  Order {
+    max_kinds,
+    batch: in_increments(Grams.units(batch), increment).units,
+    increment,
+    tolerance,
   }
 }
 
@@ -55,6 +69,7 @@ test "the text is the plain report's" (
   note_count: FewNotes,
   max_kinds: FewKinds,
   batch: BatchUnits,
+  increment: Increment,
   tolerance: Tolerance,
 ) {
   var rng = random.new(seed)
@@ -73,7 +88,11 @@ test "the text is the plain report's" (
   }
 
   if rng.chance(0.5) { favorites[1].name = odd_names[rng.below(odd_names.size)] }
-  expect_same_text(stock, favorites, Order { max_kinds, batch, tolerance })
+  expect_same_text(
+    stock,
+    favorites,
+    order_near(max_kinds, batch, each(Increment(0.01), increment), tolerance),
+  )
 }
 
 test "so it is with many leaves, notes and kinds" (
@@ -81,19 +100,44 @@ test "so it is with many leaves, notes and kinds" (
   kind: Kind,
   max_kinds: ManyKinds,
   batch: BatchUnits,
+  increment: Increment,
   tolerance: Level,
 ) {
   var rng = random.new(seed)
   note_count = 13 + rng.below(52)
   teas = shop(seed, kind, 41 + rng.below(160), 18, note_count)
   stock = Sheet { notes: note_names(note_count), teas: teas.stock }
-  expect_same_text(stock, teas.favorites, Order { max_kinds, batch, tolerance })
+  expect_same_text(
+    stock,
+    teas.favorites,
+    order_near(max_kinds, batch, each(Increment(0.01), increment), tolerance),
+  )
+}
+
+// These have many equal weights, and leaves that round to nothing.
+test "so it is when the batch is only a few increments" (
+  seed: u32,
+  kind: Kind,
+  max_kinds: FewKinds,
+  increment: Increment,
+) {
+  var rng = random.new(seed)
+  note_count = 1 + rng.below(12)
+  teas = shop(seed, kind, rng.below(40), lanes, note_count)
+  stock = Sheet { notes: note_names(note_count), teas: teas.stock }
+  batch = (1 + rng.below(10)) * increment.units
+  expect_same_text(stock, teas.favorites, Order { max_kinds, batch, increment, tolerance: 0.1 })
 }
 
 test "so it is for each odd name" {
   name = each(odd_names)
   stock = Sheet { notes: [name, "b"], teas: [tea(name, [0, 4])] }
-  expect_same_text(stock, [tea(name, [5, 4])], Order { max_kinds: 2, batch: 10_000, tolerance: 0 })
+  expect_same_text(stock, [tea(name, [5, 4])], Order {
+    max_kinds: 2,
+    batch: 10_000,
+    increment: 0.01,
+    tolerance: 0,
+  })
 }
 
 test "and for a sliver among many small shares" {
@@ -103,7 +147,7 @@ test "and for a sliver among many small shares" {
 
   teas.push(tea("Loud", List.filled_by(16, note => if note < 12 { 0 } else { 10 })))
   even = tea("Even", List.filled_by(16, note => if note < 12 { 9 } else { 0.08 }))
-  order = Order { max_kinds: 13, batch: each(99_999, 1_200_000), tolerance: 0 }
+  order = Order { max_kinds: 13, batch: each(99_999, 1_200_000), increment: 0.01, tolerance: 0 }
   stock = Sheet { notes: note_names(16), teas }
   expect_same_text(stock, [even], order)
 
@@ -120,7 +164,7 @@ test "both blame faint leaves only if one of them has a note of the favorite's" 
       .map(leaf => samples.fade(edit rng, leaf))
   favorites = samples.teas_of(:sparse, edit rng, lanes, note_count)
   stock = Sheet { notes: note_names(note_count), teas }
-  order = Order { max_kinds: 2, batch: 10_000, tolerance: 0.5 }
+  order = Order { max_kinds: 2, batch: 10_000, increment: 0.01, tolerance: 0.5 }
   expect_same_text(stock, favorites, order)
 
   for at, steps in plain.search(teas, favorites, order.max_kinds) {

@@ -1,7 +1,7 @@
 import random
 import ./faults { level_of, note_of, wanted_of }
-import ./recipe { Grams }
-import ./samples { FewKinds, FewLeaves, FewNotes, awkward_teas, searched }
+import ./recipe { Grams, Increment }
+import ./samples { FewKinds, FewLeaves, FewNotes, awkward_teas, in_increments, searched }
 import ./tasting
 import ./weighing
 
@@ -12,18 +12,21 @@ test "each lane tastes as the plain recipe does" (
   leaf_count: FewLeaves,
   note_count: FewNotes,
   max_kinds: FewKinds,
-  batch: BatchUnits,
+  any_batch: BatchUnits,
+  any_increment: Increment,
   tolerance: Tolerance,
 ) {
+  increment = each(Increment(0.01), any_increment)
+  batch = in_increments(Grams.units(any_batch), increment)
   var rng = random.new(seed)
   teas = awkward_teas(edit rng, leaf_count, note_count)
   favorites = awkward_teas(edit rng, 4, note_count)
   (stock, flights) = searched(teas, favorites, max_kinds)
-  weighed = weighing.weigh(flights[0], stock, max_kinds, batch)
-  cupped = taste(flights[0], weighed, stock, batch, tolerance)
+  weighed = weighing.weigh(flights[0], stock, max_kinds, batch.units, increment)
+  cupped = taste(flights[0], weighed, stock, batch.units, tolerance)
 
   for lane, favorite in favorites {
-    portions = recipe.weigh(teas, flights[0].steps_of(lane), max_kinds, Grams.units(batch), 0.01)
+    portions = recipe.weigh(teas, flights[0].steps_of(lane), max_kinds, batch, increment)
     if portions.is_empty() {
       expect cupped.doses[lane] == 0.0
       continue

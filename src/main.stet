@@ -64,7 +64,13 @@ fn find(stock_file: cli.File, favorites_file: cli.File, order: Order) {
 
   match take read_sheet<Stock>(stock_file, none) {
     :packed(stock) => {
-      packed_order = cards.Order { max_kinds: order.max_kinds, batch, tolerance: order.tolerance }
+      packed_order = cards.Order {
+        max_kinds: order.max_kinds,
+        batch,
+        increment: order.increment,
+        tolerance: order.tolerance,
+      }
+
       find_packed(stock, favorites_file, packed_order)
     }
     :wide(stock) => find_in_general(stock, favorites_file, order)

@@ -6,7 +6,9 @@ import ./flight { Flight, Lane, Steps, lanes, no_leaf, steps_in }
 import ./pantry { Pantry }
 import ./pursuit { MaxKinds }
 import ./ranking { Counts, all_ranks, lane_of, rank, ranks_of }
-import ./recipe { Grams, Portion, added, is_fair, share_in, shares_in, total_of }
+import ./recipe {
+  Grams, Increment, Portion, added, is_fair, is_near, share_in, shares_in, total_of,
+}
 import ./splitting { can_split, is_split, split }
 
 // In hundredths of a gram. A batch that's heavier still takes the general path.
@@ -49,7 +51,7 @@ pub spec fn portions_in(
   if last.grams > 0 { earlier + [last] } else { earlier }
 }
 
-// The lane's recipe keeps rules 1, 2 and 3, and has the proportions that its search found.
+// The lane's recipe keeps rules 1, 2, 3 and 12, so it has the proportions that its search found.
 pub spec fn is_recipe(
   portions: [Portion],
   searches: Flight,
@@ -57,14 +59,16 @@ pub spec fn is_recipe(
   stock: Pantry,
   max_kinds: Int,
   batch: Int,
+  increment: Increment,
 ) -> Bool {
   recipe.keeps_rules(portions, stock.count(), max_kinds, batch)
+    and recipe.can_be_weighed(portions, increment)
     and recipe.is_in_proportion(
       portions,
       steps_in(searches.steps, lane),
       stock.lengths,
       batch,
-      0.01,
+      increment,
     )
 }
 
@@ -73,22 +77,32 @@ pub simd fn weigh(
   stock: Pantry,
   max_kinds: MaxKinds,
   batch: BatchUnits,
+  increment: Increment,
 ) -> Weighed {
-  proved require searches.keeps_to(stock.count(), max_kinds)
+  proved require searches.keeps_to(stock.count(), max_kinds), batch % increment.units == 0
   claim every k in 0..lanes {
-    is_recipe(result.portions(k), searches, k, stock, max_kinds, batch)
+    is_recipe(result.portions(k), searches, k, stock, max_kinds, batch, increment)
   }
 
   weights = shares(searches, stock)
   wholes = sums(weights)
   check_shares(wholes, searches)
 
-  parts = split(batch, weights, wholes)
+  counts = split(batch / increment.units, weights, wholes)
+  parts = in_hundredths(counts, increment)
   (leaves, grams) = heaviest_first(searches.chosen, parts)
   prove every k in 0..lanes {
     is_heaviest_first(lane_of(grams, k))
       and can_split(lane_of(grams, k))
-      and is_recipe(portions_in(leaves, grams, k, grams.size), searches, k, stock, max_kinds, batch)
+      and is_recipe(
+        portions_in(leaves, grams, k, grams.size),
+        searches,
+        k,
+        stock,
+        max_kinds,
+        batch,
+        increment,
+      )
   } by {
     sorted_split_is_recipe(
       searches,
@@ -96,6 +110,7 @@ pub simd fn weigh(
       stock,
       max_kinds,
       batch,
+      increment,
       lane_of(weights, k),
       parts,
       leaves,
@@ -119,6 +134,15 @@ inline fn check_shares(wholes: Counts, searches: Flight) {
       panic("the shares make up the whole blend")
     }
   }
+}
+
+inline fn in_hundredths(counts: [Counts], increment: Increment) -> List<Counts> {
+  var parts = List.filled(counts.size, [0; lanes])
+  for slot, row in counts {
+    for k in 0..lanes { parts[slot][k] = row[k] * increment.units }
+  }
+
+  parts
 }
 
 inline fn heaviest_first(chosen: [Leaves], parts: [Counts]) -> (List<Leaves>, List<Counts>) {

@@ -73,6 +73,7 @@ proof fn card_is_right(
     stock,
     order.max_kinds,
     order.batch,
+    order.increment,
   )
   require cupped.describes(lane, as_weighed, searches.favorite(lane), order.tolerance)
 

@@ -189,6 +189,7 @@ proof fn sorted_split_is_recipe(
   stock: Pantry,
   max_kinds: Int,
   batch: BatchUnits,
+  increment: Increment,
   weights: [Int],
   parts: [Counts],
   leaves: [Leaves],
@@ -202,7 +203,7 @@ proof fn sorted_split_is_recipe(
   require are_placed(searches.chosen, parts, leaves, grams, lane, parts.size)
 
   claim is_heaviest_first(lane_of(grams, lane)) and can_split(lane_of(grams, lane))
-  claim is_recipe(portions, searches, lane, stock, max_kinds, batch)
+  claim is_recipe(portions, searches, lane, stock, max_kinds, batch, increment)
 
   (steps, picks, own) = (steps_in(searches.steps, lane), searches.picks(lane), lane_of(parts, lane))
   placing_sorts(own, lane_of(grams, lane))
@@ -230,13 +231,19 @@ proof fn sorted_split_is_recipe(
       or (0 <= slot < picks.size
         and picks[slot] == leaf
         and leaf < stock.count()
-        and is_fair(grams[place][lane], batch, share_in(steps, stock.lengths, leaf), whole))
+        and is_near(
+          grams[place][lane],
+          increment.units,
+          batch,
+          share_in(steps, stock.lengths, leaf),
+          whole,
+        ))
   }
 
   portions_are_the_rows(leaves, grams, lane, grams.size)
 
   prove every slot, leaf in picks {
-    is_fair(0, batch, share_in(steps, stock.lengths, leaf), whole)
+    is_near(0, increment.units, batch, share_in(steps, stock.lengths, leaf), whole)
       or any portion in portions { portion.leaf == leaf }
   } by {
     prove leaves[rank(own, slot)][lane] == leaf and grams[rank(own, slot)][lane] == own[slot]
