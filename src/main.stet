@@ -11,7 +11,7 @@ import ./page { Page }
 import ./plan { Limit, Terms }
 import ./plan_report
 import ./pursuit { MaxKinds }
-import ./recipe { Batch }
+import ./recipe { Batch, Increment }
 import ./report { Order }
 import ./search { Finder }
 import ./sheet { Sheet }
@@ -21,12 +21,15 @@ import ./weighing { BatchUnits }
 
 // Suggests how to approximate a discontinued tea with a few stocked leaves.
 data Options {
-  kinds: MaxKinds = 5,     // the most kinds of leaf in a recipe
-  batch: Batch = 100,      // the weight of a batch, in grams
-  tolerance: Level = 0.5,  // list the notes that are off by more than this
-  limit: Limit = 40,       // the worst mismatch that a plan accepts
+  kinds: MaxKinds = 5,          // the most kinds of leaf in a recipe
+  batch: Batch = 100,           // the weight of a batch, in grams
+  increment: Increment = 0.01,  // round weights to multiples of this, which must divide the batch
+  tolerance: Level = 0.5,       // list the notes that are off by more than this
+  limit: Limit = 40,            // the worst mismatch that a plan accepts
   command: Command,
-} where command is not :plan(..) or batch <= 1_000_000, "a plan's --batch can't be over 1000000"
+}
+  where command is not :plan(..) or batch <= 1_000_000, "a plan's --batch can't be over 1000000",
+    batch.units % increment.units == 0, "--batch has to be a multiple of --round"
 
 type Command =
   | find(stock: cli.File, favorites: cli.File)  // print a recipe for each favorite
@@ -41,6 +44,7 @@ data Trial {
 Options is cli.Cli {
   kinds as "-k --kinds N",
   batch as "-b --batch GRAMS",
+  increment as "--round GRAMS",
   tolerance as "-t --tolerance POINTS",
   limit as "--limit PERCENT",
   command as "COMMAND"
@@ -151,7 +155,7 @@ fn run_plan(
   terms = Terms {
     max_kinds: options.kinds,
     batch: options.batch,
-    increment: 0.01,
+    increment: options.increment,
     limit: options.limit,
   }
 
@@ -203,7 +207,7 @@ fn run(options: Options) {
   order = Order {
     max_kinds: options.kinds,
     batch: options.batch,
-    increment: 0.01,
+    increment: options.increment,
     tolerance: options.tolerance,
   }
 
