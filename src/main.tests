@@ -1125,7 +1125,7 @@ test "a plan is what I'd get by running find on what's left, again and again" (
 ) with scenarios {
   set_time_limit(120s)
   day = samples.day(seed, kind)
-  options = "-k {max_kinds} -b {day.batch} -t 0.3"
+  options = "-k {max_kinds} -b {day.batch} --round {day.increment} -t 0.3"
   have = List.filled_by(day.stock.size, leaf => "{day.stock[leaf].name},{day.on_hand[leaf]}\n")
   orders = day.requests.map(one => "{day.favorites[one.favorite].name},{one.batches}\n")
   with_tool(() => {

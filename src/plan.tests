@@ -87,7 +87,7 @@ test "a plan accounts for every gram and batch, and later orders change no earli
   limit: Limit,
 ) {
   day = samples.day(seed, kind)
-  terms = Terms { max_kinds, batch: day.batch, increment: 0.01, limit }
+  terms = Terms { max_kinds, batch: day.batch, increment: day.increment, limit }
   found = make(day.stock, day.favorites, day.on_hand, day.requests, terms)
 
   var total = found.left.map(grams => grams.units)
@@ -96,6 +96,7 @@ test "a plan accounts for every gram and batch, and later orders change no earli
     unmade = filling.shortfall?.batches else 0
     expect filling.made.sum(one => Int(one.batches)) + unmade == request.batches
     for one in filling.made {
+      expect one.portions.all(portion => portion.grams.units % day.increment.units == 0)
       for portion in one.portions { total[portion.leaf] += portion.grams.units * one.batches }
     }
   }

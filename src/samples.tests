@@ -62,9 +62,11 @@ pub data Day {
   on_hand: List<OnHand>,
   requests: List<Request>,
   batch: Batch,
+  increment: Increment,
 }
 
 const batch_sizes: List<Batch> = [0.01, 0.07, 100, 333.33, 1_000_000]
+const increments: List<Increment> = [0.01, 0.07, 0.25, 1, 2.5, 5, 25, 111.11, 1000]
 
 // The orders are for more than is on hand, and a leaf may have none, a crumb or whole batches.
 pub fn day(seed: Int, kind: Kind) -> Day {
@@ -89,7 +91,9 @@ pub fn day(seed: Int, kind: Kind) -> Day {
   var requests =
     List.filled_by(teas.favorites.size, favorite => Request { favorite, batches: 1 + rng.below(9) })
   rng.shuffle(edit requests)
-  Day { stock: teas.stock, favorites: teas.favorites, on_hand, requests, batch }
+  dividing = increments.filter(increment => batch.units % increment.units == 0)
+  increment = dividing[rng.below(dividing.size)]
+  Day { stock: teas.stock, favorites: teas.favorites, on_hand, requests, batch, increment }
 }
 
 pub fn teas_of(kind: Kind, edit rng: random.Rng, count: Size, note_count: Size) -> List<Tea> {

@@ -61,19 +61,39 @@ def check_recipe(text, stock, wanted):
     check_notes(strong, 1, cup, wanted)
 
 
+def find(*options):
+    command = f"find stock.csv lost.csv -k {KINDS} -b {BATCH} -t {TOLERANCE}".split()
+    return subprocess.check_output([os.environ["PROGRAM"], *command, *options], text=True).split("\n\n")
+
+
+def hundredths(text):
+    return {name: int(whole + part) for whole, part, name in re.findall(r"(\d+)\.(\d\d) g  (.+)", text)}
+
+
+def check_rounding(text, unrounded, increment):
+    weights, shares = hundredths(text), hundredths(unrounded)
+    assert all(weight % increment == 0 for weight in weights.values())
+
+    # The weights without --round are the exact shares, to within a hundredth.
+    assert weights.keys() <= shares.keys()
+    assert all(abs(weights.get(name, 0) - share) <= increment for name, share in shares.items())
+
+
 def main():
     stock = write_sheet("stock.csv", "Leaf", 4000)
     favorites = write_sheet("lost.csv", "Lost", 1000)
-    command = f"find stock.csv lost.csv -k {KINDS} -b {BATCH} -t {TOLERANCE}".split()
-    recipes = subprocess.check_output([os.environ["PROGRAM"], *command], text=True).split("\n\n")
+    unrounded = find()
+    assert find("--round", "0.01") == unrounded
 
-    assert [text.splitlines()[0] for text in recipes] == list(favorites)
-    for text, wanted in zip(recipes, favorites.values()):
-        try:
-            check_recipe(text, stock, wanted)
-        except AssertionError:
-            print(text)
-            raise
+    for increment, recipes in [(1, unrounded), (271, find("--round", "2.71")), (11111, find("--round", "111.11"))]:
+        assert [text.splitlines()[0] for text in recipes] == list(favorites)
+        for text, fine, wanted in zip(recipes, unrounded, favorites.values()):
+            try:
+                check_recipe(text, stock, wanted)
+                check_rounding(text, fine, increment)
+            except AssertionError:
+                print(text)
+                raise
 
 
 main()

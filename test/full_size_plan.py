@@ -43,15 +43,16 @@ def leaf_list(heading, lines):
     return f"{heading}:\n" + "".join(f"  {line}\n" for line in lines) if lines else f"{heading}: nothing\n"
 
 
-def check_plan(most_grams, most_batches, limit):
+def check_plan(most_grams, most_batches, limit, increment=1):
     had = {f"Leaf lot {n + 1}": rng.randint(0, 100 * most_grams) for n in range(TEAS)}
     orders = {f"Lost blend {n + 1}": rng.randint(1, most_batches) for n in range(ORDERS)}
     write("have.csv", "name,grams", ((name, grams(amount)) for name, amount in had.items()))
     write("orders.csv", "name,batches", orders.items())
-    ideals = dict(zip(orders, run("find", "stock.csv", "lost.csv").split("\n\n")))
+    rounding = ["--round", grams(increment)] if increment > 1 else []
+    ideals = dict(zip(orders, run("find", "stock.csv", "lost.csv", *rounding).split("\n\n")))
 
     start = time.monotonic()
-    text = run("plan", "stock.csv", "lost.csv", "have.csv", "orders.csv", "--limit", str(limit))
+    text = run("plan", "stock.csv", "lost.csv", "have.csv", "orders.csv", "--limit", str(limit), *rounding)
     seconds = time.monotonic() - start
     *blocks, totals = text.split("\n\n")
 
@@ -71,13 +72,13 @@ def check_plan(most_grams, most_batches, limit):
             assert len(recipe) <= KINDS and sum(recipe.values()) == BATCH and mismatch(block) <= limit, block
             for leaf, each in recipe.items():
                 left[leaf] -= int(count) * each
-                assert each > 0 and left[leaf] >= 0, block
+                assert each > 0 and each % increment == 0 and left[leaf] >= 0, block
 
     assert list(counted.items()) == list(orders.items())
     used = [f"{leaf}: {grams(had[leaf] - rest)} g, {grams(rest)} g left" for leaf, rest in left.items() if rest < had[leaf]]
     to_buy = [f"{leaf}: {grams(needed[leaf] - rest)} g" for leaf, rest in left.items() if needed[leaf] > rest]
     assert totals == leaf_list("Leaf used", used) + leaf_list("To buy", to_buy)
-    print(f"Up to {most_grams} g and {most_batches} batches, limit {limit}: "
+    print(f"Up to {most_grams} g and {most_batches} batches, limit {limit}, round {grams(increment)}: "
           f"{len(blocks)} blocks, {text.count('not made')} orders unfinished, {seconds:.2f} s")
     return seconds
 
@@ -87,5 +88,8 @@ if sys.argv[1:] == ["drained"]:
     for most_grams, most_batches in [(300, 20), (2000, 10_000), (1, 20)]:
         assert check_plan(most_grams, most_batches, 40) < 5
     check_plan(1, 20, 100)
+    check_plan(300, 20, 40, increment=500)
+    check_plan(1, 20, 100, increment=2500)
 else:
     check_plan(2000, 20, 18)
+    check_plan(2000, 20, 18, increment=250)

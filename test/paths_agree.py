@@ -36,15 +36,15 @@ def compare(teas, favorites, styles, *option_lists, faint=0):
 
 
 if sys.argv[1:] == ["full"]:
-    compare(4000, 300_000, 12, "", "-k 3", "-k 8")
+    compare(4000, 300_000, 12, "", "-k 3", "-k 8", "--round 5")
     compare(100_000, 20_000, 12, "", "-k 3", "-k 8")
     compare(20_000, 5000, 0, "", "-k 1000 -t 0")
     compare(4000, 300_000, 12, "", "-k 8", faint=0.2)
 else:
     compare(4000, 500, 12, "", faint=0.2)
-    compare(800, 1500, 12, "", "-k 3 -b 2500 -t 0.1")
+    compare(800, 1500, 12, "", "-k 3 -b 2500 -t 0.1", "-k 8 --round 5")
     compare(10_000, 100, 12, "-k 8 -b 0.07")
-    compare(500, 100, 0, "-k 1000 -t 0")
+    compare(500, 100, 0, "-k 1000 -t 0", "-k 1000 -t 0 --round 0.25")
 
 with open("lost.csv", "rb") as file:
     assert find("stock.csv", "/dev/stdin", "", input=file.read()) == find("stock.csv", "lost.csv", "")

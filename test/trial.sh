@@ -10,4 +10,10 @@ for options in '' '--seed 2 --kinds 1' '--seed 3 --kinds 4000'; do
 done
 
 # Both searches could be equally bad, so the median recipe also has to be a fair match.
-"$PROGRAM" trial | grep Mismatch | awk 'NR == 2 { is_fair = $2 + 0 < 20 } END { exit !is_fair }'
+"$PROGRAM" trial > out
+grep Mismatch out | awk 'NR == 2 { is_fair = $2 + 0 < 20 } END { exit !is_fair }'
+
+# Rounding changes the weights, and not the search.
+"$PROGRAM" trial --round 5 > rounded
+[ "$(grep 'They agree' rounded)" = "$(grep 'They agree' out)" ]
+awk '$3 == "g" { total += $2; if ($2 !~ /[05]\.00$/) is_odd = 1 } END { exit is_odd || total != 300 }' rounded
