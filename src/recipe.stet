@@ -72,6 +72,15 @@ pub spec fn is_fair(part: Int, amount: Int, share: Int, whole: Int) -> Bool {
   (part - 1) * whole < amount * share < (part + 1) * whole
 }
 
+// A fair number of increments is a weight that keeps rule 12.
+pub proof fn fair_count_is_near(count: Int, increment: Int, batch: Int, share: Int, whole: Int) {
+  require increment > 0, batch >= 0, batch % increment == 0
+  require is_fair(count, batch / increment, share, whole)
+
+  claim is_near(count * increment, increment, batch, share, whole)
+  claim count * increment % increment == 0
+}
+
 pub spec fn shares_in(steps: [Step], lengths: [F64]) -> [Int] {
   kinds_in(steps).map(leaf => share_in(steps, lengths, leaf))
 }
@@ -124,6 +133,7 @@ pub fn weigh(
   spec whole = shares_in(steps, lengths).sum()
   prove every at, leaf in leaves {
     weights[at] >= 0
+      and weights[at].units % increment.units == 0
       and is_near(
         weights[at].units,
         increment.units,
@@ -131,13 +141,21 @@ pub fn weigh(
         share_in(steps, lengths, leaf),
         whole,
       )
+  } by {
+    fair_count_is_near(
+      counts[at].units,
+      increment.units,
+      batch.units,
+      share_in(steps, lengths, leaf),
+      whole,
+    )
   }
 
   var portions = List<Portion>()
   for at, leaf in leaves {
     invariant portions.sum(portion => portion.grams.units) == weights[..at].sum(w => w.units)
     invariant every portion in portions { leaves[..at].has(portion.leaf) and portion.grams > 0 }
-    invariant each_leaf_once(portions)
+    invariant each_leaf_once(portions) and can_be_weighed(portions, increment)
     invariant every portion in portions {
       is_near(
         portion.grams.units,

@@ -6,9 +6,7 @@ import ./flight { Flight, Lane, Steps, lanes, no_leaf, steps_in }
 import ./pantry { Pantry }
 import ./pursuit { MaxKinds }
 import ./ranking { Counts, all_ranks, lane_of, rank, ranks_of }
-import ./recipe {
-  Grams, Increment, Portion, added, is_fair, is_near, share_in, shares_in, total_of,
-}
+import ./recipe { Grams, Increment, Portion, added, is_near, share_in, shares_in, total_of }
 import ./splitting { can_split, is_split, split }
 
 // In hundredths of a gram. A batch that's heavier still takes the general path.
@@ -104,6 +102,13 @@ pub simd fn weigh(
         increment,
       )
   } by {
+    scaling_splits_the_batch(
+      lane_of(parts, k),
+      lane_of(counts, k),
+      batch,
+      increment.units,
+      lane_of(weights, k),
+    )
     sorted_split_is_recipe(
       searches,
       k,
@@ -137,9 +142,20 @@ inline fn check_shares(wholes: Counts, searches: Flight) {
 }
 
 inline fn in_hundredths(counts: [Counts], increment: Increment) -> List<Counts> {
+  claim result.size == counts.size
+  claim every k in 0..lanes {
+    is_scaled(lane_of(result, k), lane_of(counts, k), increment.units)
+  }
+
   var parts = List.filled(counts.size, [0; lanes])
   for slot, row in counts {
-    for k in 0..lanes { parts[slot][k] = row[k] * increment.units }
+    invariant every at in 0..slot {
+      every k in 0..lanes { parts[at][k] == counts[at][k] * increment.units }
+    }
+
+    var grams = row
+    for k in 0..lanes { grams[k] = row[k] * increment.units }
+    parts[slot] = grams
   }
 
   parts

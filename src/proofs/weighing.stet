@@ -102,6 +102,51 @@ spec fn are_shares(weights: [Int], searches: Flight, lane: Lane, stock: Pantry) 
   }
 }
 
+spec fn is_scaled(parts: [Int], counts: [Int], increment: Int) -> Bool {
+  parts.size == counts.size and every at, part in parts { part == counts[at] * increment }
+}
+
+// This is `is_split`, but in multiples of the increment.
+spec fn is_rounded_split(parts: [Int], batch: Int, increment: Int, weights: [Int]) -> Bool {
+  increment > 0
+    and parts.size == weights.size
+    and if weights.sum() == 0 {
+      every part in parts { part == 0 }
+    } else {
+      parts.sum() == batch and every at, part in parts {
+        part >= 0
+          and part % increment == 0
+          and is_near(part, increment, batch, weights[at], weights.sum())
+      }
+    }
+}
+
+proof fn scaling_splits_the_batch(
+  parts: [Int],
+  counts: [Int],
+  batch: Int,
+  increment: Int,
+  weights: [Int],
+) {
+  require increment > 0, batch > 0, batch % increment == 0
+  require is_split(counts, batch / increment, weights), is_scaled(parts, counts, increment)
+
+  claim is_rounded_split(parts, batch, increment, weights)
+
+  if weights.sum() == 0 { return }
+
+  prove parts == counts.map(count => count * increment)
+  sum_scaled(counts, increment, count => count, count => count * increment)
+  prove parts.sum() == counts.sum() * increment
+  prove every at, part in parts {
+    part >= 0
+      and part % increment == 0
+      and is_near(part, increment, batch, weights[at], weights.sum())
+  } by {
+    recipe.fair_count_is_near(counts[at], increment, batch, weights[at], weights.sum())
+  }
+}
+
 // The first `count` rows have been put in their places.
 spec fn are_placed(
   chosen: [Leaves],
@@ -199,7 +244,7 @@ proof fn sorted_split_is_recipe(
 
   require searches.keeps_to(stock.count(), max_kinds), are_shares(weights, searches, lane, stock)
   require weights.sum() >= 0, (weights.sum() > 0) == (searches.picks(lane).size > 0)
-  require is_split(lane_of(parts, lane), batch, weights)
+  require is_rounded_split(lane_of(parts, lane), batch, increment.units, weights)
   require are_placed(searches.chosen, parts, leaves, grams, lane, parts.size)
 
   claim is_heaviest_first(lane_of(grams, lane)) and can_split(lane_of(grams, lane))
@@ -231,6 +276,7 @@ proof fn sorted_split_is_recipe(
       or (0 <= slot < picks.size
         and picks[slot] == leaf
         and leaf < stock.count()
+        and grams[place][lane] % increment.units == 0
         and is_near(
           grams[place][lane],
           increment.units,
