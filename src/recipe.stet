@@ -166,6 +166,7 @@ pub fn weigh(
       )
     }
 
+    // A leaf is only left out if its weight is 0.
     invariant every done in 0..at {
       weights[done] == 0 or any portion in portions { portion.leaf == leaves[done] }
     }

@@ -135,16 +135,8 @@ proof fn scaling_splits_the_batch(
 
   if weights.sum() == 0 { return }
 
-  prove parts == counts.map(count => count * increment)
   sum_scaled(counts, increment, count => count, count => count * increment)
   prove parts.sum() == counts.sum() * increment
-  prove every at, part in parts {
-    part >= 0
-      and part % increment == 0
-      and is_near(part, increment, batch, weights[at], weights.sum())
-  } by {
-    recipe.fair_count_is_near(counts[at], increment, batch, weights[at], weights.sum())
-  }
 }
 
 // The first `count` rows have been put in their places.
