@@ -30,11 +30,31 @@ is plain water. It and the listed notes describe the batch as it's weighed, at t
 |-|-|-|
 | `-k`, `--kinds` | 5 | The most kinds of leaf in a recipe |
 | `-b`, `--batch` | 100 | The batch in grams, to 0.01 g. A leaf whose share rounds to nothing is left out. At most 1,000,000 for `plan` |
+| `--round` | 0.01 | The smallest amount that your scale shows, from 0.01 to 1,000 g, to two decimals. The batch has to be a multiple of it |
 | `-t`, `--tolerance` | 0.5 | A note is listed if it's off by more than this |
 | `--limit` | 40 | The worst mismatch that `plan` accepts, from 0 to 100, to one decimal |
 
 The exit code is 1 for a mistake in a file, 2 for a bad option or a file that can't be read, 3 if
 output was lost, and 4 if a trial's two searches disagree.
+
+## Weights for your scale
+With `--round`, every weight in a recipe of `find`, `plan` or `trial` is a multiple of that amount, and is
+less than that amount from the leaf's exact share. It needn't be a power of ten: 0.25, 2.5 and 5 all work.
+With `--round 1`, the recipe above begins:
+
+    Old Caravan
+      52.8%  132.00 g  Keemun
+      31.6%   79.00 g  Lapsang Souchong
+      15.6%   39.00 g  Assam
+
+The weights still add up to exactly the batch. So a batch that isn't a multiple of `--round`, as in
+`--batch 252 --round 5`, is refused as a bad option. Each weight is the nearest multiple unless those
+wouldn't add up, and then the leaves that are closest to halfway go the other way. Three equal shares of
+100 g, in fives, are 35, 35 and 30 g.
+
+The search doesn't change, but the order of the leaves, the percentages, the dose, the mismatch and the
+notes all follow from the rounded weights. A plan judges `--limit` by those weights, deducts them and buys
+for them. The grams on hand, left and to buy are never rounded.
 
 ## The files
 The stock and the favorites are UTF-8 CSV, with a row for each tea. The first column is `name`, and the others are any flavor
@@ -167,8 +187,10 @@ lemmas.
 - A recipe has only stocked leaves, each once and above zero, and no more kinds than allowed. Its
   weights add up to exactly the batch (rules 1, 2 and 3, `weighing.weigh`).
 - No recipe has a leaf that's too faint for its favorite (rule 7, `Finder.run` and `cards.write`).
-- A favorite has a recipe if its search took any steps. Each weight is within 0.01 g of that leaf's
-  share of what the steps added, and a leaf is only left out if its share is under 0.01 g.
+- A favorite has a recipe if its search took any steps. Each weight is a multiple of `--round`, and is
+  less than that from the leaf's share of what the steps added. A leaf is only left out if its share is
+  under `--round` (rule 12, `weighing.weigh`). The shares are worked out in floats, to about 15 digits.
+  That no other multiples would be closer is only tested.
 - The cup is those leaves at those weights, at the least-squares dose. The notes listed as too weak or
   too strong are exactly those that are off by more than the tolerance (rule 6, `cupping.taste`). The
   cup is worked out in floats, and the library is trusted to round a level that's next to a tie.
@@ -191,8 +213,9 @@ lemmas.
   never below zero (rule 9).
 - An order's made and unmade batches add up to what was ordered. Taking later orders away changes none
   of its recipes or batches (rule 10, `plan.later_orders_change_nothing`).
-- Each recipe that's made, or bought for, keeps rules 1, 2, 3 and 7, and its mismatch, as rounded for
-  printing, is within the limit (rule 11). Its notes come from the general path's functions (rule 6).
+- Each recipe that's made, or bought for, keeps rules 1, 2, 3 and 7, its weights are multiples of
+  `--round`, and its mismatch, as rounded for printing, is within the limit (rule 11). Its weights and
+  notes come from the general path's functions (rules 6 and 12).
   Working out the mismatch from the cup, and rounding it, are only tested.
 - If a mismatch is given as the reason for unmade batches, it's over the limit.
 - The amount to buy is what the unmade batches need by their recipes, less what's left, or else nothing.
@@ -223,8 +246,9 @@ A plan's total need of one leaf has to fit in 64 bits, which over 9 million of t
   generated stocks of up to 39 leaves and 90 notes. Its search is compared with the plain one as leaves
   are set aside, and its estimates with their rounding margin. test/full_size_plan.py adds up a printed
   plan of 1,000 orders.
-- Reading and packing the files, passing on the options, dividing the favorites into jobs, and printing
-  those in order.
+- Reading and packing the files, checking the options and passing them on, dividing the favorites into
+  jobs, and printing those in order.
 - That names can be seen and told apart. The proofs of rule 1 go by a leaf's position in the stock.
 - The two paths print the same text. test/paths_agree.py compares whole runs, and slow/paths_agree.sh
-  does so at the sizes above. test/full_size.py checks 1,000 printed recipes against their files.
+  does so at the sizes above. test/full_size.py checks 1,000 printed recipes against their files,
+  with and without `--round`.
