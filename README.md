@@ -172,7 +172,9 @@ slow/drained_shelf.sh times loads like the last three.
 | Up to 2,000 g | Up to 10,000 | 2.2 s |
 | 1 g, with `--limit 100`, so that every order tries every leaf that fits | 1 to 20 | 4.6 s |
 
-Ties are slower. That last load took 22 s on a stock of 400 exact copies each of ten teas.
+Ties are slower. That last load took 22 s on a stock of 400 exact copies each of ten teas. So is a `--round`
+that leaves out most of each recipe, since fewer leaves are set aside at a time. With `--round 100`, which
+is the whole batch, it took 15 s.
 
 ## What's proved and what's tested
 The rules are numbered as in NOTES.md. Each proof starts from the levels that were read, and covers
