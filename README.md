@@ -177,51 +177,54 @@ that leaves out most of each recipe, since fewer leaves are set aside at a time.
 is the whole batch, it took 15 s.
 
 ## What's proved and what's tested
-The rules are numbered as in NOTES.md. Each proof starts from the levels that were read, and covers
-the calls that return. course, truth, descent, restock, cup and proofs/ in src/ hold only definitions and
-lemmas.
+The rules are numbered as in NOTES.md. Each proof starts from the levels that were read, and says nothing
+of a run that panics. course, truth, descent, restock, cup and proofs/ in src/ hold only definitions and
+lemmas. Three gaps apply to every recipe:
+- A leaf's share and a cup's levels are worked out in floats, to about 15 digits. The library is trusted
+  to round a level that's next to a tie.
+- That no other multiples of `--round` would be closer to the shares is only tested.
+- Working out the mismatch from the cup, and rounding it, are only tested.
 
 **Proved of the fast path,** which is what an ordinary `find` runs
-- The search only picks stocked leaves, and no more kinds than allowed (`Finder.run`).
-- Each step has the score that the plain search's arithmetic gives its leaf, to the bit (`Finder.run`).
-  That's half of rule 5. **That it picks the same leaves, and stops at the same step, is only tested.**
-  So is its saying that no leaf fits, since a search that took no steps would meet these claims.
 - A recipe has only stocked leaves, each once and above zero, and no more kinds than allowed. Its
-  weights add up to exactly the batch (rules 1, 2 and 3, `weighing.weigh`).
+  weights add up to exactly the batch (rules 1, 2 and 3, `Finder.run` and `weighing.weigh`).
 - No recipe has a leaf that's too faint for its favorite (rule 7, `Finder.run` and `cards.write`).
-- A favorite has a recipe if its search took any steps. Each weight is a multiple of `--round`, and is
-  less than that from the leaf's share of what the steps added. A leaf is only left out if its share is
-  under `--round` (rule 12, `weighing.weigh`). The shares are worked out in floats, to about 15 digits.
-  That no other multiples would be closer is only tested.
-- The cup is those leaves at those weights, at the least-squares dose. The notes listed as too weak or
-  too strong are exactly those that are off by more than the tolerance (rule 6, `cupping.taste`). The
-  cup is worked out in floats, and the library is trusted to round a level that's next to a tie.
-- The text has a card for each favorite of a job, with a line for each of those weights and notes, and
-  the right grams or levels on it (`cards.write`). The names on those lines, and their order, are only
-  tested. So is the text of the title, the percentages, the dose and the mismatch.
+- A favorite has a recipe if its search picked any leaf. Each weight is a multiple of `--round`, and is
+  less than that from the share that the search gave its leaf. A picked leaf is only left out if its
+  share is under `--round` (rule 12, `weighing.weigh`).
+- The notes listed as too weak or too strong are exactly those that are off by more than the tolerance,
+  in a cup of the batch as it's weighed, at the dose that fits best (rule 6, `cupping.taste`).
+- The text has a line for each of those weights and notes, with the right grams or levels on it
+  (`cards.write`). The rest of the text is only tested: the names, the order of the lines, the
+  percentages, the dose and the mismatch.
+- Each leaf that the search picks has the score that the plain search would give it, to the bit (half of
+  rule 5, `Finder.run`). **That it picks the same leaves, and stops at the same step, is only tested.**
+  So is its saying that no leaf fits, since a search that picked nothing would meet these claims.
 
 **Proved of the general path**
 - The search for over 64 notes has the plain one's leaves and scores, to the bit (rule 5,
   `wide.agrees_with_plain`). At each step, both take the best leaf that isn't too faint, within the
-  stock and the limit (rule 7).
+  stock and the limit on kinds (rule 7).
+- The weights keep rules 1, 2, 3 and 12, and the notes that are off keep rule 6, as on the fast path
+  (`recipe.weigh`, `tasting.taste` and `tasting.notes_off`). Putting those together as text is only tested.
 - Adding a row that's too faint for a favorite, anywhere in the stock, changes none of the leaves or
-  scores in that favorite's plain search (`plain.faint_row_changes_no_step`). That's rule 8 as far as
-  the steps. That the printed recipe stays the same too is only tested.
-- The same things hold of its weights, its cup and the notes that are off (`recipe.weigh`,
-  `tasting.taste` and `tasting.notes_off`). Putting those together as text is only tested.
+  scores in that favorite's plain search (part of rule 8, `plain.faint_row_changes_no_step`). That the
+  printed recipe stays the same too is only tested.
 
 **Proved of a plan** (`plan.make`), before it's put into text
 - For each leaf, what the recipes use plus what's left is exactly what was on hand, and what's left is
   never below zero (rule 9).
 - An order's made and unmade batches add up to what was ordered. Taking later orders away changes none
   of its recipes or batches (rule 10, `plan.later_orders_change_nothing`).
-- Each recipe that's made, or bought for, keeps rules 1, 2, 3 and 7, its weights are multiples of
-  `--round`, and its mismatch, as rounded for printing, is within the limit (rule 11). Its weights and
-  notes come from the general path's functions (rules 6 and 12).
-  Working out the mismatch from the cup, and rounding it, are only tested.
-- If a mismatch is given as the reason for unmade batches, it's over the limit.
+- Each recipe that's made, or bought for, keeps rules 1, 2, 3 and 7. Its weights are multiples of
+  `--round`, and its mismatch, as rounded for printing, is within the limit. That's only part of rule 11.
+  That each weight is near its share, and that the right notes are listed, is proved of the general
+  path's functions. That a plan uses those properly is only tested.
+- If a mismatch is given as the reason for unmade batches, it's over the limit. That it's really the
+  mismatch of what's left is only tested.
 - The amount to buy is what the unmade batches need by their recipes, less what's left, or else nothing.
-- Each step of its search has the score that the plain search's arithmetic gives its leaf (`Offer.search`).
+  That those are the whole stock's recipes is only tested, as is saying that the whole stock gives none.
+- Each leaf that its search picks has the score that the plain search would give it (`Offer.search`).
   **That it picks the leaves that `find` would, and makes all the batches that the four steps call for,
   is only tested,** since a plan that made and bought nothing would meet these claims.
 
@@ -229,6 +232,7 @@ lemmas.
 a millionth of it for each note, plus 1e-20 (rule 4, `Finder.run`, `Offer.search` and
 `plain.no_step_strays`). That's the mismatch by the search's own record of the unexplained flavor. That
 the real leaves, mixed in the steps' amounts, come closer too is only tested, as is the rule on more notes.
+The weights are rounded after the search, so a coarse `--round` can still make a recipe much worse.
 
 **Checked at run time:** the shares of a recipe aren't all zero or too large, its dose is above zero,
 and its cup's levels are in range. No input is known to fail these, but nothing proves that `find` or
@@ -248,8 +252,8 @@ A plan's total need of one leaf has to fit in 64 bits, which over 9 million of t
   generated stocks of up to 39 leaves and 90 notes. Its search is compared with the plain one as leaves
   are set aside, and its estimates with their rounding margin. test/full_size_plan.py adds up a printed
   plan of 1,000 orders.
-- Reading and packing the files, checking the options and passing them on, dividing the favorites into
-  jobs, and printing those in order.
+- Reading the files, checking the options and passing them on, and printing each favorite once and in
+  order when the work is shared among cores.
 - That names can be seen and told apart. The proofs of rule 1 go by a leaf's position in the stock.
 - The two paths print the same text. test/paths_agree.py compares whole runs, and slow/paths_agree.sh
   does so at the sizes above. test/full_size.py checks 1,000 printed recipes against their files,
