@@ -755,6 +755,68 @@ test "with nothing on hand, a plan buys everything" with scenarios {
   )
 }
 
+test "a plan shows the recipe that it has me buy leaf for" with scenarios {
+  expect_plan(
+    ten_leaves,
+    two_favorites,
+    "name,grams\nAssam,1000\nLapsang Souchong,400\nYunnan Gold,200\nDa Hong Pao,400\n",
+    "name,batches\nOld Caravan,5\n",
+    "-k 3 -b 250 --round 5",
+    [
+      "Old Caravan: 2 of 5 batches",
+      "  46.0%  115.00 g  Lapsang Souchong",
+      "  32.0%   80.00 g  Yunnan Gold",
+      "  22.0%   55.00 g  Assam",
+      "  Brew 1.01 times the usual amount of leaf.",
+      "  Mismatch: 17.7%",
+      "  Too weak:",
+      "    toast   1.94  wanted 3.00",
+      "    cocoa   2.20  wanted 3.00",
+      "    floral  0.32  wanted 1.00",
+      "  Too strong: nothing",
+      "",
+      "Old Caravan: 1 of 5 batches",
+      "  44.0%  110.00 g  Lapsang Souchong",
+      "  36.0%   90.00 g  Assam",
+      "  20.0%   50.00 g  Da Hong Pao",
+      "  Brew 1.03 times the usual amount of leaf.",
+      "  Mismatch: 22.9%",
+      "  Too weak:",
+      "    honey  1.81  wanted 3.00",
+      "    cocoa  1.81  wanted 3.00",
+      "  Too strong:",
+      "    brisk  4.36  wanted 3.50",
+      "",
+      "Old Caravan: 2 of 5 batches not made",
+      "  What's left gives a mismatch of 44.4%.",
+      "",
+      "Old Caravan: 2 of 5 batches after buying",
+      "  52.0%  130.00 g  Keemun",
+      "  32.0%   80.00 g  Lapsang Souchong",
+      "  16.0%   40.00 g  Assam",
+      "  Brew 1.03 times the usual amount of leaf.",
+      "  Mismatch: 18.8%",
+      "  Too weak:",
+      "    toast  2.23  wanted 3.00",
+      "    honey  2.27  wanted 3.00",
+      "    malt   4.47  wanted 5.00",
+      "  Too strong:",
+      "    cocoa     3.89  wanted 3.00",
+      "    floral    1.61  wanted 1.00",
+      "    muscatel  0.54  wanted 0.00",
+      "",
+      "Leaf used:",
+      "  Assam: 200.00 g, 800.00 g left",
+      "  Lapsang Souchong: 340.00 g, 60.00 g left",
+      "  Yunnan Gold: 160.00 g, 40.00 g left",
+      "  Da Hong Pao: 50.00 g, 350.00 g left",
+      "To buy:",
+      "  Keemun: 260.00 g",
+      "  Lapsang Souchong: 100.00 g",
+    ],
+  )
+}
+
 test "a mistake in any of a plan's files is named, and nothing is printed" with scenarios {
   (file, text, message) = each(
     (
