@@ -23,6 +23,8 @@
 11. Every recipe that a plan makes keeps rules 1 to 7 and 12, and its printed mismatch is within my limit.
 12. Every weight in a recipe is a multiple of my `--round`, and is less than that amount from the leaf's
     exact share.
+13. What I have, plus what a plan tells me to buy, is enough to make every printed recipe for its number
+    of batches, and nothing more is bought.
 
 ## Other rules
 - Names of teas and notes are compared as a recipe would show them, without regard to case,

@@ -1099,16 +1099,18 @@ fn found_card(day: Day, leaves: [Tea], favorite: Tea, options: Str) -> Card? {
   text = run_command("find some one {options}").stdout.trim_prefix("{favorite.name}\n")
   if text.contains("No recipe") { return none }
 
-  weights = text.lines().filter_map(line => {
+  mismatch = text.cut_text("Mismatch: ").1 else panic("a recipe has a mismatch")
+  percent = tasting.Percent.read(mismatch.cut('%').0) else panic("that's a number")
+  Card { text, weights: weights_in(day, text), mismatch: percent }
+}
+
+fn weights_in(day: Day, text: Str) -> List<(Size, Grams)> {
+  text.lines().filter_map(line => {
     (numbers, name) = line.cut_text(" g  ")
     wanted = try name
     leaf = try day.stock.find_where(one => one.name == wanted)
     (Size(leaf), try Grams.read(try numbers.words().get(1)))
   })
-
-  mismatch = text.cut_text("Mismatch: ").1 else panic("a recipe has a mismatch")
-  percent = tasting.Percent.read(mismatch.cut('%').0) else panic("that's a number")
-  Card { text, weights, mismatch: percent }
 }
 
 fn notes_for(day: Day) -> List<Text> {
@@ -1179,6 +1181,22 @@ fn totals_by_hand(day: Day, left: [Grams], wanted: [Grams]) -> Text {
   "Leaf used:{used}\nTo buy:{to_buy}\n"
 }
 
+fn options_for(day: Day, max_kinds: FewKinds) -> Text {
+  "-k {max_kinds} -b {day.batch} --round {day.increment} -t 0.3"
+}
+
+fn run_plan_for(day: Day, options: Str, limit: Limit) -> CommandResult {
+  have = List.filled_by(day.stock.size, leaf => "{day.stock[leaf].name},{day.on_hand[leaf]}\n")
+  orders = day.requests.map(one => "{day.favorites[one.favorite].name},{one.batches}\n")
+  run_plan_on(
+    padded_sheet(notes_for(day), day.stock, 0),
+    padded_sheet(notes_for(day), day.favorites, 0),
+    "name,grams\n{have.join("")}",
+    "name,batches\n{orders.join("")}",
+    "{options} --limit {limit}",
+  )
+}
+
 test "a plan is what I'd get by running find on what's left, again and again" (
   seed: u32,
   kind: Kind,
@@ -1187,18 +1205,38 @@ test "a plan is what I'd get by running find on what's left, again and again" (
 ) with scenarios {
   set_time_limit(120s)
   day = samples.day(seed, kind)
-  options = "-k {max_kinds} -b {day.batch} --round {day.increment} -t 0.3"
-  have = List.filled_by(day.stock.size, leaf => "{day.stock[leaf].name},{day.on_hand[leaf]}\n")
-  orders = day.requests.map(one => "{day.favorites[one.favorite].name},{one.batches}\n")
+  options = options_for(day, max_kinds)
   with_tool(() => {
-    found = run_plan_on(
-      padded_sheet(notes_for(day), day.stock, 0),
-      padded_sheet(notes_for(day), day.favorites, 0),
-      "name,grams\n{have.join("")}",
-      "name,batches\n{orders.join("")}",
-      "{options} --limit {limit}",
-    )
+    expect run_plan_for(day, options, limit)
+      == CommandResult { stdout: plan_by_hand(day, options, limit) }
+  })
+}
 
-    expect found == CommandResult { stdout: plan_by_hand(day, options, limit) }
+// Rule 13 of NOTES.md. Like the blender, this knows only what's on hand and what was printed.
+test "a plan has me buy just what I lack to make every recipe that it prints" (
+  seed: u32,
+  kind: Kind,
+  max_kinds: FewKinds,
+  limit: Limit,
+) with scenarios {
+  set_time_limit(120s)
+  day = samples.day(seed, kind)
+  with_tool(() => {
+    printed = run_plan_for(day, options_for(day, max_kinds), limit).stdout
+    var lacking = day.on_hand.map(grams => -Grams.units(grams.units))
+    for block in printed.split_text("\n\n") {
+      for (leaf, grams) in weights_in(day, block) {
+        batches = block.cut_text(": ").1?.cut(' ').0.to_int() else panic("a title has batches")
+        lacking[leaf] += grams * batches
+      }
+    }
+
+    var to_buy = ""
+    for leaf, grams in lacking {
+      if grams > 0 { to_buy.add("\n  {day.stock[leaf].name}: {grams} g") }
+    }
+
+    expect printed.cut_text("To buy:").1
+      == if to_buy.is_empty() { " nothing\n" } else { "{to_buy}\n" }
   })
 }
