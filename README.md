@@ -87,6 +87,12 @@ Each recipe is printed as `find` prints it, for one batch. They're cut short her
     Old Caravan: 2 of 6 batches not made
       What's left gives a mismatch of 41.8%.
 
+    Old Caravan: 2 of 6 batches after buying
+      52.9%  132.38 g  Keemun
+      31.5%   78.68 g  Lapsang Souchong
+      15.6%   38.94 g  Assam
+      ...
+
     Leaf used:
       Assam: 171.49 g, 1828.51 g left
       Keemun: 397.14 g, 2.86 g left
@@ -115,8 +121,13 @@ more, and a leaf that's set aside might have served in a smaller amount. Another
 orders may make more batches.
 
 "To buy" is what all the unmade batches need together, by the recipes that `find` gives from the whole
-stock, less what's left after the last order. If the whole stock gives an order no recipe within the
-limit, the plan says so and buys nothing for it. Unmade batches still give exit code 0.
+stock, less what's left after the last order. Each of those recipes is printed as "after buying", even if
+what's left already covers it. Its batches still count as unmade, and add nothing to "Leaf used". If the
+whole stock gives an order no recipe within the limit, the plan says so and buys nothing for it. Unmade
+batches still give exit code 0.
+
+**Blend the plan as it's printed.** What you have, plus what it says to buy, is enough for every printed
+recipe. If you add the new leaf to ON_HAND and plan again, it may choose other recipes, and ask for more.
 
 ## The search
 It's non-negative matching pursuit. Each step picks the leaf that best fits the flavor that's still

@@ -587,6 +587,21 @@ test "a plan finds new recipes as leaves run short, and says what to buy" with s
       "Old Caravan: 2 of 6 batches not made",
       "  What's left gives a mismatch of 41.8%.",
       "",
+      "Old Caravan: 2 of 6 batches after buying",
+      "  52.9%  132.38 g  Keemun",
+      "  31.5%   78.68 g  Lapsang Souchong",
+      "  15.6%   38.94 g  Assam",
+      "  Brew 1.03 times the usual amount of leaf.",
+      "  Mismatch: 19.1%",
+      "  Too weak:",
+      "    toast  2.23  wanted 3.00",
+      "    honey  2.29  wanted 3.00",
+      "    malt   4.45  wanted 5.00",
+      "  Too strong:",
+      "    cocoa     3.93  wanted 3.00",
+      "    floral    1.64  wanted 1.00",
+      "    muscatel  0.55  wanted 0.00",
+      "",
       "Leaf used:",
       "  Assam: 171.49 g, 1828.51 g left",
       "  Ceylon: 540.54 g, 959.46 g left",
@@ -620,6 +635,13 @@ test "a plan sets a leaf aside for one order only" with scenarios {
       "Old Breakfast: 3 of 5 batches not made",
       "  What's left gives no recipe.",
       "",
+      "Old Breakfast: 3 of 5 batches after buying",
+      "  100.0%  100.00 g  Assam",
+      "  Brew 1.00 times the usual amount of leaf.",
+      "  Mismatch: 0.0%",
+      "  Too weak: nothing",
+      "  Too strong: nothing",
+      "",
       "Old Caravan: 2 of 4 batches",
       "  75.0%  75.00 g  Lapsang",
       "  25.0%  25.00 g  Assam",
@@ -630,6 +652,14 @@ test "a plan sets a leaf aside for one order only" with scenarios {
       "",
       "Old Caravan: 2 of 4 batches not made",
       "  What's left gives a mismatch of 31.6%.",
+      "",
+      "Old Caravan: 2 of 4 batches after buying",
+      "  75.0%  75.00 g  Lapsang",
+      "  25.0%  25.00 g  Assam",
+      "  Brew 1.00 times the usual amount of leaf.",
+      "  Mismatch: 0.0%",
+      "  Too weak: nothing",
+      "  Too strong: nothing",
       "",
       "Old Smoke: 1 of 1 batches",
       "  100.0%  100.00 g  Lapsang",
@@ -679,6 +709,13 @@ test "a plan passes over faint leaves, and buys nothing for a recipe that's over
       "Old Jasmine: 2 of 2 batches not made",
       "  What's left gives no recipe.",
       "",
+      "Old Jasmine: 2 of 2 batches after buying",
+      "  100.0%  100.00 g  Jasmine",
+      "  Brew 1.00 times the usual amount of leaf.",
+      "  Mismatch: 0.0%",
+      "  Too weak: nothing",
+      "  Too strong: nothing",
+      "",
       "Old White: 2 of 2 batches",
       "  100.0%  100.00 g  Silver Needle",
       "  Brew 1.50 times the usual amount of leaf.",
@@ -726,6 +763,14 @@ test "a plan works on more than 64 notes" with scenarios {
       "Old Caravan: 1 of 3 batches not made",
       "  What's left gives a mismatch of 95.2%.",
       "",
+      "Old Caravan: 1 of 3 batches after buying",
+      "  75.0%  75.00 g  Assam",
+      "  25.0%  25.00 g  Lapsang",
+      "  Brew 1.00 times the usual amount of leaf.",
+      "  Mismatch: 0.0%",
+      "  Too weak: nothing",
+      "  Too strong: nothing",
+      "",
       "Leaf used:",
       "  Keemun: 177.20 g, 22.80 g left",
       "  Tarry: 22.80 g, 77.20 g left",
@@ -746,6 +791,14 @@ test "with nothing on hand, a plan buys everything" with scenarios {
     [
       "Old Caravan: 10000 of 10000 batches not made",
       "  What's left gives no recipe.",
+      "",
+      "Old Caravan: 10000 of 10000 batches after buying",
+      "  75.0%  750.00 g  Lapsang",
+      "  25.0%  250.00 g  Assam",
+      "  Brew 1.00 times the usual amount of leaf.",
+      "  Mismatch: 0.0%",
+      "  Too weak: nothing",
+      "  Too strong: nothing",
       "",
       "Leaf used: nothing",
       "To buy:",
@@ -817,6 +870,87 @@ test "a plan shows the recipe that it has me buy leaf for" with scenarios {
   )
 }
 
+test "a leaf that's just short is set aside whole, and the rest of it is bought" with scenarios {
+  expect_plan(
+    "name,malt,smoke\nAssam,8,\nLapsang,,8\n",
+    "name,malt,smoke\nOld Caravan,6,2\n",
+    "name,grams\nAssam,70\nLapsang,1000\n",
+    "name,batches\nOld Caravan,1\n",
+    "--round 5",
+    [
+      "Old Caravan: 1 of 1 batches not made",
+      "  What's left gives a mismatch of 94.9%.",
+      "",
+      "Old Caravan: 1 of 1 batches after buying",
+      "  75.0%  75.00 g  Assam",
+      "  25.0%  25.00 g  Lapsang",
+      "  Brew 1.00 times the usual amount of leaf.",
+      "  Mismatch: 0.0%",
+      "  Too weak: nothing",
+      "  Too strong: nothing",
+      "",
+      "Leaf used: nothing",
+      "To buy:",
+      "  Assam: 5.00 g",
+    ],
+  )
+}
+
+test "ties go to the earlier row, both in what's made and in what's bought" with scenarios {
+  expect_plan(
+    "name,malt,smoke\nAssam A,8,\nLapsang A,,8\nAssam B,8,\nLapsang B,,8\nAssam C,8,\nAssam D,8,\n",
+    "name,malt,smoke\nOld Caravan,6,2\nOld Smoke,2,6\n",
+    "name,grams\nAssam D,80\nAssam C,160\nAssam B,74.99\nLapsang B,200\n",
+    "name,batches\nOld Caravan,4\nOld Smoke,1\n",
+    "",
+    [
+      "Old Caravan: 2 of 4 batches",
+      "  75.0%  75.00 g  Assam C",
+      "  25.0%  25.00 g  Lapsang B",
+      "  Brew 1.00 times the usual amount of leaf.",
+      "  Mismatch: 0.0%",
+      "  Too weak: nothing",
+      "  Too strong: nothing",
+      "",
+      "Old Caravan: 1 of 4 batches",
+      "  75.0%  75.00 g  Assam D",
+      "  25.0%  25.00 g  Lapsang B",
+      "  Brew 1.00 times the usual amount of leaf.",
+      "  Mismatch: 0.0%",
+      "  Too weak: nothing",
+      "  Too strong: nothing",
+      "",
+      "Old Caravan: 1 of 4 batches not made",
+      "  What's left gives a mismatch of 94.9%.",
+      "",
+      "Old Caravan: 1 of 4 batches after buying",
+      "  75.0%  75.00 g  Assam A",
+      "  25.0%  25.00 g  Lapsang A",
+      "  Brew 1.00 times the usual amount of leaf.",
+      "  Mismatch: 0.0%",
+      "  Too weak: nothing",
+      "  Too strong: nothing",
+      "",
+      "Old Smoke: 1 of 1 batches",
+      "  75.0%  75.00 g  Lapsang B",
+      "  25.0%  25.00 g  Assam B",
+      "  Brew 1.00 times the usual amount of leaf.",
+      "  Mismatch: 0.0%",
+      "  Too weak: nothing",
+      "  Too strong: nothing",
+      "",
+      "Leaf used:",
+      "  Assam B: 25.00 g, 49.99 g left",
+      "  Lapsang B: 150.00 g, 50.00 g left",
+      "  Assam C: 150.00 g, 10.00 g left",
+      "  Assam D: 75.00 g, 5.00 g left",
+      "To buy:",
+      "  Assam A: 75.00 g",
+      "  Lapsang A: 25.00 g",
+    ],
+  )
+}
+
 test "a mistake in any of a plan's files is named, and nothing is printed" with scenarios {
   (file, text, message) = each(
     (
@@ -881,6 +1015,13 @@ test "a plan shows names as a recipe does, with no control characters" with scen
       "",
       "Old\u{fffd}[2J: 1 of 2 batches not made",
       "  What's left gives no recipe.",
+      "",
+      "Old\u{fffd}[2J: 1 of 2 batches after buying",
+      "  100.0%  100.00 g  Lot\u{fffd}1",
+      "  Brew 1.00 times the usual amount of leaf.",
+      "  Mismatch: 0.0%",
+      "  Too weak: nothing",
+      "  Too strong: nothing",
       "",
       "Leaf used:",
       "  Lot\u{fffd}1: 100.00 g, 0.00 g left",
@@ -1035,6 +1176,14 @@ test "a plan buys for the rounded weights, and doesn't round what it buys" with 
       "Camp Fire: 3 of 5 batches not made",
       "  What's left gives a mismatch of 77.6%.",
       "",
+      "Camp Fire: 3 of 5 batches after buying",
+      "  65.0%  65.00 g  Assam",
+      "  35.0%  35.00 g  Lapsang",
+      "  Brew 1.00 times the usual amount of leaf.",
+      "  Mismatch: 2.7%",
+      "  Too weak: nothing",
+      "  Too strong: nothing",
+      "",
       "Leaf used:",
       "  Assam: 130.00 g, 10.25 g left",
       "  Lapsang: 70.00 g, 430.00 g left",
@@ -1137,10 +1286,11 @@ fn plan_by_hand(day: Day, options: Str, limit: Limit) -> Text {
       found = found_card(day, leaves, favorite, options)
       if found is not some(card) or card.mismatch > limit {
         gives = found.map(bad => "a mismatch of {bad.mismatch}%") else "no recipe"
-        var block = "{favorite.name}: {needed} of {request.batches} batches not made\n"
-        block.add("  What's left gives {gives}.\n")
+        title = "{favorite.name}: {needed} of {request.batches} batches"
+        var block = "{title} not made\n  What's left gives {gives}.\n"
         if found_card(day, day.stock, favorite, options) is some(best) and best.mismatch <= limit {
           for (leaf, grams) in best.weights { wanted[leaf] += grams * needed }
+          block.add("\n{title} after buying\n{best.text}")
         } else {
           block.add("  The whole stock gives no recipe within the limit.\n")
         }

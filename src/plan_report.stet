@@ -24,7 +24,12 @@ pub fn describe(
     }
 
     if filling.shortfall is some(shortfall) {
-      out.add("{name}: {shortfall.batches} of {ordered} batches not made\n{reasons(shortfall)}\n")
+      title = "{name}: {shortfall.batches} of {ordered} batches"
+      out.add("{title} not made\n{reasons(shortfall)}\n")
+      if not shortfall.ideal.is_empty() {
+        out.add("{title} after buying\n")
+        out.add("{report.details(stock, favorite, shortfall.ideal, tolerance)}\n")
+      }
     }
   }
 

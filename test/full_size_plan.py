@@ -57,7 +57,8 @@ def check_plan(most_grams, most_batches, limit, increment=1):
     *blocks, totals = text.split("\n\n")
 
     left, needed, counted = dict(had), collections.Counter(), collections.Counter()
-    for block in blocks:
+    unread = iter(blocks)
+    for block in unread:
         name, count, ordered, unmade = re.match(r"(.+): (\d+) of (\d+) batches( not made)?\n", block).groups()
         assert int(count) > 0 and int(ordered) == orders[name], block
         counted[name] += int(count)
@@ -66,6 +67,8 @@ def check_plan(most_grams, most_batches, limit, increment=1):
             is_bought = mismatch(ideals[name]) <= limit
             assert is_bought == ("The whole stock" not in block), block
             if is_bought:
+                title = f"{name}: {count} of {ordered} batches after buying"
+                assert next(unread) == ideals[name].rstrip("\n").replace(name, title, 1), block
                 needed.update({leaf: int(count) * each for leaf, each in weights(ideals[name]).items()})
         else:
             recipe = weights(block)
