@@ -951,6 +951,24 @@ test "ties go to the earlier row, both in what's made and in what's bought" with
   )
 }
 
+test "a plan doesn't say that there's no recipe when the search only missed one" with scenarios {
+  expect_plan(
+    ten_leaves,
+    "name,malt,smoke,honey,cocoa,floral,grass,toast,earth,brisk\nThirds,3.33,0.33,2,1.67,3,1,0.67,3.33,3\n",
+    "name,grams\nAssam,1000\nJasmine Pearl,1000\nRipe Pu-erh,1000\nKeemun,1000\n",
+    "name,batches\nThirds,5\n",
+    "--limit 25",
+    [
+      "Thirds: 5 of 5 batches not made",
+      "  What's left gives a mismatch of 29.4%.",
+      "  The whole stock's recipe has a mismatch of 28.5%, though a closer blend may exist.",
+      "",
+      "Leaf used: nothing",
+      "To buy: nothing",
+    ],
+  )
+}
+
 test "a mistake in any of a plan's files is named, and nothing is printed" with scenarios {
   (file, text, message) = each(
     (
