@@ -1306,11 +1306,16 @@ fn plan_by_hand(day: Day, options: Str, limit: Limit) -> Text {
         gives = found.map(bad => "a mismatch of {bad.mismatch}%") else "no recipe"
         title = "{favorite.name}: {needed} of {request.batches} batches"
         var block = "{title} not made\n  What's left gives {gives}.\n"
-        if found_card(day, day.stock, favorite, options) is some(best) and best.mismatch <= limit {
-          for (leaf, grams) in best.weights { wanted[leaf] += grams * needed }
-          block.add("\n{title} after buying\n{best.text}")
-        } else {
-          block.add("  The whole stock gives no recipe within the limit.\n")
+        match found_card(day, day.stock, favorite, options) {
+          some(best) if best.mismatch <= limit => {
+            for (leaf, grams) in best.weights { wanted[leaf] += grams * needed }
+            block.add("\n{title} after buying\n{best.text}")
+          }
+          some(best) => {
+            block.add("  The whole stock's recipe has a mismatch of {best.mismatch}%, ")
+            block.add("though a closer blend may exist.\n")
+          }
+          none => block.add("  The whole stock gives no recipe within the limit.\n")
         }
 
         blocks.push(block)

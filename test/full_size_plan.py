@@ -64,9 +64,13 @@ def check_plan(most_grams, most_batches, limit, increment=1):
         counted[name] += int(count)
         if unmade:
             assert "gives no recipe." in block or mismatch(block) > limit, block
-            is_bought = mismatch(ideals[name]) <= limit
-            assert is_bought == ("The whole stock" not in block), block
-            if is_bought:
+            ideal_mismatch = mismatch(ideals[name])
+            if ideal_mismatch > limit:
+                assert block.splitlines()[2:] == [
+                    f"  The whole stock's recipe has a mismatch of {ideal_mismatch}%, though a closer blend may exist."
+                ], block
+            else:
+                assert "The whole stock" not in block, block
                 title = f"{name}: {count} of {ordered} batches after buying"
                 assert next(unread) == ideals[name].rstrip("\n").replace(name, title, 1), block
                 needed.update({leaf: int(count) * each for leaf, each in weights(ideals[name]).items()})
