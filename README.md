@@ -123,8 +123,8 @@ orders may make more batches.
 "To buy" is what all the unmade batches need together, by the recipes that `find` gives from the whole
 stock, less what's left after the last order. Each of those recipes is printed as "after buying", even if
 what's left already covers it. Its batches still count as unmade, and add nothing to "Leaf used". If the
-whole stock gives an order no recipe within the limit, the plan says so and buys nothing for it. Unmade
-batches still give exit code 0.
+whole stock's recipe is over the limit, the plan gives its mismatch, and if there's none, it says so. Either
+way it buys nothing for that order. Unmade batches still give exit code 0.
 
 **Blend the plan as it's printed.** What you have, plus what it says to buy, is enough for every printed
 recipe. If you add the new leaf to ON_HAND and plan again, it may choose other recipes, and ask for more.
@@ -134,7 +134,11 @@ It's non-negative matching pursuit. Each step picks the leaf that best fits the 
 unexplained, or the earlier in the stock file if there's a tie. It adds two thirds of the amount that
 would fit best, which leaves room for other leaves. New leaves stop coming in at the limit on kinds, or
 when none scores over 0.5% of the favorite's strength, and the chosen ones are then topped up in the
-same way. It may miss the best possible blend. src/pursuit.stet has the details.
+same way. src/pursuit.stet has the details.
+
+It may miss the best possible blend, and **having more leaves can give a worse recipe.** A leaf that fits
+well alone is picked first and never taken out, even if the others would have done better without it.
+So a plan can fill an order from three leaves, and leave it unmade once you have a fourth.
 
 The search passes over a leaf that's **too faint** for the favorite, as if its row weren't in the stock
 file. That's a leaf whose highest level is less than a third of the favorite's highest, whichever notes

@@ -725,7 +725,7 @@ test "a plan passes over faint leaves, and buys nothing for a recipe that's over
       "",
       "Old Lemon: 1 of 1 batches not made",
       "  What's left gives a mismatch of 24.3%.",
-      "  The whole stock gives no recipe within the limit.",
+      "  The whole stock's recipe has a mismatch of 24.3%, though a closer blend may exist.",
       "",
       "Nothing: 3 of 3 batches not made",
       "  What's left gives no recipe.",
@@ -965,6 +965,39 @@ test "a plan doesn't say that there's no recipe when the search only missed one"
       "",
       "Leaf used: nothing",
       "To buy: nothing",
+    ],
+  )
+}
+
+test "the whole stock's recipe may be over the limit, just within it, or missing" with scenarios {
+  expect_plan(
+    "name,malt,smoke,citrus,floral\nAssam,8,0.5,,\nCeylon,2,,8,\n",
+    "name,malt,citrus,floral\nOld Breakfast,8,,\nOld Lemon,,8,\nOld Jasmine,,,9\n",
+    "name,grams\n",
+    "name,batches\nOld Lemon,1\nOld Breakfast,2\nOld Jasmine,3\n",
+    "--limit 6.2",
+    [
+      "Old Lemon: 1 of 1 batches not made",
+      "  What's left gives no recipe.",
+      "  The whole stock's recipe has a mismatch of 24.3%, though a closer blend may exist.",
+      "",
+      "Old Breakfast: 2 of 2 batches not made",
+      "  What's left gives no recipe.",
+      "",
+      "Old Breakfast: 2 of 2 batches after buying",
+      "  100.0%  100.00 g  Assam",
+      "  Brew 0.996 times the usual amount of leaf.",
+      "  Mismatch: 6.2%",
+      "  Too weak: nothing",
+      "  Too strong: nothing",
+      "",
+      "Old Jasmine: 3 of 3 batches not made",
+      "  What's left gives no recipe.",
+      "  The whole stock gives no recipe within the limit.",
+      "",
+      "Leaf used: nothing",
+      "To buy:",
+      "  Assam: 200.00 g",
     ],
   )
 }
@@ -1221,7 +1254,7 @@ test "a plan's limit goes by the rounded weights" with scenarios {
     expect run_command("{command} --round 50").stdout == lines([
       "Caravan: 1 of 1 batches not made",
       "  What's left gives a mismatch of 16.4%.",
-      "  The whole stock gives no recipe within the limit.",
+      "  The whole stock's recipe has a mismatch of 16.4%, though a closer blend may exist.",
       "",
       "Leaf used: nothing",
       "To buy: nothing",

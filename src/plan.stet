@@ -20,8 +20,10 @@ pub data Terms { max_kinds: MaxKinds, batch: Batch, increment: Increment, limit:
 pub data Lot { portions: List<Portion>, batches: Batches }
 
 // The part of an order that isn't made. `mismatch` is that of the recipe from what's left, if any.
-// `ideal` is the whole stock's recipe, to buy leaf for. It's empty unless that's within the limit.
-pub data Shortfall { batches: Batches, mismatch: Percent?, ideal: List<Portion> }
+pub data Shortfall { batches: Batches, mismatch: Percent?, ideal: Ideal }
+
+// The recipe that `find` gives from the whole stock. Leaf is only bought for one within the limit.
+pub type Ideal = within_limit(List<Portion>) | over_limit(Percent) | no_recipe
 
 // What became of one order.
 pub data Filling { made: List<Lot>, shortfall: Shortfall? }
@@ -42,7 +44,8 @@ spec fn used_by(made: [Lot], leaf: Int) -> Int {
 
 spec fn needed_by(filling: Filling, leaf: Int) -> Int {
   shortfall = filling.shortfall else return 0
-  shortfall.batches * weight_in(shortfall.ideal, leaf)
+  :within_limit(portions) = shortfall.ideal else return 0
+  shortfall.batches * weight_in(portions, leaf)
 }
 
 // Rules 1, 2, 3 and 7 of NOTES.md, and the first half of rule 12.
@@ -73,8 +76,16 @@ spec fn keeps_terms(
     and (every lot in filling.made { is_acceptable(lot.portions, stock, favorite, terms) })
     and if filling.shortfall is some(shortfall) {
       (shortfall.mismatch is not some(mismatch) or mismatch > terms.limit)
-        and (shortfall.ideal.is_empty() or is_acceptable(shortfall.ideal, stock, favorite, terms))
+        and is_judged_rightly(shortfall.ideal, stock, favorite, terms)
     }
+}
+
+spec fn is_judged_rightly(ideal: Ideal, stock: [Tea], favorite: Tea, terms: Terms) -> Bool {
+  match ideal {
+    :within_limit(portions) => is_acceptable(portions, stock, favorite, terms)
+    :over_limit(mismatch) => mismatch > terms.limit
+    :no_recipe => true
+  }
 }
 
 pub fn make(
@@ -203,11 +214,12 @@ fn fill(
   }
 }
 
-fn ideal_recipe(catalog: Catalog, favorite: Tea, terms: Terms) -> List<Portion> {
-  claim result.is_empty() or is_acceptable(result, catalog.stock, favorite, terms)
+fn ideal_recipe(catalog: Catalog, favorite: Tea, terms: Terms) -> Ideal {
+  claim is_judged_rightly(result, catalog.stock, favorite, terms)
 
-  blend = blend_from(Offer.new(catalog, favorite), terms) else return []
-  if blend.mismatch > terms.limit { [] } else { blend.portions }
+  blend = blend_from(Offer.new(catalog, favorite), terms) else return :no_recipe
+  if blend.mismatch > terms.limit { return :over_limit(blend.mismatch) }
+  :within_limit(blend.portions)
 }
 
 // Returns the recipe that `find` would give if the stock had only the offered leaves.
@@ -305,11 +317,11 @@ fn to_buy(fillings: [Filling], left: [OnHand]) -> List<Grams> {
     }
 
     shortfall = filling.shortfall else continue
+    :within_limit(portions) = shortfall.ideal else continue
     spec before = needed
-    for done, portion in shortfall.ideal {
+    for done, portion in portions {
       invariant every leaf, grams in needed {
-        grams.units
-          == before[leaf].units + shortfall.batches * weight_in(shortfall.ideal[..done], leaf)
+        grams.units == before[leaf].units + shortfall.batches * weight_in(portions[..done], leaf)
       }
 
       needed[portion.leaf] += portion.grams * shortfall.batches

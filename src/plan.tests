@@ -30,11 +30,19 @@ test "a leaf that one order sets aside is there for the next" {
     fillings: [
       Filling {
         made: [lot(2, [(0, 100)])],
-        shortfall: Shortfall { batches: 3, mismatch: none, ideal: portions_of([(0, 100)]) },
+        shortfall: Shortfall {
+          batches: 3,
+          mismatch: none,
+          ideal: :within_limit(portions_of([(0, 100)])),
+        },
       },
       Filling {
         made: [lot(2, [(1, 75), (0, 25)])],
-        shortfall: Shortfall { batches: 2, mismatch: 31.6, ideal: portions_of([(1, 75), (0, 25)]) },
+        shortfall: Shortfall {
+          batches: 2,
+          mismatch: 31.6,
+          ideal: :within_limit(portions_of([(1, 75), (0, 25)])),
+        },
       },
     ],
     left: [10, 850],

@@ -26,9 +26,9 @@ pub fn describe(
     if filling.shortfall is some(shortfall) {
       title = "{name}: {shortfall.batches} of {ordered} batches"
       out.add("{title} not made\n{reasons(shortfall)}\n")
-      if not shortfall.ideal.is_empty() {
+      if shortfall.ideal is :within_limit(portions) {
         out.add("{title} after buying\n")
-        out.add("{report.details(stock, favorite, shortfall.ideal, tolerance)}\n")
+        out.add("{report.details(stock, favorite, portions, tolerance)}\n")
       }
     }
   }
@@ -52,8 +52,12 @@ fn reasons(shortfall: Shortfall) -> Text {
     none => "  What's left gives no recipe.\n"
   }
 
-  if shortfall.ideal.is_empty() {
-    out.add("  The whole stock gives no recipe within the limit.\n")
+  match shortfall.ideal {
+    :within_limit(_) => {}
+    :over_limit(mismatch) => out.add(
+      "  The whole stock's recipe has a mismatch of {mismatch}%, though a closer blend may exist.\n"
+    )
+    :no_recipe => out.add("  The whole stock gives no recipe within the limit.\n")
   }
 
   out
