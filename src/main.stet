@@ -28,7 +28,8 @@ data Options {
   limit: Limit = 40,            // the worst mismatch that a plan accepts
   command: Command,
 }
-  where command is not :plan(..) or batch <= 1_000_000, "a plan's --batch can't be over 1000000",
+  where command is not :plan(..) or batch <= plan.largest_batch,
+    "a plan's --batch can't be over 1000000",
     batch.units % increment.units == 0, "--batch has to be a multiple of --round"
 
 type Command =

@@ -13,8 +13,10 @@ import ./tasting { Percent }
 // The worst mismatch that the blender will accept.
 pub type Limit = Percent where 0 <= it <= 100
 
+pub const largest_batch: Batch = 1_000_000
+
 pub data Terms { max_kinds: MaxKinds, batch: Batch, increment: Increment, limit: Limit }
-  where batch.units % increment.units == 0
+  where batch <= largest_batch, batch.units % increment.units == 0
 
 // Some batches of one recipe. The portions are for one batch.
 pub data Lot { portions: List<Portion>, batches: Batches }
@@ -306,8 +308,21 @@ spec fn is_shopping_list(to_buy: [Grams], fillings: [Filling], left: [OnHand]) -
   }
 }
 
+// No order needs more of a leaf than this, in hundredths of a gram.
+const largest_need = 10_000 * largest_batch.units
+
+spec fn has_bounded_needs(filling: Filling, leaf_count: Int) -> Bool {
+  shortfall = filling.shortfall else return true
+  :within_limit(portions) = shortfall.ideal else return true
+  recipe.each_leaf_once(portions) and every portion in portions {
+    portion.leaf < leaf_count and 0 < portion.grams <= largest_batch
+  }
+}
+
 // Returns what all the unmade batches need of each leaf, beyond what's left.
 fn to_buy(fillings: [Filling], left: [OnHand]) -> List<Grams> {
+  proved require every filling in fillings { has_bounded_needs(filling, left.size) }
+  claim never panics
   claim is_shopping_list(result, fillings, left)
 
   var needed = List<Grams>.filled(left.size, 0)
@@ -315,6 +330,8 @@ fn to_buy(fillings: [Filling], left: [OnHand]) -> List<Grams> {
     invariant every leaf, grams in needed {
       grams.units == fillings[..at].sum(earlier => needed_by(earlier, leaf))
     }
+
+    invariant every grams in needed { 0 <= grams.units <= at * largest_need }
 
     shortfall = filling.shortfall else continue
     :within_limit(portions) = shortfall.ideal else continue
@@ -324,6 +341,7 @@ fn to_buy(fillings: [Filling], left: [OnHand]) -> List<Grams> {
         grams.units == before[leaf].units + shortfall.batches * weight_in(portions[..done], leaf)
       }
 
+      proof weighs_once(portions[..done], portion.leaf)
       needed[portion.leaf] += portion.grams * shortfall.batches
     }
   }
