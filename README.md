@@ -107,7 +107,7 @@ It takes two more CSV files.
 | File | Header | Rows |
 |-|-|-|
 | ON_HAND | `name,grams` | Stocked leaves, with 0 to 1,000,000,000 g to two decimals. Blank grams, or no row, means none |
-| ORDERS | `name,batches` | At least one favorite, each listed once, with a whole number from 1 to 10,000 |
+| ORDERS | `name,batches` | Favorites, each listed once, with a whole number from 1 to 10,000. From 1 to 1,000,000 orders, not counting blank rows |
 
 Orders are filled from top to bottom, and each starts with all the leaves that have any left.
 1. It takes the recipe that `find` would give if the stock had only those leaves.
@@ -238,6 +238,7 @@ lemmas. Three gaps apply to every recipe:
 - If a mismatch is given as the reason for unmade batches, it's over the limit. That it's really the
   mismatch of what's left is only tested.
 - The amount to buy is what the unmade batches need by their recipes, less what's left, or else nothing.
+  Adding that up never overflows, even for the most orders of the largest batches.
   That those are the whole stock's recipes is only tested, as is saying that the whole stock gives none.
 - Each leaf that its search picks has the score that the plain search would give it (`Offer.search`).
   **That it picks the leaves that `find` would, and makes all the batches that the four steps call for,
@@ -252,7 +253,6 @@ The weights are rounded after the search, so a coarse `--round` can still make a
 **Checked at run time:** the shares of a recipe aren't all zero or too large, its dose is above zero,
 and its cup's levels are in range. No input is known to fail these, but nothing proves that `find` or
 `plan` never panics. `find` prints recipes as they're ready, so a panic could come after some of them.
-A plan's total need of one leaf has to fit in 64 bits, which over 9 million of the largest orders wouldn't.
 
 **Only tested**
 - The fast search's choices. They're compared with the plain search's on generated stocks of up to 764

@@ -7,6 +7,7 @@ import ./sheet { Invalid }
 
 pub type OnHand = Grams where 0 <= it <= 1_000_000_000
 pub type Batches = Int where 1 <= it <= 10_000
+pub const most_orders = 1_000_000
 
 // One row of the orders. `favorite` is a position among the favorites.
 pub data Request { favorite: Size, batches: Batches }
@@ -26,8 +27,16 @@ pub fn read_on_hand(text: Str, stock: [Tea]) -> List<OnHand> {
 }
 
 pub fn read_orders(text: Str, favorites: [Tea]) -> List<Request> {
+  claim if succeeds { result.size <= most_orders }
+
   var requests = List<Request>()
   each_row(text, "batches", favorites, "favorites", (favorite, cell, line) => {
+    invariant requests.size <= most_orders
+
+    if requests.size == most_orders {
+      fail Invalid { line, message: "a plan can't have over {most_orders.with_commas()} orders" }
+    }
+
     batches = read_batches(cell) else fail Invalid {
       line,
       message: "batches is \"{cell}\", which isn't a whole number from 1 to 10,000",

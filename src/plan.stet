@@ -2,7 +2,7 @@
 part proofs/plan
 
 import parallel
-import ./amounts { Batches, OnHand, Request }
+import ./amounts { Batches, OnHand, Request, most_orders }
 import ./flavor { Tea }
 import ./intensity { is_too_faint }
 import ./offer { Catalog, Offer }
@@ -98,6 +98,8 @@ pub fn make(
   terms: Terms,
 ) -> Plan {
   require on_hand.size == stock.size, not favorites.is_empty()
+
+  proved require requests.size <= most_orders
 
   // Rule 9 of NOTES.md. What's left can't be below zero, by its type.
   claim result.left.size == stock.size and every leaf in 0..stock.size {
@@ -321,6 +323,7 @@ spec fn has_bounded_needs(filling: Filling, leaf_count: Int) -> Bool {
 
 // Returns what all the unmade batches need of each leaf, beyond what's left.
 fn to_buy(fillings: [Filling], left: [OnHand]) -> List<Grams> {
+  proved require fillings.size <= most_orders
   proved require every filling in fillings { has_bounded_needs(filling, left.size) }
   claim never panics
   claim is_shopping_list(result, fillings, left)

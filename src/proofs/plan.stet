@@ -68,7 +68,8 @@ pub proof fn later_orders_change_nothing(
   count: Size,
   terms: Terms,
 ) {
-  require on_hand.size == stock.size, not favorites.is_empty(), count <= requests.size
+  require on_hand.size == stock.size, not favorites.is_empty()
+  require count <= requests.size <= most_orders
 
   claim if make(stock, favorites, on_hand, requests[..count], terms) returns short
       and make(stock, favorites, on_hand, requests, terms) returns long {
