@@ -1,9 +1,7 @@
 # Notes
 
 ## Open questions
-- What should happen if the batch isn't a multiple of `--round`, as with `--batch 252 --round 5`? No
-  weights can keep both rule 3 and rule 12 then. For now it's refused as a bad `--round`, with exit code
-  2. The other choices are to round the batch, or to give one leaf a weight that my scale can't show.
+None.
 
 ## Rules that must always hold
 1. A recipe only calls for leaves that I stock, each once, and in an amount above zero.

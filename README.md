@@ -56,6 +56,10 @@ The search doesn't change, but the order of the leaves, the percentages, the dos
 notes all follow from the rounded weights. A plan judges `--limit` by those weights, deducts them and buys
 for them. The grams on hand, left and to buy are never rounded.
 
+**A coarse `--round` can make a recipe much worse,** even worse than one of its leaves alone. With
+`--batch 10 --round 5`, a perfect blend of three parts to one may be weighed as 5 g of each. The printed
+mismatch is that of the rounded weights, so compare it with what you get without `--round`.
+
 ## The files
 The stock and the favorites are UTF-8 CSV, with a row for each tea. The first column is `name`, and the others are any flavor
 notes that you like. Levels go from 0 to 10, are rounded to hundredths, and are 0 if left blank. The
@@ -248,7 +252,7 @@ lemmas. Three gaps apply to every recipe:
 a millionth of it for each note, plus 1e-20 (rule 4, `Finder.run`, `Offer.search` and
 `plain.no_step_strays`). That's the mismatch by the search's own record of the unexplained flavor. That
 the real leaves, mixed in the steps' amounts, come closer too is only tested, as is the rule on more notes.
-The weights are rounded after the search, so a coarse `--round` can still make a recipe much worse.
+The weights are rounded after the search, so this says nothing of what `--round` costs.
 
 **Checked at run time:** the shares of a recipe aren't all zero or too large, its dose is above zero,
 and its cup's levels are in range. No input is known to fail these, but nothing proves that `find` or
