@@ -1,10 +1,18 @@
-"""Times plans of 1,000 orders. slow/plan_times.sh runs this on an optimized build."""
+#!/usr/bin/env python3
+"""Checks that a plan's time goes by the leaves on hand, whatever else is stocked and however alike they are.
+
+By itself, this only compares two runs, so that it holds on any machine. slow/plan_times.sh runs it on an
+optimized build, where it times plans of 1,000 orders by the clock.
+"""
 import os
+import random
+import re
 import subprocess
 import sys
 import time
 
 MAKE_LOAD = os.path.join(os.path.dirname(os.path.abspath(__file__)), "..", "bench", "make_load.py")
+rng = random.Random(1)
 
 
 def write(path, header, rows):
@@ -12,13 +20,18 @@ def write(path, header, rows):
         print(header, *rows, sep="\n", file=file)
 
 
-def write_load(teas, lots=1, styles=12, held_every=1, most_grams=300, orders=1000):
-    """Stocks some lots of each tea, and has some leaf of every so many of those."""
+def blurred(levels, blur):
+    moved = (float(cell) and min(max(float(cell) + rng.uniform(-blur, blur), 0), 10) for cell in levels.split(","))
+    return ",".join(f"{level:.2f}" for level in moved)
+
+
+def write_load(teas, lots=1, blur=0, styles=12, held_every=1, most_grams=300, orders=1000):
+    """Stocks some lots of each tea, whose levels are off by up to `blur`, and has some of every so many."""
     subprocess.check_call([sys.executable, MAKE_LOAD, str(teas), str(orders), "stock.csv", "lost.csv", str(styles)])
     with open("stock.csv") as file:
         header, *rows = file.read().splitlines()
     levels = [row.partition(",")[2] for row in rows] * lots
-    write("stock.csv", header, (f"Lot {n},{own}" for n, own in enumerate(levels, 1)))
+    write("stock.csv", header, (f"Lot {n},{blurred(own, blur) if blur else own}" for n, own in enumerate(levels, 1)))
     held = range(held_every, len(levels) + 1, held_every)
     write("have.csv", "name,grams", (f"Lot {n},{n * 37 % (most_grams + 1)}" for n in held))
     write("orders.csv", "name,batches", (f"Lost blend {n},{n % 20 + 1}" for n in range(1, orders + 1)))
@@ -52,4 +65,38 @@ def time_the_owners_loads():
     ])
 
 
-assert time_the_owners_loads()
+def is_any_load_quick():
+    """A plan gets a few seconds on 4,000 leaves, and more in proportion to those on hand."""
+    held, lots, held_every = rng.choice([1000, 4000, 8000, 16_000]), rng.choice([1, 1, 10, 400]), rng.choice([1, 6])
+    most_grams, batch = rng.choice([(300, 100), (2000, 5000)])
+    return is_quick(
+        2 + held / 1000, batch, teas=held * held_every // lots, lots=lots, blur=rng.choice([0, 0.01, 0.3]),
+        styles=rng.choice([0, 1, 3, 12, 40]), held_every=held_every, most_grams=most_grams,
+    )
+
+
+def work_for(stock, *options):
+    before = os.times().children_user
+    text = plan(stock, *options)
+    return re.findall(r"^.+ batches(?: not made)?\n(?:  (?!The whole).+\n)+", text, re.M), os.times().children_user - before
+
+
+def check_rows_that_are_not_on_hand():
+    write_load(teas=100_000, held_every=250, orders=150)
+    with open("stock.csv") as file:
+        header, *rows = file.read().splitlines()
+    write("held.csv", header, rows[249::250])
+    (blocks, whole), (held_blocks, held) = work_for("stock.csv"), work_for("held.csv")
+    assert blocks == held_blocks and len(blocks) > 150
+
+    # This reads the whole stock, and finds every recipe to buy for.
+    write("have.csv", "name,grams", [])
+    _, buying = work_for("stock.csv")
+    print(f"The whole stock took {whole:.1f} s of work, its rows on hand {held:.1f} s, and buying {buying:.1f} s")
+    assert whole < 3 * (held + buying)
+
+
+if sys.argv[1:] == ["full"]:
+    assert all([time_the_owners_loads()] + [is_any_load_quick() for _ in range(20)])
+else:
+    check_rows_that_are_not_on_hand()
