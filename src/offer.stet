@@ -1,51 +1,47 @@
 // The search for a plan, which looks for one favorite again and again as leaves are set aside. It
 // takes the steps that the plain search would, on a stock of just the leaves that are on offer.
 //
-// An order can take hundreds of searches, so a step doesn't score every leaf. It lowers an estimate
-// of each leaf's score by that leaf's overlap with the one that was added, which is the dot product
-// of their directions. Only the blocks with an estimate that's within rounding of the highest are
-// then scored exactly.
-import masks
+// An order can take hundreds of searches, so a step only scores a few finalists exactly. They come
+// from a listing, and the one for an order's own searches leaves out what was never on hand.
 import parallel
 import ./course { Course }
 import ./descent
+import ./estimates { Estimates, Overlaps }
 import ./flavor { Tea }
 import ./intensity { Intensity }
+import ./plain
 import ./pursuit { MaxKinds, Step, kinds_in }
-import ./shelf { Row, Shelf, lanes }
+import ./shelf { Shelf, lanes }
 
-// This is enough for all the overlaps of about 5,800 leaves.
-const overlap_bytes = 128 << 20
-
-// The stock, ready to be searched. `overlaps` has those of as many leaves as there was room for,
-// and the others are worked out when they're needed.
+// The stock, ready to be searched. `held` has the leaves that were on hand at the start.
 pub type Catalog {
   pub readonly stock: [Tea],
+  pub readonly held: List<Size>,
   directions: List<List<F32>>,
   intensities: List<Intensity>,
-  shelf: Shelf,
-  overlaps: List<List<Row>>,
+  whole_listing: Listing,
+  held_listing: Listing,
 }
   claim identical(@directions, course.directions_of(@stock))
   claim @intensities == course.intensities_of(@stock)
-  claim @shelf.count == @stock.size
-    and every leaf in 0..@shelf.count { identical(@shelf.direction(leaf), @directions[leaf]) }
 
-// The leaves that one favorite may have. `scores` are for the first step, and are 0 for a leaf that
-// isn't on offer. A score never rises, so a leaf that starts at 0 could never be picked anyway.
+pub type Scope = whole_stock | held
+
+// Some of the stock's leaves, in order. `places` has each stocked leaf's position among them.
+type Listing { leaves: List<Size>, places: List<Size?>, overlaps: Overlaps }
+
+// The leaves that one favorite may have. `offered` has the leaf at each place of the listing, if
+// it's on offer.
 pub type Offer {
   pub readonly catalog: read Catalog,
   pub readonly favorite: read Tea,
-  scores: List<Row>,
+  listing: read Listing,
+  offered: List<Size?>,
+  scout: Estimates,
 }
-  claim @favorite.levels.size == @catalog.shelf.note_count
-  claim every leaf in 0..@catalog.stock.size {
-    if first_score(@scores, leaf) > 0.0 { course.of(@catalog.stock, @favorite, 0).may_use(leaf) }
+  claim every entry in @offered {
+    if entry is some(leaf) { course.of(@catalog.stock, @favorite, 0).may_use(leaf) }
   }
-
-spec fn first_score(scores: [Row], leaf: Int) -> F32 {
-  if 0 <= leaf < scores.size * lanes { scores[leaf / lanes][leaf % lanes] } else { 0.0 }
-}
 
 // One search so far.
 type Search { residual: List<F32>, chosen: List<Size> = [], steps: List<Step> = [] }
@@ -58,41 +54,56 @@ spec fn Search.is_true(self, right: Course) -> Bool {
     and every leaf in @chosen { right.may_use(leaf) }
 }
 
-pub fn Catalog.new(stock: [Tea], note_count: Size, room: Size = overlap_bytes) -> Catalog {
+pub fn Catalog.new(
+  stock: [Tea],
+  held: [Size],
+  note_count: Size,
+  room: Size = estimates.overlap_bytes,
+) -> Catalog {
   claim identical(result.stock, stock)
 
   directions = stock.map(leaf => pursuit.direction(leaf))
   intensities = stock.map(leaf => intensity.of(leaf))
-  shelf = Shelf.new(intensities, note_count, leaf => directions[leaf])
-  bytes_per_leaf = max(4 * stock.size, 1)
-  overlaps = parallel.map(
-    directions.first_items(room / bytes_per_leaf),
-    direction => all_scores(shelf, direction),
+  every_leaf = List<Size>.filled_by(stock.size, leaf => leaf)
+  (whole_listing, held_listing) = parallel.both_complete(
+    () => Listing.new(directions, every_leaf, note_count, room),
+    () => Listing.new(directions, held, note_count, room),
   )
 
-  Catalog { stock, directions, intensities, shelf, overlaps }
+  Catalog { stock, held, directions, intensities, whole_listing, held_listing }
 }
 
-// Offers every leaf that isn't too faint for the favorite.
-pub fn Offer.new(catalog: Catalog, favorite: Tea) -> Offer {
-  require favorite.levels.size == catalog.shelf.note_count
+fn Listing.new(directions: [List<F32>], leaves: [Size], note_count: Size, room: Size) -> Listing {
+  var places = List<Size?>.filled(directions.size, none)
+  for place, leaf in leaves { places[leaf] = place }
 
+  overlaps = Overlaps.new(leaves.map(leaf => directions[leaf]), note_count, room)
+  Listing { leaves, places, overlaps }
+}
+
+// Offers every leaf in the scope that isn't too faint for the favorite.
+pub fn Offer.new(catalog: Catalog, scope: Scope, favorite: Tea) -> Offer {
   claim identical(result.catalog, catalog) and identical(result.favorite, favorite)
 
-  var scores = all_scores(catalog.shelf, pursuit.first_residual(favorite))
+  listing = if scope is :held { catalog.held_listing } else { catalog.whole_listing }
   wanted = intensity.of(favorite)
-  for leaf, own in catalog.intensities {
-    invariant every done in 0..leaf {
-      if first_score(scores, done) > 0.0 { intensity.is_enough(catalog.intensities[done], wanted) }
-    }
+  offered: List<Size?> = listing.leaves.map(leaf => {
+    if intensity.is_enough(catalog.intensities[leaf], wanted) { leaf } else { none }
+  })
 
-    if not intensity.is_enough(own, wanted) { scores[leaf / lanes][leaf % lanes] = 0.0 }
+  var scout = Estimates.new(listing.overlaps, favorite)
+  for place, leaf in offered {
+    if leaf is none { scout.withdraw(place) }
   }
 
-  Offer { catalog, favorite, scores }
+  Offer { catalog, favorite, listing, offered, scout }
 }
 
-pub fn Offer.set_aside(edit self, leaf: Size) { @scores[leaf / lanes][leaf % lanes] = 0.0 }
+pub fn Offer.set_aside(edit self, leaf: Size) {
+  place = @listing.places[leaf] else return
+  @offered[place] = none
+  @scout.withdraw(place)
+}
 
 pub simd fn Offer.search(self, max_kinds: MaxKinds) -> List<Step> {
   spec right = course.of(@catalog.stock, @favorite, max_kinds)
@@ -106,95 +117,43 @@ pub simd fn Offer.search(self, max_kinds: MaxKinds) -> List<Step> {
     descent.true_scores_never_stray(right, result)
   }
 
-  var search = Search { residual: pursuit.first_residual(@favorite) }, estimates = @scores
-  (floor, length) = (pursuit.choosing_floor(@favorite), F32(pursuit.length(@favorite.levels)))
+  var search = Search { residual: pursuit.first_residual(@favorite) }, scout = @scout
+  floor = pursuit.choosing_floor(@favorite)
   loop {
     invariant search.is_true(right) and search.chosen.size < max_kinds
 
-    error = margin(search.residual.size, search.steps.size) * length
-    bar = max(highest(estimates) - 2.0 * error, floor - error)
-    step = @best_step(search.residual, estimates, bar, floor) else break
-    search.apply(step, @catalog.directions[step.leaf])
-    search.chosen.push_unique(step.leaf)
+    place = @best_place(scout, search.residual, floor) else break
+    leaf = @leaf_at(place)
+    direction = @catalog.directions[leaf]
+
+    // The claims rest on this score, and not on the scout's.
+    score = plain.score(direction, search.residual)
+    if not (score > floor) { break }
+    search.apply(Step { leaf, score }, direction)
+    search.chosen.push_unique(leaf)
     if search.chosen.size == max_kinds { break }
-    @catalog.lower(edit estimates, step)
+    scout.lower(place, direction, score)
   }
 
   search.top_up(@catalog.directions, pursuit.topping_up_floor(@favorite), proof_only(right))
   search.steps
 }
 
-// Returns twice the most that an estimate can differ from the exact score, as a share of the
-// favorite's length, which no residual exceeds. The first score, the exact one and each step's
-// overlap round once for each note, by half an epsilon, and each step rounds three more times.
-fn margin(note_count: Size, step_count: Size) -> F32 {
-  F32(step_count + 2) * F32(note_count + 3) * F32.epsilon()
-}
-
-// Any step has a leaf that's on the shelf, and that leaf's own score, which is above the floor.
-spec fn has_true_score(best: Step?, from: Shelf, residual: [F32], floor: F32) -> Bool {
-  step = best else return true
-  step.leaf < from.count and step.score > floor and step.score == from.score(step.leaf, residual)
-}
-
-// Returns the best step above the floor, among the blocks with an estimate that reaches the bar.
-inline fn Offer.best_step(self, residual: [F32], estimates: [Row], bar: F32, floor: F32) -> Step? {
-  claim has_true_score(result, @catalog.shelf, residual, floor)
-  claim if result is some(step) { first_score(@scores, step.leaf) > 0.0 }
-
-  var best: Step? = none, score_to_beat = floor
-  for block, row in estimates {
-    invariant identical(score_to_beat, best?.score else floor)
-
-    if masks.bitmask_x16(lane => row[lane] >= bar) == 0 { continue }
-
-    scores = @catalog.shelf.scores_in(block, residual)
-    for lane in 0..min(lanes, @catalog.shelf.count - block * lanes) {
-      if scores[lane] > score_to_beat and @scores[block][lane] > 0.0 {
-        best = Step { leaf: block * lanes + lane, score: scores[lane] }
-        score_to_beat = scores[lane]
-      }
+// Returns the place of the finalist with the highest score. A tie goes to the earlier leaf.
+inline fn Offer.best_place(self, scout: Estimates, residual: [F32], floor: F32) -> Size? {
+  var best: Size? = none, best_score = F32(0)
+  scout.each_finalist(residual, floor, (place, score) => {
+    if best is not some(leader)
+        or score > best_score
+        or (score == best_score and @leaf_at(place) < @leaf_at(leader)) {
+      (best, best_score) = (place, score)
     }
-  }
+  })
 
   best
 }
 
-// Returns 0 if none is above that.
-inline fn highest(rows: [Row]) -> F32 {
-  var peaks = [F32(0); lanes]
-  for row in rows {
-    for lane in 0..lanes {
-      peaks[lane] = if row[lane] > peaks[lane] { row[lane] } else { peaks[lane] }
-    }
-  }
-
-  var peak = F32(0)
-  for own in peaks { peak = max(peak, own) }
-  peak
-}
-
-inline fn Catalog.lower(self, edit estimates: [Row], step: Step) {
-  added = pursuit.step_share * step.score
-  match @overlaps.get(step.leaf) {
-    some(kept) => subtract(edit estimates, kept, added)
-    none => subtract(edit estimates, all_scores(@shelf, @directions[step.leaf]), added)
-  }
-}
-
-inline fn subtract(edit estimates: [Row], overlaps: [Row], times: F32) {
-  require overlaps.size == estimates.size
-
-  for block, edit row in estimates {
-    for lane in 0..lanes { row[lane] = overlaps[block][lane].mul_add(-times, row[lane]) }
-  }
-}
-
-simd fn all_scores(whole: Shelf, residual: [F32]) -> List<Row> {
-  var scores = List.filled(whole.block_count, [F32(0); lanes])
-  for block, edit row in scores { row = whole.scores_in(block, residual) }
-  scores
-}
+fn Offer.leaf_at(self, place: Size) -> Size { @offered[place] else panic("a finalist is on offer") }
 
 inline fn Search.apply(edit self, step: Step, direction: [F32]) {
   require direction.size == @residual.size
@@ -220,6 +179,12 @@ simd fn Search.top_up(edit self, directions: [List<F32>], floor: F32, right: Pro
     leaf = leaves[best.leaf]
     @apply(Step { leaf, score: best.score }, directions[leaf])
   }
+}
+
+// Any step has a leaf that's on the shelf, and that leaf's own score, which is above the floor.
+spec fn has_true_score(best: Step?, from: Shelf, residual: [F32], floor: F32) -> Bool {
+  step = best else return true
+  step.leaf < from.count and step.score > floor and step.score == from.score(step.leaf, residual)
 }
 
 inline fn best_on(small: Shelf, residual: [F32], floor: F32) -> Step? {

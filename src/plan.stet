@@ -113,10 +113,10 @@ pub fn make(
   }
 
   claim is_shopping_list(result.to_buy, result.fillings, result.left)
-  claim Catalog.new(stock, favorites[0].levels.size) returns _
+  claim catalog_for(stock, favorites, on_hand) returns _
     and are_in_turn(
       result.fillings,
-      Catalog.new(stock, favorites[0].levels.size),
+      catalog_for(stock, favorites, on_hand),
       favorites,
       on_hand,
       requests,
@@ -124,7 +124,7 @@ pub fn make(
     )
 
   var left = copy on_hand, fillings = List<Filling>(), idle_run: Size = 0
-  catalog = Catalog.new(stock, favorites[0].levels.size)
+  catalog = catalog_for(stock, favorites, on_hand)
   while fillings.size < requests.size {
     invariant fillings.size <= requests.size and left.size == stock.size
     invariant every leaf in 0..stock.size {
@@ -164,6 +164,13 @@ pub fn make(
   Plan { fillings, left, to_buy: to_buy(fillings, left) }
 }
 
+fn catalog_for(stock: [Tea], favorites: [Tea], on_hand: [OnHand]) -> Catalog {
+  claim identical(result.stock, stock)
+
+  held = List<Size>.filled_by(on_hand.size, leaf => leaf).filter(leaf => on_hand[leaf] > 0)
+  Catalog.new(stock, held, favorites[0].levels.size)
+}
+
 fn fill(
   on_hand: [OnHand],
   catalog: Catalog,
@@ -175,10 +182,10 @@ fn fill(
   claim keeps_terms(result, catalog.stock, favorite, ordered, terms)
   claim has_enough(on_hand, result.made)
 
-  var offered = Offer.new(catalog, favorite), made = List<Lot>(), needed = ordered
+  var offered = Offer.new(catalog, :held, favorite), made = List<Lot>(), needed = ordered
   var left = copy on_hand
-  for leaf, grams in left {
-    if grams == 0 { offered.set_aside(leaf) }
+  for leaf in catalog.held {
+    if left[leaf] == 0 { offered.set_aside(leaf) }
   }
 
   loop {
@@ -221,7 +228,7 @@ fn fill(
 fn ideal_recipe(catalog: Catalog, favorite: Tea, terms: Terms) -> Ideal {
   claim is_judged_rightly(result, catalog.stock, favorite, terms)
 
-  blend = blend_from(Offer.new(catalog, favorite), terms) else return :no_recipe
+  blend = blend_from(Offer.new(catalog, :whole_stock, favorite), terms) else return :no_recipe
   if blend.mismatch > terms.limit { return :over_limit(blend.mismatch) }
   :within_limit(blend.portions)
 }

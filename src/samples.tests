@@ -55,6 +55,12 @@ pub fn shop(seed: Int, kind: Kind, leaf_count: Size, lost_count: Size, note_coun
   Shop { stock, favorites: alike + awkward_teas(edit rng, lost_count - alike.size, note_count) }
 }
 
+// Up to 100 leaves fill several blocks.
+pub fn any_shop(edit rng: random.Rng, kind: Kind) -> Shop {
+  note_count = 1 + rng.below(if rng.chance(0.3) { 90 } else { 12 })
+  shop(rng.below(1 << 32), kind, rng.below(100), 2, note_count)
+}
+
 // All that a plan starts from.
 pub data Day {
   stock: List<Tea>,
@@ -185,6 +191,13 @@ pub fn is_within(vector: [Int], axis: [u8], along: Int, across: Int) -> Bool {
 
   across_square = vector.sum(part => part * part) * axis_square - dot * dot
   dot * dot <= along * along * axis_square and across_square <= across * across * axis_square
+}
+
+pub fn after_step(residual: [F32], direction: [F32], score: F32) -> List<F32> {
+  List.filled_by(
+    residual.size,
+    note => residual[note] - pursuit.step_share * score * direction[note],
+  )
 }
 
 // This mixes the leaves' own levels in double precision, and doesn't trust the search's residual.

@@ -78,7 +78,7 @@ pub proof fn later_orders_change_nothing(
     never_fork(
       make(stock, favorites, on_hand, requests[..count], terms).fillings,
       make(stock, favorites, on_hand, requests, terms).fillings,
-      Catalog.new(stock, favorites[0].levels.size),
+      catalog_for(stock, favorites, on_hand),
       favorites,
       on_hand,
       requests,
