@@ -13,7 +13,7 @@ import ./plain
 import ./pursuit { MaxKinds, Step, kinds_in }
 import ./shelf { Shelf, lanes }
 
-// The stock, ready to be searched. `held` has the leaves that were on hand at the start.
+// The stock, ready to be searched. `held` has the leaves that were on hand at the start, in order.
 pub type Catalog {
   pub readonly stock: [Tea],
   pub readonly held: List<Size>,
@@ -27,18 +27,30 @@ pub type Catalog {
 
 pub type Scope = whole_stock | held
 
-// Some of the stock's leaves, in order. `places` has each stocked leaf's position among them.
-type Listing { leaves: List<Size>, places: List<Size?>, overlaps: Overlaps }
+// Some of the stock's leaves. Those with the same direction always tie, so they share one place.
+// `first_leaves` has the earliest at each place. For each stocked leaf, `places` has its place, and
+// `next_leaves` the one that comes after it there.
+type Listing {
+  first_leaves: List<Size>,
+  places: List<Size?>,
+  next_leaves: List<Size?>,
+  overlaps: Overlaps,
+}
 
-// The leaves that one favorite may have. `offered` has the leaf at each place of the listing, if
-// it's on offer.
+// The leaves that one favorite may have. `is_allowed` is false for a stocked leaf that's too faint
+// or set aside. `offered` has the earliest other leaf at each place, which is the one that wins.
 pub type Offer {
   pub readonly catalog: read Catalog,
   pub readonly favorite: read Tea,
   listing: read Listing,
+  is_allowed: List<Bool>,
   offered: List<Size?>,
   scout: Estimates,
 }
+  claim every leaf, is_so in @is_allowed {
+    if is_so { course.of(@catalog.stock, @favorite, 0).may_use(leaf) }
+  }
+
   claim every entry in @offered {
     if entry is some(leaf) { course.of(@catalog.stock, @favorite, 0).may_use(leaf) }
   }
@@ -74,11 +86,31 @@ pub fn Catalog.new(
 }
 
 fn Listing.new(directions: [List<F32>], leaves: [Size], note_count: Size, room: Size) -> Listing {
-  var places = List<Size?>.filled(directions.size, none)
-  for place, leaf in leaves { places[leaf] = place }
+  var places = List<Size?>.filled(directions.size, none), next_leaves = places
+  var first_leaves = List<Size>(), latest = Map<List<u32>, Size>()
+  for leaf in leaves {
+    edit earlier = latest.get_or_insert(directions[leaf].map(part => part.bits()), leaf)
+    if earlier == leaf {
+      places[leaf] = first_leaves.size
+      first_leaves.push(leaf)
+    } else {
+      places[leaf] = places[earlier]
+      next_leaves[earlier] = leaf
+      earlier = leaf
+    }
+  }
 
-  overlaps = Overlaps.new(leaves.map(leaf => directions[leaf]), note_count, room)
-  Listing { leaves, places, overlaps }
+  overlaps = Overlaps.new(first_leaves.map(leaf => directions[leaf]), note_count, room)
+  Listing { first_leaves, places, next_leaves, overlaps }
+}
+
+// Returns the earliest allowed leaf at a place, from `start` on.
+inline fn Listing.first_allowed(self, start: Size?, is_allowed: [Bool]) -> Size? {
+  claim if result is some(leaf) { leaf < is_allowed.size and is_allowed[leaf] }
+
+  var leaf = try start
+  while not is_allowed[leaf] { leaf = try @next_leaves[leaf] }
+  leaf
 }
 
 // Offers every leaf in the scope that isn't too faint for the favorite.
@@ -87,22 +119,22 @@ pub fn Offer.new(catalog: Catalog, scope: Scope, favorite: Tea) -> Offer {
 
   listing = if scope is :held { catalog.held_listing } else { catalog.whole_listing }
   wanted = intensity.of(favorite)
-  offered: List<Size?> = listing.leaves.map(leaf => {
-    if intensity.is_enough(catalog.intensities[leaf], wanted) { leaf } else { none }
-  })
+  is_allowed = catalog.intensities.map(own => intensity.is_enough(own, wanted))
+  offered = listing.first_leaves.map(leaf => listing.first_allowed(leaf, is_allowed))
 
   var scout = Estimates.new(listing.overlaps, favorite)
   for place, leaf in offered {
     if leaf is none { scout.withdraw(place) }
   }
 
-  Offer { catalog, favorite, listing, offered, scout }
+  Offer { catalog, favorite, listing, is_allowed, offered, scout }
 }
 
 pub fn Offer.set_aside(edit self, leaf: Size) {
+  @is_allowed[leaf] = false
   place = @listing.places[leaf] else return
-  @offered[place] = none
-  @scout.withdraw(place)
+  @offered[place] = @listing.first_allowed(@offered[place], @is_allowed)
+  if @offered[place] is none { @scout.withdraw(place) }
 }
 
 pub simd fn Offer.search(self, max_kinds: MaxKinds) -> List<Step> {

@@ -1,5 +1,5 @@
 import random
-import ./samples { Kind, ManyKinds, any_shop }
+import ./samples { Kind, ManyKinds, any_shop, tea }
 
 test "the steps are the plain search's on the leaves that haven't been set aside" (
   seed: u32,
@@ -41,4 +41,21 @@ test "ties go to the earlier leaf when the chosen leaves fill more than one bloc
   catalog = Catalog.new(stock, [], 40)
   steps = Offer.new(catalog, :whole_stock, favorite).search(Int.max_value())
   expect [steps] == plain.search(stock, [favorite], Int.max_value())
+}
+
+// Lots of one tea share a place, and so does one that's only fainter.
+test "a tie between teas goes to the earliest lot that's still on offer" {
+  (malty, faint, smoky) = (tea("Malty", [8, 0]), tea("Faint", [1, 0]), tea("Smoky", [0, 8]))
+  stock = [faint, malty, smoky, smoky, faint, malty, malty, smoky]
+  catalog = Catalog.new(stock, [0, 1, 2, 3, 4, 5, 7], 2)
+  expect catalog.held_listing.first_leaves == [0, 2]
+
+  favorite = tea("Both", [5, 5])
+  var offered = Offer.new(catalog, :held, favorite), picked = List<Size>()
+  while offered.search(1) is [step, ..] {
+    picked.push(step.leaf)
+    offered.set_aside(step.leaf)
+  }
+
+  expect picked == [1, 2, 3, 5, 7]
 }
