@@ -11,7 +11,7 @@ import ./pursuit
 import ./shelf { Row, Shelf, lanes }
 
 // This is enough for all the overlaps of about 5,800 leaves.
-pub const overlap_bytes = 128 << 20
+const overlap_bytes = 128 << 20
 
 // `kept` has the overlaps of as many leaves as there was room for, and the others are worked out
 // when they're needed. A leaf goes by its place among the directions that this was made from.
@@ -21,7 +21,11 @@ pub type Overlaps { shelf: Shelf, kept: List<List<Row>> }
 // the favorite's.
 pub type Estimates { overlaps: read Overlaps, rows: List<Row>, length: F32, step_count: Size = 0 }
 
-pub fn Overlaps.new(directions: [List<F32>], note_count: Size, room: Size) -> Overlaps {
+pub fn Overlaps.new(
+  directions: [List<F32>],
+  note_count: Size,
+  room: Size = overlap_bytes,
+) -> Overlaps {
   shelf =
     Shelf.new(List.filled(directions.size, Intensity(0)), note_count, place => directions[place])
   bytes_per_leaf = max(4 * directions.size, 1)

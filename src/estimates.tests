@@ -7,7 +7,7 @@ test "an estimate is never off by more than half of the margin" (seed: u32, kind
   teas = samples.any_shop(edit rng, kind)
   favorite = teas.favorites[rng.below(2)]
   directions = teas.stock.map(leaf => pursuit.direction(leaf))
-  overlaps = Overlaps.new(directions, favorite.levels.size, overlap_bytes)
+  overlaps = Overlaps.new(directions, favorite.levels.size)
 
   var residual = pursuit.first_residual(favorite), guesses = Estimates.new(overlaps, favorite)
   for done, step in plain.search(teas.stock, [favorite], 20)[0] {

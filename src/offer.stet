@@ -9,9 +9,11 @@ import ./descent
 import ./estimates { Estimates, Overlaps }
 import ./flavor { Tea }
 import ./intensity { Intensity }
+import ./page { NoteCount }
 import ./plain
 import ./pursuit { MaxKinds, Step, kinds_in }
 import ./shelf { Shelf, lanes }
+import ./shortlist { Racks, Shortlist }
 
 // The stock, ready to be searched. `held` has the leaves that were on hand at the start, in order.
 pub type Catalog {
@@ -34,8 +36,15 @@ type Listing {
   first_leaves: List<Size>,
   places: List<Size?>,
   next_leaves: List<Size?>,
-  overlaps: Overlaps,
+  index: Index,
 }
+
+// Racks are quicker, and grow only in proportion to the leaves. Overlaps are for more notes than
+// racks can take, or for leaves that are too alike for rough scores to tell apart.
+type Index = racks(Racks) | overlaps(Overlaps)
+
+// What an index knows of one offer, and so of which leaves may be the best.
+type Scout = shortlist(Shortlist) | estimates(Estimates)
 
 // The leaves that one favorite may have. `is_allowed` is false for a stocked leaf that's too faint
 // or set aside. `offered` has the earliest other leaf at each place, which is the one that wins.
@@ -45,7 +54,7 @@ pub type Offer {
   listing: read Listing,
   is_allowed: List<Bool>,
   offered: List<Size?>,
-  scout: Estimates,
+  scout: Scout,
 }
   claim every leaf, is_so in @is_allowed {
     if is_so { course.of(@catalog.stock, @favorite, 0).may_use(leaf) }
@@ -66,26 +75,21 @@ spec fn Search.is_true(self, right: Course) -> Bool {
     and every leaf in @chosen { right.may_use(leaf) }
 }
 
-pub fn Catalog.new(
-  stock: [Tea],
-  held: [Size],
-  note_count: Size,
-  room: Size = estimates.overlap_bytes,
-) -> Catalog {
+pub fn Catalog.new(stock: [Tea], held: [Size], note_count: Size) -> Catalog {
   claim identical(result.stock, stock)
 
   directions = stock.map(leaf => pursuit.direction(leaf))
   intensities = stock.map(leaf => intensity.of(leaf))
   every_leaf = List<Size>.filled_by(stock.size, leaf => leaf)
   (whole_listing, held_listing) = parallel.both_complete(
-    () => Listing.new(directions, every_leaf, note_count, room),
-    () => Listing.new(directions, held, note_count, room),
+    () => Listing.new(stock, directions, every_leaf, note_count),
+    () => Listing.new(stock, directions, held, note_count),
   )
 
   Catalog { stock, held, directions, intensities, whole_listing, held_listing }
 }
 
-fn Listing.new(directions: [List<F32>], leaves: [Size], note_count: Size, room: Size) -> Listing {
+fn Listing.new(stock: [Tea], directions: [List<F32>], leaves: [Size], note_count: Size) -> Listing {
   var places = List<Size?>.filled(directions.size, none), next_leaves = places
   var first_leaves = List<Size>(), latest = Map<List<u32>, Size>()
   for leaf in leaves {
@@ -100,8 +104,38 @@ fn Listing.new(directions: [List<F32>], leaves: [Size], note_count: Size, room: 
     }
   }
 
-  overlaps = Overlaps.new(first_leaves.map(leaf => directions[leaf]), note_count, room)
-  Listing { first_leaves, places, next_leaves, overlaps }
+  index = Index.new(first_leaves.map(leaf => stock[leaf]), note_count)
+  Listing { first_leaves, places, next_leaves, index }
+}
+
+fn Index.new(teas: [Tea], note_count: Size) -> Index {
+  if NoteCount.of(note_count) is some(few) {
+    racks = Racks.new(teas, few)
+    if not racks.is_crowded(few) { return :racks(racks) }
+  }
+
+  :overlaps(Overlaps.new(teas.map(tea => pursuit.direction(tea)), note_count))
+}
+
+fn Scout.new(index: Index, favorite: Tea) -> Scout {
+  match index {
+    :racks(racks) => :shortlist(Shortlist.new(racks))
+    :overlaps(overlaps) => :estimates(Estimates.new(overlaps, favorite))
+  }
+}
+
+fn Scout.withdraw(edit self, place: Size) {
+  match edit self {
+    :shortlist(own) => own.withdraw(place)
+    :estimates(own) => own.withdraw(place)
+  }
+}
+
+inline fn Scout.each_finalist(self, residual: [F32], floor: F32, consider: fn(Size, F32)) {
+  match self {
+    :shortlist(own) => own.each_finalist(residual, floor, consider)
+    :estimates(own) => own.each_finalist(residual, floor, consider)
+  }
 }
 
 // Returns the earliest allowed leaf at a place, from `start` on.
@@ -122,7 +156,7 @@ pub fn Offer.new(catalog: Catalog, scope: Scope, favorite: Tea) -> Offer {
   is_allowed = catalog.intensities.map(own => intensity.is_enough(own, wanted))
   offered = listing.first_leaves.map(leaf => listing.first_allowed(leaf, is_allowed))
 
-  var scout = Estimates.new(listing.overlaps, favorite)
+  var scout = Scout.new(listing.index, favorite)
   for place, leaf in offered {
     if leaf is none { scout.withdraw(place) }
   }
@@ -164,7 +198,7 @@ pub simd fn Offer.search(self, max_kinds: MaxKinds) -> List<Step> {
     search.apply(Step { leaf, score }, direction)
     search.chosen.push_unique(leaf)
     if search.chosen.size == max_kinds { break }
-    scout.lower(place, direction, score)
+    if edit scout is :estimates(own) { own.lower(place, direction, score) }
   }
 
   search.top_up(@catalog.directions, pursuit.topping_up_floor(@favorite), proof_only(right))
@@ -172,7 +206,7 @@ pub simd fn Offer.search(self, max_kinds: MaxKinds) -> List<Step> {
 }
 
 // Returns the place of the finalist with the highest score. A tie goes to the earlier leaf.
-inline fn Offer.best_place(self, scout: Estimates, residual: [F32], floor: F32) -> Size? {
+inline fn Offer.best_place(self, scout: Scout, residual: [F32], floor: F32) -> Size? {
   var best: Size? = none, best_score = F32(0)
   scout.each_finalist(residual, floor, (place, score) => {
     if best is not some(leader)

@@ -5,16 +5,24 @@ test "the steps are the plain search's on the leaves that haven't been set aside
   seed: u32,
   kind: Kind,
   scope: Scope,
+  has_overlaps: Bool,
   max_kinds: ManyKinds,
 ) {
   var rng = random.new(seed)
   teas = any_shop(edit rng, kind)
   favorite = teas.favorites[rng.below(2)]
 
-  // There's often room for only some of the overlaps.
   every_leaf = List<Size>.filled_by(teas.stock.size, leaf => leaf)
   held = every_leaf.filter(_ => rng.chance(0.7))
-  catalog = Catalog.new(teas.stock, held, favorite.levels.size, rng.below(20_000))
+  var catalog = Catalog.new(teas.stock, held, favorite.levels.size)
+
+  // Few of these stocks would get overlaps by themselves. There's often room for only some of them.
+  if has_overlaps {
+    edit listing = if scope is :held { catalog.held_listing } else { catalog.whole_listing }
+    directions = listing.first_leaves.map(leaf => pursuit.direction(teas.stock[leaf]))
+    listing.index = :overlaps(Overlaps.new(directions, favorite.levels.size, rng.below(20_000)))
+  }
+
   var offered = Offer.new(catalog, scope, favorite)
   var leaves = if scope is :held { held } else { every_leaf }
   for _ in 0..4 {

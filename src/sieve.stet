@@ -10,7 +10,7 @@
 // `to_int_clamped` is how vector code turns floats into integers. Its limits only come into play
 // for the infinite floor of a search that has finished.
 import masks
-import ./cells { Cell, Cells, Outline, Slab, Weight }
+import ./cells { Cell, Cells, Outline, Rounding, Slab, Weight }
 import ./families { Family }
 import ./flight { Flight, Row, Steps, lanes }
 import ./intensity { Intensity }
@@ -23,10 +23,10 @@ pub const most_searches = 256
 const most_flights = most_searches / lanes
 pub type FlightNumber = Int where 0 <= it < most_flights
 
-type Scores = [i32; lanes]
+pub type Scores = [i32; lanes]
 
 // A rounded residual, by note.
-type Table = [i8; page.max_notes]
+pub type Table = [i8; page.max_notes]
 
 // Four bytes or two i16s for each search.
 type Words = [u32; most_searches]
@@ -76,7 +76,7 @@ pub fn Sieve.sift(edit self, stock: Cells) -> List<FlightNumber> {
 pub fn Sieve.is_crowded(self) -> Bool { @crowding > 0 }
 
 // No rough score reaches this.
-const out_of_reach: i32 = 1 << 30
+pub const out_of_reach: i32 = 1 << 30
 
 // Enters a flight for the next sifting. Each residual is scaled so that its largest note is 127 or
 // -127, and rounded.
@@ -112,15 +112,10 @@ pub simd fn Sieve.add(edit self, number: FlightNumber, searches: Flight, stock: 
 
   for lane, row in flight.transposed(words) { @tables[first + lane] = signed_bytes(row) }
 
-  // A rough score is off by each part's error times its note, and each part times its note's error
-  // of 0.5. The factor covers all the rounding of floats, here and in an exact score.
   rounding = stock.rounding
   var bars = [i32(0); lanes], two_margins = [i32(0); lanes]
   for k in 0..lanes {
-    by_length = rounding.error_length * squares[k].sqrt()
-    by_sum = rounding.error_sum * 127.0
-    margin =
-      1.01 * (0.5 * rounding.weight + if by_length < by_sum { by_length } else { by_sum }) + 2.0
+    margin = margin_for(rounding, squares[k])
     floor = searches.choosing_floors[k] * scale[k] * stock.scale
     bars[k] = i32((floor - margin).to_int_clamped(-out_of_reach, out_of_reach))
     two_margins[k] = i32((2.0 * margin).to_int_clamped(0, out_of_reach))
@@ -141,6 +136,15 @@ pub simd fn Sieve.add(edit self, number: FlightNumber, searches: Flight, stock: 
       spread(signed_bytes(low), signed_bytes(high), family)
     )
   }
+}
+
+// A rough score is off by each part's error times its note, and each part times its note's error of
+// 0.5. The factor covers all the rounding of floats, here and in an exact score. `squares` is the
+// sum of the squares of the rounded residual's notes.
+pub inline fn margin_for(rounding: Rounding, squares: F32) -> F32 {
+  by_length = rounding.error_length * squares.sqrt()
+  by_sum = rounding.error_sum * 127.0
+  1.01 * (0.5 * rounding.weight + if by_length < by_sum { by_length } else { by_sum }) + 2.0
 }
 
 inline fn sizes_of(row: Row) -> Row {
@@ -170,7 +174,7 @@ inline fn to_bytes(a: Row, b: Row, c: Row, d: Row, scale: Row) -> [u32; lanes] {
   words
 }
 
-inline fn raised(note: F32, scale: F32) -> u32 {
+pub inline fn raised(note: F32, scale: F32) -> u32 {
   u32(note.mul_add(scale, 128.5).to_int_clamped(0, 255))
 }
 
@@ -454,7 +458,7 @@ inline fn Sieve.rough_scores(self, stock: Cells, cell: Cell, search: u8) -> [Sco
 }
 
 // `low` and `high` are the residual's main notes. A cell's spare places score 0.
-inline fn rough_scores(
+pub inline fn rough_scores(
   main: Slab,
   quirks: [Slab],
   low: u32,
@@ -520,7 +524,7 @@ inline fn without_faint(
   kept
 }
 
-inline fn lane_peaks(scores: [Scores; 4]) -> Scores {
+pub inline fn lane_peaks(scores: [Scores; 4]) -> Scores {
   var peaks = [i32(0); lanes]
   for k in 0..lanes {
     peaks[k] = max(max(scores[0][k], scores[1][k]), max(scores[2][k], scores[3][k]))
@@ -529,7 +533,7 @@ inline fn lane_peaks(scores: [Scores; 4]) -> Scores {
   peaks
 }
 
-inline fn highest_of(scores: Scores) -> i32 {
+pub inline fn highest_of(scores: Scores) -> i32 {
   var highest = i32.min_value()
   for k in 0..lanes { highest = max(highest, scores[k]) }
   highest
@@ -542,11 +546,11 @@ inline fn row_of(words: Words, number: FlightNumber) -> [u32; lanes] {
 }
 
 // A sum of four products of bytes.
-type Dot = i32 where -4 * 255 * 128 <= it <= 4 * 255 * 128
+pub type Dot = i32 where -4 * 255 * 128 <= it <= 4 * 255 * 128
 
 const no_dots: [Dot; lanes] = [0; lanes]
 
-inline fn dots(parts: [u8; 64], levels: [i8; 64]) -> [Dot; lanes] {
+pub inline fn dots(parts: [u8; 64], levels: [i8; 64]) -> [Dot; lanes] {
   var sums = [Dot(0); lanes]
   for k in 0..lanes {
     sums[k] = i32(parts[4 * k]) * i32(levels[4 * k])
@@ -558,7 +562,7 @@ inline fn dots(parts: [u8; 64], levels: [i8; 64]) -> [Dot; lanes] {
   sums
 }
 
-inline fn pair_dots(pairs: [u32; lanes], weights: [Weight; 2]) -> Scores {
+pub inline fn pair_dots(pairs: [u32; lanes], weights: [Weight; 2]) -> Scores {
   var halves = [i16(0); 32], factors = [i16(0); 32], sums = [i32(0); lanes]
   for k in 0..32 { halves[k] = i16.wrap(pairs[k / 2] >> (16 * (k % 2))) }
   for k in 0..32 { factors[k] = weights[k % 2] }
@@ -583,7 +587,7 @@ inline fn repeated(four: [u8; 4]) -> [u8; 64] {
   row
 }
 
-inline fn signed_bytes(words: [u32; lanes]) -> [i8; 64] {
+pub inline fn signed_bytes(words: [u32; lanes]) -> [i8; 64] {
   var row = [i8(0); 64]
   for k in 0..64 { row[k] = i8.wrap(words[k / 4] >> (8 * (k % 4))) }
   row

@@ -1,0 +1,234 @@
+// Narrows a plan's search to a few finalists, by sieve.stet's rough scores, bar and ceilings. The
+// sieve has a search in each lane, but a plan's searches come one after another. So here each lane
+// has a cell, and a leaf that isn't on offer is masked out.
+import masks
+import ./cells { Cell, Cells, Weight, cell_size }
+import ./families { Family }
+import ./flavor { Tea }
+import ./flight { lanes }
+import ./page { NoteCount, Page }
+import ./pantry { Pantry }
+import ./sieve { Scores, Table, out_of_reach }
+
+// A leaf goes by its place among the teas that this was made from. `seats` has the number of each
+// one's cell, times the size of a cell, plus its position there.
+pub type Racks { pantry: Pantry, stock: Cells, all: List<Rack>, seats: List<Size> }
+
+// The outlines of up to 16 cells of one family, in lanes. `spread` and `quirks` are pairs of i16s.
+data Rack {
+  family: Size,
+  numbers: List<Size>,
+  center: [[u8; 64]; 2] = [[0; 64]; 2],
+  spread: [u32; lanes] = [0; lanes],
+  quirks: [u32; lanes] = [0; lanes],
+}
+
+// `offered` has a bit for each leaf of each cell.
+pub type Shortlist { racks: read Racks, offered: List<u64> }
+
+// A residual in bytes. `strongest` has its two highest notes, or 0 for one that's below that.
+data Rounded { table: Table, strongest: [Weight; 2], views: List<View>, bar: i32, two_margins: i32 }
+
+// The residual as one family sees it: its main notes, and their length along the axis and across.
+data View { main: [u32; 2], spread: [Weight; 2] }
+
+// The leaves of one cell that reached the bar at the time, and the highest of their rough scores.
+data Hit { first_leaf: u32, places: u64, peak: i32 }
+
+pub fn Racks.new(teas: [Tea], note_count: NoteCount) -> Racks {
+  pantry = Pantry.of(Page.of(teas, note_count))
+  stock = Cells.of(pantry)
+
+  var seats = List<Size>.filled(teas.size, 0)
+  var by_family = List.filled(stock.families.size, List<Size>())
+  for number, cell in stock.all {
+    by_family[cell.family].push(number)
+    for at in 0..Int(cell.count) {
+      seats[stock.leaves[cell.first_leaf + at]] = number * cell_size + at
+    }
+  }
+
+  var all = List<Rack>()
+  for family, numbers in by_family {
+    for part in numbers.chunks(lanes) { all.push(Rack.of(family, part, stock.all)) }
+  }
+
+  Racks { pantry, stock, all, seats }
+}
+
+fn Rack.of(family: Size, numbers: [Size], all_cells: [Cell]) -> Rack {
+  var rack = Rack { family, numbers }
+  for lane, number in numbers {
+    outline = all_cells[number].outline
+    for half in 0..2 {
+      rack.center[half][4 * lane..4 * lane + 4].copy_from(outline.center[half])
+    }
+
+    rack.spread[lane] = u32(outline.spread[0]) | (u32(outline.spread[1]) << 16)
+    rack.quirks[lane] = u32(outline.quirks[0]) | (u32(outline.quirks[1]) << 16)
+  }
+
+  rack
+}
+
+// Returns true if rough scores can't tell a typical leaf from an eighth of the others.
+pub simd fn Racks.is_crowded(self, note_count: NoteCount) -> Bool {
+  (whole, count) = (Shortlist.new(self), @pantry.count())
+  var crowding = 0
+  for place in 0..count by max(count / 16, 1) {
+    whole.each_finalist(@pantry.direction(place, note_count), 0.5, (_, _) => { crowding += 1 })
+    crowding -= lanes + count / 8
+  }
+
+  crowding > 0
+}
+
+pub fn Shortlist.new(racks: Racks) -> Shortlist {
+  Shortlist {
+    racks,
+    offered: racks.stock.all.map(cell => u64.max_value() >> (cell_size - cell.count)),
+  }
+}
+
+pub fn Shortlist.withdraw(edit self, place: Size) {
+  seat = @racks.seats[place]
+  @offered[seat / cell_size] &= ~(u64(1) << (seat % cell_size))
+}
+
+// Passes on the place and the exact score of each leaf that may be the best one above the floor.
+pub inline fn Shortlist.each_finalist(self, residual: [F32], floor: F32, consider: fn(Size, F32)) {
+  for hit in @hits(Rounded.of(residual, floor, @racks.stock)) {
+    var places = hit.places
+    while places != 0 {
+      place = @racks.stock.leaves[hit.first_leaf + masks.first_set_bit(places)]
+      places = masks.clear_first_set_bit(places)
+
+      var score = F32(0)
+      for quad in @racks.pantry.leaf(place) {
+        for k in 0..4 {
+          score = quad.parts[k].mul_add(residual[quad.notes[k]], score)
+        }
+      }
+
+      consider(place, score)
+    }
+  }
+}
+
+// Returns the hits that reach the final bar.
+simd fn Shortlist.hits(self, rounded: Rounded) -> List<Hit> {
+  var all_ceilings = List.filled(@racks.all.size, [i32(0); lanes])
+  var first: Size = 0, highest = i32.min_value()
+  for at, rack in @racks.all {
+    all_ceilings[at] = rack.ceilings(rounded)
+    own = sieve.highest_of(all_ceilings[at])
+    if own > highest { (first, highest) = (at, own) }
+  }
+
+  // The most promising rack goes first, to raise the bar, and changes places with the first.
+  var hits = List<Hit>(), bar = rounded.bar
+  for turn in 0..all_ceilings.size {
+    at = if turn == 0 { first } else if turn == first { 0 } else { turn }
+    (rack, ceilings) = (@racks.all[at], all_ceilings[at])
+    var hopeful = u64(masks.bitmask_x16(k => ceilings[k] >= bar)) & ((1 << rack.numbers.size) - 1)
+    while hopeful != 0 {
+      number = rack.numbers[masks.first_set_bit(hopeful)]
+      hopeful = masks.clear_first_set_bit(hopeful)
+
+      scores = @rough_scores(number, rounded)
+      peaks = sieve.lane_peaks(scores)
+      if masks.bitmask_x16(k => peaks[k] >= bar) == 0 { continue }
+
+      peak = sieve.highest_of(peaks)
+      bar = max(bar, peak - rounded.two_margins)
+      var places: u64 = 0
+      for block in 0..4 {
+        places |= u64(masks.bitmask_x16(k => scores[block][k] >= bar)) << (16 * block)
+      }
+
+      hits.push(Hit { first_leaf: @racks.stock.all[number].first_leaf, places, peak })
+    }
+  }
+
+  hits.retain(hit => hit.peak >= bar)
+  hits
+}
+
+// A leaf that isn't on offer gets a score that's below any bar.
+inline fn Shortlist.rough_scores(self, number: Size, rounded: Rounded) -> [Scores; 4] {
+  cell = @racks.stock.all[number]
+  main = rounded.views[cell.family].main
+  slabs = @racks.stock.slabs[cell.first_slab..cell.first_slab + 1 + cell.quirk_slabs]
+  var scores = sieve.rough_scores(slabs[0], slabs[1..], main[0], main[1], rounded.table)
+  for block in 0..4 {
+    bits = u32.wrap(@offered[number] >> (16 * block))
+    for k in 0..lanes {
+      scores[block][k] = if (bits & (u32(1) << k)) != 0 { scores[block][k] } else { -out_of_reach }
+    }
+  }
+
+  scores
+}
+
+// Returns a rough score for each cell that none of its leaves is above.
+inline fn Rack.ceilings(self, rounded: Rounded) -> Scores {
+  view = rounded.views[@family]
+  low = sieve.dots(@center[0], sieve.signed_bytes([view.main[0]; lanes]))
+  high = sieve.dots(@center[1], sieve.signed_bytes([view.main[1]; lanes]))
+  off_center = sieve.pair_dots(@spread, view.spread)
+  quirks = sieve.pair_dots(@quirks, rounded.strongest)
+  var total = [i32(0); lanes]
+  for k in 0..lanes { total[k] = low[k] + high[k] + off_center[k] + quirks[k] }
+  total
+}
+
+// Scales the residual so that its largest note is 127 or -127.
+simd fn Rounded.of(residual: [F32], floor: F32, stock: Cells) -> Rounded {
+  var largest = F32(1e-20)
+  for part in residual {
+    largest = if part.abs() > largest { part.abs() } else { largest }
+  }
+
+  scale = 127.0 / largest
+  var table: Table = [0; page.max_notes]
+  for note, edit level in table[..residual.size] {
+    level = i8(i32(sieve.raised(residual[note], scale)) - 128)
+  }
+
+  var squares = 0, highest: Weight = 0, second: Weight = 0
+  for level in table[..residual.size] {
+    squares += Int(level) * level
+    second = max(second, min(highest, level))
+    highest = max(highest, level)
+  }
+
+  margin = sieve.margin_for(stock.rounding, F32(squares))
+  Rounded {
+    table,
+    strongest: [highest, second],
+    views: stock.families.map(family => View.of(table, family)),
+    bar: i32((floor * scale * stock.scale - margin).to_int_clamped(1 - out_of_reach, out_of_reach)),
+    two_margins: i32((2.0 * margin).to_int_clamped(0, out_of_reach)),
+  }
+}
+
+// The lengths are rounded up.
+inline fn View.of(table: Table, family: Family) -> View {
+  var bytes: u64 = 0, dot = 0, square = 0
+  for k, note in family.notes[..family.count] {
+    level = table[note]
+    bytes |= u64(u8.wrap(level)) << (8 * k)
+    dot += Int(level) * family.axis[k]
+    square += Int(level) * level
+  }
+
+  along = F32(dot.abs()) * family.inverse_length
+  across = (F32(square + 1) - along * along).sqrt()
+  View {
+    main: [u32.wrap(bytes), u32(bytes >> 32)],
+    spread: [
+      i16((along + 1.01).to_int_clamped(0, 1000)),
+      i16((across + 1.0).to_int_clamped(0, 1000)),
+    ],
+  }
+}
