@@ -48,6 +48,7 @@ type Scout = shortlist(Shortlist) | estimates(Estimates)
 
 // The leaves that one favorite may have. `is_allowed` is false for a stocked leaf that's too faint
 // or set aside. `offered` has the earliest other leaf at each place, which is the one that wins.
+// `openings` is empty until the search has been repeated enough to pay for it.
 pub type Offer {
   pub readonly catalog: read Catalog,
   pub readonly favorite: read Tea,
@@ -55,6 +56,8 @@ pub type Offer {
   is_allowed: List<Bool>,
   offered: List<Size?>,
   scout: Scout,
+  aside_count: Size = 0,
+  openings: List<Opening> = [],
 }
   claim every leaf, is_so in @is_allowed {
     if is_so { course.of(@catalog.stock, @favorite, 0).may_use(leaf) }
@@ -63,6 +66,12 @@ pub type Offer {
   claim every entry in @offered {
     if entry is some(leaf) { course.of(@catalog.stock, @favorite, 0).may_use(leaf) }
   }
+
+// A place's score for the first step.
+data Opening { place: Size, score: F32 }
+
+// An offer ranks its openings once it has set aside one leaf for each so many places.
+const places_per_aside = 64
 
 // One search so far.
 type Search { residual: List<F32>, chosen: List<Size> = [], steps: List<Step> = [] }
@@ -131,13 +140,6 @@ fn Scout.withdraw(edit self, place: Size) {
   }
 }
 
-inline fn Scout.each_finalist(self, residual: [F32], floor: F32, consider: fn(Size, F32)) {
-  match self {
-    :shortlist(own) => own.each_finalist(residual, floor, consider)
-    :estimates(own) => own.each_finalist(residual, floor, consider)
-  }
-}
-
 // Returns the earliest allowed leaf at a place, from `start` on.
 inline fn Listing.first_allowed(self, start: Size?, is_allowed: [Bool]) -> Size? {
   claim if result is some(leaf) { leaf < is_allowed.size and is_allowed[leaf] }
@@ -169,6 +171,25 @@ pub fn Offer.set_aside(edit self, leaf: Size) {
   place = @listing.places[leaf] else return
   @offered[place] = @listing.first_allowed(@offered[place], @is_allowed)
   if @offered[place] is none { @scout.withdraw(place) }
+
+  if @aside_count == @offered.size / places_per_aside { @openings = @ranked_openings() }
+  @aside_count += 1
+  while @openings.last() is some(best) and @offered[best.place] is none { _ = @openings.pop() }
+}
+
+// Returns the places on offer, with the best first step last. Each search skims off the best, so
+// soon hundreds are nearly tied, and a scout can't tell those apart.
+simd fn Offer.ranked_openings(self) -> List<Opening> {
+  residual = pursuit.first_residual(@favorite)
+  var ranked = List<Opening>()
+  for place, entry in @offered {
+    leaf = entry else continue
+    ranked.push(Opening { place, score: plain.score(@catalog.directions[leaf], residual) })
+  }
+
+  // Floats that aren't negative are in the same order as their bits.
+  ranked.sort_by_int(opening => opening.score.bits())
+  ranked
 }
 
 pub simd fn Offer.search(self, max_kinds: MaxKinds) -> List<Step> {
@@ -188,7 +209,7 @@ pub simd fn Offer.search(self, max_kinds: MaxKinds) -> List<Step> {
   loop {
     invariant search.is_true(right) and search.chosen.size < max_kinds
 
-    place = @best_place(scout, search.residual, floor) else break
+    place = @best_place(scout, search, floor) else break
     leaf = @leaf_at(place)
     direction = @catalog.directions[leaf]
 
@@ -206,9 +227,9 @@ pub simd fn Offer.search(self, max_kinds: MaxKinds) -> List<Step> {
 }
 
 // Returns the place of the finalist with the highest score. A tie goes to the earlier leaf.
-inline fn Offer.best_place(self, scout: Scout, residual: [F32], floor: F32) -> Size? {
+inline fn Offer.best_place(self, scout: Scout, search: Search, floor: F32) -> Size? {
   var best: Size? = none, best_score = F32(0)
-  scout.each_finalist(residual, floor, (place, score) => {
+  @each_finalist(scout, search, floor, (place, score) => {
     if best is not some(leader)
         or score > best_score
         or (score == best_score and @leaf_at(place) < @leaf_at(leader)) {
@@ -217,6 +238,28 @@ inline fn Offer.best_place(self, scout: Scout, residual: [F32], floor: F32) -> S
   })
 
   best
+}
+
+inline fn Offer.each_finalist(
+  self,
+  scout: Scout,
+  search: Search,
+  floor: F32,
+  consider: fn(Size, F32),
+) {
+  if search.steps.is_empty() and @openings.last() is some(best) {
+    for opening in reverse @openings {
+      if opening.score < best.score { break }
+      if @offered[opening.place] is not none { consider(opening.place, opening.score) }
+    }
+
+    return
+  }
+
+  match scout {
+    :shortlist(own) => own.each_finalist(search.residual, floor, consider)
+    :estimates(own) => own.each_finalist(search.residual, floor, consider)
+  }
 }
 
 fn Offer.leaf_at(self, place: Size) -> Size { @offered[place] else panic("a finalist is on offer") }

@@ -67,3 +67,21 @@ test "a tie between teas goes to the earliest lot that's still on offer" {
 
   expect picked == [1, 2, 3, 5, 7]
 }
+
+test "the steps stay the same when an offer starts to rank its openings" {
+  teas = samples.shop(1, each(Kind.all), 400, 2, 10)
+  favorite = teas.favorites[0]
+  var leaves = List<Size>.filled_by(teas.stock.size, leaf => leaf)
+  catalog = Catalog.new(teas.stock, leaves, 10)
+  var offered = Offer.new(catalog, :held, favorite)
+  for _ in 0..12 {
+    expected = plain.search(leaves.map(leaf => teas.stock[leaf]), [favorite], 3)[0]
+    steps = offered.search(3)
+    expect steps == expected.map(step => Step { ..step, leaf: leaves[step.leaf] })
+
+    offered.set_aside(steps[0].leaf)
+    leaves.retain(leaf => leaf != steps[0].leaf)
+  }
+
+  expect not offered.openings.is_empty()
+}
