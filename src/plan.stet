@@ -139,10 +139,8 @@ pub fn make(
 
     spec (first, start) = (fillings.size, left)
 
-    // The slowest orders are those that go through all the scraps and make nothing. They change
-    // nothing for the next order either, so the longer a run of them, the more are tried at once.
     tried = parallel.map(
-      requests[fillings.size..].first_items(1 + idle_run),
+      requests[fillings.size..].first_items(tried_at_once(fillings, idle_run)),
       request => fill(left, catalog, favorites[request.favorite], request.batches, terms),
     )
 
@@ -162,6 +160,16 @@ pub fn make(
   }
 
   Plan { fillings, left, to_buy: to_buy(fillings, left) }
+}
+
+// The slowest orders are those that go through all the scraps and make nothing. They change nothing
+// for the next order either, so once they begin, four are tried at once. An order that does make
+// something wastes the tries after it, so it takes a long run to add another four.
+fn tried_at_once(fillings: [Filling], idle_run: Size) -> Int {
+  claim result >= 1
+
+  if fillings.last_items(8).all(filling => not filling.made.is_empty()) { return 1 }
+  4 * (1 + idle_run / 32)
 }
 
 fn catalog_for(stock: [Tea], favorites: [Tea], on_hand: [OnHand]) -> Catalog {

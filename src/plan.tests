@@ -79,7 +79,7 @@ test "orders that are tried at once don't get the same leaf" {
   favorites = [tea("Smoke", [0, 8]), tea("Breakfast", [8, 0])]
 
   // The orders for smoke make nothing, and three for breakfast come after them.
-  idle_count = each(0..9)
+  idle_count = each(0, 1, 2, 3, 4, 5, 6, 7, 8, 33, 38)
   requests =
     List.filled_by(idle_count + 3, at => Request { favorite: Int(at >= idle_count), batches: 2 })
   found = make([tea("Assam", [8, 0])], favorites, [350], requests, usual)
