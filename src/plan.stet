@@ -8,7 +8,7 @@ import ./intensity { is_too_faint }
 import ./offer { Catalog, Offer }
 import ./pursuit { MaxKinds }
 import ./recipe { Batch, Grams, Increment, Portion }
-import ./tasting { Percent }
+import ./tasting { Percent, printed_mismatch }
 
 // The worst mismatch that the blender will accept.
 pub type Limit = Percent where 0 <= it <= 100
@@ -256,10 +256,6 @@ fn blend_from(offered: Offer, terms: Terms) -> Blend? {
   if portions.is_empty() { return none }
 
   Blend { portions, mismatch: printed_mismatch(stock, portions, offered.favorite) }
-}
-
-fn printed_mismatch(stock: [Tea], portions: [Portion], favorite: Tea) -> Percent {
-  tasting.taste(stock, portions, favorite).printed_mismatch()
 }
 
 // Returns how many of the needed batches there's leaf for.

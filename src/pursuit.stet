@@ -114,8 +114,8 @@ pub fn direction(leaf: Tea) -> List<F32> {
   leaf.levels.map(level => if level == 0 { F32(0) } else { F32(flavor.to_float(level) / whole) })
 }
 
-// Returns how much of `leaf` the step adds, where 1 is the usual amount of leaf for a cup.
-pub fn Step.amount(self, leaf: Tea) -> F64 { F64(step_share * @score) / length(leaf.levels) }
+// Returns how much leaf the step adds, where 1 is the usual amount of leaf for a cup.
+pub fn Step.amount(self, leaf_length: F64) -> F64 { F64(step_share * @score) / leaf_length }
 
 // The sum of the squares of the first `count` numbers.
 pub spec fn squares_of(numbers: [F64], count: Int) -> F64 {

@@ -204,9 +204,10 @@ fn shares(stock: [Tea], steps: [Step], leaves: [Size]) -> List<Int> {
 fn amount_of(leaf: Size, stock: [Tea], steps: [Step]) -> F64 {
   claim identical(result, added(steps, lengths_of(stock), leaf))
 
+  length = pursuit.length(stock[leaf].levels)
   var amount = 0.0
   for step in steps {
-    if step.leaf == leaf { amount += step.amount(stock[leaf]) }
+    if step.leaf == leaf { amount += step.amount(length) }
   }
 
   amount

@@ -93,9 +93,9 @@ test "each weight is within an increment of its share, and moving one would come
 
   // How far each stocked leaf's weight is above its exact share, in increments.
   var excess = List.filled(stock.size, 0.0)
-  total = steps.sum(step => step.amount(stock[step.leaf]))
+  total = steps.sum(step => step.amount(pursuit.length(stock[step.leaf].levels)))
   for step in steps {
-    excess[step.leaf] -= F64(count) * step.amount(stock[step.leaf]) / total
+    excess[step.leaf] -= F64(count) * step.amount(pursuit.length(stock[step.leaf].levels)) / total
   }
 
   for portion in portions {

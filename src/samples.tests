@@ -208,7 +208,7 @@ pub fn expect_descent(stock: [Tea], favorite: Tea, steps: [Step], max_kinds: Max
     kinds.add(step.leaf)
     expect kinds.size <= max_kinds
 
-    amount = step.amount(stock[step.leaf])
+    amount = step.amount(pursuit.length(stock[step.leaf].levels))
     expect amount > 0.0
     before = distance(taste, favorite)
     for note, level in stock[step.leaf].levels { taste[note] += amount * flavor.to_float(level) }

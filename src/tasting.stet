@@ -12,22 +12,44 @@ pub data Tasting {
 
 pub type Percent = Decimal(1)
 
-// A plan's limit goes by this, and not by the exact mismatch.
-pub fn Tasting.printed_mismatch(self) -> Percent {
-  Percent.read((100.0 * @mismatch).to_fixed(1)) else panic("no cup is further off than water")
+// The batch's levels at the usual dose, and the dose and the mismatch as in a Tasting.
+data Brew { blend: List<F64>, dose: F64, mismatch: F64 }
+
+pub fn Tasting.printed_mismatch(self) -> Percent { as_printed(@mismatch) }
+
+// A plan's limit goes by this, and not by the exact mismatch. It saves rounding the cup's levels.
+pub fn printed_mismatch(stock: [Tea], portions: [Portion], favorite: Tea) -> Percent {
+  as_printed(brew(stock, portions, favorite).mismatch)
+}
+
+fn as_printed(mismatch: F64) -> Percent {
+  Percent.read((100.0 * mismatch).to_fixed(1)) else panic("no cup is further off than water")
 }
 
 pub type Side = too_weak | too_strong
 
 spec fn flavors_of(stock: [Tea]) -> [List<Int>] { stock.map(leaf => leaf.hundredths()) }
 
-// Chooses the dose that comes closest to the favorite.
 pub fn taste(stock: [Tea], portions: [Portion], favorite: Tea) -> Tasting {
   require not portions.is_empty()
 
   spec weighed = cup.blend_of(flavors_of(stock), portions, favorite.levels.size)
   claim cup.is_brewed(result.levels.map(level => level.units), weighed, favorite.hundredths())
   claim identical(result.dose, cup.dose_of(weighed, favorite.hundredths()))
+  claim result.printed_mismatch() == printed_mismatch(stock, portions, favorite)
+
+  Brew { blend, dose, mismatch } = brew(stock, portions, favorite)
+  levels = blend.map(level => {
+    Points.from_float(dose * level, :half_even) else panic("a recipe's leaves have some flavor")
+  })
+
+  Tasting { dose, levels, mismatch }
+}
+
+// Chooses the dose that comes closest to the favorite.
+fn brew(stock: [Tea], portions: [Portion], favorite: Tea) -> Brew {
+  claim identical(result.blend, cup.blend_of(flavors_of(stock), portions, favorite.levels.size))
+  claim identical(result.dose, cup.dose_of(result.blend, favorite.hundredths()))
 
   wanted = favorite.levels.map(level => flavor.to_float(level))
   blend = mix(stock, portions, wanted.size)
@@ -37,13 +59,7 @@ pub fn taste(stock: [Tea], portions: [Portion], favorite: Tea) -> Tasting {
   prove identical(wanted, flavor.floats(favorite.hundredths()))
   dose = dot(blend, wanted) / strength
   error = List.filled_by(wanted.size, note => dose * blend[note] - wanted[note])
-  Tasting {
-    dose,
-    levels: blend.map(level => {
-      Points.from_float(dose * level, :half_even) else panic("a recipe's leaves have some flavor")
-    }),
-    mismatch: (dot(error, error) / dot(wanted, wanted)).sqrt(),
-  }
+  Brew { blend, dose, mismatch: (dot(error, error) / dot(wanted, wanted)).sqrt() }
 }
 
 // Returns the notes that are off to that side by more than the tolerance, worst first.
