@@ -159,7 +159,14 @@ inline fn Shortlist.rough_scores(self, number: Size, rounded: Rounded) -> [Score
   cell = @racks.stock.all[number]
   main = rounded.views[cell.family].main
   slabs = @racks.stock.slabs[cell.first_slab..cell.first_slab + 1 + cell.quirk_slabs]
-  var scores = sieve.rough_scores(slabs[0], slabs[1..], main[0], main[1], rounded.table)
+
+  // Most cells have one slab of quirks, and knowing that saves several branches.
+  var scores = if slabs.size == 2 {
+    sieve.rough_scores(slabs[0], slabs[1..2], main[0], main[1], rounded.table)
+  } else {
+    sieve.rough_scores(slabs[0], slabs[1..], main[0], main[1], rounded.table)
+  }
+
   for block in 0..4 {
     bits = u32.wrap(@offered[number] >> (16 * block))
     for k in 0..lanes {
@@ -184,28 +191,36 @@ inline fn Rack.ceilings(self, rounded: Rounded) -> Scores {
 
 // Scales the residual so that its largest note is 127 or -127.
 simd fn Rounded.of(residual: [F32], floor: F32, stock: Cells) -> Rounded {
-  var largest = F32(1e-20)
-  for part in residual {
-    largest = if part.abs() > largest { part.abs() } else { largest }
+  var notes = [F32(0); page.max_notes], peaks = [F32(1e-20); lanes], largest = F32(0)
+  notes[..residual.size].copy_from(residual)
+  for row in 0..4 {
+    for k in 0..lanes {
+      size = notes[row * lanes + k].abs()
+      peaks[k] = if size > peaks[k] { size } else { peaks[k] }
+    }
+  }
+
+  for peak in peaks {
+    largest = if peak > largest { peak } else { largest }
   }
 
   scale = 127.0 / largest
-  var table: Table = [0; page.max_notes]
-  for note, edit level in table[..residual.size] {
-    level = i8(i32(sieve.raised(residual[note], scale)) - 128)
+  var table: Table = [0; page.max_notes], squares: i32 = 0, highest: i8 = 0, second: i8 = 0
+  for note in 0..page.max_notes {
+    table[note] = i8(i32(sieve.raised(notes[note], scale)) - 128)
   }
 
-  var squares = 0, highest: Weight = 0, second: Weight = 0
-  for level in table[..residual.size] {
-    squares += Int(level) * level
-    second = max(second, min(highest, level))
-    highest = max(highest, level)
-  }
+  for square in sieve.squares_of(table) { squares += square }
+  for note in 0..page.max_notes { highest = max(highest, table[note]) }
+
+  var others = copy table
+  others[min(masks.first_set_bit(masks.bitmask_x64(note => table[note] == highest)), 63)] = 0
+  for note in 0..page.max_notes { second = max(second, others[note]) }
 
   margin = sieve.margin_for(stock.rounding, F32(squares))
   Rounded {
     table,
-    strongest: [highest, second],
+    strongest: [i16(highest), i16(second)],
     views: stock.families.map(family => View.of(table, family)),
     bar: i32((floor * scale * stock.scale - margin).to_int_clamped(1 - out_of_reach, out_of_reach)),
     two_margins: i32((2.0 * margin).to_int_clamped(0, out_of_reach)),

@@ -574,7 +574,7 @@ pub inline fn pair_dots(pairs: [u32; lanes], weights: [Weight; 2]) -> Scores {
   sums
 }
 
-inline fn squares_of(levels: [i8; 64]) -> [Dot; lanes] {
+pub inline fn squares_of(levels: [i8; 64]) -> [Dot; lanes] {
   var sizes = [u8(0); 64], same = [i8(0); 64]
   for k in 0..64 { sizes[k] = levels[k].abs() }
   for k in 0..64 { same[k] = i8(sizes[k]) }
