@@ -1,8 +1,8 @@
 // Narrows a plan's search to a few finalists, on any number of notes.
 //
 // A step doesn't score every leaf. It lowers an estimate of each leaf's score by that leaf's
-// overlap with the one that was added, which is the dot product of their directions. Only the
-// blocks with an estimate that's within rounding of the highest are then scored exactly.
+// overlap with the one that was added, which is the dot product of their directions. The finalists
+// are those whose estimate is within rounding of the highest.
 import masks
 import parallel
 import ./flavor { Tea }
@@ -10,16 +10,32 @@ import ./intensity { Intensity }
 import ./pursuit
 import ./shelf { Row, Shelf, lanes }
 
-// This is enough for all the overlaps of about 5,800 leaves.
+// This is enough for all the overlaps of about 8,000 leaves.
 const overlap_bytes = 128 << 20
+
+// Leaves are taken a run at a time, so that a run with no finalist is quick to pass over.
+const run_rows = 8
+const run_size = run_rows * lanes
+type Run = [Row; run_rows]
+
+// An overlap of 1 is kept as `whole_overlap`. Much of a step's time goes on fetching overlaps, so
+// they're no wider than they need to be.
+type RoundedRun = [[u16; lanes]; run_rows]
+const whole_overlap = 65_535
 
 // `kept` has the overlaps of as many leaves as there was room for, and the others are worked out
 // when they're needed. A leaf goes by its place among the directions that this was made from.
-pub type Overlaps { shelf: Shelf, kept: List<List<Row>> }
+pub type Overlaps { shelf: Shelf, kept: List<List<RoundedRun>> }
 
-// A leaf that isn't on offer has an estimate of minus infinity, and so does padding. `length` is
-// the favorite's.
-pub type Estimates { overlaps: read Overlaps, rows: List<Row>, length: F32, step_count: Size = 0 }
+// A leaf that isn't on offer has an estimate of minus infinity, and so does padding. `peaks` has
+// the highest in each lane of each run, and `length` is the favorite's.
+pub type Estimates {
+  overlaps: read Overlaps,
+  runs: List<Run>,
+  peaks: List<Row>,
+  length: F32,
+  step_count: Size = 0,
+}
 
 pub fn Overlaps.new(
   directions: [List<F32>],
@@ -28,89 +44,128 @@ pub fn Overlaps.new(
 ) -> Overlaps {
   shelf =
     Shelf.new(List.filled(directions.size, Intensity(0)), note_count, place => directions[place])
-  bytes_per_leaf = max(4 * directions.size, 1)
+  bytes_per_leaf = max(2 * directions.size, 1)
   kept = parallel.map(
     directions.first_items(room / bytes_per_leaf),
-    direction => all_scores(shelf, direction),
+    direction => overlaps_with(shelf, direction),
   )
 
   Overlaps { shelf, kept }
 }
 
-pub fn Estimates.new(overlaps: Overlaps, favorite: Tea) -> Estimates {
-  var fresh = Estimates {
-    overlaps,
-    rows: all_scores(overlaps.shelf, pursuit.first_residual(favorite)),
-    length: F32(pursuit.length(favorite.levels)),
+pub simd fn Estimates.new(overlaps: Overlaps, favorite: Tea) -> Estimates {
+  var runs = all_scores(overlaps.shelf, pursuit.first_residual(favorite))
+  for padding in overlaps.shelf.count..runs.size * run_size {
+    runs[padding / run_size][padding / lanes % run_rows][padding % lanes] = -F32.infinity()
   }
 
-  for padding in overlaps.shelf.count..fresh.rows.size * lanes { fresh.withdraw(padding) }
-  fresh
+  peaks = runs.map(run => peaks_in(run))
+  Estimates { overlaps, runs, peaks, length: F32(pursuit.length(favorite.levels)) }
 }
 
-pub fn Estimates.withdraw(edit self, place: Size) {
-  @rows[place / lanes][place % lanes] = -F32.infinity()
+pub simd fn Estimates.withdraw(edit self, place: Size) {
+  edit run = @runs[place / run_size]
+  run[place / lanes % run_rows][place % lanes] = -F32.infinity()
+  @peaks[place / run_size] = peaks_in(run)
 }
 
-// Passes on the place and the exact score of each leaf that may be the best one above the floor.
-pub inline fn Estimates.each_finalist(self, residual: [F32], floor: F32, consider: fn(Size, F32)) {
-  error = margin(residual.size, @step_count) * @length
-  bar = max(highest(@rows) - 2.0 * error, floor - error)
-  for block, row in @rows {
-    var reaching = u64(masks.bitmask_x16(lane => row[lane] >= bar))
-    if reaching == 0 { continue }
+// Passes on the place of each leaf that may be the best one above the floor.
+pub inline fn Estimates.each_finalist(self, floor: F32, consider: fn(Size)) {
+  var highest = F32(0)
+  for peak in peaks_in(@peaks) {
+    highest = if peak > highest { peak } else { highest }
+  }
 
-    scores = @overlaps.shelf.scores_in(block, residual)
-    while reaching != 0 {
-      lane = masks.first_set_bit(reaching)
-      reaching = masks.clear_first_set_bit(reaching)
-      consider(block * lanes + lane, scores[lane])
+  error = margin(@overlaps.shelf.note_count, @step_count) * @length
+  bar = max(highest - 2.0 * error, floor - error)
+  for number, peaks in @peaks {
+    if masks.bitmask_x16(lane => peaks[lane] >= bar) == 0 { continue }
+
+    for at, row in @runs[number] {
+      var reaching = u64(masks.bitmask_x16(lane => row[lane] >= bar))
+      while reaching != 0 {
+        consider(number * run_size + at * lanes + masks.first_set_bit(reaching))
+        reaching = masks.clear_first_set_bit(reaching)
+      }
     }
   }
 }
 
 // Allows for a step that added the leaf at this place.
 pub inline fn Estimates.lower(edit self, place: Size, direction: [F32], score: F32) {
-  added = pursuit.step_share * score
+  times = pursuit.step_share * score / F32(whole_overlap)
   match @overlaps.kept.get(place) {
-    some(kept) => subtract(edit @rows, kept, added)
-    none => subtract(edit @rows, all_scores(@overlaps.shelf, direction), added)
+    some(kept) => subtract(edit @runs, edit @peaks, kept, times)
+    none => subtract(edit @runs, edit @peaks, overlaps_with(@overlaps.shelf, direction), times)
   }
 
   @step_count += 1
 }
 
-// Returns twice the most that an estimate can differ from the exact score, as a share of the
-// favorite's length, which no residual exceeds. The first score, the exact one and each step's
-// overlap round once for each note, by half an epsilon, and each step rounds three more times.
-fn margin(note_count: Size, step_count: Size) -> F32 {
-  F32(step_count + 2) * F32(note_count + 3) * F32.epsilon()
+// Starts to fetch the overlaps of a leaf that's likely to be added soon.
+pub inline fn Estimates.prefetch(self, place: Size) {
+  kept = @overlaps.kept.get(place) else return
+  for run in kept {
+    for row in 0..run_rows by 2 { run.prefetch(row) }
+  }
 }
 
-// Returns 0 if none is above that.
-inline fn highest(rows: [Row]) -> F32 {
-  var peaks = [F32(0); lanes]
+// Returns twice the most that an estimate can differ from the exact score, as a share of the
+// favorite's length, which no residual exceeds. The first score, the exact one and each step's
+// overlap round once for each note, by half an epsilon, and each step rounds five more times. Its
+// overlap is then rounded to a whole number.
+fn margin(note_count: Size, step_count: Size) -> F32 {
+  F32(step_count + 2) * F32(note_count + 5) * F32.epsilon() + F32(step_count) / F32(whole_overlap)
+}
+
+inline fn peaks_in(rows: [Row]) -> Row {
+  var peaks = [-F32.infinity(); lanes]
   for row in rows {
     for lane in 0..lanes {
       peaks[lane] = if row[lane] > peaks[lane] { row[lane] } else { peaks[lane] }
     }
   }
 
-  var peak = F32(0)
-  for own in peaks { peak = max(peak, own) }
-  peak
+  peaks
 }
 
-inline fn subtract(edit estimates: [Row], overlaps: [Row], times: F32) {
-  require overlaps.size == estimates.size
+inline fn subtract(edit runs: [Run], edit peaks: [Row], overlaps: [RoundedRun], times: F32) {
+  require peaks.size == runs.size, overlaps.size == runs.size
 
-  for block, edit row in estimates {
-    for lane in 0..lanes { row[lane] = overlaps[block][lane].mul_add(-times, row[lane]) }
+  for number, edit run in runs {
+    var highest = [-F32.infinity(); lanes]
+    for at in 0..run_rows {
+      for lane in 0..lanes {
+        lowered = F32(overlaps[number][at][lane]).mul_add(-times, run[at][lane])
+        run[at][lane] = lowered
+        highest[lane] = if lowered > highest[lane] { lowered } else { highest[lane] }
+      }
+    }
+
+    peaks[number] = highest
   }
 }
 
-simd fn all_scores(whole: Shelf, residual: [F32]) -> List<Row> {
-  var scores = List.filled(whole.block_count, [F32(0); lanes])
-  for block, edit row in scores { row = whole.scores_in(block, residual) }
-  scores
+simd fn overlaps_with(whole: Shelf, direction: [F32]) -> List<RoundedRun> {
+  scores = all_scores(whole, direction)
+  var overlaps = List.filled(scores.size, [[u16(0); lanes]; run_rows])
+  for number, edit run in overlaps {
+    for at in 0..run_rows {
+      for lane in 0..lanes {
+        scaled = scores[number][at][lane].mul_add(F32(whole_overlap), 0.5)
+        run[at][lane] = u16(scaled.to_int_clamped(0, whole_overlap))
+      }
+    }
+  }
+
+  overlaps
+}
+
+simd fn all_scores(whole: Shelf, residual: [F32]) -> List<Run> {
+  var runs = List.filled(whole.block_count.ceil_div(run_rows), [[F32(0); lanes]; run_rows])
+  for block in 0..whole.block_count {
+    runs[block / run_rows][block % run_rows] = whole.scores_in(block, residual)
+  }
+
+  runs
 }

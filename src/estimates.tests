@@ -18,7 +18,8 @@ test "an estimate is never off by more than half of the margin" (seed: u32, kind
     allowed = margin(favorite.levels.size, done + 1) * F32(pursuit.length(favorite.levels)) / 2.0
     for leaf, direction in directions {
       exact = plain.score(direction, residual)
-      expect (guesses.rows[leaf / lanes][leaf % lanes] - exact).abs() <= allowed
+      expect (guesses.runs[leaf / run_size][leaf / lanes % run_rows][leaf % lanes] - exact).abs()
+        <= allowed
     }
   }
 }

@@ -39,8 +39,10 @@ type Listing {
   index: Index,
 }
 
-// Racks are quicker, and grow only in proportion to the leaves. Overlaps are for more notes than
-// racks can take, or for leaves that are too alike for rough scores to tell apart.
+// A step by overlaps takes time for every place, and racks are quicker past this many. But they
+// can't take over 64 notes, or leaves that are too alike for rough scores to tell apart.
+const most_places_for_overlaps = 6000
+
 type Index = racks(Racks) | overlaps(Overlaps)
 
 // What an index knows of one offer, and so of which leaves may be the best.
@@ -118,7 +120,7 @@ fn Listing.new(stock: [Tea], directions: [List<F32>], leaves: [Size], note_count
 }
 
 fn Index.new(teas: [Tea], note_count: Size) -> Index {
-  if NoteCount.of(note_count) is some(few) {
+  if teas.size > most_places_for_overlaps and NoteCount.of(note_count) is some(few) {
     racks = Racks.new(teas, few)
     if not racks.is_crowded(few) { return :racks(racks) }
   }
@@ -209,60 +211,70 @@ pub simd fn Offer.search(self, max_kinds: MaxKinds) -> List<Step> {
   loop {
     invariant search.is_true(right) and search.chosen.size < max_kinds
 
-    place = @best_place(scout, search, floor) else break
-    leaf = @leaf_at(place)
-    direction = @catalog.directions[leaf]
-
-    // The claims rest on this score, and not on the scout's.
-    score = plain.score(direction, search.residual)
-    if not (score > floor) { break }
-    search.apply(Step { leaf, score }, direction)
-    search.chosen.push_unique(leaf)
+    step = @best_step(scout, search, floor) else break
+    direction = @catalog.directions[step.leaf]
+    search.apply(step, direction)
+    search.chosen.push_unique(step.leaf)
     if search.chosen.size == max_kinds { break }
-    if edit scout is :estimates(own) { own.lower(place, direction, score) }
+    if edit scout is :estimates(own) { own.lower(@place_of(step.leaf), direction, step.score) }
   }
+
+  // The next search will probably start with the second best opening.
+  if scout is :estimates(own) and @openings.last_items(2) is [next, _] { own.prefetch(next.place) }
 
   search.top_up(@catalog.directions, pursuit.topping_up_floor(@favorite), proof_only(right))
   search.steps
 }
 
-// Returns the place of the finalist with the highest score. A tie goes to the earlier leaf.
-inline fn Offer.best_place(self, scout: Scout, search: Search, floor: F32) -> Size? {
-  var best: Size? = none, best_score = F32(0)
-  @each_finalist(scout, search, floor, (place, score) => {
-    if best is not some(leader)
-        or score > best_score
-        or (score == best_score and @leaf_at(place) < @leaf_at(leader)) {
-      (best, best_score) = (place, score)
+fn Offer.place_of(self, leaf: Size) -> Size {
+  @listing.places[leaf] else panic("a leaf that's picked is listed")
+}
+
+// The favorite may have the step's leaf, and the step has that leaf's score, which is above the
+// floor.
+spec fn Offer.is_true(self, step: Step, residual: [F32], floor: F32) -> Bool {
+  right = course.of(@catalog.stock, @favorite, 0)
+  right.may_use(step.leaf)
+    and step.score > floor
+    and identical(step.score, pursuit.score_of(right.direction(step.leaf), residual, residual.size))
+}
+
+// Returns the best step above the floor, among the finalists. A tie goes to the earlier leaf.
+inline fn Offer.best_step(self, scout: Scout, search: Search, floor: F32) -> Step? {
+  claim if result is some(step) { @is_true(step, search.residual, floor) }
+
+  var best: Step? = none
+  @each_finalist(scout, search, floor, place => {
+    invariant if best is some(step) { @is_true(step, search.residual, floor) }
+
+    leaf = @offered[place] else return
+    score = plain.score(@catalog.directions[leaf], search.residual)
+    is_better = match best {
+      some(leader) => score > leader.score or (score == leader.score and leaf < leader.leaf)
+      none => score > floor
     }
+
+    if is_better { best = Step { leaf, score } }
   })
 
   best
 }
 
-inline fn Offer.each_finalist(
-  self,
-  scout: Scout,
-  search: Search,
-  floor: F32,
-  consider: fn(Size, F32),
-) {
+inline fn Offer.each_finalist(self, scout: Scout, search: Search, floor: F32, consider: fn(Size)) {
   if search.steps.is_empty() and @openings.last() is some(best) {
     for opening in reverse @openings {
       if opening.score < best.score { break }
-      if @offered[opening.place] is not none { consider(opening.place, opening.score) }
+      consider(opening.place)
     }
 
     return
   }
 
   match scout {
-    :shortlist(own) => own.each_finalist(search.residual, floor, consider)
-    :estimates(own) => own.each_finalist(search.residual, floor, consider)
+    :shortlist(own) => for place in own.finalists(search.residual, floor) { consider(place) }
+    :estimates(own) => own.each_finalist(floor, consider)
   }
 }
-
-fn Offer.leaf_at(self, place: Size) -> Size { @offered[place] else panic("a finalist is on offer") }
 
 inline fn Search.apply(edit self, step: Step, direction: [F32]) {
   require direction.size == @residual.size

@@ -5,7 +5,7 @@ test "the steps are the plain search's on the leaves that haven't been set aside
   seed: u32,
   kind: Kind,
   scope: Scope,
-  has_overlaps: Bool,
+  has_racks: Bool,
   max_kinds: ManyKinds,
 ) {
   var rng = random.new(seed)
@@ -16,11 +16,14 @@ test "the steps are the plain search's on the leaves that haven't been set aside
   held = every_leaf.filter(_ => rng.chance(0.7))
   var catalog = Catalog.new(teas.stock, held, favorite.levels.size)
 
-  // Few of these stocks would get overlaps by themselves. There's often room for only some of them.
-  if has_overlaps {
-    edit listing = if scope is :held { catalog.held_listing } else { catalog.whole_listing }
-    directions = listing.first_leaves.map(leaf => pursuit.direction(teas.stock[leaf]))
-    listing.index = :overlaps(Overlaps.new(directions, favorite.levels.size, rng.below(20_000)))
+  // By themselves, these stocks would all get overlaps, and room for every one.
+  edit listing = if scope is :held { catalog.held_listing } else { catalog.whole_listing }
+  listed = listing.first_leaves.map(leaf => teas.stock[leaf])
+  listing.index = if has_racks and NoteCount.of(favorite.levels.size) is some(note_count) {
+    :racks(Racks.new(listed, note_count))
+  } else {
+    directions = listed.map(leaf => pursuit.direction(leaf))
+    :overlaps(Overlaps.new(directions, favorite.levels.size, rng.below(10_000)))
   }
 
   var offered = Offer.new(catalog, scope, favorite)

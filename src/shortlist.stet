@@ -72,12 +72,12 @@ fn Rack.of(family: Size, numbers: [Size], all_cells: [Cell]) -> Rack {
 }
 
 // Returns true if rough scores can't tell a typical leaf from an eighth of the others.
-pub simd fn Racks.is_crowded(self, note_count: NoteCount) -> Bool {
+pub fn Racks.is_crowded(self, note_count: NoteCount) -> Bool {
   (whole, count) = (Shortlist.new(self), @pantry.count())
   var crowding = 0
   for place in 0..count by max(count / 16, 1) {
-    whole.each_finalist(@pantry.direction(place, note_count), 0.5, (_, _) => { crowding += 1 })
-    crowding -= lanes + count / 8
+    hits = whole.hits(Rounded.of(@pantry.direction(place, note_count), 0.5, @stock))
+    crowding += hits.sum(hit => Int(hit.places.count_ones())) - (lanes + count / 8)
   }
 
   crowding > 0
@@ -95,14 +95,16 @@ pub fn Shortlist.withdraw(edit self, place: Size) {
   @offered[seat / cell_size] &= ~(u64(1) << (seat % cell_size))
 }
 
-// Passes on the place and the exact score of each leaf that may be the best one above the floor.
-pub inline fn Shortlist.each_finalist(self, residual: [F32], floor: F32, consider: fn(Size, F32)) {
+// Returns the places of the leaves that tie for the best score, unless that's below the floor.
+pub inline fn Shortlist.finalists(self, residual: [F32], floor: F32) -> List<Size> {
+  var leaders = List<Size>(), best = floor
   for hit in @hits(Rounded.of(residual, floor, @racks.stock)) {
     var places = hit.places
     while places != 0 {
       place = @racks.stock.leaves[hit.first_leaf + masks.first_set_bit(places)]
       places = masks.clear_first_set_bit(places)
 
+      // A leaf's listed notes give the plain search's score, as in sparse.stet.
       var score = F32(0)
       for quad in @racks.pantry.leaf(place) {
         for k in 0..4 {
@@ -110,9 +112,14 @@ pub inline fn Shortlist.each_finalist(self, residual: [F32], floor: F32, conside
         }
       }
 
-      consider(place, score)
+      if score < best { continue }
+      if score > best { leaders.clear() }
+      leaders.push(place)
+      best = score
     }
   }
+
+  leaders
 }
 
 // Returns the hits that reach the final bar.

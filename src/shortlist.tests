@@ -3,7 +3,7 @@ import ./plain
 import ./pursuit
 import ./samples { Kind, Shop, shop, tea }
 
-test "no leaf on offer is above its ceiling, and the best ones are all finalists" (
+test "no leaf on offer is above its ceiling, and the finalists are just the best ones" (
   seed: u32,
   kind: Kind,
 ) {
@@ -47,15 +47,14 @@ fn expect_sound_search(teas: Shop, note_count: NoteCount, edit rng: random.Rng) 
     exact = directions.map(direction => plain.score(direction, residual))
     expect_true_bounds(list, residual, exact, floor)
 
-    var finalists = Set<Size>()
-    list.each_finalist(residual, floor, (place, score) => {
-      expect finalists.add(place) and score == exact[place]
-    })
-
-    expect Set.of(offered).has_all(finalists)
+    finalists = list.finalists(residual, floor)
     best = offered.max_by(place => exact[place]) else return
-    if not (exact[best] > floor) { return }
-    expect offered.all(place => exact[place] < exact[best] or finalists.has(place))
+    if not (exact[best] > floor) {
+      expect Set.of(offered).has_all(Set.of(finalists))
+      return
+    }
+
+    expect finalists.sorted() == offered.filter(place => exact[place] == exact[best])
     residual = samples.after_step(residual, directions[best], exact[best])
   }
 }

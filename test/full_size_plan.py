@@ -1,5 +1,5 @@
 #!/usr/bin/env python3
-"""Plans 1,000 orders on 4,000 teas, and checks the printed plan against the files and `find`.
+"""Plans 1,000 orders on 4,000 or 8,000 teas, and checks the printed plan against the files and `find`.
 
 Most orders run short of a leaf, or go over the limit. slow/drained_shelf.sh runs this with orders
 that use up the whole shelf, on an optimized build.
@@ -13,7 +13,7 @@ import sys
 import time
 
 MAKE_LOAD = os.path.join(os.path.dirname(os.path.abspath(__file__)), "..", "bench", "make_load.py")
-TEAS, ORDERS, KINDS, BATCH = 4000, 1000, 5, 100_00
+ORDERS, KINDS, BATCH = 1000, 5, 100_00
 rng = random.Random(1)
 
 
@@ -43,8 +43,9 @@ def leaf_list(heading, lines):
     return f"{heading}:\n" + "".join(f"  {line}\n" for line in lines) if lines else f"{heading}: nothing\n"
 
 
-def check_plan(most_grams, most_batches, limit, increment=1):
-    had = {f"Leaf lot {n + 1}": rng.randint(0, 100 * most_grams) for n in range(TEAS)}
+def check_plan(most_grams, most_batches, limit, increment=1, teas=4000):
+    subprocess.check_call([sys.executable, MAKE_LOAD, str(teas), str(ORDERS), "stock.csv", "lost.csv", "12", "0.2"])
+    had = {f"Leaf lot {n + 1}": rng.randint(0, 100 * most_grams) for n in range(teas)}
     orders = {f"Lost blend {n + 1}": rng.randint(1, most_batches) for n in range(ORDERS)}
     write("have.csv", "name,grams", ((name, grams(amount)) for name, amount in had.items()))
     write("orders.csv", "name,batches", orders.items())
@@ -85,12 +86,11 @@ def check_plan(most_grams, most_batches, limit, increment=1):
     used = [f"{leaf}: {grams(had[leaf] - rest)} g, {grams(rest)} g left" for leaf, rest in left.items() if rest < had[leaf]]
     to_buy = [f"{leaf}: {grams(needed[leaf] - rest)} g" for leaf, rest in left.items() if needed[leaf] > rest]
     assert totals == leaf_list("Leaf used", used) + leaf_list("To buy", to_buy)
-    print(f"Up to {most_grams} g and {most_batches} batches, limit {limit}, round {grams(increment)}: "
+    print(f"{teas} teas, up to {most_grams} g and {most_batches} batches, limit {limit}, round {grams(increment)}: "
           f"{len(blocks)} blocks, {text.count('not made')} orders unfinished, {seconds:.2f} s")
     return seconds
 
 
-subprocess.check_call([sys.executable, MAKE_LOAD, str(TEAS), str(ORDERS), "stock.csv", "lost.csv", "12", "0.2"])
 if sys.argv[1:] == ["drained"]:
     for most_grams, most_batches in [(300, 20), (2000, 10_000), (1, 20)]:
         assert check_plan(most_grams, most_batches, 40) < 5
@@ -100,3 +100,6 @@ if sys.argv[1:] == ["drained"]:
 else:
     check_plan(2000, 20, 18)
     check_plan(2000, 20, 18, increment=250)
+
+    # This many are searched by shortlist.stet.
+    check_plan(2000, 20, 18, teas=8000)
