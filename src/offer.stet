@@ -6,14 +6,12 @@
 import parallel
 import ./course { Course }
 import ./descent
-import ./estimates { Estimates, Overlaps }
 import ./flavor { Tea }
 import ./intensity { Intensity }
-import ./page { NoteCount }
+import ./listing { Listing, Scout }
 import ./plain
 import ./pursuit { MaxKinds, Step, kinds_in }
 import ./shelf { Shelf, lanes }
-import ./shortlist { Racks, Shortlist }
 
 // The stock, ready to be searched. `held` has the leaves that were on hand at the start, in order.
 pub type Catalog {
@@ -28,25 +26,6 @@ pub type Catalog {
   claim @intensities == course.intensities_of(@stock)
 
 pub type Scope = whole_stock | held
-
-// Some of the stock's leaves. Those with the same direction always tie, so they share one place.
-// `first_leaves` has the earliest at each place. For each stocked leaf, `places` has its place, and
-// `next_leaves` the one that comes after it there.
-type Listing {
-  first_leaves: List<Size>,
-  places: List<Size?>,
-  next_leaves: List<Size?>,
-  index: Index,
-}
-
-// A step by overlaps takes time for every place, and racks are quicker past this many. But they
-// can't take over 64 notes, or leaves that are too alike for rough scores to tell apart.
-const most_places_for_overlaps = 6000
-
-type Index = racks(Racks) | overlaps(Overlaps)
-
-// What an index knows of one offer, and so of which leaves may be the best.
-type Scout = shortlist(Shortlist) | estimates(Estimates)
 
 // The leaves that one favorite may have. `is_allowed` is false for a stocked leaf that's too faint
 // or set aside. `offered` has the earliest other leaf at each place, which is the one that wins.
@@ -100,72 +79,21 @@ pub fn Catalog.new(stock: [Tea], held: [Size], note_count: Size) -> Catalog {
   Catalog { stock, held, directions, intensities, whole_listing, held_listing }
 }
 
-fn Listing.new(stock: [Tea], directions: [List<F32>], leaves: [Size], note_count: Size) -> Listing {
-  var places = List<Size?>.filled(directions.size, none), next_leaves = places
-  var first_leaves = List<Size>(), latest = Map<List<u32>, Size>()
-  for leaf in leaves {
-    edit earlier = latest.get_or_insert(directions[leaf].map(part => part.bits()), leaf)
-    if earlier == leaf {
-      places[leaf] = first_leaves.size
-      first_leaves.push(leaf)
-    } else {
-      places[leaf] = places[earlier]
-      next_leaves[earlier] = leaf
-      earlier = leaf
-    }
-  }
-
-  index = Index.new(first_leaves.map(leaf => stock[leaf]), note_count)
-  Listing { first_leaves, places, next_leaves, index }
-}
-
-fn Index.new(teas: [Tea], note_count: Size) -> Index {
-  if teas.size > most_places_for_overlaps and NoteCount.of(note_count) is some(few) {
-    racks = Racks.new(teas, few)
-    if not racks.is_crowded(few) { return :racks(racks) }
-  }
-
-  :overlaps(Overlaps.new(teas.map(tea => pursuit.direction(tea)), note_count))
-}
-
-fn Scout.new(index: Index, favorite: Tea) -> Scout {
-  match index {
-    :racks(racks) => :shortlist(Shortlist.new(racks))
-    :overlaps(overlaps) => :estimates(Estimates.new(overlaps, favorite))
-  }
-}
-
-fn Scout.withdraw(edit self, place: Size) {
-  match edit self {
-    :shortlist(own) => own.withdraw(place)
-    :estimates(own) => own.withdraw(place)
-  }
-}
-
-// Returns the earliest allowed leaf at a place, from `start` on.
-inline fn Listing.first_allowed(self, start: Size?, is_allowed: [Bool]) -> Size? {
-  claim if result is some(leaf) { leaf < is_allowed.size and is_allowed[leaf] }
-
-  var leaf = try start
-  while not is_allowed[leaf] { leaf = try @next_leaves[leaf] }
-  leaf
-}
-
 // Offers every leaf in the scope that isn't too faint for the favorite.
 pub fn Offer.new(catalog: Catalog, scope: Scope, favorite: Tea) -> Offer {
   claim identical(result.catalog, catalog) and identical(result.favorite, favorite)
 
-  listing = if scope is :held { catalog.held_listing } else { catalog.whole_listing }
+  listed = if scope is :held { catalog.held_listing } else { catalog.whole_listing }
   wanted = intensity.of(favorite)
   is_allowed = catalog.intensities.map(own => intensity.is_enough(own, wanted))
-  offered = listing.first_leaves.map(leaf => listing.first_allowed(leaf, is_allowed))
+  offered = listed.first_leaves.map(leaf => listed.first_allowed(leaf, is_allowed))
 
-  var scout = Scout.new(listing.index, favorite)
+  var scout = Scout.new(listed.index, favorite)
   for place, leaf in offered {
     if leaf is none { scout.withdraw(place) }
   }
 
-  Offer { catalog, favorite, listing, is_allowed, offered, scout }
+  Offer { catalog, favorite, listing: listed, is_allowed, offered, scout }
 }
 
 pub fn Offer.set_aside(edit self, leaf: Size) {

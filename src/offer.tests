@@ -1,5 +1,8 @@
 import random
+import ./estimates { Overlaps }
+import ./page { NoteCount }
 import ./samples { Kind, ManyKinds, any_shop, tea }
+import ./shortlist { Racks }
 
 test "the steps are the plain search's on the leaves that haven't been set aside" (
   seed: u32,
@@ -17,9 +20,9 @@ test "the steps are the plain search's on the leaves that haven't been set aside
   var catalog = Catalog.new(teas.stock, held, favorite.levels.size)
 
   // By themselves, these stocks would all get overlaps, and room for every one.
-  edit listing = if scope is :held { catalog.held_listing } else { catalog.whole_listing }
-  listed = listing.first_leaves.map(leaf => teas.stock[leaf])
-  listing.index = if has_racks and NoteCount.of(favorite.levels.size) is some(note_count) {
+  edit own = if scope is :held { catalog.held_listing } else { catalog.whole_listing }
+  listed = own.first_leaves.map(leaf => teas.stock[leaf])
+  own.index = if has_racks and NoteCount.of(favorite.levels.size) is some(note_count) {
     :racks(Racks.new(listed, note_count))
   } else {
     directions = listed.map(leaf => pursuit.direction(leaf))

@@ -1,0 +1,82 @@
+// Some of the stock's leaves, indexed so that a plan's search needn't score them all.
+import ./estimates { Estimates, Overlaps }
+import ./flavor { Tea }
+import ./page { NoteCount }
+import ./shortlist { Racks, Shortlist }
+import ./pursuit
+
+// Leaves with the same direction always tie, so they share one place. `first_leaves` has the
+// earliest at each place. For each stocked leaf, `places` has its place, and `next_leaves` the one
+// that comes after it there.
+pub data Listing {
+  first_leaves: List<Size>,
+  places: List<Size?>,
+  next_leaves: List<Size?>,
+  index: Index,
+}
+
+pub type Index = racks(Racks) | overlaps(Overlaps)
+
+// What an index knows of the places that are on offer to one favorite, and so of which may be best.
+pub type Scout = shortlist(Shortlist) | estimates(Estimates)
+
+// A step by overlaps takes time for every place, and racks are quicker past this many. But they
+// can't take over 64 notes, or leaves that are too alike for rough scores to tell apart.
+const most_places_for_overlaps = 6000
+
+// The leaves have to be in the stock's order. `directions` are the whole stock's.
+pub fn Listing.new(
+  stock: [Tea],
+  directions: [List<F32>],
+  leaves: [Size],
+  note_count: Size,
+) -> Listing {
+  var places = List<Size?>.filled(directions.size, none), next_leaves = places
+  var first_leaves = List<Size>(), latest = Map<List<u32>, Size>()
+  for leaf in leaves {
+    edit earlier = latest.get_or_insert(directions[leaf].map(part => part.bits()), leaf)
+    if earlier == leaf {
+      places[leaf] = first_leaves.size
+      first_leaves.push(leaf)
+    } else {
+      places[leaf] = places[earlier]
+      next_leaves[earlier] = leaf
+      earlier = leaf
+    }
+  }
+
+  index = Index.new(first_leaves.map(leaf => stock[leaf]), note_count)
+  Listing { first_leaves, places, next_leaves, index }
+}
+
+// Returns the earliest allowed leaf at a place, from `start` on.
+pub inline fn Listing.first_allowed(self, start: Size?, is_allowed: [Bool]) -> Size? {
+  claim if result is some(leaf) { leaf < is_allowed.size and is_allowed[leaf] }
+
+  var leaf = try start
+  while not is_allowed[leaf] { leaf = try @next_leaves[leaf] }
+  leaf
+}
+
+fn Index.new(teas: [Tea], note_count: Size) -> Index {
+  if teas.size > most_places_for_overlaps and NoteCount.of(note_count) is some(few) {
+    racks = Racks.new(teas, few)
+    if not racks.is_crowded(few) { return :racks(racks) }
+  }
+
+  :overlaps(Overlaps.new(teas.map(tea => pursuit.direction(tea)), note_count))
+}
+
+pub fn Scout.new(index: Index, favorite: Tea) -> Scout {
+  match index {
+    :racks(racks) => :shortlist(Shortlist.new(racks))
+    :overlaps(overlaps) => :estimates(Estimates.new(overlaps, favorite))
+  }
+}
+
+pub fn Scout.withdraw(edit self, place: Size) {
+  match edit self {
+    :shortlist(own) => own.withdraw(place)
+    :estimates(own) => own.withdraw(place)
+  }
+}
