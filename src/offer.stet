@@ -17,11 +17,13 @@ import ./shelf { Shelf, lanes }
 pub type Catalog {
   pub readonly stock: [Tea],
   pub readonly held: List<Size>,
+  note_count: Size,
   directions: List<List<F32>>,
   intensities: List<Intensity>,
   whole_listing: Listing,
   held_listing: Listing,
 }
+  claim every leaf in @stock { leaf.levels.size == @note_count }
   claim identical(@directions, course.directions_of(@stock))
   claim @intensities == course.intensities_of(@stock)
 
@@ -40,6 +42,7 @@ pub type Offer {
   aside_count: Size = 0,
   openings: List<Opening> = [],
 }
+  claim @favorite.levels.size == @catalog.note_count
   claim every leaf, is_so in @is_allowed {
     if is_so { course.of(@catalog.stock, @favorite, 0).may_use(leaf) }
   }
@@ -66,6 +69,8 @@ spec fn Search.is_true(self, right: Course) -> Bool {
 }
 
 pub fn Catalog.new(stock: [Tea], held: [Size], note_count: Size) -> Catalog {
+  require every leaf in stock { leaf.levels.size == note_count }
+
   claim identical(result.stock, stock)
 
   directions = stock.map(leaf => pursuit.direction(leaf))
@@ -76,11 +81,13 @@ pub fn Catalog.new(stock: [Tea], held: [Size], note_count: Size) -> Catalog {
     () => Listing.new(stock, directions, held, note_count),
   )
 
-  Catalog { stock, held, directions, intensities, whole_listing, held_listing }
+  Catalog { stock, held, note_count, directions, intensities, whole_listing, held_listing }
 }
 
 // Offers every leaf in the scope that isn't too faint for the favorite.
 pub fn Offer.new(catalog: Catalog, scope: Scope, favorite: Tea) -> Offer {
+  require favorite.levels.size == catalog.note_count
+
   claim identical(result.catalog, catalog) and identical(result.favorite, favorite)
 
   listed = if scope is :held { catalog.held_listing } else { catalog.whole_listing }

@@ -112,6 +112,15 @@ pub fn make(
     keeps_terms(result.fillings[at], stock, favorites[request.favorite], request.batches, terms)
   }
 
+  // Rule 13: what I have and what I buy are enough for every recipe, and nothing bought is spare.
+  claim result.to_buy.size == stock.size and every leaf, bought in result.to_buy {
+    spare = on_hand[leaf].units
+      + bought.units
+      - result.fillings.sum(filling => used_by(filling.made, leaf))
+      - result.fillings.sum(filling => needed_by(filling, leaf))
+    spare >= 0 and bought >= 0 and (bought == 0 or spare == 0)
+  }
+
   claim is_shopping_list(result.to_buy, result.fillings, result.left)
   claim catalog_for(stock, favorites, on_hand) returns _
     and are_in_turn(
