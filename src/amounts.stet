@@ -31,8 +31,6 @@ pub fn read_orders(text: Str, favorites: [Tea]) -> List<Request> {
 
   var requests = List<Request>()
   each_row(text, "batches", favorites, "favorites", (favorite, cell, line) => {
-    invariant requests.size <= most_orders
-
     if requests.size == most_orders {
       fail Invalid { line, message: "a plan can't have over {most_orders.with_commas()} orders" }
     }

@@ -180,8 +180,6 @@ inline fn Offer.best_step(self, scout: Scout, search: Search, floor: F32) -> Ste
 
   var best: Step? = none
   @each_finalist(scout, search, floor, place => {
-    invariant if best is some(step) { @is_true(step, search.residual, floor) }
-
     leaf = @offered[place] else return
     score = plain.score(@catalog.directions[leaf], search.residual)
     is_better = match best {

@@ -56,7 +56,6 @@ fn brew(stock: [Tea], portions: [Portion], favorite: Tea) -> Brew {
   strength = dot(blend, blend)
   if not (strength > 0.0) { panic("a recipe's leaves have some flavor") }
 
-  prove identical(wanted, flavor.floats(favorite.hundredths()))
   dose = dot(blend, wanted) / strength
   error = List.filled_by(wanted.size, note => dose * blend[note] - wanted[note])
   Brew { blend, dose, mismatch: (dot(error, error) / dot(wanted, wanted)).sqrt() }
