@@ -28,13 +28,15 @@ const whole_overlap = 65_535
 pub type Overlaps { shelf: Shelf, kept: List<List<RoundedRun>> }
 
 // A leaf that isn't on offer has an estimate of minus infinity, and so does padding. `peaks` has
-// the highest in each lane of each run, and `length` is the favorite's.
+// the highest in each lane of each run, `length` is the favorite's, and `added` is
+// the length of all the leaf that the steps have added.
 pub type Estimates {
   overlaps: read Overlaps,
   runs: List<Run>,
   peaks: List<Row>,
   length: F32,
   step_count: Size = 0,
+  added: F32 = 0.0,
 }
 
 pub fn Overlaps.new(
@@ -69,26 +71,49 @@ pub simd fn Estimates.withdraw(edit self, place: Size) {
   @peaks[place / run_size] = peaks_in(run)
 }
 
-// Passes on the place of each leaf that may be the best one above the floor.
-pub inline fn Estimates.each_finalist(self, floor: F32, consider: fn(Size)) {
-  var highest = F32(0)
+// Returns the places of a few leaves, among them all that tie for the best score above the floor.
+pub inline fn Estimates.finalists(self, residual: [F32], floor: F32) -> List<Size> {
+  places = @close_to_the_best(floor)
+  if places.size <= few_finalists { return places }
+
+  var leaders = List<Size>(), best = floor
+  for together in places.chunks_by(place => place / lanes) {
+    scores = @overlaps.shelf.scores_in(together[0] / lanes, residual)
+    for place in together {
+      score = scores[place % lanes]
+      if score < best { continue }
+      if score > best { leaders.clear() }
+      leaders.push(place)
+      best = score
+    }
+  }
+
+  leaders
+}
+
+// More than this are quicker to score a block at a time.
+const few_finalists = 4
+
+inline fn Estimates.close_to_the_best(self, floor: F32) -> List<Size> {
+  var highest = F32(0), places = List<Size>()
   for peak in peaks_in(@peaks) {
     highest = if peak > highest { peak } else { highest }
   }
 
-  error = margin(@overlaps.shelf.note_count, @step_count) * @length
-  bar = max(highest - 2.0 * error, floor - error)
+  bar = max(highest - 2.0 * @margin(), floor - @margin())
   for number, peaks in @peaks {
     if masks.bitmask_x16(lane => peaks[lane] >= bar) == 0 { continue }
 
     for at, row in @runs[number] {
       var reaching = u64(masks.bitmask_x16(lane => row[lane] >= bar))
       while reaching != 0 {
-        consider(number * run_size + at * lanes + masks.first_set_bit(reaching))
+        places.push(number * run_size + at * lanes + masks.first_set_bit(reaching))
         reaching = masks.clear_first_set_bit(reaching)
       }
     }
   }
+
+  places
 }
 
 // Allows for a step that added the leaf at this place.
@@ -100,6 +125,7 @@ pub inline fn Estimates.lower(edit self, place: Size, direction: [F32], score: F
   }
 
   @step_count += 1
+  @added += pursuit.step_share * score
 }
 
 // Starts to fetch the overlaps of a leaf that's likely to be added soon.
@@ -110,12 +136,13 @@ pub inline fn Estimates.prefetch(self, place: Size) {
   }
 }
 
-// Returns twice the most that an estimate can differ from the exact score, as a share of the
-// favorite's length, which no residual exceeds. The first score, the exact one and each step's
-// overlap round once for each note, by half an epsilon, and each step rounds five more times. Its
-// overlap is then rounded to a whole number.
-fn margin(note_count: Size, step_count: Size) -> F32 {
-  F32(step_count + 2) * F32(note_count + 5) * F32.epsilon() + F32(step_count) / F32(whole_overlap)
+// Returns twice the most that an estimate can differ from the exact score. The first score, the
+// exact one and each step's overlap round once for each note, by half an epsilon of the favorite's
+// length, which no residual exceeds. Each step rounds five more times, and its overlap is then off
+// by up to a half from being kept as a whole number.
+fn Estimates.margin(self) -> F32 {
+  roundings = F32(@step_count + 2) * F32(@overlaps.shelf.note_count + 5)
+  roundings * F32.epsilon() * @length + @added / F32(whole_overlap)
 }
 
 inline fn peaks_in(rows: [Row]) -> Row {

@@ -15,11 +15,41 @@ test "an estimate is never off by more than half of the margin" (seed: u32, kind
     guesses.lower(step.leaf, directions[step.leaf], step.score)
     expect guesses.step_count == done + 1
 
-    allowed = margin(favorite.levels.size, done + 1) * F32(pursuit.length(favorite.levels)) / 2.0
+    allowed = guesses.margin() / 2.0
     for leaf, direction in directions {
       exact = plain.score(direction, residual)
       expect (guesses.runs[leaf / run_size][leaf / lanes % run_rows][leaf % lanes] - exact).abs()
         <= allowed
     }
+  }
+}
+
+test "the best leaves are finalists, whether there are few or many" (seed: u32, kind: Kind) {
+  var rng = random.new(seed)
+  note_count = 1 + rng.below(12)
+  teas = samples.shop(seed, kind, 1 + rng.below(400), 2, note_count)
+  favorite = teas.favorites[rng.below(2)]
+  directions = teas.stock.map(leaf => pursuit.direction(leaf))
+  overlaps = Overlaps.new(directions, note_count, 0)
+  floor = pursuit.choosing_floor(favorite)
+
+  var residual = pursuit.first_residual(favorite), guesses = Estimates.new(overlaps, favorite)
+  var offered = List<Size>.filled_by(directions.size, place => place)
+  for _ in 0..6 {
+    offered.retain(place => {
+      is_kept = rng.chance(0.8)
+      if not is_kept { guesses.withdraw(place) }
+      is_kept
+    })
+
+    exact = directions.map(direction => plain.score(direction, residual))
+    finalists = Set.of(guesses.finalists(residual, floor))
+    expect Set.of(offered).has_all(finalists)
+
+    best = offered.max_by(place => exact[place]) else return
+    if not (exact[best] > floor) { return }
+    expect offered.all(place => exact[place] < exact[best] or finalists.has(place))
+    residual = samples.after_step(residual, directions[best], exact[best])
+    guesses.lower(best, directions[best], exact[best])
   }
 }

@@ -35,18 +35,26 @@ pub fn Listing.new(
   var first_leaves = List<Size>(), latest = Map<List<u32>, Size>()
   for leaf in leaves {
     edit earlier = latest.get_or_insert(directions[leaf].map(part => part.bits()), leaf)
-    if earlier == leaf {
-      places[leaf] = first_leaves.size
-      first_leaves.push(leaf)
-    } else {
-      places[leaf] = places[earlier]
-      next_leaves[earlier] = leaf
-      earlier = leaf
-    }
+    if earlier == leaf { first_leaves.push(leaf) } else { next_leaves[earlier] = leaf }
+    earlier = leaf
+  }
+
+  // Leaves that are nearly the same are finalists together, so it pays to have them side by side.
+  centers = first_leaves.map(leaf => (center_of(directions[leaf]), leaf))
+  first_leaves = centers.sorted_by(pair => pair.0).map(pair => pair.1)
+  for place, leaf in first_leaves { places[leaf] = place }
+  for leaf in leaves {
+    if next_leaves[leaf] is some(next) { places[next] = places[leaf] }
   }
 
   index = Index.new(first_leaves.map(leaf => stock[leaf]), note_count)
   Listing { first_leaves, places, next_leaves, index }
+}
+
+fn center_of(direction: [F32]) -> F32 {
+  var center = F32(0)
+  for note, part in direction { center += F32(note) * part }
+  center
 }
 
 // Returns the earliest allowed leaf at a place, from `start` on.
@@ -78,5 +86,13 @@ pub fn Scout.withdraw(edit self, place: Size) {
   match edit self {
     :shortlist(own) => own.withdraw(place)
     :estimates(own) => own.withdraw(place)
+  }
+}
+
+// Returns the places of a few leaves, among them all that tie for the best score above the floor.
+pub inline fn Scout.finalists(self, residual: [F32], floor: F32) -> List<Size> {
+  match self {
+    :shortlist(own) => own.finalists(residual, floor)
+    :estimates(own) => own.finalists(residual, floor)
   }
 }

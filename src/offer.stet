@@ -203,10 +203,7 @@ inline fn Offer.each_finalist(self, scout: Scout, search: Search, floor: F32, co
     return
   }
 
-  match scout {
-    :shortlist(own) => for place in own.finalists(search.residual, floor) { consider(place) }
-    :estimates(own) => own.each_finalist(floor, consider)
-  }
+  for place in scout.finalists(search.residual, floor) { consider(place) }
 }
 
 inline fn Search.apply(edit self, step: Step, direction: [F32]) {
