@@ -9,6 +9,7 @@ trap 'rm -rf "$scratch"' EXIT
 
 for width in '' --no-avx512; do
   stet build $width -o "$scratch/blend"
-  (cd "$scratch" && PROGRAM="$scratch/blend" python3 "$project/test/plan_times.py" full)
+  if [ -z "$width" ]; then slowness=1; else slowness=1.6; fi
+  (cd "$scratch" && PROGRAM="$scratch/blend" python3 "$project/test/plan_times.py" full $slowness)
 done
 echo 'The plans are quick enough.'

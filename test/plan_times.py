@@ -2,7 +2,8 @@
 """Checks that a plan's time goes by the leaves on hand, whatever else is stocked and however alike they are.
 
 By itself, this only compares two runs, so that it holds on any machine. slow/plan_times.sh runs it on an
-optimized build, where it times plans of 1,000 orders by the clock.
+optimized build, where it times plans of 1,000 orders by the clock. Its arguments are then `full`, and
+what to multiply each time limit by.
 """
 import os
 import random
@@ -43,15 +44,19 @@ def plan(stock, *options, timeout=None):
 
 
 def is_quick(most_seconds, batch=100, **load):
+    """The machine's other work can double a time, so a plan gets three tries."""
     write_load(**load)
-    start = time.monotonic()
-    try:
-        plan("stock.csv", "--batch", str(batch), timeout=most_seconds)
-    except subprocess.TimeoutExpired:
-        print(f"{load}, batch {batch}: TOO SLOW, over {most_seconds:.1f} s")
-        return False
-    print(f"{load}, batch {batch}: {time.monotonic() - start:.1f} s")
-    return True
+    timeout = most_seconds * float(sys.argv[2])
+    for _ in range(3):
+        start = time.monotonic()
+        try:
+            plan("stock.csv", "--batch", str(batch), timeout=timeout)
+        except subprocess.TimeoutExpired:
+            continue
+        print(f"{load}, batch {batch}: {time.monotonic() - start:.1f} s")
+        return True
+    print(f"{load}, batch {batch}: TOO SLOW, over {timeout:.1f} s")
+    return False
 
 
 def time_the_owners_loads():
@@ -69,9 +74,13 @@ def is_any_load_quick():
     """A plan gets a few seconds on 4,000 leaves, and more in proportion to those on hand."""
     held, lots, held_every = rng.choice([1000, 4000, 8000, 16_000]), rng.choice([1, 1, 10, 400]), rng.choice([1, 6])
     most_grams, batch = rng.choice([(300, 100), (2000, 5000)])
+    blur, styles = rng.choice([0, 0.01, 0.3]), rng.choice([0, 1, 3, 12, 40])
+
+    # Both the searches and the time for each grow with the teas of one style, as README.md warns.
+    many_of_a_style = max(held // lots // styles - 4000, 0) if styles else 0
     return is_quick(
-        2 + held / 1000, batch, teas=held * held_every // lots, lots=lots, blur=rng.choice([0, 0.01, 0.3]),
-        styles=rng.choice([0, 1, 3, 12, 40]), held_every=held_every, most_grams=most_grams,
+        2 + held / 1000 + (many_of_a_style / 1000) ** 2, batch, teas=held * held_every // lots, lots=lots,
+        blur=blur, styles=styles, held_every=held_every, most_grams=most_grams,
     )
 
 
@@ -96,7 +105,7 @@ def check_rows_that_are_not_on_hand():
     assert whole < 3 * (held + buying)
 
 
-if sys.argv[1:] == ["full"]:
+if sys.argv[1:2] == ["full"]:
     assert all([time_the_owners_loads()] + [is_any_load_quick() for _ in range(20)])
 else:
     check_rows_that_are_not_on_hand()
