@@ -9,7 +9,6 @@ import ./descent
 import ./flavor { Tea }
 import ./intensity { Intensity }
 import ./listing { Listing, Scout }
-import ./plain
 import ./pursuit { MaxKinds, Step, kinds_in }
 import ./shelf { Shelf, lanes }
 
@@ -121,7 +120,7 @@ simd fn Offer.ranked_openings(self) -> List<Opening> {
   var ranked = List<Opening>()
   for place, entry in @offered {
     leaf = entry else continue
-    ranked.push(Opening { place, score: plain.score(@catalog.directions[leaf], residual) })
+    ranked.push(Opening { place, score: exact_score(@catalog.directions[leaf], residual) })
   }
 
   // Floats that aren't negative are in the same order as their bits.
@@ -181,7 +180,7 @@ inline fn Offer.best_step(self, scout: Scout, search: Search, floor: F32) -> Ste
   var best: Step? = none
   @each_finalist(scout, search, floor, place => {
     leaf = @offered[place] else return
-    score = plain.score(@catalog.directions[leaf], search.residual)
+    score = exact_score(@catalog.directions[leaf], search.residual)
     is_better = match best {
       some(leader) => score > leader.score or (score == leader.score and leaf < leader.leaf)
       none => score > floor
@@ -204,6 +203,16 @@ inline fn Offer.each_finalist(self, scout: Scout, search: Search, floor: F32, co
   }
 
   for place in scout.finalists(search.residual, floor) { consider(place) }
+}
+
+inline fn exact_score(direction: [F32], residual: [F32]) -> F32 {
+  require direction.size == residual.size
+
+  claim identical(result, pursuit.score_of(direction, residual, residual.size))
+
+  var total = F32(0)
+  for note, part in direction { total = part.mul_add(residual[note], total) }
+  total
 }
 
 inline fn Search.apply(edit self, step: Step, direction: [F32]) {

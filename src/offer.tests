@@ -1,6 +1,7 @@
 import random
 import ./estimates { Overlaps }
 import ./page { NoteCount }
+import ./plain
 import ./samples { Kind, ManyKinds, any_shop, tea }
 import ./shortlist { Racks }
 
