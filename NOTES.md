@@ -49,6 +49,7 @@ None.
 - `find` and `trial` accept a `--limit` that's in range, and ignore it.
 - Grams on hand and batches go by their value, so 1.500 g and 2.0 batches are accepted. They're never
   rounded, so 1.505 g is a mistake. A leaf that's listed twice in ON_HAND is one too, and isn't added up.
+- Too many orders are reported at the line of the first one that's over the limit.
 - `--round` goes by its value too, so 2.500 is accepted.
 - A plan's "Leaf used" leaves out a leaf that no batch used, even if I have some.
 - A trial's seed decides everything that it prints, apart from the times.

@@ -179,21 +179,34 @@ bench/make_load.py writes the files.
 | 4,000 | 300,000 | 0.21 s | 0.28 s | 0.52 s | 43 MB |
 | 100,000 | 20,000 | 0.09 s | 0.13 s | 0.17 s | 28 MB |
 
-`plan` has one path, for any number of notes. It reads with sheet and amounts, searches with offer, and
-weighs and prints as the general path does. Its time goes on orders that find only scraps, since each
-tries hundreds of recipes. These are for 1,000 orders on 4,000 teas of 48 notes, in about 75 MB.
-slow/drained_shelf.sh times loads like the last three.
+`plan` reads with sheet and amounts, searches with offer, and weighs and prints as the general path does.
+An order only searches the leaves on hand, and lots with the same levels are scored once. Up to 6,000
+different teas are narrowed down by estimates, and more by shortlist, which uses the sieve's cells.
 
-| Leaf of each tea | Batches in an order | Time |
-|-|-|-|
-| Up to 2,000 g, so that orders need three recipes on average | 1 to 20 | 0.15 s |
-| Up to 300 g, so that the shelf runs out | 1 to 20 | 1.7 s |
-| Up to 2,000 g | Up to 10,000 | 2.2 s |
-| 1 g, with `--limit 100`, so that every order tries every leaf that fits | 1 to 20 | 4.6 s |
+Its time goes on orders that find only scraps, since each tries hundreds or thousands of recipes. These are
+for 1,000 orders of 1 to 20 batches, with 48 notes. They take under 100 MB, or about 200 MB with 100,000
+teas. slow/plan_times.sh and slow/drained_shelf.sh time loads like most of them.
 
-Ties are slower. That last load took 22 s on a stock of 400 exact copies each of ten teas. So is a `--round`
-that leaves out most of each recipe, since fewer leaves are set aside at a time. With `--round 100`, which
-is the whole batch, it took 15 s.
+| Stock | Leaf of each tea | Options | Time |
+|-|-|-|-|
+| 4,000 teas | Up to 2,000 g | | 0.15 s |
+| 4,000 teas | Up to 300 g, so that the shelf runs out | | 1.3 s |
+| 100,000 teas, with 4,000 on hand | Up to 300 g | | 1.8 s |
+| 400 lots each of ten teas | Up to 300 g | | 1.4 s |
+| The same, if the lots differ by a hundredth | Up to 300 g | | 2.8 s |
+| 4,000 teas of one style | Up to 300 g | | 4 s |
+| 4,000 teas | 1 g | `--limit 100` | 2.6 s |
+| 5,800 teas | Up to 2,000 g | `--batch 5000` | 2.7 s |
+| 8,000 teas | Up to 2,000 g | `--batch 5000` | 3.8 s |
+| 20,000 teas | Up to 2,000 g | `--batch 5000` | 14 s |
+| 100,000 teas | Up to 2,000 g | `--batch 5000` | 2 minutes |
+
+**When there's too little of thousands of teas, the time grows faster than their number,** since an order
+tries more recipes, and each search has more to look at. It's worst if they're alike: with `--batch 5000`,
+16,000 teas of one style took 90 s. And 4,000 lots of a single tea that differ by a hundredth took 26 s,
+with up to 300 g of each. A `--round` that leaves out most of each recipe is slower too, since fewer leaves
+are set aside at a time. With `--round 100`, which is the whole batch, the 1 g load took 13 s. Without
+AVX-512, plans on over 6,000 teas took 1.4 to 2.7 times as long.
 
 ## What's proved and what's tested
 The rules are numbered as in NOTES.md. Each proof starts from the levels that were read, and says nothing
@@ -239,11 +252,11 @@ lemmas. Three gaps apply to every recipe:
   `--round`, and its mismatch, as rounded for printing, is within the limit. That's only part of rule 11.
   That each weight is near its share, and that the right notes are listed, is proved of the general
   path's functions. That a plan uses those properly is only tested.
-- If a mismatch is given as the reason for unmade batches, it's over the limit. That it's really the
-  mismatch of what's left is only tested.
-- The amount to buy is what the unmade batches need by their recipes, less what's left, or else nothing.
-  Adding that up never overflows, even for the most orders of the largest batches.
-  That those are the whole stock's recipes is only tested, as is saying that the whole stock gives none.
+- If a mismatch is given for what's left, or for the whole stock's recipe, it's over the limit. That it's
+  really that recipe's mismatch is only tested, as is saying that there's no recipe.
+- What's on hand, plus what's to buy, is enough for every made and "after buying" recipe, and none of what's
+  bought is spare (rule 13). Adding that up never overflows, even for 1,000,000 of the largest orders.
+  That the recipes bought for are the whole stock's, and that each of them is printed, is only tested.
 - Each leaf that its search picks has the score that the plain search would give it (`Offer.search`).
   **That it picks the leaves that `find` would, and makes all the batches that the four steps call for,
   is only tested,** since a plan that made and bought nothing would meet these claims.
@@ -269,8 +282,9 @@ and its cup's levels are in range. No input is known to fail these, but nothing 
   that it has to allow for, at every step of whole searches, on up to 2,200 leaves.
 - A plan's choices and its text. Whole plans are compared with following the four steps by `find`, on
   generated stocks of up to 39 leaves and 90 notes. Its search is compared with the plain one as leaves
-  are set aside, and its estimates with their rounding margin. test/full_size_plan.py adds up a printed
-  plan of 1,000 orders.
+  are set aside, by estimates and by shortlist, and so are their margins, ceilings and finalists. Generated
+  plans are also added up from their text alone, as test/full_size_plan.py does for 1,000 orders.
+- A plan's speed. test/plan_times.py checks that 100,000 teas that mostly aren't on hand add little work.
 - Reading the files, checking the options and passing them on, and printing each favorite once and in
   order when the work is shared among cores.
 - That names can be seen and told apart. The proofs of rule 1 go by a leaf's position in the stock.
