@@ -140,6 +140,7 @@ pub fn make(
       fillings.sum(filling => used_by(filling.made, leaf)) + left[leaf].units == on_hand[leaf].units
     }
 
+    invariant every at in 0..fillings.size { requests[at].favorite < favorites.size }
     invariant every at, filling in fillings {
       keeps_terms(filling, stock, favorites[requests[at].favorite], requests[at].batches, terms)
     }
