@@ -252,8 +252,8 @@ lemmas. Three gaps apply to every recipe:
   `--round`, and its mismatch, as rounded for printing, is within the limit. That's only part of rule 11.
   That each weight is near its share, and that the right notes are listed, is proved of the general
   path's functions. That a plan uses those properly is only tested.
-- If a mismatch is given for what's left, or for the whole stock's recipe, it's over the limit. That it's
-  really that recipe's mismatch is only tested, as is saying that there's no recipe.
+- If a mismatch is given as the reason for not making batches, or not buying for them, it's over the limit.
+  That it's really that of what's left, or of the whole stock, is only tested, as is saying there's no recipe.
 - What's on hand, plus what's to buy, is enough for every made and "after buying" recipe, and none of what's
   bought is spare (rule 13). Adding that up never overflows, even for 1,000,000 of the largest orders.
   That the recipes bought for are the whole stock's, and that each of them is printed, is only tested.
