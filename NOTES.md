@@ -1,8 +1,5 @@
 # Notes
 
-## Open questions
-None.
-
 ## Rules that must always hold
 1. A recipe only calls for leaves that I stock, each once, and in an amount above zero.
 2. A recipe never has more kinds of leaf than I allow.
@@ -27,29 +24,24 @@ None.
 ## Other rules
 - Names of teas and notes are compared as a recipe would show them, without regard to case,
   surrounding spaces or invisible characters. A name that's blank, or listed twice in one file, is
-  refused.
-- A row whose cells are all blank is skipped. Any other mistake in a file stops the run, before any
-  recipe is printed.
-- Every row of the stock file counts as stocked. `find` takes it that there's any amount of each, and
-  `plan` that any amount can be bought. A faint leaf's row is read and checked like any other.
+  refused. So a leaf's rows in ON_HAND are never added up.
+- A row whose cells are all blank is skipped. Any other mistake in a file stops the run before any
+  recipe is printed, even if it's in the row of a leaf that's too faint to use.
+- Grams on hand, batches and `--round` go by their value, so 1.500 g, 2.0 batches and `--round 2.500`
+  are accepted. They're never rounded, so 1.505 g is a mistake.
 - A file that isn't UTF-8 counts as one that can't be read, so the exit code is 2 and no line is named.
 - A favorites file with no teas is refused. A stock with no teas is allowed, and gives no recipes.
-- A favorite that has no flavor, or that no leaf fits, gets a line that says so, and the exit code is
-  still 0. If a leaf that's too faint for it is above zero on a note where the favorite is too, the line
-  says that no leaf that fits is strong enough. A stocked leaf with no flavor is never picked.
-- Each share is rounded down to a multiple of `--round`. What's left of the batch goes, one `--round`
-  each, to the leaves that lost the most, or to the earlier picked of two that lost the same. A leaf that
-  ends up with nothing is left out, and no other is picked in its place.
+- Too many orders are reported at the line of the first one that's over the limit.
+- `find` takes it that there's any amount of each stocked leaf, and `plan` that any amount can be bought.
+- A stocked leaf with no flavor is never picked. A favorite that has no flavor, or that no leaf fits,
+  gets a line that says so, and the exit code is still 0.
+- When rounding can only give the extra `--round` to one of two leaves that are equally close to it, the
+  earlier picked gets it. No other leaf is picked in place of one that rounds to nothing.
 - Leaves are listed heaviest first, and notes worst first. Ties keep the order in which the leaves
   were picked, or that of the stock's columns.
 - The percentages add up to 100.0, and one that would be 0.0% is shown as <0.1%.
-- Notes are judged at the dose that fits best, not at the rounded one that's printed. So a cup that's
-  brewed as printed can differ from the listed levels by 0.5%.
+- The printed dose is rounded, so a cup that's brewed as printed can differ from the listed levels by 0.5%.
 - A cup's note is rounded to hundredths before it's compared with the tolerance, and can be over 10.
 - `find` and `trial` accept a `--limit` that's in range, and ignore it.
-- Grams on hand and batches go by their value, so 1.500 g and 2.0 batches are accepted. They're never
-  rounded, so 1.505 g is a mistake. A leaf that's listed twice in ON_HAND is one too, and isn't added up.
-- Too many orders are reported at the line of the first one that's over the limit.
-- `--round` goes by its value too, so 2.500 is accepted.
 - A plan's "Leaf used" leaves out a leaf that no batch used, even if I have some.
 - A trial's seed decides everything that it prints, apart from the times.
