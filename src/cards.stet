@@ -13,15 +13,11 @@ import ./naming { is_printable_ascii }
 import ./page { Page }
 import ./pantry { Pantry }
 import ./pen { Labels, Pen, Word, figure }
-import ./pursuit { MaxKinds }
 import ./ranking
-import ./recipe { Grams, Increment, Portion }
+import ./recipe { Batch, Grams, Portion }
 import ./report
+import ./settings { Settings }
 import ./weighing { BatchUnits, Weighed, portions_in }
-
-// What the blender asks for.
-pub data Order { max_kinds: MaxKinds, batch: BatchUnits, increment: Increment, tolerance: Level }
-  where batch % increment.units == 0
 
 // Names as a table shows them. A leaf's label is the end of its line. A note's starts a new
 // line, and is padded to `widest_note` columns.
@@ -159,7 +155,7 @@ pub spec fn are_right(
   start: Int,
   flights: [Flight],
   stock: Pantry,
-  order: Order,
+  settings: Settings,
 ) -> Bool {
   cards.size <= flights.size * lanes and every at, card in cards {
     card.is_right(
@@ -167,7 +163,7 @@ pub spec fn are_right(
       flights[at / lanes],
       at % lanes,
       stock,
-      order,
+      settings,
     )
   }
 }
@@ -178,20 +174,23 @@ pub spec fn Card.is_right(
   searches: Flight,
   lane: Lane,
   stock: Pantry,
-  order: Order,
+  settings: Settings,
 ) -> Bool {
   weighing.is_recipe(
     @portions(),
     searches,
     lane,
     stock,
-    order.max_kinds,
-    order.batch,
-    order.increment,
+    settings.max_kinds,
+    settings.batch.units,
+    settings.increment,
   )
-    and @has_true_notes(stock, wanted, order.tolerance)
+    and @has_true_notes(stock, wanted, settings.tolerance)
     and every portion in @portions() { not is_too_faint(stock.flavors[portion.leaf], wanted) }
 }
+
+// A batch that's too heavy for this is left to report.stet.
+pub fn can_weigh(batch: Batch) -> Bool { BatchUnits.of(batch.units) is not none }
 
 pub data Printout { text: List<u8>, cards: ProofOnly<List<Card>> }
 
@@ -203,30 +202,31 @@ pub fn write(
   flights: [Flight],
   stock: Pantry,
   names: Names,
-  order: Order,
+  settings: Settings,
 ) -> Printout {
-  require start <= end
+  require start <= end, can_weigh(settings.batch)
 
   proved require flight.are_for(flights, favorites, start, end)
-  proved require every searches in flights { searches.keeps_to(stock.count(), order.max_kinds) }
+  proved require every searches in flights { searches.keeps_to(stock.count(), settings.max_kinds) }
   proved require every searches in flights { searches.has_no_faint_leaf(stock) }
   claim result.text == result.cards.flat_map(card => card.spelling(names))
   claim result.cards.size == end - start
-  claim are_right(result.cards, favorites, start, flights, stock, order)
+  claim are_right(result.cards, favorites, start, flights, stock, settings)
 
+  batch = BatchUnits(settings.batch.units)
   is_plain = is_printable_ascii(favorites.names_of(start, end))
   var out = Pen.new((end - start) * usual_size)
   spec var cards = List<Card>()
   for number, searches in flights {
     invariant cards.size == min(number * lanes, end - start)
-    invariant are_right(cards, favorites, start, flights, stock, order)
+    invariant are_right(cards, favorites, start, flights, stock, settings)
 
-    weighed = weighing.weigh(searches, stock, order.max_kinds, order.batch, order.increment)
+    weighed = weighing.weigh(searches, stock, settings.max_kinds, batch, settings.increment)
     for row in weighed.leaves {
       for leaf in row { names.leaves.prefetch(leaf) }
     }
 
-    cupped = cupping.taste(searches, weighed, stock, order.batch, order.tolerance)
+    cupped = cupping.taste(searches, weighed, stock, batch, settings.tolerance)
     first = start + number * lanes
     for lane in 0..min(lanes, end - first) {
       invariant cards.size == number * lanes + lane
@@ -244,7 +244,7 @@ pub fn write(
         names,
       )
       prove searches.favorite(lane) == favorites.flavor(start + cards.size)[..favorites.note_count]
-      proof card_is_right(next, searches, weighed, cupped, lane, stock, order)
+      proof card_is_right(next, searches, weighed, cupped, lane, stock, settings)
       spec cards = cards + [next]
     }
   }

@@ -2,8 +2,11 @@ import random
 import ./flavor { Tea }
 import ./page { NoteCount }
 import ./plain
+import ./pursuit { MaxKinds }
+import ./recipe { Increment }
 import ./samples {
   FewKinds, FewLeaves, FewNotes, Kind, ManyKinds, awkward_teas, in_increments, searched, shop, tea,
+  usual,
 }
 import ./sheet { Sheet }
 
@@ -20,43 +23,30 @@ const odd_names: List<Text> = [
   "A name that is a good deal longer than one store can hold",
 ]
 
-fn expect_same_text(stock: Sheet, favorites: [Tea], order: Order) {
+fn expect_same_text(stock: Sheet, favorites: [Tea], settings: Settings) {
   note_count = NoteCount.of(stock.notes.size) else panic("few enough notes")
-  (pantry, flights) = searched(stock.teas, favorites, order.max_kinds)
+  (pantry, flights) = searched(stock.teas, favorites, settings.max_kinds)
   names = Names.new(stock.notes, leaf_labels(Page.of(stock.teas, note_count)))
   text =
-    write(Page.of(favorites, note_count), 0, favorites.size, flights, pantry, names, order).text
+    write(Page.of(favorites, note_count), 0, favorites.size, flights, pantry, names, settings).text
 
   var expected = ""
   for at, favorite in favorites {
     steps = flights[at / lanes].steps_of(at % lanes)
-    expected.add("\n{report.describe(stock, favorite, steps, plain_order(order))}")
+    expected.add("\n{report.describe(stock, favorite, steps, settings)}")
   }
 
   expect text.utf8_lossy() == expected
 }
 
-fn plain_order(order: Order) -> report.Order {
-  report.Order {
-    max_kinds: order.max_kinds,
-    batch: Grams.units(order.batch),
-    increment: order.increment,
-    tolerance: order.tolerance,
-  }
-}
-
-fn order_near(
+fn settings_near(
   max_kinds: MaxKinds,
   batch: BatchUnits,
   increment: Increment,
   tolerance: Level,
-) -> Order {
-  Order {
-    max_kinds,
-    batch: in_increments(Grams.units(batch), increment).units,
-    increment,
-    tolerance,
-  }
+) -> Settings {
+  whole = in_increments(Grams.units(batch), increment)
+  Settings { ..usual, max_kinds, batch: whole, increment, tolerance }
 }
 
 fn note_names(count: Size) -> List<Text> { List.filled_by(count, note => "n".repeat(note + 1)) }
@@ -91,7 +81,7 @@ test "the text is the plain report's" (
   expect_same_text(
     stock,
     favorites,
-    order_near(max_kinds, batch, each(Increment(0.01), increment), tolerance),
+    settings_near(max_kinds, batch, each(Increment(0.01), increment), tolerance),
   )
 }
 
@@ -110,7 +100,7 @@ test "so it is with many leaves, notes and kinds" (
   expect_same_text(
     stock,
     teas.favorites,
-    order_near(max_kinds, batch, each(Increment(0.01), increment), tolerance),
+    settings_near(max_kinds, batch, each(Increment(0.01), increment), tolerance),
   )
 }
 
@@ -126,18 +116,13 @@ test "so it is when the batch is only a few increments" (
   teas = shop(seed, kind, rng.below(40), lanes, note_count)
   stock = Sheet { notes: note_names(note_count), teas: teas.stock }
   batch = (1 + rng.below(10)) * increment.units
-  expect_same_text(stock, teas.favorites, Order { max_kinds, batch, increment, tolerance: 0.1 })
+  expect_same_text(stock, teas.favorites, settings_near(max_kinds, batch, increment, 0.1))
 }
 
 test "so it is for each odd name" {
   name = each(odd_names)
   stock = Sheet { notes: [name, "b"], teas: [tea(name, [0, 4])] }
-  expect_same_text(stock, [tea(name, [5, 4])], Order {
-    max_kinds: 2,
-    batch: 10_000,
-    increment: 0.01,
-    tolerance: 0,
-  })
+  expect_same_text(stock, [tea(name, [5, 4])], Settings { ..usual, max_kinds: 2, tolerance: 0 })
 }
 
 test "and for a sliver among many small shares" {
@@ -147,12 +132,12 @@ test "and for a sliver among many small shares" {
 
   teas.push(tea("Loud", List.filled_by(16, note => if note < 12 { 0 } else { 10 })))
   even = tea("Even", List.filled_by(16, note => if note < 12 { 9 } else { 0.08 }))
-  order = Order { max_kinds: 13, batch: each(99_999, 1_200_000), increment: 0.01, tolerance: 0 }
+  settings = Settings { ..usual, max_kinds: 13, batch: each(Batch(999.99), 12_000), tolerance: 0 }
   stock = Sheet { notes: note_names(16), teas }
-  expect_same_text(stock, [even], order)
+  expect_same_text(stock, [even], settings)
 
   steps = searched(teas, [even], 13).1[0].steps_of(0)
-  expect report.describe(stock, even, steps, plain_order(order)).contains("<0.1%")
+  expect report.describe(stock, even, steps, settings).contains("<0.1%")
 }
 
 // With a few leaves of a few notes each, most favorites have no recipe, for one reason or another.
@@ -164,15 +149,15 @@ test "both blame faint leaves only if one of them has a note of the favorite's" 
       .map(leaf => samples.fade(edit rng, leaf))
   favorites = samples.teas_of(:sparse, edit rng, lanes, note_count)
   stock = Sheet { notes: note_names(note_count), teas }
-  order = Order { max_kinds: 2, batch: 10_000, increment: 0.01, tolerance: 0.5 }
-  expect_same_text(stock, favorites, order)
+  settings = Settings { ..usual, max_kinds: 2 }
+  expect_same_text(stock, favorites, settings)
 
-  for at, steps in plain.search(teas, favorites, order.max_kinds) {
+  for at, steps in plain.search(teas, favorites, settings.max_kinds) {
     favorite = favorites[at]
     has_faint_fit = teas.any(
       leaf => samples.is_too_faint(leaf, favorite) and samples.share_a_note(leaf, favorite)
     )
-    text = report.describe(stock, favorite, steps, plain_order(order))
+    text = report.describe(stock, favorite, steps, settings)
     expect text.contains("strong enough") == (steps.is_empty() and has_faint_fit)
   }
 }

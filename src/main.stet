@@ -8,16 +8,16 @@ import ./cards
 import ./flavor { Level }
 import ./load { Loaded, Store }
 import ./page { Page }
-import ./plan { Limit, Terms }
+import ./plan
 import ./plan_report
 import ./pursuit { MaxKinds }
 import ./recipe { Batch, Increment }
-import ./report { Order }
+import ./report
 import ./search { Finder }
+import ./settings { Limit, Settings, is_multiple }
 import ./sheet { Sheet }
 import ./stores { Favorites, Stock }
 import ./trial
-import ./weighing { BatchUnits }
 
 // Suggests how to approximate a discontinued tea with a few stocked leaves.
 data Options {
@@ -30,7 +30,7 @@ data Options {
 }
   where command is not :plan(..) or batch <= plan.largest_batch,
     "a plan's --batch can't be over 1000000",
-    batch.units % increment.units == 0, "--batch has to be a multiple of --round"
+    is_multiple(batch, increment), "--batch has to be a multiple of --round"
 
 type Command =
   | find(stock: cli.File, favorites: cli.File)  // print a recipe for each favorite
@@ -60,54 +60,43 @@ const recipes_per_job = 256
 // A sheet is packed, unless it has too many notes for that.
 type Contents<S> = packed(Loaded<S>) | wide(Sheet)
 
-fn find(stock_file: cli.File, favorites_file: cli.File, order: Order) {
-  batch = BatchUnits.of(order.batch.units) else return find_in_general(
-    parse(stock_file, read_text(stock_file), none),
-    favorites_file,
-    order,
-  )
+fn find(stock_file: cli.File, favorites_file: cli.File, settings: Settings) {
+  if not cards.can_weigh(settings.batch) {
+    return find_in_general(parse(stock_file, read_text(stock_file), none), favorites_file, settings)
+  }
 
   match take read_sheet<Stock>(stock_file, none) {
-    :packed(stock) => {
-      packed_order = cards.Order {
-        max_kinds: order.max_kinds,
-        batch,
-        increment: order.increment,
-        tolerance: order.tolerance,
-      }
-
-      find_packed(stock, favorites_file, packed_order)
-    }
-    :wide(stock) => find_in_general(stock, favorites_file, order)
+    :packed(stock) => find_packed(stock, favorites_file, settings)
+    :wide(stock) => find_in_general(stock, favorites_file, settings)
   }
 }
 
-fn find_packed(take stock: Loaded<Stock>, favorites_file: cli.File, order: cards.Order) {
+fn find_packed(take stock: Loaded<Stock>, favorites_file: cli.File, settings: Settings) {
   :packed(favorites) = read_sheet<Favorites>(favorites_file, stock.notes)
     else panic("favorites have the stock's notes")
   pages = favorites.teas.pages[..]
   if pages.is_empty() { fail no_teas(favorites_file) }
 
   names = cards.Names.new(stock.notes, take stock.teas.labels)
-  finder = Finder.new(take stock.teas.pantry, pages[0], order.max_kinds)
+  finder = Finder.new(take stock.teas.pantry, pages[0], settings.max_kinds)
   jobs = search.jobs(pages)
   print_in_order(jobs.size, number => {
     job = jobs[number]
-    flights = finder.run(pages[job.page], job, order.max_kinds)
-    cards.write(pages[job.page], job.start, job.end, flights, finder.stock, names, order).text
+    flights = finder.run(pages[job.page], job, settings.max_kinds)
+    cards.write(pages[job.page], job.start, job.end, flights, finder.stock, names, settings).text
   })
 }
 
-fn find_in_general(stock: Sheet, favorites_file: cli.File, order: Order) {
+fn find_in_general(stock: Sheet, favorites_file: cli.File, settings: Settings) {
   favorites = parse(favorites_file, read_text(favorites_file), stock.notes).teas
   if favorites.is_empty() { fail no_teas(favorites_file) }
 
-  searches = search.search(stock.teas, favorites, order.max_kinds)
+  searches = search.search(stock.teas, favorites, settings.max_kinds)
   print_in_order(favorites.size.ceil_div(recipes_per_job), job => {
     var text = ""
     for at in job * recipes_per_job..min((job + 1) * recipes_per_job, favorites.size) {
       text.add("\n")
-      text.add(report.describe(stock, favorites[at], searches[at], order))
+      text.add(report.describe(stock, favorites[at], searches[at], settings))
     }
 
     text.into_bytes()
@@ -135,7 +124,7 @@ fn run_plan(
   favorites_file: cli.File,
   on_hand_file: cli.File,
   orders_file: cli.File,
-  options: Options,
+  settings: Settings,
 ) {
   stock = parse(stock_file, read_text(stock_file), none)
   favorites = parse(favorites_file, read_text(favorites_file), stock.notes).teas
@@ -153,19 +142,12 @@ fn run_plan(
     fail Failure.invalid("{orders_file.text()}: it lists no orders")
   }
 
-  terms = Terms {
-    max_kinds: options.kinds,
-    batch: options.batch,
-    increment: options.increment,
-    limit: options.limit,
-  }
-
-  made = plan.make(stock.teas, favorites, on_hand, requests, terms)
-  print(plan_report.describe(stock, favorites, on_hand, requests, made, options.tolerance))
+  made = plan.make(stock.teas, favorites, on_hand, requests, settings)
+  print(plan_report.describe(stock, favorites, on_hand, requests, made, settings.tolerance))
 }
 
-fn run_trial(seed: Int, order: Order) {
-  outcome = trial.run(seed, trial.tea_count, trial.favorite_count, order)
+fn run_trial(seed: Int, settings: Settings) {
+  outcome = trial.run(seed, trial.tea_count, trial.favorite_count, settings)
   print(outcome.text)
   if outcome.differences > 0 { fail Failure.searches_disagree }
 }
@@ -205,17 +187,19 @@ fn print(text: [u8]) {
 }
 
 fn run(options: Options) {
-  order = Order {
+  settings = Settings {
     max_kinds: options.kinds,
     batch: options.batch,
     increment: options.increment,
     tolerance: options.tolerance,
+    limit: options.limit,
   }
 
   match options.command {
-    :find(stock, favorites) => find(stock, favorites, order)
-    :plan(stock, favorites, on_hand, orders) => run_plan(stock, favorites, on_hand, orders, options)
-    :trial(settings) => run_trial(settings.seed, order)
+    :find(stock, favorites) => find(stock, favorites, settings)
+    :plan(stock, favorites, on_hand, orders) =>
+      run_plan(stock, favorites, on_hand, orders, settings)
+    :trial(Trial { seed }) => run_trial(seed, settings)
   }
 }
 

@@ -272,10 +272,10 @@ test "files that are read in pieces get the plain search's recipes" with scenari
   sheet = Sheet { notes, teas: teas.stock }
 
   // In so heavy a batch, the last bit of a score shows in the weights.
-  order = Order { max_kinds: 4, batch: 10_000_000_000_000, increment: 0.01, tolerance: 0.5 }
-  searches = plain.search(teas.stock, teas.favorites, order.max_kinds)
+  settings = Settings { ..samples.usual, max_kinds: 4, batch: 10_000_000_000_000 }
+  searches = plain.search(teas.stock, teas.favorites, settings.max_kinds)
   recipes =
-    List.filled_by(40, at => report.describe(sheet, teas.favorites[at], searches[at], order))
+    List.filled_by(40, at => report.describe(sheet, teas.favorites[at], searches[at], settings))
 
   with_tool(() => {
     write_file("stock", padded_sheet(notes, teas.stock, 900))

@@ -6,17 +6,11 @@ import ./amounts { Batches, OnHand, Request, most_orders }
 import ./flavor { Tea }
 import ./intensity { is_too_faint }
 import ./offer { Catalog, Offer }
-import ./pursuit { MaxKinds }
-import ./recipe { Batch, Grams, Increment, Portion }
+import ./recipe { Batch, Grams, Portion }
+import ./settings { Settings }
 import ./tasting { Percent, printed_mismatch }
 
-// The worst mismatch that the blender will accept.
-pub type Limit = Percent where 0 <= it <= 100
-
 pub const largest_batch: Batch = 1_000_000
-
-pub data Terms { max_kinds: MaxKinds, batch: Batch, increment: Increment, limit: Limit }
-  where batch <= largest_batch, batch.units % increment.units == 0
 
 // Some batches of one recipe. The portions are for one batch.
 pub data Lot { portions: List<Portion>, batches: Batches }
@@ -51,19 +45,24 @@ spec fn needed_by(filling: Filling, leaf: Int) -> Int {
 }
 
 // Rules 1, 2, 3 and 7 of NOTES.md, and the first half of rule 12.
-spec fn is_recipe(portions: [Portion], stock: [Tea], favorite: Tea, terms: Terms) -> Bool {
+spec fn is_recipe(portions: [Portion], stock: [Tea], favorite: Tea, settings: Settings) -> Bool {
   not portions.is_empty()
-    and recipe.keeps_rules(portions, stock.size, terms.max_kinds, terms.batch.units)
-    and recipe.can_be_weighed(portions, terms.increment)
+    and recipe.keeps_rules(portions, stock.size, settings.max_kinds, settings.batch.units)
+    and recipe.can_be_weighed(portions, settings.increment)
     and every portion in portions {
       not is_too_faint(stock[portion.leaf].hundredths(), favorite.hundredths())
     }
 }
 
-spec fn is_acceptable(portions: [Portion], stock: [Tea], favorite: Tea, terms: Terms) -> Bool {
-  is_recipe(portions, stock, favorite, terms)
+spec fn is_acceptable(
+  portions: [Portion],
+  stock: [Tea],
+  favorite: Tea,
+  settings: Settings,
+) -> Bool {
+  is_recipe(portions, stock, favorite, settings)
     and printed_mismatch(stock, portions, favorite) returns _
-    and printed_mismatch(stock, portions, favorite) <= terms.limit
+    and printed_mismatch(stock, portions, favorite) <= settings.limit
 }
 
 // The batches add up, each recipe is acceptable, and one that isn't made was over the limit.
@@ -72,20 +71,20 @@ spec fn keeps_terms(
   stock: [Tea],
   favorite: Tea,
   ordered: Int,
-  terms: Terms,
+  settings: Settings,
 ) -> Bool {
   filling.made.sum(lot => Int(lot.batches)) + (filling.shortfall?.batches else 0) == ordered
-    and (every lot in filling.made { is_acceptable(lot.portions, stock, favorite, terms) })
+    and (every lot in filling.made { is_acceptable(lot.portions, stock, favorite, settings) })
     and if filling.shortfall is some(shortfall) {
-      (shortfall.mismatch is not some(mismatch) or mismatch > terms.limit)
-        and is_judged_rightly(shortfall.ideal, stock, favorite, terms)
+      (shortfall.mismatch is not some(mismatch) or mismatch > settings.limit)
+        and is_judged_rightly(shortfall.ideal, stock, favorite, settings)
     }
 }
 
-spec fn is_judged_rightly(ideal: Ideal, stock: [Tea], favorite: Tea, terms: Terms) -> Bool {
+spec fn is_judged_rightly(ideal: Ideal, stock: [Tea], favorite: Tea, settings: Settings) -> Bool {
   match ideal {
-    :within_limit(portions) => is_acceptable(portions, stock, favorite, terms)
-    :over_limit(mismatch) => mismatch > terms.limit
+    :within_limit(portions) => is_acceptable(portions, stock, favorite, settings)
+    :over_limit(mismatch) => mismatch > settings.limit
     :no_recipe => true
   }
 }
@@ -95,9 +94,9 @@ pub fn make(
   favorites: [Tea],
   on_hand: [OnHand],
   requests: [Request],
-  terms: Terms,
+  settings: Settings,
 ) -> Plan {
-  require on_hand.size == stock.size, not favorites.is_empty()
+  require on_hand.size == stock.size, not favorites.is_empty(), settings.batch <= largest_batch
 
   proved require requests.size <= most_orders
 
@@ -109,7 +108,7 @@ pub fn make(
 
   // Rule 11, and the first half of rule 10.
   claim result.fillings.size == requests.size and every at, request in requests {
-    keeps_terms(result.fillings[at], stock, favorites[request.favorite], request.batches, terms)
+    keeps_terms(result.fillings[at], stock, favorites[request.favorite], request.batches, settings)
   }
 
   // Rule 13: what I have and what I buy are enough for every recipe, and nothing bought is spare.
@@ -129,7 +128,7 @@ pub fn make(
       favorites,
       on_hand,
       requests,
-      terms,
+      settings,
     )
 
   var left = copy on_hand, fillings = List<Filling>(), idle_run: Size = 0
@@ -142,24 +141,24 @@ pub fn make(
 
     invariant every at in 0..fillings.size { requests[at].favorite < favorites.size }
     invariant every at, filling in fillings {
-      keeps_terms(filling, stock, favorites[requests[at].favorite], requests[at].batches, terms)
+      keeps_terms(filling, stock, favorites[requests[at].favorite], requests[at].batches, settings)
     }
 
-    invariant are_in_turn(fillings, catalog, favorites, on_hand, requests, terms)
+    invariant are_in_turn(fillings, catalog, favorites, on_hand, requests, settings)
 
     spec (first, start) = (fillings.size, left)
 
     tried = parallel.map(
       requests[fillings.size..].first_items(tried_at_once(fillings, idle_run)),
-      request => fill(left, catalog, favorites[request.favorite], request.batches, terms),
+      request => fill(left, catalog, favorites[request.favorite], request.batches, settings),
     )
 
     for done, filling in tried {
       invariant fillings.size == first + done and left == start
-      invariant are_in_turn(fillings, catalog, favorites, on_hand, requests, terms)
+      invariant are_in_turn(fillings, catalog, favorites, on_hand, requests, settings)
 
       prove left == left_after(on_hand, fillings) by { is_left_after(on_hand, fillings, left) }
-      prove is_next(filling, left, catalog, favorites, requests[fillings.size], terms)
+      prove is_next(filling, left, catalog, favorites, requests[fillings.size], settings)
       fillings.push(filling)
       deduct_all(edit left, filling.made)
       idle_run = if filling.made.is_empty() { idle_run + 1 } else { 0 }
@@ -194,10 +193,10 @@ fn fill(
   catalog: Catalog,
   favorite: Tea,
   ordered: Batches,
-  terms: Terms,
+  settings: Settings,
 ) -> Filling {
   proved require on_hand.size == catalog.stock.size
-  claim keeps_terms(result, catalog.stock, favorite, ordered, terms)
+  claim keeps_terms(result, catalog.stock, favorite, ordered, settings)
   claim has_enough(on_hand, result.made)
 
   var offered = Offer.new(catalog, :held, favorite), made = List<Lot>(), needed = ordered
@@ -209,12 +208,15 @@ fn fill(
   loop {
     invariant identical(offered.catalog, catalog) and identical(offered.favorite, favorite)
     invariant made.sum(lot => Int(lot.batches)) + needed == ordered
-    invariant every lot in made { is_acceptable(lot.portions, catalog.stock, favorite, terms) }
+    invariant every lot in made {
+      is_acceptable(lot.portions, catalog.stock, favorite, settings)
+    }
+
     invariant is_deducted(on_hand, left, made)
 
-    found = blend_from(offered, terms)
-    if found is not some(blend) or blend.mismatch > terms.limit {
-      ideal = ideal_recipe(catalog, favorite, terms)
+    found = blend_from(offered, settings)
+    if found is not some(blend) or blend.mismatch > settings.limit {
+      ideal = ideal_recipe(catalog, favorite, settings)
       return Filling {
         made,
         shortfall: Shortfall { batches: needed, mismatch: found?.mismatch, ideal },
@@ -243,26 +245,26 @@ fn fill(
   }
 }
 
-fn ideal_recipe(catalog: Catalog, favorite: Tea, terms: Terms) -> Ideal {
-  claim is_judged_rightly(result, catalog.stock, favorite, terms)
+fn ideal_recipe(catalog: Catalog, favorite: Tea, settings: Settings) -> Ideal {
+  claim is_judged_rightly(result, catalog.stock, favorite, settings)
 
-  blend = blend_from(Offer.new(catalog, :whole_stock, favorite), terms) else return :no_recipe
-  if blend.mismatch > terms.limit { return :over_limit(blend.mismatch) }
+  blend = blend_from(Offer.new(catalog, :whole_stock, favorite), settings) else return :no_recipe
+  if blend.mismatch > settings.limit { return :over_limit(blend.mismatch) }
   :within_limit(blend.portions)
 }
 
 // Returns the recipe that `find` would give if the stock had only the offered leaves.
-fn blend_from(offered: Offer, terms: Terms) -> Blend? {
+fn blend_from(offered: Offer, settings: Settings) -> Blend? {
   claim if result is some(blend) {
-    is_recipe(blend.portions, offered.catalog.stock, offered.favorite, terms)
+    is_recipe(blend.portions, offered.catalog.stock, offered.favorite, settings)
       and printed_mismatch(offered.catalog.stock, blend.portions, offered.favorite) returns _
       and blend.mismatch
         == printed_mismatch(offered.catalog.stock, blend.portions, offered.favorite)
   }
 
   stock = offered.catalog.stock
-  steps = offered.search(terms.max_kinds)
-  portions = recipe.weigh(stock, steps, terms.max_kinds, terms.batch, terms.increment)
+  steps = offered.search(settings.max_kinds)
+  portions = recipe.weigh(stock, steps, settings.max_kinds, settings.batch, settings.increment)
   if portions.is_empty() { return none }
 
   Blend { portions, mismatch: printed_mismatch(stock, portions, offered.favorite) }

@@ -1,7 +1,6 @@
 import random
-import ./samples { FewKinds, Kind, tea }
-
-const usual = Terms { max_kinds: 5, batch: 100, increment: 0.01, limit: 40 }
+import ./samples { FewKinds, Kind, tea, usual }
+import ./settings { Limit }
 
 fn portions_of(weights: [(Size, Grams)]) -> List<Portion> {
   weights.map(((leaf, grams)) => Portion { leaf, grams })
@@ -26,7 +25,7 @@ test "a leaf that one order sets aside is there for the next" {
   stock = [tea("Assam", [8, 0]), tea("Lapsang", [0, 8])]
   favorites = [tea("Breakfast", [8, 0]), tea("Caravan", [2, 6])]
   requests = [Request { favorite: 0, batches: 5 }, Request { favorite: 1, batches: 4 }]
-  expect make(stock, favorites, [260, 1000], requests, Terms { ..usual, limit: 25 }) == Plan {
+  expect make(stock, favorites, [260, 1000], requests, Settings { ..usual, limit: 25 }) == Plan {
     fillings: [
       Filling {
         made: [lot(2, [(0, 100)])],
@@ -53,7 +52,7 @@ test "a leaf that one order sets aside is there for the next" {
 test "the limit goes by the mismatch as it's printed" {
   // The exact mismatch is 6.24%.
   (limit, left) = each((Limit(6.2), OnHand(0)), (6.1, 100))
-  found = make([tea("Assam", [8, 0.5])], [tea("Breakfast", [8, 0])], [100], order_of(1), Terms {
+  found = make([tea("Assam", [8, 0.5])], [tea("Breakfast", [8, 0])], [100], order_of(1), Settings {
     ..usual,
     limit,
   })
@@ -63,8 +62,8 @@ test "the limit goes by the mismatch as it's printed" {
 
 test "nothing is bought for a recipe that's over the limit" {
   (limit, to_buy) = each((Limit(6.2), Grams.units(30_000)), (6.1, 0))
-  terms = Terms { ..usual, limit }
-  found = make([tea("Assam", [8, 0.5])], [tea("Breakfast", [8, 0])], [0], order_of(3), terms)
+  settings = Settings { ..usual, limit }
+  found = make([tea("Assam", [8, 0.5])], [tea("Breakfast", [8, 0])], [0], order_of(3), settings)
   expect found.to_buy == [to_buy]
 }
 
@@ -72,7 +71,8 @@ test "leaf that a later order uses has to be bought again for an earlier one" {
   stock = [tea("Assam", [8, 0]), tea("Lapsang", [0, 8])]
   favorites = [tea("Caravan", [2, 6]), tea("Smoke", [0, 8])]
   requests = [Request { favorite: 0, batches: 2 }, Request { favorite: 1, batches: 1 }]
-  expect make(stock, favorites, [0, 160], requests, Terms { ..usual, limit: 25 }).to_buy == [50, 90]
+  expect make(stock, favorites, [0, 160], requests, Settings { ..usual, limit: 25 }).to_buy
+    == [50, 90]
 }
 
 test "orders that are tried at once don't get the same leaf" {
@@ -95,8 +95,8 @@ test "a plan accounts for every gram and batch, and later orders change no earli
   limit: Limit,
 ) {
   day = samples.day(seed, kind)
-  terms = Terms { max_kinds, batch: day.batch, increment: day.increment, limit }
-  found = make(day.stock, day.favorites, day.on_hand, day.requests, terms)
+  settings = Settings { ..usual, max_kinds, batch: day.batch, increment: day.increment, limit }
+  found = make(day.stock, day.favorites, day.on_hand, day.requests, settings)
 
   var total = found.left.map(grams => grams.units)
   for at, request in day.requests {
@@ -113,6 +113,6 @@ test "a plan accounts for every gram and batch, and later orders change no earli
 
   var rng = random.new(seed)
   count = rng.below(day.requests.size)
-  earlier = make(day.stock, day.favorites, day.on_hand, day.requests[..count], terms)
+  earlier = make(day.stock, day.favorites, day.on_hand, day.requests[..count], settings)
   expect earlier.fillings == found.fillings[..count]
 }

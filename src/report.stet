@@ -3,20 +3,17 @@ import printf
 import unicode
 import ./flavor { Level, Points, Tea }
 import ./intensity
-import ./pursuit { MaxKinds, Step }
-import ./recipe { Batch, Increment, Portion }
+import ./pursuit { Step }
+import ./recipe { Portion }
+import ./settings { Settings }
 import ./sheet { Sheet }
 import ./tasting { Percent, Side }
 
-// What the blender asks for.
-pub data Order { max_kinds: MaxKinds, batch: Batch, increment: Increment, tolerance: Level }
-  where batch.units % increment.units == 0
+pub fn describe(stock: Sheet, favorite: Tea, steps: [Step], settings: Settings) -> Text {
+  proved require pursuit.keeps_to(steps, stock.teas.size, settings.max_kinds)
 
-pub fn describe(stock: Sheet, favorite: Tea, steps: [Step], order: Order) -> Text {
-  proved require pursuit.keeps_to(steps, stock.teas.size, order.max_kinds)
-
-  portions = recipe.weigh(stock.teas, steps, order.max_kinds, order.batch, order.increment)
-  "{title(favorite)}\n{details(stock, favorite, portions, order.tolerance)}"
+  portions = recipe.weigh(stock.teas, steps, settings.max_kinds, settings.batch, settings.increment)
+  "{title(favorite)}\n{details(stock, favorite, portions, settings.tolerance)}"
 }
 
 pub fn title(favorite: Tea) -> Text { printf.replace_control_chars(favorite.name) }

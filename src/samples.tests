@@ -8,6 +8,7 @@ import ./pantry { Pantry }
 import ./pursuit { MaxKinds, Step }
 import ./recipe { Batch, Grams, Increment }
 import ./search { Finder, Job }
+import ./settings { Settings }
 
 pub type FewKinds = Int where 1 <= it <= 6
 pub type FewLeaves = Int where 0 <= it <= 40
@@ -15,6 +16,8 @@ pub type FewNotes = Int where 1 <= it <= 12
 
 // These go past one group of chosen leaves.
 pub type ManyKinds = Int where 1 <= it <= 20
+
+pub const usual = Settings { max_kinds: 5, batch: 100, increment: 0.01, tolerance: 0.5, limit: 40 }
 
 pub fn tea(name: Str, levels: List<Level>) -> Tea { Tea { name, levels } }
 

@@ -5,8 +5,9 @@ import ./invent
 import ./plain
 import ./pursuit { Step }
 import ./recipe
-import ./report { Order }
+import ./report
 import ./search
+import ./settings { Settings }
 import ./sheet { Sheet }
 import ./tasting
 
@@ -16,7 +17,7 @@ pub const favorite_count = 1000
 // `differences` counts the favorites on which the two searches disagree.
 pub data Outcome { text: Text, differences: Int }
 
-pub fn run(seed: Int, teas: Size, lost: Size, order: Order) -> Outcome {
+pub fn run(seed: Int, teas: Size, lost: Size, settings: Settings) -> Outcome {
   require teas > 0, lost > 0
 
   var rng = random.new(seed)
@@ -24,9 +25,9 @@ pub fn run(seed: Int, teas: Size, lost: Size, order: Order) -> Outcome {
   favorites = invent.favorites(edit rng, stock.teas, lost)
 
   start = Clock.monotonic()
-  found = search.search(stock.teas, favorites, order.max_kinds)
+  found = search.search(stock.teas, favorites, settings.max_kinds)
   middle = Clock.monotonic()
-  expected = plain.search(stock.teas, favorites, order.max_kinds)
+  expected = plain.search(stock.teas, favorites, settings.max_kinds)
   end = Clock.monotonic()
 
   differences = count_differences(found, expected)
@@ -42,7 +43,7 @@ pub fn run(seed: Int, teas: Size, lost: Size, order: Order) -> Outcome {
       "They DISAGREE on {differences.with_noun("favorite", "favorites")}.\n"
     }
   )
-  text.add(examples(stock, favorites, found, order))
+  text.add(examples(stock, favorites, found, settings))
   Outcome { text, differences }
 }
 
@@ -56,11 +57,14 @@ fn count_differences(found: [List<Step>], expected: [List<Step>]) -> Int {
 }
 
 // Shows the best, median and worst recipes.
-fn examples(stock: Sheet, favorites: [Tea], found: [List<Step>], order: Order) -> Text {
-  proved require every steps in found { pursuit.keeps_to(steps, stock.teas.size, order.max_kinds) }
+fn examples(stock: Sheet, favorites: [Tea], found: [List<Step>], settings: Settings) -> Text {
+  proved require every steps in found {
+    pursuit.keeps_to(steps, stock.teas.size, settings.max_kinds)
+  }
 
   mismatches = List.filled_by(favorites.size, at => {
-    portions = recipe.weigh(stock.teas, found[at], order.max_kinds, order.batch, order.increment)
+    portions =
+      recipe.weigh(stock.teas, found[at], settings.max_kinds, settings.batch, settings.increment)
     tasting.taste(stock.teas, portions, favorites[at]).mismatch
   })
 
@@ -69,7 +73,7 @@ fn examples(stock: Sheet, favorites: [Tea], found: [List<Step>], order: Order) -
   var text = ""
   for (title, rank) in [("Best", 0), ("Median", ranked.size / 2), ("Worst", ranked.size - 1)] {
     at = ranked[rank]
-    text.add("\n{title} match: {report.describe(stock, favorites[at], found[at], order)}")
+    text.add("\n{title} match: {report.describe(stock, favorites[at], found[at], settings)}")
   }
 
   text

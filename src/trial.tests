@@ -1,10 +1,7 @@
+import ./samples { usual }
+
 test "a small trial agrees, and shows three recipes" {
-  outcome = run(each(1, 2), 40, 7, Order {
-    max_kinds: each(1, 5),
-    batch: 100,
-    increment: 0.01,
-    tolerance: 0.5,
-  })
+  outcome = run(each(1, 2), 40, 7, Settings { ..usual, max_kinds: each(1, 5) })
 
   expect outcome.differences == 0
   expect outcome.text.contains(": 40 teas, 48 flavor notes, 7 lost favorites\n")

@@ -61,7 +61,7 @@ proof fn card_is_right(
   cupped: Cupped,
   lane: Lane,
   stock: Pantry,
-  order: Order,
+  settings: Settings,
 ) {
   spec as_weighed = cup.blend_of(stock.flavors, weighed.portions(lane), searches.note_count)
 
@@ -71,13 +71,13 @@ proof fn card_is_right(
     searches,
     lane,
     stock,
-    order.max_kinds,
-    order.batch,
-    order.increment,
+    settings.max_kinds,
+    settings.batch.units,
+    settings.increment,
   )
-  require cupped.describes(lane, as_weighed, searches.favorite(lane), order.tolerance)
+  require cupped.describes(lane, as_weighed, searches.favorite(lane), settings.tolerance)
 
-  claim card.is_right(searches.favorite(lane), searches, lane, stock, order)
+  claim card.is_right(searches.favorite(lane), searches, lane, stock, settings)
 
   flight.no_pick_is_too_faint(searches, stock, lane)
   if card.has_flavor {
@@ -87,7 +87,7 @@ proof fn card_is_right(
       faults_on(card.strong),
       card.levels,
       searches.favorite(lane),
-      order.tolerance,
+      settings.tolerance,
     )
   }
 }

@@ -27,13 +27,13 @@ spec fn are_in_turn(
   favorites: [Tea],
   on_hand: [OnHand],
   requests: [Request],
-  terms: Terms,
+  settings: Settings,
 ) -> Bool {
   last = fillings.last() else return true
   earlier = fillings[..fillings.size - 1]
   request = requests.get(earlier.size) else return false
-  are_in_turn(earlier, catalog, favorites, on_hand, requests, terms)
-    and is_next(last, left_after(on_hand, earlier), catalog, favorites, request, terms)
+  are_in_turn(earlier, catalog, favorites, on_hand, requests, settings)
+    and is_next(last, left_after(on_hand, earlier), catalog, favorites, request, settings)
 }
 
 spec fn is_next(
@@ -42,12 +42,12 @@ spec fn is_next(
   catalog: Catalog,
   favorites: [Tea],
   request: Request,
-  terms: Terms,
+  settings: Settings,
 ) -> Bool {
   favorite = favorites.get(request.favorite) else return false
   left.size == catalog.stock.size
-    and fill(left, catalog, favorite, request.batches, terms) returns _
-    and filling == fill(left, catalog, favorite, request.batches, terms)
+    and fill(left, catalog, favorite, request.batches, settings) returns _
+    and filling == fill(left, catalog, favorite, request.batches, settings)
 }
 
 proof fn is_left_after(on_hand: [OnHand], fillings: [Filling], left: [OnHand]) {
@@ -66,24 +66,24 @@ pub proof fn later_orders_change_nothing(
   on_hand: [OnHand],
   requests: [Request],
   count: Size,
-  terms: Terms,
+  settings: Settings,
 ) {
-  require on_hand.size == stock.size, not favorites.is_empty()
+  require on_hand.size == stock.size, not favorites.is_empty(), settings.batch <= largest_batch
   require count <= requests.size <= most_orders
 
-  claim if make(stock, favorites, on_hand, requests[..count], terms) returns short
-      and make(stock, favorites, on_hand, requests, terms) returns long {
+  claim if make(stock, favorites, on_hand, requests[..count], settings) returns short
+      and make(stock, favorites, on_hand, requests, settings) returns long {
     short.fillings == long.fillings[..count]
   } by {
     never_fork(
-      make(stock, favorites, on_hand, requests[..count], terms).fillings,
-      make(stock, favorites, on_hand, requests, terms).fillings,
+      make(stock, favorites, on_hand, requests[..count], settings).fillings,
+      make(stock, favorites, on_hand, requests, settings).fillings,
       catalog_for(stock, favorites, on_hand),
       favorites,
       on_hand,
       requests,
       count,
-      terms,
+      settings,
     )
   }
 }
@@ -96,11 +96,11 @@ proof fn never_fork(
   on_hand: [OnHand],
   requests: [Request],
   count: Size,
-  terms: Terms,
+  settings: Settings,
 ) {
   require short.size <= long.size, short.size <= count <= requests.size
-  require are_in_turn(short, catalog, favorites, on_hand, requests[..count], terms)
-  require are_in_turn(long, catalog, favorites, on_hand, requests, terms)
+  require are_in_turn(short, catalog, favorites, on_hand, requests[..count], settings)
+  require are_in_turn(long, catalog, favorites, on_hand, requests, settings)
   decreases long.size
 
   claim short == long[..short.size]
@@ -114,6 +114,6 @@ proof fn never_fork(
     on_hand,
     requests,
     count,
-    terms,
+    settings,
   )
 }
