@@ -10,7 +10,7 @@ pub type Batches = Int where 1 <= it <= 10_000
 pub const most_orders = 1_000_000
 
 // One row of the orders. `favorite` is a position among the favorites.
-pub data Request { favorite: Size, batches: Batches }
+pub data Order { favorite: Size, batches: Batches }
 
 // Returns the grams of each stocked leaf.
 pub fn read_on_hand(text: Str, stock: [Tea]) -> List<OnHand> {
@@ -26,12 +26,12 @@ pub fn read_on_hand(text: Str, stock: [Tea]) -> List<OnHand> {
   on_hand
 }
 
-pub fn read_orders(text: Str, favorites: [Tea]) -> List<Request> {
+pub fn read_orders(text: Str, favorites: [Tea]) -> List<Order> {
   claim if succeeds { result.size <= most_orders }
 
-  var requests = List<Request>()
+  var orders = List<Order>()
   each_row(text, "batches", favorites, "favorites", (favorite, cell, line) => {
-    if requests.size == most_orders {
+    if orders.size == most_orders {
       fail Invalid { line, message: "a plan can't have over {most_orders.with_commas()} orders" }
     }
 
@@ -40,10 +40,10 @@ pub fn read_orders(text: Str, favorites: [Tea]) -> List<Request> {
       message: "batches is \"{cell}\", which isn't a whole number from 1 to 10,000",
     }
 
-    requests.push(Request { favorite, batches })
+    orders.push(Order { favorite, batches })
   })
 
-  requests
+  orders
 }
 
 // Passes on each row's position among the teas, its second cell and its line.

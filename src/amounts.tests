@@ -29,7 +29,7 @@ test "every weight reads back as it was written" (grams: OnHand) {
 
 test "orders keep the file's order" {
   expect read_orders("Name,Batches\nLAPSANG, 10000\n\nassam,1.0\n", teas())
-    == [Request { favorite: 2, batches: 10_000 }, Request { favorite: 0, batches: 1 }]
+    == [Order { favorite: 2, batches: 10_000 }, Order { favorite: 0, batches: 1 }]
 }
 
 test "a mistake is refused, with its line" {

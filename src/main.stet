@@ -134,16 +134,16 @@ fn run_plan(
     fail mistake_in(on_hand_file, mistake)
   }
 
-  requests = amounts.read_orders(read_text(orders_file), favorites) catch sheet.Invalid(mistake) {
+  orders = amounts.read_orders(read_text(orders_file), favorites) catch sheet.Invalid(mistake) {
     fail mistake_in(orders_file, mistake)
   }
 
-  if requests.is_empty() {
+  if orders.is_empty() {
     fail Failure.invalid("{orders_file.text()}: it lists no orders")
   }
 
-  made = plan.make(stock.teas, favorites, on_hand, requests, settings)
-  print(plan_report.describe(stock, favorites, on_hand, requests, made, settings.tolerance))
+  made = plan.make(stock.teas, favorites, on_hand, orders, settings)
+  print(plan_report.describe(stock, favorites, on_hand, orders, made, settings.tolerance))
 }
 
 fn run_trial(seed: Int, settings: Settings) {

@@ -1321,9 +1321,9 @@ fn notes_for(day: Day) -> List<Text> {
 fn plan_by_hand(day: Day, options: Str, limit: Limit) -> Text {
   var left = day.on_hand.map(grams => Grams.units(grams.units))
   var wanted = List<Grams>.filled(left.size, 0), blocks = List<Text>()
-  for request in day.requests {
-    favorite = day.favorites[request.favorite]
-    var needed: Int = request.batches, aside = Set<Size>()
+  for order in day.orders {
+    favorite = day.favorites[order.favorite]
+    var needed: Int = order.batches, aside = Set<Size>()
     for leaf, grams in left {
       if grams == 0 { aside.add(leaf) }
     }
@@ -1337,7 +1337,7 @@ fn plan_by_hand(day: Day, options: Str, limit: Limit) -> Text {
       found = found_card(day, leaves, favorite, options)
       if found is not some(card) or card.mismatch > limit {
         gives = found.map(bad => "a mismatch of {bad.mismatch}%") else "no recipe"
-        title = "{favorite.name}: {needed} of {request.batches} batches"
+        title = "{favorite.name}: {needed} of {order.batches} batches"
         var block = "{title} not made\n  What's left gives {gives}.\n"
         match found_card(day, day.stock, favorite, options) {
           some(best) if best.mismatch <= limit => {
@@ -1362,7 +1362,7 @@ fn plan_by_hand(day: Day, options: Str, limit: Limit) -> Text {
       }
 
       if made > 0 {
-        blocks.push("{favorite.name}: {made} of {request.batches} batches\n{card.text}")
+        blocks.push("{favorite.name}: {made} of {order.batches} batches\n{card.text}")
       }
 
       for (leaf, grams) in card.weights {
@@ -1393,12 +1393,12 @@ fn options_for(day: Day, max_kinds: FewKinds) -> Text {
 
 fn run_plan_for(day: Day, options: Str, limit: Limit) -> CommandResult {
   have = List.filled_by(day.stock.size, leaf => "{day.stock[leaf].name},{day.on_hand[leaf]}\n")
-  orders = day.requests.map(one => "{day.favorites[one.favorite].name},{one.batches}\n")
+  ordered = day.orders.map(one => "{day.favorites[one.favorite].name},{one.batches}\n")
   run_plan_on(
     padded_sheet(notes_for(day), day.stock, 0),
     padded_sheet(notes_for(day), day.favorites, 0),
     "name,grams\n{have.join("")}",
-    "name,batches\n{orders.join("")}",
+    "name,batches\n{ordered.join("")}",
     "{options} --limit {limit}",
   )
 }

@@ -2,7 +2,7 @@
 part proofs/plan
 
 import parallel
-import ./amounts { Batches, OnHand, Request, most_orders }
+import ./amounts { Batches, OnHand, Order, most_orders }
 import ./flavor { Tea }
 import ./intensity { is_too_faint }
 import ./offer { Catalog, Offer }
@@ -13,16 +13,17 @@ import ./tasting { Percent, printed_mismatch }
 pub const largest_batch: Batch = 1_000_000
 
 // Some batches of one recipe. The portions are for one batch.
-pub data Lot { portions: List<Portion>, batches: Batches }
+pub data BatchRun { portions: List<Portion>, batches: Batches }
 
 // The part of an order that isn't made. `mismatch` is that of the recipe from what's left, if any.
-pub data Shortfall { batches: Batches, mismatch: Percent?, ideal: Ideal }
+pub data Shortfall { batches: Batches, mismatch: Percent?, whole_stock: WholeStockRecipe }
 
-// The recipe that `find` gives from the whole stock. Leaf is only bought for one within the limit.
-pub type Ideal = within_limit(List<Portion>) | over_limit(Percent) | no_recipe
+// What `find` gives from the whole stock, which may not be the closest blend. Leaf is only bought
+// for a recipe that's within the limit.
+pub type WholeStockRecipe = within_limit(List<Portion>) | over_limit(Percent) | no_recipe
 
 // What became of one order.
-pub data Filling { made: List<Lot>, shortfall: Shortfall? }
+pub data Filling { made: List<BatchRun>, shortfall: Shortfall? }
 
 // There's a filling for each order. The other lists have the grams of each stocked leaf.
 pub data Plan { fillings: List<Filling>, left: List<OnHand>, to_buy: List<Grams> }
@@ -34,13 +35,13 @@ spec fn weight_in(portions: [Portion], leaf: Int) -> Int {
   portions.sum(portion => if portion.leaf == leaf { portion.grams.units } else { 0 })
 }
 
-spec fn used_by(made: [Lot], leaf: Int) -> Int {
-  made.sum(lot => lot.batches * weight_in(lot.portions, leaf))
+spec fn used_by(made: [BatchRun], leaf: Int) -> Int {
+  made.sum(run => run.batches * weight_in(run.portions, leaf))
 }
 
 spec fn needed_by(filling: Filling, leaf: Int) -> Int {
   shortfall = filling.shortfall else return 0
-  :within_limit(portions) = shortfall.ideal else return 0
+  :within_limit(portions) = shortfall.whole_stock else return 0
   shortfall.batches * weight_in(portions, leaf)
 }
 
@@ -66,23 +67,28 @@ spec fn is_acceptable(
 }
 
 // The batches add up, each recipe is acceptable, and one that isn't made was over the limit.
-spec fn keeps_terms(
+spec fn is_sound_filling(
   filling: Filling,
   stock: [Tea],
   favorite: Tea,
   ordered: Int,
   settings: Settings,
 ) -> Bool {
-  filling.made.sum(lot => Int(lot.batches)) + (filling.shortfall?.batches else 0) == ordered
-    and (every lot in filling.made { is_acceptable(lot.portions, stock, favorite, settings) })
+  filling.made.sum(run => Int(run.batches)) + (filling.shortfall?.batches else 0) == ordered
+    and (every run in filling.made { is_acceptable(run.portions, stock, favorite, settings) })
     and if filling.shortfall is some(shortfall) {
       (shortfall.mismatch is not some(mismatch) or mismatch > settings.limit)
-        and is_judged_rightly(shortfall.ideal, stock, favorite, settings)
+        and is_judged_rightly(shortfall.whole_stock, stock, favorite, settings)
     }
 }
 
-spec fn is_judged_rightly(ideal: Ideal, stock: [Tea], favorite: Tea, settings: Settings) -> Bool {
-  match ideal {
+spec fn is_judged_rightly(
+  whole_stock: WholeStockRecipe,
+  stock: [Tea],
+  favorite: Tea,
+  settings: Settings,
+) -> Bool {
+  match whole_stock {
     :within_limit(portions) => is_acceptable(portions, stock, favorite, settings)
     :over_limit(mismatch) => mismatch > settings.limit
     :no_recipe => true
@@ -93,12 +99,12 @@ pub fn make(
   stock: [Tea],
   favorites: [Tea],
   on_hand: [OnHand],
-  requests: [Request],
+  orders: [Order],
   settings: Settings,
 ) -> Plan {
   require on_hand.size == stock.size, not favorites.is_empty(), settings.batch <= largest_batch
 
-  proved require requests.size <= most_orders
+  proved require orders.size <= most_orders
 
   // Rule 9 of NOTES.md. What's left can't be below zero, by its type.
   claim result.left.size == stock.size and every leaf in 0..stock.size {
@@ -107,8 +113,8 @@ pub fn make(
   }
 
   // Rule 11, and the first half of rule 10.
-  claim result.fillings.size == requests.size and every at, request in requests {
-    keeps_terms(result.fillings[at], stock, favorites[request.favorite], request.batches, settings)
+  claim result.fillings.size == orders.size and every at, order in orders {
+    is_sound_filling(result.fillings[at], stock, favorites[order.favorite], order.batches, settings)
   }
 
   // Rule 13: what I have and what I buy are enough for every recipe, and nothing bought is spare.
@@ -127,38 +133,38 @@ pub fn make(
       catalog_for(stock, favorites, on_hand),
       favorites,
       on_hand,
-      requests,
+      orders,
       settings,
     )
 
   var left = copy on_hand, fillings = List<Filling>(), idle_run: Size = 0
   catalog = catalog_for(stock, favorites, on_hand)
-  while fillings.size < requests.size {
-    invariant fillings.size <= requests.size and left.size == stock.size
+  while fillings.size < orders.size {
+    invariant fillings.size <= orders.size and left.size == stock.size
     invariant every leaf in 0..stock.size {
       fillings.sum(filling => used_by(filling.made, leaf)) + left[leaf].units == on_hand[leaf].units
     }
 
-    invariant every at in 0..fillings.size { requests[at].favorite < favorites.size }
+    invariant every at in 0..fillings.size { orders[at].favorite < favorites.size }
     invariant every at, filling in fillings {
-      keeps_terms(filling, stock, favorites[requests[at].favorite], requests[at].batches, settings)
+      is_sound_filling(filling, stock, favorites[orders[at].favorite], orders[at].batches, settings)
     }
 
-    invariant are_in_turn(fillings, catalog, favorites, on_hand, requests, settings)
+    invariant are_in_turn(fillings, catalog, favorites, on_hand, orders, settings)
 
     spec (first, start) = (fillings.size, left)
 
     tried = parallel.map(
-      requests[fillings.size..].first_items(tried_at_once(fillings, idle_run)),
-      request => fill(left, catalog, favorites[request.favorite], request.batches, settings),
+      orders[fillings.size..].first_items(tried_at_once(fillings, idle_run)),
+      order => fill(left, catalog, favorites[order.favorite], order.batches, settings),
     )
 
     for done, filling in tried {
       invariant fillings.size == first + done and left == start
-      invariant are_in_turn(fillings, catalog, favorites, on_hand, requests, settings)
+      invariant are_in_turn(fillings, catalog, favorites, on_hand, orders, settings)
 
       prove left == left_after(on_hand, fillings) by { is_left_after(on_hand, fillings, left) }
-      prove is_next(filling, left, catalog, favorites, requests[fillings.size], settings)
+      prove is_next(filling, left, catalog, favorites, orders[fillings.size], settings)
       fillings.push(filling)
       deduct_all(edit left, filling.made)
       idle_run = if filling.made.is_empty() { idle_run + 1 } else { 0 }
@@ -196,10 +202,10 @@ fn fill(
   settings: Settings,
 ) -> Filling {
   proved require on_hand.size == catalog.stock.size
-  claim keeps_terms(result, catalog.stock, favorite, ordered, settings)
+  claim is_sound_filling(result, catalog.stock, favorite, ordered, settings)
   claim has_enough(on_hand, result.made)
 
-  var offered = Offer.new(catalog, :held, favorite), made = List<Lot>(), needed = ordered
+  var offered = Offer.new(catalog, :held, favorite), made = List<BatchRun>(), needed = ordered
   var left = copy on_hand
   for leaf in catalog.held {
     if left[leaf] == 0 { offered.set_aside(leaf) }
@@ -207,19 +213,19 @@ fn fill(
 
   loop {
     invariant identical(offered.catalog, catalog) and identical(offered.favorite, favorite)
-    invariant made.sum(lot => Int(lot.batches)) + needed == ordered
-    invariant every lot in made {
-      is_acceptable(lot.portions, catalog.stock, favorite, settings)
+    invariant made.sum(run => Int(run.batches)) + needed == ordered
+    invariant every run in made {
+      is_acceptable(run.portions, catalog.stock, favorite, settings)
     }
 
     invariant is_deducted(on_hand, left, made)
 
     found = blend_from(offered, settings)
     if found is not some(blend) or blend.mismatch > settings.limit {
-      ideal = ideal_recipe(catalog, favorite, settings)
+      whole_stock = whole_stock_recipe(catalog, favorite, settings)
       return Filling {
         made,
-        shortfall: Shortfall { batches: needed, mismatch: found?.mismatch, ideal },
+        shortfall: Shortfall { batches: needed, mismatch: found?.mismatch, whole_stock },
       }
     }
 
@@ -232,7 +238,7 @@ fn fill(
       }
 
       deduct(edit left, blend.portions, batches)
-      made.push(Lot { portions: blend.portions, batches })
+      made.push(BatchRun { portions: blend.portions, batches })
     }
 
     if batches == needed { return Filling { made, shortfall: none } }
@@ -245,7 +251,7 @@ fn fill(
   }
 }
 
-fn ideal_recipe(catalog: Catalog, favorite: Tea, settings: Settings) -> Ideal {
+fn whole_stock_recipe(catalog: Catalog, favorite: Tea, settings: Settings) -> WholeStockRecipe {
   claim is_judged_rightly(result, catalog.stock, favorite, settings)
 
   blend = blend_from(Offer.new(catalog, :whole_stock, favorite), settings) else return :no_recipe
@@ -287,28 +293,28 @@ fn batches_allowed(left: [OnHand], portions: [Portion], needed: Batches) -> Int 
   batches
 }
 
-spec fn has_enough(on_hand: [OnHand], made: [Lot]) -> Bool {
+spec fn has_enough(on_hand: [OnHand], made: [BatchRun]) -> Bool {
   every leaf, grams in on_hand { used_by(made, leaf) <= grams.units }
 }
 
-spec fn is_deducted(before: [OnHand], after: [OnHand], made: [Lot]) -> Bool {
+spec fn is_deducted(before: [OnHand], after: [OnHand], made: [BatchRun]) -> Bool {
   after.size == before.size and every leaf in 0..before.size {
     after[leaf].units + used_by(made, leaf) == before[leaf].units
   }
 }
 
-fn deduct_all(edit left: [OnHand], made: [Lot]) {
+fn deduct_all(edit left: [OnHand], made: [BatchRun]) {
   proved require has_enough(left, made)
-  proved require every lot in made {
-    every portion in lot.portions { portion.grams > 0 }
+  proved require every run in made {
+    every portion in run.portions { portion.grams > 0 }
   }
 
   claim is_deducted(old left, left, made)
 
-  for done, lot in made {
+  for done, run in made {
     invariant is_deducted(old left, left, made[..done])
 
-    deduct(edit left, lot.portions, lot.batches)
+    deduct(edit left, run.portions, run.batches)
   }
 }
 
@@ -338,7 +344,7 @@ const largest_need = 10_000 * largest_batch.units
 
 spec fn has_bounded_needs(filling: Filling, leaf_count: Int) -> Bool {
   shortfall = filling.shortfall else return true
-  :within_limit(portions) = shortfall.ideal else return true
+  :within_limit(portions) = shortfall.whole_stock else return true
   recipe.each_leaf_once(portions) and every portion in portions {
     portion.leaf < leaf_count and 0 < portion.grams <= largest_batch
   }
@@ -360,7 +366,7 @@ fn to_buy(fillings: [Filling], left: [OnHand]) -> List<Grams> {
     invariant every grams in needed { 0 <= grams.units <= at * largest_need }
 
     shortfall = filling.shortfall else continue
-    :within_limit(portions) = shortfall.ideal else continue
+    :within_limit(portions) = shortfall.whole_stock else continue
     spec before = needed
     for done, portion in portions {
       invariant every leaf, grams in needed {

@@ -6,16 +6,16 @@ fn portions_of(weights: [(Size, Grams)]) -> List<Portion> {
   weights.map(((leaf, grams)) => Portion { leaf, grams })
 }
 
-fn lot(batches: Batches, weights: [(Size, Grams)]) -> Lot {
-  Lot { portions: portions_of(weights), batches }
+fn run_of(batches: Batches, weights: [(Size, Grams)]) -> BatchRun {
+  BatchRun { portions: portions_of(weights), batches }
 }
 
-fn order_of(batches: Batches) -> List<Request> { [Request { favorite: 0, batches }] }
+fn order_of(batches: Batches) -> List<Order> { [Order { favorite: 0, batches }] }
 
 test "an order moves on to the next leaf when one runs short" {
   stock = [tea("Old lot", [8]), tea("None left", [8]), tea("New lot", [8])]
   expect make(stock, [tea("Breakfast", [8])], [699.99, 0, 612.5], order_of(10), usual) == Plan {
-    fillings: [Filling { made: [lot(6, [(0, 100)]), lot(4, [(2, 100)])], shortfall: none }],
+    fillings: [Filling { made: [run_of(6, [(0, 100)]), run_of(4, [(2, 100)])], shortfall: none }],
     left: [99.99, 0, 212.5],
     to_buy: [0, 0, 0],
   }
@@ -24,23 +24,23 @@ test "an order moves on to the next leaf when one runs short" {
 test "a leaf that one order sets aside is there for the next" {
   stock = [tea("Assam", [8, 0]), tea("Lapsang", [0, 8])]
   favorites = [tea("Breakfast", [8, 0]), tea("Caravan", [2, 6])]
-  requests = [Request { favorite: 0, batches: 5 }, Request { favorite: 1, batches: 4 }]
-  expect make(stock, favorites, [260, 1000], requests, Settings { ..usual, limit: 25 }) == Plan {
+  orders = [Order { favorite: 0, batches: 5 }, Order { favorite: 1, batches: 4 }]
+  expect make(stock, favorites, [260, 1000], orders, Settings { ..usual, limit: 25 }) == Plan {
     fillings: [
       Filling {
-        made: [lot(2, [(0, 100)])],
+        made: [run_of(2, [(0, 100)])],
         shortfall: Shortfall {
           batches: 3,
           mismatch: none,
-          ideal: :within_limit(portions_of([(0, 100)])),
+          whole_stock: :within_limit(portions_of([(0, 100)])),
         },
       },
       Filling {
-        made: [lot(2, [(1, 75), (0, 25)])],
+        made: [run_of(2, [(1, 75), (0, 25)])],
         shortfall: Shortfall {
           batches: 2,
           mismatch: 31.6,
-          ideal: :within_limit(portions_of([(1, 75), (0, 25)])),
+          whole_stock: :within_limit(portions_of([(1, 75), (0, 25)])),
         },
       },
     ],
@@ -70,8 +70,8 @@ test "nothing is bought for a recipe that's over the limit" {
 test "leaf that a later order uses has to be bought again for an earlier one" {
   stock = [tea("Assam", [8, 0]), tea("Lapsang", [0, 8])]
   favorites = [tea("Caravan", [2, 6]), tea("Smoke", [0, 8])]
-  requests = [Request { favorite: 0, batches: 2 }, Request { favorite: 1, batches: 1 }]
-  expect make(stock, favorites, [0, 160], requests, Settings { ..usual, limit: 25 }).to_buy
+  orders = [Order { favorite: 0, batches: 2 }, Order { favorite: 1, batches: 1 }]
+  expect make(stock, favorites, [0, 160], orders, Settings { ..usual, limit: 25 }).to_buy
     == [50, 90]
 }
 
@@ -80,9 +80,9 @@ test "orders that are tried at once don't get the same leaf" {
 
   // The orders for smoke make nothing, and three for breakfast come after them.
   idle_count = each(0, 1, 2, 3, 4, 5, 6, 7, 8, 33, 38)
-  requests =
-    List.filled_by(idle_count + 3, at => Request { favorite: Int(at >= idle_count), batches: 2 })
-  found = make([tea("Assam", [8, 0])], favorites, [350], requests, usual)
+  orders =
+    List.filled_by(idle_count + 3, at => Order { favorite: Int(at >= idle_count), batches: 2 })
+  found = make([tea("Assam", [8, 0])], favorites, [350], orders, usual)
   expect found.fillings.map(filling => filling.made.sum(one => Int(one.batches)))
     == List.filled(idle_count, 0) + [2, 1, 0]
   expect found.left == [50]
@@ -96,13 +96,13 @@ test "a plan accounts for every gram and batch, and later orders change no earli
 ) {
   day = samples.day(seed, kind)
   settings = Settings { ..usual, max_kinds, batch: day.batch, increment: day.increment, limit }
-  found = make(day.stock, day.favorites, day.on_hand, day.requests, settings)
+  found = make(day.stock, day.favorites, day.on_hand, day.orders, settings)
 
   var total = found.left.map(grams => grams.units)
-  for at, request in day.requests {
+  for at, order in day.orders {
     filling = found.fillings[at]
     unmade = filling.shortfall?.batches else 0
-    expect filling.made.sum(one => Int(one.batches)) + unmade == request.batches
+    expect filling.made.sum(one => Int(one.batches)) + unmade == order.batches
     for one in filling.made {
       expect one.portions.all(portion => portion.grams.units % day.increment.units == 0)
       for portion in one.portions { total[portion.leaf] += portion.grams.units * one.batches }
@@ -112,7 +112,7 @@ test "a plan accounts for every gram and batch, and later orders change no earli
   expect total == day.on_hand.map(grams => grams.units)
 
   var rng = random.new(seed)
-  count = rng.below(day.requests.size)
-  earlier = make(day.stock, day.favorites, day.on_hand, day.requests[..count], settings)
+  count = rng.below(day.orders.size)
+  earlier = make(day.stock, day.favorites, day.on_hand, day.orders[..count], settings)
   expect earlier.fillings == found.fillings[..count]
 }

@@ -1,6 +1,6 @@
 // Writes a plan for a person to read.
 import unicode
-import ./amounts { OnHand, Request }
+import ./amounts { OnHand, Order }
 import ./flavor { Level, Tea }
 import ./plan { Plan, Shortfall }
 import ./report
@@ -10,23 +10,23 @@ pub fn describe(
   stock: Sheet,
   favorites: [Tea],
   on_hand: [OnHand],
-  requests: [Request],
+  orders: [Order],
   planned: Plan,
   tolerance: Level,
 ) -> Text {
   var out = ""
   for at, filling in planned.fillings {
-    (favorite, ordered) = (favorites[requests[at].favorite], requests[at].batches)
+    (favorite, ordered) = (favorites[orders[at].favorite], orders[at].batches)
     name = report.title(favorite)
-    for lot in filling.made {
-      out.add("{name}: {lot.batches} of {ordered} batches\n")
-      out.add("{report.details(stock, favorite, lot.portions, tolerance)}\n")
+    for run in filling.made {
+      out.add("{name}: {run.batches} of {ordered} batches\n")
+      out.add("{report.details(stock, favorite, run.portions, tolerance)}\n")
     }
 
     if filling.shortfall is some(shortfall) {
       title = "{name}: {shortfall.batches} of {ordered} batches"
       out.add("{title} not made\n{reasons(shortfall)}\n")
-      if shortfall.ideal is :within_limit(portions) {
+      if shortfall.whole_stock is :within_limit(portions) {
         out.add("{title} after buying\n")
         out.add("{report.details(stock, favorite, portions, tolerance)}\n")
       }
@@ -52,7 +52,7 @@ fn reasons(shortfall: Shortfall) -> Text {
     none => "  What's left gives no recipe.\n"
   }
 
-  match shortfall.ideal {
+  match shortfall.whole_stock {
     :within_limit(_) => {}
     :over_limit(mismatch) => out.add(
       "  The whole stock's recipe has a mismatch of {mismatch}%, though a closer blend may exist.\n"

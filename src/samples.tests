@@ -1,6 +1,6 @@
 // Teas for the tests of several modules.
 import random
-import ./amounts { OnHand, Request }
+import ./amounts { OnHand, Order }
 import ./flavor { Level, Points, Tea }
 import ./flight { Flight }
 import ./page { NoteCount, Page }
@@ -69,7 +69,7 @@ pub data Day {
   stock: List<Tea>,
   favorites: List<Tea>,
   on_hand: List<OnHand>,
-  requests: List<Request>,
+  orders: List<Order>,
   batch: Batch,
   increment: Increment,
 }
@@ -97,12 +97,12 @@ pub fn day(seed: Int, kind: Kind) -> Day {
     OnHand.of(Grams.units(units)) else panic("that's in range")
   })
 
-  var requests =
-    List.filled_by(teas.favorites.size, favorite => Request { favorite, batches: 1 + rng.below(9) })
-  rng.shuffle(edit requests)
+  var orders =
+    List.filled_by(teas.favorites.size, favorite => Order { favorite, batches: 1 + rng.below(9) })
+  rng.shuffle(edit orders)
   dividing = increments.filter(increment => batch.units % increment.units == 0)
   increment = dividing[rng.below(dividing.size)]
-  Day { stock: teas.stock, favorites: teas.favorites, on_hand, requests, batch, increment }
+  Day { stock: teas.stock, favorites: teas.favorites, on_hand, orders, batch, increment }
 }
 
 pub fn teas_of(kind: Kind, edit rng: random.Rng, count: Size, note_count: Size) -> List<Tea> {

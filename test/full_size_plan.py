@@ -50,7 +50,7 @@ def check_plan(most_grams, most_batches, limit, increment=1, teas=4000):
     write("have.csv", "name,grams", ((name, grams(amount)) for name, amount in had.items()))
     write("orders.csv", "name,batches", orders.items())
     rounding = ["--round", grams(increment)] if increment > 1 else []
-    ideals = dict(zip(orders, run("find", "stock.csv", "lost.csv", *rounding).split("\n\n")))
+    whole_stock = dict(zip(orders, run("find", "stock.csv", "lost.csv", *rounding).split("\n\n")))
 
     start = time.monotonic()
     text = run("plan", "stock.csv", "lost.csv", "have.csv", "orders.csv", "--limit", str(limit), *rounding)
@@ -65,16 +65,16 @@ def check_plan(most_grams, most_batches, limit, increment=1, teas=4000):
         counted[name] += int(count)
         if unmade:
             assert "gives no recipe." in block or mismatch(block) > limit, block
-            ideal_mismatch = mismatch(ideals[name])
-            if ideal_mismatch > limit:
+            whole_mismatch = mismatch(whole_stock[name])
+            if whole_mismatch > limit:
                 assert block.splitlines()[2:] == [
-                    f"  The whole stock's recipe has a mismatch of {ideal_mismatch}%, though a closer blend may exist."
+                    f"  The whole stock's recipe has a mismatch of {whole_mismatch}%, though a closer blend may exist."
                 ], block
             else:
                 assert "The whole stock" not in block, block
                 title = f"{name}: {count} of {ordered} batches after buying"
-                assert next(unread) == ideals[name].rstrip("\n").replace(name, title, 1), block
-                needed.update({leaf: int(count) * each for leaf, each in weights(ideals[name]).items()})
+                assert next(unread) == whole_stock[name].rstrip("\n").replace(name, title, 1), block
+                needed.update({leaf: int(count) * each for leaf, each in weights(whole_stock[name]).items()})
         else:
             recipe = weights(block)
             assert len(recipe) <= KINDS and sum(recipe.values()) == BATCH and mismatch(block) <= limit, block

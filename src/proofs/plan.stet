@@ -26,14 +26,14 @@ spec fn are_in_turn(
   catalog: Catalog,
   favorites: [Tea],
   on_hand: [OnHand],
-  requests: [Request],
+  orders: [Order],
   settings: Settings,
 ) -> Bool {
   last = fillings.last() else return true
   earlier = fillings[..fillings.size - 1]
-  request = requests.get(earlier.size) else return false
-  are_in_turn(earlier, catalog, favorites, on_hand, requests, settings)
-    and is_next(last, left_after(on_hand, earlier), catalog, favorites, request, settings)
+  order = orders.get(earlier.size) else return false
+  are_in_turn(earlier, catalog, favorites, on_hand, orders, settings)
+    and is_next(last, left_after(on_hand, earlier), catalog, favorites, order, settings)
 }
 
 spec fn is_next(
@@ -41,13 +41,13 @@ spec fn is_next(
   left: [OnHand],
   catalog: Catalog,
   favorites: [Tea],
-  request: Request,
+  order: Order,
   settings: Settings,
 ) -> Bool {
-  favorite = favorites.get(request.favorite) else return false
+  favorite = favorites.get(order.favorite) else return false
   left.size == catalog.stock.size
-    and fill(left, catalog, favorite, request.batches, settings) returns _
-    and filling == fill(left, catalog, favorite, request.batches, settings)
+    and fill(left, catalog, favorite, order.batches, settings) returns _
+    and filling == fill(left, catalog, favorite, order.batches, settings)
 }
 
 proof fn is_left_after(on_hand: [OnHand], fillings: [Filling], left: [OnHand]) {
@@ -64,24 +64,24 @@ pub proof fn later_orders_change_nothing(
   stock: [Tea],
   favorites: [Tea],
   on_hand: [OnHand],
-  requests: [Request],
+  orders: [Order],
   count: Size,
   settings: Settings,
 ) {
   require on_hand.size == stock.size, not favorites.is_empty(), settings.batch <= largest_batch
-  require count <= requests.size <= most_orders
+  require count <= orders.size <= most_orders
 
-  claim if make(stock, favorites, on_hand, requests[..count], settings) returns short
-      and make(stock, favorites, on_hand, requests, settings) returns long {
+  claim if make(stock, favorites, on_hand, orders[..count], settings) returns short
+      and make(stock, favorites, on_hand, orders, settings) returns long {
     short.fillings == long.fillings[..count]
   } by {
     never_fork(
-      make(stock, favorites, on_hand, requests[..count], settings).fillings,
-      make(stock, favorites, on_hand, requests, settings).fillings,
+      make(stock, favorites, on_hand, orders[..count], settings).fillings,
+      make(stock, favorites, on_hand, orders, settings).fillings,
       catalog_for(stock, favorites, on_hand),
       favorites,
       on_hand,
-      requests,
+      orders,
       count,
       settings,
     )
@@ -94,13 +94,13 @@ proof fn never_fork(
   catalog: Catalog,
   favorites: [Tea],
   on_hand: [OnHand],
-  requests: [Request],
+  orders: [Order],
   count: Size,
   settings: Settings,
 ) {
-  require short.size <= long.size, short.size <= count <= requests.size
-  require are_in_turn(short, catalog, favorites, on_hand, requests[..count], settings)
-  require are_in_turn(long, catalog, favorites, on_hand, requests, settings)
+  require short.size <= long.size, short.size <= count <= orders.size
+  require are_in_turn(short, catalog, favorites, on_hand, orders[..count], settings)
+  require are_in_turn(long, catalog, favorites, on_hand, orders, settings)
   decreases long.size
 
   claim short == long[..short.size]
@@ -112,7 +112,7 @@ proof fn never_fork(
     catalog,
     favorites,
     on_hand,
-    requests,
+    orders,
     count,
     settings,
   )
