@@ -89,6 +89,17 @@ pub fn Scout.withdraw(edit self, place: Size) {
   }
 }
 
+// Allows for a step that added the leaf at this place. A shortlist starts afresh from each
+// residual, so it has nothing to change.
+pub inline fn Scout.follow(edit self, place: Size, direction: [F32], score: F32) {
+  if edit self is :estimates(own) { own.lower(place, direction, score) }
+}
+
+// Starts to fetch what `follow` will need for a leaf that's likely to be added soon.
+pub inline fn Scout.prefetch(self, place: Size) {
+  if self is :estimates(own) { own.prefetch(place) }
+}
+
 // Returns the places of a few leaves, among them all that tie for the best score above the floor.
 pub inline fn Scout.finalists(self, residual: [F32], floor: F32) -> List<Size> {
   match self {

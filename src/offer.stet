@@ -9,6 +9,7 @@ import ./descent
 import ./flavor { Tea }
 import ./intensity { Intensity }
 import ./listing { Listing, Scout }
+import ./openings { Opening, Openings }
 import ./pursuit { MaxKinds, Step, kinds_in }
 import ./shelf { Shelf, lanes }
 
@@ -30,7 +31,7 @@ pub type Scope = whole_stock | held
 
 // The leaves that one favorite may have. `is_allowed` is false for a stocked leaf that's too faint
 // or set aside. `offered` has the earliest other leaf at each place, which is the one that wins.
-// `openings` is empty until the search has been repeated enough to pay for it.
+// `openings` is none until the search has been repeated enough to pay for it.
 pub type Offer {
   pub readonly catalog: read Catalog,
   pub readonly favorite: read Tea,
@@ -39,7 +40,7 @@ pub type Offer {
   offered: List<Size?>,
   scout: Scout,
   aside_count: Size = 0,
-  openings: List<Opening> = [],
+  openings: Openings? = none,
 }
   claim @favorite.levels.size == @catalog.note_count
   claim every leaf, is_so in @is_allowed {
@@ -50,17 +51,11 @@ pub type Offer {
     if entry is some(leaf) { course.of(@catalog.stock, @favorite, 0).may_use(leaf) }
   }
 
-// A place's score for the first step.
-data Opening { place: Size, score: F32 }
-
-// An offer ranks its openings once it has set aside one leaf for each so many places.
-const places_per_aside = 64
-
 // One search so far.
 type Search { residual: List<F32>, chosen: List<Size> = [], steps: List<Step> = [] }
 
 // Each step so far has had the plain search's score, for a leaf that the favorite may have.
-spec fn Search.is_true(self, right: Course) -> Bool {
+spec fn Search.has_true_steps(self, right: Course) -> Bool {
   right.has_scores(@steps)
     and identical(@residual, right.residual(@steps))
     and @chosen == kinds_in(@steps)
@@ -107,25 +102,27 @@ pub fn Offer.set_aside(edit self, leaf: Size) {
   place = @listing.places[leaf] else return
   @offered[place] = @listing.first_allowed(@offered[place], @is_allowed)
   if @offered[place] is none { @scout.withdraw(place) }
-
-  if @aside_count == @offered.size / places_per_aside { @openings = @ranked_openings() }
   @aside_count += 1
-  while @openings.last() is some(best) and @offered[best.place] is none { _ = @openings.pop() }
+  @update_openings()
 }
 
-// Returns the places on offer, with the best first step last. Each search skims off the best, so
-// soon hundreds are nearly tied, and a scout can't tell those apart.
-simd fn Offer.ranked_openings(self) -> List<Opening> {
+fn Offer.update_openings(edit self) {
+  if edit @openings is some(ranked) {
+    ranked.trim(place => @offered[place] is not none)
+  } else if openings.are_worth_ranking(@aside_count, @offered.size) {
+    @openings = Openings.new(@all_openings())
+  }
+}
+
+simd fn Offer.all_openings(self) -> List<Opening> {
   residual = pursuit.first_residual(@favorite)
-  var ranked = List<Opening>()
+  var all = List<Opening>()
   for place, entry in @offered {
     leaf = entry else continue
-    ranked.push(Opening { place, score: exact_score(@catalog.directions[leaf], residual) })
+    all.push(Opening { place, score: exact_score(@catalog.directions[leaf], residual) })
   }
 
-  // Floats that aren't negative are in the same order as their bits.
-  ranked.sort_by_int(opening => opening.score.bits())
-  ranked
+  all
 }
 
 pub simd fn Offer.search(self, max_kinds: MaxKinds) -> List<Step> {
@@ -143,18 +140,18 @@ pub simd fn Offer.search(self, max_kinds: MaxKinds) -> List<Step> {
   var search = Search { residual: pursuit.first_residual(@favorite) }, scout = @scout
   floor = pursuit.choosing_floor(@favorite)
   loop {
-    invariant search.is_true(right) and search.chosen.size < max_kinds
+    invariant search.has_true_steps(right) and search.chosen.size < max_kinds
 
     step = @best_step(scout, search, floor) else break
     direction = @catalog.directions[step.leaf]
     search.apply(step, direction)
     search.chosen.push_unique(step.leaf)
     if search.chosen.size == max_kinds { break }
-    if edit scout is :estimates(own) { own.lower(@place_of(step.leaf), direction, step.score) }
+    scout.follow(@place_of(step.leaf), direction, step.score)
   }
 
   // The next search will probably start with the second best opening.
-  if scout is :estimates(own) and @openings.last_items(2) is [next, _] { own.prefetch(next.place) }
+  if @openings?.second_best() is some(next) { scout.prefetch(next) }
 
   search.top_up(@catalog.directions, pursuit.topping_up_floor(@favorite), proof_only(right))
   search.steps
@@ -166,7 +163,7 @@ fn Offer.place_of(self, leaf: Size) -> Size {
 
 // The favorite may have the step's leaf, and the step has that leaf's score, which is above the
 // floor.
-spec fn Offer.is_true(self, step: Step, residual: [F32], floor: F32) -> Bool {
+spec fn Offer.is_true_step(self, step: Step, residual: [F32], floor: F32) -> Bool {
   right = course.of(@catalog.stock, @favorite, 0)
   right.may_use(step.leaf)
     and step.score > floor
@@ -175,7 +172,7 @@ spec fn Offer.is_true(self, step: Step, residual: [F32], floor: F32) -> Bool {
 
 // Returns the best step above the floor, among the finalists. A tie goes to the earlier leaf.
 inline fn Offer.best_step(self, scout: Scout, search: Search, floor: F32) -> Step? {
-  claim if result is some(step) { @is_true(step, search.residual, floor) }
+  claim if result is some(step) { @is_true_step(step, search.residual, floor) }
 
   var best: Step? = none
   @each_finalist(scout, search, floor, place => {
@@ -193,15 +190,7 @@ inline fn Offer.best_step(self, scout: Scout, search: Search, floor: F32) -> Ste
 }
 
 inline fn Offer.each_finalist(self, scout: Scout, search: Search, floor: F32, consider: fn(Size)) {
-  if search.steps.is_empty() and @openings.last() is some(best) {
-    for opening in reverse @openings {
-      if opening.score < best.score { break }
-      consider(opening.place)
-    }
-
-    return
-  }
-
+  if search.steps.is_empty() and @openings is some(ranked) { return ranked.each_best(consider) }
   for place in scout.finalists(search.residual, floor) { consider(place) }
 }
 
@@ -229,8 +218,8 @@ inline fn Search.apply(edit self, step: Step, direction: [F32]) {
 // The chosen leaves get a small shelf of their own, in the stock's order so that ties go the same
 // way.
 simd fn Search.top_up(edit self, directions: [List<F32>], floor: F32, right: ProofOnly<Course>) {
-  proved require identical(right.directions, directions), floor >= 0.0, @is_true(right)
-  claim @is_true(right) and @chosen == old @chosen
+  proved require identical(right.directions, directions), floor >= 0.0, @has_true_steps(right)
+  claim @has_true_steps(right) and @chosen == old @chosen
 
   leaves = @chosen.sorted()
   small =

@@ -90,5 +90,5 @@ test "the steps stay the same when an offer starts to rank its openings" {
     leaves.retain(leaf => leaf != steps[0].leaf)
   }
 
-  expect not offered.openings.is_empty()
+  expect offered.openings?.second_best() is not none
 }
