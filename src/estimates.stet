@@ -6,7 +6,6 @@
 import masks
 import parallel
 import ./flavor { Tea }
-import ./intensity { Intensity }
 import ./pursuit
 import ./shelf { Row, Shelf, lanes }
 
@@ -44,8 +43,7 @@ pub fn Overlaps.new(
   note_count: Size,
   room: Size = overlap_bytes,
 ) -> Overlaps {
-  shelf =
-    Shelf.new(List.filled(directions.size, Intensity(0)), note_count, place => directions[place])
+  shelf = Shelf.unfiltered(directions.size, note_count, place => directions[place])
   bytes_per_leaf = max(2 * directions.size, 1)
   kept = parallel.map(
     directions.first_items(room / bytes_per_leaf),

@@ -12,6 +12,7 @@ import ./listing { Listing, Scout }
 import ./openings { Opening, Openings }
 import ./pursuit { MaxKinds, Step, kinds_in }
 import ./shelf { Shelf, lanes }
+import ./stepping
 
 // The stock, ready to be searched. `held` has the leaves that were on hand at the start, in order.
 pub type Catalog {
@@ -144,7 +145,7 @@ pub simd fn Offer.search(self, max_kinds: MaxKinds) -> List<Step> {
 
     step = @best_step(scout, search, floor) else break
     direction = @catalog.directions[step.leaf]
-    search.apply(step, direction)
+    stepping.apply(step, direction, edit search.residual, edit search.steps)
     search.chosen.push_unique(step.leaf)
     if search.chosen.size == max_kinds { break }
     scout.follow(@place_of(step.leaf), direction, step.score)
@@ -204,17 +205,6 @@ inline fn exact_score(direction: [F32], residual: [F32]) -> F32 {
   total
 }
 
-inline fn Search.apply(edit self, step: Step, direction: [F32]) {
-  require direction.size == @residual.size
-
-  claim identical(@residual, course.subtracted(old @residual, direction, step.score))
-  claim identical(@steps, old @steps + [step])
-
-  added = pursuit.step_share * step.score
-  for note, edit unexplained in @residual { unexplained -= added * direction[note] }
-  @steps.push(step)
-}
-
 // The chosen leaves get a small shelf of their own, in the stock's order so that ties go the same
 // way.
 simd fn Search.top_up(edit self, directions: [List<F32>], floor: F32, right: ProofOnly<Course>) {
@@ -222,11 +212,10 @@ simd fn Search.top_up(edit self, directions: [List<F32>], floor: F32, right: Pro
   claim @has_true_steps(right) and @chosen == old @chosen
 
   leaves = @chosen.sorted()
-  small =
-    Shelf.new(List.filled(leaves.size, Intensity(0)), @residual.size, at => directions[leaves[at]])
+  small = Shelf.unfiltered(leaves.size, @residual.size, at => directions[leaves[at]])
   while best_on(small, @residual, floor) is some(best) {
     leaf = leaves[best.leaf]
-    @apply(Step { leaf, score: best.score }, directions[leaf])
+    stepping.apply(Step { leaf, score: best.score }, directions[leaf], edit @residual, edit @steps)
   }
 }
 

@@ -97,6 +97,20 @@ pub fn Shelf.new(
   Shelf { count, note_count, block_count, rows, block_intensities }
 }
 
+// Makes a shelf that passes over no leaf, for a caller that judges faint leaves itself. Each leaf
+// gets the highest intensity in place of its own, which is enough for any favorite.
+pub fn Shelf.unfiltered(
+  count: Size,
+  note_count: Size,
+  direction_of: fn(Size) -> List<F32>,
+) -> Shelf {
+  claim result.count == count and result.note_count == note_count
+  claim result.intensities() == List.filled(count, intensity.limit)
+  claim every leaf in 0..count { identical(result.direction(leaf), direction_of(leaf)) }
+
+  Shelf.new(List.filled(count, Intensity(intensity.limit)), note_count, direction_of)
+}
+
 fn put(edit rows: [Row], note_count: Size, leaf: Size, direction: [F32]) {
   require direction.size == note_count
 

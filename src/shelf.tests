@@ -42,3 +42,8 @@ test "each residual passes over the leaves that are too faint for its own favori
   steps = shelf.best_steps([[F32(2); 4]], [1, 480, 481, 1000])
   expect steps.map(step => Int(step.leaf)) == [1, 16, 17, 34]
 }
+
+test "an unfiltered shelf passes over no leaf, however strong the favorite" (favorite: Intensity) {
+  shelf = Shelf.unfiltered(35, 1, leaf => [F32(leaf)])
+  expect shelf.best_steps([[F32(2)]], [favorite]) == [Step { leaf: 34, score: 68.0 }]
+}

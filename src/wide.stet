@@ -5,6 +5,7 @@ import ./intensity { Intensity }
 import ./plain
 import ./pursuit { MaxKinds, Step, is_unbeaten, kinds_in }
 import ./shelf { Shelf, column_of }
+import ./stepping
 
 // This many favorites share a pass over the shelf. Their sums fill 12 of AVX2's 16 registers.
 const side_by_side = 6
@@ -249,13 +250,13 @@ inline fn Search.take_turn(
   if step.score <= @choosing_floor { return false }
 
   prove right.is_choosing(@steps) and right.is_next(@steps, step)
-  @apply(step, directions[step.leaf])
+  stepping.apply(step, directions[step.leaf], edit @residual, edit @steps)
   @chosen.push_unique(step.leaf)
   @chosen.size < max_kinds
 }
 
 // The chosen leaves get a small shelf of their own, in the stock's order so that ties go the same
-// way. None of them is too faint, so all intensities are left at 0.
+// way.
 fn Search.top_up(edit self, directions: [List<F32>], floor: F32, right: ProofOnly<Course>) {
   proved require identical(right.directions, directions),
     identical(right.topping_up_floor, floor),
@@ -264,8 +265,7 @@ fn Search.top_up(edit self, directions: [List<F32>], floor: F32, right: ProofOnl
   claim right.has_steps(@steps)
 
   leaves = @chosen.sorted()
-  shelf =
-    Shelf.new(List.filled(leaves.size, Intensity(0)), @residual.size, at => directions[leaves[at]])
+  shelf = Shelf.unfiltered(leaves.size, @residual.size, at => directions[leaves[at]])
   prove every at, leaf in leaves { identical(shelf.direction(at), right.direction(leaf)) } by {
     course.keeps_to_the_stock(right, @steps)
   }
@@ -276,7 +276,7 @@ fn Search.top_up(edit self, directions: [List<F32>], floor: F32, right: ProofOnl
 
     for note, unexplained in @residual { residual[note][0] = unexplained }
     prove identical(column_of(residual, 0), @residual)
-    best = shelf.best_steps(residual, [0])[0]
+    best = shelf.best_steps(residual, [@intensity])[0]
     prove every at, leaf in leaves {
       is_unbeaten(best.leaf, best.score, at, right.score(@steps, leaf))
     }
@@ -289,17 +289,6 @@ fn Search.top_up(edit self, directions: [List<F32>], floor: F32, right: ProofOnl
     }
 
     prove right.is_next(@steps, Step { leaf, score: best.score })
-    @apply(Step { leaf, score: best.score }, directions[leaf])
+    stepping.apply(Step { leaf, score: best.score }, directions[leaf], edit @residual, edit @steps)
   }
-}
-
-simd fn Search.apply(edit self, step: Step, direction: [F32]) {
-  require direction.size == @residual.size
-
-  claim identical(@residual, course.subtracted(old @residual, direction, step.score))
-  claim identical(@steps, old @steps + [step])
-
-  added = pursuit.step_share * step.score
-  for note, edit unexplained in @residual { unexplained -= added * direction[note] }
-  @steps.push(step)
 }
