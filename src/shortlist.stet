@@ -2,6 +2,7 @@
 // sieve has a search in each lane, but a plan's searches come one after another. So here each lane
 // has a cell, and a leaf that isn't on offer is masked out.
 import masks
+import ./bytewise { dots, pair_dots, signed_bytes, squares_of }
 import ./cells { Cell, Cells, Weight, cell_size }
 import ./families { Family }
 import ./flavor { Tea }
@@ -187,10 +188,10 @@ inline fn Shortlist.rough_scores(self, number: Size, rounded: Rounded) -> [Score
 // Returns a rough score for each cell that none of its leaves is above.
 inline fn Rack.ceilings(self, rounded: Rounded) -> Scores {
   view = rounded.views[@family]
-  low = sieve.dots(@center[0], sieve.signed_bytes([view.main[0]; lanes]))
-  high = sieve.dots(@center[1], sieve.signed_bytes([view.main[1]; lanes]))
-  off_center = sieve.pair_dots(@spread, view.spread)
-  quirks = sieve.pair_dots(@quirks, rounded.strongest)
+  low = dots(@center[0], signed_bytes([view.main[0]; lanes]))
+  high = dots(@center[1], signed_bytes([view.main[1]; lanes]))
+  off_center = pair_dots(@spread, view.spread)
+  quirks = pair_dots(@quirks, rounded.strongest)
   var total = [i32(0); lanes]
   for k in 0..lanes { total[k] = low[k] + high[k] + off_center[k] + quirks[k] }
   total
@@ -217,7 +218,7 @@ simd fn Rounded.of(residual: [F32], floor: F32, stock: Cells) -> Rounded {
     table[note] = i8(i32(sieve.raised(notes[note], scale)) - 128)
   }
 
-  for square in sieve.squares_of(table) { squares += square }
+  for square in squares_of(table) { squares += square }
   for note in 0..page.max_notes { highest = max(highest, table[note]) }
 
   var others = copy table

@@ -10,7 +10,8 @@
 // `to_int_clamped` is how vector code turns floats into integers. Its limits only come into play
 // for the infinite floor of a search that has finished.
 import masks
-import ./cells { Cell, Cells, Outline, Rounding, Slab, Weight }
+import ./bytewise { Dot, dots, no_dots, pair_dots, repeated, signed_bytes, squares_of }
+import ./cells { Cell, Cells, Outline, Rounding, Slab }
 import ./families { Family }
 import ./flight { Flight, Row, Steps, lanes }
 import ./intensity { Intensity }
@@ -542,53 +543,5 @@ pub inline fn highest_of(scores: Scores) -> i32 {
 inline fn row_of(words: Words, number: FlightNumber) -> [u32; lanes] {
   var row = [u32(0); lanes]
   for k in 0..lanes { row[k] = words[number * lanes + k] }
-  row
-}
-
-// A sum of four products of bytes.
-pub type Dot = i32 where -4 * 255 * 128 <= it <= 4 * 255 * 128
-
-const no_dots: [Dot; lanes] = [0; lanes]
-
-pub inline fn dots(parts: [u8; 64], levels: [i8; 64]) -> [Dot; lanes] {
-  var sums = [Dot(0); lanes]
-  for k in 0..lanes {
-    sums[k] = i32(parts[4 * k]) * i32(levels[4 * k])
-      + i32(parts[4 * k + 1]) * i32(levels[4 * k + 1])
-      + i32(parts[4 * k + 2]) * i32(levels[4 * k + 2])
-      + i32(parts[4 * k + 3]) * i32(levels[4 * k + 3])
-  }
-
-  sums
-}
-
-pub inline fn pair_dots(pairs: [u32; lanes], weights: [Weight; 2]) -> Scores {
-  var halves = [i16(0); 32], factors = [i16(0); 32], sums = [i32(0); lanes]
-  for k in 0..32 { halves[k] = i16.wrap(pairs[k / 2] >> (16 * (k % 2))) }
-  for k in 0..32 { factors[k] = weights[k % 2] }
-  for k in 0..lanes {
-    sums[k] =
-      i32(halves[2 * k]) * i32(factors[2 * k]) + i32(halves[2 * k + 1]) * i32(factors[2 * k + 1])
-  }
-
-  sums
-}
-
-pub inline fn squares_of(levels: [i8; 64]) -> [Dot; lanes] {
-  var sizes = [u8(0); 64], same = [i8(0); 64]
-  for k in 0..64 { sizes[k] = levels[k].abs() }
-  for k in 0..64 { same[k] = i8(sizes[k]) }
-  dots(sizes, same)
-}
-
-inline fn repeated(four: [u8; 4]) -> [u8; 64] {
-  var row = [u8(0); 64]
-  for k in 0..64 { row[k] = four[k % 4] }
-  row
-}
-
-pub inline fn signed_bytes(words: [u32; lanes]) -> [i8; 64] {
-  var row = [i8(0); 64]
-  for k in 0..64 { row[k] = i8.wrap(words[k / 4] >> (8 * (k % 4))) }
   row
 }
