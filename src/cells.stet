@@ -1,4 +1,4 @@
-// Sorts the stock into cells of up to 64 similar leaves, for sieve.stet. Each part of a direction
+// Sorts the stock into cells of up to 64 similar leaves, for bounds.stet. Each part of a direction
 // is rounded to a byte. A leaf's main notes are its family's, and its other notes are its quirks.
 import masks
 import parallel

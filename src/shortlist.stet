@@ -1,15 +1,15 @@
-// Narrows a plan's search to a few finalists, by sieve.stet's rough scores, bar and ceilings. The
+// Narrows a plan's search to a few finalists, by bounds.stet's rough scores, bar and ceilings. The
 // sieve has a search in each lane, but a plan's searches come one after another. So here each lane
 // has a cell, and a leaf that isn't on offer is masked out.
 import masks
-import ./bytewise { dots, pair_dots, signed_bytes, squares_of }
+import ./bounds { Scores, Table, ruled_out }
+import ./bytewise { pair_dots, squares_of }
 import ./cells { Cell, Cells, Weight, cell_size }
 import ./families { Family }
 import ./flavor { Tea }
 import ./flight { lanes }
 import ./page { NoteCount, Page }
 import ./pantry { Pantry }
-import ./sieve { Scores, Table, out_of_reach }
 
 // A leaf goes by its place among the teas that this was made from. `seats` has the number of each
 // one's cell, times the size of a cell, plus its position there.
@@ -33,8 +33,9 @@ data Rounded { table: Table, strongest: [Weight; 2], views: List<View>, bar: i32
 // The residual as one family sees it: its main notes, and their length along the axis and across.
 data View { main: [u32; 2], spread: [Weight; 2] }
 
-// The leaves of one cell that reached the bar at the time, and the highest of their rough scores.
-data Hit { first_leaf: u32, places: u64, peak: i32 }
+// The leaves of one cell that reached the bar at the time, with a bit for each, and the highest of
+// their rough scores.
+data Hit { first_leaf: u32, reaching: u64, peak: i32 }
 
 pub fn Racks.new(teas: [Tea], note_count: NoteCount) -> Racks {
   pantry = Pantry.of(Page.of(teas, note_count))
@@ -78,7 +79,7 @@ pub fn Racks.is_crowded(self, note_count: NoteCount) -> Bool {
   var crowding = 0
   for place in 0..count by max(count / 16, 1) {
     hits = whole.hits(Rounded.of(@pantry.direction(place, note_count), 0.5, @stock))
-    crowding += hits.sum(hit => Int(hit.places.count_ones())) - (lanes + count / 8)
+    crowding += hits.sum(hit => Int(hit.reaching.count_ones())) - (lanes + count / 8)
   }
 
   crowding > 0
@@ -100,10 +101,10 @@ pub fn Shortlist.withdraw(edit self, place: Size) {
 pub inline fn Shortlist.finalists(self, residual: [F32], floor: F32) -> List<Size> {
   var leaders = List<Size>(), best = floor
   for hit in @hits(Rounded.of(residual, floor, @racks.stock)) {
-    var places = hit.places
-    while places != 0 {
-      place = @racks.stock.leaves[hit.first_leaf + masks.first_set_bit(places)]
-      places = masks.clear_first_set_bit(places)
+    var unscored = hit.reaching
+    while unscored != 0 {
+      place = @racks.stock.leaves[hit.first_leaf + masks.first_set_bit(unscored)]
+      unscored = masks.clear_first_set_bit(unscored)
 
       // A leaf's listed notes give the plain search's score, as in sparse.stet.
       var score = F32(0)
@@ -129,7 +130,7 @@ simd fn Shortlist.hits(self, rounded: Rounded) -> List<Hit> {
   var first: Size = 0, highest = i32.min_value()
   for at, rack in @racks.all {
     all_ceilings[at] = rack.ceilings(rounded)
-    own = sieve.highest_of(all_ceilings[at])
+    own = bounds.highest_of(all_ceilings[at])
     if own > highest { (first, highest) = (at, own) }
   }
 
@@ -144,17 +145,13 @@ simd fn Shortlist.hits(self, rounded: Rounded) -> List<Hit> {
       hopeful = masks.clear_first_set_bit(hopeful)
 
       scores = @rough_scores(number, rounded)
-      peaks = sieve.lane_peaks(scores)
+      peaks = bounds.lane_peaks(scores)
       if masks.bitmask_x16(k => peaks[k] >= bar) == 0 { continue }
 
-      peak = sieve.highest_of(peaks)
+      peak = bounds.highest_of(peaks)
       bar = max(bar, peak - rounded.two_margins)
-      var places: u64 = 0
-      for block in 0..4 {
-        places |= u64(masks.bitmask_x16(k => scores[block][k] >= bar)) << (16 * block)
-      }
-
-      hits.push(Hit { first_leaf: @racks.stock.all[number].first_leaf, places, peak })
+      reaching = bounds.reaching(scores, bar)
+      hits.push(Hit { first_leaf: @racks.stock.all[number].first_leaf, reaching, peak })
     }
   }
 
@@ -170,15 +167,15 @@ inline fn Shortlist.rough_scores(self, number: Size, rounded: Rounded) -> [Score
 
   // Most cells have one slab of quirks, and knowing that saves several branches.
   var scores = if slabs.size == 2 {
-    sieve.rough_scores(slabs[0], slabs[1..2], main[0], main[1], rounded.table)
+    bounds.rough_scores(slabs[0], slabs[1..2], main[0], main[1], rounded.table)
   } else {
-    sieve.rough_scores(slabs[0], slabs[1..], main[0], main[1], rounded.table)
+    bounds.rough_scores(slabs[0], slabs[1..], main[0], main[1], rounded.table)
   }
 
   for block in 0..4 {
     bits = u32.wrap(@offered[number] >> (16 * block))
     for k in 0..lanes {
-      scores[block][k] = if (bits & (u32(1) << k)) != 0 { scores[block][k] } else { -out_of_reach }
+      scores[block][k] = if (bits & (u32(1) << k)) != 0 { scores[block][k] } else { ruled_out }
     }
   }
 
@@ -188,18 +185,16 @@ inline fn Shortlist.rough_scores(self, number: Size, rounded: Rounded) -> [Score
 // Returns a rough score for each cell that none of its leaves is above.
 inline fn Rack.ceilings(self, rounded: Rounded) -> Scores {
   view = rounded.views[@family]
-  low = dots(@center[0], signed_bytes([view.main[0]; lanes]))
-  high = dots(@center[1], signed_bytes([view.main[1]; lanes]))
-  off_center = pair_dots(@spread, view.spread)
-  quirks = pair_dots(@quirks, rounded.strongest)
-  var total = [i32(0); lanes]
-  for k in 0..lanes { total[k] = low[k] + high[k] + off_center[k] + quirks[k] }
-  total
+  bounds.ceilings(
+    @center,
+    [[view.main[0]; lanes], [view.main[1]; lanes]],
+    pair_dots(@spread, view.spread),
+    pair_dots(@quirks, rounded.strongest),
+  )
 }
 
-// Scales the residual so that its largest note is 127 or -127.
 simd fn Rounded.of(residual: [F32], floor: F32, stock: Cells) -> Rounded {
-  var notes = [F32(0); page.max_notes], peaks = [F32(1e-20); lanes], largest = F32(0)
+  var notes = [F32(0); page.max_notes], peaks = [bounds.least_size; lanes], largest = F32(0)
   notes[..residual.size].copy_from(residual)
   for row in 0..4 {
     for k in 0..lanes {
@@ -212,10 +207,10 @@ simd fn Rounded.of(residual: [F32], floor: F32, stock: Cells) -> Rounded {
     largest = if peak > largest { peak } else { largest }
   }
 
-  scale = 127.0 / largest
+  scale = bounds.scale_for(largest)
   var table: Table = [0; page.max_notes], squares: i32 = 0, highest: i8 = 0, second: i8 = 0
   for note in 0..page.max_notes {
-    table[note] = i8(i32(sieve.raised(notes[note], scale)) - 128)
+    table[note] = i8(i32(bounds.raised(notes[note], scale)) - 128)
   }
 
   for square in squares_of(table) { squares += square }
@@ -225,17 +220,16 @@ simd fn Rounded.of(residual: [F32], floor: F32, stock: Cells) -> Rounded {
   others[min(masks.first_set_bit(masks.bitmask_x64(note => table[note] == highest)), 63)] = 0
   for note in 0..page.max_notes { second = max(second, others[note]) }
 
-  margin = sieve.margin_for(stock.rounding, F32(squares))
+  margin = bounds.margin_for(stock.rounding, F32(squares))
   Rounded {
     table,
     strongest: [i16(highest), i16(second)],
     views: stock.families.map(family => View.of(table, family)),
-    bar: i32((floor * scale * stock.scale - margin).to_int_clamped(1 - out_of_reach, out_of_reach)),
-    two_margins: i32((2.0 * margin).to_int_clamped(0, out_of_reach)),
+    bar: bounds.first_bar(floor, scale, stock.scale, margin),
+    two_margins: bounds.two_margins(margin),
   }
 }
 
-// The lengths are rounded up.
 inline fn View.of(table: Table, family: Family) -> View {
   var bytes: u64 = 0, dot = 0, square = 0
   for k, note in family.notes[..family.count] {
@@ -245,13 +239,6 @@ inline fn View.of(table: Table, family: Family) -> View {
     square += Int(level) * level
   }
 
-  along = F32(dot.abs()) * family.inverse_length
-  across = (F32(square + 1) - along * along).sqrt()
-  View {
-    main: [u32.wrap(bytes), u32(bytes >> 32)],
-    spread: [
-      i16((along + 1.01).to_int_clamped(0, 1000)),
-      i16((across + 1.0).to_int_clamped(0, 1000)),
-    ],
-  }
+  (along, across) = bounds.spread(i32(dot), i32(square), family)
+  View { main: [u32.wrap(bytes), u32(bytes >> 32)], spread: [along, across] }
 }

@@ -67,7 +67,7 @@ fn expect_true_bounds(list: Shortlist, residual: [F32], exact: [F32], floor: F32
 
   // sieve.tests shows that this margin allows for the worst rounding.
   scale = 127.0 / largest
-  margin = sieve.margin_for(stock.rounding, F32(rounded.table.sum(level => Int(level) * level)))
+  margin = bounds.margin_for(stock.rounding, F32(rounded.table.sum(level => Int(level) * level)))
   for note, part in residual {
     expect (F32(rounded.table[note]) - part * scale).abs() < 0.5001
   }
@@ -89,7 +89,7 @@ fn expect_true_bounds(list: Shortlist, residual: [F32], exact: [F32], floor: F32
       cell = stock.all[number]
       for at in 0..Int(cell.count) {
         rough = scores[at / 16][at % 16]
-        if rough == -out_of_reach { continue }
+        if rough == ruled_out { continue }
         expect rough <= ceiling
         expect (F32(rough) - exact[stock.leaves[cell.first_leaf + at]] * scale * stock.scale).abs()
           <= margin

@@ -1,17 +1,15 @@
 // Finds the best leaf for many residuals, while working out only a few scores exactly.
 //
-// A rough score is the dot product of a direction and a residual that are both rounded to bytes, so
-// one instruction does four notes of 16 leaves. Rounding moves it by at most a known margin, so the
-// best leaf's rough score is within two margins of the highest. That's the residual's `bar`. A cell
-// is skipped if its outline shows that no leaf in it can reach the bar, and only the leaves that do
-// reach it are scored exactly. A leaf that's too faint for the favorite neither raises the bar nor
-// reaches it.
-//
-// `to_int_clamped` is how vector code turns floats into integers. Its limits only come into play
-// for the infinite floor of a search that has finished.
+// bounds.stet defines a rough score, a residual's bar and a cell's ceiling. Here each lane has a
+// search. A cell is skipped if its ceiling is below the bar, and only the leaves that reach the bar
+// are scored exactly. A leaf that's too faint for the favorite neither raises the bar nor reaches
+// it.
 import masks
-import ./bytewise { Dot, dots, no_dots, pair_dots, repeated, signed_bytes, squares_of }
-import ./cells { Cell, Cells, Outline, Rounding, Slab }
+import ./bounds {
+  Scores, Table, highest_of, lane_peaks, out_of_reach, raised, rough_scores, ruled_out,
+}
+import ./bytewise { dots, pair_dots, repeated, signed_bytes, squares_of }
+import ./cells { Cell, Cells, Outline, Slab }
 import ./families { Family }
 import ./flight { Flight, Row, Steps, lanes }
 import ./intensity { Intensity }
@@ -24,11 +22,6 @@ pub const most_searches = 256
 const most_flights = most_searches / lanes
 pub type FlightNumber = Int where 0 <= it < most_flights
 
-pub type Scores = [i32; lanes]
-
-// A rounded residual, by note.
-pub type Table = [i8; page.max_notes]
-
 // Four bytes or two i16s for each search.
 type Words = [u32; most_searches]
 
@@ -37,7 +30,7 @@ type View { main: [Words; 2], spread: Words }
 
 // The leaves of one cell that reached a search's bar at the time, with a bit for each, and the
 // highest of their rough scores.
-data Hit { places: u64, first_leaf: u32, peak: i32, search: u8 }
+data Hit { reaching: u64, first_leaf: u32, peak: i32, search: u8 }
 
 // `strongest` has each residual's two highest notes, or 0 for one that's below it. `waiting` has
 // the flights that have been added since the last sifting, and `hits` what it found for each.
@@ -76,16 +69,12 @@ pub fn Sieve.sift(edit self, stock: Cells) -> List<FlightNumber> {
 // each search. Scoring every leaf is then quicker.
 pub fn Sieve.is_crowded(self) -> Bool { @crowding > 0 }
 
-// No rough score reaches this.
-pub const out_of_reach: i32 = 1 << 30
-
-// Enters a flight for the next sifting. Each residual is scaled so that its largest note is 127 or
-// -127, and rounded.
+// Enters a flight for the next sifting. Each residual is scaled and rounded.
 pub simd fn Sieve.add(edit self, number: FlightNumber, searches: Flight, stock: Cells) {
   @waiting.push(number)
   first = number * lanes
   residual = searches.residual[..searches.note_count.round_up(4)]
-  var largest = [[F32(1e-20); lanes]; 4], scale = [F32(0); lanes]
+  var largest = [[bounds.least_size; lanes]; 4], scale = [F32(0); lanes]
   for at in 0..residual.size / 4 {
     for j in 0..4 {
       largest[j] = larger(largest[j], sizes_of(residual[4 * at + j]))
@@ -93,7 +82,7 @@ pub simd fn Sieve.add(edit self, number: FlightNumber, searches: Flight, stock: 
   }
 
   overall = larger(larger(largest[0], largest[1]), larger(largest[2], largest[3]))
-  for k in 0..lanes { scale[k] = 127.0 / overall[k] }
+  for k in 0..lanes { scale[k] = bounds.scale_for(overall[k]) }
 
   // Each word has four notes of one residual.
   var words = [[u32(0); lanes]; 16], squares = [F32(0); lanes]
@@ -116,10 +105,9 @@ pub simd fn Sieve.add(edit self, number: FlightNumber, searches: Flight, stock: 
   rounding = stock.rounding
   var bars = [i32(0); lanes], two_margins = [i32(0); lanes]
   for k in 0..lanes {
-    margin = margin_for(rounding, squares[k])
-    floor = searches.choosing_floors[k] * scale[k] * stock.scale
-    bars[k] = i32((floor - margin).to_int_clamped(-out_of_reach, out_of_reach))
-    two_margins[k] = i32((2.0 * margin).to_int_clamped(0, out_of_reach))
+    margin = bounds.margin_for(rounding, squares[k])
+    bars[k] = bounds.first_bar(searches.choosing_floors[k], scale[k], stock.scale, margin)
+    two_margins[k] = bounds.two_margins(margin)
   }
 
   @intensities[first..first + lanes].copy_from(searches.intensities)
@@ -137,15 +125,6 @@ pub simd fn Sieve.add(edit self, number: FlightNumber, searches: Flight, stock: 
       spread(signed_bytes(low), signed_bytes(high), family)
     )
   }
-}
-
-// A rough score is off by each part's error times its note, and each part times its note's error of
-// 0.5. The factor covers all the rounding of floats, here and in an exact score. `squares` is the
-// sum of the squares of the rounded residual's notes.
-pub inline fn margin_for(rounding: Rounding, squares: F32) -> F32 {
-  by_length = rounding.error_length * squares.sqrt()
-  by_sum = rounding.error_sum * 127.0
-  1.01 * (0.5 * rounding.weight + if by_length < by_sum { by_length } else { by_sum }) + 2.0
 }
 
 inline fn sizes_of(row: Row) -> Row {
@@ -173,10 +152,6 @@ inline fn to_bytes(a: Row, b: Row, c: Row, d: Row, scale: Row) -> [u32; lanes] {
   }
 
   words
-}
-
-pub inline fn raised(note: F32, scale: F32) -> u32 {
-  u32(note.mul_add(scale, 128.5).to_int_clamped(0, 255))
 }
 
 // Each lane has four bytes that are highest among some notes, and four that come second to them.
@@ -218,10 +193,9 @@ inline fn spread(low: [i8; 64], high: [i8; 64], family: Family) -> [u32; lanes] 
 
   var lengths = [u32(0); lanes]
   for k in 0..lanes {
-    along = F32(along_low[k] + along_high[k]).abs() * family.inverse_length
-    across = (F32(low_square[k] + high_square[k] + 1) - along * along).sqrt()
-    lengths[k] = u32((along + 1.01).to_int_clamped(0, 1000))
-      | (u32((across + 1.0).to_int_clamped(0, 1000)) << 16)
+    (along, across) =
+      bounds.spread(along_low[k] + along_high[k], low_square[k] + high_square[k], family)
+    lengths[k] = u32(along) | (u32(across) << 16)
   }
 
   lengths
@@ -314,7 +288,7 @@ inline fn Sieve.reach(self, cell: Cell, view: View, number: FlightNumber) -> Sco
 
   for k in 0..lanes {
     is_usable = intensity.is_enough(cell.intensity, @intensities[number * lanes + k])
-    reach[k] = if is_usable { reach[k] } else { -out_of_reach }
+    reach[k] = if is_usable { reach[k] } else { ruled_out }
   }
 
   reach
@@ -358,13 +332,8 @@ inline fn Sieve.scan(
     bar = max(@bars[search], peak - @two_margins[search])
     @bars[search] = bar
 
-    var places: u64 = 0
-    for block in 0..4 {
-      places |= u64(masks.bitmask_x16(k => scores[block][k] >= bar)) << (16 * block)
-    }
-
-    places &= u64.max_value() >> (64 - cell.count)
-    @hits[search / lanes].push(Hit { places, first_leaf: cell.first_leaf, peak, search })
+    reaching = bounds.reaching(scores, bar) & (u64.max_value() >> (64 - cell.count))
+    @hits[search / lanes].push(Hit { reaching, first_leaf: cell.first_leaf, peak, search })
   }
 }
 
@@ -376,24 +345,24 @@ inline fn Sieve.list_finalists(edit self, number: FlightNumber, stock: Cells) ->
   var count: Size = 0, last_cell = u32.max_value(), listed: u64 = 0
   for hit in @hits[number] {
     listed = if hit.first_leaf == last_cell { listed } else { 0 }
-    var places = hit.places
+    var unlisted = hit.reaching
       & ~listed
       & if hit.peak >= @bars[hit.search] { u64.max_value() } else { 0 }
-    (listed, last_cell) = (listed | places, hit.first_leaf)
+    (listed, last_cell) = (listed | unlisted, hit.first_leaf)
 
     // There are seldom more than three, and storing those regardless saves a branch.
     if count + cells.cell_size > @finalists.size { @finalists.grow_by(4 * cells.cell_size, 0) }
     edit room = @finalists[count..count + cells.cell_size]
-    found = places.count_ones()
+    found = unlisted.count_ones()
     count += found
     for at in 0..3 {
-      room[at] = hit.first_leaf + u32(masks.first_set_bit(places))
-      places = masks.clear_first_set_bit(places)
+      room[at] = hit.first_leaf + u32(masks.first_set_bit(unlisted))
+      unlisted = masks.clear_first_set_bit(unlisted)
     }
 
     for at in 3..found {
-      room[at] = hit.first_leaf + u32(masks.first_set_bit(places))
-      places = masks.clear_first_set_bit(places)
+      room[at] = hit.first_leaf + u32(masks.first_set_bit(unlisted))
+      unlisted = masks.clear_first_set_bit(unlisted)
     }
   }
 
@@ -443,63 +412,18 @@ pub simd fn Sieve.best_steps(
 
 // Returns a rough score that none of a cell's leaves is above, for each search of a flight.
 inline fn ceilings(outline: Outline, view: View, strongest: Words, number: FlightNumber) -> Scores {
-  low = dots(repeated(outline.center[0]), signed_bytes(row_of(view.main[0], number)))
-  high = dots(repeated(outline.center[1]), signed_bytes(row_of(view.main[1], number)))
-  off_center = pair_dots(row_of(view.spread, number), [outline.spread[0], outline.spread[1]])
-  quirks = pair_dots(row_of(strongest, number), outline.quirks)
-  var total = [i32(0); lanes]
-  for k in 0..lanes { total[k] = low[k] + high[k] + off_center[k] + quirks[k] }
-  total
+  bounds.ceilings(
+    [repeated(outline.center[0]), repeated(outline.center[1])],
+    [row_of(view.main[0], number), row_of(view.main[1], number)],
+    pair_dots(row_of(view.spread, number), [outline.spread[0], outline.spread[1]]),
+    pair_dots(row_of(strongest, number), outline.quirks),
+  )
 }
 
 inline fn Sieve.rough_scores(self, stock: Cells, cell: Cell, search: u8) -> [Scores; 4] {
   view = @views[cell.family]
   slabs = stock.slabs[cell.first_slab..cell.first_slab + 1 + cell.quirk_slabs]
   rough_scores(slabs[0], slabs[1..], view.main[0][search], view.main[1][search], @tables[search])
-}
-
-// `low` and `high` are the residual's main notes. A cell's spare places score 0.
-pub inline fn rough_scores(
-  main: Slab,
-  quirks: [Slab],
-  low: u32,
-  high: u32,
-  residual: Table,
-) -> [Scores; 4] {
-  var table = [i8(0); 64]
-  for k in 0..64 { table[k] = residual[k] }
-
-  (low_notes, high_notes) = (signed_bytes([low; lanes]), signed_bytes([high; lanes]))
-  var scores = [[i32(0); lanes]; 4]
-  for block in 0..4 {
-    low_dots = dots(main[2 * block], low_notes)
-    high_dots = dots(main[2 * block + 1], high_notes)
-
-    // Outside a loop, the types show that the sum fits, so it needs no guard.
-    first = if quirks.size > 0 { quirk_dots(quirks[0], block, table) } else { no_dots }
-    second = if quirks.size > 1 { quirk_dots(quirks[1], block, table) } else { no_dots }
-    third = if quirks.size > 2 { quirk_dots(quirks[2], block, table) } else { no_dots }
-    for k in 0..lanes {
-      scores[block][k] = low_dots[k] + high_dots[k] + first[k] + second[k] + third[k]
-    }
-  }
-
-  for at in 3..quirks.size {
-    for block in 0..4 {
-      more = quirk_dots(quirks[at], block, table)
-      for k in 0..lanes { scores[block][k] += more[k] }
-    }
-  }
-
-  scores
-}
-
-inline fn quirk_dots(slab: Slab, block: Int, table: Table) -> [Dot; lanes] {
-  require 0 <= block < 4
-
-  var levels = [i8(0); 64]
-  for k in 0..64 { levels[k] = table[Int(slab[2 * block][k] & 63)] }
-  dots(slab[2 * block + 1], levels)
 }
 
 inline fn intensities_in(stock: Cells, cell: Cell) -> [Intensity] {
@@ -518,26 +442,11 @@ inline fn without_faint(
   for block in 0..4 {
     for k in 0..lanes {
       is_usable = intensity.is_enough(leaves[block * lanes + k], favorite)
-      kept[block][k] = if is_usable { scores[block][k] } else { -out_of_reach }
+      kept[block][k] = if is_usable { scores[block][k] } else { ruled_out }
     }
   }
 
   kept
-}
-
-pub inline fn lane_peaks(scores: [Scores; 4]) -> Scores {
-  var peaks = [i32(0); lanes]
-  for k in 0..lanes {
-    peaks[k] = max(max(scores[0][k], scores[1][k]), max(scores[2][k], scores[3][k]))
-  }
-
-  peaks
-}
-
-pub inline fn highest_of(scores: Scores) -> i32 {
-  var highest = i32.min_value()
-  for k in 0..lanes { highest = max(highest, scores[k]) }
-  highest
 }
 
 inline fn row_of(words: Words, number: FlightNumber) -> [u32; lanes] {
