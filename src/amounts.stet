@@ -5,9 +5,12 @@ import ./naming
 import ./recipe { Grams }
 import ./sheet { Invalid }
 
-pub type OnHand = Grams where 0 <= it <= 1_000_000_000
-pub type Batches = Int where 1 <= it <= 10_000
+pub const most_on_hand: Grams = 1_000_000_000
+pub const most_batches = 10_000
 pub const most_orders = 1_000_000
+
+pub type OnHand = Grams where 0 <= it <= most_on_hand
+pub type Batches = Int where 1 <= it <= most_batches
 
 // One row of the orders. `favorite` is a position among the favorites.
 pub data Order { favorite: Size, batches: Batches }

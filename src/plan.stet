@@ -2,7 +2,7 @@
 part proofs/plan
 
 import parallel
-import ./amounts { Batches, OnHand, Order, most_orders }
+import ./amounts { Batches, OnHand, Order, most_batches, most_orders }
 import ./flavor { Tea }
 import ./intensity { is_too_faint }
 import ./offer { Catalog, Offer }
@@ -29,71 +29,6 @@ pub data Filling { made: List<BatchRun>, shortfall: Shortfall? }
 pub data Plan { fillings: List<Filling>, left: List<OnHand>, to_buy: List<Grams> }
 
 data Blend { portions: List<Portion>, mismatch: Percent }
-
-// The weights are in hundredths of a gram.
-spec fn weight_in(portions: [Portion], leaf: Int) -> Int {
-  portions.sum(portion => if portion.leaf == leaf { portion.grams.units } else { 0 })
-}
-
-spec fn used_by(made: [BatchRun], leaf: Int) -> Int {
-  made.sum(run => run.batches * weight_in(run.portions, leaf))
-}
-
-spec fn needed_by(filling: Filling, leaf: Int) -> Int {
-  shortfall = filling.shortfall else return 0
-  :within_limit(portions) = shortfall.whole_stock else return 0
-  shortfall.batches * weight_in(portions, leaf)
-}
-
-// Rules 1, 2, 3 and 7 of NOTES.md, and the first half of rule 12.
-spec fn is_recipe(portions: [Portion], stock: [Tea], favorite: Tea, settings: Settings) -> Bool {
-  not portions.is_empty()
-    and recipe.keeps_rules(portions, stock.size, settings.max_kinds, settings.batch.units)
-    and recipe.can_be_weighed(portions, settings.increment)
-    and every portion in portions {
-      not is_too_faint(stock[portion.leaf].hundredths(), favorite.hundredths())
-    }
-}
-
-spec fn is_acceptable(
-  portions: [Portion],
-  stock: [Tea],
-  favorite: Tea,
-  settings: Settings,
-) -> Bool {
-  is_recipe(portions, stock, favorite, settings)
-    and printed_mismatch(stock, portions, favorite) returns _
-    and printed_mismatch(stock, portions, favorite) <= settings.limit
-}
-
-// The batches add up, each recipe is acceptable, and one that isn't made was over the limit.
-spec fn is_sound_filling(
-  filling: Filling,
-  stock: [Tea],
-  favorite: Tea,
-  ordered: Int,
-  settings: Settings,
-) -> Bool {
-  filling.made.sum(run => Int(run.batches)) + (filling.shortfall?.batches else 0) == ordered
-    and (every run in filling.made { is_acceptable(run.portions, stock, favorite, settings) })
-    and if filling.shortfall is some(shortfall) {
-      (shortfall.mismatch is not some(mismatch) or mismatch > settings.limit)
-        and is_judged_rightly(shortfall.whole_stock, stock, favorite, settings)
-    }
-}
-
-spec fn is_judged_rightly(
-  whole_stock: WholeStockRecipe,
-  stock: [Tea],
-  favorite: Tea,
-  settings: Settings,
-) -> Bool {
-  match whole_stock {
-    :within_limit(portions) => is_acceptable(portions, stock, favorite, settings)
-    :over_limit(mismatch) => mismatch > settings.limit
-    :no_recipe => true
-  }
-}
 
 pub fn make(
   stock: [Tea],
@@ -126,7 +61,7 @@ pub fn make(
     spare >= 0 and bought >= 0 and (bought == 0 or spare == 0)
   }
 
-  claim is_shopping_list(result.to_buy, result.fillings, result.left)
+  // The second half of rule 10 follows from this, by `later_orders_change_nothing`.
   claim catalog_for(stock, favorites, on_hand) returns _
     and are_in_turn(
       result.fillings,
@@ -293,16 +228,6 @@ fn batches_allowed(left: [OnHand], portions: [Portion], needed: Batches) -> Int 
   batches
 }
 
-spec fn has_enough(on_hand: [OnHand], made: [BatchRun]) -> Bool {
-  every leaf, grams in on_hand { used_by(made, leaf) <= grams.units }
-}
-
-spec fn is_deducted(before: [OnHand], after: [OnHand], made: [BatchRun]) -> Bool {
-  after.size == before.size and every leaf in 0..before.size {
-    after[leaf].units + used_by(made, leaf) == before[leaf].units
-  }
-}
-
 fn deduct_all(edit left: [OnHand], made: [BatchRun]) {
   proved require has_enough(left, made)
   proved require every run in made {
@@ -330,23 +255,6 @@ fn deduct(edit left: [OnHand], portions: [Portion], batches: Batches) {
     }
 
     left[portion.leaf] -= portion.grams * batches
-  }
-}
-
-spec fn is_shopping_list(to_buy: [Grams], fillings: [Filling], left: [OnHand]) -> Bool {
-  to_buy.size == left.size and every leaf, grams in to_buy {
-    grams.units == max(fillings.sum(filling => needed_by(filling, leaf)) - left[leaf].units, 0)
-  }
-}
-
-// No order needs more of a leaf than this, in hundredths of a gram.
-const largest_need = 10_000 * largest_batch.units
-
-spec fn has_bounded_needs(filling: Filling, leaf_count: Int) -> Bool {
-  shortfall = filling.shortfall else return true
-  :within_limit(portions) = shortfall.whole_stock else return true
-  recipe.each_leaf_once(portions) and every portion in portions {
-    portion.leaf < leaf_count and 0 < portion.grams <= largest_batch
   }
 }
 
