@@ -72,7 +72,7 @@ pub fn make(
       settings,
     )
 
-  var left = copy on_hand, fillings = List<Filling>(), idle_run: Size = 0
+  var left = copy on_hand, fillings = List<Filling>()
   catalog = catalog_for(stock, favorites, on_hand)
   while fillings.size < orders.size {
     invariant fillings.size <= orders.size and left.size == stock.size
@@ -89,37 +89,20 @@ pub fn make(
 
     spec (first, start) = (fillings.size, left)
 
-    tried = parallel.map(
-      orders[fillings.size..].first_items(tried_at_once(fillings, idle_run)),
-      order => fill(left, catalog, favorites[order.favorite], order.batches, settings),
-    )
-
-    for done, filling in tried {
-      invariant fillings.size == first + done and left == start
+    next = orders[fillings.size..].first_items(tried_at_once(fillings))
+    filled = fill_several(left, catalog, favorites, next, settings)
+    for done, filling in filled {
+      invariant fillings.size == first + done and (done == filled.size or left == start)
       invariant are_in_turn(fillings, catalog, favorites, on_hand, orders, settings)
 
       prove left == left_after(on_hand, fillings) by { is_left_after(on_hand, fillings, left) }
       prove is_next(filling, left, catalog, favorites, orders[fillings.size], settings)
       fillings.push(filling)
       deduct_all(edit left, filling.made)
-      idle_run = if filling.made.is_empty() { idle_run + 1 } else { 0 }
-
-      // The rest were tried with leaf that's now gone.
-      if idle_run == 0 { break }
     }
   }
 
   Plan { fillings, left, to_buy: to_buy(fillings, left) }
-}
-
-// The slowest orders are those that go through all the scraps and make nothing. They change nothing
-// for the next order either, so once they begin, four are tried at once. An order that does make
-// something wastes the tries after it, so it takes a long run to add another four.
-fn tried_at_once(fillings: [Filling], idle_run: Size) -> Int {
-  claim result >= 1
-
-  if fillings.last_items(8).all(filling => not filling.made.is_empty()) { return 1 }
-  4 * (1 + idle_run / 32)
 }
 
 fn catalog_for(stock: [Tea], favorites: [Tea], on_hand: [OnHand]) -> Catalog {
@@ -129,6 +112,51 @@ fn catalog_for(stock: [Tea], favorites: [Tea], on_hand: [OnHand]) -> Catalog {
   Catalog.new(stock, held, favorites[0].levels.size)
 }
 
+// An order is idle if it makes nothing. Those are the slowest, since they go through all the
+// scraps, but they change nothing for the next. So orders are tried side by side while one of the
+// last `recent_orders` was idle. An order that does make something wastes the tries after it, so it
+// takes a long run of idle ones to widen the group again.
+const recent_orders = 8
+const group_size = 4
+const idle_orders_per_group = 32
+
+fn tried_at_once(fillings: [Filling]) -> Int {
+  claim result >= 1
+
+  if not fillings.last_items(recent_orders).any(filling => filling.is_idle()) { return 1 }
+  last_busy = fillings.find_last_where(filling => not filling.is_idle()) else -1
+  idle_run = fillings.size - (last_busy + 1)
+  group_size * (1 + idle_run / idle_orders_per_group)
+}
+
+fn Filling.is_idle(self) -> Bool { @made.is_empty() }
+
+// Tries the orders side by side, each with all that's left. Returns their fillings as far as the
+// first that makes something, since the rest were tried with leaf that it uses.
+fn fill_several(
+  left: [OnHand],
+  catalog: Catalog,
+  favorites: [Tea],
+  orders: [Order],
+  settings: Settings,
+) -> List<Filling> {
+  proved require left.size == catalog.stock.size
+  claim result.size <= orders.size and result.is_empty() == orders.is_empty()
+  claim every at, filling in result {
+    is_next(filling, left, catalog, favorites, orders[at], settings)
+      and (filling.made.is_empty() or at == result.size - 1)
+  }
+
+  var tried = parallel.map(
+    orders,
+    order => fill(left, catalog, favorites[order.favorite], order.batches, settings),
+  )
+
+  if tried.find_where(filling => not filling.is_idle()) is some(at) { tried.truncate(at + 1) }
+  tried
+}
+
+// Follows the four steps in README.md for one order.
 fn fill(
   on_hand: [OnHand],
   catalog: Catalog,

@@ -75,6 +75,17 @@ test "leaf that a later order uses has to be bought again for an earlier one" {
     == [50, 90]
 }
 
+test "more orders are tried at once after one that makes nothing, and after a long run of those" {
+  idle = Filling { made: [], shortfall: none }
+  busy = Filling { made: [run_of(1, [(0, 100)])], shortfall: none }
+  expect tried_at_once([]) == 1
+  expect tried_at_once([idle] + List.filled(7, busy)) == 4
+  expect tried_at_once([idle] + List.filled(8, busy)) == 1
+  expect tried_at_once(List.filled(32, idle)) == 8
+  expect tried_at_once([idle, busy] + List.filled(31, idle)) == 4
+  expect tried_at_once([idle, busy] + List.filled(64, idle)) == 12
+}
+
 test "orders that are tried at once don't get the same leaf" {
   favorites = [tea("Smoke", [0, 8]), tea("Breakfast", [8, 0])]
 
