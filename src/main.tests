@@ -8,10 +8,11 @@ import ./recipe { Grams }
 import ./samples { Day, FewKinds, Kind, share_a_note, shop }
 import ./tasting
 
-const stock = "name,malt,smoke,honey,rose\nAssam,8,0,0,0\nLapsang,0,8,0,0\nDian Hong,0,0,8,0\n"
+const three_leaves =
+  "name,malt,smoke,honey,rose\nAssam,8,0,0,0\nLapsang,0,8,0,0\nDian Hong,0,0,8,0\n"
 
 fn with_tool(scene: fn()) {
-  files = [("stock", stock), ("lost", "name,malt,smoke,rose\nCaravan,6,2,1\n")]
+  files = [("stock", three_leaves), ("lost", "name,malt,smoke,rose\nCaravan,6,2,1\n")]
   scenarios.run(main, autostart: false, files: files.map(x => (x.0, x.1.bytes)), scene)
 }
 
@@ -68,143 +69,165 @@ test "a favorite with no recipe says why" with scenarios {
   })
 }
 
-fn expect_recipes(stock_text: Str, lost_text: Str, options: Str, expected: [Str]) {
+// The text of each file, and the rest of the command line.
+data FindInput { stock: Text, favorites: Text, options: Text = "" }
+data PlanInput { stock: Text, favorites: Text, on_hand: Text, orders: Text, options: Text = "" }
+
+fn expect_recipes(input: FindInput, expected: [Str]) {
   with_tool(() => {
-    write_file("stock", stock_text)
-    write_file("lost", lost_text)
-    expect run_command("find stock lost {options}") == CommandResult { stdout: lines(expected) }
+    write_file("stock", input.stock)
+    write_file("lost", input.favorites)
+    expect run_command("find stock lost {input.options}")
+      == CommandResult { stdout: lines(expected) }
   })
 }
 
+// Gives a sheet 65 notes, which is too many for the fast path. The new ones are blank, and go
+// before its last note, so that the 65th is a real one. No cell may have a comma in it.
+fn widened(text: Str) -> Text {
+  added = page.max_notes + 1 - text.cut('\n').0.count(",")
+  var wide = ""
+  for number, row in text.lines() {
+    (start, some(last)) = row.cut_last(',') else panic("a sheet has a note")
+    blanks = List.filled_by(added, note => if number == 0 { ",blank {note}" } else { "," })
+    wide.add("{start}{blanks.join("")},{last}\n")
+  }
+
+  wide
+}
+
+expect sheet.read_sheet(widened("name,a,b\nTea,1,2\n"), none).teas[0].levels[63..] == [0, 2]
+
 test "a leaf that's too faint doesn't win by its shape" with scenarios {
-  expect_recipes(
-    "name,malt,smoke\nAssam,8,0.5\nDust,0.01,0\n",
-    "name,malt\nOld Breakfast,8\n",
-    "",
-    [
-      "Old Breakfast",
-      "  100.0%  100.00 g  Assam",
-      "  Brew 0.996 times the usual amount of leaf.",
-      "  Mismatch: 6.2%",
-      "  Too weak: nothing",
-      "  Too strong: nothing",
-    ],
-  )
+  input = FindInput {
+    stock: "name,malt,smoke\nAssam,8,0.5\nDust,0.01,0\n",
+    favorites: "name,malt\nOld Breakfast,8\n",
+  }
+
+  expect_recipes(input, [
+    "Old Breakfast",
+    "  100.0%  100.00 g  Assam",
+    "  Brew 0.996 times the usual amount of leaf.",
+    "  Mismatch: 6.2%",
+    "  Too weak: nothing",
+    "  Too strong: nothing",
+  ])
 }
 
 test "a leaf that's too faint for one favorite is still there for a milder one" with scenarios {
-  expect_recipes(
-    "name,floral,honey,malt,grass\nSilver Needle,2,1,0,0\nJasmine Pearl,8,3,0,1\nYunnan Gold,1,6,3,0\n",
-    "name,floral,honey\nOld Garden,8,4\nOld White,3,1.5\n",
+  input = FindInput {
+    stock: "name,floral,honey,malt,grass\nSilver Needle,2,1,0,0\nJasmine Pearl,8,3,0,1\nYunnan Gold,1,6,3,0\n",
+    favorites: "name,floral,honey\nOld Garden,8,4\nOld White,3,1.5\n",
+  }
+
+  expect_recipes(input, [
+    "Old Garden",
+    "  87.2%  87.17 g  Jasmine Pearl",
+    "  12.8%  12.83 g  Yunnan Gold",
+    "  Brew 1.12 times the usual amount of leaf.",
+    "  Mismatch: 12.2%",
+    "  Too weak: nothing",
+    "  Too strong:",
+    "    grass  0.98  wanted 0.00",
     "",
-    [
-      "Old Garden",
-      "  87.2%  87.17 g  Jasmine Pearl",
-      "  12.8%  12.83 g  Yunnan Gold",
-      "  Brew 1.12 times the usual amount of leaf.",
-      "  Mismatch: 12.2%",
-      "  Too weak: nothing",
-      "  Too strong:",
-      "    grass  0.98  wanted 0.00",
-      "",
-      "Old White",
-      "  100.0%  100.00 g  Silver Needle",
-      "  Brew 1.50 times the usual amount of leaf.",
-      "  Mismatch: 0.0%",
-      "  Too weak: nothing",
-      "  Too strong: nothing",
-    ],
-  )
+    "Old White",
+    "  100.0%  100.00 g  Silver Needle",
+    "  Brew 1.50 times the usual amount of leaf.",
+    "  Mismatch: 0.0%",
+    "  Too weak: nothing",
+    "  Too strong: nothing",
+  ])
 }
 
 test "a faint leaf doesn't crowd a strong one out of a small batch" with scenarios {
-  expect_recipes(
-    "name,malt,smoke\nDust,0.01,0\nLapsang,0,9\n",
-    "name,malt,smoke\nOld Caravan,8,2\n",
-    "--batch 10",
-    [
-      "Old Caravan",
-      "  100.0%  10.00 g  Lapsang",
-      "  Brew 0.222 times the usual amount of leaf.",
-      "  Mismatch: 97.0%",
-      "  Too weak:",
-      "    malt  0.00  wanted 8.00",
-      "  Too strong: nothing",
-    ],
-  )
+  input = FindInput {
+    stock: "name,malt,smoke\nDust,0.01,0\nLapsang,0,9\n",
+    favorites: "name,malt,smoke\nOld Caravan,8,2\n",
+    options: "--batch 10",
+  }
+
+  expect_recipes(input, [
+    "Old Caravan",
+    "  100.0%  10.00 g  Lapsang",
+    "  Brew 0.222 times the usual amount of leaf.",
+    "  Mismatch: 97.0%",
+    "  Too weak:",
+    "    malt  0.00  wanted 8.00",
+    "  Too strong: nothing",
+  ])
 }
 
 test "a faint leaf wins no tie, and uses up no kind" with scenarios {
-  expect_recipes(
-    "name,malt,honey,grass\nSpent Assam,2,0,0\nAssam,8,0,0\nHay,0,1,3\n",
-    "name,malt,honey\nOld Gold,9,6\n",
-    "--kinds 2",
-    [
-      "Old Gold",
-      "  65.2%  65.22 g  Assam",
-      "  34.8%  34.78 g  Hay",
-      "  Brew 1.72 times the usual amount of leaf.",
-      "  Mismatch: 52.6%",
-      "  Too weak:",
-      "    honey  0.60  wanted 6.00",
-      "  Too strong:",
-      "    grass  1.80  wanted 0.00",
-    ],
-  )
+  input = FindInput {
+    stock: "name,malt,honey,grass\nSpent Assam,2,0,0\nAssam,8,0,0\nHay,0,1,3\n",
+    favorites: "name,malt,honey\nOld Gold,9,6\n",
+    options: "--kinds 2",
+  }
+
+  expect_recipes(input, [
+    "Old Gold",
+    "  65.2%  65.22 g  Assam",
+    "  34.8%  34.78 g  Hay",
+    "  Brew 1.72 times the usual amount of leaf.",
+    "  Mismatch: 52.6%",
+    "  Too weak:",
+    "    honey  0.60  wanted 6.00",
+    "  Too strong:",
+    "    grass  1.80  wanted 0.00",
+  ])
 }
 
 test "a third of the favorite's highest level is just enough, on either path" with scenarios {
-  blanks = List.filled_by(63, note => ",n{note + 1}").join("")
-  commas = ",".repeat(63)
-  expect_recipes(
-    each(
-      "name,malt,smoke{blanks}\nDust,0.01,0{commas}\nMild,3,0{commas}\nBold,8,2{commas}\n",
+  input = FindInput {
+    stock: each(
+      widened("name,malt,smoke\nDust,0.01,0\nMild,3,0\nBold,8,2\n"),
       "name,malt,smoke\nMild,3,0\nBold,8,2\n",
     ),
-    "name,malt\nNine,9\nOver Nine,9.01\n",
-    "--kinds 1",
-    [
-      "Nine",
-      "  100.0%  100.00 g  Mild",
-      "  Brew 3.00 times the usual amount of leaf.",
-      "  Mismatch: 0.0%",
-      "  Too weak: nothing",
-      "  Too strong: nothing",
-      "",
-      "Over Nine",
-      "  100.0%  100.00 g  Bold",
-      "  Brew 1.06 times the usual amount of leaf.",
-      "  Mismatch: 24.3%",
-      "  Too weak:",
-      "    malt  8.48  wanted 9.01",
-      "  Too strong:",
-      "    smoke  2.12  wanted 0.00",
-    ],
-  )
+    favorites: "name,malt\nNine,9\nOver Nine,9.01\n",
+    options: "--kinds 1",
+  }
+
+  expect_recipes(input, [
+    "Nine",
+    "  100.0%  100.00 g  Mild",
+    "  Brew 3.00 times the usual amount of leaf.",
+    "  Mismatch: 0.0%",
+    "  Too weak: nothing",
+    "  Too strong: nothing",
+    "",
+    "Over Nine",
+    "  100.0%  100.00 g  Bold",
+    "  Brew 1.06 times the usual amount of leaf.",
+    "  Mismatch: 24.3%",
+    "  Too weak:",
+    "    malt  8.48  wanted 9.01",
+    "  Too strong:",
+    "    smoke  2.12  wanted 0.00",
+  ])
 }
 
 test "a favorite is told when the leaves that fit it are too faint" with scenarios {
-  expect_recipes(
-    "name,floral,smoke,citrus\nSilver Needle,2,0,0\nLapsang,0,9,0\nWater,0,0,0\n",
-    "name,floral,citrus\nOld Jasmine,9,0\nOld Lemon,0,9\nNothing,0,0\n",
+  input = FindInput {
+    stock: "name,floral,smoke,citrus\nSilver Needle,2,0,0\nLapsang,0,9,0\nWater,0,0,0\n",
+    favorites: "name,floral,citrus\nOld Jasmine,9,0\nOld Lemon,0,9\nNothing,0,0\n",
+  }
+
+  expect_recipes(input, [
+    "Old Jasmine",
+    "  No recipe: no stocked leaf that fits it is strong enough.",
+    "  Too weak:",
+    "    floral  0.00  wanted 9.00",
+    "  Too strong: nothing",
     "",
-    [
-      "Old Jasmine",
-      "  No recipe: no stocked leaf that fits it is strong enough.",
-      "  Too weak:",
-      "    floral  0.00  wanted 9.00",
-      "  Too strong: nothing",
-      "",
-      "Old Lemon",
-      "  No recipe: no stocked leaf fits it.",
-      "  Too weak:",
-      "    citrus  0.00  wanted 9.00",
-      "  Too strong: nothing",
-      "",
-      "Nothing",
-      "  No recipe: it has no flavor notes to match.",
-    ],
-  )
+    "Old Lemon",
+    "  No recipe: no stocked leaf fits it.",
+    "  Too weak:",
+    "    citrus  0.00  wanted 9.00",
+    "  Too strong: nothing",
+    "",
+    "Nothing",
+    "  No recipe: it has no flavor notes to match.",
+  ])
 }
 
 test "a sliver of a leaf isn't shown as 0%" with scenarios {
@@ -219,15 +242,10 @@ test "a sliver of a leaf isn't shown as 0%" with scenarios {
 test "files that the fast path leaves to the general one get the same recipe" with scenarios {
   with_tool(() => {
     expected = run_command("find stock lost")
-    write_file("odd", "\n" + stock + "\"Two\nlines\",,,,\n")
+    write_file("odd", "\n" + three_leaves + "\"Two\nlines\",,,,\n")
     expect run_command("find odd lost") == expected
 
-    blanks = List.filled_by(61, note => ",n{note}").join("")
-    commas = ",".repeat(61)
-    write_file(
-      "wide",
-      "name,malt,smoke,honey,rose{blanks}\nAssam,8,,,{commas}\nLapsang,,8,,{commas}\n",
-    )
+    write_file("wide", widened("name,malt,smoke,honey,rose\nAssam,8,,,\nLapsang,,8,,\n"))
     expect run_command("find wide lost") == expected
     expect run_command("find stock lost -b 40000000000000").stdout.contains("75.0%  300000")
   })
@@ -238,7 +256,7 @@ const blank_rows: List<Text> = ["", ",,", " ", "\"\", ,\t,,,", "\u{a0},\u{200b}"
 test "blank rows change nothing but a mistake's line, wherever they are" (seed: u32)
     with scenarios {
   var rng = random.new(seed)
-  var rows = stock.lines().map(row => copy row)
+  var rows = three_leaves.lines().map(row => copy row)
   for _ in 0..=rng.below(4) {
     rows.insert(rng.below(rows.size + 1), blank_rows[rng.below(blank_rows.size)])
   }
@@ -254,13 +272,14 @@ test "blank rows change nothing but a mistake's line, wherever they are" (seed: 
   })
 }
 
-// The names are padded, so that a few hundred rows make a file of several pieces.
-fn padded_sheet(notes: [Text], teas: [Tea], row_size: Size) -> Text {
-  rows = teas.map(one => {
-    "{one.name.pad_end(row_size)},{one.levels.map(level => "{level}").join(",")}\n"
-  })
-
+fn sheet_text(notes: [Text], teas: [Tea]) -> Text {
+  rows = teas.map(one => "{one.name},{one.levels.map(level => "{level}").join(",")}\n")
   "name,{notes.join(",")}\n{rows.join("")}"
+}
+
+// Long names let a few hundred rows make a file of several pieces.
+fn with_padded_names(teas: [Tea], name_size: Size) -> List<Tea> {
+  teas.map(one => Tea { ..one, name: one.name.pad_end(name_size) })
 }
 
 test "files that are read in pieces get the plain search's recipes" with scenarios {
@@ -278,8 +297,8 @@ test "files that are read in pieces get the plain search's recipes" with scenari
     List.filled_by(40, at => report.describe(sheet, teas.favorites[at], searches[at], settings))
 
   with_tool(() => {
-    write_file("stock", padded_sheet(notes, teas.stock, 900))
-    write_file("lost", padded_sheet(notes, teas.favorites, 4000))
+    write_file("stock", sheet_text(notes, with_padded_names(teas.stock, 900)))
+    write_file("lost", sheet_text(notes, with_padded_names(teas.favorites, 4000)))
     expect run_command("find stock lost -k 4 -b 10000000000000")
       == CommandResult { stdout: recipes.join("\n") }
   })
@@ -299,14 +318,14 @@ test "rows that are too faint for a favorite never change its recipe" (seed: u32
   faint = teas.stock.filter(leaf => samples.is_too_faint(leaf, teas.favorites[at]))
 
   with_tool(() => {
-    write_file("lost", padded_sheet(notes, teas.favorites, 0))
-    write_file("stock", padded_sheet(notes, strong, 0))
+    write_file("lost", sheet_text(notes, teas.favorites))
+    write_file("stock", sheet_text(notes, strong))
     var expected = card_at(at, run_command(command))
     if faint.any(leaf => share_a_note(leaf, teas.favorites[at])) {
       expected = expected.replace("leaf fits it.", "leaf that fits it is strong enough.")
     }
 
-    write_file("stock", padded_sheet(notes, teas.stock, 0))
+    write_file("stock", sheet_text(notes, teas.stock))
     expect card_at(at, run_command(command)) == expected
   })
 }
@@ -433,62 +452,48 @@ test "a reader that goes away ends the tool with 141" with scenarios {
   })
 }
 
-fn run_plan_on(
-  stock_text: Str,
-  lost_text: Str,
-  have_text: Str,
-  orders_text: Str,
-  options: Str,
-) -> CommandResult {
-  write_file("stock", stock_text)
-  write_file("lost", lost_text)
-  write_file("have", have_text)
-  write_file("orders", orders_text)
-  run_command("plan stock lost have orders {options}")
+fn run_plan_on(input: PlanInput) -> CommandResult {
+  write_file("stock", input.stock)
+  write_file("lost", input.favorites)
+  write_file("have", input.on_hand)
+  write_file("orders", input.orders)
+  run_command("plan stock lost have orders {input.options}")
 }
 
-fn expect_plan(
-  stock_text: Str,
-  lost_text: Str,
-  have_text: Str,
-  orders_text: Str,
-  options: Str,
-  expected: [Str],
-) {
+fn expect_plan(input: PlanInput, expected: [Str]) {
   with_tool(() => {
-    expect run_plan_on(stock_text, lost_text, have_text, orders_text, options)
-      == CommandResult { stdout: lines(expected) }
+    expect run_plan_on(input) == CommandResult { stdout: lines(expected) }
   })
 }
 
 test "a plan moves on to a new lot when the old one runs out" with scenarios {
-  expect_plan(
-    "name,malt,smoke\nAssam Old Lot,8,0\nAssam New Lot,8,0\nLapsang,0,9\n",
-    "name,malt\nOld Breakfast,8\nNot Ordered,4\n",
-    "Name,Grams\n assam new lot ,612.5\n,\nASSAM OLD LOT,600\nLapsang,50\n",
-    "name,batches\nold breakfast,10\n",
+  input = PlanInput {
+    stock: "name,malt,smoke\nAssam Old Lot,8,0\nAssam New Lot,8,0\nLapsang,0,9\n",
+    favorites: "name,malt\nOld Breakfast,8\nNot Ordered,4\n",
+    on_hand: "Name,Grams\n assam new lot ,612.5\n,\nASSAM OLD LOT,600\nLapsang,50\n",
+    orders: "name,batches\nold breakfast,10\n",
+  }
+
+  expect_plan(input, [
+    "Old Breakfast: 6 of 10 batches",
+    "  100.0%  100.00 g  Assam Old Lot",
+    "  Brew 1.00 times the usual amount of leaf.",
+    "  Mismatch: 0.0%",
+    "  Too weak: nothing",
+    "  Too strong: nothing",
     "",
-    [
-      "Old Breakfast: 6 of 10 batches",
-      "  100.0%  100.00 g  Assam Old Lot",
-      "  Brew 1.00 times the usual amount of leaf.",
-      "  Mismatch: 0.0%",
-      "  Too weak: nothing",
-      "  Too strong: nothing",
-      "",
-      "Old Breakfast: 4 of 10 batches",
-      "  100.0%  100.00 g  Assam New Lot",
-      "  Brew 1.00 times the usual amount of leaf.",
-      "  Mismatch: 0.0%",
-      "  Too weak: nothing",
-      "  Too strong: nothing",
-      "",
-      "Leaf used:",
-      "  Assam Old Lot: 600.00 g, 0.00 g left",
-      "  Assam New Lot: 400.00 g, 212.50 g left",
-      "To buy: nothing",
-    ],
-  )
+    "Old Breakfast: 4 of 10 batches",
+    "  100.0%  100.00 g  Assam New Lot",
+    "  Brew 1.00 times the usual amount of leaf.",
+    "  Mismatch: 0.0%",
+    "  Too weak: nothing",
+    "  Too strong: nothing",
+    "",
+    "Leaf used:",
+    "  Assam Old Lot: 600.00 g, 0.00 g left",
+    "  Assam New Lot: 400.00 g, 212.50 g left",
+    "To buy: nothing",
+  ])
 }
 
 const ten_leaves = lines([
@@ -512,10 +517,10 @@ const two_favorites = lines([
 ])
 
 test "a plan finds new recipes as leaves run short, and says what to buy" with scenarios {
-  expect_plan(
-    ten_leaves,
-    two_favorites,
-    lines([
+  input = PlanInput {
+    stock: ten_leaves,
+    favorites: two_favorites,
+    on_hand: lines([
       "name,grams",
       "Assam,2000",
       "Ceylon,1500",
@@ -526,168 +531,170 @@ test "a plan finds new recipes as leaves run short, and says what to buy" with s
       "Da Hong Pao,500",
       "Jasmine Pearl,60",
     ]),
-    "name,batches\nStation Hotel Afternoon,4\nOld Caravan,6\n",
-    "--kinds 3 --batch 250",
-    [
-      "Station Hotel Afternoon: 2 of 4 batches",
-      "  53.6%  134.07 g  Ceylon",
-      "  35.3%   88.26 g  Darjeeling",
-      "  11.1%   27.67 g  Jasmine Pearl",
-      "  Brew 1.06 times the usual amount of leaf.",
-      "  Mismatch: 34.8%",
-      "  Too weak:",
-      "    citrus  3.59  wanted 6.00",
-      "    malt    2.08  wanted 3.00",
-      "    floral  3.49  wanted 4.00",
-      "  Too strong:",
-      "    brisk  6.53  wanted 4.50",
-      "    grass  1.10  wanted 0.00",
-      "",
-      "Station Hotel Afternoon: 2 of 4 batches",
-      "  54.5%  136.20 g  Ceylon",
-      "  40.3%  100.80 g  Darjeeling",
-      "   5.2%   13.00 g  Yunnan Gold",
-      "  Brew 1.02 times the usual amount of leaf.",
-      "  Mismatch: 35.6%",
-      "  Too weak:",
-      "    citrus  3.60  wanted 6.00",
-      "    floral  2.66  wanted 4.00",
-      "    malt    2.39  wanted 3.00",
-      "  Too strong:",
-      "    brisk  6.60  wanted 4.50",
-      "    grass  0.82  wanted 0.00",
-      "",
-      "Old Caravan: 3 of 6 batches",
-      "  52.9%  132.38 g  Keemun",
-      "  31.5%   78.68 g  Lapsang Souchong",
-      "  15.6%   38.94 g  Assam",
-      "  Brew 1.03 times the usual amount of leaf.",
-      "  Mismatch: 19.1%",
-      "  Too weak:",
-      "    toast  2.23  wanted 3.00",
-      "    honey  2.29  wanted 3.00",
-      "    malt   4.45  wanted 5.00",
-      "  Too strong:",
-      "    cocoa     3.93  wanted 3.00",
-      "    floral    1.64  wanted 1.00",
-      "    muscatel  0.55  wanted 0.00",
-      "",
-      "Old Caravan: 1 of 6 batches",
-      "  46.7%  116.86 g  Lapsang Souchong",
-      "  31.4%   78.47 g  Yunnan Gold",
-      "  21.9%   54.67 g  Assam",
-      "  Brew 1.01 times the usual amount of leaf.",
-      "  Mismatch: 17.6%",
-      "  Too weak:",
-      "    toast   1.96  wanted 3.00",
-      "    cocoa   2.19  wanted 3.00",
-      "    floral  0.32  wanted 1.00",
-      "  Too strong: nothing",
-      "",
-      "Old Caravan: 2 of 6 batches not made",
-      "  What's left gives a mismatch of 41.8%.",
-      "",
-      "Old Caravan: 2 of 6 batches after buying",
-      "  52.9%  132.38 g  Keemun",
-      "  31.5%   78.68 g  Lapsang Souchong",
-      "  15.6%   38.94 g  Assam",
-      "  Brew 1.03 times the usual amount of leaf.",
-      "  Mismatch: 19.1%",
-      "  Too weak:",
-      "    toast  2.23  wanted 3.00",
-      "    honey  2.29  wanted 3.00",
-      "    malt   4.45  wanted 5.00",
-      "  Too strong:",
-      "    cocoa     3.93  wanted 3.00",
-      "    floral    1.64  wanted 1.00",
-      "    muscatel  0.55  wanted 0.00",
-      "",
-      "Leaf used:",
-      "  Assam: 171.49 g, 1828.51 g left",
-      "  Ceylon: 540.54 g, 959.46 g left",
-      "  Darjeeling: 378.12 g, 521.88 g left",
-      "  Keemun: 397.14 g, 2.86 g left",
-      "  Lapsang Souchong: 352.90 g, 47.10 g left",
-      "  Yunnan Gold: 104.47 g, 895.53 g left",
-      "  Jasmine Pearl: 55.34 g, 4.66 g left",
-      "To buy:",
-      "  Keemun: 261.90 g",
-      "  Lapsang Souchong: 110.26 g",
-    ],
-  )
+    orders: "name,batches\nStation Hotel Afternoon,4\nOld Caravan,6\n",
+    options: "--kinds 3 --batch 250",
+  }
+
+  expect_plan(input, [
+    "Station Hotel Afternoon: 2 of 4 batches",
+    "  53.6%  134.07 g  Ceylon",
+    "  35.3%   88.26 g  Darjeeling",
+    "  11.1%   27.67 g  Jasmine Pearl",
+    "  Brew 1.06 times the usual amount of leaf.",
+    "  Mismatch: 34.8%",
+    "  Too weak:",
+    "    citrus  3.59  wanted 6.00",
+    "    malt    2.08  wanted 3.00",
+    "    floral  3.49  wanted 4.00",
+    "  Too strong:",
+    "    brisk  6.53  wanted 4.50",
+    "    grass  1.10  wanted 0.00",
+    "",
+    "Station Hotel Afternoon: 2 of 4 batches",
+    "  54.5%  136.20 g  Ceylon",
+    "  40.3%  100.80 g  Darjeeling",
+    "   5.2%   13.00 g  Yunnan Gold",
+    "  Brew 1.02 times the usual amount of leaf.",
+    "  Mismatch: 35.6%",
+    "  Too weak:",
+    "    citrus  3.60  wanted 6.00",
+    "    floral  2.66  wanted 4.00",
+    "    malt    2.39  wanted 3.00",
+    "  Too strong:",
+    "    brisk  6.60  wanted 4.50",
+    "    grass  0.82  wanted 0.00",
+    "",
+    "Old Caravan: 3 of 6 batches",
+    "  52.9%  132.38 g  Keemun",
+    "  31.5%   78.68 g  Lapsang Souchong",
+    "  15.6%   38.94 g  Assam",
+    "  Brew 1.03 times the usual amount of leaf.",
+    "  Mismatch: 19.1%",
+    "  Too weak:",
+    "    toast  2.23  wanted 3.00",
+    "    honey  2.29  wanted 3.00",
+    "    malt   4.45  wanted 5.00",
+    "  Too strong:",
+    "    cocoa     3.93  wanted 3.00",
+    "    floral    1.64  wanted 1.00",
+    "    muscatel  0.55  wanted 0.00",
+    "",
+    "Old Caravan: 1 of 6 batches",
+    "  46.7%  116.86 g  Lapsang Souchong",
+    "  31.4%   78.47 g  Yunnan Gold",
+    "  21.9%   54.67 g  Assam",
+    "  Brew 1.01 times the usual amount of leaf.",
+    "  Mismatch: 17.6%",
+    "  Too weak:",
+    "    toast   1.96  wanted 3.00",
+    "    cocoa   2.19  wanted 3.00",
+    "    floral  0.32  wanted 1.00",
+    "  Too strong: nothing",
+    "",
+    "Old Caravan: 2 of 6 batches not made",
+    "  What's left gives a mismatch of 41.8%.",
+    "",
+    "Old Caravan: 2 of 6 batches after buying",
+    "  52.9%  132.38 g  Keemun",
+    "  31.5%   78.68 g  Lapsang Souchong",
+    "  15.6%   38.94 g  Assam",
+    "  Brew 1.03 times the usual amount of leaf.",
+    "  Mismatch: 19.1%",
+    "  Too weak:",
+    "    toast  2.23  wanted 3.00",
+    "    honey  2.29  wanted 3.00",
+    "    malt   4.45  wanted 5.00",
+    "  Too strong:",
+    "    cocoa     3.93  wanted 3.00",
+    "    floral    1.64  wanted 1.00",
+    "    muscatel  0.55  wanted 0.00",
+    "",
+    "Leaf used:",
+    "  Assam: 171.49 g, 1828.51 g left",
+    "  Ceylon: 540.54 g, 959.46 g left",
+    "  Darjeeling: 378.12 g, 521.88 g left",
+    "  Keemun: 397.14 g, 2.86 g left",
+    "  Lapsang Souchong: 352.90 g, 47.10 g left",
+    "  Yunnan Gold: 104.47 g, 895.53 g left",
+    "  Jasmine Pearl: 55.34 g, 4.66 g left",
+    "To buy:",
+    "  Keemun: 261.90 g",
+    "  Lapsang Souchong: 110.26 g",
+  ])
 }
 
 test "a plan sets a leaf aside for one order only" with scenarios {
-  expect_plan(
-    "name,malt,smoke\nAssam,8,0\nLapsang,0,8\n",
-    "name,malt,smoke\nOld Breakfast,8,0\nOld Caravan,2,6\nOld Smoke,0,8\n",
-    "name,grams\nAssam,260\nLapsang,1000\n",
-    "name,batches\nOld Breakfast,5\nOld Caravan,4\nOld Smoke,1\n",
-    "--limit 25",
-    [
-      "Old Breakfast: 2 of 5 batches",
-      "  100.0%  100.00 g  Assam",
-      "  Brew 1.00 times the usual amount of leaf.",
-      "  Mismatch: 0.0%",
-      "  Too weak: nothing",
-      "  Too strong: nothing",
-      "",
-      "Old Breakfast: 3 of 5 batches not made",
-      "  What's left gives no recipe.",
-      "",
-      "Old Breakfast: 3 of 5 batches after buying",
-      "  100.0%  100.00 g  Assam",
-      "  Brew 1.00 times the usual amount of leaf.",
-      "  Mismatch: 0.0%",
-      "  Too weak: nothing",
-      "  Too strong: nothing",
-      "",
-      "Old Caravan: 2 of 4 batches",
-      "  75.0%  75.00 g  Lapsang",
-      "  25.0%  25.00 g  Assam",
-      "  Brew 1.00 times the usual amount of leaf.",
-      "  Mismatch: 0.0%",
-      "  Too weak: nothing",
-      "  Too strong: nothing",
-      "",
-      "Old Caravan: 2 of 4 batches not made",
-      "  What's left gives a mismatch of 31.6%.",
-      "",
-      "Old Caravan: 2 of 4 batches after buying",
-      "  75.0%  75.00 g  Lapsang",
-      "  25.0%  25.00 g  Assam",
-      "  Brew 1.00 times the usual amount of leaf.",
-      "  Mismatch: 0.0%",
-      "  Too weak: nothing",
-      "  Too strong: nothing",
-      "",
-      "Old Smoke: 1 of 1 batches",
-      "  100.0%  100.00 g  Lapsang",
-      "  Brew 1.00 times the usual amount of leaf.",
-      "  Mismatch: 0.0%",
-      "  Too weak: nothing",
-      "  Too strong: nothing",
-      "",
-      "Leaf used:",
-      "  Assam: 250.00 g, 10.00 g left",
-      "  Lapsang: 250.00 g, 750.00 g left",
-      "To buy:",
-      "  Assam: 340.00 g",
-    ],
-  )
+  input = PlanInput {
+    stock: "name,malt,smoke\nAssam,8,0\nLapsang,0,8\n",
+    favorites: "name,malt,smoke\nOld Breakfast,8,0\nOld Caravan,2,6\nOld Smoke,0,8\n",
+    on_hand: "name,grams\nAssam,260\nLapsang,1000\n",
+    orders: "name,batches\nOld Breakfast,5\nOld Caravan,4\nOld Smoke,1\n",
+    options: "--limit 25",
+  }
+
+  expect_plan(input, [
+    "Old Breakfast: 2 of 5 batches",
+    "  100.0%  100.00 g  Assam",
+    "  Brew 1.00 times the usual amount of leaf.",
+    "  Mismatch: 0.0%",
+    "  Too weak: nothing",
+    "  Too strong: nothing",
+    "",
+    "Old Breakfast: 3 of 5 batches not made",
+    "  What's left gives no recipe.",
+    "",
+    "Old Breakfast: 3 of 5 batches after buying",
+    "  100.0%  100.00 g  Assam",
+    "  Brew 1.00 times the usual amount of leaf.",
+    "  Mismatch: 0.0%",
+    "  Too weak: nothing",
+    "  Too strong: nothing",
+    "",
+    "Old Caravan: 2 of 4 batches",
+    "  75.0%  75.00 g  Lapsang",
+    "  25.0%  25.00 g  Assam",
+    "  Brew 1.00 times the usual amount of leaf.",
+    "  Mismatch: 0.0%",
+    "  Too weak: nothing",
+    "  Too strong: nothing",
+    "",
+    "Old Caravan: 2 of 4 batches not made",
+    "  What's left gives a mismatch of 31.6%.",
+    "",
+    "Old Caravan: 2 of 4 batches after buying",
+    "  75.0%  75.00 g  Lapsang",
+    "  25.0%  25.00 g  Assam",
+    "  Brew 1.00 times the usual amount of leaf.",
+    "  Mismatch: 0.0%",
+    "  Too weak: nothing",
+    "  Too strong: nothing",
+    "",
+    "Old Smoke: 1 of 1 batches",
+    "  100.0%  100.00 g  Lapsang",
+    "  Brew 1.00 times the usual amount of leaf.",
+    "  Mismatch: 0.0%",
+    "  Too weak: nothing",
+    "  Too strong: nothing",
+    "",
+    "Leaf used:",
+    "  Assam: 250.00 g, 10.00 g left",
+    "  Lapsang: 250.00 g, 750.00 g left",
+    "To buy:",
+    "  Assam: 340.00 g",
+  ])
 }
 
 test "a plan passes over faint leaves, and buys nothing for a recipe that's over the limit"
     with scenarios {
-  expect_plan(
-    lines([
+  input = PlanInput {
+    stock: lines([
       "name,malt,smoke,floral,citrus",
       "Assam,8,0.5,0,0",
       "Silver Needle,0,0,2,0",
       "Jasmine,0,0,9,0",
       "Ceylon,2,0,0,8",
     ]),
-    lines([
+    favorites: lines([
       "name,malt,floral,citrus",
       "Old Breakfast,8,0,0",
       "Old Jasmine,0,9,0",
@@ -695,311 +702,318 @@ test "a plan passes over faint leaves, and buys nothing for a recipe that's over
       "Old Lemon,0,0,8",
       "Nothing,0,0,0",
     ]),
-    "name,grams\nAssam,100\nSilver Needle,299.99\nJasmine,\nCeylon,500\n",
-    "name,batches\nOld Breakfast,1\nOld Jasmine,2\nOld White,2\nOld Lemon,1\nNothing,3\n",
-    "--limit 6.2",
-    [
-      "Old Breakfast: 1 of 1 batches",
-      "  100.0%  100.00 g  Assam",
-      "  Brew 0.996 times the usual amount of leaf.",
-      "  Mismatch: 6.2%",
-      "  Too weak: nothing",
-      "  Too strong: nothing",
-      "",
-      "Old Jasmine: 2 of 2 batches not made",
-      "  What's left gives no recipe.",
-      "",
-      "Old Jasmine: 2 of 2 batches after buying",
-      "  100.0%  100.00 g  Jasmine",
-      "  Brew 1.00 times the usual amount of leaf.",
-      "  Mismatch: 0.0%",
-      "  Too weak: nothing",
-      "  Too strong: nothing",
-      "",
-      "Old White: 2 of 2 batches",
-      "  100.0%  100.00 g  Silver Needle",
-      "  Brew 1.50 times the usual amount of leaf.",
-      "  Mismatch: 0.0%",
-      "  Too weak: nothing",
-      "  Too strong: nothing",
-      "",
-      "Old Lemon: 1 of 1 batches not made",
-      "  What's left gives a mismatch of 24.3%.",
-      "  The whole stock's recipe has a mismatch of 24.3%, though a closer blend may exist.",
-      "",
-      "Nothing: 3 of 3 batches not made",
-      "  What's left gives no recipe.",
-      "  The whole stock gives no recipe within the limit.",
-      "",
-      "Leaf used:",
-      "  Assam: 100.00 g, 0.00 g left",
-      "  Silver Needle: 200.00 g, 99.99 g left",
-      "To buy:",
-      "  Jasmine: 200.00 g",
-    ],
-  )
+    on_hand: "name,grams\nAssam,100\nSilver Needle,299.99\nJasmine,\nCeylon,500\n",
+    orders: "name,batches\nOld Breakfast,1\nOld Jasmine,2\nOld White,2\nOld Lemon,1\nNothing,3\n",
+    options: "--limit 6.2",
+  }
+
+  expect_plan(input, [
+    "Old Breakfast: 1 of 1 batches",
+    "  100.0%  100.00 g  Assam",
+    "  Brew 0.996 times the usual amount of leaf.",
+    "  Mismatch: 6.2%",
+    "  Too weak: nothing",
+    "  Too strong: nothing",
+    "",
+    "Old Jasmine: 2 of 2 batches not made",
+    "  What's left gives no recipe.",
+    "",
+    "Old Jasmine: 2 of 2 batches after buying",
+    "  100.0%  100.00 g  Jasmine",
+    "  Brew 1.00 times the usual amount of leaf.",
+    "  Mismatch: 0.0%",
+    "  Too weak: nothing",
+    "  Too strong: nothing",
+    "",
+    "Old White: 2 of 2 batches",
+    "  100.0%  100.00 g  Silver Needle",
+    "  Brew 1.50 times the usual amount of leaf.",
+    "  Mismatch: 0.0%",
+    "  Too weak: nothing",
+    "  Too strong: nothing",
+    "",
+    "Old Lemon: 1 of 1 batches not made",
+    "  What's left gives a mismatch of 24.3%.",
+    "  The whole stock's recipe has a mismatch of 24.3%, though a closer blend may exist.",
+    "",
+    "Nothing: 3 of 3 batches not made",
+    "  What's left gives no recipe.",
+    "  The whole stock gives no recipe within the limit.",
+    "",
+    "Leaf used:",
+    "  Assam: 100.00 g, 0.00 g left",
+    "  Silver Needle: 200.00 g, 99.99 g left",
+    "To buy:",
+    "  Jasmine: 200.00 g",
+  ])
 }
 
 test "a plan works on more than 64 notes" with scenarios {
-  blanks = List.filled_by(62, note => ",n{note + 1}").join("")
-  rows = ["Assam,8,0,0", "Lapsang,0,8,0", "Keemun,7,1,4", "Tarry,0,8,2"]
-  expect_plan(
-    "name,malt,smoke,cocoa{blanks}\n" + rows.map(row => "{row}{",".repeat(62)}\n").join(""),
-    "name,malt,smoke\nOld Caravan,6,2\n",
-    "name,grams\nAssam,74.99\nLapsang,24.99\nKeemun,200\nTarry,100\n",
-    "name,batches\nOld Caravan,3\n",
-    "--kinds 2 --tolerance 1 --limit 60",
-    [
-      "Old Caravan: 2 of 3 batches",
-      "  88.6%  88.60 g  Keemun",
-      "  11.4%  11.40 g  Tarry",
-      "  Brew 0.730 times the usual amount of leaf.",
-      "  Mismatch: 50.6%",
-      "  Too weak:",
-      "    malt  4.53  wanted 6.00",
-      "  Too strong:",
-      "    cocoa  2.75  wanted 0.00",
-      "",
-      "Old Caravan: 1 of 3 batches not made",
-      "  What's left gives a mismatch of 95.2%.",
-      "",
-      "Old Caravan: 1 of 3 batches after buying",
-      "  75.0%  75.00 g  Assam",
-      "  25.0%  25.00 g  Lapsang",
-      "  Brew 1.00 times the usual amount of leaf.",
-      "  Mismatch: 0.0%",
-      "  Too weak: nothing",
-      "  Too strong: nothing",
-      "",
-      "Leaf used:",
-      "  Keemun: 177.20 g, 22.80 g left",
-      "  Tarry: 22.80 g, 77.20 g left",
-      "To buy:",
-      "  Assam: 0.01 g",
-      "  Lapsang: 0.01 g",
-    ],
-  )
+  input = PlanInput {
+    stock: widened(
+      "name,malt,smoke,cocoa\nAssam,8,0,0\nLapsang,0,8,0\nKeemun,7,1,4\nTarry,0,8,2\n"
+    ),
+    favorites: "name,malt,smoke\nOld Caravan,6,2\n",
+    on_hand: "name,grams\nAssam,74.99\nLapsang,24.99\nKeemun,200\nTarry,100\n",
+    orders: "name,batches\nOld Caravan,3\n",
+    options: "--kinds 2 --tolerance 1 --limit 60",
+  }
+
+  expect_plan(input, [
+    "Old Caravan: 2 of 3 batches",
+    "  88.6%  88.60 g  Keemun",
+    "  11.4%  11.40 g  Tarry",
+    "  Brew 0.730 times the usual amount of leaf.",
+    "  Mismatch: 50.6%",
+    "  Too weak:",
+    "    malt  4.53  wanted 6.00",
+    "  Too strong:",
+    "    cocoa  2.75  wanted 0.00",
+    "",
+    "Old Caravan: 1 of 3 batches not made",
+    "  What's left gives a mismatch of 95.2%.",
+    "",
+    "Old Caravan: 1 of 3 batches after buying",
+    "  75.0%  75.00 g  Assam",
+    "  25.0%  25.00 g  Lapsang",
+    "  Brew 1.00 times the usual amount of leaf.",
+    "  Mismatch: 0.0%",
+    "  Too weak: nothing",
+    "  Too strong: nothing",
+    "",
+    "Leaf used:",
+    "  Keemun: 177.20 g, 22.80 g left",
+    "  Tarry: 22.80 g, 77.20 g left",
+    "To buy:",
+    "  Assam: 0.01 g",
+    "  Lapsang: 0.01 g",
+  ])
 }
 
 test "with nothing on hand, a plan buys everything" with scenarios {
-  expect_plan(
-    "name,malt,smoke\nAssam,8,0\nLapsang,0,8\n",
-    "name,malt,smoke\nOld Breakfast,8,0\nOld Caravan,2,6\n",
-    "name,grams\n",
-    "name,batches\nOld Caravan,10000\n",
-    "--batch 1000",
-    [
-      "Old Caravan: 10000 of 10000 batches not made",
-      "  What's left gives no recipe.",
-      "",
-      "Old Caravan: 10000 of 10000 batches after buying",
-      "  75.0%  750.00 g  Lapsang",
-      "  25.0%  250.00 g  Assam",
-      "  Brew 1.00 times the usual amount of leaf.",
-      "  Mismatch: 0.0%",
-      "  Too weak: nothing",
-      "  Too strong: nothing",
-      "",
-      "Leaf used: nothing",
-      "To buy:",
-      "  Assam: 2500000.00 g",
-      "  Lapsang: 7500000.00 g",
-    ],
-  )
+  input = PlanInput {
+    stock: "name,malt,smoke\nAssam,8,0\nLapsang,0,8\n",
+    favorites: "name,malt,smoke\nOld Breakfast,8,0\nOld Caravan,2,6\n",
+    on_hand: "name,grams\n",
+    orders: "name,batches\nOld Caravan,10000\n",
+    options: "--batch 1000",
+  }
+
+  expect_plan(input, [
+    "Old Caravan: 10000 of 10000 batches not made",
+    "  What's left gives no recipe.",
+    "",
+    "Old Caravan: 10000 of 10000 batches after buying",
+    "  75.0%  750.00 g  Lapsang",
+    "  25.0%  250.00 g  Assam",
+    "  Brew 1.00 times the usual amount of leaf.",
+    "  Mismatch: 0.0%",
+    "  Too weak: nothing",
+    "  Too strong: nothing",
+    "",
+    "Leaf used: nothing",
+    "To buy:",
+    "  Assam: 2500000.00 g",
+    "  Lapsang: 7500000.00 g",
+  ])
 }
 
 test "a plan shows the recipe that it has me buy leaf for" with scenarios {
-  expect_plan(
-    ten_leaves,
-    two_favorites,
-    "name,grams\nAssam,1000\nLapsang Souchong,400\nYunnan Gold,200\nDa Hong Pao,400\n",
-    "name,batches\nOld Caravan,5\n",
-    "-k 3 -b 250 --round 5",
-    [
-      "Old Caravan: 2 of 5 batches",
-      "  46.0%  115.00 g  Lapsang Souchong",
-      "  32.0%   80.00 g  Yunnan Gold",
-      "  22.0%   55.00 g  Assam",
-      "  Brew 1.01 times the usual amount of leaf.",
-      "  Mismatch: 17.7%",
-      "  Too weak:",
-      "    toast   1.94  wanted 3.00",
-      "    cocoa   2.20  wanted 3.00",
-      "    floral  0.32  wanted 1.00",
-      "  Too strong: nothing",
-      "",
-      "Old Caravan: 1 of 5 batches",
-      "  44.0%  110.00 g  Lapsang Souchong",
-      "  36.0%   90.00 g  Assam",
-      "  20.0%   50.00 g  Da Hong Pao",
-      "  Brew 1.03 times the usual amount of leaf.",
-      "  Mismatch: 22.9%",
-      "  Too weak:",
-      "    honey  1.81  wanted 3.00",
-      "    cocoa  1.81  wanted 3.00",
-      "  Too strong:",
-      "    brisk  4.36  wanted 3.50",
-      "",
-      "Old Caravan: 2 of 5 batches not made",
-      "  What's left gives a mismatch of 44.4%.",
-      "",
-      "Old Caravan: 2 of 5 batches after buying",
-      "  52.0%  130.00 g  Keemun",
-      "  32.0%   80.00 g  Lapsang Souchong",
-      "  16.0%   40.00 g  Assam",
-      "  Brew 1.03 times the usual amount of leaf.",
-      "  Mismatch: 18.8%",
-      "  Too weak:",
-      "    toast  2.23  wanted 3.00",
-      "    honey  2.27  wanted 3.00",
-      "    malt   4.47  wanted 5.00",
-      "  Too strong:",
-      "    cocoa     3.89  wanted 3.00",
-      "    floral    1.61  wanted 1.00",
-      "    muscatel  0.54  wanted 0.00",
-      "",
-      "Leaf used:",
-      "  Assam: 200.00 g, 800.00 g left",
-      "  Lapsang Souchong: 340.00 g, 60.00 g left",
-      "  Yunnan Gold: 160.00 g, 40.00 g left",
-      "  Da Hong Pao: 50.00 g, 350.00 g left",
-      "To buy:",
-      "  Keemun: 260.00 g",
-      "  Lapsang Souchong: 100.00 g",
-    ],
-  )
+  input = PlanInput {
+    stock: ten_leaves,
+    favorites: two_favorites,
+    on_hand: "name,grams\nAssam,1000\nLapsang Souchong,400\nYunnan Gold,200\nDa Hong Pao,400\n",
+    orders: "name,batches\nOld Caravan,5\n",
+    options: "-k 3 -b 250 --round 5",
+  }
+
+  expect_plan(input, [
+    "Old Caravan: 2 of 5 batches",
+    "  46.0%  115.00 g  Lapsang Souchong",
+    "  32.0%   80.00 g  Yunnan Gold",
+    "  22.0%   55.00 g  Assam",
+    "  Brew 1.01 times the usual amount of leaf.",
+    "  Mismatch: 17.7%",
+    "  Too weak:",
+    "    toast   1.94  wanted 3.00",
+    "    cocoa   2.20  wanted 3.00",
+    "    floral  0.32  wanted 1.00",
+    "  Too strong: nothing",
+    "",
+    "Old Caravan: 1 of 5 batches",
+    "  44.0%  110.00 g  Lapsang Souchong",
+    "  36.0%   90.00 g  Assam",
+    "  20.0%   50.00 g  Da Hong Pao",
+    "  Brew 1.03 times the usual amount of leaf.",
+    "  Mismatch: 22.9%",
+    "  Too weak:",
+    "    honey  1.81  wanted 3.00",
+    "    cocoa  1.81  wanted 3.00",
+    "  Too strong:",
+    "    brisk  4.36  wanted 3.50",
+    "",
+    "Old Caravan: 2 of 5 batches not made",
+    "  What's left gives a mismatch of 44.4%.",
+    "",
+    "Old Caravan: 2 of 5 batches after buying",
+    "  52.0%  130.00 g  Keemun",
+    "  32.0%   80.00 g  Lapsang Souchong",
+    "  16.0%   40.00 g  Assam",
+    "  Brew 1.03 times the usual amount of leaf.",
+    "  Mismatch: 18.8%",
+    "  Too weak:",
+    "    toast  2.23  wanted 3.00",
+    "    honey  2.27  wanted 3.00",
+    "    malt   4.47  wanted 5.00",
+    "  Too strong:",
+    "    cocoa     3.89  wanted 3.00",
+    "    floral    1.61  wanted 1.00",
+    "    muscatel  0.54  wanted 0.00",
+    "",
+    "Leaf used:",
+    "  Assam: 200.00 g, 800.00 g left",
+    "  Lapsang Souchong: 340.00 g, 60.00 g left",
+    "  Yunnan Gold: 160.00 g, 40.00 g left",
+    "  Da Hong Pao: 50.00 g, 350.00 g left",
+    "To buy:",
+    "  Keemun: 260.00 g",
+    "  Lapsang Souchong: 100.00 g",
+  ])
 }
 
 test "a leaf that's just short is set aside whole, and the rest of it is bought" with scenarios {
-  expect_plan(
-    "name,malt,smoke\nAssam,8,\nLapsang,,8\n",
-    "name,malt,smoke\nOld Caravan,6,2\n",
-    "name,grams\nAssam,70\nLapsang,1000\n",
-    "name,batches\nOld Caravan,1\n",
-    "--round 5",
-    [
-      "Old Caravan: 1 of 1 batches not made",
-      "  What's left gives a mismatch of 94.9%.",
-      "",
-      "Old Caravan: 1 of 1 batches after buying",
-      "  75.0%  75.00 g  Assam",
-      "  25.0%  25.00 g  Lapsang",
-      "  Brew 1.00 times the usual amount of leaf.",
-      "  Mismatch: 0.0%",
-      "  Too weak: nothing",
-      "  Too strong: nothing",
-      "",
-      "Leaf used: nothing",
-      "To buy:",
-      "  Assam: 5.00 g",
-    ],
-  )
+  input = PlanInput {
+    stock: "name,malt,smoke\nAssam,8,\nLapsang,,8\n",
+    favorites: "name,malt,smoke\nOld Caravan,6,2\n",
+    on_hand: "name,grams\nAssam,70\nLapsang,1000\n",
+    orders: "name,batches\nOld Caravan,1\n",
+    options: "--round 5",
+  }
+
+  expect_plan(input, [
+    "Old Caravan: 1 of 1 batches not made",
+    "  What's left gives a mismatch of 94.9%.",
+    "",
+    "Old Caravan: 1 of 1 batches after buying",
+    "  75.0%  75.00 g  Assam",
+    "  25.0%  25.00 g  Lapsang",
+    "  Brew 1.00 times the usual amount of leaf.",
+    "  Mismatch: 0.0%",
+    "  Too weak: nothing",
+    "  Too strong: nothing",
+    "",
+    "Leaf used: nothing",
+    "To buy:",
+    "  Assam: 5.00 g",
+  ])
 }
 
 test "ties go to the earlier row, both in what's made and in what's bought" with scenarios {
-  expect_plan(
-    "name,malt,smoke\nAssam A,8,\nLapsang A,,8\nAssam B,8,\nLapsang B,,8\nAssam C,8,\nAssam D,8,\n",
-    "name,malt,smoke\nOld Caravan,6,2\nOld Smoke,2,6\n",
-    "name,grams\nAssam D,80\nAssam C,160\nAssam B,74.99\nLapsang B,200\n",
-    "name,batches\nOld Caravan,4\nOld Smoke,1\n",
+  input = PlanInput {
+    stock: "name,malt,smoke\nAssam A,8,\nLapsang A,,8\nAssam B,8,\nLapsang B,,8\nAssam C,8,\nAssam D,8,\n",
+    favorites: "name,malt,smoke\nOld Caravan,6,2\nOld Smoke,2,6\n",
+    on_hand: "name,grams\nAssam D,80\nAssam C,160\nAssam B,74.99\nLapsang B,200\n",
+    orders: "name,batches\nOld Caravan,4\nOld Smoke,1\n",
+  }
+
+  expect_plan(input, [
+    "Old Caravan: 2 of 4 batches",
+    "  75.0%  75.00 g  Assam C",
+    "  25.0%  25.00 g  Lapsang B",
+    "  Brew 1.00 times the usual amount of leaf.",
+    "  Mismatch: 0.0%",
+    "  Too weak: nothing",
+    "  Too strong: nothing",
     "",
-    [
-      "Old Caravan: 2 of 4 batches",
-      "  75.0%  75.00 g  Assam C",
-      "  25.0%  25.00 g  Lapsang B",
-      "  Brew 1.00 times the usual amount of leaf.",
-      "  Mismatch: 0.0%",
-      "  Too weak: nothing",
-      "  Too strong: nothing",
-      "",
-      "Old Caravan: 1 of 4 batches",
-      "  75.0%  75.00 g  Assam D",
-      "  25.0%  25.00 g  Lapsang B",
-      "  Brew 1.00 times the usual amount of leaf.",
-      "  Mismatch: 0.0%",
-      "  Too weak: nothing",
-      "  Too strong: nothing",
-      "",
-      "Old Caravan: 1 of 4 batches not made",
-      "  What's left gives a mismatch of 94.9%.",
-      "",
-      "Old Caravan: 1 of 4 batches after buying",
-      "  75.0%  75.00 g  Assam A",
-      "  25.0%  25.00 g  Lapsang A",
-      "  Brew 1.00 times the usual amount of leaf.",
-      "  Mismatch: 0.0%",
-      "  Too weak: nothing",
-      "  Too strong: nothing",
-      "",
-      "Old Smoke: 1 of 1 batches",
-      "  75.0%  75.00 g  Lapsang B",
-      "  25.0%  25.00 g  Assam B",
-      "  Brew 1.00 times the usual amount of leaf.",
-      "  Mismatch: 0.0%",
-      "  Too weak: nothing",
-      "  Too strong: nothing",
-      "",
-      "Leaf used:",
-      "  Assam B: 25.00 g, 49.99 g left",
-      "  Lapsang B: 150.00 g, 50.00 g left",
-      "  Assam C: 150.00 g, 10.00 g left",
-      "  Assam D: 75.00 g, 5.00 g left",
-      "To buy:",
-      "  Assam A: 75.00 g",
-      "  Lapsang A: 25.00 g",
-    ],
-  )
+    "Old Caravan: 1 of 4 batches",
+    "  75.0%  75.00 g  Assam D",
+    "  25.0%  25.00 g  Lapsang B",
+    "  Brew 1.00 times the usual amount of leaf.",
+    "  Mismatch: 0.0%",
+    "  Too weak: nothing",
+    "  Too strong: nothing",
+    "",
+    "Old Caravan: 1 of 4 batches not made",
+    "  What's left gives a mismatch of 94.9%.",
+    "",
+    "Old Caravan: 1 of 4 batches after buying",
+    "  75.0%  75.00 g  Assam A",
+    "  25.0%  25.00 g  Lapsang A",
+    "  Brew 1.00 times the usual amount of leaf.",
+    "  Mismatch: 0.0%",
+    "  Too weak: nothing",
+    "  Too strong: nothing",
+    "",
+    "Old Smoke: 1 of 1 batches",
+    "  75.0%  75.00 g  Lapsang B",
+    "  25.0%  25.00 g  Assam B",
+    "  Brew 1.00 times the usual amount of leaf.",
+    "  Mismatch: 0.0%",
+    "  Too weak: nothing",
+    "  Too strong: nothing",
+    "",
+    "Leaf used:",
+    "  Assam B: 25.00 g, 49.99 g left",
+    "  Lapsang B: 150.00 g, 50.00 g left",
+    "  Assam C: 150.00 g, 10.00 g left",
+    "  Assam D: 75.00 g, 5.00 g left",
+    "To buy:",
+    "  Assam A: 75.00 g",
+    "  Lapsang A: 25.00 g",
+  ])
 }
 
 test "a plan doesn't say that there's no recipe when the search only missed one" with scenarios {
-  expect_plan(
-    ten_leaves,
-    "name,malt,smoke,honey,cocoa,floral,grass,toast,earth,brisk\nThirds,3.33,0.33,2,1.67,3,1,0.67,3.33,3\n",
-    "name,grams\nAssam,1000\nJasmine Pearl,1000\nRipe Pu-erh,1000\nKeemun,1000\n",
-    "name,batches\nThirds,5\n",
-    "--limit 25",
-    [
-      "Thirds: 5 of 5 batches not made",
-      "  What's left gives a mismatch of 29.4%.",
-      "  The whole stock's recipe has a mismatch of 28.5%, though a closer blend may exist.",
-      "",
-      "Leaf used: nothing",
-      "To buy: nothing",
-    ],
-  )
+  input = PlanInput {
+    stock: ten_leaves,
+    favorites: "name,malt,smoke,honey,cocoa,floral,grass,toast,earth,brisk\nThirds,3.33,0.33,2,1.67,3,1,0.67,3.33,3\n",
+    on_hand: "name,grams\nAssam,1000\nJasmine Pearl,1000\nRipe Pu-erh,1000\nKeemun,1000\n",
+    orders: "name,batches\nThirds,5\n",
+    options: "--limit 25",
+  }
+
+  expect_plan(input, [
+    "Thirds: 5 of 5 batches not made",
+    "  What's left gives a mismatch of 29.4%.",
+    "  The whole stock's recipe has a mismatch of 28.5%, though a closer blend may exist.",
+    "",
+    "Leaf used: nothing",
+    "To buy: nothing",
+  ])
 }
 
 test "the whole stock's recipe may be over the limit, just within it, or missing" with scenarios {
-  expect_plan(
-    "name,malt,smoke,citrus,floral\nAssam,8,0.5,,\nCeylon,2,,8,\n",
-    "name,malt,citrus,floral\nOld Breakfast,8,,\nOld Lemon,,8,\nOld Jasmine,,,9\n",
-    "name,grams\n",
-    "name,batches\nOld Lemon,1\nOld Breakfast,2\nOld Jasmine,3\n",
-    "--limit 6.2",
-    [
-      "Old Lemon: 1 of 1 batches not made",
-      "  What's left gives no recipe.",
-      "  The whole stock's recipe has a mismatch of 24.3%, though a closer blend may exist.",
-      "",
-      "Old Breakfast: 2 of 2 batches not made",
-      "  What's left gives no recipe.",
-      "",
-      "Old Breakfast: 2 of 2 batches after buying",
-      "  100.0%  100.00 g  Assam",
-      "  Brew 0.996 times the usual amount of leaf.",
-      "  Mismatch: 6.2%",
-      "  Too weak: nothing",
-      "  Too strong: nothing",
-      "",
-      "Old Jasmine: 3 of 3 batches not made",
-      "  What's left gives no recipe.",
-      "  The whole stock gives no recipe within the limit.",
-      "",
-      "Leaf used: nothing",
-      "To buy:",
-      "  Assam: 200.00 g",
-    ],
-  )
+  input = PlanInput {
+    stock: "name,malt,smoke,citrus,floral\nAssam,8,0.5,,\nCeylon,2,,8,\n",
+    favorites: "name,malt,citrus,floral\nOld Breakfast,8,,\nOld Lemon,,8,\nOld Jasmine,,,9\n",
+    on_hand: "name,grams\n",
+    orders: "name,batches\nOld Lemon,1\nOld Breakfast,2\nOld Jasmine,3\n",
+    options: "--limit 6.2",
+  }
+
+  expect_plan(input, [
+    "Old Lemon: 1 of 1 batches not made",
+    "  What's left gives no recipe.",
+    "  The whole stock's recipe has a mismatch of 24.3%, though a closer blend may exist.",
+    "",
+    "Old Breakfast: 2 of 2 batches not made",
+    "  What's left gives no recipe.",
+    "",
+    "Old Breakfast: 2 of 2 batches after buying",
+    "  100.0%  100.00 g  Assam",
+    "  Brew 0.996 times the usual amount of leaf.",
+    "  Mismatch: 6.2%",
+    "  Too weak: nothing",
+    "  Too strong: nothing",
+    "",
+    "Old Jasmine: 3 of 3 batches not made",
+    "  What's left gives no recipe.",
+    "  The whole stock gives no recipe within the limit.",
+    "",
+    "Leaf used: nothing",
+    "To buy:",
+    "  Assam: 200.00 g",
+  ])
 }
 
 test "a mistake in any of a plan's files is named, and nothing is printed" with scenarios {
@@ -1050,64 +1064,71 @@ test "a plan's batch and limit have to be in range, and find ignores the limit" 
 }
 
 test "a plan shows names as a recipe does, with no control characters" with scenarios {
-  expect_plan(
-    "name,malt\nLot\u{1b}\u{200e}1,8\n",
-    "name,malt\nOld\u{1b}[2J,8\n",
-    "name,grams\nlot\u{1b}1,100\n",
-    "name,batches\nold\u{1b}[2j,2\n",
+  input = PlanInput {
+    stock: "name,malt\nLot\u{1b}\u{200e}1,8\n",
+    favorites: "name,malt\nOld\u{1b}[2J,8\n",
+    on_hand: "name,grams\nlot\u{1b}1,100\n",
+    orders: "name,batches\nold\u{1b}[2j,2\n",
+  }
+
+  expect_plan(input, [
+    "Old\u{fffd}[2J: 1 of 2 batches",
+    "  100.0%  100.00 g  Lot\u{fffd}1",
+    "  Brew 1.00 times the usual amount of leaf.",
+    "  Mismatch: 0.0%",
+    "  Too weak: nothing",
+    "  Too strong: nothing",
     "",
-    [
-      "Old\u{fffd}[2J: 1 of 2 batches",
-      "  100.0%  100.00 g  Lot\u{fffd}1",
-      "  Brew 1.00 times the usual amount of leaf.",
-      "  Mismatch: 0.0%",
-      "  Too weak: nothing",
-      "  Too strong: nothing",
-      "",
-      "Old\u{fffd}[2J: 1 of 2 batches not made",
-      "  What's left gives no recipe.",
-      "",
-      "Old\u{fffd}[2J: 1 of 2 batches after buying",
-      "  100.0%  100.00 g  Lot\u{fffd}1",
-      "  Brew 1.00 times the usual amount of leaf.",
-      "  Mismatch: 0.0%",
-      "  Too weak: nothing",
-      "  Too strong: nothing",
-      "",
-      "Leaf used:",
-      "  Lot\u{fffd}1: 100.00 g, 0.00 g left",
-      "To buy:",
-      "  Lot\u{fffd}1: 100.00 g",
-    ],
-  )
+    "Old\u{fffd}[2J: 1 of 2 batches not made",
+    "  What's left gives no recipe.",
+    "",
+    "Old\u{fffd}[2J: 1 of 2 batches after buying",
+    "  100.0%  100.00 g  Lot\u{fffd}1",
+    "  Brew 1.00 times the usual amount of leaf.",
+    "  Mismatch: 0.0%",
+    "  Too weak: nothing",
+    "  Too strong: nothing",
+    "",
+    "Leaf used:",
+    "  Lot\u{fffd}1: 100.00 g, 0.00 g left",
+    "To buy:",
+    "  Lot\u{fffd}1: 100.00 g",
+  ])
 }
 
 test "weights are rounded to whole grams, and the rest follows from them" with scenarios {
-  expect_recipes(
-    ten_leaves,
-    "name,malt,smoke,honey,cocoa,muscatel,floral,citrus,toast,earth,brisk\nOld Caravan,5,4,3,3,,1,,3,1.5,3.5\n",
-    "-k 3 -b 250 --round 1",
-    [
-      "Old Caravan",
-      "  52.8%  132.00 g  Keemun",
-      "  31.6%   79.00 g  Lapsang Souchong",
-      "  15.6%   39.00 g  Assam",
-      "  Brew 1.03 times the usual amount of leaf.",
-      "  Mismatch: 19.1%",
-      "  Too weak:",
-      "    toast  2.23  wanted 3.00",
-      "    honey  2.29  wanted 3.00",
-      "    malt   4.45  wanted 5.00",
-      "  Too strong:",
-      "    cocoa     3.92  wanted 3.00",
-      "    floral    1.64  wanted 1.00",
-      "    muscatel  0.55  wanted 0.00",
-    ],
-  )
+  input = FindInput {
+    stock: ten_leaves,
+    favorites: "name,malt,smoke,honey,cocoa,muscatel,floral,citrus,toast,earth,brisk\nOld Caravan,5,4,3,3,,1,,3,1.5,3.5\n",
+    options: "-k 3 -b 250 --round 1",
+  }
+
+  expect_recipes(input, [
+    "Old Caravan",
+    "  52.8%  132.00 g  Keemun",
+    "  31.6%   79.00 g  Lapsang Souchong",
+    "  15.6%   39.00 g  Assam",
+    "  Brew 1.03 times the usual amount of leaf.",
+    "  Mismatch: 19.1%",
+    "  Too weak:",
+    "    toast  2.23  wanted 3.00",
+    "    honey  2.29  wanted 3.00",
+    "    malt   4.45  wanted 5.00",
+    "  Too strong:",
+    "    cocoa     3.92  wanted 3.00",
+    "    floral    1.64  wanted 1.00",
+    "    muscatel  0.55  wanted 0.00",
+  ])
 }
 
-test "they can be rounded to tenths" with scenarios {
-  expect_recipes(ten_leaves, two_favorites, "-k 3 -b 50 --round 0.1", [
+test "weights can be rounded to tenths of a gram" with scenarios {
+  input = FindInput {
+    stock: ten_leaves,
+    favorites: two_favorites,
+    options: "-k 3 -b 50 --round 0.1",
+  }
+
+  expect_recipes(input, [
     "Old Caravan",
     "  53.0%  26.50 g  Keemun",
     "  31.4%  15.70 g  Lapsang Souchong",
@@ -1140,108 +1161,111 @@ test "they can be rounded to tenths" with scenarios {
 }
 
 test "leaves that round to the same weight are listed as they were picked" with scenarios {
-  expect_recipes(
-    "name,malt,smoke\nAssam,7,0\nLapsang,0,10\n",
-    "name,malt,smoke\nCamp Fire,6,6.5\n",
-    "--round 25",
-    [
-      "Camp Fire",
-      "  50.0%  50.00 g  Lapsang",
-      "  50.0%  50.00 g  Assam",
-      "  Brew 1.44 times the usual amount of leaf.",
-      "  Mismatch: 13.4%",
-      "  Too weak:",
-      "    malt  5.03  wanted 6.00",
-      "  Too strong:",
-      "    smoke  7.18  wanted 6.50",
-    ],
-  )
+  input = FindInput {
+    stock: "name,malt,smoke\nAssam,7,0\nLapsang,0,10\n",
+    favorites: "name,malt,smoke\nCamp Fire,6,6.5\n",
+    options: "--round 25",
+  }
+
+  expect_recipes(input, [
+    "Camp Fire",
+    "  50.0%  50.00 g  Lapsang",
+    "  50.0%  50.00 g  Assam",
+    "  Brew 1.44 times the usual amount of leaf.",
+    "  Mismatch: 13.4%",
+    "  Too weak:",
+    "    malt  5.03  wanted 6.00",
+    "  Too strong:",
+    "    smoke  7.18  wanted 6.50",
+  ])
 }
 
 test "weights are rounded on more than 64 notes" with scenarios {
-  notes = List.filled_by(65, note => ",n{note + 1}").join("")
-  expect_recipes(
-    "name{notes}\nAssam,8,2{",".repeat(63)}\nKeemun,,3{",".repeat(63)}6\n",
-    "name,n1,n2,n65\nOld Breakfast,5,2.5,2\n",
-    "--round 2.5",
-    [
-      "Old Breakfast",
-      "  65.0%  65.00 g  Assam",
-      "  35.0%  35.00 g  Keemun",
-      "  Brew 0.976 times the usual amount of leaf.",
-      "  Mismatch: 3.8%",
-      "  Too weak: nothing",
-      "  Too strong: nothing",
-    ],
-  )
+  input = FindInput {
+    stock: widened("name,n1,n2,n65\nAssam,8,2,\nKeemun,,3,6\n"),
+    favorites: "name,n1,n2,n65\nOld Breakfast,5,2.5,2\n",
+    options: "--round 2.5",
+  }
+
+  expect_recipes(input, [
+    "Old Breakfast",
+    "  65.0%  65.00 g  Assam",
+    "  35.0%  35.00 g  Keemun",
+    "  Brew 0.976 times the usual amount of leaf.",
+    "  Mismatch: 3.8%",
+    "  Too weak: nothing",
+    "  Too strong: nothing",
+  ])
 }
 
 test "a plan deducts the rounded weights, and doesn't round what's left" with scenarios {
-  expect_plan(
-    ten_leaves,
-    "name,malt,smoke,honey,cocoa,muscatel,floral,citrus,toast,earth,brisk\nOld Caravan,5,4,3,3,,1,,3,1.5,3.5\n",
-    "name,grams\nAssam,2000\nKeemun,396.5\nLapsang Souchong,237.25\n",
-    "name,batches\nOld Caravan,3\n",
-    "-k 3 -b 250 --round 1",
-    [
-      "Old Caravan: 3 of 3 batches",
-      "  52.8%  132.00 g  Keemun",
-      "  31.6%   79.00 g  Lapsang Souchong",
-      "  15.6%   39.00 g  Assam",
-      "  Brew 1.03 times the usual amount of leaf.",
-      "  Mismatch: 19.1%",
-      "  Too weak:",
-      "    toast  2.23  wanted 3.00",
-      "    honey  2.29  wanted 3.00",
-      "    malt   4.45  wanted 5.00",
-      "  Too strong:",
-      "    cocoa     3.92  wanted 3.00",
-      "    floral    1.64  wanted 1.00",
-      "    muscatel  0.55  wanted 0.00",
-      "",
-      "Leaf used:",
-      "  Assam: 117.00 g, 1883.00 g left",
-      "  Keemun: 396.00 g, 0.50 g left",
-      "  Lapsang Souchong: 237.00 g, 0.25 g left",
-      "To buy: nothing",
-    ],
-  )
+  input = PlanInput {
+    stock: ten_leaves,
+    favorites: "name,malt,smoke,honey,cocoa,muscatel,floral,citrus,toast,earth,brisk\nOld Caravan,5,4,3,3,,1,,3,1.5,3.5\n",
+    on_hand: "name,grams\nAssam,2000\nKeemun,396.5\nLapsang Souchong,237.25\n",
+    orders: "name,batches\nOld Caravan,3\n",
+    options: "-k 3 -b 250 --round 1",
+  }
+
+  expect_plan(input, [
+    "Old Caravan: 3 of 3 batches",
+    "  52.8%  132.00 g  Keemun",
+    "  31.6%   79.00 g  Lapsang Souchong",
+    "  15.6%   39.00 g  Assam",
+    "  Brew 1.03 times the usual amount of leaf.",
+    "  Mismatch: 19.1%",
+    "  Too weak:",
+    "    toast  2.23  wanted 3.00",
+    "    honey  2.29  wanted 3.00",
+    "    malt   4.45  wanted 5.00",
+    "  Too strong:",
+    "    cocoa     3.92  wanted 3.00",
+    "    floral    1.64  wanted 1.00",
+    "    muscatel  0.55  wanted 0.00",
+    "",
+    "Leaf used:",
+    "  Assam: 117.00 g, 1883.00 g left",
+    "  Keemun: 396.00 g, 0.50 g left",
+    "  Lapsang Souchong: 237.00 g, 0.25 g left",
+    "To buy: nothing",
+  ])
 }
 
 test "a plan buys for the rounded weights, and doesn't round what it buys" with scenarios {
-  expect_plan(
-    "name,malt,smoke\nAssam,8,0\nLapsang,2,9\n",
-    "name,malt,smoke\nCamp Fire,6,3\n",
-    "name,grams\nAssam,140.25\nLapsang,500\n",
-    "name,batches\nCamp Fire,5\n",
-    "--round 5",
-    [
-      "Camp Fire: 2 of 5 batches",
-      "  65.0%  65.00 g  Assam",
-      "  35.0%  35.00 g  Lapsang",
-      "  Brew 1.00 times the usual amount of leaf.",
-      "  Mismatch: 2.7%",
-      "  Too weak: nothing",
-      "  Too strong: nothing",
-      "",
-      "Camp Fire: 3 of 5 batches not made",
-      "  What's left gives a mismatch of 77.6%.",
-      "",
-      "Camp Fire: 3 of 5 batches after buying",
-      "  65.0%  65.00 g  Assam",
-      "  35.0%  35.00 g  Lapsang",
-      "  Brew 1.00 times the usual amount of leaf.",
-      "  Mismatch: 2.7%",
-      "  Too weak: nothing",
-      "  Too strong: nothing",
-      "",
-      "Leaf used:",
-      "  Assam: 130.00 g, 10.25 g left",
-      "  Lapsang: 70.00 g, 430.00 g left",
-      "To buy:",
-      "  Assam: 184.75 g",
-    ],
-  )
+  input = PlanInput {
+    stock: "name,malt,smoke\nAssam,8,0\nLapsang,2,9\n",
+    favorites: "name,malt,smoke\nCamp Fire,6,3\n",
+    on_hand: "name,grams\nAssam,140.25\nLapsang,500\n",
+    orders: "name,batches\nCamp Fire,5\n",
+    options: "--round 5",
+  }
+
+  expect_plan(input, [
+    "Camp Fire: 2 of 5 batches",
+    "  65.0%  65.00 g  Assam",
+    "  35.0%  35.00 g  Lapsang",
+    "  Brew 1.00 times the usual amount of leaf.",
+    "  Mismatch: 2.7%",
+    "  Too weak: nothing",
+    "  Too strong: nothing",
+    "",
+    "Camp Fire: 3 of 5 batches not made",
+    "  What's left gives a mismatch of 77.6%.",
+    "",
+    "Camp Fire: 3 of 5 batches after buying",
+    "  65.0%  65.00 g  Assam",
+    "  35.0%  35.00 g  Lapsang",
+    "  Brew 1.00 times the usual amount of leaf.",
+    "  Mismatch: 2.7%",
+    "  Too weak: nothing",
+    "  Too strong: nothing",
+    "",
+    "Leaf used:",
+    "  Assam: 130.00 g, 10.25 g left",
+    "  Lapsang: 70.00 g, 430.00 g left",
+    "To buy:",
+    "  Assam: 184.75 g",
+  ])
 }
 
 test "a plan's limit goes by the rounded weights" with scenarios {
@@ -1294,8 +1318,8 @@ test "--round goes by its value, from 0.01 to 1,000, and is in the help" with sc
 data Card { text: Text, weights: List<(Size, Grams)>, mismatch: Limit }
 
 fn found_card(day: Day, leaves: [Tea], favorite: Tea, options: Str) -> Card? {
-  write_file("some", padded_sheet(notes_for(day), leaves, 0))
-  write_file("one", padded_sheet(notes_for(day), [favorite], 0))
+  write_file("some", sheet_text(notes_for(day), leaves))
+  write_file("one", sheet_text(notes_for(day), [favorite]))
   text = run_command("find some one {options}").stdout.trim_prefix("{favorite.name}\n")
   if text.contains("No recipe") { return none }
 
@@ -1394,13 +1418,13 @@ fn options_for(day: Day, max_kinds: FewKinds) -> Text {
 fn run_plan_for(day: Day, options: Str, limit: Limit) -> CommandResult {
   have = List.filled_by(day.stock.size, leaf => "{day.stock[leaf].name},{day.on_hand[leaf]}\n")
   ordered = day.orders.map(one => "{day.favorites[one.favorite].name},{one.batches}\n")
-  run_plan_on(
-    padded_sheet(notes_for(day), day.stock, 0),
-    padded_sheet(notes_for(day), day.favorites, 0),
-    "name,grams\n{have.join("")}",
-    "name,batches\n{ordered.join("")}",
-    "{options} --limit {limit}",
-  )
+  run_plan_on(PlanInput {
+    stock: sheet_text(notes_for(day), day.stock),
+    favorites: sheet_text(notes_for(day), day.favorites),
+    on_hand: "name,grams\n{have.join("")}",
+    orders: "name,batches\n{ordered.join("")}",
+    options: "{options} --limit {limit}",
+  })
 }
 
 test "a plan is what I'd get by running find on what's left, again and again" (
