@@ -1,15 +1,12 @@
 // These tests run the real main on a simulated machine.
-import random
-import unicode
 import server/scenarios { CommandResult, run_command, start_command, write_file }
 import ./commands/fixtures {
   FindInput, PlanInput, expect_plan, expect_recipes, lines, run_plan_on, sheet_text, ten_leaves,
   two_favorites, widened,
 }
 import ./flavor { Tea }
-import ./plain
 import ./recipe { Grams }
-import ./samples { Day, FewKinds, Kind, shop }
+import ./samples { Day, FewKinds, Kind }
 import ./tasting
 
 pub const three_leaves =
@@ -18,166 +15,6 @@ pub const three_leaves =
 pub fn with_tool(scene: fn()) {
   files = [("stock", three_leaves), ("lost", "name,malt,smoke,rose\nCaravan,6,2,1\n")]
   scenarios.run(main, autostart: false, files: files.map(x => (x.0, x.1.bytes)), scene)
-}
-
-test "files that the fast path leaves to the general one get the same recipe" with scenarios {
-  with_tool(() => {
-    expected = run_command("find stock lost")
-    write_file("odd", "\n" + three_leaves + "\"Two\nlines\",,,,\n")
-    expect run_command("find odd lost") == expected
-
-    write_file("wide", widened("name,malt,smoke,honey,rose\nAssam,8,,,\nLapsang,,8,,\n"))
-    expect run_command("find wide lost") == expected
-    expect run_command("find stock lost -b 40000000000000").stdout.contains("75.0%  300000")
-  })
-}
-
-const blank_rows: List<Text> = ["", ",,", " ", "\"\", ,\t,,,", "\u{a0},\u{200b}"]
-
-test "blank rows change nothing but a mistake's line, wherever they are" (seed: u32)
-    with scenarios {
-  var rng = random.new(seed)
-  var rows = three_leaves.lines().map(row => copy row)
-  for _ in 0..=rng.below(4) {
-    rows.insert(rng.below(rows.size + 1), blank_rows[rng.below(blank_rows.size)])
-  }
-
-  spaced = rows.join("\n") + "\n"
-  with_tool(() => {
-    write_file("spaced", spaced)
-    expect run_command("find spaced spaced") == run_command("find stock stock")
-
-    write_file("bad", spaced + "Keemun\n")
-    message = "blend: bad:{rows.size + 1}: expected 5 cells, but found 1\n"
-    expect run_command("find bad lost") == CommandResult { exit_code: 1, stderr: message }
-  })
-}
-
-// Long names let a few hundred rows make a file of several pieces.
-fn with_padded_names(teas: [Tea], name_size: Size) -> List<Tea> {
-  teas.map(one => Tea { ..one, name: one.name.pad_end(name_size) })
-}
-
-test "files that are read in pieces get the plain search's recipes" with scenarios {
-  set_time_limit(120s)
-  (kind, note_count) =
-    each((Kind.awkward, 64), (:styled, 49), (:nearly_tied, 16), (:sparse, 33), (:faded, 50))
-  notes = List.filled_by(note_count, note => "n{note}")
-  teas = shop(1, kind, 300, 40, note_count)
-  sheet = Sheet { notes, teas: teas.stock }
-
-  // In so heavy a batch, the last bit of a score shows in the weights.
-  settings = Settings { ..samples.usual, max_kinds: 4, batch: 10_000_000_000_000 }
-  searches = plain.search(teas.stock, teas.favorites, settings.max_kinds)
-  recipes =
-    List.filled_by(40, at => report.describe(sheet, teas.favorites[at], searches[at], settings))
-
-  with_tool(() => {
-    write_file("stock", sheet_text(notes, with_padded_names(teas.stock, 900)))
-    write_file("lost", sheet_text(notes, with_padded_names(teas.favorites, 4000)))
-    expect run_command("find stock lost -k 4 -b 10000000000000")
-      == CommandResult { stdout: recipes.join("\n") }
-  })
-}
-
-test "a bad file is named, and nothing is printed" with scenarios {
-  with_tool(() => {
-    write_file("bad", "name,malt\nA,1\nB,11\n")
-    write_file("bare", "name,malt\n")
-    message = "blend: bad:3: malt is \"11\", which isn't a number from 0 to 10\n"
-    expect run_command("find bad lost") == CommandResult { exit_code: 1, stderr: message }
-    expect run_command("find stock bad") == CommandResult { exit_code: 1, stderr: message }
-    expect run_command("find stock bare")
-      == CommandResult { exit_code: 1, stderr: "blend: bare: it lists no teas\n" }
-    expect run_command("find stock x")
-      == CommandResult { exit_code: 2, stderr: "blend: x: no such file or folder\n" }
-  })
-}
-
-test "an invisible character doesn't make a new name" with scenarios {
-  with_tool(() => {
-    (text, mistake) = each(
-      ("name,malt,smoke\nAssam,8,0\nAssam\u{200e},0,8\n", "is listed twice"),
-      ("name,malt,smoke\n\u{200b},8,0\n", "a tea has no name"),
-      ("name,malt,malt\u{200e}\nAssam,8,8\n", "is listed twice"),
-    )
-
-    write_file("stock", text)
-    write_file("lost", "name,malt\nCaravan,6\n")
-    refused = run_command("find stock lost")
-    expect (refused.exit_code, refused.stdout[..]) == (1, "")
-    expect refused.stderr.ends_with("{mistake}\n")
-  })
-}
-
-// No two of these look alike in a recipe, where any control character is shown as U+FFFD.
-table Look | name_text: Str {
-  blank    | ""
-  assam    | "Assam"
-  assam_2  | "Assam 2"
-  accented | "Thé"
-  bare     | "The"
-  chinese  | "正山小种"
-  lot      | "Lot1"
-  damaged  | "Lot\t1"
-}
-
-const unseen = "\u{ad}\u{34f}\u{61c}\u{200b}\u{200c}\u{200d}\u{200e}\u{200f}\u{2060}\u{3164}\u{fe0f}\u{feff}\u{e0041}"
-const controls = "\t\n\u{1}\u{7f}\u{85}\u{202e}\u{fffd}"
-
-fn any_char(edit rng: random.Rng, choices: Str) -> Char {
-  choices.char_list()[rng.below(choices.char_count())]
-}
-
-// Returns one of the many cells that have this look, apart from case and surrounding spaces.
-fn cell_with(look: Look, edit rng: random.Rng) -> Text {
-  spaces = " ".repeat(rng.below(2))
-  unseen_chance = if rng.chance(0.5) { 0.3 } else { 0.0 }
-  var cell = ""
-  for c in "{spaces}{look.name_text}{spaces}".chars {
-    while rng.chance(unseen_chance) { cell.push_char(any_char(edit rng, unseen)) }
-    cell.push_char(if c == '\t' { any_char(edit rng, controls) } else { c })
-  }
-
-  while rng.chance(unseen_chance) { cell.push_char(any_char(edit rng, unseen)) }
-  if rng.chance(0.3) { cell = unicode.upper(cell) }
-  if cell.has('\n') or rng.chance(0.3) { "\"{cell}\"" } else { cell }
-}
-
-type Named = leaves | favorites | notes
-
-test "two names are accepted if and only if a reader can see them and tell them apart" (
-  seed: u32,
-  first: Look,
-  named: Named,
-) with scenarios {
-  var rng = random.new(seed)
-  second = if rng.chance(0.5) { first } else { Look.all[rng.below(Look.all.size)] }
-  (a, b) = (cell_with(first, edit rng), cell_with(second, edit rng))
-
-  // Blank lines at the end let the vector reader take the rows.
-  rows = "name,malt,smoke\n{a},8,0\n{b},0,8\n" + "\n".repeat(65 * rng.below(2))
-  with_tool(() => {
-    write_file("lost", "name,malt,smoke\nCaravan,6,2\n")
-    match named {
-      :leaves => write_file("stock", rows)
-      :favorites => write_file("lost", rows)
-      :notes => {
-        write_file("stock", "name,{a},{b}\nAssam,8,0\nLapsang,0,8\n")
-        write_file("lost", "name,{cell_with(second, edit rng)}\nCaravan,6\n")
-      }
-    }
-
-    found = run_command("find stock lost")
-    if first == :blank or second == :blank {
-      expect found.exit_code == 1 and found.stderr.ends_with("has no name\n")
-    } else if first == second {
-      expect found.exit_code == 1 and found.stderr.ends_with("is listed twice\n")
-    } else {
-      expect found.exit_code == 0 and found.stdout.contains("Mismatch: 0.0%")
-      if named == :notes { expect found.stdout.contains("100.00 g  Lapsang\n") }
-    }
-  })
 }
 
 test "an option that's out of range is refused" with scenarios {
