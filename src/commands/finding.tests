@@ -56,13 +56,38 @@ test "a favorite with no recipe says why" with scenarios {
   })
 }
 
+test "a stock with no teas gives no recipe" with scenarios {
+  input = FindInput {
+    stock: "name,malt,smoke\n",
+    favorites: "name,malt,smoke\nOld Caravan,2.00,6.00\n",
+  }
+
+  expect_recipes(input, [
+    "Old Caravan",
+    "  No recipe: no stocked leaf fits it.",
+    "  Too weak:",
+    "    smoke  0.00  wanted 6.00",
+    "    malt   0.00  wanted 2.00",
+    "  Too strong: nothing",
+  ])
+}
+
 test "a sliver of a leaf isn't shown as 0%" with scenarios {
-  with_tool(() => {
-    header = "name,malt{List.filled_by(30, note => ",smoke {note}").join("")}"
-    write_file("stock", "{header}\nMild,3{",0".repeat(30)}\nLapsang,0{",10".repeat(30)}\n")
-    write_file("lost", "{header}\nCaravan,9{",0.01".repeat(30)}\n")
-    expect run_command("find stock lost").stdout.contains("<0.1%   0.03 g  Lapsang\n")
-  })
+  header = "name,malt{List.filled_by(30, note => ",smoke {note}").join("")}"
+  input = FindInput {
+    stock: "{header}\nMild,3{",0".repeat(30)}\nLapsang,0{",10".repeat(30)}\n",
+    favorites: "{header}\nOld Breakfast,9{",0.01".repeat(30)}\n",
+  }
+
+  expect_recipes(input, [
+    "Old Breakfast",
+    "  100.0%  99.97 g  Mild",
+    "   <0.1%   0.03 g  Lapsang",
+    "  Brew 3.00 times the usual amount of leaf.",
+    "  Mismatch: 0.1%",
+    "  Too weak: nothing",
+    "  Too strong: nothing",
+  ])
 }
 
 test "a leaf that's too faint doesn't win by its shape" with scenarios {

@@ -1,7 +1,7 @@
 // What `plan` makes and buys, in cases that are written out in full.
 import server/scenarios { CommandResult, run_command, write_file }
 import /src/main { with_tool }
-import ./fixtures { PlanInput, expect_plan, lines, ten_leaves, two_favorites, widened }
+import ./fixtures { PlanInput, expect_plan, lines, run_plan_on, ten_leaves, two_favorites, widened }
 
 test "a plan moves on to a new lot when the old one runs out" with scenarios {
   input = PlanInput {
@@ -438,6 +438,33 @@ test "a plan shows the recipe that it has me buy leaf for" with scenarios {
   ])
 }
 
+test "the whole stock's recipe is printed even if what's left already covers it" with scenarios {
+  input = PlanInput {
+    stock: "name,malt,smoke,honey\nAssam,2.00,4.00,8.00\nKeemun,2.00,,\nLapsang,8.00,6.00,6.00\nYunnan Gold,6.00,2.00,4.00\n",
+    favorites: "name,malt,smoke,honey\nOld Caravan,3.00,2.00,4.00\n",
+    on_hand: "name,grams\nAssam,500\nKeemun,500\nLapsang,500\n",
+    orders: "name,batches\nOld Caravan,2\n",
+    options: "--round 25 --limit 15",
+  }
+
+  expect_plan(input, [
+    "Old Caravan: 2 of 2 batches not made",
+    "  What's left gives a mismatch of 18.4%.",
+    "",
+    "Old Caravan: 2 of 2 batches after buying",
+    "  50.0%  50.00 g  Lapsang",
+    "  50.0%  50.00 g  Assam",
+    "  Brew 0.535 times the usual amount of leaf.",
+    "  Mismatch: 14.7%",
+    "  Too weak: nothing",
+    "  Too strong:",
+    "    smoke  2.68  wanted 2.00",
+    "",
+    "Leaf used: nothing",
+    "To buy: nothing",
+  ])
+}
+
 test "a plan doesn't say that there's no recipe when the search only missed one" with scenarios {
   input = PlanInput {
     stock: ten_leaves,
@@ -593,5 +620,20 @@ test "a mistake in any of a plan's files is named, and nothing is printed" with 
     write_file(file, text)
     expect run_command("plan stock lost have orders")
       == CommandResult { exit_code: 1, stderr: "blend: {file}{message}\n" }
+  })
+}
+
+test "a leaf that's on hand twice is a mistake, and isn't added up" with scenarios {
+  input = PlanInput {
+    stock: "name,malt,smoke\nAssam,8.00,\nLapsang,,8.00\n",
+    favorites: "name,malt,smoke\nOld Caravan,6.00,2.00\n",
+    on_hand: "name,grams\nAssam,100\nLapsang,100\n assam ,50\n",
+    orders: "name,batches\nOld Caravan,1\n",
+  }
+
+  with_tool(() => {
+    refused = run_plan_on(input)
+    expect (refused.exit_code, refused.stdout[..]) == (1, "")
+    expect refused.stderr.starts_with("blend: have:4: ")
   })
 }

@@ -8,7 +8,27 @@ import /src/report
 import /src/samples { Kind, shop }
 import /src/settings { Settings }
 import /src/sheet { Sheet }
-import ./fixtures { sheet_text, widened }
+import ./fixtures { FindInput, expect_recipes, sheet_text, widened }
+
+test "a sheet is read as a spreadsheet saves it" with scenarios {
+  input = FindInput {
+    stock: "\u{feff},,,\r\nName, Malt ,smoke,honey\r\n\"Assam, broken\",7.5,,2\r\n,,,\r\n Lapsang , 3.333 ,10,\r\n",
+    favorites: "name,SMOKE,malt\r\n\"Caravan, 1998\",4,6\r\n",
+    options: "-t 0.25",
+  }
+
+  expect_recipes(input, [
+    "Caravan, 1998",
+    "  58.4%  58.44 g  Assam, broken",
+    "  41.6%  41.56 g  Lapsang",
+    "  Brew 0.987 times the usual amount of leaf.",
+    "  Mismatch: 16.6%",
+    "  Too weak:",
+    "    Malt  5.69  wanted 6.00",
+    "  Too strong:",
+    "    honey  1.15  wanted 0.00",
+  ])
+}
 
 test "files that the fast path leaves to the general one get the same recipe" with scenarios {
   with_tool(() => {
@@ -81,5 +101,15 @@ test "a bad file is named, and nothing is printed" with scenarios {
       == CommandResult { exit_code: 1, stderr: "blend: bare: it lists no teas\n" }
     expect run_command("find stock x")
       == CommandResult { exit_code: 2, stderr: "blend: x: no such file or folder\n" }
+  })
+}
+
+test "a favorite can't have a note that the stock lacks" with scenarios {
+  with_tool(() => {
+    write_file("stock", "name,malt,smoke\nAssam,8.00,\nLapsang,,8.00\n")
+    write_file("lost", "name,malt,rose\nOld Garden,6,2\n")
+    refused = run_command("find stock lost")
+    expect (refused.exit_code, refused.stdout[..]) == (1, "")
+    expect refused.stderr.starts_with("blend: lost:1: ")
   })
 }

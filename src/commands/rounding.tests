@@ -89,6 +89,25 @@ test "leaves that round to the same weight are listed as they were picked" with 
   ])
 }
 
+test "of three equal shares, the last picked is the one that's rounded down" with scenarios {
+  input = FindInput {
+    stock: "name,malt,smoke,honey\nAssam,8.00,,\nLapsang,,8.00,\nYunnan Gold,,,8.00\n",
+    favorites: "name,malt,smoke,honey\nThirds,4.00,4.00,4.00\n",
+    options: "--round 5 --limit 0",
+  }
+
+  expect_recipes(input, [
+    "Thirds",
+    "  35.0%  35.00 g  Assam",
+    "  35.0%  35.00 g  Lapsang",
+    "  30.0%  30.00 g  Yunnan Gold",
+    "  Brew 1.49 times the usual amount of leaf.",
+    "  Mismatch: 7.1%",
+    "  Too weak: nothing",
+    "  Too strong: nothing",
+  ])
+}
+
 test "weights are rounded on more than 64 notes" with scenarios {
   input = FindInput {
     stock: widened("name,n1,n2,n65\nAssam,8,2,\nKeemun,,3,6\n"),
@@ -193,6 +212,31 @@ test "a plan's limit goes by the rounded weights" with scenarios {
       "To buy: nothing",
     ])
   })
+}
+
+test "grams on hand, batches and --round go by their value" with scenarios {
+  input = PlanInput {
+    stock: "name,malt,smoke\nAssam,8.00,\nLapsang,,8.00\n",
+    favorites: "name,malt,smoke\nOld Caravan,6.00,2.00\n",
+    on_hand: "name,grams\nAssam,150.500\nLapsang,50.0\n",
+    orders: "name,batches\nOld Caravan,2.0\n",
+    options: "--round 2.500",
+  }
+
+  expect_plan(input, [
+    "Old Caravan: 2 of 2 batches",
+    "  75.0%  75.00 g  Assam",
+    "  25.0%  25.00 g  Lapsang",
+    "  Brew 1.00 times the usual amount of leaf.",
+    "  Mismatch: 0.0%",
+    "  Too weak: nothing",
+    "  Too strong: nothing",
+    "",
+    "Leaf used:",
+    "  Assam: 150.00 g, 0.50 g left",
+    "  Lapsang: 50.00 g, 0.00 g left",
+    "To buy: nothing",
+  ])
 }
 
 test "a --round that can't be used is refused by every command" with scenarios {
