@@ -53,7 +53,7 @@ fn note_names(count: Size) -> List<Text> { List.filled_by(count, note => "n".rep
 
 type Tolerance = Level where it <= 1
 
-test "the text is the plain report's" (
+test "the fast path's text is the plain report's" (
   seed: u32,
   leaf_count: FewLeaves,
   note_count: FewNotes,
@@ -85,7 +85,7 @@ test "the text is the plain report's" (
   )
 }
 
-test "so it is with many leaves, notes and kinds" (
+test "the fast path's text is the plain report's with many leaves, notes and kinds" (
   seed: u32,
   kind: Kind,
   max_kinds: ManyKinds,
@@ -105,7 +105,7 @@ test "so it is with many leaves, notes and kinds" (
 }
 
 // These have many equal weights, and leaves that round to nothing.
-test "so it is when the batch is only a few increments" (
+test "the fast path's text is the plain report's when the batch is only a few increments" (
   seed: u32,
   kind: Kind,
   max_kinds: FewKinds,
@@ -119,17 +119,14 @@ test "so it is when the batch is only a few increments" (
   expect_same_text(stock, teas.favorites, settings_near(max_kinds, batch, increment, 0.1))
 }
 
-test "so it is for each odd name" {
+test "the fast path's text is the plain report's for each odd name" {
   name = each(odd_names)
   stock = Sheet { notes: [name, "b"], teas: [tea(name, [0, 4])] }
   expect_same_text(stock, [tea(name, [5, 4])], Settings { ..usual, max_kinds: 2, tolerance: 0 })
 }
 
-test "and for a sliver among many small shares" {
-  var teas = List.filled_by(12, leaf => {
-    tea("Leaf {leaf}", List.filled_by(16, note => if note == leaf { 3 } else { 0 }))
-  })
-
+test "the fast path's text is the plain report's for a sliver among many small shares" {
+  var teas = samples.one_note_each(12, 16, 3)
   teas.push(tea("Loud", List.filled_by(16, note => if note < 12 { 0 } else { 10 })))
   even = tea("Even", List.filled_by(16, note => if note < 12 { 9 } else { 0.08 }))
   settings = Settings { ..usual, max_kinds: 13, batch: each(Batch(999.99), 12_000), tolerance: 0 }
@@ -141,7 +138,7 @@ test "and for a sliver among many small shares" {
 }
 
 // With a few leaves of a few notes each, most favorites have no recipe, for one reason or another.
-test "both blame faint leaves only if one of them has a note of the favorite's" (seed: u32) {
+test "both paths blame faint leaves only if one of them has a note of the favorite's" (seed: u32) {
   var rng = random.new(seed)
   note_count = 1 + rng.below(64)
   teas = samples.teas_of(:sparse, edit rng, rng.below(4), note_count)

@@ -2,7 +2,7 @@ import random
 import ./estimates { Overlaps }
 import ./page { NoteCount }
 import ./plain
-import ./samples { Kind, ManyKinds, any_shop, tea }
+import ./samples { Kind, ManyKinds, Shop, any_shop, tea }
 import ./shortlist { Racks }
 
 test "the steps are the plain search's on the leaves that haven't been set aside" (
@@ -47,12 +47,8 @@ test "the steps are the plain search's on the leaves that haven't been set aside
 }
 
 test "ties go to the earlier leaf when the chosen leaves fill more than one block" {
-  stock = List.filled_by(40, leaf => Tea {
-    name: "Only note {leaf}",
-    levels: List.filled_by(40, note => if note == leaf { 5 } else { 0 }),
-  })
-
-  favorite = Tea { name: "All ties", levels: List.filled(40, 3) }
+  Shop { stock, favorites } = samples.all_ties()
+  favorite = favorites[2]
   catalog = Catalog.new(stock, [], 40)
   steps = Offer.new(catalog, :whole_stock, favorite).search(Int.max_value())
   expect [steps] == plain.search(stock, [favorite], Int.max_value())

@@ -43,7 +43,7 @@ test "weights are the nearest multiples of the increment, if those add up" {
   expect recipe_for(stock, lost, 1000, 1000) == [(0, 1000)]
 }
 
-test "if they don't, the earlier picked of equal leaves get what's left" {
+test "if the nearest multiples don't add up, the earlier picked of equal leaves get what's left" {
   stock = [tea("A", [8, 0, 0]), tea("B", [0, 8, 0]), tea("C", [0, 0, 8])]
   lost = tea("Lost", [4, 4, 4])
   expect recipe_for(stock, lost, 100, 1) == [(0, 34), (1, 33), (2, 33)]

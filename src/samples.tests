@@ -40,6 +40,39 @@ pub fn awkward_teas(edit rng: random.Rng, count: Int, note_count: Size) -> List<
   teas
 }
 
+// Every level is less than `spread` below `highest`. Both are in hundredths.
+pub fn flat_teas(
+  edit rng: random.Rng,
+  count: Size,
+  note_count: Size,
+  highest: Int,
+  spread: Int,
+) -> List<Tea> {
+  List.filled_by(count, number => {
+    tea("Tea {number}", List.filled_by(note_count, _ => level_of(highest - rng.below(spread))))
+  })
+}
+
+// Each leaf has one note, which no other leaf has.
+pub fn one_note_each(leaf_count: Size, note_count: Size, level: Level) -> List<Tea> {
+  List.filled_by(leaf_count, leaf => {
+    tea("Only note {leaf}", List.filled_by(note_count, note => if note == leaf {
+      level
+    } else {
+      0
+    }))
+  })
+}
+
+// The last of the three favorites needs all 40 leaves, and they all tie for it.
+pub fn all_ties() -> Shop {
+  var rng = random.new(1)
+  Shop {
+    stock: one_note_each(40, 40, 5),
+    favorites: awkward_teas(edit rng, 2, 40) + [tea("All ties", List.filled(40, 3))],
+  }
+}
+
 // Each of these stocks strains another part of the sieve.
 pub type Kind =
   | awkward      // zeros, the ends of the scale, and copies

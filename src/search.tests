@@ -4,7 +4,7 @@ import ./samples { FewKinds, FewLeaves, FewNotes, Kind, ManyKinds, Shop, awkward
 // This goes past one flight.
 type FewFavorites = Int where 0 <= it <= 31
 
-test "the steps are the plain version's" (
+test "the vector search takes the plain one's steps" (
   seed: u32,
   leaf_count: FewLeaves,
   favorite_count: FewFavorites,
@@ -18,36 +18,24 @@ test "the steps are the plain version's" (
 }
 
 // The seed picks the sizes, since generated ones would lean toward small stocks.
-test "so they are for a stock of many cells and notes" (seed: u32, kind: Kind, kinds: ManyKinds) {
+test "the vector search takes the plain one's steps on a stock of many cells and notes" (
+  seed: u32,
+  kind: Kind,
+  kinds: ManyKinds,
+) {
   var rng = random.new(seed)
   Shop { stock, favorites } = shop(seed, kind, 65 + rng.below(700), 4, 1 + rng.below(64))
   expect search(stock, favorites, kinds) == plain.search(stock, favorites, kinds)
 }
 
-// Over 64 notes, this is the wide search.
-test "each vector step lowers the mismatch" (seed: u32, kind: Kind, kinds: ManyKinds) {
-  var rng = random.new(seed)
-  Shop { stock, favorites } = shop(seed, kind, rng.below(400), 6, 1 + rng.below(80))
-  for at, steps in search(stock, favorites, kinds) {
-    samples.expect_descent(stock, favorites[at], steps, kinds)
-  }
-}
-
-test "they still are when the chosen leaves fill more than one group" {
-  var rng = random.new(1)
-  stock = List.filled_by(40, leaf => Tea {
-    name: "Only note {leaf}",
-    levels: List.filled_by(40, note => if note == leaf { 5 } else { 0 }),
-  })
-
-  favorites = awkward_teas(edit rng, 2, 40) + [Tea { name: "All ties", levels: List.filled(40, 3) }]
-
+test "the vector search takes the plain one's steps when the chosen leaves fill several groups" {
+  Shop { stock, favorites } = samples.all_ties()
   steps = search(stock, favorites, Int.max_value())
   expect steps == plain.search(stock, favorites, Int.max_value())
   expect Set.of(steps[2].map(step => step.leaf)).size == 40
 }
 
-test "and with as many notes as a page holds, or more" {
+test "the vector search takes the plain one's steps with as many notes as a page holds, or more" {
   var rng = random.new(1)
   note_count = each(48, 49, 64, 65)
   stock = awkward_teas(edit rng, 9, note_count)
@@ -55,14 +43,7 @@ test "and with as many notes as a page holds, or more" {
   expect search(stock, favorites, 4) == plain.search(stock, favorites, 4)
 }
 
-test "jobs cover each page once, in order" {
-  pages =
-    [0, 1, 256, 257].map(count => Page.of(List.filled(count, Tea { name: "A", levels: [1] }), 1))
-  expect jobs(pages).map(job => (job.page, job.start, job.end))
-    == [(1, 0, 1), (2, 0, 256), (3, 0, 144), (3, 144, 257)]
-}
-
-test "and when ties are spread over several cells" {
+test "the vector search takes the plain one's steps when ties are spread over several cells" {
   var rng = random.new(2)
   few = awkward_teas(edit rng, 7, 5)
   stock = List.filled_by(200, _ => few[rng.below(few.size)])
@@ -70,7 +51,7 @@ test "and when ties are spread over several cells" {
   expect search(stock, favorites, 3) == plain.search(stock, favorites, 3)
 }
 
-test "and when nearly all of a leaf's notes are quirks" {
+test "the vector search takes the plain one's steps when nearly all of a leaf's notes are quirks" {
   var stock = List.filled(40, Tea {
     name: "One note",
     levels: List.filled_by(64, note => if note == 0 { 5 } else { 0 }),
@@ -96,6 +77,22 @@ test "a stock that's nearly all ties is put on a shelf, and either way gives the
     searches = finder.run(lost, Job { page: 0, start: 0, end: 10 }, 3)[0]
     expect List.filled_by(10, lane => searches.steps_of(lane)) == plain.search(stock, favorites, 3)
   }
+}
+
+// Over 64 notes, this is the wide search.
+test "each vector step lowers the mismatch" (seed: u32, kind: Kind, kinds: ManyKinds) {
+  var rng = random.new(seed)
+  Shop { stock, favorites } = shop(seed, kind, rng.below(400), 6, 1 + rng.below(80))
+  for at, steps in search(stock, favorites, kinds) {
+    samples.expect_descent(stock, favorites[at], steps, kinds)
+  }
+}
+
+test "jobs cover each page once, in order" {
+  pages =
+    [0, 1, 256, 257].map(count => Page.of(List.filled(count, Tea { name: "A", levels: [1] }), 1))
+  expect jobs(pages).map(job => (job.page, job.start, job.end))
+    == [(1, 0, 1), (2, 0, 256), (3, 0, 144), (3, 144, 257)]
 }
 
 type Searcher = vector | any_width | one_at_a_time

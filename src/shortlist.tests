@@ -12,7 +12,7 @@ test "no leaf on offer is above its ceiling, and the finalists are just the best
   expect_sound_search(shop(seed, kind, rng.below(300), 2, note_count), note_count, edit rng)
 }
 
-test "so it is when a family fills more than one rack" {
+test "ceilings and finalists are right when a family fills more than one rack" {
   var rng = random.new(each(0..2))
   stock = List.filled_by(2300, _ => {
     tea("Alike", List.filled_by(12, note => {
@@ -101,9 +101,6 @@ fn expect_true_bounds(list: Shortlist, residual: [F32], exact: [F32], floor: F32
 test "leaves are only crowded if they're nearly the same" {
   (spread, is_crowded) = each((3, true), (900, false))
   var rng = random.new(1)
-  stock = List.filled_by(200, _ => {
-    tea("Lot", List.filled_by(12, _ => samples.level_of(1000 - rng.below(spread))))
-  })
-
+  stock = samples.flat_teas(edit rng, 200, 12, 1000, spread)
   expect Racks.new(stock, 12).is_crowded(12) == is_crowded
 }

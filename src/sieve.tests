@@ -1,42 +1,44 @@
 import random
-import ./flavor { Level, Points, Tea }
+import ./flavor { Tea }
 import ./invent
 import ./page { NoteCount, Page }
 import ./plain
 import ./pursuit
-import ./samples { awkward_teas, level_of, searched, shop, tea }
-
-type Kind = awkward | styled | nearly_tied
+import ./samples { Kind, Shop, awkward_teas, level_of, searched, shop, tea, teas_of }
 
 // This fills more than one cell.
 type LeafCount = Int where 1 <= it <= 140
 
-fn teas_of(kind: Kind, edit rng: random.Rng, count: Size, note_count: NoteCount) -> List<Tea> {
-  match kind {
-    :awkward => awkward_teas(edit rng, count, note_count)
-    :styled => invent.stock(edit rng, count).teas
-    :nearly_tied => List.filled_by(count, _ => Tea {
-      name: "Much like the rest",
-      levels: List.filled_by(note_count, _ => {
-        Level.of(Points.units(500 + rng.below(3))) else panic("that's on the scale")
-      }),
-    })
-  }
-}
-
-// The second round has residuals with negative notes.
 test "rough scores are within the margin, and under their cell's ceiling" (
   seed: u32,
   kind: Kind,
   leaf_count: LeafCount,
-  most_notes: NoteCount,
+  note_count: NoteCount,
 ) {
   var rng = random.new(seed)
-  teas = teas_of(kind, edit rng, leaf_count, most_notes)
+  expect_bounded_scores(teas_of(kind, edit rng, leaf_count, note_count), edit rng)
+}
+
+test "rough scores keep to their bounds on a trial's stock" (seed: u32, leaf_count: LeafCount) {
+  var rng = random.new(seed)
+  expect_bounded_scores(invent.stock(edit rng, leaf_count).teas, edit rng)
+}
+
+test "rough scores keep to their bounds when all of a stock's levels are nearly the same" (
+  seed: u32,
+  leaf_count: LeafCount,
+  note_count: NoteCount,
+) {
+  var rng = random.new(seed)
+  expect_bounded_scores(samples.flat_teas(edit rng, leaf_count, note_count, 502, 3), edit rng)
+}
+
+// The second round has residuals with negative notes.
+fn expect_bounded_scores(teas: [Tea], edit rng: random.Rng) {
   note_count = NoteCount.of(teas[0].levels.size) else panic("few enough notes")
   pantry = Pantry.of(Page.of(teas, note_count))
   stock = Cells.of(pantry)
-  expect stock.leaves.sorted() == List.filled_by(leaf_count, leaf => u32(leaf))
+  expect stock.leaves.sorted() == List.filled_by(teas.size, leaf => u32(leaf))
 
   directions = teas.map(leaf => pursuit.direction(leaf))
   favorites = awkward_teas(edit rng, 3, note_count)
@@ -71,11 +73,12 @@ test "rough scores are within the margin, and under their cell's ceiling" (
   }
 }
 
-// Random teas seldom come near a limit, so one that's a little too tight would pass the test above.
-// This one compares each limit with the worst that could happen, at each step of whole searches.
+// Random teas seldom come near a limit, so one that's a little too tight would pass the tests
+// above. This one compares each limit with the worst that could happen, at each step of whole
+// searches.
 test "margins allow for the worst rounding, and every leaf at its bar is scored" (
   seed: u32,
-  kind: samples.Kind,
+  kind: Kind,
   number: FlightNumber,
 ) {
   var rng = random.new(seed)
@@ -84,18 +87,13 @@ test "margins allow for the worst rounding, and every leaf at its bar is scored"
   expect_sound_sifting(teas, note_count, number, lane)
 }
 
-test "so they do with more cells than are tried for a first guess" {
-  teas = shop(1, each(samples.Kind.all), 2200, lanes, 24)
+test "margins and finalists are right with more cells than are tried for a first guess" {
+  teas = shop(1, each(Kind.all), 2200, lanes, 24)
   expect_sound_sifting(teas, 24, most_flights - 1, 3)
 }
 
 // Searches for a flight of favorites, and checks all that the sieve does for one of them.
-fn expect_sound_sifting(
-  teas: samples.Shop,
-  note_count: NoteCount,
-  number: FlightNumber,
-  lane: Size,
-) {
+fn expect_sound_sifting(teas: Shop, note_count: NoteCount, number: FlightNumber, lane: Size) {
   pantry = Pantry.of(Page.of(teas.stock, note_count))
   stock = Cells.of(pantry)
   search = number * lanes + lane
@@ -149,7 +147,7 @@ fn expect_all_finalists(
   search: Size,
   first_bar: i32,
   stock: Cells,
-  teas: samples.Shop,
+  teas: Shop,
 ) {
   count = sifter.list_finalists(search / lanes, stock)
   finalists = Set.of(sifter.finalists[..count])
@@ -171,7 +169,7 @@ fn expect_all_finalists(
   expect sifter.bars[search] <= max(first_bar, peak - sifter.two_margins[search])
 }
 
-test "a cell or a leaf that only just reaches the bar is kept" (seed: u32, kind: samples.Kind) {
+test "a cell or a leaf that only just reaches the bar is kept" (seed: u32, kind: Kind) {
   teas = shop(seed, kind, 200, 2, 20)
   stock = Cells.of(Pantry.of(Page.of(teas.stock, 20)))
   searches = flight.board(Page.of(teas.favorites, 20), 0, 2)[0]

@@ -13,7 +13,7 @@ test "a split is the library's" (amount: Amount, weights: [Weight; 4]) {
   expect_same_split(amount, weights)
 }
 
-test "so is one with ties, or with a quotient that's all but whole" {
+test "a split is the library's with ties, or with a quotient that's all but whole" {
   large = (1 << 49) - 1
   amount = each(1, 100, large - 1, large, large + 1, 2 * large, 2 * large + 1, 1 << 50)
   expect_same_split(amount, [1, 1, 1])

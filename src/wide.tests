@@ -1,10 +1,10 @@
 import random
-import ./samples { FewKinds, FewLeaves, FewNotes, awkward_teas, expect_descent }
+import ./samples { FewKinds, FewLeaves, FewNotes, Shop, awkward_teas, expect_descent }
 
 // This goes past one job, and past one group within it.
 type FewFavorites = Int where 0 <= it <= 31
 
-test "the steps are the plain version's" (
+test "the wide search takes the plain one's steps" (
   seed: u32,
   leaf_count: FewLeaves,
   favorite_count: FewFavorites,
@@ -17,15 +17,8 @@ test "the steps are the plain version's" (
   expect search(stock, favorites, max_kinds) == plain.search(stock, favorites, max_kinds)
 }
 
-test "they still are when the chosen leaves fill more than one block" {
-  var rng = random.new(1)
-  stock = List.filled_by(40, leaf => Tea {
-    name: "Only note {leaf}",
-    levels: List.filled_by(40, note => if note == leaf { 5 } else { 0 }),
-  })
-
-  favorites = awkward_teas(edit rng, 2, 40) + [Tea { name: "All ties", levels: List.filled(40, 3) }]
-
+test "the wide search takes the plain one's steps when the chosen leaves fill several blocks" {
+  Shop { stock, favorites } = samples.all_ties()
   steps = search(stock, favorites, Int.max_value())
   expect steps == plain.search(stock, favorites, Int.max_value())
   expect Set.of(steps[2].map(step => step.leaf)).size == 40
