@@ -1,14 +1,6 @@
 #!/bin/sh
 # Compares find's two paths on the largest loads, with real vector instructions of both widths.
-set -eu
+. "$(dirname "$0")/each_width.sh"
 
-cd "$(dirname "$0")/.."
-project=$PWD
-scratch=$(mktemp -d)
-trap 'rm -rf "$scratch"' EXIT
-
-for width in '' --no-avx512; do
-  stet build $width -o "$scratch/blend"
-  (cd "$scratch" && PROGRAM="$scratch/blend" python3 "$project/test/paths_agree.py" full)
-done
+at_each_width paths_agree.py full
 echo 'The paths agree.'

@@ -1,10 +1,10 @@
 #!/usr/bin/env python3
 """Runs `find` on files of the trial's size, and checks each printed recipe against the files."""
 import math
-import os
 import random
 import re
-import subprocess
+
+from loads import find, write_sheet
 
 NOTES = [f"note{n}" for n in range(48)]
 KINDS, BATCH, TOLERANCE = 4, 333.33, 0.75
@@ -20,12 +20,9 @@ def intensity(tea):
     return round(100 * max(tea))
 
 
-def write_sheet(path, prefix, count):
+def write_teas(path, prefix, count):
     teas = {f"{prefix} {number}": random_tea() for number in range(count)}
-    with open(path, "w") as file:
-        print("name", *NOTES, sep=",", file=file)
-        for name, levels in teas.items():
-            print(name, *levels, sep=",", file=file)
+    write_sheet(path, ",".join(["name", *NOTES]), (",".join([name, *map(str, levels)]) for name, levels in teas.items()))
     return teas
 
 
@@ -61,9 +58,8 @@ def check_recipe(text, stock, wanted):
     check_notes(strong, 1, cup, wanted)
 
 
-def find(*options):
-    command = f"find stock.csv lost.csv -k {KINDS} -b {BATCH} -t {TOLERANCE}".split()
-    return subprocess.check_output([os.environ["PROGRAM"], *command, *options], text=True).split("\n\n")
+def recipes_with(*options):
+    return find(*f"-k {KINDS} -b {BATCH} -t {TOLERANCE}".split(), *options).split("\n\n")
 
 
 def hundredths(text):
@@ -80,12 +76,13 @@ def check_rounding(text, unrounded, increment):
 
 
 def main():
-    stock = write_sheet("stock.csv", "Leaf", 4000)
-    favorites = write_sheet("lost.csv", "Lost", 1000)
-    unrounded = find()
-    assert find("--round", "0.01") == unrounded
+    stock = write_teas("stock.csv", "Leaf", 4000)
+    favorites = write_teas("lost.csv", "Lost", 1000)
+    unrounded = recipes_with()
+    assert recipes_with("--round", "0.01") == unrounded
 
-    for increment, recipes in [(1, unrounded), (271, find("--round", "2.71")), (11111, find("--round", "111.11"))]:
+    rounded = [(271, recipes_with("--round", "2.71")), (11111, recipes_with("--round", "111.11"))]
+    for increment, recipes in [(1, unrounded), *rounded]:
         assert [text.splitlines()[0] for text in recipes] == list(favorites)
         for text, fine, wanted in zip(recipes, unrounded, favorites.values()):
             try:

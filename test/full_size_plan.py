@@ -5,29 +5,19 @@ Most orders run short of a leaf, or go over the limit. slow/drained_shelf.sh run
 that use up the whole shelf, on an optimized build.
 """
 import collections
-import os
 import random
 import re
-import subprocess
 import sys
 import time
 
-MAKE_LOAD = os.path.join(os.path.dirname(os.path.abspath(__file__)), "..", "bench", "make_load.py")
+from loads import find, make_load, plan, write_sheet
+
 ORDERS, KINDS, BATCH = 1000, 5, 100_00
 rng = random.Random(1)
 
 
-def run(*arguments):
-    return subprocess.check_output([os.environ["PROGRAM"], *arguments], text=True)
-
-
 def grams(hundredths):
     return f"{hundredths // 100}.{hundredths % 100:02}"
-
-
-def write(path, header, rows):
-    with open(path, "w") as file:
-        print(header, *(f"{name},{amount}" for name, amount in rows), sep="\n", file=file)
 
 
 def weights(card):
@@ -44,16 +34,16 @@ def leaf_list(heading, lines):
 
 
 def check_plan(most_grams, most_batches, limit, increment=1, teas=4000):
-    subprocess.check_call([sys.executable, MAKE_LOAD, str(teas), str(ORDERS), "stock.csv", "lost.csv", "12", "0.2"])
+    make_load(teas, ORDERS, faint=0.2)
     had = {f"Leaf lot {n + 1}": rng.randint(0, 100 * most_grams) for n in range(teas)}
     orders = {f"Lost blend {n + 1}": rng.randint(1, most_batches) for n in range(ORDERS)}
-    write("have.csv", "name,grams", ((name, grams(amount)) for name, amount in had.items()))
-    write("orders.csv", "name,batches", orders.items())
+    write_sheet("have.csv", "name,grams", (f"{name},{grams(amount)}" for name, amount in had.items()))
+    write_sheet("orders.csv", "name,batches", (f"{name},{batches}" for name, batches in orders.items()))
     rounding = ["--round", grams(increment)] if increment > 1 else []
-    whole_stock = dict(zip(orders, run("find", "stock.csv", "lost.csv", *rounding).split("\n\n")))
+    whole_stock = dict(zip(orders, find(*rounding).split("\n\n")))
 
     start = time.monotonic()
-    text = run("plan", "stock.csv", "lost.csv", "have.csv", "orders.csv", "--limit", str(limit), *rounding)
+    text = plan("--limit", str(limit), *rounding)
     seconds = time.monotonic() - start
     *blocks, totals = text.split("\n\n")
 

@@ -4,35 +4,25 @@
 Blank notes change no recipe, but with over 64 notes in all, a stock takes the general path.
 slow/paths_agree.sh runs this at full size, on an optimized build.
 """
-import os
-import subprocess
 import sys
 
-MAKE_LOAD = os.path.join(os.path.dirname(os.path.abspath(__file__)), "..", "bench", "make_load.py")
+from loads import find, make_load, read_sheet, write_sheet
+
 BLANK_NOTES = [f"blank{number}" for number in range(17)]
 
 
 def widen(path, wide_path):
-    with open(path) as file, open(wide_path, "w") as wide:
-        print(file.readline().rstrip(), *BLANK_NOTES, sep=",", file=wide)
-        for line in file:
-            print(line.rstrip() + "," * len(BLANK_NOTES), file=wide)
-
-
-def find(stock, favorites, options, **more):
-    command = [os.environ["PROGRAM"], "find", stock, favorites, *options.split()]
-    return subprocess.check_output(command, **more)
+    header, rows = read_sheet(path)
+    write_sheet(wide_path, ",".join([header, *BLANK_NOTES]), (row + "," * len(BLANK_NOTES) for row in rows))
 
 
 def compare(teas, favorites, styles, *option_lists, faint=0):
-    sizes = [str(teas), str(favorites)]
-    shape = [str(styles), str(faint)]
-    subprocess.check_call([sys.executable, MAKE_LOAD, *sizes, "stock.csv", "lost.csv", *shape])
+    make_load(teas, favorites, styles, faint)
     widen("stock.csv", "wide.csv")
     for options in option_lists:
-        fast = find("stock.csv", "lost.csv", options)
-        assert fast.count(b"Mismatch") == favorites
-        assert fast == find("wide.csv", "lost.csv", options), (teas, favorites, styles, faint, options)
+        fast = find(*options.split())
+        assert fast.count("Mismatch") == favorites
+        assert fast == find(*options.split(), stock="wide.csv"), (teas, favorites, styles, faint, options)
 
 
 if sys.argv[1:] == ["full"]:
@@ -47,4 +37,4 @@ else:
     compare(500, 100, 0, "-k 1000 -t 0", "-k 1000 -t 0 --round 0.25")
 
 with open("lost.csv", "rb") as file:
-    assert find("stock.csv", "/dev/stdin", "", input=file.read()) == find("stock.csv", "lost.csv", "")
+    assert find(favorites="/dev/stdin", input=file.read()) == find()

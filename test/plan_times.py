@@ -2,8 +2,7 @@
 """Checks that a plan's time goes by the leaves on hand, whatever else is stocked and however alike they are.
 
 By itself, this only compares two runs, so that it holds on any machine. slow/plan_times.sh runs it on an
-optimized build, where it times plans of 1,000 orders by the clock. Its arguments are then `full`, and
-what to multiply each time limit by.
+optimized build, where it times plans of 1,000 orders by the clock. Its argument is then `full`.
 """
 import os
 import random
@@ -12,13 +11,11 @@ import subprocess
 import sys
 import time
 
-MAKE_LOAD = os.path.join(os.path.dirname(os.path.abspath(__file__)), "..", "bench", "make_load.py")
+from loads import make_load, plan, read_sheet, write_sheet
+
+# Each time limit is multiplied by this, for the width of the build's vectors.
+SLOWNESS = {"512": 1, "256": 1.6}
 rng = random.Random(1)
-
-
-def write(path, header, rows):
-    with open(path, "w") as file:
-        print(header, *rows, sep="\n", file=file)
 
 
 def blurred(levels, blur):
@@ -28,29 +25,23 @@ def blurred(levels, blur):
 
 def write_load(teas, lots=1, blur=0, styles=12, held_every=1, most_grams=300, orders=1000):
     """Stocks some lots of each tea, whose levels are off by up to `blur`, and has some of every so many."""
-    subprocess.check_call([sys.executable, MAKE_LOAD, str(teas), str(orders), "stock.csv", "lost.csv", str(styles)])
-    with open("stock.csv") as file:
-        header, *rows = file.read().splitlines()
+    make_load(teas, orders, styles)
+    header, rows = read_sheet("stock.csv")
     levels = [row.partition(",")[2] for row in rows] * lots
-    write("stock.csv", header, (f"Lot {n},{blurred(own, blur) if blur else own}" for n, own in enumerate(levels, 1)))
+    write_sheet("stock.csv", header, (f"Lot {n},{blurred(own, blur) if blur else own}" for n, own in enumerate(levels, 1)))
     held = range(held_every, len(levels) + 1, held_every)
-    write("have.csv", "name,grams", (f"Lot {n},{n * 37 % (most_grams + 1)}" for n in held))
-    write("orders.csv", "name,batches", (f"Lost blend {n},{n % 20 + 1}" for n in range(1, orders + 1)))
-
-
-def plan(stock, *options, timeout=None):
-    command = [os.environ["PROGRAM"], "plan", stock, "lost.csv", "have.csv", "orders.csv", *options]
-    return subprocess.check_output(command, text=True, timeout=timeout)
+    write_sheet("have.csv", "name,grams", (f"Lot {n},{n * 37 % (most_grams + 1)}" for n in held))
+    write_sheet("orders.csv", "name,batches", (f"Lost blend {n},{n % 20 + 1}" for n in range(1, orders + 1)))
 
 
 def is_quick(most_seconds, batch=100, **load):
     """The machine's other work can double a time, so a plan gets three tries."""
     write_load(**load)
-    timeout = most_seconds * float(sys.argv[2])
+    timeout = most_seconds * SLOWNESS[os.environ["VECTOR_BITS"]]
     for _ in range(3):
         start = time.monotonic()
         try:
-            plan("stock.csv", "--batch", str(batch), timeout=timeout)
+            plan("--batch", str(batch), timeout=timeout)
         except subprocess.TimeoutExpired:
             continue
         print(f"{load}, batch {batch}: {time.monotonic() - start:.1f} s")
@@ -84,28 +75,27 @@ def is_any_load_quick():
     )
 
 
-def work_for(stock, *options):
+def work_for(stock):
     before = os.times().children_user
-    text = plan(stock, *options)
+    text = plan(stock=stock)
     return re.findall(r"^.+ batches(?: not made)?\n(?:  (?!The whole).+\n)+", text, re.M), os.times().children_user - before
 
 
 def check_rows_that_are_not_on_hand():
     write_load(teas=100_000, held_every=250, orders=150)
-    with open("stock.csv") as file:
-        header, *rows = file.read().splitlines()
-    write("held.csv", header, rows[249::250])
+    header, rows = read_sheet("stock.csv")
+    write_sheet("held.csv", header, rows[249::250])
     (blocks, whole), (held_blocks, held) = work_for("stock.csv"), work_for("held.csv")
     assert blocks == held_blocks and len(blocks) > 150
 
     # This reads the whole stock, and finds every recipe to buy for.
-    write("have.csv", "name,grams", [])
+    write_sheet("have.csv", "name,grams", [])
     _, buying = work_for("stock.csv")
     print(f"The whole stock took {whole:.1f} s of work, its rows on hand {held:.1f} s, and buying {buying:.1f} s")
     assert whole < 3 * (held + buying)
 
 
-if sys.argv[1:2] == ["full"]:
+if sys.argv[1:] == ["full"]:
     assert all([time_the_owners_loads()] + [is_any_load_quick() for _ in range(20)])
 else:
     check_rows_that_are_not_on_hand()
