@@ -32,11 +32,12 @@
 - A file that isn't UTF-8 counts as one that can't be read, so the exit code is 2 and no line is named.
 - A favorites file with no teas is refused. A stock with no teas is allowed, and gives no recipes.
 - Too many orders are reported at the line of the first one that's over the limit.
-- `find` takes it that there's any amount of each stocked leaf, and `plan` that any amount can be bought.
+- Every row of the stock file counts as stocked. `find` takes it that there's any amount of each, and
+  `plan` that any amount can be bought.
 - A stocked leaf with no flavor is never picked. A favorite that has no flavor, or that no leaf fits,
   gets a line that says so, and the exit code is still 0.
-- When rounding can only give the extra `--round` to one of two leaves that are equally close to it, the
-  earlier picked gets it. No other leaf is picked in place of one that rounds to nothing.
+- If two leaves are equally close to being rounded up, and only one can be, it's the earlier picked.
+  No other leaf is picked in place of one that rounds to nothing.
 - Leaves are listed heaviest first, and notes worst first. Ties keep the order in which the leaves
   were picked, or that of the stock's columns.
 - The percentages add up to 100.0, and one that would be 0.0% is shown as <0.1%.
