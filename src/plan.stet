@@ -75,6 +75,7 @@ pub fn make(
   var left = copy on_hand, fillings = List<Filling>()
   catalog = catalog_for(stock, favorites, on_hand)
   while fillings.size < orders.size {
+    // The claims hold of the orders that are filled so far.
     invariant fillings.size <= orders.size and left.size == stock.size
     invariant every leaf in 0..stock.size {
       fillings.sum(filling => used_by(filling.made, leaf)) + left[leaf].units == on_hand[leaf].units
@@ -95,6 +96,7 @@ pub fn make(
       invariant fillings.size == first + done and (done == filled.size or left == start)
       invariant are_in_turn(fillings, catalog, favorites, on_hand, orders, settings)
 
+      // Only the last of these uses any leaf, so each was tried with what the earlier ones left.
       prove left == left_after(on_hand, fillings) by { is_left_after(on_hand, fillings, left) }
       prove is_next(filling, left, catalog, favorites, orders[fillings.size], settings)
       fillings.push(filling)
